@@ -24,6 +24,15 @@ h2 { font-size: 1.3rem }
 .compact { max-width: 36rem }
 .pair { display: grid; grid-template-columns: repeat(auto-fit, minmax(9rem, 1fr)); gap: 1rem }
 
+/* A day in a calendar, and the key that explains its colors. */
+.day { display: grid; place-items: center; width: 100%; height: 2.6rem; border-radius: .5rem; font-variant-numeric: tabular-nums; text-align: center }
+.day, .swatch { background: var(--muted) }
+.day:disabled { color: var(--muted-foreground); background: none; opacity: .55 }
+:is(.day, .swatch).is-on { color: var(--primary-foreground); background: var(--primary); font-weight: 600; opacity: 1 }
+.key { display: flex; flex-wrap: wrap; gap: .3rem 1rem; padding: 0; color: var(--muted-foreground); font-size: .8rem; list-style: none }
+.key li { display: flex; align-items: center; gap: .4rem; margin: 0 }
+.swatch { width: .8rem; height: .8rem; border-radius: 3px }
+
 .sign-in { width: calc(100% - 2rem); max-width: 24rem; margin-inline: auto }
 .signed-out { visibility: hidden }
 .sign-in-again { width: 26rem; border: 0; background: none; box-shadow: none }

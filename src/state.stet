@@ -1,5 +1,6 @@
 // What the server saves, and the rules that it follows. Rows are held in memory, and each change is
 // synced to a log on disk before the reply is sent.
+import time { Date }
 import server/members
 import server/saved_state
 import server/store
@@ -12,11 +13,16 @@ pub type UserName = Text
 pub data Actor { profile: Profile }
 
 pub type State {
-  pub names: store.Table<Text, UserName> = store.Table(),  // by user id
-  pub actors: store.Table<Text, Actor> = store.Table(),    // by user id
+  pub names: store.Table<Text, UserName> = store.Table(),        // by user id
+  pub actors: store.Table<Text, Actor> = store.Table(),          // by user id
+  pub free_days: store.Table<(Text, Date), ()> = store.Table(),  // by actor id and day
 }
 
 pub State is store.Tables
+
+pub fn State.free_days_of(self, actor_id: Str, first: Date, last: Date) -> List<Date> {
+  @free_days.all().from((actor_id, first)).through((actor_id, last)).keys().map(key => key.1)
+}
 
 pub const database = saved_state.Database<State>.new()
 
@@ -37,7 +43,7 @@ pub State is saved_state.Stored {
   // This runs after every change, whichever mutation, job or sign-up made it. If a rule is broken,
   // nothing is saved.
   fn rules(before: State, after: State, edit tx: saved_state.Tx) {
-    State { names, actors } = after
+    State { names, actors, free_days } = after
 
     only_own_name = names.all_changes(before.names, (member_id, _, _) => member_id == tx.user_id)
     tx.guard_rule(
@@ -46,7 +52,9 @@ pub State is saved_state.Stored {
     )
 
     only_own_profile = actors.all_changes(before.actors, (id, _, _) => id == tx.user_id)
-    kept_profiles = tx.keeps_rule("only an actor can change their profile", only_own_profile)
+      and free_days.all_changes(before.free_days, (key, _, _) => key.0 == tx.user_id)
+    kept_profiles =
+      tx.keeps_rule("only an actor can change their profile or their free days", only_own_profile)
     proved require kept_profiles
   }
 }

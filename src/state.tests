@@ -2,6 +2,7 @@
 // would notice if a rule were weakened or removed.
 import ../share/ages { AgeRange }
 
+const shoot_day = Date { year: 2027, month: 3, day: 8 }
 const woman = Profile { gender: :woman, ages: AgeRange { low: 30, high: 45 } }
 
 fn sample_state() -> State {
@@ -25,8 +26,10 @@ test "only a director can set someone else's name" {
   expect is_allowed("dina", :director, db => db.names.put("mona", "Mona"))
 }
 
-test "only an actor can change their profile" {
+test "only an actor can change their profile or their free days" {
   changed = Actor { profile: Profile { ..woman, about: "Sings" } }
   expect is_allowed("mona", db => db.actors.put("mona", changed))
   expect not is_allowed("omar", each(:actor, :admin), db => db.actors.put("mona", changed))
+  expect is_allowed("mona", db => db.free_days.put(("mona", shoot_day), ()))
+  expect not is_allowed("dina", :admin, db => db.free_days.put(("mona", shoot_day), ()))
 }

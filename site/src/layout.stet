@@ -35,6 +35,10 @@ pub view Shell(children: view()) in Layout {
       <a class="brand" href="/"><Icon name={icons.moon_star}/>"Lamma"</a>
       <nav>
         if @me.role is :actor {
+          <a href="/days" aria-current={current("days")}>
+            <Icon name={icons.calendar_days}/>
+            "Free days"
+          </a>
           <a href="/profile" aria-current={current("profile")}>
             <Icon name={icons.user_round}/>
             "Profile"
