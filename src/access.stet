@@ -2,9 +2,12 @@
 // test the user themselves.
 import calls
 import server/backend { User }
+import server/private_rows { Private }
 import ../share/profile { Profile }
 import ./roles { Role }
-import ./state { State }
+import ./state { Casting, State }
+
+// ## Actors
 
 pub fn check_is_actor(user: User) {
   if user.role != Role.actor.rank() { fail calls.forbidden("That's only for actors.") }
@@ -14,4 +17,52 @@ pub fn check_is_actor(user: User) {
 pub fn own_profile(db: State, user: User) -> Profile? {
   check_is_actor(user)
   db.actors.get(user.id)?.profile
+}
+
+// ## Directors
+
+// A casting that the caller may see and change. Only this module can make one.
+pub type OpenCasting { pub readonly id: Text, pub readonly director_id: Text, pub casting: Casting }
+
+pub fn OpenCasting.save(self, edit db: State) {
+  db.castings.put(@id, Private(@director_id, @casting))
+}
+
+pub fn check_is_director(user: User) {
+  if user.role < Role.director.rank() { fail calls.forbidden("That's only for directors.") }
+}
+
+fn is_admin(user: User) -> Bool { user.role >= Role.admin.rank() }
+
+// Returns none if the casting is another director's.
+pub fn open_casting(user: User, id: Str, stored: Private<Casting>) -> OpenCasting? {
+  claim if result is not none { stored.owner == user.id or user.role >= Role.admin.rank() }
+
+  if stored.owner != user.id and not is_admin(user) { return none }
+  OpenCasting {
+    id,
+    director_id: stored.owner,
+    casting: try stored.read(private_rows.read_as(stored.owner)),
+  }
+}
+
+pub fn casting(db: State, user: User, id: Str) -> OpenCasting {
+  check_is_director(user)
+  if db.castings.get(id) is some(stored) and open_casting(user, id, stored) is some(open) {
+    return open
+  }
+
+  fail calls.not_found("There's no such casting. It may have been deleted.")
+}
+
+// The newest are first.
+pub fn castings(db: State, user: User) -> List<OpenCasting> {
+  check_is_director(user)
+  rows = if is_admin(user) {
+    db.castings.all().to_list()
+  } else {
+    db.castings.all_with_key(it => it.director, user.id).to_list()
+  }
+
+  rows.reversed().filter_map(((id, stored)) => open_casting(user, id, stored))
 }

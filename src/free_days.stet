@@ -1,7 +1,7 @@
 // The days on which an actor can work.
 import calls
 import time { Date }
-import server/backend { Now, User }
+import server/backend { Now, Tx, User }
 import ./access
 import ./cairo
 import ./state { State }
@@ -15,15 +15,19 @@ export query calendar(user: User, db: State, now: Now) -> Calendar {
 }
 
 // This takes the new value and not a toggle, since the actor's screen may be out of date.
-export mutation set(user: User, edit db: State, now: Now, days: List<Date>, is_free: Bool) {
+export mutation set(user: User, edit db: State, edit tx: Tx, days: List<Date>, is_free: Bool) {
   access.check_is_actor(user)
-  (today, last_day) = (cairo.today(now), cairo.horizon(now))
+  (today, last_day) = (cairo.today(tx.now), cairo.horizon(tx.now))
   for day in days {
     if day < today { fail calls.invalid("That day has passed.") }
     if day > last_day {
       fail calls.invalid("You can only mark days up to a year ahead.")
     }
 
-    if is_free { db.free_days.put((user.id, day), ()) } else { db.free_days.remove((user.id, day)) }
+    if is_free {
+      db.free_days.put((tx.user_id, day), ())
+    } else {
+      db.free_days.remove((tx.user_id, day))
+    }
   }
 }

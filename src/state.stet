@@ -2,8 +2,10 @@
 // synced to a log on disk before the reply is sent.
 import time { Date }
 import server/members
+import server/private_rows { Private }
 import server/saved_state
 import server/store
+import ../share/brief { Brief }
 import ../share/profile { Profile }
 import ./roles { Role }
 
@@ -12,10 +14,21 @@ pub type UserName = Text
 
 pub data Actor { profile: Profile }
 
+pub data Casting { brief: Brief }
+
+pub data CastingIndexes { director: store.Index<Text> }
+
+pub CastingIndexes is store.Indexes<Text, Private<Casting>> {
+  fn add_keys(edit self, _id: Text, stored: Private<Casting>) { @director.add(stored.owner) }
+}
+
 pub type State {
   pub names: store.Table<Text, UserName> = store.Table(),        // by user id
   pub actors: store.Table<Text, Actor> = store.Table(),          // by user id
   pub free_days: store.Table<(Text, Date), ()> = store.Table(),  // by actor id and day
+
+  // Each belongs to its director.
+  pub castings: store.Table<Text, Private<Casting>, store.InMemory, CastingIndexes> = store.Table(),
 }
 
 pub State is store.Tables
@@ -43,7 +56,7 @@ pub State is saved_state.Stored {
   // This runs after every change, whichever mutation, job or sign-up made it. If a rule is broken,
   // nothing is saved.
   fn rules(before: State, after: State, edit tx: saved_state.Tx) {
-    State { names, actors, free_days } = after
+    State { names, actors, free_days, castings } = after
 
     only_own_name = names.all_changes(before.names, (member_id, _, _) => member_id == tx.user_id)
     tx.guard_rule(
@@ -56,5 +69,17 @@ pub State is saved_state.Stored {
     kept_profiles =
       tx.keeps_rule("only an actor can change their profile or their free days", only_own_profile)
     proved require kept_profiles
+
+    only_own_castings = castings.all_changes(before.castings, (_, was, now) => {
+      (was is none or may_direct(tx, was?.owner)) and (now is none or may_direct(tx, now?.owner))
+    })
+
+    kept_castings =
+      tx.keeps_rule("only its director or an admin can change a casting", only_own_castings)
+    proved require kept_castings
   }
+}
+
+fn may_direct(tx: saved_state.Tx, director_id: Text?) -> Bool {
+  tx.role >= Role.admin.rank() or (tx.role >= Role.director.rank() and director_id == tx.user_id)
 }

@@ -1,6 +1,7 @@
 // These tests break each rule in `State.rules` on purpose. The mutations never do, so nothing else
 // would notice if a rule were weakened or removed.
 import ../share/ages { AgeRange }
+import ./castings { iftar }
 
 const shoot_day = Date { year: 2027, month: 3, day: 8 }
 const woman = Profile { gender: :woman, ages: AgeRange { low: 30, high: 45 } }
@@ -8,6 +9,7 @@ const woman = Profile { gender: :woman, ages: AgeRange { low: 30, high: 45 } }
 fn sample_state() -> State {
   var sample = State {}
   sample.actors.put("mona", Actor { profile: woman })
+  sample.castings.put("iftar", Private("dina", Casting { brief: iftar() }))
   sample
 }
 
@@ -32,4 +34,16 @@ test "only an actor can change their profile or their free days" {
   expect not is_allowed("omar", each(:actor, :admin), db => db.actors.put("mona", changed))
   expect is_allowed("mona", db => db.free_days.put(("mona", shoot_day), ()))
   expect not is_allowed("dina", :admin, db => db.free_days.put(("mona", shoot_day), ()))
+}
+
+test "only its director or an admin can change a casting" {
+  expect is_allowed("dina", :director, db => db.castings.remove("iftar"))
+  expect is_allowed("boss", :admin, db => db.castings.remove("iftar"))
+  expect not is_allowed("dina", :actor, db => db.castings.remove("iftar"))
+  expect not is_allowed("tarek", :director, db => db.castings.remove("iftar"))
+
+  (id, owner) = each(("iftar", "tarek"), ("new", "dina"))
+  expect not is_allowed("tarek", :director, db => db.castings.put(id, Private(owner, Casting {
+    brief: iftar(),
+  })))
 }

@@ -1,0 +1,103 @@
+import server/scenarios { TestClient }
+import ../share/ages { Age, AgeRange }
+import ../share/brief { Period, Shoot }
+import ../share/family { Family, Gap, Part }
+import ./account { joined, signed_in }
+import ./free_days { march }
+import ./main { play }
+import ./people { invited }
+
+with scenarios
+
+pub fn ages(low: Age, high: Age) -> AgeRange { AgeRange { low, high } }
+
+// The parts' ids aren't their positions, so that mixing the two up would show.
+pub const grandmother = 30
+pub const mother = 10
+pub const son = 20
+
+pub fn iftar(title: Str = "First iftar") -> Brief {
+  Brief {
+    shoot: Shoot { title, client: "Nile Ghee", location: "Studio Misr" },
+    period: Period { first: march(6), last: march(12) },
+    family: Family {
+      parts: [
+        Part {
+          id: grandmother,
+          name: "Grandmother",
+          gender: :woman,
+          ages: ages(60, 85),
+          fee: 9_000,
+        },
+        Part { id: mother, name: "Mother", gender: :woman, ages: ages(38, 60), fee: 7_500 },
+        Part { id: son, name: "Son", gender: :man, ages: ages(18, 30) },
+      ],
+      gaps: [
+        Gap { id: 1, older: grandmother, younger: mother, least: 20, most: 25 },
+        Gap { id: 2, older: mother, younger: son, least: 22, most: 28 },
+      ],
+    },
+  }
+}
+
+pub fn director(name: Str) -> TestClient { invited(name, :director).0 }
+
+test "a director runs their own castings, and an admin runs everyone's" {
+  play(() => {
+    (dina, tarek, admin) = (director("Dina"), director("Tarek"), signed_in("admin"))
+    id = dina.send(Server.castings.create(iftar()))
+    _ = tarek.send(Server.castings.create(iftar("Suhoor")))
+    expect dina.send(Server.castings.list()).map(it => it.brief.shoot.title) == ["First iftar"]
+    expect admin.send(Server.castings.list()).map(it => it.director) == ["Tarek", "Dina"]
+
+    renaming = Server.castings.update(id, Edit.of(iftar(), iftar("Last iftar")))
+    expect tarek.send(Server.castings.brief_of(id)) fails e and e.kind is :not_found
+    expect tarek.send(renaming) fails e and e.kind is :not_found
+    expect tarek.send(Server.castings.delete(id, Seen.of(iftar()))) fails e and e.kind is :not_found
+    expect joined("Mona").send(Server.castings.brief_of(id)) fails e and e.kind is :forbidden
+
+    _ = admin.send(renaming)
+    expect dina.send(Server.castings.delete(id, Seen.of(iftar()))) fails e
+      and e.code == "changed_elsewhere"
+    dina.send(Server.castings.delete(id, Seen.of(iftar("Last iftar"))))
+    expect dina.send(Server.castings.list()).is_empty()
+  })
+}
+
+test "a brief is refused if no ages fit it, or if its days have passed" {
+  play(() => {
+    dina = director("Dina")
+    var circular = iftar(), late = iftar()
+    circular.family.gaps.push(Gap { id: 3, older: grandmother, younger: son, least: 30, most: 41 })
+    expect dina.send(Server.castings.create(circular)) fails e and e.message.starts_with("No ages")
+
+    february = Date { year: 2027, month: 2, day: 28 }
+    late.period = Period { first: february, last: february }
+    expect dina.send(Server.castings.create(late)) fails e
+      and e.message == "All of those days have passed."
+  })
+}
+
+// The page can't even build these, so they're written by hand, as a stranger to it would.
+test "the server takes only a family of one to five adults" {
+  play(() => {
+    (count, youngest) = each((0, 18), (1, 17), (1, 18), (5, 18), (6, 18))
+    parts = List.filled_by(count, i => {
+      `{"gender":null,"id":`
+        + "{i}"
+        + `,"name":"`
+        + "{i}"
+        + `","ages":{"high":40,"low":`
+        + "{youngest}"
+        + "}}"
+    })
+
+    body =
+      `{"brief":{"shoot":{"title":"Suhoor"},"period":{"first":"2027-03-06","last":"2027-03-06"},`
+        + `"family":{"gaps":[],"parts":[`
+        + parts.join(",")
+        + "]}}}"
+    reply = director("Dina").post("/_calls/castings/create", body)
+    expect (reply.status() == 200) == (1 <= count <= 5 and youngest == 18)
+  })
+}
