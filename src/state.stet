@@ -25,7 +25,7 @@ pub CastingIndexes is store.Indexes<Text, Private<Casting>> {
 pub type State {
   pub names: store.Table<Text, UserName> = store.Table(),        // by user id
   pub actors: store.Table<Text, Actor> = store.Table(),          // by user id
-  pub free_days: store.Table<(Text, Date), ()> = store.Table(),  // by actor id and day
+  pub free_days: store.Table<Text, List<Date>> = store.Table(),  // by user id, in order
 
   // Each belongs to its director.
   pub castings: store.Table<Text, Private<Casting>, store.InMemory, CastingIndexes> = store.Table(),
@@ -33,9 +33,7 @@ pub type State {
 
 pub State is store.Tables
 
-pub fn State.free_days_of(self, actor_id: Str, first: Date, last: Date) -> List<Date> {
-  @free_days.all().from((actor_id, first)).through((actor_id, last)).keys().map(key => key.1)
-}
+pub fn State.free_days_of(self, actor_id: Str) -> List<Date> { @free_days.get(actor_id) else [] }
 
 pub const database = saved_state.Database<State>.new()
 
@@ -65,7 +63,7 @@ pub State is saved_state.Stored {
     )
 
     only_own_profile = actors.all_changes(before.actors, (id, _, _) => id == tx.user_id)
-      and free_days.all_changes(before.free_days, (key, _, _) => key.0 == tx.user_id)
+      and free_days.all_changes(before.free_days, (id, _, _) => id == tx.user_id)
     kept_profiles =
       tx.keeps_rule("only an actor can change their profile or their free days", only_own_profile)
     proved require kept_profiles

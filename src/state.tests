@@ -32,8 +32,8 @@ test "only an actor can change their profile or their free days" {
   changed = Actor { profile: Profile { ..woman, about: "Sings" } }
   expect is_allowed("mona", db => db.actors.put("mona", changed))
   expect not is_allowed("omar", each(:actor, :admin), db => db.actors.put("mona", changed))
-  expect is_allowed("mona", db => db.free_days.put(("mona", shoot_day), ()))
-  expect not is_allowed("dina", :admin, db => db.free_days.put(("mona", shoot_day), ()))
+  expect is_allowed("mona", db => db.free_days.put("mona", [shoot_day]))
+  expect not is_allowed("dina", :admin, db => db.free_days.put("mona", [shoot_day]))
 }
 
 test "only its director or an admin can change a casting" {
