@@ -22,6 +22,8 @@ h1 { font-size: 2rem }
 h2 { font-size: 1.3rem }
 
 .compact { max-width: 36rem }
+.with-aside { display: grid; grid-template-columns: minmax(0, 1fr) 22rem; align-items: start; gap: 1.25rem }
+@media (max-width: 62rem) { .with-aside { grid-template-columns: minmax(0, 1fr) } }
 .pair { display: grid; grid-template-columns: repeat(auto-fit, minmax(9rem, 1fr)); gap: 1rem }
 
 /* A day in a calendar, and the key that explains its colors. */

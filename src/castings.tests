@@ -1,3 +1,4 @@
+import test_tabs { css }
 import server/scenarios { TestClient }
 import ../share/ages { Age, AgeRange }
 import ../share/brief { Period, Shoot }
@@ -99,5 +100,64 @@ test "the server takes only a family of one to five adults" {
         + "]}}}"
     reply = director("Dina").post("/_calls/castings/create", body)
     expect (reply.status() == 200) == (1 <= count <= 5 and youngest == 18)
+  })
+}
+
+// ## Through the page
+
+fn field(group: Str, position: Int) -> Text {
+  css("[aria-label='{group}'] > :nth-child({position}) input")
+}
+
+test "a director reshapes a template, and the chart follows" with test_tabs {
+  play(() => {
+    dina = director("Dina")
+    tab = dina.open_tab("/new")
+    tab.click("A mother and two daughters")
+    expect tab.texts(css(".age-row strong")) == ["45–70", "22–42", "18–38"]
+    tab.type(field("Part 1", 4), "48")
+    expect tab.texts(css(".age-row strong")) == ["45–48", "22–28", "18–26"]
+
+    // On a scale from 10 to 50, the elder daughter's seven years begin 12 years along.
+    bar = tab.attribute(css(".age-row:nth-child(2) .possible"), "style") else ""
+    expect bar.contains("left: 30") and bar.contains("width: 17.5%")
+
+    tab.type(field("Part 2", 3), "29")
+    expect tab.is_visible("No ages satisfy all of these gaps together.")
+    tab.click("Remove part 2")
+    expect tab.count(css(".gap")) == 0
+    tab.click("Add a gap")
+    tab.type("Title", "Kunafa")
+    tab.click("Start casting")
+
+    saved = copy dina.send(Server.castings.list())[0].brief
+    expect saved.period == Period { first: march(2), last: march(22) }
+    expect saved.family.parts.map(part => part.name) == ["Mother", "Younger daughter"]
+    expect saved.family.spans() == [ages(45, 48), ages(18, 28)]
+  })
+}
+
+test "a mistake in a brief is explained, and the brief is saved once it's mended" with test_tabs {
+  play(() => {
+    dina = director("Dina")
+    id = dina.send(Server.castings.create(iftar()))
+    tab = dina.open_tab("/castings/{id}/brief")
+    (target, wrong, right, message) = each(
+      (field("Part 2", 1), "Son", "Aunt", "Give each part a name of its own."),
+      (
+        css("[aria-label='Gap 1'] select:first-child"),
+        "Mother",
+        "Grandmother",
+        "A gap is between two different parts.",
+      ),
+      (Text("Latest day"), "2027-05-07", "2027-05-06", "Choose a period of up to 62 days."),
+    )
+    tab.type(target, wrong)
+    tab.click("Save brief")
+    expect tab.has_text(css("form"), message)
+    tab.type(target, right)
+    tab.type("Call time", "07:30")
+    tab.click("Save brief")
+    expect dina.send(Server.castings.brief_of(id)).shoot.call_time == time.TimeOfDay.of(7, 30, 0)
   })
 }

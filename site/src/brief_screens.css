@@ -1,0 +1,2 @@
+.preview { position: sticky; top: 4.5rem }
+.templates { --gap: .4rem }
