@@ -1,0 +1,65 @@
+// What's still possible once the director has picked actors for some of the parts.
+import time { Date }
+import ../share/ages { AgeRange }
+import ../share/playing_ages { Link, are_within }
+import ./matching { Pool, Role, is_family }
+
+// Who could take each part on one day.
+pub data Day { date: Date, pools: List<Pool> }
+
+// For each part, the actor who has been picked for it.
+pub type Picks = List<Size?>
+
+// A whole family for this day, in which everyone who was picked has their part.
+pub spec fn completes(cast: [Role], day: Day, links: [Link], picks: [Size?]) -> Bool {
+  is_family(cast, day.pools, links) and every i in 0..cast.size {
+    if picks[i] is some(actor) { cast[i].actor == actor }
+  }
+}
+
+fn family_on(day: Day, links: [Link], picks: [Size?]) -> List<Role>? {
+  require day.pools.size == picks.size and are_within(links, picks.size)
+  claim if result is some(cast) { completes(cast, day, links, picks) }
+  claim every other: List<Role> {
+    if completes(other, day, links, picks) { result is not none }
+  }
+
+  // Most days are ruled out here, which saves copying their pools.
+  for i, pick in picks {
+    if pick is some(actor) and not day.pools[i].any(it => it.actor == actor) { return none }
+  }
+
+  pools = List.filled_by(
+    picks.size,
+    i => day.pools[i].filter(it => picks[i] is none or picks[i] == it.actor),
+  )
+  matching.find_family(pools, links)
+}
+
+// Whether the parts that are still open can all be filled on this day. Someone is a candidate for a
+// part if that's true of any day once they're picked too.
+pub fn is_possible(day: Day, links: [Link], picks: [Size?]) -> Bool {
+  require day.pools.size == picks.size and are_within(links, picks.size)
+  claim result == any cast: List<Role> { completes(cast, day, links, picks) }
+
+  family_on(day, links, picks) is not none
+}
+
+// Gives the actors and the playing ages to offer on this day, or none if they aren't a family.
+pub fn cast_to_offer(day: Day, links: [Link], picks: [Size?]) -> List<Role>? {
+  require day.pools.size == picks.size and are_within(links, picks.size)
+  claim if result is some(cast) { completes(cast, day, links, picks) }
+  claim every other: List<Role> {
+    if completes(other, day, links, picks) { result is not none }
+  }
+
+  found = try family_on(day, links, picks)
+  ranges = List.filled_by(found.size, i => range_of(found[i], day.pools[i]))
+  ages = playing_ages.middle(ranges, links) else panic("the ages that were found fit")
+  List.filled_by(found.size, i => Role { actor: found[i].actor, age: ages[i] })
+}
+
+fn range_of(role: Role, pool: Pool) -> AgeRange {
+  player = pool.first_where(it => it.actor == role.actor and it.ages.has(role.age))
+  player?.ages else panic("the role came from this pool")
+}
