@@ -1,9 +1,11 @@
 // Who may see and do what. Queries and mutations get their rows from these functions, and don't
 // test the user themselves.
 import calls
+import time { Date }
 import server/backend { User }
 import server/private_rows { Private }
 import ../share/profile { Profile }
+import ./account
 import ./roles { Role }
 import ./state { Casting, State }
 
@@ -20,6 +22,27 @@ pub fn own_profile(db: State, user: User) -> Profile? {
 }
 
 // ## Directors
+
+// An actor who has a profile. `open_days` are those on which they could take a part.
+pub data Performer {
+  id: Text,
+  name: Text,
+  profile: Profile,
+  is_listed: Bool,
+  open_days: List<Date>,
+}
+
+// Everyone who has a profile, with their days from `first` to `last`.
+pub fn performers(db: State, user: User, first: Date, last: Date) -> List<Performer> {
+  check_is_director(user)
+  db.actors.all().to_list().map(((id, actor)) => Performer {
+    id,
+    name: account.name_of(db, id),
+    profile: actor.profile,
+    is_listed: not db.unlisted.has(id),
+    open_days: db.free_days_of(id).filter(day => first <= day <= last),
+  })
+}
 
 // A casting that the caller may see and change. Only this module can make one.
 pub type OpenCasting { pub readonly id: Text, pub readonly director_id: Text, pub casting: Casting }

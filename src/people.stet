@@ -74,15 +74,16 @@ export mutation withdraw(staff: Staff, edit db: State, edit tx: Tx, id: Text) {
   db.names.remove(id)
 }
 
-export mutation set_role(staff: Staff, edit _db: State, edit tx: Tx, id: Text, role: Role) {
+export mutation set_role(staff: Staff, edit db: State, edit tx: Tx, id: Text, role: Role) {
   roles.check_at_least(staff.role, :admin)
   members.set_role(edit tx, id, role.rank(), members.as_staff(staff), database)
+  update_listing(edit db, tx, id)
 }
 
 // For someone who has left. They're signed out and can't sign in, and their rows stay.
 export mutation set_disabled(
   staff: Staff,
-  edit _db: State,
+  edit db: State,
   edit tx: Tx,
   id: Text,
   is_disabled: Bool,
@@ -91,5 +92,17 @@ export mutation set_disabled(
     members.disable(edit tx, id, members.as_staff(staff), database)
   } else {
     members.enable(edit tx, id, members.as_staff(staff), database)
+  }
+
+  update_listing(edit db, tx, id)
+}
+
+// The search reads only the State, so it's told there who can no longer be cast.
+fn update_listing(edit db: State, tx: Tx, id: Str) {
+  member = tx.members.get(id) else return
+  if member.disabled or member.role != Role.actor.rank() {
+    db.unlisted.put(id, ())
+  } else {
+    db.unlisted.remove(id)
   }
 }

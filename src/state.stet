@@ -27,6 +27,9 @@ pub type State {
   pub actors: store.Table<Text, Actor> = store.Table(),          // by user id
   pub free_days: store.Table<Text, List<Date>> = store.Table(),  // by user id, in order
 
+  // The ids of accounts that can't be cast, since they're disabled or are now directors'.
+  pub unlisted: store.Table<Text, ()> = store.Table(),
+
   // Each belongs to its director.
   pub castings: store.Table<Text, Private<Casting>, store.InMemory, CastingIndexes> = store.Table(),
 }
@@ -54,12 +57,18 @@ pub State is saved_state.Stored {
   // This runs after every change, whichever mutation, job or sign-up made it. If a rule is broken,
   // nothing is saved.
   fn rules(before: State, after: State, edit tx: saved_state.Tx) {
-    State { names, actors, free_days, castings } = after
+    State { names, actors, free_days, unlisted, castings } = after
 
     only_own_name = names.all_changes(before.names, (member_id, _, _) => member_id == tx.user_id)
     tx.guard_rule(
       "only a director can set someone else's name",
       only_own_name or tx.role >= Role.director.rank(),
+    )
+
+    is_unchanged = unlisted.all_changes(before.unlisted, (_, _, _) => false)
+    tx.guard_rule(
+      "only a director can take someone off the roster",
+      is_unchanged or tx.role >= Role.director.rank(),
     )
 
     only_own_profile = actors.all_changes(before.actors, (id, _, _) => id == tx.user_id)

@@ -47,3 +47,8 @@ test "only its director or an admin can change a casting" {
     brief: iftar(),
   })))
 }
+
+test "only a director can take someone off the roster" {
+  expect is_allowed("dina", :director, db => db.unlisted.put("mona", ()))
+  expect not is_allowed("omar", db => db.unlisted.put("mona", ()))
+}

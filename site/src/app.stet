@@ -9,6 +9,7 @@ import ./free_days_screen
 import ./people_screen
 import ./profile_screen
 import ./reset_screens
+import ./roster_screen
 import ./welcome { Welcome }
 
 const config = site.Config {}

@@ -44,6 +44,10 @@ pub view Shell(children: view()) in Layout {
             "Profile"
           </a>
         } else {
+          <a href="/roster" aria-current={current("roster")}>
+            <Icon name={icons.users_round}/>
+            "Roster"
+          </a>
           <a href="/people" aria-current={current("people")}>
             <Icon name={icons.key_round}/>
             "People"

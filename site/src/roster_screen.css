@@ -1,0 +1,3 @@
+.age { width: 8.5rem }
+.actor { display: flex; align-items: center; gap: .75rem; max-width: 30rem; padding-block: .2rem }
+.actor small { display: block; color: var(--muted-foreground) }
