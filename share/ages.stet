@@ -11,6 +11,11 @@ pub data AgeRange { low: Age, high: Age }
 
 pub fn AgeRange.has(self, age: Int) -> Bool { @low <= age <= @high }
 
+pub fn AgeRange.overlap(self, other: AgeRange) -> AgeRange? {
+  (low, high) = (max(@low, other.low), min(@high, other.high))
+  if low <= high { AgeRange { low, high } } else { none }
+}
+
 pub fn AgeRange.label(self) -> Text {
   if @low == @high { "{@low}" } else { "{@low}–{@high}" }
 }

@@ -2,6 +2,7 @@ import server/access_test { Customer }
 import server/scenarios { anonymous }
 import server/two_worlds
 import ./account { joined, signed_in }
+import ./castings { iftar }
 import ./main { play }
 import ./people { invited }
 
@@ -43,10 +44,17 @@ fn set_up_users(name: Str) -> Customer {
   expect signed_out.post("/_calls/sign_out", "").status() == 204
   ((clerk, _), (leaver, leaver_id)) =
     (invited("clerk-{name}", :director), invited("left-{name}", :director))
+  id = clerk.send(Server.castings.create(iftar("{name}'s iftar")))
+  _ = clerk.send(
+    Server.castings.update(id, calls.Edit.of(iftar("{name}'s iftar"), iftar("{name}'s suhoor")))
+  )
   Customer {
     people: [user],
     staff: [copy admin, copy clerk],  // They may see every user's data.
-    staff_only: ["/_calls/castings/*", "/_calls/people/*", "/_calls/roster/*"],
+    staff_only: [
+      "/_calls/board/*", "/_calls/castings/*", "/_calls/picking/*", "/_calls/people/*",
+      "/_calls/roster/*",
+    ],
     refused: [(signed_out, "/_calls/account/me"), (clerk, only_for_admins)],
     leavers: [(leaver, admin.new_call(Server.people.set_disabled(leaver_id, true)))],
   }

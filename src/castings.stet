@@ -48,6 +48,8 @@ export mutation update(
   brief = change.over(open.casting.brief)
   check_brief(brief, tx.now)
   open.casting.brief = brief
+  open.casting.picks.retain((part_id, _) => brief.family.position_of(part_id) is not none)
+  if open.casting.day is some(day) and not brief.period.has(day) { open.casting.day = none }
   open.save(edit db)
   brief
 }

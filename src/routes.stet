@@ -3,9 +3,11 @@ import server/backend
 import server/http
 import ./account
 import ./account_mail
+import ./board
 import ./castings
 import ./free_days
 import ./people
+import ./picking
 import ./profiles
 import ./reset
 import ./roster
@@ -20,9 +22,11 @@ pub fn config() -> http.Config {
 // A file's add_routes serves its queries and mutations.
 pub fn add(edit router: backend.Router) {
   account.add_routes(edit router)
+  board.add_routes(edit router)
   castings.add_routes(edit router)
   free_days.add_routes(edit router)
   people.add_routes(edit router)
+  picking.add_routes(edit router)
   profiles.add_routes(edit router)
   reset.add_routes(edit router)
   roster.add_routes(edit router)

@@ -14,7 +14,8 @@ pub type UserName = Text
 
 pub data Actor { profile: Profile }
 
-pub data Casting { brief: Brief }
+// `picks` has the ids of the actors who are penciled in, by part id.
+pub data Casting { brief: Brief, picks: Map<Int, Text> = Map(), day: Date? = none }
 
 pub data CastingIndexes { director: store.Index<Text> }
 

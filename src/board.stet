@@ -1,0 +1,99 @@
+// All that a director sees while casting a family.
+import time { Date }
+import server/backend { Now, User }
+import ../share/ages { AgeRange }
+import ../share/brief { Brief }
+import ../share/family { Part }
+import ./access { Performer }
+import ./cairo
+import ./lineup { Lineup, Prospect }
+import ./obstacles
+import ./pools
+import ./state { State }
+
+pub data Card { id: Text, name: Text, ages: AgeRange, phone: Text, about: Text }
+
+// `span` is the ages that the gaps leave for the part, and `trouble` says why it's stuck.
+pub data Seat { part: Part, actor: Card?, span: AgeRange?, candidate_count: Int, trouble: Text? }
+
+// `days` are those that would be left with this actor in the part.
+pub data Candidate { card: Card, span: AgeRange, days: List<Date> }
+
+// Someone who suits the part by itself, but not this family.
+pub data RuledOut { key id: Text, name: Text, reason: Text }
+
+pub data Board {
+  brief: Brief,
+  today: Date,
+  chosen_day: Date?,
+  possible_days: List<Date>,
+  seats: List<Seat>,
+
+  // The position of the seat that the rest is about.
+  focus: Size,
+  candidates: List<Candidate>,
+  ruled_out: List<RuledOut>,
+}
+
+// With no `part_id`, the focus is on the first part that's open.
+export query get(user: User, db: State, now: Now, id: Text, part_id: Int?) -> Board {
+  (open, today) = (access.casting(db, user, id), cairo.today(now))
+  lineup = Lineup(db, user, open, today)
+  prospects = List.filled_by(lineup.picks.size, part => lineup.prospects(part))
+  focus = lineup.family.parts.find_where(part => part_id == part.id)
+    else lineup.picks.find_where(pick => pick is none)
+    else 0
+
+  Board {
+    brief: open.casting.brief,
+    today,
+    chosen_day: lineup.chosen_day,
+    possible_days: lineup.possible_days(),
+    seats: List.filled_by(prospects.size, part => seat(lineup, part, prospects[part].size)),
+    focus,
+    candidates: prospects[focus].map(prospect => candidate(lineup, focus, prospect)),
+    ruled_out: ruled_out(lineup, focus, prospects[focus]),
+  }
+}
+
+fn Card.new(performer: Performer) -> Card {
+  Performer { id, name, profile, .. } = performer
+  Card { id, name, ages: profile.ages, phone: profile.phone, about: profile.about }
+}
+
+fn seat(lineup: Lineup, part: Size, candidate_count: Int) -> Seat {
+  Seat {
+    part: lineup.family.parts[part],
+    actor: lineup.picks[part].map(actor => Card(lineup.performers[actor])),
+    span: lineup.spans().map(spans => spans[part]),
+    candidate_count,
+    trouble: match lineup.picks[part] {
+      some(actor) => obstacles.personal(lineup, part, actor)
+      none => if lineup.has_anyone_for(part) { none } else { "Nobody who suits it is free" }
+    },
+  }
+}
+
+fn candidate(lineup: Lineup, part: Size, prospect: Prospect) -> Candidate {
+  Candidate {
+    card: Card(lineup.performers[prospect.actor]),
+    span: lineup.span_with(part, prospect.actor) else panic("a prospect has an age that fits"),
+    days: prospect.days,
+  }
+}
+
+fn ruled_out(lineup: Lineup, part: Size, prospects: [Prospect]) -> List<RuledOut> {
+  var rest = List<RuledOut>()
+  for actor, performer in lineup.performers {
+    suits = performer.is_listed and pools.ages_for(lineup.family.parts[part], performer) is not none
+    if suits and not prospects.any(it => it.actor == actor) {
+      rest.push(RuledOut {
+        id: performer.id,
+        name: performer.name,
+        reason: obstacles.explain(lineup, part, actor),
+      })
+    }
+  }
+
+  rest.sorted_by(it => it.name)
+}

@@ -1,0 +1,42 @@
+// Why an actor isn't a candidate for a part, in words for the director.
+import ../share/days
+import ./lineup { Lineup }
+import ./pools
+
+// Gives what rules the actor out by themselves, whoever has the other parts.
+pub fn personal(lineup: Lineup, part: Size, actor: Size) -> Text? {
+  performer = lineup.performers[actor]
+  if not performer.is_listed { return "No longer on the roster" }
+  if pools.ages_for(lineup.family.parts[part], performer) is none {
+    return "Doesn't suit this part"
+  }
+
+  if lineup.chosen_day is some(day) and not performer.open_days.has(day) {
+    return "Not free on {days.short(day)}"
+  }
+
+  if performer.open_days.is_empty() { "Not free in this period" } else { none }
+}
+
+// Gives the reason for someone who is known not to be a candidate.
+pub fn explain(lineup: Lineup, part: Size, actor: Size) -> Text {
+  if lineup.picks.find(actor) is some(other) and other != part {
+    return "Already cast as {lineup.family.parts[other].name}"
+  }
+
+  if personal(lineup, part, actor) is some(reason) { return reason }
+  if lineup.span_with(part, actor) is none { return "No playing age fits the gaps" }
+  if not shares_a_day(lineup, part, actor) { return "No free day in common with the others" }
+  "Leaves nobody for another part"
+}
+
+fn shares_a_day(lineup: Lineup, part: Size, actor: Size) -> Bool {
+  var shared = copy lineup.performers[actor].open_days
+  for other, pick in lineup.picks {
+    if other != part and pick is some(relative) {
+      shared.retain(day => lineup.performers[relative].open_days.has(day))
+    }
+  }
+
+  not shared.is_empty()
+}

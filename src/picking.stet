@@ -1,0 +1,57 @@
+// A director pencils actors in, and chooses a day. None of this holds an actor or is shown to them.
+import calls
+import time { Date }
+import server/backend { Now, User }
+import ../share/days
+import ./access
+import ./cairo
+import ./lineup { Lineup }
+import ./obstacles
+import ./state { State }
+
+export mutation pick(user: User, edit db: State, now: Now, id: Text, part_id: Int, actor_id: Text) {
+  var open = access.casting(db, user, id)
+  lineup = Lineup(db, user, open, cairo.today(now))
+  part = lineup.part_with(part_id)
+  actor = lineup.performers.find_where(it => it.id == actor_id)
+    else fail calls.not_found("There's no such actor.")
+  if lineup.days_with(part, actor).is_empty() {
+    reason = obstacles.explain(lineup, part, actor)
+    fail calls.invalid("{lineup.performers[actor].name} can't take this part now. {reason}.")
+  }
+
+  open.casting.picks[part_id] = actor_id
+  open.save(edit db)
+}
+
+export mutation unpick(user: User, edit db: State, id: Text, part_id: Int) {
+  var open = access.casting(db, user, id)
+  _ = open.casting.picks.swap_remove(part_id)
+  open.save(edit db)
+}
+
+// Gives each open part in turn to whoever leaves the most days open.
+export mutation fill_the_rest(user: User, edit db: State, now: Now, id: Text) {
+  var open = access.casting(db, user, id)
+  var lineup = Lineup(db, user, open, cairo.today(now))
+  for part in 0..lineup.picks.size {
+    if lineup.picks[part] is not none { continue }
+    actor = lineup.prospects(part).first()?.actor
+      else fail calls.invalid("Nobody who is free can complete this family.")
+    lineup.pencil_in(part, actor)
+    open.casting.picks[lineup.family.parts[part].id] = lineup.performers[actor].id
+  }
+
+  open.save(edit db)
+}
+
+// With none, every day of the period counts again.
+export mutation choose_day(user: User, edit db: State, now: Now, id: Text, day: Date?) {
+  var open = access.casting(db, user, id)
+  if day is some(date) and not Lineup(db, user, open, cairo.today(now)).possible_days().has(date) {
+    fail calls.invalid("This family can't be completed on {days.short(date)}.")
+  }
+
+  open.casting.day = day
+  open.save(edit db)
+}
