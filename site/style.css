@@ -19,7 +19,7 @@
 .brand svg { color: var(--gold); background: var(--night) }
 .me { display: flex; align-items: center; gap: .5rem; color: inherit; text-decoration: none }
 h1 { font-size: 2rem }
-h2 { font-size: 1.3rem }
+h2 { font: 600 1.35rem var(--font-heading) }
 
 .compact { max-width: 36rem }
 .with-aside { display: grid; grid-template-columns: minmax(0, 1fr) 22rem; align-items: start; gap: 1.25rem }

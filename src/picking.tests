@@ -1,3 +1,4 @@
+import test_tabs { BrowserTab }
 import server/scenarios { TestClient, wait }
 import ./board { Board }
 import ./castings { director, grandmother, iftar, mother, son }
@@ -41,6 +42,8 @@ pub fn Agency.pick(self, part_id: Int, name: Str) {
 pub fn Agency.board(self, part_id: Int? = none) -> Board {
   @dina.send(Server.board.get(@id, part_id))
 }
+
+pub fn Agency.open_board(self) -> BrowserTab { @dina.open_tab("/castings/{@id}") }
 
 pub fn Agency.candidates(self, part_id: Int) -> List<Text> {
   @board(part_id).candidates.map(it => it.card.name)

@@ -4,6 +4,7 @@ import site
 import ../../src/account
 import ./layout { Layout, Shell }
 import ./account_screen
+import ./board_screen
 import ./brief_screens
 import ./free_days_screen
 import ./people_screen

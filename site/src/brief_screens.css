@@ -1,2 +1,3 @@
 .preview { position: sticky; top: 4.5rem }
 .templates { --gap: .4rem }
+form { max-width: none }

@@ -1,5 +1,4 @@
 // A calendar, whose caller draws each day.
-import icons { Icon }
 import time { Date }
 import ../../share/days
 import ./ramadan
@@ -16,7 +15,7 @@ pub view MonthGrid(first: Date, last: Date, cell: view(Date)) {
     for day in first.through(last) key day.day_number() {
       <div class="cell" style.grid-column="{column_of(day)}">
         cell(day)
-        if ramadan.includes(day) { <Icon name={icons.moon} class="crescent"/> }
+        if ramadan.includes(day) { <span class="crescent"></span> }
       </div>
     }
   </div>
@@ -27,7 +26,7 @@ pub fn month_title(month: time.YearMonth) -> Text {
 }
 
 pub view RamadanKey() {
-  <li><Icon name={icons.moon} class="crescent"/>"Ramadan (expected)"</li>
+  <li><span class="crescent"></span>"Ramadan (expected)"</li>
 }
 
 test "Saturday is the first column, and Friday the last" {

@@ -1,0 +1,93 @@
+// Where a director casts a family.
+import calls
+import icons { Icon }
+import router
+import time { Date }
+import widgets/dialog
+import widgets/tabs
+import ../../share/brief { Brief }
+import ../../src/board { Board }
+import ../../src/castings
+import ./age_chart { AgeChart, AgeRow }
+import ./candidates { Candidates }
+import ./family_table { FamilyTable }
+import ./layout { Shell }
+import ./next_step { NextStep }
+import ./shoot_facts { ShootFacts }
+import ./shooting_days { ShootingDays }
+
+view BoardScreen(id: Text, edit part: Int? = none) at "/castings/{id}" in Shell {
+  live board = await Server.board.get(id, @part)
+
+  // The days that the candidate under the pointer would leave.
+  var previewed: List<Date>? = none
+
+  // With no part in the address, the server moves on to the first that's open.
+  fn move_on(picked: Int) {
+    @part = if @board.seats.any(seat => seat.actor is none and seat.part.id != picked) {
+      none
+    } else {
+      picked
+    }
+
+    @previewed = none
+  }
+
+  <title>{@board.brief.shoot.title}</title>
+  <BoardHeader id={id} brief={@board.brief}/>
+  <FamilyTable board={@board} on.select={@part = value}>
+    <NextStep id={id} board={@board}/>
+  </FamilyTable>
+  <div class="with-aside">
+    <tabs.Panel id="seats" class="stack">
+      <Candidates id={id} board={@board} on.preview={@previewed = value} on.pick={move_on(value)}/>
+    </tabs.Panel>
+    <aside class="stack">
+      <ShootingDays id={id} board={@board} previewed={@previewed}/>
+      <PlayingAges board={@board}/>
+    </aside>
+  </div>
+}
+
+view BoardHeader(id: Text, brief: Brief) {
+  live decision = calls.deciding_on(brief)
+
+  <header>
+    <hgroup>
+      <h1 dir="auto">{brief.shoot.title}</h1>
+      <ShootFacts shoot={brief.shoot}/>
+    </hgroup>
+    <div class="row">
+      <a class="button" href="/castings/{id}/brief"><Icon name={icons.pencil}/>"Edit brief"</a>
+      <button
+        class="ghost"
+        on.click={
+          if await dialog.confirm(
+            "Delete {brief.shoot.title}?",
+            accept: "Delete casting",
+            is_destructive: true,
+          ) {
+            await Server.castings.delete(id, @decision.seen)
+            router.push("/")
+          }
+        }
+      >
+        "Delete"
+      </button>
+    </div>
+  </header>
+}
+
+view PlayingAges(board: Board) {
+  live rows = board.seats.map(seat => AgeRow {
+    id: seat.part.id,
+    name: seat.part.name,
+    wanted: seat.part.ages,
+    possible: seat.span,
+  })
+
+  <div class="card stack">
+    <hgroup><h2>"Playing ages"</h2><p>"What the gaps leave, with the cast so far."</p></hgroup>
+    <AgeChart rows={@rows}/>
+  </div>
+}

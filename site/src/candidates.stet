@@ -1,0 +1,78 @@
+// The actors who can take the part that's in focus, and those who can't.
+import avatar { Avatar }
+import time { Date }
+import ../../share/days
+import ../../src/board { Board, Candidate }
+import ../../src/picking
+
+// `on.pick` is given the part's id, once the pick is saved.
+pub view Candidates(id: Text, board: Board, on.preview: List<Date>?, on.pick: Int) {
+  live seat = board.seats[board.focus]
+
+  <header class="row">
+    <hgroup>
+      <h2>"Who can play " <bdi>{@seat.part.name}</bdi></h2>
+      <p>
+        "{@seat.part.gender?.label else "Anyone"}, {@seat.part.ages.label()}. Those who leave the most days open are first."
+      </p>
+    </hgroup>
+    if @seat.actor is some(actor) {
+      <button class="end" on.click={await Server.picking.unpick(id, @seat.part.id)}>
+        "Take {actor.name} out"
+      </button>
+    }
+  </header>
+  if board.candidates.is_empty() {
+    <p class="empty">"Nobody can take this part and still complete the family."</p>
+  }
+  <ul class="candidates">
+    for candidate in board.candidates key candidate.card.id {
+      <CandidateCard
+        candidate={candidate}
+        is_picked={@seat.actor?.id == candidate.card.id}
+        on.preview={on.preview(value)}
+        on.pick={
+          part_id = @seat.part.id
+          await Server.picking.pick(id, part_id, candidate.card.id)
+          await on.pick(part_id)
+        }
+      />
+    }
+  </ul>
+  if not board.ruled_out.is_empty() {
+    <details open={board.candidates.is_empty()}>
+      <summary>"{board.ruled_out.size} ruled out"</summary>
+      <ul class="list ruled-out">
+        for actor in board.ruled_out {
+          <li><div><bdi>{actor.name}</bdi></div><span class="muted">{actor.reason}</span></li>
+        }
+      </ul>
+    </details>
+  }
+}
+
+view CandidateCard(candidate: Candidate, is_picked: Bool, on.preview: List<Date>?, on.pick) {
+  live card = candidate.card
+
+  <li
+    class="card candidate"
+    class.is-picked={is_picked}
+    on.pointerenter={on.preview(candidate.days)}
+    on.pointerleave={on.preview(none)}
+  >
+    <Avatar name={@card.name} class="face" aria-hidden="true"/>
+    <div>
+      <h3><bdi>{@card.name}</bdi></h3>
+      <p class="ages">"Plays {@card.ages.label()}, and would be {candidate.span.label()}"</p>
+    </div>
+    <p class="about" dir="auto">{@card.about}</p>
+    <footer>
+      <span class="days">{days.summary(candidate.days)}</span>
+      if is_picked {
+        <span class="badge primary">"Penciled in"</span>
+      } else {
+        <button aria-label="Pencil in {@card.name}" on.click={await on.pick()}>"Pencil in"</button>
+      }
+    </footer>
+  </li>
+}
