@@ -6,6 +6,7 @@ import server/backend { User }
 import server/private_rows { Private }
 import ../share/profile { Profile }
 import ./account
+import ./offer { Offer, Placed }
 import ./roles { Role }
 import ./state { Casting, State }
 
@@ -23,24 +24,31 @@ pub fn own_profile(db: State, user: User) -> Profile? {
 
 // ## Directors
 
-// An actor who has a profile. `open_days` are those on which they could take a part.
+// An actor who has a profile. Of their free days, they hold a part on the `taken_days`, and could
+// take one on the `open_days`.
 pub data Performer {
   id: Text,
   name: Text,
   profile: Profile,
   is_listed: Bool,
   open_days: List<Date>,
+  taken_days: List<Date>,
 }
 
 // Everyone who has a profile, with their days from `first` to `last`.
 pub fn performers(db: State, user: User, first: Date, last: Date) -> List<Performer> {
   check_is_director(user)
-  db.actors.all().to_list().map(((id, actor)) => Performer {
-    id,
-    name: account.name_of(db, id),
-    profile: actor.profile,
-    is_listed: not db.unlisted.has(id),
-    open_days: db.free_days_of(id).filter(day => first <= day <= last),
+  db.actors.all().to_list().map(((id, actor)) => {
+    free = db.free_days_of(id).filter(day => first <= day <= last)
+    taken_days = free.filter(day => db.holds_a_part(id, day))
+    Performer {
+      id,
+      name: account.name_of(db, id),
+      profile: actor.profile,
+      is_listed: not db.unlisted.has(id),
+      open_days: free.filter(day => not taken_days.has(day)),
+      taken_days,
+    }
   })
 }
 
@@ -88,4 +96,19 @@ pub fn castings(db: State, user: User) -> List<OpenCasting> {
   }
 
   rows.reversed().filter_map(((id, stored)) => open_casting(user, id, stored))
+}
+
+// Returns none if the offer is for some other casting.
+pub fn offer_of_casting(open: OpenCasting, stored: Private<Offer>) -> Offer? {
+  claim if result is some(offer) { offer.terms.casting_id == open.id }
+
+  offer = try stored.read(private_rows.read_as(stored.owner))
+  if offer.terms.casting_id == open.id { offer } else { none }
+}
+
+// Every offer that has been made for the casting, whatever became of it.
+pub fn OpenCasting.offers(self, db: State) -> List<Placed> {
+  db.offers.all_with_key(it => it.casting, @id).to_list().filter_map(((key, stored)) => {
+    Placed { actor_id: key.0, number: key.1, offer: try offer_of_casting(self, stored) }
+  })
 }

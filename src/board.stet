@@ -1,20 +1,41 @@
 // All that a director sees while casting a family.
 import time { Date }
 import server/backend { Now, User }
-import ../share/ages { AgeRange }
+import ../share/ages { Age, AgeRange }
 import ../share/brief { Brief }
 import ../share/family { Part }
 import ./access { Performer }
+import ./account
 import ./cairo
 import ./lineup { Lineup, Prospect }
 import ./obstacles
+import ./offer { Placed, Status }
+import ./offering { Proposal }
 import ./pools
 import ./state { State }
 
 pub data Card { id: Text, name: Text, ages: AgeRange, phone: Text, about: Text }
 
+pub data SentOffer {
+  actor_id: Text,
+  number: Int,
+  actor_name: Text,
+  part_id: Int,
+  part_name: Text,
+  day: Date,
+  age: Age,
+  status: Status,
+}
+
 // `span` is the ages that the gaps leave for the part, and `trouble` says why it's stuck.
-pub data Seat { part: Part, actor: Card?, span: AgeRange?, candidate_count: Int, trouble: Text? }
+pub data Seat {
+  part: Part,
+  actor: Card?,
+  offer: SentOffer?,
+  span: AgeRange?,
+  candidate_count: Int,
+  trouble: Text?,
+}
 
 // `days` are those that would be left with this actor in the part.
 pub data Candidate { card: Card, span: AgeRange, days: List<Date> }
@@ -28,6 +49,8 @@ pub data Board {
   chosen_day: Date?,
   possible_days: List<Date>,
   seats: List<Seat>,
+  proposal: Proposal?,
+  history: List<SentOffer>,
 
   // The position of the seat that the rest is about.
   focus: Size,
@@ -49,7 +72,9 @@ export query get(user: User, db: State, now: Now, id: Text, part_id: Int?) -> Bo
     today,
     chosen_day: lineup.chosen_day,
     possible_days: lineup.possible_days(),
-    seats: List.filled_by(prospects.size, part => seat(lineup, part, prospects[part].size)),
+    seats: List.filled_by(prospects.size, part => seat(db, lineup, part, prospects[part].size)),
+    proposal: offering.proposal(lineup),
+    history: lineup.offers.map(placed => SentOffer(db, placed)),
     focus,
     candidates: prospects[focus].map(prospect => candidate(lineup, focus, prospect)),
     ruled_out: ruled_out(lineup, focus, prospects[focus]),
@@ -61,10 +86,25 @@ fn Card.new(performer: Performer) -> Card {
   Card { id, name, ages: profile.ages, phone: profile.phone, about: profile.about }
 }
 
-fn seat(lineup: Lineup, part: Size, candidate_count: Int) -> Seat {
+pub fn SentOffer.new(db: State, placed: Placed) -> SentOffer {
+  Placed { actor_id, number, offer } = placed
+  SentOffer {
+    actor_id,
+    number,
+    actor_name: account.name_of(db, actor_id),
+    part_id: offer.terms.part.id,
+    part_name: offer.terms.part.name,
+    day: offer.terms.day,
+    age: offer.terms.age,
+    status: offer.status,
+  }
+}
+
+fn seat(db: State, lineup: Lineup, part: Size, candidate_count: Int) -> Seat {
   Seat {
     part: lineup.family.parts[part],
     actor: lineup.picks[part].map(actor => Card(lineup.performers[actor])),
+    offer: lineup.held[part].map(placed => SentOffer(db, placed)),
     span: lineup.spans().map(spans => spans[part]),
     candidate_count,
     trouble: match lineup.picks[part] {

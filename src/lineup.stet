@@ -7,39 +7,76 @@ import ../share/ages { AgeRange }
 import ../share/family { Family }
 import ../share/playing_ages { Link }
 import ./access { OpenCasting, Performer }
+import ./matching { Player, Pool, Role }
 import ./narrowing { Day, Picks }
+import ./offer { Placed }
 import ./pools
 import ./state { State }
 
 pub type Lineup {
   pub readonly family: Family,
   pub readonly performers: List<Performer>,
+  pub readonly offers: List<Placed>,
+
+  // For each part, the offer that's waiting or accepted. Its actor is that part's pick.
+  pub readonly held: List<Placed?>,
   pub readonly picks: Picks,
   pub readonly chosen_day: Date?,
-  days: List<Day>,
+  days: List<Day> = [],
   links: List<Link>,
 }
 
 pub fn Lineup.new(db: State, user: User, open: OpenCasting, today: Date) -> Lineup {
-  (family, period) = (open.casting.brief.family, open.casting.brief.period)
+  (casting, offers) = (open.casting, open.offers(db))
+  (family, period) = (casting.brief.family, casting.brief.period)
   performers = access.performers(db, user, max(today, period.first), period.last)
-  Lineup {
-    family,
-    performers,
-    picks: family.parts.map(
-      part => performers.find_where(it => open.casting.picks.get(part.id) == it.id)
-    ),
-    chosen_day: if open.casting.day is some(day) and day >= today { day } else { none },
-    days: period.days_from(today).map(date => Day {
-      date,
-      pools: family.parts.map(part => pools.pool_for(part, performers, date)),
-    }),
-    links: family.links(),
-  }
+  held = family.parts.map(
+    part => offers.first_where(
+      it => it.offer.terms.part.id == part.id and it.offer.status.holds_day
+    )
+  )
+  picks: Picks = List.filled_by(held.size, part => {
+    actor_id = held[part]?.actor_id else try casting.picks.get(family.parts[part].id)
+    performers.find_where(it => it.id == actor_id)
+  })
+
+  // A day that has passed is forgotten, unless it was the day of the shoot.
+  is_fixed = held.any(it => it is not none)
+  chosen_day = if casting.day is some(day) and (is_fixed or day >= today) { day } else { none }
+  var lineup = Lineup { family, performers, offers, held, picks, chosen_day, links: family.links() }
+  dates = period.days_from(today).filter(date => not is_fixed or chosen_day == date)
+  lineup.days = dates.map(date => Day {
+    date,
+    pools: List.filled_by(picks.size, part => lineup.pool(part, date)),
+  })
+
+  lineup
 }
 
-pub fn Lineup.part_with(self, id: Int) -> Size {
-  @family.position_of(id) else fail calls.invalid("That part is no longer in the family.")
+fn Lineup.pool(self, part: Size, date: Date) -> Pool {
+  if @offered_age(part) is some(ages) and @picks[part] is some(actor) {
+    return [Player { actor, ages }]
+  }
+
+  pools.pool_for(@family.parts[part], @performers, date)
+}
+
+// An actor who has an offer keeps the age that's in it.
+fn Lineup.offered_age(self, part: Size) -> AgeRange? {
+  age = try @held[part]?.offer.terms.age
+  AgeRange { low: age, high: age }
+}
+
+pub fn Lineup.has_offers_out(self) -> Bool { @held.any(it => it is not none) }
+
+// Finds a part that the director may still pick an actor for.
+pub fn Lineup.open_part(self, id: Int) -> Size {
+  part = @family.position_of(id) else fail calls.invalid("That part is no longer in the family.")
+  if @held[part] is not none {
+    fail calls.invalid("That part is on offer. Withdraw the offer first.")
+  }
+
+  part
 }
 
 pub fn Lineup.pencil_in(edit self, part: Size, actor: Size) { @picks[part] = actor }
@@ -89,9 +126,10 @@ pub fn Lineup.span_with(self, part: Size, actor: Size) -> AgeRange? {
 fn Lineup.spans_of(self, picks: Picks) -> List<AgeRange>? {
   var ranges = List<AgeRange>()
   for i, part in @family.parts {
-    ranges.push(
-      if picks[i] is some(actor) { try pools.ages_for(part, @performers[actor]) } else { part.ages }
-    )
+    ranges.push(match picks[i] {
+      some(actor) => @offered_age(i) else try pools.ages_for(part, @performers[actor])
+      none => part.ages
+    })
   }
 
   playing_ages.spans(ranges, @links)
@@ -100,4 +138,10 @@ fn Lineup.spans_of(self, picks: Picks) -> List<AgeRange>? {
 // Whether anyone at all could take this part, whoever has the others.
 pub fn Lineup.has_anyone_for(self, part: Size) -> Bool {
   @days.any(day => @counts(day.date) and not day.pools[part].is_empty())
+}
+
+// The actors and their playing ages, once there's a day and the picks are a family on it.
+pub fn Lineup.cast_to_offer(self) -> List<Role>? {
+  if @picks.has(none) { return none }
+  narrowing.cast_to_offer(try @days.first_where(day => @chosen_day == day.date), @links, @picks)
 }

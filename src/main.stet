@@ -17,8 +17,13 @@ import ./people
 import ./routes
 import ./state { database }
 
-// Nothing else can look inside a saved casting.
-claim never uses private_rows.read_as except [access.open_casting]
+// Nothing else can look inside a saved casting or offer.
+claim never uses private_rows.read_as except [
+  access.open_casting,
+  access.offer_of_casting,
+  state.State.rules,
+  state.State.invariants,
+]
 
 fn main() {
   system.private_file_modes()  // so that this machine's other users can't read what it saves

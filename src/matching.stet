@@ -49,6 +49,8 @@ pub fn find_family(pools: [Pool], links: [Link]) -> List<Role>? {
 
     // Whoever can play this age already has a part. Either one of them moves here, or they don't.
     wanted = pool.first_where(it => it.ages.has(age)) else panic("the age came from this pool")
+
+    // allow(may-not-terminate): each way takes that actor out of at least one pool
     return find_family(giving(pools, part, wanted.actor), links)
       else find_family(denying(pools, part, wanted.actor), links)
   }
@@ -59,7 +61,7 @@ pub fn find_family(pools: [Pool], links: [Link]) -> List<Role>? {
 fn is_cast(cast: [Role], actor: Size) -> Bool { cast.any(role => role.actor == actor) }
 
 // The pools once `actor` has this part, and so no other.
-pub fn giving(pools: [Pool], part: Size, actor: Size) -> List<Pool> {
+fn giving(pools: [Pool], part: Size, actor: Size) -> List<Pool> {
   List.filled_by(pools.size, i => pools[i].filter(it => (it.actor == actor) == (i == part)))
 }
 

@@ -7,12 +7,14 @@ import ./pools
 pub fn personal(lineup: Lineup, part: Size, actor: Size) -> Text? {
   performer = lineup.performers[actor]
   if not performer.is_listed { return "No longer on the roster" }
+  if lineup.held[part] is not none { return none }
   if pools.ages_for(lineup.family.parts[part], performer) is none {
     return "Doesn't suit this part"
   }
 
   if lineup.chosen_day is some(day) and not performer.open_days.has(day) {
-    return "Not free on {days.short(day)}"
+    reason = if performer.taken_days.has(day) { "Holds another part" } else { "Not free" }
+    return "{reason} on {days.short(day)}"
   }
 
   if performer.open_days.is_empty() { "Not free in this period" } else { none }
@@ -33,7 +35,7 @@ pub fn explain(lineup: Lineup, part: Size, actor: Size) -> Text {
 fn shares_a_day(lineup: Lineup, part: Size, actor: Size) -> Bool {
   var shared = copy lineup.performers[actor].open_days
   for other, pick in lineup.picks {
-    if other != part and pick is some(relative) {
+    if other != part and lineup.held[other] is none and pick is some(relative) {
       shared.retain(day => lineup.performers[relative].open_days.has(day))
     }
   }

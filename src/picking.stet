@@ -12,7 +12,7 @@ import ./state { State }
 export mutation pick(user: User, edit db: State, now: Now, id: Text, part_id: Int, actor_id: Text) {
   var open = access.casting(db, user, id)
   lineup = Lineup(db, user, open, cairo.today(now))
-  part = lineup.part_with(part_id)
+  part = lineup.open_part(part_id)
   actor = lineup.performers.find_where(it => it.id == actor_id)
     else fail calls.not_found("There's no such actor.")
   if lineup.days_with(part, actor).is_empty() {
@@ -48,7 +48,12 @@ export mutation fill_the_rest(user: User, edit db: State, now: Now, id: Text) {
 // With none, every day of the period counts again.
 export mutation choose_day(user: User, edit db: State, now: Now, id: Text, day: Date?) {
   var open = access.casting(db, user, id)
-  if day is some(date) and not Lineup(db, user, open, cairo.today(now)).possible_days().has(date) {
+  lineup = Lineup(db, user, open, cairo.today(now))
+  if lineup.has_offers_out() and lineup.chosen_day is some(fixed) {
+    fail calls.invalid("Offers are out for {days.short(fixed)}. Withdraw them to change the day.")
+  }
+
+  if day is some(date) and not lineup.possible_days().has(date) {
     fail calls.invalid("This family can't be completed on {days.short(date)}.")
   }
 

@@ -6,6 +6,7 @@ import ./account_mail
 import ./board
 import ./castings
 import ./free_days
+import ./offering
 import ./people
 import ./picking
 import ./profiles
@@ -25,6 +26,7 @@ pub fn add(edit router: backend.Router) {
   board.add_routes(edit router)
   castings.add_routes(edit router)
   free_days.add_routes(edit router)
+  offering.add_routes(edit router)
   people.add_routes(edit router)
   picking.add_routes(edit router)
   profiles.add_routes(edit router)

@@ -7,6 +7,9 @@ import server/saved_state
 import server/store
 import ../share/brief { Brief }
 import ../share/profile { Profile }
+import ./cairo
+import ./offer { Offer, OfferIndexes, OfferKey }
+import ./offer_rules { inside }
 import ./roles { Role }
 
 pub type UserName = Text
@@ -33,11 +36,18 @@ pub type State {
 
   // Each belongs to its director.
   pub castings: store.Table<Text, Private<Casting>, store.InMemory, CastingIndexes> = store.Table(),
+
+  // Each belongs to its actor.
+  pub offers: store.Table<OfferKey, Private<Offer>, store.InMemory, OfferIndexes> = store.Table(),
 }
 
 pub State is store.Tables
 
 pub fn State.free_days_of(self, actor_id: Str) -> List<Date> { @free_days.get(actor_id) else [] }
+
+pub fn State.holds_a_part(self, actor_id: Str, day: Date) -> Bool {
+  @offers.count_by(it => it.held_day, (actor_id, day)) > 0
+}
 
 pub const database = saved_state.Database<State>.new()
 
@@ -58,7 +68,7 @@ pub State is saved_state.Stored {
   // This runs after every change, whichever mutation, job or sign-up made it. If a rule is broken,
   // nothing is saved.
   fn rules(before: State, after: State, edit tx: saved_state.Tx) {
-    State { names, actors, free_days, unlisted, castings } = after
+    State { names, actors, free_days, unlisted, castings, offers } = after
 
     only_own_name = names.all_changes(before.names, (member_id, _, _) => member_id == tx.user_id)
     tx.guard_rule(
@@ -85,6 +95,30 @@ pub State is saved_state.Stored {
     kept_castings =
       tx.keeps_rule("only its director or an admin can change a casting", only_own_castings)
     proved require kept_castings
+
+    only_families = offers.all_changes(before.offers, (_, was, now) => {
+      if was is not none { return true }
+      casting_id = inside(now else return true).terms.casting_id
+      offer_rules.is_whole_family(after, casting_id)
+        and offer_rules.offers_agree(after, casting_id, cairo.today(tx.now))
+    })
+
+    tx.guard_rule(
+      "only a whole family is offered, whose ages fit and who share a free day",
+      only_families,
+    )
+  }
+
+  // This runs after every change too, and a new release tests it on all the rows that it starts
+  // with.
+  fn invariants(before: State, after: State, edit checks: saved_state.Checks) {
+    never_two_parts = after.offers.all_changes(before.offers, (key, _, now) => {
+      offer = inside(now else return true)
+      not offer.status.holds_day
+        or after.offers.count_by(it => it.held_day, (key.0, offer.terms.day)) <= 1
+    })
+
+    checks.guard_rule("nobody holds two parts on one day", never_two_parts)
   }
 }
 

@@ -1,25 +1,53 @@
 // These tests break each rule in `State.rules` on purpose. The mutations never do, so nothing else
 // would notice if a rule were weakened or removed.
-import ../share/ages { AgeRange }
-import ./castings { iftar }
+import ./castings { ages, iftar }
+import ./free_days { march }
+import ./offer { Terms }
 
 const shoot_day = Date { year: 2027, month: 3, day: 8 }
-const woman = Profile { gender: :woman, ages: AgeRange { low: 30, high: 45 } }
+const woman = Profile { gender: :woman, ages: ages(30, 45) }
 
+// Dina has two castings of `iftar` for the same day, and three actors are free on it.
 fn sample_state() -> State {
   var sample = State {}
+  sample.actors.put("samia", Actor { profile: Profile { gender: :woman, ages: ages(55, 70) } })
   sample.actors.put("mona", Actor { profile: woman })
-  sample.castings.put("iftar", Private("dina", Casting { brief: iftar() }))
+  sample.actors.put("omar", Actor { profile: Profile { gender: :man, ages: ages(18, 22) } })
+  for id in ["samia", "mona", "omar"] { sample.free_days.put(id, [shoot_day]) }
+  for id in ["iftar", "suhoor"] {
+    sample.castings.put(id, Private("dina", Casting { brief: iftar(), day: shoot_day }))
+  }
+
   sample
 }
 
-// Returns whether the rules let `user_id` make this edit to the sample.
-fn is_allowed(user_id: Str, role: Role = :actor, make_edit: fn(edit State)) -> Bool {
-  before = sample_state()
-  var after = copy before, tx = saved_state.fake_tx(user_id, Moment.epoch(), role.rank())
+// Saves an offer for each part in turn, without any of the checks that sending makes.
+fn force_offers(edit db: State, casting_id: Str, cast: [(Str, Int)], day: Date = shoot_day) {
+  for i, (actor_id, age) in cast {
+    terms = Terms { casting_id, director_id: "dina", part: iftar().family.parts[i % 3], day, age }
+    offer = Offer { terms, shoot: iftar().shoot, family_size: 3 }
+    db.offers.insert((actor_id, db.offers.count_under(actor_id) + 1), Private(actor_id, offer))
+  }
+}
+
+const family: [(Str, Int)] = [("samia", 63), ("mona", 42), ("omar", 20)]
+
+// Gives the first rule that's broken if `user_id` makes this edit.
+fn broken_by(
+  before: State,
+  user_id: Str,
+  role: Role,
+  make_edit: fn(edit State),
+  today: Date = march(1),
+) -> Text? {
+  var after = copy before, tx = saved_state.fake_tx(user_id, today.start_of_day(), role.rank())
   make_edit(edit after)
   saved_state.run_rules(before, after, edit tx)
-  tx.broken_rule is none
+  tx.broken_rule.map(rule => "{rule.text()}")
+}
+
+fn is_allowed(user_id: Str, role: Role = :actor, make_edit: fn(edit State)) -> Bool {
+  broken_by(sample_state(), user_id, role, make_edit) is none
 }
 
 test "only a director can set someone else's name" {
@@ -32,8 +60,8 @@ test "only an actor can change their profile or their free days" {
   changed = Actor { profile: Profile { ..woman, about: "Sings" } }
   expect is_allowed("mona", db => db.actors.put("mona", changed))
   expect not is_allowed("omar", each(:actor, :admin), db => db.actors.put("mona", changed))
-  expect is_allowed("mona", db => db.free_days.put("mona", [shoot_day]))
-  expect not is_allowed("dina", :admin, db => db.free_days.put("mona", [shoot_day]))
+  expect is_allowed("mona", db => db.free_days.put("mona", []))
+  expect not is_allowed("dina", :admin, db => db.free_days.put("mona", []))
 }
 
 test "only its director or an admin can change a casting" {
@@ -51,4 +79,41 @@ test "only its director or an admin can change a casting" {
 test "only a director can take someone off the roster" {
   expect is_allowed("dina", :director, db => db.unlisted.put("mona", ()))
   expect not is_allowed("omar", db => db.unlisted.put("mona", ()))
+}
+
+fn is_offerable(before: State, cast: [(Str, Int)], day: Date = shoot_day) -> Bool {
+  broken_by(before, "dina", :director, db => force_offers(edit db, "iftar", cast, day)) is none
+}
+
+test "a family is offered only at ages that satisfy all the gaps, the parts and the actors" {
+  expect is_offerable(sample_state(), family)
+
+  // In turn these break the first gap at each end, the second gap, and Mona's range.
+  (samia, mona, omar) = each((61, 42, 20), (68, 42, 20), (63, 42, 21), (67, 46, 20))
+  expect not is_offerable(sample_state(), [("samia", samia), ("mona", mona), ("omar", omar)])
+}
+
+test "a family is offered only whole, with one suitable actor to each part" {
+  var before = sample_state()
+  before.actors.put("nadia", Actor { profile: Profile { gender: :woman, ages: ages(18, 70) } })
+  before.free_days.put("nadia", [shoot_day])
+  expect not is_offerable(before, family[..2])
+  expect not is_offerable(before, family + [("nadia", 63)])
+  expect not is_offerable(before, family[..2] + [("nadia", 20)])
+}
+
+test "a family is offered only for the casting's day, and only if everyone is free on it" {
+  var before = sample_state()
+  for id in ["samia", "mona", "omar"] { before.free_days.put(id, [shoot_day, march(9)]) }
+  expect not is_offerable(before, family, march(9))
+  before.free_days.put("omar", [march(9)])
+  expect not is_offerable(before, family)
+}
+
+test "nobody holds two parts on one day, in one family or in two" {
+  var before = sample_state()
+  before.actors.put("mona", Actor { profile: Profile { gender: :woman, ages: ages(30, 70) } })
+  expect not is_offerable(before, [("mona", 63), ("mona", 42), ("omar", 20)])
+  force_offers(edit before, "suhoor", family)
+  expect not is_offerable(before, family)
 }

@@ -1,0 +1,45 @@
+// An offer of one part to one actor, as it's saved. It has a copy of all that the actor may know,
+// so that nothing they call needs to look at a casting.
+import time { Date }
+import server/private_rows { Private }
+import server/store
+import ../share/ages { Age }
+import ../share/brief { Shoot }
+import ../share/family { Part }
+import ../share/profile { Profile }
+
+// An offer holds the actor's day from when it's made, so that two directors can't both get a yes.
+pub table Status | holds_day: Bool {
+  waiting        | true
+  accepted       | true
+  declined       | false
+  pulled_out     | false
+  withdrawn      | false
+}
+
+// What the actor is asked to agree to.
+pub data Terms { casting_id: Text, director_id: Text, part: Part, day: Date, age: Age }
+
+pub fn Terms.suit(self, profile: Profile) -> Bool {
+  profile.ages.has(@age) and (@part.gender is none or @part.gender == profile.gender)
+}
+
+// `shoot` and `family_size` follow the brief.
+pub data Offer { terms: Terms, shoot: Shoot, family_size: Int, status: Status = :waiting }
+
+// The actor's id, and a count of their own offers. An id that all actors shared would let them
+// count each other's.
+pub type OfferKey = (Text, Int)
+
+pub data Placed { actor_id: Text, number: Int, offer: Offer }
+
+pub data OfferIndexes { casting: store.Index<Text>, held_day: store.Index<(Text, Date)> }
+
+pub OfferIndexes is store.Indexes<OfferKey, Private<Offer>> {
+  fn add_keys(edit self, key: OfferKey, stored: Private<Offer>) {
+    offer = stored.read_for_index(@casting)
+    (casting_id, day, status) = (copy offer.terms.casting_id, offer.terms.day, offer.status)
+    @casting.add(casting_id)
+    if status.holds_day { @held_day.add((key.0, day)) }
+  }
+}

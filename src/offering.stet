@@ -1,0 +1,79 @@
+// A director offers a family its parts.
+import calls { Seen }
+import time { Date }
+import server/backend { Tx, User }
+import server/private_rows { Private }
+import ../share/ages { Age }
+import ../share/family { Part }
+import ./access { OpenCasting }
+import ./cairo
+import ./lineup { Lineup }
+import ./obstacles
+import ./offer { Offer, Terms }
+import ./state { State }
+
+pub data ProposedOffer { part: Part, actor_id: Text, actor_name: Text, age: Age }
+
+// The offers that would go out. It leaves out the parts that are on offer already.
+pub data Proposal { day: Date, offers: List<ProposedOffer> }
+
+// It's none until there's a day, and a whole family for it in which someone is only penciled in.
+pub fn proposal(lineup: Lineup) -> Proposal? {
+  var offers = List<ProposedOffer>()
+  for part, role in try lineup.cast_to_offer() {
+    if lineup.held[part] is not none { continue }
+    performer = lineup.performers[role.actor]
+    offers.push(ProposedOffer {
+      part: lineup.family.parts[part],
+      actor_id: performer.id,
+      actor_name: performer.name,
+      age: role.age,
+    })
+  }
+
+  if offers.is_empty() { none } else { Proposal { day: try lineup.chosen_day, offers } }
+}
+
+// `seen` comes from the browser, so it's only compared. The offers are worked out again here.
+export mutation send(user: User, edit db: State, edit tx: Tx, id: Text, seen: Seen<Proposal>) {
+  var open = access.casting(db, user, id)
+  lineup = Lineup(db, user, open, cairo.today(tx.now))
+  proposed = proposal(lineup) else fail calls.invalid(why_not(lineup))
+  seen.check_unchanged(proposed)
+
+  for line in proposed.offers {
+    key = (line.actor_id, db.offers.count_under(line.actor_id) + 1)
+    db.offers.insert(key, Private(line.actor_id, offer_for(open, line, proposed.day)))
+  }
+
+  open.casting.picks.clear()
+  open.save(edit db)
+}
+
+fn offer_for(open: OpenCasting, line: ProposedOffer, day: Date) -> Offer {
+  brief = open.casting.brief
+  Offer {
+    terms: Terms {
+      casting_id: open.id,
+      director_id: open.director_id,
+      part: line.part,
+      day,
+      age: line.age,
+    },
+    shoot: brief.shoot,
+    family_size: brief.family.parts.size,
+  }
+}
+
+fn why_not(lineup: Lineup) -> Text {
+  if lineup.held.all(held => held is not none) { return "These offers have already been sent." }
+  if lineup.picks.has(none) { return "Fill every part before you send the offers." }
+  if lineup.chosen_day is none { return "Choose a shooting day before you send the offers." }
+  for part, pick in lineup.picks {
+    if pick is some(actor) and obstacles.personal(lineup, part, actor) is some(reason) {
+      return "Nothing was sent, because of {lineup.performers[actor].name}. {reason}."
+    }
+  }
+
+  "Nothing was sent, because these actors' ages no longer fit the gaps."
+}
