@@ -6,7 +6,7 @@ import server/backend { User }
 import server/private_rows { Private }
 import ../share/profile { Profile }
 import ./account
-import ./offer { Offer, Placed }
+import ./offer { Offer, Placed, Terms }
 import ./roles { Role }
 import ./state { Casting, State }
 
@@ -20,6 +20,34 @@ pub fn check_is_actor(user: User) {
 pub fn own_profile(db: State, user: User) -> Profile? {
   check_is_actor(user)
   db.actors.get(user.id)?.profile
+}
+
+// Returns none if the offer is someone else's.
+pub fn read_own(user: User, stored: Private<Offer>) -> Offer? {
+  claim if result is not none { stored.owner == user.id }
+
+  stored.read(private_rows.read_as(user.id))
+}
+
+// Someone who has become a director keeps the offers that they had as an actor.
+pub fn own_offers(db: State, user: User) -> List<Placed> {
+  db.offers.all().under(user.id).to_list().filter_map(((key, stored)) => {
+    Placed { actor_id: user.id, number: key.1, offer: try read_own(user, stored) }
+  })
+}
+
+pub fn own_offer(db: State, user: User, number: Int) -> Placed {
+  if db.offers.get((user.id, number)) is some(stored) and read_own(user, stored) is some(offer) {
+    return Placed { actor_id: user.id, number, offer }
+  }
+
+  fail calls.not_found("You have no such offer.")
+}
+
+// The terms of the parts that they hold from `today` on.
+pub fn own_commitments(db: State, user: User, today: Date) -> List<Terms> {
+  held = own_offers(db, user).filter(it => it.offer.status.holds_day)
+  held.map(it => it.offer.terms).filter(terms => terms.day >= today)
 }
 
 // ## Directors

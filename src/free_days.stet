@@ -2,6 +2,7 @@
 import calls
 import time { Date }
 import server/backend { Now, Tx, User }
+import ../share/days { short }
 import ./access
 import ./cairo
 import ./state { State }
@@ -21,6 +22,10 @@ export mutation set(user: User, edit db: State, edit tx: Tx, days: List<Date>, i
   if days.any(day => day < today) { fail calls.invalid("That day has passed.") }
   if days.any(day => day > last_day) {
     fail calls.invalid("You can only mark days up to a year ahead.")
+  }
+
+  if not is_free and days.first_where(day => db.holds_a_part(user.id, day)) is some(held) {
+    fail calls.invalid("You hold a part on {short(held)}. Give it up first if you aren't free.")
   }
 
   (named, free) = (Set.of(days), Set.of(db.free_days_of(user.id)))

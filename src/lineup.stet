@@ -58,7 +58,19 @@ fn Lineup.pool(self, part: Size, date: Date) -> Pool {
     return [Player { actor, ages }]
   }
 
-  pools.pool_for(@family.parts[part], @performers, date)
+  var pool = pools.pool_for(@family.parts[part], @performers, date)
+  pool.retain(player => not @has_turned_down(part, player.actor, date))
+  pool
+}
+
+// Someone who has said no isn't asked again for the same part on the same day.
+pub fn Lineup.has_turned_down(self, part: Size, actor: Size, date: Date) -> Bool {
+  @offers.any(placed => {
+    placed.offer.status.is_turned_down()
+      and placed.actor_id == @performers[actor].id
+      and placed.offer.terms.part.id == @family.parts[part].id
+      and placed.offer.terms.day == date
+  })
 }
 
 // An actor who has an offer keeps the age that's in it.
@@ -95,7 +107,7 @@ pub fn Lineup.days_with(self, part: Size, actor: Size?) -> List<Date> {
   })
 }
 
-fn Lineup.counts(self, date: Date) -> Bool { @chosen_day is none or @chosen_day == date }
+pub fn Lineup.counts(self, date: Date) -> Bool { @chosen_day is none or @chosen_day == date }
 
 fn Lineup.picks_with(self, part: Size, actor: Size?) -> Picks {
   var picks = copy @picks

@@ -19,6 +19,7 @@ import ./state { database }
 
 // Nothing else can look inside a saved casting or offer.
 claim never uses private_rows.read_as except [
+  access.read_own,
   access.open_casting,
   access.offer_of_casting,
   state.State.rules,

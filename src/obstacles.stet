@@ -17,6 +17,12 @@ pub fn personal(lineup: Lineup, part: Size, actor: Size) -> Text? {
     return "{reason} on {days.short(day)}"
   }
 
+  days_left = performer.open_days.filter(day => lineup.counts(day))
+  if days_left.first() is some(day)
+      and days_left.all(it => lineup.has_turned_down(part, actor, it)) {
+    return "Turned it down for {days.short(day)}"
+  }
+
   if performer.open_days.is_empty() { "Not free in this period" } else { none }
 }
 

@@ -17,6 +17,8 @@ pub table Status | holds_day: Bool {
   withdrawn      | false
 }
 
+pub fn Status.is_turned_down(self) -> Bool { self is :declined | :pulled_out }
+
 // What the actor is asked to agree to.
 pub data Terms { casting_id: Text, director_id: Text, part: Part, day: Date, age: Age }
 
@@ -33,13 +35,19 @@ pub type OfferKey = (Text, Int)
 
 pub data Placed { actor_id: Text, number: Int, offer: Offer }
 
-pub data OfferIndexes { casting: store.Index<Text>, held_day: store.Index<(Text, Date)> }
+pub data OfferIndexes {
+  // also by casting
+  casting: store.Index<Text>,
+  accepted: store.Index<Text>,
+  held_day: store.Index<(Text, Date)>,
+}
 
 pub OfferIndexes is store.Indexes<OfferKey, Private<Offer>> {
   fn add_keys(edit self, key: OfferKey, stored: Private<Offer>) {
     offer = stored.read_for_index(@casting)
     (casting_id, day, status) = (copy offer.terms.casting_id, offer.terms.day, offer.status)
     @casting.add(casting_id)
+    if status is :accepted { @accepted.add(casting_id) }
     if status.holds_day { @held_day.add((key.0, day)) }
   }
 }

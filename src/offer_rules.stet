@@ -2,7 +2,8 @@
 // mistake there.
 import time { Date }
 import server/private_rows { Private }
-import ./offer { Offer, Placed }
+import server/saved_state { Tx }
+import ./offer { Offer, Placed, Status }
 import ./state { Casting, State }
 
 // Only the rules may call this, as main.stet claims.
@@ -10,6 +11,46 @@ pub fn inside<T>(stored: Private<T>) -> read T {
   from stored
 
   stored.read(private_rows.read_as(stored.owner)) else panic("a row's owner can read it")
+}
+
+type Mover = actor | director
+
+// Who can take an offer from one status to another. One that's being made has no status yet.
+table mover(from: Status?, to: Status) -> Mover? {
+  none                              | :waiting               => :director
+  some(:waiting)                    | :accepted or :declined => :actor
+  some(:accepted)                   | :pulled_out            => :actor
+  some(:waiting) or some(:accepted) | :withdrawn             => :director
+  _                                 | _                      => none
+}
+
+// An offer is never removed, since it's the actor's record too.
+pub fn is_proper_step(
+  tx: Tx,
+  today: Date,
+  actor_id: Str,
+  was: Private<Offer>?,
+  now: Private<Offer>?,
+) -> Bool {
+  stored = now else return false
+  (offer, previous) = (inside(stored), was.map(it => copy inside(it)))
+  if stored.owner != actor_id or offer.terms.day < today { return false }
+  if previous is some(earlier) and earlier.terms != offer.terms { return false }
+
+  is_director = state.may_direct(tx, offer.terms.director_id)
+  if previous?.status == offer.status { return is_director }  // The brief has been edited.
+  match mover(previous?.status, offer.status) {
+    some(:actor) => tx.user_id == actor_id
+    some(:director) => is_director
+    none => false
+  }
+}
+
+pub fn can_keep_offers(db: State, actor_id: Str, today: Date) -> Bool {
+  db.offers.all().under(actor_id).values().all(stored => {
+    offer = inside(stored)
+    not offer.status.holds_day or offer.terms.day < today or fits_actor(db, actor_id, offer)
+  })
 }
 
 // Whether the casting's offers are for a whole family, with one actor to each part.
@@ -24,7 +65,9 @@ pub fn is_whole_family(db: State, casting_id: Str) -> Bool {
 pub fn offers_agree(db: State, casting_id: Str, today: Date) -> Bool {
   held = held_offers(db, casting_id).filter(it => it.offer.terms.day >= today)
   casting = inside(db.castings.get(casting_id) else return held.is_empty())
-  held.all(placed => fits_part(casting, placed.offer) and fits_actor(db, placed))
+  held.all(
+    placed => fits_part(casting, placed.offer) and fits_actor(db, placed.actor_id, placed.offer)
+  )
     and casting.brief.family.gaps.all(gap => {
       older = age_of(held, gap.older) else return true
       younger = age_of(held, gap.younger) else return true
@@ -50,8 +93,7 @@ fn fits_part(casting: Casting, offer: Offer) -> Bool {
     and terms.part.ages.low <= terms.age <= terms.part.ages.high
 }
 
-fn fits_actor(db: State, placed: Placed) -> Bool {
-  actor = db.actors.get(placed.actor_id) else return false
-  placed.offer.terms.suit(actor.profile)
-    and db.free_days_of(placed.actor_id).has(placed.offer.terms.day)
+fn fits_actor(db: State, actor_id: Str, offer: Offer) -> Bool {
+  actor = db.actors.get(actor_id) else return false
+  offer.terms.suit(actor.profile) and db.free_days_of(actor_id).has(offer.terms.day)
 }

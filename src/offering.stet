@@ -2,14 +2,13 @@
 import calls { Seen }
 import time { Date }
 import server/backend { Tx, User }
-import server/private_rows { Private }
 import ../share/ages { Age }
 import ../share/family { Part }
 import ./access { OpenCasting }
 import ./cairo
 import ./lineup { Lineup }
 import ./obstacles
-import ./offer { Offer, Terms }
+import ./offer { Offer, Placed, Terms }
 import ./state { State }
 
 pub data ProposedOffer { part: Part, actor_id: Text, actor_name: Text, age: Age }
@@ -42,8 +41,12 @@ export mutation send(user: User, edit db: State, edit tx: Tx, id: Text, seen: Se
   seen.check_unchanged(proposed)
 
   for line in proposed.offers {
-    key = (line.actor_id, db.offers.count_under(line.actor_id) + 1)
-    db.offers.insert(key, Private(line.actor_id, offer_for(open, line, proposed.day)))
+    number = db.offers.count_under(line.actor_id) + 1
+    db.put_offer(Placed {
+      actor_id: line.actor_id,
+      number,
+      offer: offer_for(open, line, proposed.day),
+    })
   }
 
   open.casting.picks.clear()

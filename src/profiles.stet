@@ -1,15 +1,25 @@
 // An actor's own profile.
 import calls { Edit }
-import server/backend { User }
+import server/backend { Tx, User }
+import ../share/days
 import ../share/profile { Profile }
 import ./access
+import ./cairo
 import ./state { Actor, State }
 
 export query mine(user: User, db: State) -> Profile? { access.own_profile(db, user) }
 
-export mutation save(user: User, edit db: State, change: Edit<Profile?>) -> Profile? {
+export mutation save(user: User, edit db: State, edit tx: Tx, change: Edit<Profile?>) -> Profile? {
   profile = change.over(access.own_profile(db, user))
     else fail calls.invalid("Say which ages you can play.")
+  for terms in access.own_commitments(db, user, cairo.today(tx.now)) {
+    if not terms.suit(profile) {
+      fail calls.invalid(
+        "You hold the part of {terms.part.name}, aged {terms.age}, on {days.short(terms.day)}. Give it up first, or keep your profile fit for it."
+      )
+    }
+  }
+
   db.actors.put(user.id, Actor { profile })
   profile
 }

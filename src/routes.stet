@@ -3,6 +3,7 @@ import server/backend
 import server/http
 import ./account
 import ./account_mail
+import ./answering
 import ./board
 import ./castings
 import ./free_days
@@ -23,6 +24,7 @@ pub fn config() -> http.Config {
 // A file's add_routes serves its queries and mutations.
 pub fn add(edit router: backend.Router) {
   account.add_routes(edit router)
+  answering.add_routes(edit router)
   board.add_routes(edit router)
   castings.add_routes(edit router)
   free_days.add_routes(edit router)

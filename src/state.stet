@@ -8,7 +8,7 @@ import server/store
 import ../share/brief { Brief }
 import ../share/profile { Profile }
 import ./cairo
-import ./offer { Offer, OfferIndexes, OfferKey }
+import ./offer { Offer, OfferIndexes, OfferKey, Placed }
 import ./offer_rules { inside }
 import ./roles { Role }
 
@@ -47,6 +47,10 @@ pub fn State.free_days_of(self, actor_id: Str) -> List<Date> { @free_days.get(ac
 
 pub fn State.holds_a_part(self, actor_id: Str, day: Date) -> Bool {
   @offers.count_by(it => it.held_day, (actor_id, day)) > 0
+}
+
+pub fn State.put_offer(edit self, placed: Placed) {
+  @offers.put((placed.actor_id, placed.number), Private(placed.actor_id, placed.offer))
 }
 
 pub const database = saved_state.Database<State>.new()
@@ -96,17 +100,37 @@ pub State is saved_state.Stored {
       tx.keeps_rule("only its director or an admin can change a casting", only_own_castings)
     proved require kept_castings
 
+    today = cairo.today(tx.now)
+    only_proper_steps = offers.all_changes(before.offers, (key, was, now) => {
+      offer_rules.is_proper_step(tx, today, key.0, was, now)
+    })
+
+    tx.guard_rule(
+      "an offer keeps its terms, and is moved on only by the right person, in time",
+      only_proper_steps,
+    )
+
     only_families = offers.all_changes(before.offers, (_, was, now) => {
       if was is not none { return true }
       casting_id = inside(now else return true).terms.casting_id
       offer_rules.is_whole_family(after, casting_id)
-        and offer_rules.offers_agree(after, casting_id, cairo.today(tx.now))
+        and offer_rules.offers_agree(after, casting_id, today)
     })
 
     tx.guard_rule(
       "only a whole family is offered, whose ages fit and who share a free day",
       only_families,
     )
+
+    actors_stay_able = actors.all_changes(
+      before.actors,
+      (id, _, _) => offer_rules.can_keep_offers(after, id, today),
+    )
+      and free_days.all_changes(
+        before.free_days,
+        (id, _, _) => offer_rules.can_keep_offers(after, id, today),
+      )
+    tx.guard_rule("an actor stays free and able to play the parts that they hold", actors_stay_able)
   }
 
   // This runs after every change too, and a new release tests it on all the rows that it starts
@@ -122,6 +146,6 @@ pub State is saved_state.Stored {
   }
 }
 
-fn may_direct(tx: saved_state.Tx, director_id: Text?) -> Bool {
+pub fn may_direct(tx: saved_state.Tx, director_id: Text?) -> Bool {
   tx.role >= Role.admin.rank() or (tx.role >= Role.director.rank() and director_id == tx.user_id)
 }

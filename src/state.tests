@@ -2,7 +2,7 @@
 // would notice if a rule were weakened or removed.
 import ./castings { ages, iftar }
 import ./free_days { march }
-import ./offer { Terms }
+import ./offer { Status, Terms }
 
 const shoot_day = Date { year: 2027, month: 3, day: 8 }
 const woman = Profile { gender: :woman, ages: ages(30, 45) }
@@ -116,4 +116,62 @@ test "nobody holds two parts on one day, in one family or in two" {
   expect not is_offerable(before, [("mona", 63), ("mona", 42), ("omar", 20)])
   force_offers(edit before, "suhoor", family)
   expect not is_offerable(before, family)
+}
+
+fn with_offers() -> State {
+  var sample = sample_state()
+  force_offers(edit sample, "iftar", family)
+  sample
+}
+
+fn change_monas_offer(edit db: State, change: fn(edit Offer)) {
+  var offer = copy inside(db.offers.get(("mona", 1)) else never)
+  change(edit offer)
+  db.put_offer(Placed { actor_id: "mona", number: 1, offer })
+}
+
+test "only the actor answers an offer, and only its director or an admin withdraws it" {
+  (user_id, role) = each(
+    ("mona", Role.actor),
+    ("omar", Role.actor),
+    ("dina", Role.director),
+    ("tarek", Role.director),
+    ("boss", Role.admin),
+  )
+  status = each(Status.accepted, Status.declined, Status.pulled_out, Status.withdrawn)
+  is_proper = match status {
+    :accepted | :declined => user_id == "mona"
+    :withdrawn => user_id is "dina" | "boss"
+    else => false
+  }
+
+  expect is_proper
+    == (broken_by(with_offers(), user_id, role, db => change_monas_offer(edit db, it => {
+      it.status = status
+    })) is none)
+}
+
+test "an offer keeps its terms, is never removed, and doesn't change after its day" {
+  before = with_offers()
+  expect broken_by(before, "dina", :director, db => change_monas_offer(edit db, it => {
+    it.terms.part.fee = 1
+  })) is not none
+
+  expect broken_by(before, "boss", :admin, db => db.offers.remove(("mona", 1))) is not none
+
+  today = march(each(8, 9))
+  broken = broken_by(
+    before,
+    "mona",
+    :actor,
+    db => change_monas_offer(edit db, it => { it.status = :accepted }),
+    today,
+  )
+  expect (broken is none) == (today == shoot_day)
+}
+
+test "an actor stays free and able to play the parts that they hold" {
+  younger = Actor { profile: Profile { gender: :woman, ages: ages(30, 41) } }
+  expect broken_by(with_offers(), "mona", :actor, db => db.actors.put("mona", younger)) is not none
+  expect broken_by(with_offers(), "mona", :actor, db => db.free_days.put("mona", [])) is not none
 }

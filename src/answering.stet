@@ -1,0 +1,91 @@
+// An actor's own offers. Nothing here says who else has, had or might have had a part.
+import calls { Seen }
+import time { Date }
+import server/backend { Now, Tx, User }
+import ../share/ages { Age }
+import ../share/brief { Shoot }
+import ../share/days
+import ./access
+import ./account
+import ./cairo
+import ./offer { Placed, Status }
+import ./state { State }
+
+// All that an actor's answer depends on.
+pub data Details {
+  number: Int,
+  part: Text,
+  day: Date,
+  age: Age,
+  fee: Int?,
+  shoot: Shoot,
+  status: Status,
+}
+
+// `is_confirmed` means that this actor and the rest of the family have all accepted.
+pub data MyOffer { details: Details, director: Text, is_past: Bool, is_confirmed: Bool }
+
+pub type Answer = accept | decline | pull_out
+
+fn Details.new(placed: Placed) -> Details {
+  (terms, shoot, status) = (placed.offer.terms, placed.offer.shoot, placed.offer.status)
+  Details {
+    number: placed.number,
+    part: terms.part.name,
+    day: terms.day,
+    age: terms.age,
+    fee: terms.part.fee,
+    shoot,
+    status,
+  }
+}
+
+// They're in the order of their days.
+export query mine(user: User, db: State, now: Now) -> List<MyOffer> {
+  today = cairo.today(now)
+  offers = access.own_offers(db, user).map(placed => MyOffer {
+    details: Details(placed),
+    director: account.name_of(db, placed.offer.terms.director_id),
+    is_past: placed.offer.terms.day < today,
+    is_confirmed: placed.offer.status is :accepted
+      and db.offers.count_by(it => it.accepted, placed.offer.terms.casting_id)
+        == placed.offer.family_size,
+  })
+
+  offers.sorted_by(it => it.details.day)
+}
+
+export mutation answer(
+  user: User,
+  edit db: State,
+  edit tx: Tx,
+  seen: Seen<Details>,
+  answer: Answer,
+) {
+  var placed = access.own_offer(db, user, seen.value.number)
+  day = placed.offer.terms.day
+  if day < cairo.today(tx.now) {
+    fail calls.invalid("That was for {days.short(day)}, which has passed.")
+  }
+
+  next =
+    status_after(placed.offer.status, answer) else fail calls.invalid(too_late(placed.offer.status))
+  seen.check_unchanged(Details(placed))
+  placed.offer.status = next
+  db.put_offer(placed)
+}
+
+table status_after(status: Status, answer: Answer) -> Status? {
+  :waiting  | :accept   => :accepted
+  :waiting  | :decline  => :declined
+  :accepted | :pull_out => :pulled_out
+  _         | _         => none
+}
+
+table too_late(status: Status) -> Str {
+  :waiting    => "You haven't accepted this offer."
+  :accepted   => "You've already accepted this offer."
+  :declined   => "You've already declined this offer."
+  :pulled_out => "You've already pulled out of this part."
+  :withdrawn  => "The director has withdrawn this offer."
+}

@@ -1,0 +1,117 @@
+import calls { Edit }
+import server/scenarios { wait }
+import ../share/profile { Profile }
+import ./castings { ages, mother }
+import ./free_days { march }
+import ./main { play }
+import ./offering { offered, statuses }
+import ./picking { Agency }
+import ./profiles
+
+with scenarios
+
+pub fn latest_offer(agency: Agency, name: Str) -> MyOffer {
+  agency.actor(name).send(Server.answering.mine()).max_by(it => it.details.number)
+    else panic("no offer")
+}
+
+pub fn reply(agency: Agency, name: Str, choice: Answer) {
+  agency.actor(name)
+    .send(Server.answering.answer(Seen.of(latest_offer(agency, name).details), choice))
+}
+
+test "a family is confirmed once everyone has accepted, and until someone pulls out" {
+  play(() => {
+    agency = offered()
+    Details { part, day, age, fee, .. } = latest_offer(agency, "Mona").details
+    expect part == "Mother" and day == march(9) and age == 42 and fee == 7_500
+    for name in ["Mona", "Samia"] { reply(agency, name, :accept) }
+    expect not latest_offer(agency, "Mona").is_confirmed
+    reply(agency, "Omar", :accept)
+    expect latest_offer(agency, "Mona").is_confirmed
+
+    reply(agency, "Omar", :pull_out)
+    expect statuses(agency) == ["accepted", "accepted", "-"]
+    expect not latest_offer(agency, "Mona").is_confirmed
+  })
+}
+
+test "a declined part opens again, for someone who fits the day and the ages that are on offer" {
+  play(() => {
+    agency = offered()
+    agency.actor("Laila").send(Server.free_days.set([march(8)], true))
+    reply(agency, "Mona", :decline)
+    expect statuses(agency) == ["waiting", "-", "waiting"]
+    expect agency.board().possible_days.is_empty()
+
+    // With Samia at 63 and Omar at 20, the mother has to be 42 or 43.
+    expect agency.reasons(mother) == [
+      "Hoda: Not free on Tue 9 Mar",
+      "Laila: No playing age fits the gaps",
+      "Mona: Turned it down for Tue 9 Mar",
+    ]
+    set_profile(agency, "Laila", Profile { gender: :woman, ages: ages(43, 49) })
+    agency.pick(mother, "Laila")
+    agency.dina.send(Server.offering.send(agency.id, Seen.of(agency.board().proposal else never)))
+    expect latest_offer(agency, "Laila").details.age == 43
+    expect agency.board().history.size == 4
+  })
+}
+
+test "an offer is answered once, by its own actor, and not after its day" {
+  play(() => {
+    agency = offered()
+    seen = Seen.of(latest_offer(agency, "Mona").details)
+    expect agency.actor("Laila").send(Server.answering.answer(seen, :accept)) fails e
+      and e.kind is :not_found
+    expect agency.actor("Omar").send(Server.answering.answer(seen, :accept)) fails e
+      and e.code == "changed_elsewhere"
+    expect reply(agency, "Mona", :pull_out) fails e
+      and e.message == "You haven't accepted this offer."
+    reply(agency, "Mona", :decline)
+    expect agency.actor("Mona").send(Server.answering.answer(seen, :accept)) fails e
+      and e.message == "You've already declined this offer."
+
+    // It's then 23:00 on the 9th in Cairo, and an hour later it's the 10th.
+    wait(8 * 24h + 12h)
+    reply(agency, "Samia", :accept)
+    wait(1h)
+    expect reply(agency, "Omar", :accept) fails e
+      and e.message == "That was for Tue 9 Mar, which has passed."
+  })
+}
+
+fn set_profile(agency: Agency, name: Str, profile: Profile) {
+  client = agency.actor(name)
+  _ = client.send(Server.profiles.save(Edit.of(client.send(Server.profiles.mine()), some(profile))))
+}
+
+test "an actor can't take back the day or the age of a part that they hold, until they decline" {
+  play(() => {
+    agency = offered()
+    clearing = Server.free_days.set([march(8), march(9)], false)
+    changed = each(
+      Profile { gender: :woman, ages: ages(35, 41) },
+      Profile { gender: :man, ages: ages(35, 44) },
+    )
+    expect agency.actor("Mona").send(clearing) fails e
+      and e.message.starts_with("You hold a part on Tue 9 Mar.")
+    expect set_profile(agency, "Mona", changed) fails e
+      and e.message.starts_with("You hold the part of Mother, aged 42,")
+
+    reply(agency, "Mona", :decline)
+    agency.actor("Mona").send(clearing)
+    set_profile(agency, "Mona", changed)
+  })
+}
+
+test "a part whose day has passed doesn't tie an actor down" {
+  play(() => {
+    agency = offered()
+    reply(agency, "Mona", :accept)
+    wait(9 * 24h)
+    set_profile(agency, "Mona", Profile { gender: :woman, ages: ages(45, 50) })
+    agency.actor("Mona").send(Server.free_days.set([march(12)], true))
+    expect latest_offer(agency, "Mona").is_past
+  })
+}
