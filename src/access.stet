@@ -140,3 +140,19 @@ pub fn OpenCasting.offers(self, db: State) -> List<Placed> {
     Placed { actor_id: key.0, number: key.1, offer: try offer_of_casting(self, stored) }
   })
 }
+
+// The offers that are waiting or accepted.
+pub fn OpenCasting.held_offers(self, db: State) -> List<Placed> {
+  @offers(db).filter(it => it.offer.status.holds_day)
+}
+
+// Once the day that was offered has passed, a casting is only a record.
+pub fn OpenCasting.is_over(self, db: State, today: Date) -> Bool {
+  @held_offers(db).any(it => it.offer.terms.day < today)
+}
+
+pub fn OpenCasting.check_not_over(self, db: State, today: Date) {
+  if @is_over(db, today) {
+    fail calls.invalid("This shoot's day has passed, so it can't be changed.")
+  }
+}

@@ -1,31 +1,18 @@
 // All that a director sees while casting a family.
 import time { Date }
 import server/backend { Now, User }
-import ../share/ages { Age, AgeRange }
+import ../share/ages { AgeRange }
 import ../share/brief { Brief }
 import ../share/family { Part }
 import ./access { Performer }
-import ./account
 import ./cairo
 import ./lineup { Lineup, Prospect }
 import ./obstacles
-import ./offer { Placed, Status }
-import ./offering { Proposal }
+import ./offering { Proposal, SentOffer }
 import ./pools
 import ./state { State }
 
 pub data Card { id: Text, name: Text, ages: AgeRange, phone: Text, about: Text }
-
-pub data SentOffer {
-  actor_id: Text,
-  number: Int,
-  actor_name: Text,
-  part_id: Int,
-  part_name: Text,
-  day: Date,
-  age: Age,
-  status: Status,
-}
 
 // `span` is the ages that the gaps leave for the part, and `trouble` says why it's stuck.
 pub data Seat {
@@ -84,20 +71,6 @@ export query get(user: User, db: State, now: Now, id: Text, part_id: Int?) -> Bo
 fn Card.new(performer: Performer) -> Card {
   Performer { id, name, profile, .. } = performer
   Card { id, name, ages: profile.ages, phone: profile.phone, about: profile.about }
-}
-
-pub fn SentOffer.new(db: State, placed: Placed) -> SentOffer {
-  Placed { actor_id, number, offer } = placed
-  SentOffer {
-    actor_id,
-    number,
-    actor_name: account.name_of(db, actor_id),
-    part_id: offer.terms.part.id,
-    part_name: offer.terms.part.name,
-    day: offer.terms.day,
-    age: offer.terms.age,
-    status: offer.status,
-  }
 }
 
 fn seat(db: State, lineup: Lineup, part: Size, candidate_count: Int) -> Seat {

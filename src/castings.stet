@@ -3,10 +3,14 @@ import calls { Edit, Seen }
 import time { Date }
 import server/backend { Now, Tx, User }
 import server/private_rows { Private }
+import ../share/ages { AgeRange }
 import ../share/brief { Brief }
+import ../share/days
+import ../share/playing_ages
 import ./access
 import ./account
 import ./cairo
+import ./offer { Offer, Placed, Terms }
 import ./state { Casting, State }
 
 pub data Summary { key id: Text, brief: Brief, director: Text }
@@ -45,8 +49,16 @@ export mutation update(
   change: Edit<Brief>,
 ) -> Brief {
   var open = access.casting(db, user, id)
+  open.check_not_over(db, cairo.today(tx.now))
   brief = change.over(open.casting.brief)
   check_brief(brief, tx.now)
+  held = open.held_offers(db)
+  check_offers_still_fit(brief, held.map(it => it.offer.terms))
+  for placed in held {
+    offer = Offer { ..placed.offer, shoot: brief.shoot, family_size: brief.family.parts.size }
+    db.put_offer(Placed { ..placed, offer })
+  }
+
   open.casting.brief = brief
   open.casting.picks.retain((part_id, _) => brief.family.position_of(part_id) is not none)
   if open.casting.day is some(day) and not brief.period.has(day) { open.casting.day = none }
@@ -54,9 +66,13 @@ export mutation update(
   brief
 }
 
-export mutation delete(user: User, edit db: State, id: Text, seen: Seen<Brief>) {
+export mutation delete(user: User, edit db: State, edit tx: Tx, id: Text, seen: Seen<Brief>) {
   open = access.casting(db, user, id)
   seen.check_unchanged(open.casting.brief)
+  if not open.held_offers(db).is_empty() and not open.is_over(db, cairo.today(tx.now)) {
+    fail calls.invalid("Actors are holding a day for this shoot. Withdraw their offers first.")
+  }
+
   db.castings.remove(id)
 }
 
@@ -71,5 +87,29 @@ fn check_brief(brief: Brief, now: Moment) {
 
   if brief.family.spans() is none {
     fail calls.invalid("No ages satisfy all of these gaps together. Widen a gap or a part's ages.")
+  }
+}
+
+// The open parts can be reshaped to find a replacement, but what's been offered stands.
+fn check_offers_still_fit(brief: Brief, offered: [Terms]) {
+  for terms in offered {
+    if not brief.family.parts.has(terms.part) {
+      fail calls.invalid("{terms.part.name} is on offer. Withdraw that offer to change the part.")
+    }
+
+    if not brief.period.has(terms.day) {
+      fail calls.invalid(
+        "Offers are out for {days.short(terms.day)}, so the period has to include it."
+      )
+    }
+  }
+
+  ranges = brief.family.parts.map(part => {
+    age = offered.first_where(it => it.part.id == part.id)?.age else return part.ages
+    AgeRange { low: age, high: age }
+  })
+
+  if playing_ages.spans(ranges, brief.family.links()) is none {
+    fail calls.invalid("These gaps don't fit the ages that are on offer.")
   }
 }

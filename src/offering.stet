@@ -5,10 +5,11 @@ import server/backend { Tx, User }
 import ../share/ages { Age }
 import ../share/family { Part }
 import ./access { OpenCasting }
+import ./account
 import ./cairo
 import ./lineup { Lineup }
 import ./obstacles
-import ./offer { Offer, Placed, Terms }
+import ./offer { Offer, Placed, Status, Terms }
 import ./state { State }
 
 pub data ProposedOffer { part: Part, actor_id: Text, actor_name: Text, age: Age }
@@ -79,4 +80,57 @@ fn why_not(lineup: Lineup) -> Text {
   }
 
   "Nothing was sent, because these actors' ages no longer fit the gaps."
+}
+
+pub data SentOffer {
+  actor_id: Text,
+  number: Int,
+  actor_name: Text,
+  part_id: Int,
+  part_name: Text,
+  day: Date,
+  age: Age,
+  status: Status,
+}
+
+pub fn SentOffer.new(db: State, placed: Placed) -> SentOffer {
+  Placed { actor_id, number, offer } = placed
+  SentOffer {
+    actor_id,
+    number,
+    actor_name: account.name_of(db, actor_id),
+    part_id: offer.terms.part.id,
+    part_name: offer.terms.part.name,
+    day: offer.terms.day,
+    age: offer.terms.age,
+    status: offer.status,
+  }
+}
+
+// Takes back the offers that the director was looking at. Their actors stay penciled in, so a
+// family can be moved to another day.
+export mutation withdraw(
+  user: User,
+  edit db: State,
+  edit tx: Tx,
+  id: Text,
+  seen: Seen<List<SentOffer>>,
+) {
+  var open = access.casting(db, user, id)
+  open.check_not_over(db, cairo.today(tx.now))
+  held = open.held_offers(db)
+  chosen = seen.value.filter_map(
+    it => held.first_where(placed => placed.actor_id == it.actor_id and placed.number == it.number)
+  )
+  seen.check_unchanged(
+    chosen.map(placed => SentOffer(db, placed)),
+    "The offers have changed since you looked, so nothing was withdrawn.",
+  )
+
+  for placed in chosen {
+    db.put_offer(Placed { ..placed, offer: Offer { ..placed.offer, status: :withdrawn } })
+    open.casting.picks[placed.offer.terms.part.id] = placed.actor_id
+  }
+
+  open.save(edit db)
 }

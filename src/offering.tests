@@ -1,5 +1,8 @@
+import calls { Edit }
 import tasks
 import server/scenarios { kill, start, wait }
+import ../share/brief { Brief }
+import ./answering { latest_offer, reply }
 import ./castings { director, grandmother, iftar, mother, son }
 import ./free_days { march }
 import ./main { play }
@@ -115,5 +118,112 @@ test "offers are sent once, even if the server crashes or its disk fails" {
     start([])
     same_call.send(sending)
     expect agency.board().history.size == 3
+  })
+}
+
+// ## Once offers are out
+
+fn sent(agency: Agency) -> List<SentOffer> { agency.board().seats.filter_map(seat => seat.offer) }
+
+fn withdraw_all(agency: Agency) {
+  agency.dina.send(Server.offering.withdraw(agency.id, Seen.of(sent(agency))))
+}
+
+test "a family is moved to another day by withdrawing its offers, which frees the first" {
+  play(() => {
+    agency = offered()
+    accepting = Server.answering.answer(Seen.of(latest_offer(agency, "Mona").details), :accept)
+    withdraw_all(agency)
+    expect agency.actor("Mona").send(accepting) fails e
+      and e.message == "The director has withdrawn this offer."
+    expect agency.board().possible_days == [march(8), march(9)]
+
+    agency.dina.send(Server.picking.choose_day(agency.id, march(8)))
+    agency.dina.send(Server.offering.send(agency.id, Seen.of(agency.board().proposal else never)))
+    expect agency.actor("Mona")
+        .send(Server.answering.mine())
+        .map(it => (it.details.day, it.details.status))
+      == [(march(8), :waiting), (march(9), :withdrawn)]
+  })
+}
+
+test "an actor accepts as the director withdraws, and just one of them succeeds" {
+  play(() => {
+    agency = offered()
+    accepting = Server.answering.answer(Seen.of(latest_offer(agency, "Mona").details), :accept)
+    withdrawing = Server.offering.withdraw(agency.id, Seen.of([copy sent(agency)[1]]))
+    replies = simulate(only: [], () => tasks.map_index(2, i => {
+      if i == 0 {
+        agency.actor("Mona").post_call(accepting)
+      } else {
+        agency.dina.post_call(withdrawing)
+      }
+    }))
+
+    expect replies.count(it => it.status() == 200) == 1
+    expect statuses(agency)
+      == ["waiting", if replies[0].status() == 200 { "accepted" } else { "-" }, "waiting"]
+  })
+}
+
+test "a director can't withdraw another's offers, even through a casting of their own" {
+  play(() => {
+    agency = offered()
+    (rival, seen) = (rival_of(agency), Seen.of(sent(agency)))
+    expect rival.dina.send(Server.offering.withdraw(each(agency.id, rival.id), seen)) fails _
+    expect statuses(agency) == ["waiting", "waiting", "waiting"]
+  })
+}
+
+fn edit_brief(agency: Agency, change: fn(edit Brief)) {
+  was = agency.board().brief
+  var brief = copy was
+  change(edit brief)
+  _ = agency.dina.send(Server.castings.update(agency.id, Edit.of(was, brief)))
+}
+
+test "the brief can change around the offers, but not under them" {
+  play(() => {
+    agency = offered()
+    expect edit_brief(agency, it => { it.family.parts[1].fee = 1 }) fails e
+      and e.message.starts_with("Mother is on offer.")
+    expect edit_brief(agency, it => { it.period.first = march(10) }) fails e
+      and e.message.starts_with("Offers are out")
+    expect edit_brief(agency, it => { it.family.gaps[0].least = 22 }) fails e
+      and e.message.starts_with("These gaps don't fit")
+    expect agency.dina.send(Server.castings.delete(agency.id, Seen.of(iftar()))) fails e
+      and e.message.ends_with("Withdraw their offers first.")
+
+    accepting = Server.answering.answer(Seen.of(latest_offer(agency, "Mona").details), :accept)
+    edit_brief(agency, it => { it.shoot.location = "Aswan" })
+    expect agency.actor("Mona").send(accepting) fails e and e.code == "changed_elsewhere"
+    expect latest_offer(agency, "Mona").details.shoot.location == "Aswan"
+  })
+}
+
+test "a family is confirmed when the one part that was declined is written out" {
+  play(() => {
+    agency = offered()
+    for name in ["Samia", "Mona"] { reply(agency, name, :accept) }
+    reply(agency, "Omar", :decline)
+    edit_brief(agency, it => {
+      _ = it.family.gaps.pop()
+      _ = it.family.parts.pop()
+    })
+
+    expect latest_offer(agency, "Mona").is_confirmed
+  })
+}
+
+test "a shoot whose day has passed can only be deleted, and its actors keep their record" {
+  play(() => {
+    agency = offered()
+    wait(9 * 24h)
+    refusal = "This shoot's day has passed, so it can't be changed."
+    expect withdraw_all(agency) fails e and e.message == refusal
+    expect edit_brief(agency, it => { it.shoot.location = "Aswan" }) fails e
+      and e.message == refusal
+    agency.dina.send(Server.castings.delete(agency.id, Seen.of(iftar())))
+    expect latest_offer(agency, "Mona").details.shoot.title == "First iftar"
   })
 }

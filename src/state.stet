@@ -131,6 +131,12 @@ pub State is saved_state.Stored {
         (id, _, _) => offer_rules.can_keep_offers(after, id, today),
       )
     tx.guard_rule("an actor stays free and able to play the parts that they hold", actors_stay_able)
+
+    briefs_keep_offers = castings.all_changes(
+      before.castings,
+      (id, _, _) => offer_rules.offers_agree(after, id, today),
+    )
+    tx.guard_rule("a casting stays true to the offers that are out", briefs_keep_offers)
   }
 
   // This runs after every change too, and a new release tests it on all the rows that it starts

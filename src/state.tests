@@ -175,3 +175,20 @@ test "an actor stays free and able to play the parts that they hold" {
   expect broken_by(with_offers(), "mona", :actor, db => db.actors.put("mona", younger)) is not none
   expect broken_by(with_offers(), "mona", :actor, db => db.free_days.put("mona", [])) is not none
 }
+
+test "a casting stays true to the offers that are out" {
+  var changed = Casting { brief: iftar(), day: shoot_day }
+  match each(0..3) {
+    0 => changed.day = march(9)
+    1 => changed.brief.family.gaps[0].least = 22
+    else => changed.brief.family.parts[1].fee = 1
+  }
+
+  expect broken_by(
+    with_offers(),
+    "dina",
+    :director,
+    db => db.castings.put("iftar", Private("dina", changed)),
+  ) is not none
+  expect broken_by(with_offers(), "dina", :director, db => db.castings.remove("iftar")) is not none
+}
