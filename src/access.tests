@@ -1,10 +1,19 @@
+import calls { Edit, Seen }
+import time
 import server/access_test { Customer }
-import server/scenarios { anonymous }
+import server/scenarios { TestClient, anonymous }
 import server/two_worlds
+import ../share/family { Family }
 import ./account { joined, signed_in }
-import ./castings { iftar }
+import ./answering { reply }
+import ./castings { ages, iftar, mother }
+import ./free_days { march }
+import ./offering { Proposal, line_up }
+import ./picking { Agency }
+import ./profiles
 import ./main { play }
-import ./people { invited }
+import ./people { id_of, invited }
+import ./board
 
 // This fails if a user can see or change what's another's, or use what's only for directors. It
 // finds each export by itself.
@@ -44,10 +53,7 @@ fn set_up_users(name: Str) -> Customer {
   expect signed_out.post("/_calls/sign_out", "").status() == 204
   ((clerk, _), (leaver, leaver_id)) =
     (invited("clerk-{name}", :director), invited("left-{name}", :director))
-  id = clerk.send(Server.castings.create(iftar("{name}'s iftar")))
-  _ = clerk.send(
-    Server.castings.update(id, calls.Edit.of(iftar("{name}'s iftar"), iftar("{name}'s suhoor")))
-  )
+  offer_a_part(clerk, user, name)
   Customer {
     people: [user],
     staff: [copy admin, copy clerk],  // They may see every user's data.
@@ -58,4 +64,74 @@ fn set_up_users(name: Str) -> Customer {
     refused: [(signed_out, "/_calls/account/me"), (clerk, only_for_admins)],
     leavers: [(leaver, admin.new_call(Server.people.set_disabled(leaver_id, true)))],
   }
+}
+
+// Gives the test a profile, a casting and an offer to try its requests on.
+fn offer_a_part(clerk: TestClient, user: TestClient, name: Str) {
+  profile = Profile {
+    gender: :woman,
+    ages: ages(38, 45),
+    phone: "{name}'s phone",
+    about: "{name} sings",
+  }
+
+  _ = user.send(Server.profiles.save(Edit.of(none, some(profile))))
+  user.send(Server.free_days.set([march(8), march(9)], true))
+
+  var brief = iftar("{name}'s iftar")
+  brief.shoot.call_time = time.TimeOfDay.of(7, 30, 0)
+  brief.family = Family { parts: [copy brief.family.parts[1]], gaps: [] }
+  id = clerk.send(Server.castings.create(brief))
+  _ = clerk.send(Server.castings.update(id, Edit.of(brief, brief)))
+  clerk.send(Server.picking.pick(id, mother, id_of(clerk, name)))
+  clerk.send(Server.picking.choose_day(id, march(9)))
+  proposal = clerk.send(Server.board.get(id, none)).proposal else panic("she's free")
+  clerk.send(Server.offering.send(id, Seen.of(proposal)))
+}
+
+// ## Actors never see who else was considered
+
+test "an actor can't tell that she was penciled in, or that anyone else was" with scenarios {
+  set_time_limit(5m)
+  two_worlds.run(play, worlds => {
+    agency = Agency()
+    picking = Server.picking.pick(agency.id, mother, agency.id_of("Laila"))
+    _ = worlds.secretly(
+      owner: agency.dina,
+      outsiders: [agency.actor("Laila"), agency.actor("Mona")],
+      () => agency.dina.post_call(picking),
+    )
+  })
+}
+
+test "an actor can't tell that her part was offered to someone else first" with scenarios {
+  set_time_limit(5m)
+  two_worlds.run(play, worlds => {
+    agency = Agency()
+    (proposed, laila) = (line_up(agency), agency.id_of("Laila"))
+    _ = worlds.secretly(owner: agency.dina, outsiders: [agency.actor("Mona")], () => {
+      agency.dina.send(Server.picking.pick(agency.id, mother, laila))
+      agency.dina.send(Server.offering.send(agency.id, Seen.of(agency.board().proposal else never)))
+      reply(agency, "Laila", :decline)
+      withdrawing = Seen.of(agency.board().seats.filter_map(seat => seat.offer))
+      agency.dina.post_call(Server.offering.withdraw(agency.id, withdrawing))
+    })
+
+    agency.pick(mother, "Mona")
+    agency.dina.send(Server.offering.send(agency.id, Seen.of(proposed)))
+    reply(agency, "Mona", :accept)
+    expect_refused_as_director(agency.actor("Mona"), agency.id, proposed)
+  })
+}
+
+// The test can't make up arguments for these, so they're sent by hand.
+fn expect_refused_as_director(actor: TestClient, id: Str, proposed: Proposal) {
+  replies = [
+    actor.post_call(Server.castings.update(id, Edit.of(iftar(), iftar("Mine")))),
+    actor.post_call(Server.castings.delete(id, Seen.of(iftar()))),
+    actor.post_call(Server.offering.send(id, Seen.of(proposed))),
+    actor.post_call(Server.offering.withdraw(id, Seen.of([]))),
+  ]
+
+  expect replies.all(it => it.status() == 403)
 }
