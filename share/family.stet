@@ -14,6 +14,8 @@ pub type PartName = Text
 // In Egyptian pounds.
 pub type Fee = Int where it >= 0, "A fee can't be negative."
 
+pub fn pounds(fee: Int) -> Text { "EGP {fee.with_commas()}" }
+
 // With no gender, anyone can play it.
 pub data Part { key id: Int, name: PartName, gender: Gender?, ages: AgeRange, fee: Fee? = none }
 

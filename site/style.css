@@ -26,6 +26,11 @@ h2 { font: 600 1.35rem var(--font-heading) }
 @media (max-width: 62rem) { .with-aside { grid-template-columns: minmax(0, 1fr) } }
 .pair { display: grid; grid-template-columns: repeat(auto-fit, minmax(9rem, 1fr)); gap: 1rem }
 
+.terms { display: flex; flex-wrap: wrap; gap: .75rem 2.5rem; margin: 0 }
+.terms dt { color: var(--muted-foreground); font-size: .8rem; font-weight: 400 }
+.terms dd { margin: 0; font-size: 1.1rem; font-weight: 600 }
+.review { width: 32rem }
+
 /* A day in a calendar, and the key that explains its colors. */
 .day { display: grid; place-items: center; width: 100%; height: 2.6rem; border-radius: .5rem; font-variant-numeric: tabular-nums; text-align: center }
 .day, .swatch { background: var(--muted) }

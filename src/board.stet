@@ -32,7 +32,7 @@ pub data RuledOut { key id: Text, name: Text, reason: Text }
 
 pub data Board {
   brief: Brief,
-  today: Date,
+  is_over: Bool,
   chosen_day: Date?,
   possible_days: List<Date>,
   seats: List<Seat>,
@@ -56,7 +56,7 @@ export query get(user: User, db: State, now: Now, id: Text, part_id: Int?) -> Bo
 
   Board {
     brief: open.casting.brief,
-    today,
+    is_over: open.is_over(db, today),
     chosen_day: lineup.chosen_day,
     possible_days: lineup.possible_days(),
     seats: List.filled_by(prospects.size, part => seat(db, lineup, part, prospects[part].size)),

@@ -1,8 +1,10 @@
 import test_tabs { BrowserTab, css }
 import server/scenarios { becomes_true, wait }
+import ./answering { reply }
 import ./castings { mother }
 import ./free_days { march }
 import ./main { play }
+import ./offering { line_up, offered, statuses }
 import ./picking { Agency }
 
 with scenarios, test_tabs
@@ -63,5 +65,94 @@ test "a director deletes a casting" {
     tab.click("Delete")
     tab.click("Delete casting")
     expect tab.address() == "/" and agency.dina.send(Server.castings.list()).is_empty()
+  })
+}
+
+fn standing(tab: BrowserTab) -> Text { tab.texts(css(".cloth > p")).join("") }
+
+test "a director reviews the offers, sends them once on a bad network, and sees the answers" {
+  play(() => {
+    agency = Agency()
+    _ = line_up(agency)
+    tab = agency.open_board()
+    expect standing(tab) == "The ages fit, and everyone is free on Tue 9 Mar."
+    tab.click("Review offers")
+    expect tab.is_visible("Offers for Tue 9 Mar 2027")
+    expect tab.texts(css("dialog li small"))
+      == ["Grandmother, aged 63", "Mother, aged 42", "Son, aged 20"]
+    expect tab.texts(css("dialog li .number")) == ["EGP 9,000", "EGP 7,500", "No fee given"]
+    tab.set_network(each(:ok, :lost_reply(1)))
+    tab.click("Send 3 offers")
+    wait(45s)
+    expect tab.count(css("dialog")) == 0 and agency.board().history.size == 3
+    expect tab.texts(css(".age-row strong")) == ["63", "42", "20"]
+
+    reply(agency, "Mona", :accept)
+    expect becomes_true(
+      5s,
+      () => standing(tab) == "Offers are out for Tue 9 Mar, and 1 of 3 accepted so far.",
+    )
+    expect tab.texts(css(".seat .badge")) == ["Offered", "Accepted", "Offered"]
+    tab.click(seat_of("Mother"))
+    expect tab.texts(css(".held-part dd")) == ["42", "EGP 7,500", "0100 555 0135"]
+
+    for name in ["Samia", "Omar"] { reply(agency, name, :accept) }
+    expect becomes_true(
+      5s,
+      () => standing(tab) == "Everyone has accepted. The family shoots on Tue 9 Mar.",
+    )
+  })
+}
+
+test "the review says so if an actor stops being free while it's open" {
+  play(() => {
+    agency = Agency()
+    _ = line_up(agency)
+    tab = agency.open_board()
+    tab.click("Review offers")
+    agency.actor("Omar").send(Server.free_days.set([march(9)], false))
+    expect becomes_true(
+      5s,
+      () => tab.is_visible("This family has just changed, so there's nothing to send."),
+    )
+    expect standing(tab)
+      == "This family can no longer be completed on Tue 9 Mar. Choose another day."
+  })
+}
+
+test "after a refusal, the director frees a relative's age to let a replacement in" {
+  play(() => {
+    agency = offered()
+    reply(agency, "Mona", :decline)
+    tab = agency.open_board()
+    expect standing(tab).starts_with("Nobody completes the family on Tue 9 Mar.")
+    expect tab.texts(css(".history .badge")) == ["Offered", "Declined", "Offered"]
+
+    tab.click(seat_of("Grandmother"))
+    tab.click("Withdraw offer")
+    tab.click("Withdraw it")
+    tab.click("Fill the rest")
+    tab.click("Review offers")
+    expect tab.texts(css("dialog li bdi:first-child"))
+      == ["Samia", "Grandmother", "Laila", "Mother"]
+    expect tab.texts(css("dialog li small")) == ["Grandmother, aged 65", "Mother, aged 45"]
+    tab.click("Send 2 offers")
+    tab.click("Withdraw all")
+    tab.click("Withdraw them")
+    expect statuses(agency) == ["-", "-", "-"]
+  })
+}
+
+test "a shoot that has passed can be cast again" {
+  play(() => {
+    agency = offered()
+    wait(9 * 24h)
+    tab = agency.open_board()
+    expect standing(tab) == "The shooting day, Tue 9 Mar, has passed."
+    expect not tab.is_visible("Withdraw offer") and not tab.is_visible("Edit brief")
+    tab.click("Cast this family again")
+    tab.click("Start casting")
+    [again, first] = agency.dina.send(Server.castings.list()) else panic("there are two")
+    expect again.brief.family == first.brief.family and again.brief.period.first == march(11)
   })
 }

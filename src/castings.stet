@@ -28,9 +28,13 @@ export query brief_of(user: User, db: State, id: Text) -> Brief {
   access.casting(db, user, id).casting.brief
 }
 
-export query today(user: User, now: Now) -> Date {
+pub data StartingPoint { today: Date, model: Brief? }
+
+// What a new brief begins from. `like` is the id of a casting to copy.
+export query starting_point(user: User, db: State, now: Now, like: Text?) -> StartingPoint {
   access.check_is_director(user)
-  cairo.today(now)
+  model = if like is some(id) { some(access.casting(db, user, id).casting.brief) } else { none }
+  StartingPoint { today: cairo.today(now), model }
 }
 
 export mutation create(user: User, edit db: State, edit tx: Tx, brief: Brief) -> Text {

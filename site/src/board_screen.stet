@@ -13,11 +13,13 @@ import ./candidates { Candidates }
 import ./family_table { FamilyTable }
 import ./layout { Shell }
 import ./next_step { NextStep }
+import ./sent_offers { HeldPart, OfferHistory }
 import ./shoot_facts { ShootFacts }
 import ./shooting_days { ShootingDays }
 
 view BoardScreen(id: Text, edit part: Int? = none) at "/castings/{id}" in Shell {
   live board = await Server.board.get(id, @part)
+  live seat = @board.seats[@board.focus]
 
   // The days that the candidate under the pointer would leave.
   var previewed: List<Date>? = none
@@ -34,13 +36,18 @@ view BoardScreen(id: Text, edit part: Int? = none) at "/castings/{id}" in Shell 
   }
 
   <title>{@board.brief.shoot.title}</title>
-  <BoardHeader id={id} brief={@board.brief}/>
+  <BoardHeader id={id} brief={@board.brief} is_over={@board.is_over}/>
   <FamilyTable board={@board} on.select={@part = value}>
     <NextStep id={id} board={@board}/>
   </FamilyTable>
   <div class="with-aside">
     <tabs.Panel id="seats" class="stack">
-      <Candidates id={id} board={@board} on.preview={@previewed = value} on.pick={move_on(value)}/>
+      if @seat.offer is some(offer) {
+        <HeldPart id={id} seat={@seat} offer={offer} is_over={@board.is_over} key={offer.part_id}/>
+      } else if not @board.is_over {
+        <Candidates id={id} board={@board} on.preview={@previewed = value} on.pick={move_on(value)}/>
+      }
+      if not @board.history.is_empty() { <OfferHistory board={@board}/> }
     </tabs.Panel>
     <aside class="stack">
       <ShootingDays id={id} board={@board} previewed={@previewed}/>
@@ -49,7 +56,7 @@ view BoardScreen(id: Text, edit part: Int? = none) at "/castings/{id}" in Shell 
   </div>
 }
 
-view BoardHeader(id: Text, brief: Brief) {
+view BoardHeader(id: Text, brief: Brief, is_over: Bool) {
   live decision = calls.deciding_on(brief)
 
   <header>
@@ -58,7 +65,7 @@ view BoardHeader(id: Text, brief: Brief) {
       <ShootFacts shoot={brief.shoot}/>
     </hgroup>
     <div class="row">
-      <a class="button" href="/castings/{id}/brief"><Icon name={icons.pencil}/>"Edit brief"</a>
+      if not is_over { <a class="button" href="/castings/{id}/brief"><Icon name={icons.pencil}/>"Edit brief"</a> }
       <button
         class="ghost"
         on.click={

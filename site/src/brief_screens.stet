@@ -8,11 +8,13 @@ import ./family_fields { FamilyPreview, GapsFields, PartsFields }
 import ./family_templates { Template }
 import ./layout { Field, Shell }
 
-view NewCasting() at "/new" in Shell {
-  live today = await Server.castings.today()
+// `like` is the id of a casting to copy the brief from.
+view NewCasting(like: Text? = none) at "/new" in Shell {
+  live start = await Server.castings.starting_point(like)
   var draft = Draft<Brief>.blank().preset((edit new) => {
-    new.period.set(three_weeks_after(@today))
-    new.family.set(Template.three_generations.family())
+    new.period.set(three_weeks_after(@start.today))
+    new.family.set(@start.model?.family else Template.three_generations.family())
+    if @start.model is some(model) { new.shoot.set(model.shoot) }
   })
 
   <title>"New casting"</title>

@@ -3,6 +3,7 @@ import avatar { Avatar }
 import icons { Icon }
 import widgets/tabs
 import ../../src/board { Board, Seat }
+import ./status_badge { StatusBadge }
 
 // The children go on the table's cloth, and `on.select` is given a part's id.
 pub view FamilyTable(board: Board, on.select: Int, children: view()) {
@@ -39,6 +40,8 @@ view SeatLabel(seat: Seat) {
     </span>
     if seat.trouble is some(trouble) {
       <span class="badge danger">{trouble}</span>
+    } else if seat.offer is some(offer) {
+      <StatusBadge status={offer.status}/>
     } else if seat.actor is not none {
       <span class="badge">"Penciled in"</span>
     }

@@ -1,26 +1,77 @@
 // Tells the director where a casting stands, and offers what comes next.
+import calls
 import icons { Icon }
+import widgets/dialog
 import ../../share/days
 import ../../src/board { Board }
+import ../../src/offering { SentOffer }
 import ../../src/picking
+import ./offer_review { OfferReview }
 
 pub view NextStep(id: Text, board: Board) {
-  live open_count = board.seats.count(seat => seat.actor is none)
+  live held = board.seats.filter_map(seat => seat.offer)
+  var is_reviewing = false
 
-  if board.possible_days.is_empty() {
-    <p role="status">"No family can be made as things stand. Change a pick, or widen the brief."</p>
-  } else if board.chosen_day is some(day) and not board.possible_days.has(day) {
-    <p role="status">
-      "This family can no longer be completed on {days.short(day)}. Choose another day."
-    </p>
-  } else if @open_count > 0 {
-    <p role="status">
-      "{@open_count.with_noun("part", "parts")} to fill. Any candidate that you pick can still make a whole family."
-    </p>
-    <button class="ghost" on.click={await Server.picking.fill_the_rest(id)}>
-      <Icon name={icons.sparkles}/>"Fill the rest"
-    </button>
-  } else {
-    <p role="status">"The family is complete. Now choose its shooting day."</p>
+  <p role="status">{standing(board)}</p>
+  <div class="row">
+    if board.is_over {
+      <a class="button" href="/new?like={id}">"Cast this family again"</a>
+    } else {
+      if not @held.is_empty() {
+        // With this key, the director's own new offers aren't taken for a change that they've missed.
+        <WithdrawAll id={id} offers={@held} key={board.history.size}/>
+      }
+      if board.proposal is not none {
+        <button on.click={@is_reviewing = true}><Icon name={icons.send}/>"Review offers"</button>
+      } else if can_be_cast(board) and board.seats.any(seat => seat.actor is none) {
+        <button class="ghost" on.click={await Server.picking.fill_the_rest(id)}>
+          <Icon name={icons.sparkles}/>"Fill the rest"
+        </button>
+      }
+    }
+  </div>
+  if @is_reviewing { <OfferReview id={id} proposal={board.proposal} on.close={@is_reviewing = false}/> }
+}
+
+view WithdrawAll(id: Text, offers: List<SentOffer>) {
+  live decision = calls.deciding_on(offers)
+
+  <button
+    class="ghost"
+    on.click={
+      detail = "The actors are told, and their day is free again. They stay penciled in."
+      if await dialog.confirm("Withdraw all the offers?", detail, accept: "Withdraw them", is_destructive: true) {
+        await Server.offering.withdraw(id, @decision.seen)
+      }
+    }
+  >"Withdraw all"</button>
+}
+
+fn can_be_cast(board: Board) -> Bool {
+  board.possible_days.any(day => board.chosen_day is none or board.chosen_day == day)
+}
+
+fn standing(board: Board) -> Text {
+  open = board.seats.count(seat => seat.actor is none)
+  accepted = board.seats.count(seat => seat.offer?.status is some(:accepted))
+  has_offers = board.seats.any(seat => seat.offer is not none)
+  day = board.chosen_day.map(days.short) else ""
+
+  if board.is_over { return "The shooting day, {day}, has passed." }
+  if accepted == board.seats.size { return "Everyone has accepted. The family shoots on {day}." }
+  if board.seats.all(seat => seat.offer is not none) {
+    return "Offers are out for {day}, and {accepted} of {board.seats.size} accepted so far."
   }
+
+  if has_offers and not can_be_cast(board) {
+    return "Nobody completes the family on {day}. Widen the brief, or withdraw an offer to free its age."
+  }
+
+  if board.possible_days.is_empty() { return "No family can be made as things stand. Change a pick, or widen the brief." }
+  if not can_be_cast(board) { return "This family can no longer be completed on {day}. Choose another day." }
+  if open > 0 {
+    return "{open.with_noun("part", "parts")} to fill. Any candidate that you pick can still make a whole family."
+  }
+
+  if board.chosen_day is none { "The family is complete. Now choose its shooting day." } else { "The ages fit, and everyone is free on {day}." }
 }

@@ -8,6 +8,7 @@ import ./month_grid { MonthGrid, RamadanKey, month_title }
 // Days that aren't among the `previewed` ones are faded.
 pub view ShootingDays(id: Text, board: Board, previewed: List<Date>?) {
   live period = board.brief.period
+  live is_fixed = board.seats.any(seat => seat.offer is not none)
 
   <div class="card stack shooting-days">
     <header class="row">
@@ -20,7 +21,7 @@ pub view ShootingDays(id: Text, board: Board, previewed: List<Date>?) {
           }
         </p>
       </hgroup>
-      if board.chosen_day is not none {
+      if board.chosen_day is not none and not @is_fixed {
         <button class="small end" on.click={await Server.picking.choose_day(id, none)}>
           "Any day"
         </button>
@@ -42,7 +43,7 @@ pub view ShootingDays(id: Text, board: Board, previewed: List<Date>?) {
             }
             aria-label={days.short(day)}
             aria-pressed={board.chosen_day == day}
-            disabled={not board.possible_days.has(day)}
+            disabled={@is_fixed or not board.possible_days.has(day)}
             on.click={await Server.picking.choose_day(id, day)}
           >
             "{day.day}"
