@@ -12,8 +12,10 @@ import ./state { Casting, State }
 
 // ## Actors
 
+pub fn is_actor(user: User) -> Bool { user.role == Role.actor.rank() }
+
 pub fn check_is_actor(user: User) {
-  if user.role != Role.actor.rank() { fail calls.forbidden("That's only for actors.") }
+  if not is_actor(user) { fail calls.forbidden("That's only for actors.") }
 }
 
 // It's none until they've filled it in.

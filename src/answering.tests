@@ -1,6 +1,8 @@
 import calls { Edit }
-import server/scenarios { wait }
+import test_tabs { css }
+import server/scenarios { becomes_true, wait }
 import ../share/profile { Profile }
+import ./account { joined }
 import ./castings { ages, mother }
 import ./free_days { march }
 import ./main { play }
@@ -113,5 +115,63 @@ test "a part whose day has passed doesn't tie an actor down" {
     set_profile(agency, "Mona", Profile { gender: :woman, ages: ages(45, 50) })
     agency.actor("Mona").send(Server.free_days.set([march(12)], true))
     expect latest_offer(agency, "Mona").is_past
+  })
+}
+
+// ## Through the page
+
+test "a new actor is shown what to do first" with test_tabs {
+  play(() => {
+    tab = joined("Mona").open_tab("/offers")
+    expect tab.count(css(".getting-started a")) == 2
+    tab.click("Mark your free days")
+    tab.click("Mon 8 Mar")
+    tab.click("Offers")
+    expect tab.texts(css(".getting-started a")) == ["Say which ages you can play"]
+  })
+}
+
+test "an actor reads an offer, accepts it, sees it confirmed, and pulls out" with test_tabs {
+  play(() => {
+    agency = offered()
+    tab = agency.actor("Mona").open_tab("/offers")
+    expect tab.is_visible("Mother in First iftar") and tab.is_visible("Studio Misr")
+    expect tab.texts(css("time > *")) == ["Tue", "9", "Mar 2027"]
+    expect tab.texts(css("dd")) == ["42", "EGP 7,500", "Dina"]
+    tab.click("Accept")
+    expect tab.texts(css("h2")) == ["Coming up"]
+    expect tab.is_visible("You've accepted. The shoot isn't confirmed yet.")
+
+    for name in ["Samia", "Omar"] { reply(agency, name, :accept) }
+    expect becomes_true(5s, () => tab.is_visible("The shoot is confirmed."))
+    wait(1s)
+    tab.click("Pull out")
+    tab.click("Yes, pull out")
+    expect tab.texts(css(".earlier .badge")) == ["Pulled out"] and tab.count(css(".offer")) == 0
+  })
+}
+
+test "an actor declines one offer, and another lapses unanswered" with test_tabs {
+  play(() => {
+    agency = offered()
+    mona = agency.actor("Mona").open_tab("/offers")
+    mona.click("Decline")
+    mona.click("Yes, decline")
+    expect mona.texts(css(".earlier .badge")) == ["Declined"]
+    mona.close()
+
+    wait(9 * 24h)
+    omar = agency.actor("Omar").open_tab("/offers")
+    expect omar.texts(css(".earlier .badge")) == ["Not answered"] and not omar.is_visible("Accept")
+  })
+}
+
+test "a day that's held is marked on the calendar, and stays when the month is cleared"
+    with test_tabs {
+  play(() => {
+    tab = offered().actor("Mona").open_tab("/days")
+    expect tab.texts(css(".day.is-on")) == ["8", "11", "20"]
+    tab.click("Free for none of March 2027")
+    expect tab.count(css(".day.is-on")) == 0 and tab.is_disabled("Tue 9 Mar, held for a part")
   })
 }

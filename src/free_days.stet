@@ -7,12 +7,15 @@ import ./access
 import ./cairo
 import ./state { State }
 
-pub data Calendar { today: Date, last_day: Date, free: List<Date> }
+// On the `held` days the actor has a part, so those aren't among the `free` ones.
+pub data Calendar { today: Date, last_day: Date, free: List<Date>, held: List<Date> }
 
 export query calendar(user: User, db: State, now: Now) -> Calendar {
   access.check_is_actor(user)
   (today, last_day) = (cairo.today(now), cairo.horizon(now))
-  Calendar { today, last_day, free: db.free_days_of(user.id).filter(day => day >= today) }
+  held = access.own_commitments(db, user, today).map(terms => terms.day)
+  free = db.free_days_of(user.id).filter(day => day >= today and not held.has(day))
+  Calendar { today, last_day, free, held }
 }
 
 // This takes the new value and not a toggle, since the actor's screen may be out of date.

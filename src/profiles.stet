@@ -1,6 +1,6 @@
 // An actor's own profile.
 import calls { Edit }
-import server/backend { Tx, User }
+import server/backend { Now, Tx, User }
 import ../share/days
 import ../share/profile { Profile }
 import ./access
@@ -22,4 +22,16 @@ export mutation save(user: User, edit db: State, edit tx: Tx, change: Edit<Profi
 
   db.actors.put(user.id, Actor { profile })
   profile
+}
+
+pub type Task = profile | free_days
+
+// What an actor has to do before a director can find them.
+export query still_to_do(user: User, db: State, now: Now) -> List<Task> {
+  if not access.is_actor(user) { return [] }
+  today = cairo.today(now)
+  Task.all.filter(step => match step {
+    :profile => access.own_profile(db, user) is none
+    :free_days => db.free_days_of(user.id).all(day => day < today)
+  })
 }

@@ -7,6 +7,7 @@ import ./account_screen
 import ./board_screen
 import ./brief_screens
 import ./free_days_screen
+import ./offers_screen
 import ./people_screen
 import ./profile_screen
 import ./reset_screens

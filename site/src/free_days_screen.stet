@@ -50,6 +50,7 @@ view FreeDaysScreen(edit ahead: Int = 0) at "/days" in Shell {
   </div>
   <ul class="key">
     <li><span class="swatch is-on"></span>"Free"</li>
+    <li><span class="swatch is-held"></span>"Held for a part"</li>
     <RamadanKey/>
   </ul>
 }
@@ -57,7 +58,7 @@ view FreeDaysScreen(edit ahead: Int = 0) at "/days" in Shell {
 view Month(month: YearMonth, calendar: Calendar, free: Set<Date>) {
   live title = month_title(month)
   live changeable =
-    max(month.first_day(), calendar.today).through(min(month.last_day(), calendar.last_day))
+    max(month.first_day(), calendar.today).through(min(month.last_day(), calendar.last_day)).filter(day => not calendar.held.has(day))
 
   <article class="card stack">
     <header class="row">
@@ -82,7 +83,8 @@ view Month(month: YearMonth, calendar: Calendar, free: Set<Date>) {
         <button
           class="plain day"
           class.is-on={free.has(day)}
-          aria-label={days.short(day)}
+          class.is-held={calendar.held.has(day)}
+          aria-label={if calendar.held.has(day) { "{days.short(day)}, held for a part" } else { days.short(day) }}
           aria-pressed={free.has(day)}
           disabled={not @changeable.has(day)}
           on.click={Server.free_days.set([day], not free.has(day))}

@@ -35,6 +35,10 @@ pub view Shell(children: view()) in Layout {
       <a class="brand" href="/"><Icon name={icons.moon_star}/>"Lamma"</a>
       <nav>
         if @me.role is :actor {
+          <a href="/offers" aria-current={current("offers")}>
+            <Icon name={icons.mail_open}/>
+            "Offers"
+          </a>
           <a href="/days" aria-current={current("days")}>
             <Icon name={icons.calendar_days}/>
             "Free days"
