@@ -6,6 +6,7 @@ import ./free_days { march }
 import ./main { play }
 import ./offering { line_up, offered, statuses }
 import ./picking { Agency }
+import ./overview
 
 with scenarios, test_tabs
 
@@ -64,7 +65,7 @@ test "a director deletes a casting" {
     tab = agency.open_board()
     tab.click("Delete")
     tab.click("Delete casting")
-    expect tab.address() == "/" and agency.dina.send(Server.castings.list()).is_empty()
+    expect tab.address() == "/castings" and agency.dina.send(Server.overview.castings()).is_empty()
   })
 }
 
@@ -152,7 +153,8 @@ test "a shoot that has passed can be cast again" {
     expect not tab.is_visible("Withdraw offer") and not tab.is_visible("Edit brief")
     tab.click("Cast this family again")
     tab.click("Start casting")
-    [again, first] = agency.dina.send(Server.castings.list()) else panic("there are two")
-    expect again.brief.family == first.brief.family and again.brief.period.first == march(11)
+    again =
+      Agency { ..agency, id: agency.dina.send(Server.overview.castings())[0].id }.board().brief
+    expect again.family == agency.board().brief.family and again.period.first == march(11)
   })
 }

@@ -8,21 +8,9 @@ import ../share/brief { Brief }
 import ../share/days
 import ../share/playing_ages
 import ./access
-import ./account
 import ./cairo
 import ./offer { Offer, Placed, Terms }
 import ./state { Casting, State }
-
-pub data Summary { key id: Text, brief: Brief, director: Text }
-
-// The newest are first.
-export query list(user: User, db: State) -> List<Summary> {
-  access.castings(db, user).map(open => Summary {
-    id: open.id,
-    brief: open.casting.brief,
-    director: account.name_of(db, open.director_id),
-  })
-}
 
 export query brief_of(user: User, db: State, id: Text) -> Brief {
   access.casting(db, user, id).casting.brief

@@ -7,6 +7,7 @@ import ./account { joined, signed_in }
 import ./free_days { march }
 import ./main { play }
 import ./people { invited }
+import ./overview
 
 with scenarios
 
@@ -48,8 +49,8 @@ test "a director runs their own castings, and an admin runs everyone's" {
     (dina, tarek, admin) = (director("Dina"), director("Tarek"), signed_in("admin"))
     id = dina.send(Server.castings.create(iftar()))
     _ = tarek.send(Server.castings.create(iftar("Suhoor")))
-    expect dina.send(Server.castings.list()).map(it => it.brief.shoot.title) == ["First iftar"]
-    expect admin.send(Server.castings.list()).map(it => it.director) == ["Tarek", "Dina"]
+    expect dina.send(Server.overview.castings()).map(it => it.shoot.title) == ["First iftar"]
+    expect admin.send(Server.overview.castings()).map(it => it.director) == ["Tarek", "Dina"]
 
     renaming = Server.castings.update(id, Edit.of(iftar(), iftar("Last iftar")))
     expect tarek.send(Server.castings.brief_of(id)) fails e and e.kind is :not_found
@@ -61,7 +62,7 @@ test "a director runs their own castings, and an admin runs everyone's" {
     expect dina.send(Server.castings.delete(id, Seen.of(iftar()))) fails e
       and e.code == "changed_elsewhere"
     dina.send(Server.castings.delete(id, Seen.of(iftar("Last iftar"))))
-    expect dina.send(Server.castings.list()).is_empty()
+    expect dina.send(Server.overview.castings()).is_empty()
   })
 }
 
@@ -130,7 +131,7 @@ test "a director reshapes a template, and the chart follows" with test_tabs {
     tab.type("Title", "Kunafa")
     tab.click("Start casting")
 
-    saved = copy dina.send(Server.castings.list())[0].brief
+    saved = dina.send(Server.castings.brief_of(dina.send(Server.overview.castings())[0].id))
     expect saved.period == Period { first: march(2), last: march(22) }
     expect saved.family.parts.map(part => part.name) == ["Mother", "Younger daughter"]
     expect saved.family.spans() == [ages(45, 48), ages(18, 28)]

@@ -8,6 +8,7 @@ import ./board
 import ./castings
 import ./free_days
 import ./offering
+import ./overview
 import ./people
 import ./picking
 import ./profiles
@@ -29,6 +30,7 @@ pub fn add(edit router: backend.Router) {
   castings.add_routes(edit router)
   free_days.add_routes(edit router)
   offering.add_routes(edit router)
+  overview.add_routes(edit router)
   people.add_routes(edit router)
   picking.add_routes(edit router)
   profiles.add_routes(edit router)

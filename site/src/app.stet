@@ -1,11 +1,13 @@
 // The page. Each screen is a view with an address, in one of the files that's imported here.
 import calls { CallError }
+import router
 import site
 import ../../src/account
 import ./layout { Layout, Shell }
 import ./account_screen
 import ./board_screen
 import ./brief_screens
+import ./castings_screen
 import ./free_days_screen
 import ./offers_screen
 import ./people_screen
@@ -16,10 +18,13 @@ import ./welcome { Welcome }
 
 const config = site.Config {}
 
+// Each person starts on the screen for their role.
 view Home() at "/" in Shell {
   live me = await Server.account.me()
 
-  <h1>"Ahlan, {@me.name}"</h1>
+  task start {
+    router.replace(if @me.role is :actor { "/offers" } else { "/castings" })
+  }
 }
 
 // This takes a screen's place if there's no such address, or if a query that the screen awaits is

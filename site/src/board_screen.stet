@@ -45,7 +45,12 @@ view BoardScreen(id: Text, edit part: Int? = none) at "/castings/{id}" in Shell 
       if @seat.offer is some(offer) {
         <HeldPart id={id} seat={@seat} offer={offer} is_over={@board.is_over} key={offer.part_id}/>
       } else if not @board.is_over {
-        <Candidates id={id} board={@board} on.preview={@previewed = value} on.pick={move_on(value)}/>
+        <Candidates
+          id={id}
+          board={@board}
+          on.preview={@previewed = value}
+          on.pick={move_on(value)}
+        />
       }
       if not @board.history.is_empty() { <OfferHistory board={@board}/> }
     </tabs.Panel>
@@ -65,7 +70,9 @@ view BoardHeader(id: Text, brief: Brief, is_over: Bool) {
       <ShootFacts shoot={brief.shoot}/>
     </hgroup>
     <div class="row">
-      if not is_over { <a class="button" href="/castings/{id}/brief"><Icon name={icons.pencil}/>"Edit brief"</a> }
+      if not is_over {
+        <a class="button" href="/castings/{id}/brief"><Icon name={icons.pencil}/>"Edit brief"</a>
+      }
       <button
         class="ghost"
         on.click={
@@ -75,7 +82,7 @@ view BoardHeader(id: Text, brief: Brief, is_over: Bool) {
             is_destructive: true,
           ) {
             await Server.castings.delete(id, @decision.seen)
-            router.push("/")
+            router.push("/castings")
           }
         }
       >

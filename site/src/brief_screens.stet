@@ -38,7 +38,7 @@ view NewCasting(like: Text? = none) at "/new" in Shell {
       </div>
     </BriefFields>
     <footer>
-      <button type="button" on.click={router.push("/")}>"Cancel"</button>
+      <button type="button" on.click={router.push("/castings")}>"Cancel"</button>
       <button class="primary">"Start casting"</button>
     </footer>
   </form>

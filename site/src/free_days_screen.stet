@@ -57,8 +57,9 @@ view FreeDaysScreen(edit ahead: Int = 0) at "/days" in Shell {
 
 view Month(month: YearMonth, calendar: Calendar, free: Set<Date>) {
   live title = month_title(month)
-  live changeable =
-    max(month.first_day(), calendar.today).through(min(month.last_day(), calendar.last_day)).filter(day => not calendar.held.has(day))
+  live changeable = max(month.first_day(), calendar.today)
+    .through(min(month.last_day(), calendar.last_day))
+    .filter(day => not calendar.held.has(day))
 
   <article class="card stack">
     <header class="row">
@@ -84,7 +85,13 @@ view Month(month: YearMonth, calendar: Calendar, free: Set<Date>) {
           class="plain day"
           class.is-on={free.has(day)}
           class.is-held={calendar.held.has(day)}
-          aria-label={if calendar.held.has(day) { "{days.short(day)}, held for a part" } else { days.short(day) }}
+          aria-label={
+            if calendar.held.has(day) {
+              "{days.short(day)}, held for a part"
+            } else {
+              days.short(day)
+            }
+          }
           aria-pressed={free.has(day)}
           disabled={not @changeable.has(day)}
           on.click={Server.free_days.set([day], not free.has(day))}

@@ -48,6 +48,10 @@ pub view Shell(children: view()) in Layout {
             "Profile"
           </a>
         } else {
+          <a href="/castings" aria-current={current("castings")}>
+            <Icon name={icons.clapperboard}/>
+            "Castings"
+          </a>
           <a href="/roster" aria-current={current("roster")}>
             <Icon name={icons.users_round}/>
             "Roster"

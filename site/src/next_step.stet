@@ -18,7 +18,8 @@ pub view NextStep(id: Text, board: Board) {
       <a class="button" href="/new?like={id}">"Cast this family again"</a>
     } else {
       if not @held.is_empty() {
-        // With this key, the director's own new offers aren't taken for a change that they've missed.
+        // With this key, the director's own new offers aren't taken for a change that they've
+        // missed.
         <WithdrawAll id={id} offers={@held} key={board.history.size}/>
       }
       if board.proposal is not none {
@@ -30,7 +31,9 @@ pub view NextStep(id: Text, board: Board) {
       }
     }
   </div>
-  if @is_reviewing { <OfferReview id={id} proposal={board.proposal} on.close={@is_reviewing = false}/> }
+  if @is_reviewing {
+    <OfferReview id={id} proposal={board.proposal} on.close={@is_reviewing = false}/>
+  }
 }
 
 view WithdrawAll(id: Text, offers: List<SentOffer>) {
@@ -40,11 +43,18 @@ view WithdrawAll(id: Text, offers: List<SentOffer>) {
     class="ghost"
     on.click={
       detail = "The actors are told, and their day is free again. They stay penciled in."
-      if await dialog.confirm("Withdraw all the offers?", detail, accept: "Withdraw them", is_destructive: true) {
+      if await dialog.confirm(
+        "Withdraw all the offers?",
+        detail,
+        accept: "Withdraw them",
+        is_destructive: true,
+      ) {
         await Server.offering.withdraw(id, @decision.seen)
       }
     }
-  >"Withdraw all"</button>
+  >
+    "Withdraw all"
+  </button>
 }
 
 fn can_be_cast(board: Board) -> Bool {
@@ -67,11 +77,21 @@ fn standing(board: Board) -> Text {
     return "Nobody completes the family on {day}. Widen the brief, or withdraw an offer to free its age."
   }
 
-  if board.possible_days.is_empty() { return "No family can be made as things stand. Change a pick, or widen the brief." }
-  if not can_be_cast(board) { return "This family can no longer be completed on {day}. Choose another day." }
+  if board.possible_days.is_empty() {
+    return "No family can be made as things stand. Change a pick, or widen the brief."
+  }
+
+  if not can_be_cast(board) {
+    return "This family can no longer be completed on {day}. Choose another day."
+  }
+
   if open > 0 {
     return "{open.with_noun("part", "parts")} to fill. Any candidate that you pick can still make a whole family."
   }
 
-  if board.chosen_day is none { "The family is complete. Now choose its shooting day." } else { "The ages fit, and everyone is free on {day}." }
+  if board.chosen_day is none {
+    "The family is complete. Now choose its shooting day."
+  } else {
+    "The ages fit, and everyone is free on {day}."
+  }
 }

@@ -13,7 +13,12 @@ pub view OfferCard(offer: MyOffer) {
 
   fn turn_down(answer: Answer, verb: Str) {
     detail = "Your day will be free again, and you won't be offered this part for it a second time."
-    if await dialog.confirm("Give up the part of {@details.part}?", detail, accept: "Yes, {verb}", is_destructive: true) {
+    if await dialog.confirm(
+      "Give up the part of {@details.part}?",
+      detail,
+      accept: "Yes, {verb}",
+      is_destructive: true,
+    ) {
       await Server.answering.answer(@decision.seen, answer)
     }
   }
@@ -34,10 +39,14 @@ pub view OfferCard(offer: MyOffer) {
         <div><dt>"Fee"</dt><dd>{@details.fee.map(pounds) else "Not given"}</dd></div>
         <div><dt>"Director"</dt><dd>{offer.director}</dd></div>
       </dl>
-      if not @details.shoot.notes.is_blank() { <p class="notes" dir="auto">{@details.shoot.notes}</p> }
+      if not @details.shoot.notes.is_blank() {
+        <p class="notes" dir="auto">{@details.shoot.notes}</p>
+      }
       <div class="row">
         if @details.status is :waiting {
-          <button class="primary" on.click={await Server.answering.answer(@decision.seen, :accept)}>"Accept"</button>
+          <button class="primary" on.click={await Server.answering.answer(@decision.seen, :accept)}>
+            "Accept"
+          </button>
           <button on.click={await turn_down(:decline, "decline")}>"Decline"</button>
         } else {
           if offer.is_confirmed {
@@ -45,7 +54,9 @@ pub view OfferCard(offer: MyOffer) {
           } else {
             <span class="status warning">"You've accepted. The shoot isn't confirmed yet."</span>
           }
-          <button class="ghost end" on.click={await turn_down(:pull_out, "pull out")}>"Pull out"</button>
+          <button class="ghost end" on.click={await turn_down(:pull_out, "pull out")}>
+            "Pull out"
+          </button>
         }
       </div>
     </div>

@@ -29,7 +29,10 @@ view Offers(id: Text, proposal: Proposal, on.close) {
   <ul class="list">
     for offer in proposal.offers key offer.part.id {
       <li>
-        <div><bdi>{offer.actor_name}</bdi><small><bdi>{offer.part.name}</bdi>", aged {offer.age}"</small></div>
+        <div>
+          <bdi>{offer.actor_name}</bdi>
+          <small><bdi>{offer.part.name}</bdi>", aged {offer.age}"</small>
+        </div>
         <span class="number">{offer.part.fee.map(pounds) else "No fee given"}</span>
       </li>
     }
@@ -44,6 +47,8 @@ view Offers(id: Text, proposal: Proposal, on.close) {
         toasts.show("{sent} sent.", kind: :success)
         await on.close()
       }
-    >"Send {@count}"</button>
+    >
+      "Send {@count}"
+    </button>
   </footer>
 }

@@ -19,15 +19,21 @@ view OffersScreen() at "/offers" in Shell {
       <h2>"Directors can't find you yet"</h2>
       <div class="row">
         if @missing.has(:profile) {
-          <a class="button primary" href="/profile"><Icon name={icons.user_round}/>"Say which ages you can play"</a>
+          <a class="button primary" href="/profile">
+            <Icon name={icons.user_round}/>"Say which ages you can play"
+          </a>
         }
         if @missing.has(:free_days) {
-          <a class="button primary" href="/days"><Icon name={icons.calendar_days}/>"Mark your free days"</a>
+          <a class="button primary" href="/days">
+            <Icon name={icons.calendar_days}/>"Mark your free days"
+          </a>
         }
       </div>
     </div>
   } else if @waiting.is_empty() and @booked.is_empty() {
-    <p class="empty">"Nothing is waiting for you. We'll email you when a director offers you a part."</p>
+    <p class="empty">
+      "Nothing is waiting for you. We'll email you when a director offers you a part."
+    </p>
   }
   <OfferGroup title="Waiting for your answer" offers={@waiting}/>
   <OfferGroup title="Coming up" offers={@booked}/>

@@ -20,11 +20,18 @@ pub view HeldPart(id: Text, seat: Seat, offer: SentOffer, is_over: Bool) {
         <button
           class="end"
           on.click={
-            if await dialog.confirm("Withdraw {offer.actor_name}'s offer?", "They're told, and their day is free again.", accept: "Withdraw it", is_destructive: true) {
+            if await dialog.confirm(
+              "Withdraw {offer.actor_name}'s offer?",
+              "They're told, and their day is free again.",
+              accept: "Withdraw it",
+              is_destructive: true,
+            ) {
               await Server.offering.withdraw(id, @decision.seen)
             }
           }
-        >"Withdraw offer"</button>
+        >
+          "Withdraw offer"
+        </button>
       }
     </header>
     <dl class="terms">
@@ -39,7 +46,9 @@ pub view HeldPart(id: Text, seat: Seat, offer: SentOffer, is_over: Bool) {
 
 // Every offer that the casting has made, in the order of its parts.
 pub view OfferHistory(board: Board) {
-  live offers = board.history.sorted_by(offer => (board.brief.family.position_of(offer.part_id) else max_parts, offer.day))
+  live offers = board.history.sorted_by(
+    offer => (board.brief.family.position_of(offer.part_id) else max_parts, offer.day)
+  )
 
   <div class="card stack">
     <h2>"Offers"</h2>
@@ -48,7 +57,9 @@ pub view OfferHistory(board: Board) {
         <li>
           <div>
             <bdi>{offer.actor_name}</bdi>
-            <small><bdi>{offer.part_name}</bdi>", aged {offer.age}, on {days.short(offer.day)}"</small>
+            <small>
+              <bdi>{offer.part_name}</bdi>", aged {offer.age}, on {days.short(offer.day)}"
+            </small>
           </div>
           <StatusBadge status={offer.status}/>
         </li>

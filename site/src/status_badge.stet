@@ -15,5 +15,7 @@ pub view StatusBadge(status: Status) {
     class.warning={status is :waiting}
     class.success={status is :accepted}
     class.danger={status is :declined | :pulled_out}
-  >{words(status)}</span>
+  >
+    {words(status)}
+  </span>
 }
