@@ -8,6 +8,7 @@ import ../share/days
 import ./access
 import ./account
 import ./cairo
+import ./notices
 import ./offer { Placed, Status }
 import ./state { State }
 
@@ -47,9 +48,7 @@ export query mine(user: User, db: State, now: Now) -> List<MyOffer> {
     details: Details(placed),
     director: account.name_of(db, placed.offer.terms.director_id),
     is_past: placed.offer.terms.day < today,
-    is_confirmed: placed.offer.status is :accepted
-      and db.offers.count_by(it => it.accepted, placed.offer.terms.casting_id)
-        == placed.offer.family_size,
+    is_confirmed: db.is_confirmed(placed.offer),
   })
 
   offers.sorted_by(it => it.details.day)
@@ -73,6 +72,8 @@ export mutation answer(
   seen.check_unchanged(Details(placed))
   placed.offer.status = next
   db.put_offer(placed)
+  if next.is_turned_down() { notices.turned_down(db, edit tx, placed) }
+  if db.is_confirmed(placed.offer) { notices.confirmed(db, edit tx, placed) }
 }
 
 table status_after(status: Status, answer: Answer) -> Status? {

@@ -9,6 +9,7 @@ import ../share/days
 import ../share/playing_ages
 import ./access
 import ./cairo
+import ./notices
 import ./offer { Offer, Placed, Terms }
 import ./state { Casting, State }
 
@@ -46,11 +47,7 @@ export mutation update(
   check_brief(brief, tx.now)
   held = open.held_offers(db)
   check_offers_still_fit(brief, held.map(it => it.offer.terms))
-  for placed in held {
-    offer = Offer { ..placed.offer, shoot: brief.shoot, family_size: brief.family.parts.size }
-    db.put_offer(Placed { ..placed, offer })
-  }
-
+  update_offers(edit db, edit tx, held, brief)
   open.casting.brief = brief
   open.casting.picks.retain((part_id, _) => brief.family.position_of(part_id) is not none)
   if open.casting.day is some(day) and not brief.period.has(day) { open.casting.day = none }
@@ -79,6 +76,23 @@ fn check_brief(brief: Brief, now: Moment) {
 
   if brief.family.spans() is none {
     fail calls.invalid("No ages satisfy all of these gaps together. Widen a gap or a part's ages.")
+  }
+}
+
+fn update_offers(edit db: State, edit tx: Tx, held: [Placed], brief: Brief) {
+  for i, was in held {
+    placed = Placed {
+      ..was,
+      offer: Offer { ..was.offer, shoot: brief.shoot, family_size: brief.family.parts.size },
+    }
+
+    db.put_offer(placed)
+    if brief.shoot != was.offer.shoot { notices.shoot_changed(edit tx, placed) }
+
+    // Writing out the one part that was open confirms the rest.
+    if i == 0 and not db.is_confirmed(was.offer) and db.is_confirmed(placed.offer) {
+      notices.confirmed(db, edit tx, placed)
+    }
   }
 }
 

@@ -8,6 +8,7 @@ import ./access { OpenCasting }
 import ./account
 import ./cairo
 import ./lineup { Lineup }
+import ./notices
 import ./obstacles
 import ./offer { Offer, Placed, Status, Terms }
 import ./state { State }
@@ -43,11 +44,9 @@ export mutation send(user: User, edit db: State, edit tx: Tx, id: Text, seen: Se
 
   for line in proposed.offers {
     number = db.offers.count_under(line.actor_id) + 1
-    db.put_offer(Placed {
-      actor_id: line.actor_id,
-      number,
-      offer: offer_for(open, line, proposed.day),
-    })
+    placed = Placed { actor_id: line.actor_id, number, offer: offer_for(open, line, proposed.day) }
+    db.put_offer(placed)
+    notices.offer_made(edit tx, placed)
   }
 
   open.casting.picks.clear()
@@ -127,9 +126,10 @@ export mutation withdraw(
     "The offers have changed since you looked, so nothing was withdrawn.",
   )
 
-  for placed in chosen {
+  for placed in held.filter(it => chosen.has(it)) {
     db.put_offer(Placed { ..placed, offer: Offer { ..placed.offer, status: :withdrawn } })
     open.casting.picks[placed.offer.terms.part.id] = placed.actor_id
+    notices.offer_withdrawn(edit tx, placed)
   }
 
   open.save(edit db)

@@ -125,7 +125,7 @@ test "offers are sent once, even if the server crashes or its disk fails" {
 
 fn sent(agency: Agency) -> List<SentOffer> { agency.board().seats.filter_map(seat => seat.offer) }
 
-fn withdraw_all(agency: Agency) {
+pub fn withdraw_all(agency: Agency) {
   agency.dina.send(Server.offering.withdraw(agency.id, Seen.of(sent(agency))))
 }
 
@@ -175,7 +175,7 @@ test "a director can't withdraw another's offers, even through a casting of thei
   })
 }
 
-fn edit_brief(agency: Agency, change: fn(edit Brief)) {
+pub fn edit_brief(agency: Agency, change: fn(edit Brief)) {
   was = agency.board().brief
   var brief = copy was
   change(edit brief)

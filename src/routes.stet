@@ -7,6 +7,7 @@ import ./answering
 import ./board
 import ./castings
 import ./free_days
+import ./notices
 import ./offering
 import ./overview
 import ./people
@@ -39,6 +40,7 @@ pub fn add(edit router: backend.Router) {
   backend.add_sign_out(edit router, database)
   router.background(() => account_mail.send_codes(database))
   router.background(() => account_mail.send_links(database))
+  router.background(() => notices.send_all())
 }
 
 // Says who sent each request.

@@ -49,6 +49,12 @@ pub fn State.holds_a_part(self, actor_id: Str, day: Date) -> Bool {
   @offers.count_by(it => it.held_day, (actor_id, day)) > 0
 }
 
+// Whether this offer and the rest of its family's have all been accepted.
+pub fn State.is_confirmed(self, offer: Offer) -> Bool {
+  offer.status is :accepted
+    and @offers.count_by(it => it.accepted, offer.terms.casting_id) == offer.family_size
+}
+
 pub fn State.put_offer(edit self, placed: Placed) {
   @offers.put((placed.actor_id, placed.number), Private(placed.actor_id, placed.offer))
 }
