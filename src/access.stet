@@ -7,8 +7,9 @@ import server/private_rows { Private }
 import ../share/profile { Profile }
 import ./account
 import ./offer { Offer, Placed, Terms }
+import ./photos { Photo }
 import ./roles { Role }
-import ./state { Casting, State }
+import ./state { Casting, Headshot, State }
 
 // ## Actors
 
@@ -22,6 +23,12 @@ pub fn check_is_actor(user: User) {
 pub fn own_profile(db: State, user: User) -> Profile? {
   check_is_actor(user)
   db.actors.get(user.id)?.profile
+}
+
+// Another actor is told just what they would be if there were none.
+pub fn headshot(db: State, user: User, actor_id: Str) -> Headshot {
+  if is_actor(user) and actor_id != user.id { fail calls.not_found() }
+  db.headshots.get(actor_id) else fail calls.not_found()
 }
 
 // Returns none if the offer is someone else's.
@@ -59,6 +66,7 @@ pub fn own_commitments(db: State, user: User, today: Date) -> List<Terms> {
 pub data Performer {
   id: Text,
   name: Text,
+  photo: Photo?,
   profile: Profile,
   is_listed: Bool,
   open_days: List<Date>,
@@ -74,6 +82,7 @@ pub fn performers(db: State, user: User, first: Date, last: Date) -> List<Perfor
     Performer {
       id,
       name: account.name_of(db, id),
+      photo: photos.photo_of(db, id),
       profile: actor.profile,
       is_listed: not db.unlisted.has(id),
       open_days: free.filter(day => not taken_days.has(day)),

@@ -9,6 +9,7 @@ import ./answering { reply }
 import ./castings { ages, iftar, mother }
 import ./free_days { march }
 import ./offering { Proposal, line_up }
+import ./photos { picture }
 import ./picking { Agency }
 import ./profiles
 import ./main { play }
@@ -76,6 +77,7 @@ fn offer_a_part(clerk: TestClient, user: TestClient, name: Str) {
   }
 
   _ = user.send(Server.profiles.save(Edit.of(none, some(profile))))
+  user.send(Server.photos.replace(picture()))
   user.send(Server.free_days.set([march(8), march(9)], true))
 
   var brief = iftar("{name}'s iftar")

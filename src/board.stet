@@ -9,10 +9,11 @@ import ./cairo
 import ./lineup { Lineup, Prospect }
 import ./obstacles
 import ./offering { Proposal, SentOffer }
+import ./photos { Photo }
 import ./pools
 import ./state { State }
 
-pub data Card { id: Text, name: Text, ages: AgeRange, phone: Text, about: Text }
+pub data Card { id: Text, name: Text, photo: Photo?, ages: AgeRange, phone: Text, about: Text }
 
 // `span` is the ages that the gaps leave for the part, and `trouble` says why it's stuck.
 pub data Seat {
@@ -69,8 +70,8 @@ export query get(user: User, db: State, now: Now, id: Text, part_id: Int?) -> Bo
 }
 
 fn Card.new(performer: Performer) -> Card {
-  Performer { id, name, profile, .. } = performer
-  Card { id, name, ages: profile.ages, phone: profile.phone, about: profile.about }
+  Performer { id, name, photo, profile, .. } = performer
+  Card { id, name, photo, ages: profile.ages, phone: profile.phone, about: profile.about }
 }
 
 fn seat(db: State, lineup: Lineup, part: Size, candidate_count: Int) -> Seat {

@@ -7,6 +7,7 @@ import ./access { OpenCasting }
 import ./account
 import ./cairo
 import ./offer { Placed, Status }
+import ./photos { Photo }
 import ./state { State }
 
 // A casting is `short` when some parts are on offer and others aren't, as after a refusal. Those
@@ -14,7 +15,7 @@ import ./state { State }
 pub type Stage = short | casting | waiting | confirmed | over
 
 // An actor who has no `status` is only penciled in.
-pub data Place { key part: Text, actor: Text?, status: Status? }
+pub data Place { key part: Text, actor: Text?, photo: Photo?, status: Status? }
 
 pub data Summary {
   key id: Text,
@@ -53,6 +54,7 @@ fn place(db: State, open: OpenCasting, held: [Placed], part: Part) -> Place {
   Place {
     part: part.name,
     actor: actor_id.map(id => account.name_of(db, id)),
+    photo: if actor_id is some(id) { photos.photo_of(db, id) } else { none },
     status: offered?.offer.status,
   }
 }

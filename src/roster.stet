@@ -6,11 +6,13 @@ import ../share/ages { Age }
 import ../share/profile { Gender }
 import ./access
 import ./cairo
+import ./photos { Photo }
 import ./state { State }
 
 pub data Entry {
   key id: Text,
   name: Text,
+  photo: Photo?,
   gender: Gender,
   youngest: Age,
   oldest: Age,
@@ -28,6 +30,7 @@ export query list(user: User, db: State, now: Now) -> List<Entry> {
   listed.map(performer => Entry {
     id: performer.id,
     name: performer.name,
+    photo: performer.photo,
     gender: performer.profile.gender,
     youngest: performer.profile.ages.low,
     oldest: performer.profile.ages.high,

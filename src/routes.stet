@@ -1,6 +1,7 @@
 // The server's routes.
 import server/backend
 import server/http
+import server/verbs { Verbs }
 import ./account
 import ./account_mail
 import ./answering
@@ -11,6 +12,7 @@ import ./notices
 import ./offering
 import ./overview
 import ./people
+import ./photos
 import ./picking
 import ./profiles
 import ./reset
@@ -33,10 +35,12 @@ pub fn add(edit router: backend.Router) {
   offering.add_routes(edit router)
   overview.add_routes(edit router)
   people.add_routes(edit router)
+  photos.add_routes(edit router)
   picking.add_routes(edit router)
   profiles.add_routes(edit router)
   reset.add_routes(edit router)
   roster.add_routes(edit router)
+  router.stream("GET /photos/:id", photos.send)
   backend.add_sign_out(edit router, database)
   router.background(() => account_mail.send_codes(database))
   router.background(() => account_mail.send_links(database))

@@ -1,6 +1,8 @@
 // What the server saves, and the rules that it follows. Rows are held in memory, and each change is
 // synced to a log on disk before the reply is sent.
 import time { Date }
+import server/attachments
+import server/backend_uploads { SavedFile }
 import server/members
 import server/private_rows { Private }
 import server/saved_state
@@ -16,6 +18,7 @@ pub type UserName = Text
   where not it.is_blank() and it.char_count() <= 100, "Enter a name of up to 100 characters."
 
 pub data Actor { profile: Profile }
+pub data Headshot { file: SavedFile, saved_at: Moment }
 
 // `picks` has the ids of the actors who are penciled in, by part id.
 pub data Casting { brief: Brief, picks: Map<Int, Text> = Map(), day: Date? = none }
@@ -29,6 +32,7 @@ pub CastingIndexes is store.Indexes<Text, Private<Casting>> {
 pub type State {
   pub names: store.Table<Text, UserName> = store.Table(),        // by user id
   pub actors: store.Table<Text, Actor> = store.Table(),          // by user id
+  pub headshots: store.Table<Text, Headshot> = store.Table(),    // by user id
   pub free_days: store.Table<Text, List<Date>> = store.Table(),  // by user id, in order
 
   // The ids of accounts that can't be cast, since they're disabled or are now directors'.
@@ -68,17 +72,20 @@ pub const store_options: saved_state.Options = saved_state.Options {
     names: :confirmed_emails,
     top_role: Role.admin.rank(),  // so that an admin who leaves can be removed by another
   },
+  // That's room for a headshot and its replacement.
+  files: attachments.Options { max_bytes_per_owner: 6_000_000, max_files_per_owner: 2 },
 }
 
 pub State is saved_state.Stored {
   keeps_members = true
   keeps_jobs = true
+  keeps_files = true
   staff_role = Role.director.rank()
 
   // This runs after every change, whichever mutation, job or sign-up made it. If a rule is broken,
   // nothing is saved.
   fn rules(before: State, after: State, edit tx: saved_state.Tx) {
-    State { names, actors, free_days, unlisted, castings, offers } = after
+    State { names, actors, headshots, free_days, unlisted, castings, offers } = after
 
     only_own_name = names.all_changes(before.names, (member_id, _, _) => member_id == tx.user_id)
     tx.guard_rule(
@@ -93,6 +100,7 @@ pub State is saved_state.Stored {
     )
 
     only_own_profile = actors.all_changes(before.actors, (id, _, _) => id == tx.user_id)
+      and headshots.all_changes(before.headshots, (id, _, _) => id == tx.user_id)
       and free_days.all_changes(before.free_days, (id, _, _) => id == tx.user_id)
     kept_profiles =
       tx.keeps_rule("only an actor can change their profile or their free days", only_own_profile)

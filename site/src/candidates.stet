@@ -1,9 +1,9 @@
 // The actors who can take the part that's in focus, and those who can't.
-import avatar { Avatar }
 import time { Date }
 import ../../share/days
 import ../../src/board { Board, Candidate }
 import ../../src/picking
+import ./face { Face }
 
 // `on.pick` is given the part's id, once the pick is saved.
 pub view Candidates(id: Text, board: Board, on.preview: List<Date>?, on.pick: Int) {
@@ -60,7 +60,7 @@ view CandidateCard(candidate: Candidate, is_picked: Bool, on.preview: List<Date>
     on.pointerenter={on.preview(candidate.days)}
     on.pointerleave={on.preview(none)}
   >
-    <Avatar name={@card.name} class="face" aria-hidden="true"/>
+    <Face name={@card.name} photo={@card.photo} class="face"/>
     <div>
       <h3><bdi>{@card.name}</bdi></h3>
       <p class="ages">"Plays {@card.ages.label()}, and would be {candidate.span.label()}"</p>

@@ -1,9 +1,9 @@
 // A director's first screen, with all of their castings.
-import avatar { Avatar }
 import icons { Icon }
 import ../../share/days
 import ../../src/account
 import ../../src/overview { Place, Stage, Summary }
+import ./face { Face }
 import ./layout { Shell }
 
 view CastingsScreen() at "/castings" in Shell {
@@ -64,8 +64,9 @@ view CastingCard(casting: Summary, names_director: Bool) {
 view PlaceAtTable(place: Place) {
   <div class="place" title={place.actor else "Nobody yet"}>
     if place.actor is some(name) {
-      <Avatar
+      <Face
         name={name}
+        photo={place.photo}
         class="face"
         class.waiting={place.status is some(:waiting)}
         class.accepted={place.status is some(:accepted)}

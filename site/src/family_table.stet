@@ -1,8 +1,8 @@
 // The family, seated at its table. Each seat is a tab, which shows that part's candidates.
-import avatar { Avatar }
 import icons { Icon }
 import widgets/tabs
 import ../../src/board { Board, Seat }
+import ./face { Face }
 import ./status_badge { StatusBadge }
 
 // The children go on the table's cloth, and `on.select` is given a part's id.
@@ -30,7 +30,7 @@ pub view FamilyTable(board: Board, on.select: Int, children: view()) {
 view SeatLabel(seat: Seat) {
   <span class="seat">
     if seat.actor is some(actor) {
-      <Avatar name={actor.name} class="face" aria-hidden="true"/>
+      <Face name={actor.name} photo={actor.photo} class="face"/>
     } else {
       <span class="face vacant"><Icon name={icons.armchair}/></span>
     }

@@ -1,9 +1,9 @@
 // Every actor who can be cast.
-import avatar { Avatar }
 import extra/data_table { FilterOption }
 import ../../share/days
 import ../../share/profile { Gender }
 import ../../src/roster
+import ./face { Face }
 import ./layout { Shell }
 
 view RosterScreen(edit age: Int? = none) at "/roster" in Shell {
@@ -52,7 +52,7 @@ view RosterScreen(edit age: Int? = none) at "/roster" in Shell {
       view cell(entry, field) {
         match field {
           "name" => <div class="actor">
-            <Avatar name={entry.name}/>
+            <Face name={entry.name} photo={entry.photo} class="face"/>
             <div>
               <strong dir="auto">{entry.name}</strong><small dir="auto">{entry.about}</small>
             </div>
