@@ -13,6 +13,7 @@ import ./candidates { Candidates }
 import ./family_table { FamilyTable }
 import ./layout { Shell }
 import ./next_step { NextStep }
+import ./offer_review { OfferReview }
 import ./sent_offers { HeldPart, OfferHistory }
 import ./shoot_facts { ShootFacts }
 import ./shooting_days { ShootingDays }
@@ -23,6 +24,7 @@ view BoardScreen(id: Text, edit part: Int? = none) at "/castings/{id}" in Shell 
 
   // The days that the candidate under the pointer would leave.
   var previewed: List<Date>? = none
+  var is_reviewing = false
 
   // With no part in the address, the server moves on to the first that's open.
   fn move_on(picked: Int) {
@@ -38,8 +40,11 @@ view BoardScreen(id: Text, edit part: Int? = none) at "/castings/{id}" in Shell 
   <title>{@board.brief.shoot.title}</title>
   <BoardHeader id={id} brief={@board.brief} is_over={@board.is_over}/>
   <FamilyTable board={@board} on.select={@part = value}>
-    <NextStep id={id} board={@board}/>
+    <NextStep id={id} board={@board} on.review={@is_reviewing = true}/>
   </FamilyTable>
+  if @is_reviewing {
+    <OfferReview id={id} proposal={@board.proposal} on.close={@is_reviewing = false}/>
+  }
   <div class="with-aside">
     <tabs.Panel id="seats" class="stack">
       if @seat.offer is some(offer) {

@@ -13,7 +13,8 @@ pub view Candidates(id: Text, board: Board, on.preview: List<Date>?, on.pick: In
     <hgroup>
       <h2>"Who can play " <bdi>{@seat.part.name}</bdi></h2>
       <p>
-        "{@seat.part.gender?.label else "Anyone"}, {@seat.part.ages.label()}. Those who leave the most days open are first."
+        "{@seat.part.gender?.label else "Anyone"}, {@seat.part.ages.label()}."
+        if board.chosen_day is none { " Those who leave the most days open are first." }
       </p>
     </hgroup>
     if @seat.actor is some(actor) {

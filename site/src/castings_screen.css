@@ -11,8 +11,9 @@
 .accepted { box-shadow: 0 0 0 2px #5fd0a0 }
 
 .body { display: grid; gap: .3rem; margin: 0; padding: 1rem 1.25rem }
-.body p { display: flex; align-items: center; gap: .5rem; min-height: 1.3rem }
+.body p { display: flex; align-items: center; gap: .5rem; margin: 0; min-height: 1.3rem }
 .body .end { margin-inline-start: auto }
+h2 { margin: 0 }
 h2 a { color: inherit; text-decoration: none }
 
 /* The link covers its whole card. */

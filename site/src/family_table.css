@@ -1,4 +1,4 @@
-.family { overflow: hidden; border-radius: 1.1rem }
+.family { margin-bottom: 1.5rem; overflow: hidden; border-radius: 1.1rem }
 
 .seats { display: flex; justify-content: safe center; align-items: stretch; gap: .5rem; margin: 0; padding: 1.25rem 1rem 0; overflow-x: auto; border: 0; box-shadow: none }
 .seats :global([role=tab]) { flex: 0 1 12rem; align-items: start; min-width: 7.5rem; height: auto; margin: 0; padding: 1rem .5rem .9rem; border: 0; border-radius: 5rem 5rem 0 0; color: inherit; box-shadow: none; white-space: normal }
@@ -11,7 +11,7 @@
 .vacant :global(svg) { width: 1.7rem; height: 1.7rem }
 strong { font: 600 1.15rem var(--font-heading) }
 .who { color: var(--night-muted); font-weight: 400 }
-.badge { height: auto; margin-top: .2rem; white-space: normal }
+.seat > :global(.badge) { height: auto; margin-top: .2rem; padding-block: .15rem; line-height: 1.25; white-space: normal }
 
 /* The edge of the cloth is a row of triangles, as on a tentmaker's khayamiya. */
 .trim {

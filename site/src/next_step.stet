@@ -6,11 +6,9 @@ import ../../share/days
 import ../../src/board { Board }
 import ../../src/offering { SentOffer }
 import ../../src/picking
-import ./offer_review { OfferReview }
 
-pub view NextStep(id: Text, board: Board) {
+pub view NextStep(id: Text, board: Board, on.review) {
   live held = board.seats.filter_map(seat => seat.offer)
-  var is_reviewing = false
 
   <p role="status">{standing(board)}</p>
   <div class="row">
@@ -23,7 +21,7 @@ pub view NextStep(id: Text, board: Board) {
         <WithdrawAll id={id} offers={@held} key={board.history.size}/>
       }
       if board.proposal is not none {
-        <button on.click={@is_reviewing = true}><Icon name={icons.send}/>"Review offers"</button>
+        <button on.click={on.review()}><Icon name={icons.send}/>"Review offers"</button>
       } else if can_be_cast(board) and board.seats.any(seat => seat.actor is none) {
         <button class="ghost" on.click={await Server.picking.fill_the_rest(id)}>
           <Icon name={icons.sparkles}/>"Fill the rest"
@@ -31,9 +29,6 @@ pub view NextStep(id: Text, board: Board) {
       }
     }
   </div>
-  if @is_reviewing {
-    <OfferReview id={id} proposal={board.proposal} on.close={@is_reviewing = false}/>
-  }
 }
 
 view WithdrawAll(id: Text, offers: List<SentOffer>) {
@@ -74,7 +69,7 @@ fn standing(board: Board) -> Text {
   }
 
   if has_offers and not can_be_cast(board) {
-    return "Nobody completes the family on {day}. Widen the brief, or withdraw an offer to free its age."
+    return "Nobody completes the family on {day}. Widen the brief, withdraw an offer to free its age, or withdraw them all to move the day."
   }
 
   if board.possible_days.is_empty() {

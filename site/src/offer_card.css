@@ -1,6 +1,6 @@
-.offer { display: grid; grid-template-columns: 8.5rem minmax(0, 1fr); overflow: hidden; padding: 0 }
+.offer { display: grid; grid-template-columns: 8.5rem minmax(0, 1fr); max-width: 52rem; overflow: hidden; padding: 0 }
 .offer > .stack { margin: 0; padding: 1.25rem 1.5rem }
-time { display: grid; place-content: center; padding: 1rem; text-align: center }
+time { display: grid; place-content: center; margin: 0; padding: 1rem; text-align: center }
 time strong { color: var(--gold); font: 600 3.2rem/1.1 var(--font-heading) }
 h3 { font: 600 1.45rem var(--font-heading) }
 .notes { padding-inline-start: .8rem; border-inline-start: 3px solid var(--gold); white-space: pre-line; overflow-wrap: anywhere }
