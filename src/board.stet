@@ -49,7 +49,7 @@ pub data Board {
 // With no `part_id`, the focus is on the first part that's open.
 export query get(user: User, db: State, now: Now, id: Text, part_id: Int?) -> Board {
   (open, today) = (access.casting(db, user, id), cairo.today(now))
-  lineup = Lineup(db, user, open, today)
+  lineup = Lineup.load(db, user, open, today)
   prospects = List.filled_by(lineup.picks.size, part => lineup.prospects(part))
   focus = lineup.family.parts.find_where(part => part_id == part.id)
     else lineup.picks.find_where(pick => pick is none)

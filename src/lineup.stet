@@ -11,7 +11,7 @@ import ./matching { Player, Pool, Role }
 import ./narrowing { Day, Picks }
 import ./offer { Placed }
 import ./pools
-import ./state { State }
+import ./state { Casting, State }
 
 pub type Lineup {
   pub readonly family: Family,
@@ -26,10 +26,19 @@ pub type Lineup {
   links: List<Link>,
 }
 
-pub fn Lineup.new(db: State, user: User, open: OpenCasting, today: Date) -> Lineup {
-  (casting, offers) = (open.casting, open.offers(db))
-  (family, period) = (casting.brief.family, casting.brief.period)
+pub fn Lineup.load(db: State, user: User, open: OpenCasting, today: Date) -> Lineup {
+  period = open.casting.brief.period
   performers = access.performers(db, user, max(today, period.first), period.last)
+  Lineup(open.casting, performers, open.offers(db), today)
+}
+
+fn Lineup.new(
+  casting: Casting,
+  performers: List<Performer>,
+  offers: List<Placed>,
+  today: Date,
+) -> Lineup {
+  (family, period) = (casting.brief.family, casting.brief.period)
   held = family.parts.map(
     part => offers.first_where(
       it => it.offer.terms.part.id == part.id and it.offer.status.holds_day

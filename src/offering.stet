@@ -38,7 +38,7 @@ pub fn proposal(lineup: Lineup) -> Proposal? {
 // `seen` comes from the browser, so it's only compared. The offers are worked out again here.
 export mutation send(user: User, edit db: State, edit tx: Tx, id: Text, seen: Seen<Proposal>) {
   var open = access.casting(db, user, id)
-  lineup = Lineup(db, user, open, cairo.today(tx.now))
+  lineup = Lineup.load(db, user, open, cairo.today(tx.now))
   proposed = proposal(lineup) else fail calls.invalid(why_not(lineup))
   seen.check_unchanged(proposed)
 

@@ -11,7 +11,7 @@ import ./state { State }
 
 export mutation pick(user: User, edit db: State, now: Now, id: Text, part_id: Int, actor_id: Text) {
   var open = access.casting(db, user, id)
-  lineup = Lineup(db, user, open, cairo.today(now))
+  lineup = Lineup.load(db, user, open, cairo.today(now))
   part = lineup.open_part(part_id)
   actor = lineup.performers.find_where(it => it.id == actor_id)
     else fail calls.not_found("There's no such actor.")
@@ -33,7 +33,7 @@ export mutation unpick(user: User, edit db: State, id: Text, part_id: Int) {
 // Gives each open part in turn to whoever leaves the most days open.
 export mutation fill_the_rest(user: User, edit db: State, now: Now, id: Text) {
   var open = access.casting(db, user, id)
-  var lineup = Lineup(db, user, open, cairo.today(now))
+  var lineup = Lineup.load(db, user, open, cairo.today(now))
   for part in 0..lineup.picks.size {
     if lineup.picks[part] is not none { continue }
     actor = lineup.prospects(part).first()?.actor
@@ -48,7 +48,7 @@ export mutation fill_the_rest(user: User, edit db: State, now: Now, id: Text) {
 // With none, every day of the period counts again.
 export mutation choose_day(user: User, edit db: State, now: Now, id: Text, day: Date?) {
   var open = access.casting(db, user, id)
-  lineup = Lineup(db, user, open, cairo.today(now))
+  lineup = Lineup.load(db, user, open, cairo.today(now))
   if lineup.has_offers_out() and lineup.chosen_day is some(fixed) {
     fail calls.invalid("Offers are out for {days.short(fixed)}. Withdraw them to change the day.")
   }
