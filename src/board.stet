@@ -50,22 +50,22 @@ pub data Board {
 export query get(user: User, db: State, now: Now, id: Text, part_id: Int?) -> Board {
   (open, today) = (access.casting(db, user, id), cairo.today(now))
   lineup = Lineup.load(db, user, open, today)
-  prospects = List.filled_by(lineup.picks.size, part => lineup.prospects(part))
   focus = lineup.family.parts.find_where(part => part_id == part.id)
     else lineup.picks.find_where(pick => pick is none)
     else 0
+  prospects = lineup.prospects(focus)
 
   Board {
     brief: open.casting.brief,
     is_over: open.is_over(db, today),
     chosen_day: lineup.chosen_day,
     possible_days: lineup.possible_days(),
-    seats: List.filled_by(prospects.size, part => seat(db, lineup, part, prospects[part].size)),
+    seats: List.filled_by(lineup.picks.size, part => seat(db, lineup, part)),
     proposal: offering.proposal(lineup),
     history: lineup.offers.map(placed => SentOffer(db, placed)),
     focus,
-    candidates: prospects[focus].map(prospect => candidate(lineup, focus, prospect)),
-    ruled_out: ruled_out(lineup, focus, prospects[focus]),
+    candidates: prospects.map(prospect => candidate(lineup, focus, prospect)),
+    ruled_out: ruled_out(lineup, focus, prospects),
   }
 }
 
@@ -74,13 +74,13 @@ fn Card.new(performer: Performer) -> Card {
   Card { id, name, photo, ages: profile.ages, phone: profile.phone, about: profile.about }
 }
 
-fn seat(db: State, lineup: Lineup, part: Size, candidate_count: Int) -> Seat {
+fn seat(db: State, lineup: Lineup, part: Size) -> Seat {
   Seat {
     part: lineup.family.parts[part],
     actor: lineup.picks[part].map(actor => Card(lineup.performers[actor])),
     offer: lineup.held[part].map(placed => SentOffer(db, placed)),
     span: lineup.spans().map(spans => spans[part]),
-    candidate_count,
+    candidate_count: lineup.prospect_count(part),
     trouble: match lineup.picks[part] {
       some(actor) => obstacles.personal(lineup, part, actor)
       none => if lineup.has_anyone_for(part) { none } else { "Nobody who suits it is free" }

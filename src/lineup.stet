@@ -136,6 +136,14 @@ pub fn Lineup.prospects(self, part: Size) -> List<Prospect> {
     .sorted_by(it => (-it.days.size, @performers[it.actor].name))
 }
 
+// This is the size of `prospects`, but much quicker, since one day is enough for each actor.
+pub fn Lineup.prospect_count(self, part: Size) -> Int {
+  everyone = List.filled_by(@performers.size, actor => @picks_with(part, actor))
+  everyone.count(
+    picks => @days.any(day => @counts(day.date) and narrowing.is_possible(day, @links, picks))
+  )
+}
+
 // The ages that the gaps leave for each part, given the picks.
 pub fn Lineup.spans(self) -> List<AgeRange>? { @spans_of(@picks) }
 

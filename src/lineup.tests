@@ -107,6 +107,7 @@ test "the days and the candidates are just those of the families that keep the p
 
   for part in 0..3 {
     prospects = lineup.prospects(part)
+    expect lineup.prospect_count(part) == prospects.size
     for actor in 0..performers.size {
       var picks = copy lineup.picks
       picks[part] = actor
