@@ -42,6 +42,13 @@ pub fn Family.position_of(self, part_id: Int) -> Size? { @parts.find_where(it =>
 
 // The gaps, by the parts' positions.
 pub fn Family.links(self) -> List<Link> {
+  claim result.size == @gaps.size
+  claim every i in 0..result.size {
+    @parts.get(result[i].older)?.id == @gaps[i].older
+      and @parts.get(result[i].younger)?.id == @gaps[i].younger
+      and (result[i].least, result[i].most) == (@gaps[i].least, @gaps[i].most)
+  }
+
   @gaps.map(gap => Link {
     older: @position_of(gap.older) else panic("a gap's parts are in its family"),
     younger: @position_of(gap.younger) else panic("a gap's parts are in its family"),

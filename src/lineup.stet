@@ -39,18 +39,15 @@ fn Lineup.new(
   today: Date,
 ) -> Lineup {
   (family, period) = (casting.brief.family, casting.brief.period)
-  held = family.parts.map(
-    part => offers.first_where(
-      it => it.offer.terms.part.id == part.id and it.offer.status.holds_day
-    )
-  )
+  holding = offers.filter(it => it.offer.status.holds_day)
+  held = family.parts.map(part => holding.first_where(it => it.offer.terms.part.id == part.id))
   picks: Picks = List.filled_by(held.size, part => {
     actor_id = held[part]?.actor_id else try casting.picks.get(family.parts[part].id)
     performers.find_where(it => it.id == actor_id)
   })
 
   // A day that has passed is forgotten, unless it was the day of the shoot.
-  is_fixed = held.any(it => it is not none)
+  is_fixed = not holding.is_empty()
   chosen_day = if casting.day is some(day) and (is_fixed or day >= today) { day } else { none }
   var lineup = Lineup { family, performers, offers, held, picks, chosen_day, links: family.links() }
   dates = period.days_from(today).filter(date => not is_fixed or chosen_day == date)
@@ -107,18 +104,18 @@ pub fn Lineup.possible_days(self) -> List<Date> {
   @days.filter(day => narrowing.is_possible(day, @links, @picks)).map(day => day.date)
 }
 
-// The days that would be left if this part's pick were `actor`, or were taken away. Once a day is
-// chosen, no other counts.
-pub fn Lineup.days_with(self, part: Size, actor: Size?) -> List<Date> {
+// The days that would be left if this part's pick were `actor`.
+pub fn Lineup.days_with(self, part: Size, actor: Size) -> List<Date> {
   picks = @picks_with(part, actor)
   @days.filter_map(day => {
     if @counts(day.date) and narrowing.is_possible(day, @links, picks) { day.date } else { none }
   })
 }
 
+// Once a day is chosen, no other counts.
 pub fn Lineup.counts(self, date: Date) -> Bool { @chosen_day is none or @chosen_day == date }
 
-fn Lineup.picks_with(self, part: Size, actor: Size?) -> Picks {
+fn Lineup.picks_with(self, part: Size, actor: Size) -> Picks {
   var picks = copy @picks
   picks[part] = actor
   picks

@@ -3,8 +3,43 @@
 import time { Date }
 import server/private_rows { Private }
 import server/saved_state { Tx }
+import ./cairo
 import ./offer { Offer, Placed, Status }
 import ./state { Casting, State }
+
+pub fn guard(before: State, after: State, edit tx: Tx) {
+  State { actors, free_days, castings, offers, .. } = after
+  today = cairo.today(tx.now)
+
+  tx.guard_rule(
+    "an offer keeps its terms, and is moved on only by the right person, in time",
+    offers.all_changes(
+      before.offers,
+      (key, was, now) => is_proper_step(tx, today, key.0, was, now),
+    ),
+  )
+
+  only_families = offers.all_changes(before.offers, (_, was, now) => {
+    if was is not none { return true }
+    casting_id = inside(now else return true).terms.casting_id
+    is_whole_family(after, casting_id) and offers_agree(after, casting_id, today)
+  })
+
+  tx.guard_rule("only a whole family is offered, whose ages fit and who share a day", only_families)
+
+  tx.guard_rule(
+    "an actor stays able to play the parts that they hold",
+    actors.all_changes(before.actors, (id, _, _) => can_keep_offers(after, id, today)),
+  )
+  tx.guard_rule(
+    "an actor stays free on the days that they hold",
+    free_days.all_changes(before.free_days, (id, _, _) => can_keep_offers(after, id, today)),
+  )
+  tx.guard_rule(
+    "a casting stays true to the offers that are out",
+    castings.all_changes(before.castings, (id, _, _) => offers_agree(after, id, today)),
+  )
+}
 
 // Only the rules may call this, as main.stet claims.
 pub fn inside<T>(stored: Private<T>) -> read T {
@@ -25,7 +60,7 @@ table mover(from: Status?, to: Status) -> Mover? {
 }
 
 // An offer is never removed, since it's the actor's record too.
-pub fn is_proper_step(
+fn is_proper_step(
   tx: Tx,
   today: Date,
   actor_id: Str,
@@ -46,7 +81,7 @@ pub fn is_proper_step(
   }
 }
 
-pub fn can_keep_offers(db: State, actor_id: Str, today: Date) -> Bool {
+fn can_keep_offers(db: State, actor_id: Str, today: Date) -> Bool {
   db.offers.all().under(actor_id).values().all(stored => {
     offer = inside(stored)
     not offer.status.holds_day or offer.terms.day < today or fits_actor(db, actor_id, offer)
@@ -54,7 +89,7 @@ pub fn can_keep_offers(db: State, actor_id: Str, today: Date) -> Bool {
 }
 
 // Whether the casting's offers are for a whole family, with one actor to each part.
-pub fn is_whole_family(db: State, casting_id: Str) -> Bool {
+fn is_whole_family(db: State, casting_id: Str) -> Bool {
   casting = inside(db.castings.get(casting_id) else return false)
   held = held_offers(db, casting_id)
   casting.brief.family.parts.all(part => held.count(it => it.offer.terms.part.id == part.id) == 1)
@@ -62,12 +97,10 @@ pub fn is_whole_family(db: State, casting_id: Str) -> Bool {
 
 // Whether the casting's offers that are still to be shot are for one day, on which each actor is
 // free, and at ages that suit the actors, the parts and all the gaps.
-pub fn offers_agree(db: State, casting_id: Str, today: Date) -> Bool {
+fn offers_agree(db: State, casting_id: Str, today: Date) -> Bool {
   held = held_offers(db, casting_id).filter(it => it.offer.terms.day >= today)
   casting = inside(db.castings.get(casting_id) else return held.is_empty())
-  held.all(
-    placed => fits_part(casting, placed.offer) and fits_actor(db, placed.actor_id, placed.offer)
-  )
+  held.all(it => fits_part(casting, it.offer) and fits_actor(db, it.actor_id, it.offer))
     and casting.brief.family.gaps.all(gap => {
       older = age_of(held, gap.older) else return true
       younger = age_of(held, gap.younger) else return true

@@ -9,7 +9,6 @@ import server/saved_state
 import server/store
 import ../share/brief { Brief }
 import ../share/profile { Profile }
-import ./cairo
 import ./offer { Offer, OfferIndexes, OfferKey, Placed }
 import ./offer_rules { inside }
 import ./roles { Role }
@@ -85,7 +84,7 @@ pub State is saved_state.Stored {
   // This runs after every change, whichever mutation, job or sign-up made it. If a rule is broken,
   // nothing is saved.
   fn rules(before: State, after: State, edit tx: saved_state.Tx) {
-    State { names, actors, headshots, free_days, unlisted, castings, offers } = after
+    State { names, actors, headshots, free_days, unlisted, castings, offers: _ } = after
 
     only_own_name = names.all_changes(before.names, (member_id, _, _) => member_id == tx.user_id)
     tx.guard_rule(
@@ -114,43 +113,7 @@ pub State is saved_state.Stored {
       tx.keeps_rule("only its director or an admin can change a casting", only_own_castings)
     proved require kept_castings
 
-    today = cairo.today(tx.now)
-    only_proper_steps = offers.all_changes(before.offers, (key, was, now) => {
-      offer_rules.is_proper_step(tx, today, key.0, was, now)
-    })
-
-    tx.guard_rule(
-      "an offer keeps its terms, and is moved on only by the right person, in time",
-      only_proper_steps,
-    )
-
-    only_families = offers.all_changes(before.offers, (_, was, now) => {
-      if was is not none { return true }
-      casting_id = inside(now else return true).terms.casting_id
-      offer_rules.is_whole_family(after, casting_id)
-        and offer_rules.offers_agree(after, casting_id, today)
-    })
-
-    tx.guard_rule(
-      "only a whole family is offered, whose ages fit and who share a free day",
-      only_families,
-    )
-
-    actors_stay_able = actors.all_changes(
-      before.actors,
-      (id, _, _) => offer_rules.can_keep_offers(after, id, today),
-    )
-      and free_days.all_changes(
-        before.free_days,
-        (id, _, _) => offer_rules.can_keep_offers(after, id, today),
-      )
-    tx.guard_rule("an actor stays free and able to play the parts that they hold", actors_stay_able)
-
-    briefs_keep_offers = castings.all_changes(
-      before.castings,
-      (id, _, _) => offer_rules.offers_agree(after, id, today),
-    )
-    tx.guard_rule("a casting stays true to the offers that are out", briefs_keep_offers)
+    offer_rules.guard(before, after, edit tx)
   }
 
   // This runs after every change too, and a new release tests it on all the rows that it starts
