@@ -57,6 +57,7 @@ def add_actors():
 def cast_a_family():
     director = browser()
     director("account/sign_in", email="admin@example.com", password=PASSWORD)
+    assert len(director("people/list")) == ACTORS + 1
     family = dict(
         parts=[dict(id=n, name=f"Part {n}", gender=None, ages=dict(low=18, high=99)) for n in range(5)],
         gaps=[dict(id=n, older=n // 2, younger=n + 1, least=20, most=30) for n in range(4)],

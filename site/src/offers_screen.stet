@@ -16,7 +16,10 @@ view OffersScreen() at "/offers" in Shell {
   <h1>"Your offers"</h1>
   if not @missing.is_empty() {
     <div class="card stack getting-started">
-      <h2>"Directors can't find you yet"</h2>
+      <hgroup>
+        <h2>"Directors can't cast you yet"</h2>
+        <p>"They look for actors by the ages that they can play and the days that they're free."</p>
+      </hgroup>
       <div class="row">
         if @missing.has(:profile) {
           <a class="button primary" href="/profile">
