@@ -160,5 +160,6 @@ test "a mistake in a brief is explained, and the brief is saved once it's mended
     tab.type("Call time", "07:30")
     tab.click("Save brief")
     expect dina.send(Server.castings.brief_of(id)).shoot.call_time == time.TimeOfDay.of(7, 30, 0)
+    expect tab.texts(css(".facts > span")) == ["Nile Ghee", "Studio Misr", "Call at 07:30"]
   })
 }

@@ -57,3 +57,15 @@ test "a day that has passed or is over a year away is refused, along with the re
     expect mona.send(Server.free_days.calendar()).free.is_empty()
   })
 }
+
+test "each day is under its weekday, and Ramadan's are marked" with test_tabs {
+  play(() => {
+    tab = joined("Mona").open_tab("/days")
+    expect tab.texts(css("article:first-child .weekday"))
+      == ["Sat", "Sun", "Mon", "Tue", "Wed", "Thu", "Fri"]
+    expect (tab.attribute(css(".cell:has([aria-label='Mon 1 Mar'])"), "style") else "").contains(
+      "grid-column: 3"
+    )
+    expect tab.texts(css(".cell:has(.crescent)")) == List.filled_by(9, i => "{i + 1}")
+  })
+}

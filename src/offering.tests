@@ -6,7 +6,9 @@ import ./answering { latest_offer, reply }
 import ./castings { director, grandmother, iftar, mother, son }
 import ./free_days { march }
 import ./main { play }
+import ./people
 import ./picking { Agency }
+import ./roster
 
 with scenarios
 
@@ -198,6 +200,48 @@ test "the brief can change around the offers, but not under them" {
     edit_brief(agency, it => { it.shoot.location = "Aswan" })
     expect agency.actor("Mona").send(accepting) fails e and e.code == "changed_elsewhere"
     expect latest_offer(agency, "Mona").details.shoot.location == "Aswan"
+  })
+}
+
+test "someone who declines can still be asked for another day, or for another part" {
+  play(() => {
+    agency = offered()
+    reply(agency, "Mona", :decline)
+    withdraw_all(agency)
+    agency.dina.send(Server.picking.choose_day(agency.id, none))
+    expect agency.board(mother).candidates.map(it => (it.card.name, it.days))
+      == [("Laila", [march(9)]), ("Mona", [march(8)])]
+
+    edit_brief(agency, it => it.family.parts.push(Part {
+      ..it.family.parts[1],
+      id: 40,
+      name: "Aunt",
+    }))
+
+    expect agency.board(40).candidates.map(it => (it.card.name, it.days)) == [("Mona", [march(9)])]
+  })
+}
+
+test "a chosen day is dropped if the period no longer has it" {
+  play(() => {
+    agency = Agency()
+    _ = line_up(agency)
+    edit_brief(agency, it => { it.period.last = march(8) })
+    expect agency.board().chosen_day is none and agency.candidates(mother) == ["Mona"]
+  })
+}
+
+test "an actor who is disabled keeps their offer, is pointed out, and isn't offered another" {
+  play(() => {
+    agency = offered()
+    expect agency.dina.send(Server.roster.list())
+        .first_where(it => it.name == "Omar")?.free_day_count
+      == 2
+    agency.dina.send(Server.people.set_disabled(agency.id_of("Omar"), true))
+    expect agency.board().seats.map(it => it.trouble) == [none, none, "No longer on the roster"]
+    expect statuses(agency) == ["waiting", "waiting", "waiting"]
+    withdraw_all(agency)
+    expect agency.board().proposal is none
   })
 }
 

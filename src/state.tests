@@ -192,3 +192,21 @@ test "a casting stays true to the offers that are out" {
   ) is not none
   expect broken_by(with_offers(), "dina", :director, db => db.castings.remove("iftar")) is not none
 }
+
+test "an age that suits the actor and the gaps still has to suit the part" {
+  var before = sample_state(), brief = iftar()
+  brief.family.gaps.clear()
+  before.castings.put("iftar", Private("dina", Casting { brief, day: shoot_day }))
+  age = each(59, 60)
+  expect is_offerable(before, [("samia", age), ("mona", 42), ("omar", 20)]) == (age == 60)
+}
+
+test "an offer stays its own actor's, who can't rewrite the shoot in it" {
+  before = with_offers()
+  handed_over = Private("omar", copy inside(before.offers.get(("mona", 1)) else never))
+  expect broken_by(before, "dina", :director, db => db.offers.put(("mona", 1), handed_over))
+    is not none
+  expect broken_by(before, "mona", :actor, db => change_monas_offer(edit db, it => {
+    it.shoot.location = "Aswan"
+  })) is not none
+}
