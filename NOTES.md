@@ -3,14 +3,14 @@
 ## Open questions about the spec
 1. **Does an offer that hasn't been answered hold the actor's day?** We say yes, or two directors could both be told yes. So a slow actor stays out of other castings for that day until they answer or the offer is withdrawn.
 2. **What happens to the rest of a family when one actor declines?** We keep their offers, with the day and the playing ages that they were offered, and the replacement has to fit those. To change someone's age, the director withdraws their offer and makes another.
-3. **May an actor see who plays the other parts?** We say no. Someone who has seen the cast may later be offered one of those parts, and would then know who had it before.
+3. **May an actor see who plays the other parts?** We say no. Someone who has seen the cast may later be offered one of those parts, and would then know who had it before. An actor who has accepted is only told whether the whole shoot is confirmed.
 4. **Do directors share castings?** We say no. Each sees their own, and admins see all of them.
 
 ## Rules that must always hold
 
 ### Who may see and do what
 - **A visitor** can join, sign in or reset a password, and sees nothing else. Whoever joins is an actor.
-- **An actor** sees and changes their own profile and free days, and sees and answers their own offers. They see no casting, and nothing about any other actor.
+- **An actor** sees and changes their own profile, headshot and free days, and sees and answers their own offers. They see no casting, and nothing about any other actor. Being penciled in is never shown to them.
 - **A director** sees the roster of actors, and runs their own castings. They can tell that an actor's day is taken, but not by which casting, unless it's theirs. They can invite actors and disable them.
 - **An admin** is a director who can also run anyone's casting, and give out roles.
 
@@ -23,4 +23,22 @@
 6. Only the actor can accept or decline an offer, and only the casting's director or an admin can make or withdraw one.
 7. The part, the day, the playing age and the fee of an offer never change.
 8. Nothing is offered, answered or withdrawn once its day has passed.
-9. Only an actor can change their profile or their free days.
+9. Only an actor can change their profile, their headshot or their free days.
+10. While an actor holds a part, they can't take back its day, or change their profile so that they couldn't play it. They decline or pull out first.
+
+## Other rules that a user would notice
+- Days begin and end in Cairo. An offer can be made or answered until the end of its day, and one that never was answered then shows as "Not answered".
+- Ages run from 18 to 99. An actor plays either women or men, and a part asks for either or for anyone.
+- Free days and shoots can be up to a year ahead. A casting's period is up to 62 days, and it has up to ten gaps.
+- A brief is refused if no ages at all satisfy its gaps.
+- Penciling someone in doesn't hold them, so a pick can stop fitting. The board then says so.
+- Candidates who leave the most days open are listed first, and "Fill the rest" picks the first for each open part in turn.
+- The ages that are offered are halfway between the youngest that fit and the oldest, rounded down.
+- An actor who has accepted can still pull out. Someone who declines or pulls out isn't offered that part for that day again.
+- Withdrawing an offer frees the actor's day, and leaves them penciled in.
+- While offers are out, the day and the offered parts are fixed, and the casting can't be deleted. The rest of the brief can change if the offered ages still fit. A new title, client, place, call time or note is mailed to the actors, whose answers stand.
+- Once a shoot's day has passed, its casting can only be copied or deleted. Its actors keep their offers as a record.
+- Actors are mailed when they get an offer, when it's withdrawn and when the shoot is confirmed. The director is mailed when someone says no, and when everyone has accepted.
+- An actor who is disabled or made a director leaves the roster. Their offers stay until they're withdrawn, and the board points them out.
+- A headshot is up to 3 MB, and directors get the file as it was sent.
+- Calendars begin the week on Saturday. They mark Ramadan by calculation, which can be a day out, and that has no effect on casting.
