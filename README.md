@@ -22,11 +22,11 @@ Open http://127.0.0.1:8081. Whoever joins is an actor, and the admin makes direc
 **Proved**
 - Given who could take each part on a day, the search finds a family just when there is one that keeps the director's picks: a different actor for each part, with one playing age each that satisfies all the gaps together. The ages that it chooses for the offers are such ages too. That the search always ends isn't proved.
 - Given the roster, someone could take a part on a day just when they're listed, that day is open for them, and their gender and an age that they can play suit the part.
-- The range that's worked out for each part runs from the youngest that it can be to the oldest.
+- Given the ages that each part allows by itself, the range that the gaps leave it runs from the youngest that it can be to the oldest.
 - No mutation changes someone else's profile, headshot or free days, and only its director or an admin changes a casting.
 - Apart from the rules below, the only code that can look inside a saved casting does so for its director or an admin. The only code that can look inside an offer does so for its actor, or for someone who may open its casting.
 
-**Checked on every change,** by rules that share no code with the search, and that save nothing if they're broken
+**Checked on every change,** by rules that are written apart from the search, and that save nothing if they're broken
 - Only a whole family is offered, at ages that fit, for a day on which everyone is free. Later edits to a brief, a profile or a calendar keep the offers that are out true.
 - Nobody holds two parts on one day.
 - An offer's terms never change. Only its actor answers it, only its director or an admin makes or withdraws it, and none of that happens after its day.

@@ -98,17 +98,24 @@ pub fn OpenCasting.save(self, edit db: State) {
   db.castings.put(@id, Private(@director_id, @casting))
 }
 
+fn is_director(user: User) -> Bool { user.role >= Role.director.rank() }
+
 pub fn check_is_director(user: User) {
-  if user.role < Role.director.rank() { fail calls.forbidden("That's only for directors.") }
+  if not is_director(user) { fail calls.forbidden("That's only for directors.") }
 }
 
 fn is_admin(user: User) -> Bool { user.role >= Role.admin.rank() }
 
-// Returns none if the casting is another director's.
-pub fn open_casting(user: User, id: Str, stored: Private<Casting>) -> OpenCasting? {
-  claim if result is not none { stored.owner == user.id or user.role >= Role.admin.rank() }
+// Returns none if there's no such casting, or if it isn't this user's to see.
+pub fn open_casting(db: State, user: User, id: Str) -> OpenCasting? {
+  claim if result is some(open) {
+    user.role >= Role.director.rank()
+      and db.castings.row(open.id) is some(saved)
+      and (saved.owner == user.id or user.role >= Role.admin.rank())
+  }
 
-  if stored.owner != user.id and not is_admin(user) { return none }
+  stored = try db.castings.get(id)
+  if not is_director(user) or (stored.owner != user.id and not is_admin(user)) { return none }
   OpenCasting {
     id,
     director_id: stored.owner,
@@ -118,23 +125,20 @@ pub fn open_casting(user: User, id: Str, stored: Private<Casting>) -> OpenCastin
 
 pub fn casting(db: State, user: User, id: Str) -> OpenCasting {
   check_is_director(user)
-  if db.castings.get(id) is some(stored) and open_casting(user, id, stored) is some(open) {
-    return open
-  }
-
-  fail calls.not_found("There's no such casting. It may have been deleted.")
+  open_casting(db, user, id)
+    else fail calls.not_found("There's no such casting. It may have been deleted.")
 }
 
 // The newest are first.
 pub fn castings(db: State, user: User) -> List<OpenCasting> {
   check_is_director(user)
-  rows = if is_admin(user) {
-    db.castings.all().to_list()
+  ids = if is_admin(user) {
+    db.castings.all().keys()
   } else {
-    db.castings.all_with_key(it => it.director, user.id).to_list()
+    db.castings.all_with_key(it => it.director, user.id).keys()
   }
 
-  rows.reversed().filter_map(((id, stored)) => open_casting(user, id, stored))
+  ids.reversed().filter_map(id => open_casting(db, user, id))
 }
 
 // Returns none if the offer is for some other casting.

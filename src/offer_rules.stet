@@ -1,4 +1,4 @@
-// What `State.rules` asks of offers. This shares no code with the search, so it would catch a
+// What `State.rules` asks of offers. This is written apart from the search, so it would catch a
 // mistake there.
 import time { Date }
 import server/private_rows { Private }
