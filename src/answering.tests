@@ -94,6 +94,7 @@ test "an actor can't take back the day or the age of a part that they hold, unti
     clearing = Server.free_days.set([march(8), march(9)], false)
     changed = each(
       Profile { gender: :woman, ages: ages(35, 41) },
+      Profile { gender: :woman, ages: ages(43, 44) },
       Profile { gender: :man, ages: ages(35, 44) },
     )
     expect agency.actor("Mona").send(clearing) fails e
@@ -104,6 +105,15 @@ test "an actor can't take back the day or the age of a part that they hold, unti
     reply(agency, "Mona", :decline)
     agency.actor("Mona").send(clearing)
     set_profile(agency, "Mona", changed)
+  })
+}
+
+test "an actor who holds a part can make any change that leaves them fit for it" {
+  play(() => {
+    agency = offered()
+    narrowed = Profile { gender: :woman, ages: ages(42, 42), about: "Sings" }
+    set_profile(agency, "Mona", narrowed)
+    expect agency.actor("Mona").send(Server.profiles.mine()) == narrowed
   })
 }
 

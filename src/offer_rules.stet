@@ -126,7 +126,11 @@ fn fits_part(casting: Casting, offer: Offer) -> Bool {
     and terms.part.ages.low <= terms.age <= terms.part.ages.high
 }
 
+// Saving a profile asks `Terms.suit`, so this mustn't.
 fn fits_actor(db: State, actor_id: Str, offer: Offer) -> Bool {
-  actor = db.actors.get(actor_id) else return false
-  offer.terms.suit(actor.profile) and db.free_days_of(actor_id).has(offer.terms.day)
+  (terms, profile) = (offer.terms, db.actors.get(actor_id)?.profile else return false)
+  free_days = db.free_days.get(actor_id) else return false
+  profile.ages.low <= terms.age <= profile.ages.high
+    and (terms.part.gender else profile.gender) == profile.gender
+    and free_days.has(terms.day)
 }

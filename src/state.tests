@@ -1,5 +1,6 @@
 // These tests break each rule in `State.rules` on purpose. The mutations never do, so nothing else
 // would notice if a rule were weakened or removed.
+import ../share/profile { Gender }
 import ./castings { ages, iftar }
 import ./free_days { march }
 import ./offer { Status, Terms }
@@ -174,6 +175,14 @@ test "an actor stays free and able to play the parts that they hold" {
   younger = Actor { profile: Profile { gender: :woman, ages: ages(30, 41) } }
   expect broken_by(with_offers(), "mona", :actor, db => db.actors.put("mona", younger)) is not none
   expect broken_by(with_offers(), "mona", :actor, db => db.free_days.put("mona", [])) is not none
+}
+
+test "an actor who holds a part can narrow their ages to its age, but not change their gender" {
+  (gender, low, high) = (each(Gender.woman, Gender.man), each(41, 42, 43), each(41, 42, 43))
+  if low > high { return }
+  changed = Actor { profile: Profile { gender, ages: ages(low, high) } }
+  broken = broken_by(with_offers(), "mona", :actor, db => db.actors.put("mona", changed))
+  expect (broken is none) == (gender is :woman and low <= 42 <= high)
 }
 
 test "a casting stays true to the offers that are out" {
