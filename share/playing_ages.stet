@@ -46,10 +46,14 @@ pub fn youngest(choices: [List<AgeRange>], links: [Link]) -> List<Age>? {
     }
   }
 
+  claim terminates
+
   var ages = List<Age>()
   for ranges in choices { ages.push(try first_age(ranges, youngest_age)) }
 
   while links.first_where(link => is_broken(link, ages)) is some(link) {
+    decreases ages.sum(age => oldest_age - age)
+
     (part, needed) = if ages[link.older] - ages[link.younger] < link.least {
       (link.older, ages[link.younger] + link.least)
     } else {

@@ -100,24 +100,30 @@ pub fn Lineup.open_part(self, id: Int) -> Size {
 pub fn Lineup.pencil_in(edit self, part: Size, actor: Size) { @picks[part] = actor }
 
 // The days on which the picks can be made into a whole family, whichever day is chosen.
-pub fn Lineup.possible_days(self) -> List<Date> {
-  @days.filter(day => narrowing.is_possible(day, @links, @picks)).map(day => day.date)
-}
+pub fn Lineup.possible_days(self) -> List<Date> { @dates_among(@days, @picks) }
 
 // The days that would be left if this part's pick were `actor`.
 pub fn Lineup.days_with(self, part: Size, actor: Size) -> List<Date> {
-  picks = @picks_with(part, actor)
-  @days.filter_map(day => {
-    if @counts(day.date) and narrowing.is_possible(day, @links, picks) { day.date } else { none }
-  })
+  @dates_among(@hopeful_days(part), @picks_with(part, actor))
+}
+
+fn Lineup.dates_among(self, days: [Day], picks: Picks) -> List<Date> {
+  days.filter_map(day => if narrowing.is_possible(day, @links, picks) { day.date } else { none })
+}
+
+// The days that count, and on which someone could take this part. Finding that there's no family is
+// the slowest search, so this does it once and not for each actor.
+fn Lineup.hopeful_days(self, part: Size) -> List<Day> {
+  picks = @picks_with(part, none)
+  @days.filter(day => @counts(day.date) and narrowing.is_possible(day, @links, picks))
 }
 
 // Once a day is chosen, no other counts.
 pub fn Lineup.counts(self, date: Date) -> Bool { @chosen_day is none or @chosen_day == date }
 
-fn Lineup.picks_with(self, part: Size, actor: Size) -> Picks {
+fn Lineup.picks_with(self, part: Size, pick: Size?) -> Picks {
   var picks = copy @picks
-  picks[part] = actor
+  picks[part] = pick
   picks
 }
 
@@ -126,8 +132,12 @@ pub data Prospect { actor: Size, days: List<Date> }
 
 // Those who leave the most days open are first.
 pub fn Lineup.prospects(self, part: Size) -> List<Prospect> {
-  everyone =
-    List.filled_by(@performers.size, actor => Prospect { actor, days: @days_with(part, actor) })
+  hopeful = @hopeful_days(part)
+  everyone = List.filled_by(@performers.size, actor => Prospect {
+    actor,
+    days: @dates_among(hopeful, @picks_with(part, actor)),
+  })
+
   everyone
     .filter(it => not it.days.is_empty())
     .sorted_by(it => (-it.days.size, @performers[it.actor].name))
@@ -135,10 +145,9 @@ pub fn Lineup.prospects(self, part: Size) -> List<Prospect> {
 
 // This is the size of `prospects`, but much quicker, since one day is enough for each actor.
 pub fn Lineup.prospect_count(self, part: Size) -> Int {
+  hopeful = @hopeful_days(part)
   everyone = List.filled_by(@performers.size, actor => @picks_with(part, actor))
-  everyone.count(
-    picks => @days.any(day => @counts(day.date) and narrowing.is_possible(day, @links, picks))
-  )
+  everyone.count(picks => hopeful.any(day => narrowing.is_possible(day, @links, picks)))
 }
 
 // The ages that the gaps leave for each part, given the picks.

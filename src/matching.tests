@@ -14,6 +14,15 @@ test "five of one age aren't found among four of each age, and that doesn't take
   expect find_family(List.filled(5, pool), same_age) is none
 }
 
+test "an actor whom two parts want is left to the one that can use them" {
+  // Only one actor can be 20, so the twins are 30, and then the first part can't have actor 1.
+  twins = [player(0, 20, 20), player(1, 30, 30), player(2, 30, 30)]
+  pools: List<Pool> = [[player(1, 30, 30), player(3, 35, 35)], twins, twins]
+  cast = find_family(pools, [Link { older: 1, younger: 2, least: 0, most: 0 }]) else never
+  expect cast.map(role => role.age) == [35, 30, 30]
+  expect cast.map(role => role.actor).sorted() == [1, 2, 3]
+}
+
 type Few = Int where 0 <= it <= 3
 
 // Tries every actor at every age, for each part in turn.

@@ -41,6 +41,7 @@ fn family_on(day: Day, links: [Link], picks: [Size?]) -> List<Role>? {
 pub fn is_possible(day: Day, links: [Link], picks: [Size?]) -> Bool {
   require day.pools.size == picks.size and are_within(links, picks.size)
   claim result == any cast: List<Role> { completes(cast, day, links, picks) }
+  claim terminates
 
   family_on(day, links, picks) is not none
 }
@@ -52,6 +53,8 @@ pub fn cast_to_offer(day: Day, links: [Link], picks: [Size?]) -> List<Role>? {
   claim every other: List<Role> {
     if completes(other, day, links, picks) { result is not none }
   }
+
+  claim terminates
 
   found = try family_on(day, links, picks)
   ranges = List.filled_by(found.size, i => range_of(found[i], day.pools[i]))

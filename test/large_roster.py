@@ -1,5 +1,9 @@
 #!/usr/bin/env python3
-"""Casts five parts from 300 actors who are free on all of 62 days, through the built server."""
+"""Casts five parts from 300 actors who are free on all of 62 days, through the built server.
+
+It then narrows their ages until the parts compete for every actor. A search that's too slow for that
+runs into the server's limit on a request's time.
+"""
 import datetime
 import http.cookiejar
 import json
@@ -44,23 +48,22 @@ def add_actors():
     for joining in joinings:
         browser()("account/join", **joining)
 
-    for number, joining in enumerate(joinings):
-        actor = browser()
+    actors = [browser() for _ in joinings]
+    for number, (actor, joining) in enumerate(zip(actors, joinings)):
         code = wait_for_log(re.escape(joining["email"]) + r".*?\b(\w{4}-\w{4}-\w{4})\b")[1]
         actor("account/join", **joining, code=code)
         low = 18 + number * 7 % 65
         profile = dict(gender=["woman", "man"][number % 2], ages=dict(low=low, high=low + 10))
         actor("profiles/save", change=dict(was=None, now=profile))
         actor("free_days/set", days=DAYS, is_free=True)
+    return actors
 
 
-def cast_a_family():
-    director = browser()
-    director("account/sign_in", email="admin@example.com", password=PASSWORD)
-    assert len(director("people/list")) == ACTORS + 1
+def open_board(director, genders, gaps):
+    """Each gap is (older, younger, least, most). Gives the new casting's id and its board."""
     family = dict(
-        parts=[dict(id=n, name=f"Part {n}", gender=None, ages=dict(low=18, high=99)) for n in range(5)],
-        gaps=[dict(id=n, older=n // 2, younger=n + 1, least=20, most=30) for n in range(4)],
+        parts=[dict(id=n, name=f"Part {n}", gender=g, ages=dict(low=18, high=99)) for n, g in enumerate(genders)],
+        gaps=[dict(zip(["older", "younger", "least", "most"], gap), id=n) for n, gap in enumerate(gaps)],
     )
     brief = dict(shoot=dict(title="Iftar"), period=dict(first=DAYS[0], last=DAYS[-1]), family=family)
     casting = director("castings/create", brief=brief)
@@ -68,6 +71,12 @@ def cast_a_family():
     started = time.monotonic()
     board = director("board/get", id=casting)
     print(f"The board took {time.monotonic() - started:.2f} s.")
+    return casting, board
+
+
+def cast_a_family(director):
+    assert len(director("people/list")) == ACTORS + 1
+    casting, board = open_board(director, [None] * 5, [(n // 2, n + 1, 20, 30) for n in range(4)])
     assert board["possible_days"] == DAYS
 
     # The eldest is two generations above someone of 18, so has to be able to play 58.
@@ -76,7 +85,40 @@ def cast_a_family():
     director("picking/fill_the_rest", id=casting)
     director("picking/choose_day", id=casting, day=DAYS[-1])
     director("offering/send", id=casting, seen=director("board/get", id=casting)["proposal"])
-    assert len(director("board/get", id=casting)["history"]) == 5
+    sent = director("board/get", id=casting)["history"]
+    assert len(sent) == 5
+    director("offering/withdraw", id=casting, seen=sent)
+
+
+def play_only(actor, gender, age):
+    profile = dict(gender=gender, ages=dict(low=age, high=age))
+    actor("profiles/save", change=dict(was=actor("profiles/mine"), now=profile))
+    actor("free_days/set", days=DAYS, is_free=True)
+
+
+def compete_for_actors(director, actors):
+    """There's one woman and one man of each age, so every two sisters and twins want the same actor."""
+    for actor in actors[164:]:
+        actor("free_days/set", days=DAYS, is_free=False)
+    for number, actor in enumerate(actors[:164]):
+        play_only(actor, ["woman", "man"][number % 2], 18 + number // 2)
+
+    sisters, twins = (0, 1, 0, 10), (3, 4, 0, 0)
+    _, board = open_board(director, ["woman", "woman", None, "man", "man"], [sisters, twins])
+    assert board["possible_days"] == [] and board["candidates"] == []
+
+    # Now there are twins, but they're the last that the search comes to. Anyone but the youngest
+    # woman can be the elder sister, and the twins are the only men who can't take the third part.
+    play_only(actors[164], "man", 99)
+    _, board = open_board(director, ["woman", "woman", None, "man", "man"], [sisters, twins])
+    assert board["possible_days"] == DAYS
+    assert [seat["candidate_count"] for seat in board["seats"]] == [81, 81, 163, 2, 2]
+
+    # With two men of each age, there are still no triplets.
+    for number, actor in enumerate(actors[165:246]):
+        play_only(actor, "man", 18 + number)
+    _, board = open_board(director, ["woman", "woman", "man", "man", "man"], [sisters, twins, (2, 3, 0, 0)])
+    assert board["possible_days"] == [] and board["candidates"] == []
 
 
 settings = dict(SMTP="log", ADMIN_EMAIL="admin@example.com", ADMIN_PASSWORD=PASSWORD)
@@ -84,8 +126,10 @@ with open("server.log", "w") as log:
     server = subprocess.Popen([os.environ["PROGRAM"]], env=os.environ | settings, stdout=log, stderr=log)
 try:
     wait_for_log("ready")
-    add_actors()
-    cast_a_family()
+    roster, admin = add_actors(), browser()
+    admin("account/sign_in", email="admin@example.com", password=PASSWORD)
+    cast_a_family(admin)
+    compete_for_actors(admin, roster)
 finally:
     server.terminate()
     server.wait()
