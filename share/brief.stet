@@ -24,6 +24,10 @@ pub data Period { first: Date, last: Date }
 
 pub fn Period.has(self, day: Date) -> Bool { @first <= day <= @last }
 
-pub fn Period.days_from(self, today: Date) -> List<Date> { max(@first, today).through(@last) }
+pub fn Period.days_from(self, today: Date) -> List<Date> {
+  claim every day: Date { result.has(day) == (@first <= day <= @last and day >= today) }
+
+  max(@first, today).through(@last)
+}
 
 pub data Brief { shoot: Shoot, period: Period, family: Family }

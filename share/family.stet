@@ -38,16 +38,25 @@ fn are_distinct(parts: [Part]) -> Bool {
   parts.all(part => parts.count(it => it.id == part.id or it.name.trim() == part.name.trim()) == 1)
 }
 
+pub proof fn ids_differ(family: Family) {
+  claim every i in 0..family.parts.size {
+    every j in 0..family.parts.size { i == j or family.parts[i].id != family.parts[j].id }
+  }
+}
+
 pub fn Family.position_of(self, part_id: Int) -> Size? { @parts.find_where(it => it.id == part_id) }
 
-// The gaps, by the parts' positions.
-pub fn Family.links(self) -> List<Link> {
-  claim result.size == @gaps.size
-  claim every i in 0..result.size {
-    @parts.get(result[i].older)?.id == @gaps[i].older
-      and @parts.get(result[i].younger)?.id == @gaps[i].younger
-      and (result[i].least, result[i].most) == (@gaps[i].least, @gaps[i].most)
+// The links are the gaps, by the parts' positions.
+pub spec fn Family.has_links(self, links: [Link]) -> Bool {
+  links.size == @gaps.size and every i in 0..links.size {
+    @parts.get(links[i].older)?.id == @gaps[i].older
+      and @parts.get(links[i].younger)?.id == @gaps[i].younger
+      and (links[i].least, links[i].most) == (@gaps[i].least, @gaps[i].most)
   }
+}
+
+pub fn Family.links(self) -> List<Link> {
+  claim @has_links(result)
 
   @gaps.map(gap => Link {
     older: @position_of(gap.older) else panic("a gap's parts are in its family"),

@@ -6,8 +6,9 @@ import server/backend { User }
 import server/private_rows { Private }
 import ../share/profile { Profile }
 import ./account
-import ./offer { Offer, Placed, Terms }
+import ./offer { Offer, OfferKey, Placed, Terms }
 import ./photos { Photo }
+import ./promises { casting_at, holds_a_part, is_free, offer_at }
 import ./roles { Role }
 import ./state { Casting, Headshot, State }
 
@@ -73,26 +74,60 @@ pub data Performer {
   taken_days: List<Date>,
 }
 
+// The list has each actor who has a profile just once, as the saved rows describe them.
+pub spec fn is_roster(list: [Performer], db: State, first: Date, last: Date) -> Bool {
+  (every it in list { describes(it, db, first, last) })
+    and (every id: Text {
+      if db.actors.row(id) is not none {
+        any it in list { it.id == id }
+      }
+    })
+    and every i in 0..list.size {
+      every j in 0..list.size { i == j or list[i].id != list[j].id }
+    }
+}
+
+pub spec fn describes(it: Performer, db: State, first: Date, last: Date) -> Bool {
+  db.actors.row(it.id)?.profile == it.profile
+    and it.is_listed == (db.unlisted.row(it.id) is none)
+    and every day: Date {
+      it.open_days.has(day)
+        == (first <= day <= last and is_free(db, it.id, day) and not holds_a_part(db, it.id, day))
+    }
+}
+
 // Everyone who has a profile, with their days from `first` to `last`.
 pub fn performers(db: State, user: User, first: Date, last: Date) -> List<Performer> {
+  claim if succeeds { is_roster(result, db, first, last) }
+
   check_is_director(user)
-  db.actors.all().to_list().map(((id, actor)) => {
-    free = db.free_days_of(id).filter(day => first <= day <= last)
-    taken_days = free.filter(day => db.holds_a_part(id, day))
-    Performer {
-      id,
-      name: account.name_of(db, id),
-      photo: photos.photo_of(db, id),
-      profile: actor.profile,
-      is_listed: not db.unlisted.has(id),
-      open_days: free.filter(day => not taken_days.has(day)),
-      taken_days,
-    }
-  })
+  db.actors.all().to_list().map(((id, actor)) => Performer(db, id, actor.profile, first, last))
+}
+
+fn Performer.new(db: State, id: Str, profile: Profile, first: Date, last: Date) -> Performer {
+  claim result.id == id
+  claim if db.actors.row(id)?.profile == profile { describes(result, db, first, last) }
+
+  free = db.free_days_of(id).filter(day => first <= day <= last)
+  taken_days = free.filter(day => db.holds_a_part(id, day))
+  Performer {
+    id,
+    name: account.name_of(db, id),
+    photo: photos.photo_of(db, id),
+    profile,
+    is_listed: not db.unlisted.has(id),
+    open_days: free.filter(day => not taken_days.has(day)),
+    taken_days,
+  }
 }
 
 // A casting that the caller may see and change. Only this module can make one.
 pub type OpenCasting { pub readonly id: Text, pub readonly director_id: Text, pub casting: Casting }
+
+// It's as it was when it was opened.
+pub spec fn OpenCasting.is_saved_in(self, db: State) -> Bool {
+  db.castings.row(@id)?.owner == @director_id and identical(casting_at(db, @id), some(@casting))
+}
 
 pub fn OpenCasting.save(self, edit db: State) {
   db.castings.put(@id, Private(@director_id, @casting))
@@ -113,6 +148,8 @@ pub fn open_casting(db: State, user: User, id: Str) -> OpenCasting? {
       and db.castings.row(open.id) is some(saved)
       and (saved.owner == user.id or user.role >= Role.admin.rank())
   }
+
+  claim if result is some(open) { open.id == id and open.is_saved_in(db) }
 
   stored = try db.castings.get(id)
   if not is_director(user) or (stored.owner != user.id and not is_admin(user)) { return none }
@@ -149,9 +186,42 @@ pub fn offer_of_casting(open: OpenCasting, stored: Private<Offer>) -> Offer? {
   if offer.terms.casting_id == open.id { offer } else { none }
 }
 
+// The list has all of the casting's saved offers, and nothing else.
+pub spec fn are_offers_of(list: [Placed], db: State, casting_id: Str) -> Bool {
+  (every it in list {
+    offer_at(db, (it.actor_id, it.number)) == it.offer and it.offer.terms.casting_id == casting_id
+  })
+    and every key: OfferKey {
+      if offer_at(db, key) is some(offer) and offer.terms.casting_id == casting_id {
+        any it in list { it.actor_id == key.0 and it.number == key.1 }
+      }
+    }
+}
+
 // Every offer that has been made for the casting, whatever became of it.
 pub fn OpenCasting.offers(self, db: State) -> List<Placed> {
-  db.offers.all_with_key(it => it.casting, @id).to_list().filter_map(((key, stored)) => {
+  claim are_offers_of(result, db, @id)
+
+  rows = db.offers.all_with_key(it => it.casting, @id).to_list()
+  prove every key: OfferKey {
+    if offer_at(db, key) is some(offer) and offer.terms.casting_id == @id {
+      db.offers.rows_with(it => it.casting, @id).has(key)
+    }
+  }
+
+  prove every key: OfferKey {
+    if offer_at(db, key) is some(offer) and offer.terms.casting_id == @id {
+      rows.map(row => row.0).has(key)
+    }
+  }
+
+  prove every key: OfferKey {
+    if offer_at(db, key) is some(offer) and offer.terms.casting_id == @id {
+      any row in rows { row.0 == key and offer_of_casting(self, row.1) == offer }
+    }
+  }
+
+  rows.filter_map(((key, stored)) => {
     Placed { actor_id: key.0, number: key.1, offer: try offer_of_casting(self, stored) }
   })
 }

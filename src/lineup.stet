@@ -1,5 +1,7 @@
 // A casting as it stands, laid out for the search. Here a part is its position in the family, and
 // an actor is their position in `performers`.
+part proofs/lineup
+
 import calls
 import time { Date }
 import server/backend { User }
@@ -7,10 +9,12 @@ import ../share/ages { AgeRange }
 import ../share/family { Family }
 import ../share/playing_ages { Link }
 import ./access { OpenCasting, Performer }
-import ./matching { Player, Pool, Role }
+import ./families { Member }
+import ./matching { Player, Pool, Role, is_in }
 import ./narrowing { Day, Picks }
-import ./offer { Placed }
+import ./offer { OfferKey, Placed }
 import ./pools
+import ./promises { casting_at }
 import ./state { Casting, State }
 
 pub type Lineup {
@@ -25,11 +29,80 @@ pub type Lineup {
   days: List<Day> = [],
   links: List<Link>,
 }
+  claim @held.size == @family.parts.size and @picks.size == @family.parts.size
+  claim @family.has_links(@links)
+  claim every day in @days { day.pools.size == @family.parts.size }
+  claim every pick in @picks {
+    if pick is some(actor) { actor < @performers.size }
+  }
+
+// The lineup is a true picture of this casting, and of the actors that it could have.
+pub spec fn Lineup.mirrors(self, db: State, id: Str, today: Date) -> Bool {
+  casting_at(db, id) is some(casting)
+    and identical(@family, casting.brief.family)
+    and access.is_roster(
+      @performers,
+      db,
+      max(today, casting.brief.period.first),
+      casting.brief.period.last,
+    )
+    and (every part in 0..@held.size {
+      (@held[part] is not none) == families.is_on_offer(db, id, @family.parts[part].id)
+    })
+    and (every part in 0..@held.size {
+      if @held[part] is none {
+        @id_of(@picks[part]) == families.penciled(db, id, @family.parts[part])
+      }
+    })
+    and (every date: Date {
+      (any day in @days { day.date == date }) == families.is_open_day(db, id, date, today)
+    })
+    and (every day in @days {
+      @counts(day.date) == families.is_wanted_day(casting, day.date, today)
+    })
+    and (@chosen_day is none or @chosen_day == casting.day)
+    and every day in @days { @has_true_pools(day, db, id) }
+}
+
+pub spec fn Lineup.id_of(self, pick: Size?) -> Text? {
+  actor = pick else return none
+  @performers.get(actor)?.id
+}
+
+spec fn Lineup.has_true_pools(self, day: Day, db: State, id: Str) -> Bool {
+  day.pools.size == @held.size and every part in 0..@held.size {
+    every role: Role {
+      is_in(role, day.pools[part])
+          == (@performers.get(role.actor) is some(it)
+            and families.may_take(
+              db,
+              id,
+              @family.parts[part],
+              Member { actor_id: it.id, age: role.age },
+              day.date,
+            ))
+        and if is_in(role, day.pools[part]) and @held[part] is not none {
+          @picks[part] == role.actor
+        }
+    }
+  }
+}
 
 pub fn Lineup.load(db: State, user: User, open: OpenCasting, today: Date) -> Lineup {
+  claim if succeeds and open.is_saved_in(db) and promises.is_sound(db, today) {
+    result.mirrors(db, open.id, today)
+  }
+
   period = open.casting.brief.period
   performers = access.performers(db, user, max(today, period.first), period.last)
-  Lineup(open.casting, performers, open.offers(db), today)
+  lineup = Lineup(open.casting, performers, open.offers(db), today)
+  prove if open.is_saved_in(db) and promises.is_sound(db, today) {
+    lineup.mirrors(db, open.id, today)
+  } by {
+    reads_truly(lineup, db, open.id, open.casting, today)
+  }
+
+  lineup
 }
 
 fn Lineup.new(
@@ -38,6 +111,9 @@ fn Lineup.new(
   offers: List<Placed>,
   today: Date,
 ) -> Lineup {
+  claim identical(result.performers, performers) and identical(result.offers, offers)
+  claim result.lays_out(casting, today)
+
   (family, period) = (casting.brief.family, casting.brief.period)
   holding = offers.filter(it => it.offer.status.holds_day)
   held = family.parts.map(part => holding.first_where(it => it.offer.terms.part.id == part.id))
@@ -49,19 +125,24 @@ fn Lineup.new(
   // A day that has passed is forgotten, unless it was the day of the shoot.
   is_fixed = not holding.is_empty()
   chosen_day = if casting.day is some(day) and (is_fixed or day >= today) { day } else { none }
-  var lineup = Lineup { family, performers, offers, held, picks, chosen_day, links: family.links() }
+  lineup = Lineup { family, performers, offers, held, picks, chosen_day, links: family.links() }
   dates = period.days_from(today).filter(date => not is_fixed or chosen_day == date)
-  lineup.days = dates.map(date => Day {
-    date,
-    pools: List.filled_by(picks.size, part => lineup.pool(part, date)),
-  })
+  days = dates.map(date => lineup.day_on(date))
+  Lineup { ..lineup, days }
+}
 
-  lineup
+fn Lineup.day_on(self, date: Date) -> Day {
+  claim result.date == date and @has_pools(result)
+
+  Day { date, pools: List.filled_by(@picks.size, part => @pool(part, date)) }
 }
 
 fn Lineup.pool(self, part: Size, date: Date) -> Pool {
-  if @offered_age(part) is some(ages) and @picks[part] is some(actor) {
-    return [Player { actor, ages }]
+  require part < @picks.size
+  claim every role: Role { is_in(role, result) == @belongs(role, part, date) }
+
+  if @offered_age(part) is some(ages) {
+    return if @picks[part] is some(actor) { [Player { actor, ages }] } else { [] }
   }
 
   var pool = pools.pool_for(@family.parts[part], @performers, date)
@@ -97,7 +178,11 @@ pub fn Lineup.open_part(self, id: Int) -> Size {
   part
 }
 
-pub fn Lineup.pencil_in(edit self, part: Size, actor: Size) { @picks[part] = actor }
+pub fn Lineup.pencil_in(edit self, part: Size, actor: Size) {
+  require actor < @performers.size
+
+  @picks[part] = actor
+}
 
 // The days on which the picks can be made into a whole family, whichever day is chosen.
 pub fn Lineup.possible_days(self) -> List<Date> { @dates_among(@days, @picks) }

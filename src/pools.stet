@@ -11,16 +11,19 @@ pub fn ages_for(part: Part, performer: Performer) -> AgeRange? {
   part.ages.overlap(performer.profile.ages)
 }
 
+pub spec fn is_suited(it: Performer, part: Part, age: Int, date: Date) -> Bool {
+  it.is_listed
+    and it.open_days.has(date)
+    and (part.gender is none or part.gender == it.profile.gender)
+    and it.profile.ages.low <= age <= it.profile.ages.high
+    and part.ages.low <= age <= part.ages.high
+}
+
 // Everyone who could take the part on this day, by their positions in `performers`.
 pub fn pool_for(part: Part, performers: [Performer], date: Date) -> Pool {
   claim every role: Role {
     is_in(role, result)
-      == (performers.get(role.actor) is some(it)
-        and it.is_listed
-        and it.open_days.has(date)
-        and (part.gender is none or part.gender == it.profile.gender)
-        and it.profile.ages.low <= role.age <= it.profile.ages.high
-        and part.ages.low <= role.age <= part.ages.high)
+      == (performers.get(role.actor) is some(it) and is_suited(it, part, role.age, date))
   }
 
   var pool = List<Player>()

@@ -11,6 +11,7 @@ import ../share/brief { Brief }
 import ../share/profile { Profile }
 import ./offer { Offer, OfferIndexes, OfferKey, Placed }
 import ./offer_rules { inside }
+import ./promises
 import ./roles { Role }
 
 pub type UserName = Text
@@ -49,6 +50,8 @@ pub State is store.Tables
 pub fn State.free_days_of(self, actor_id: Str) -> List<Date> { @free_days.get(actor_id) else [] }
 
 pub fn State.holds_a_part(self, actor_id: Str, day: Date) -> Bool {
+  claim result == promises.holds_a_part(self, actor_id, day)
+
   @offers.count_by(it => it.held_day, (actor_id, day)) > 0
 }
 
