@@ -6,11 +6,13 @@ import ../share/brief { Brief }
 import ../share/family { Part }
 import ./access { Performer }
 import ./cairo
+import ./families { is_candidate_on, is_possible_day }
 import ./lineup { Lineup, Prospect }
 import ./obstacles
 import ./offering { Proposal, SentOffer }
 import ./photos { Photo }
 import ./pools
+import ./promises
 import ./state { State }
 
 pub data Card { id: Text, name: Text, photo: Photo?, ages: AgeRange, phone: Text, about: Text }
@@ -46,14 +48,38 @@ pub data Board {
   ruled_out: List<RuledOut>,
 }
 
+spec fn Board.is_true_to(self, db: State, id: Str, today: Date) -> Bool {
+  (every day: Date {
+    @possible_days.has(day) == is_possible_day(db, id, day, today)
+  })
+    and (every it in @candidates {
+      not it.days.is_empty() and every day: Date {
+        it.days.has(day) == is_candidate_on(db, id, @focus, it.card.id, day, today)
+      }
+    })
+    and every actor_id: Text {
+      every day: Date {
+        if is_candidate_on(db, id, @focus, actor_id, day, today) {
+          any it in @candidates { it.card.id == actor_id }
+        }
+      }
+    }
+}
+
 // With no `part_id`, the focus is on the first part that's open.
 export query get(user: User, db: State, now: Now, id: Text, part_id: Int?) -> Board {
+  // The days and the candidates are just those with which the family can be completed.
+  claim if succeeds and promises.is_sound(db, cairo.today(now)) {
+    result.is_true_to(db, id, cairo.today(now))
+  }
+
   (open, today) = (access.casting(db, user, id), cairo.today(now))
   lineup = Lineup.load(db, user, open, today)
   focus = lineup.family.parts.find_where(part => part_id == part.id)
     else lineup.picks.find_where(pick => pick is none)
     else 0
   prospects = lineup.prospects(focus)
+  proof lineup.agrees_with_rows(db, id, today, focus)
 
   Board {
     brief: open.casting.brief,

@@ -124,3 +124,38 @@ pub spec fn can_complete(
     is_family(db, casting_id, family, cast, day) and has_picks(cast, picks)
   }
 }
+
+pub spec fn picks_of(db: State, casting_id: Str, family: Family) -> [Text?] {
+  family.parts.map(part => penciled(db, casting_id, part))
+}
+
+// The family can be completed on this day, whichever day has been chosen.
+pub spec fn is_possible_day(db: State, casting_id: Str, day: Date, today: Date) -> Bool {
+  casting = casting_at(db, casting_id) else return false
+  family = casting.brief.family
+  is_open_day(db, casting_id, day, today)
+    and can_complete(db, casting_id, family, picks_of(db, casting_id, family), day)
+}
+
+// With this actor in the part at this position, the family can be completed on a day that's wanted.
+pub spec fn is_candidate_on(
+  db: State,
+  casting_id: Str,
+  part: Int,
+  actor_id: Text,
+  day: Date,
+  today: Date,
+) -> Bool {
+  casting = casting_at(db, casting_id) else return false
+  family = casting.brief.family
+  0 <= part < family.parts.size
+    and is_open_day(db, casting_id, day, today)
+    and is_wanted_day(casting, day, today)
+    and can_complete(
+      db,
+      casting_id,
+      family,
+      picks_of(db, casting_id, family).with_item_at(part, some(actor_id)),
+      day,
+    )
+}

@@ -1,17 +1,18 @@
 // A casting as it stands, laid out for the search. Here a part is its position in the family, and
 // an actor is their position in `performers`.
 part proofs/lineup
+part proofs/candidates
 
 import calls
 import time { Date }
 import server/backend { User }
-import ../share/ages { AgeRange }
-import ../share/family { Family }
+import ../share/ages { Age, AgeRange }
+import ../share/family { Family, Part, ids_differ }
 import ../share/playing_ages { Link }
 import ./access { OpenCasting, Performer }
 import ./families { Member }
 import ./matching { Player, Pool, Role, is_in }
-import ./narrowing { Day, Picks }
+import ./narrowing { Day, Picks, completes }
 import ./offer { OfferKey, Placed }
 import ./pools
 import ./promises { casting_at }
@@ -184,29 +185,71 @@ pub fn Lineup.pencil_in(edit self, part: Size, actor: Size) {
   @picks[part] = actor
 }
 
+// The pools for this date have a whole family that keeps the picks.
+pub spec fn Lineup.allows(self, picks: [Size?], date: Date) -> Bool {
+  any day in @days { day.date == date and @allows_on(picks, day) }
+}
+
+spec fn Lineup.allows_on(self, picks: [Size?], day: Day) -> Bool {
+  picks.size == day.pools.size and any cast: List<Role> { completes(cast, day, @links, picks) }
+}
+
+pub spec fn Lineup.leaves(self, part: Size, actor: Size, date: Date) -> Bool {
+  part < @picks.size and @counts(date) and @allows(@picks.with_item_at(part, some(actor)), date)
+}
+
 // The days on which the picks can be made into a whole family, whichever day is chosen.
-pub fn Lineup.possible_days(self) -> List<Date> { @dates_among(@days, @picks) }
+pub fn Lineup.possible_days(self) -> List<Date> {
+  claim every date: Date { result.has(date) == @allows(@picks, date) }
+
+  @dates_among(@days, @picks)
+}
 
 // The days that would be left if this part's pick were `actor`.
 pub fn Lineup.days_with(self, part: Size, actor: Size) -> List<Date> {
-  @dates_among(@hopeful_days(part), @picks_with(part, actor))
+  require part < @picks.size
+  claim every date: Date { result.has(date) == @leaves(part, actor, date) }
+
+  @days_left(@hopeful_days(part), part, actor)
+}
+
+fn Lineup.days_left(self, hopeful: [Day], part: Size, actor: Size) -> List<Date> {
+  proved require @are_hopeful(hopeful, part)
+  claim every date: Date { result.has(date) == @leaves(part, actor, date) }
+
+  proof hope_is_enough(self, hopeful, part, actor)
+  @dates_among(hopeful, @picks_with(part, actor))
 }
 
 fn Lineup.dates_among(self, days: [Day], picks: Picks) -> List<Date> {
-  days.filter_map(day => if narrowing.is_possible(day, @links, picks) { day.date } else { none })
+  claim every date: Date {
+    result.has(date) == any day in days { day.date == date and @allows_on(picks, day) }
+  }
+
+  days.filter_map(day => if @is_possible(day, picks) { day.date } else { none })
+}
+
+fn Lineup.is_possible(self, day: Day, picks: Picks) -> Bool {
+  claim result == @allows_on(picks, day)
+
+  narrowing.is_possible(day, @links, picks)
 }
 
 // The days that count, and on which someone could take this part. Finding that there's no family is
 // the slowest search, so this does it once and not for each actor.
 fn Lineup.hopeful_days(self, part: Size) -> List<Day> {
+  claim @are_hopeful(result, part)
+
   picks = @picks_with(part, none)
-  @days.filter(day => @counts(day.date) and narrowing.is_possible(day, @links, picks))
+  @days.filter(day => @counts(day.date) and @is_possible(day, picks))
 }
 
 // Once a day is chosen, no other counts.
 pub fn Lineup.counts(self, date: Date) -> Bool { @chosen_day is none or @chosen_day == date }
 
 fn Lineup.picks_with(self, part: Size, pick: Size?) -> Picks {
+  claim part < @picks.size and result == @picks.with_item_at(part, pick)
+
   var picks = copy @picks
   picks[part] = pick
   picks
@@ -217,10 +260,24 @@ pub data Prospect { actor: Size, days: List<Date> }
 
 // Those who leave the most days open are first.
 pub fn Lineup.prospects(self, part: Size) -> List<Prospect> {
+  claim every it in result {
+    it.actor < @performers.size
+      and not it.days.is_empty()
+      and every date: Date { it.days.has(date) == @leaves(part, it.actor, date) }
+  }
+
+  claim every actor in 0..@performers.size {
+    every date: Date {
+      if @leaves(part, actor, date) {
+        any it in result { it.actor == actor }
+      }
+    }
+  }
+
   hopeful = @hopeful_days(part)
   everyone = List.filled_by(@performers.size, actor => Prospect {
     actor,
-    days: @dates_among(hopeful, @picks_with(part, actor)),
+    days: @days_left(hopeful, part, actor),
   })
 
   everyone
@@ -232,7 +289,7 @@ pub fn Lineup.prospects(self, part: Size) -> List<Prospect> {
 pub fn Lineup.prospect_count(self, part: Size) -> Int {
   hopeful = @hopeful_days(part)
   everyone = List.filled_by(@performers.size, actor => @picks_with(part, actor))
-  everyone.count(picks => hopeful.any(day => narrowing.is_possible(day, @links, picks)))
+  everyone.count(picks => hopeful.any(day => @is_possible(day, picks)))
 }
 
 // The ages that the gaps leave for each part, given the picks.
