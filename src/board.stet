@@ -73,13 +73,25 @@ export query get(user: User, db: State, now: Now, id: Text, part_id: Int?) -> Bo
     result.is_true_to(db, id, cairo.today(now))
   }
 
+  // The offers that it proposes are right, and it does propose some once there are any to make.
+  claim if succeeds and promises.is_sound(db, cairo.today(now)) {
+    if result.proposal is some(proposed) {
+      proposed.is_right_for(db, id, cairo.today(now))
+    } else {
+      not families.is_ready_to_offer(db, id, cairo.today(now))
+    }
+  }
+
   (open, today) = (access.casting(db, user, id), cairo.today(now))
   lineup = Lineup.load(db, user, open, today)
   focus = lineup.family.parts.find_where(part => part_id == part.id)
     else lineup.picks.find_where(pick => pick is none)
     else 0
   prospects = lineup.prospects(focus)
+  proposal = offering.proposal(lineup)
   proof lineup.agrees_with_rows(db, id, today, focus)
+  proof lineup.is_ready_if_rows_are(db, id, today)
+  proof offering.proposes_rightly(proposal, lineup, db, id, today)
 
   Board {
     brief: open.casting.brief,
@@ -87,7 +99,7 @@ export query get(user: User, db: State, now: Now, id: Text, part_id: Int?) -> Bo
     chosen_day: lineup.chosen_day,
     possible_days: lineup.possible_days(),
     seats: List.filled_by(lineup.picks.size, part => seat(db, lineup, part)),
-    proposal: offering.proposal(lineup),
+    proposal,
     history: lineup.offers.map(placed => SentOffer(db, placed)),
     focus,
     candidates: prospects.map(prospect => candidate(lineup, focus, prospect)),

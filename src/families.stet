@@ -159,3 +159,15 @@ pub spec fn is_candidate_on(
       day,
     )
 }
+
+// A possible day is chosen, and some parts aren't on offer, all of which have someone penciled in.
+pub spec fn is_ready_to_offer(db: State, casting_id: Str, today: Date) -> Bool {
+  casting = casting_at(db, casting_id) else return false
+  parts = casting.brief.family.parts
+  casting.day is some(day)
+    and is_possible_day(db, casting_id, day, today)
+    and (any part in parts { not is_on_offer(db, casting_id, part.id) })
+    and every part in parts {
+      is_on_offer(db, casting_id, part.id) or penciled(db, casting_id, part) is not none
+    }
+}

@@ -33,6 +33,9 @@ pub type Lineup {
   claim @held.size == @family.parts.size and @picks.size == @family.parts.size
   claim @family.has_links(@links)
   claim every day in @days { day.pools.size == @family.parts.size }
+  claim every one in @days {
+    every other in @days { one.date != other.date or one == other }
+  }
   claim every pick in @picks {
     if pick is some(actor) { actor < @performers.size }
   }
@@ -61,7 +64,12 @@ pub spec fn Lineup.mirrors(self, db: State, id: Str, today: Date) -> Bool {
     and (every day in @days {
       @counts(day.date) == families.is_wanted_day(casting, day.date, today)
     })
-    and (@chosen_day is none or @chosen_day == casting.day)
+    and @chosen_day
+      == (if casting.day is some(day) and day < today and not @has_offers_out() {
+        none
+      } else {
+        casting.day
+      })
     and every day in @days { @has_true_pools(day, db, id) }
 }
 
@@ -317,8 +325,25 @@ pub fn Lineup.has_anyone_for(self, part: Size) -> Bool {
   @days.any(day => @counts(day.date) and not day.pools[part].is_empty())
 }
 
+pub spec fn Lineup.is_ready_to_offer(self) -> Bool {
+  @chosen_day is some(date) and @held.has(none) and not @picks.has(none) and @allows(@picks, date)
+}
+
+pub spec fn Lineup.is_ready_with(self, cast: [Role]) -> Bool {
+  cast.size == @picks.size
+    and (every part in 0..cast.size { @picks[part] == cast[part].actor })
+    and any day in @days {
+      @chosen_day == day.date and completes(cast, day, @links, @picks)
+    }
+}
+
 // The actors and their playing ages, once there's a day and the picks are a family on it.
 pub fn Lineup.cast_to_offer(self) -> List<Role>? {
+  claim if result is some(cast) { @is_ready_with(cast) }
+  claim if @chosen_day is some(date) and not @picks.has(none) and @allows(@picks, date) {
+    result is not none
+  }
+
   if @picks.has(none) { return none }
   narrowing.cast_to_offer(try @days.first_where(day => @chosen_day == day.date), @links, @picks)
 }

@@ -1,16 +1,21 @@
 // A director offers a family its parts.
+part proofs/offering
+
 import calls { Seen }
 import time { Date }
 import server/backend { Tx, User }
 import ../share/ages { Age }
-import ../share/family { Part }
+import ../share/family { Family, Part, ids_differ }
 import ./access { OpenCasting }
 import ./account
 import ./cairo
+import ./families { Member }
 import ./lineup { Lineup }
+import ./matching { Role }
 import ./notices
 import ./obstacles
 import ./offer { Offer, Placed, Status, Terms }
+import ./promises { casting_at }
 import ./state { State }
 
 pub data ProposedOffer { part: Part, actor_id: Text, actor_name: Text, age: Age }
@@ -18,10 +23,55 @@ pub data ProposedOffer { part: Part, actor_id: Text, actor_name: Text, age: Age 
 // The offers that would go out. It leaves out the parts that are on offer already.
 pub data Proposal { day: Date, offers: List<ProposedOffer> }
 
+// The offers are for the chosen day, and make a whole family with any that are out already. They go
+// to the actors who are penciled in.
+pub spec fn Proposal.is_right_for(self, db: State, id: Str, today: Date) -> Bool {
+  casting = casting_at(db, id) else return false
+  family = casting.brief.family
+  casting.day == @day and families.is_open_day(db, id, @day, today) and any cast: List<Member> {
+    families.is_family(db, id, family, cast, @day)
+      and families.has_picks(cast, families.picks_of(db, id, family))
+      and @lists_open_parts(db, id, family, cast)
+  }
+}
+
+// There's one offer for each part that isn't on offer, with its actor and age from `cast`.
+pub spec fn Proposal.lists_open_parts(
+  self,
+  db: State,
+  id: Str,
+  family: Family,
+  cast: [Member],
+) -> Bool {
+  cast.size == family.parts.size
+    and (every it in @offers {
+      not families.is_on_offer(db, id, it.part.id) and any i in 0..cast.size {
+        it.part == family.parts[i] and it.actor_id == cast[i].actor_id and it.age == cast[i].age
+      }
+    })
+    and (every part in family.parts {
+      families.is_on_offer(db, id, part.id) or any it in @offers { it.part == part }
+    })
+    and are_for_different_parts(@offers)
+}
+
+spec fn are_for_different_parts(offers: [ProposedOffer]) -> Bool {
+  every i in 0..offers.size {
+    every j in 0..i { offers[i].part.id != offers[j].part.id }
+  }
+}
+
 // It's none until there's a day, and a whole family for it in which someone is only penciled in.
 pub fn proposal(lineup: Lineup) -> Proposal? {
+  claim if result is some(proposed) { proposed.follows(lineup) }
+  claim if lineup.is_ready_to_offer() { result is not none }
+
+  proof ids_differ(lineup.family)
+  cast = try lineup.cast_to_offer()
   var offers = List<ProposedOffer>()
-  for part, role in try lineup.cast_to_offer() {
+  for part, role in cast {
+    invariant lists_up_to(offers, lineup, cast, part)
+
     if lineup.held[part] is not none { continue }
     performer = lineup.performers[role.actor]
     offers.push(ProposedOffer {

@@ -125,7 +125,7 @@ proof fn same_days(
   }
 }
 
-spec fn Lineup.members_of(self, roles: [Role]) -> [Member] {
+pub spec fn Lineup.members_of(self, roles: [Role]) -> [Member] {
   roles.map(role => Member { actor_id: @performers.get(role.actor)?.id else "", age: role.age })
 }
 
@@ -272,6 +272,50 @@ proof fn hope_is_enough(lineup: Lineup, hopeful: [Day], part: Size, actor: Size)
   prove every day in lineup.days {
     every cast: List<Role> {
       if completes(cast, day, lineup.links, with_actor) { completes(cast, day, lineup.links, open) }
+    }
+  }
+}
+
+// ## The cast that's offered
+
+pub proof fn Lineup.is_ready_as_saved(self, db: State, id: Str, today: Date, cast: List<Role>) {
+  require @mirrors(db, id, today) and @is_ready_with(cast)
+  claim @chosen_day is some(date)
+    and families.is_open_day(db, id, date, today)
+    and families.is_family(db, id, @family, @members_of(cast), date)
+    and families.has_picks(@members_of(cast), families.picks_of(db, id, @family))
+
+  prove every day in @days {
+    if completes(cast, day, @links, @picks) {
+      families.is_family(db, id, @family, @members_of(cast), day.date)
+        and families.has_picks(@members_of(cast), families.picks_of(db, id, @family))
+    }
+  } by {
+    names_a_family(self, db, id, today, day, @picks, families.picks_of(db, id, @family), cast)
+  }
+}
+
+pub proof fn Lineup.is_ready_if_rows_are(self, db: State, id: Str, today: Date) {
+  claim if @mirrors(db, id, today)
+      and promises.is_sound(db, today)
+      and families.is_ready_to_offer(db, id, today) {
+    @is_ready_to_offer()
+  }
+
+  if @mirrors(db, id, today)
+      and promises.is_sound(db, today)
+      and families.is_ready_to_offer(db, id, today) {
+    @agrees_with_rows(db, id, today, 0)
+    prove @chosen_day is some(date) and @allows(@picks, date)
+    prove @held.has(none)
+    prove every day in @days {
+      every cast: List<Role> {
+        if completes(cast, day, @links, @picks) { not @picks.has(none) }
+      }
+    } by {
+      prove every part in 0..@picks.size {
+        is_in(cast[part], day.pools[part]) and @picks[part] is not none
+      }
     }
   }
 }
