@@ -8,7 +8,7 @@ import ../share/profile { Profile }
 import ./account
 import ./offer { Offer, OfferKey, Placed, Terms }
 import ./photos { Photo }
-import ./promises { casting_at, holds_a_part, is_free, offer_at }
+import ./promises { casting_at, held_at, holds_a_part, is_free, offer_at }
 import ./roles { Role }
 import ./state { Casting, Headshot, State }
 
@@ -41,6 +41,16 @@ pub fn read_own(user: User, stored: Private<Offer>) -> Offer? {
 
 // Someone who has become a director keeps the offers that they had as an actor.
 pub fn own_offers(db: State, user: User) -> List<Placed> {
+  claim every it in result {
+    it.actor_id == user.id and offer_at(db, (user.id, it.number)) == it.offer
+  }
+
+  claim every key: OfferKey {
+    if key.0 == user.id and db.offers.row(key)?.owner == user.id {
+      any it in result { it.number == key.1 }
+    }
+  }
+
   db.offers.all().under(user.id).to_list().filter_map(((key, stored)) => {
     Placed { actor_id: user.id, number: key.1, offer: try read_own(user, stored) }
   })
@@ -56,6 +66,14 @@ pub fn own_offer(db: State, user: User, number: Int) -> Placed {
 
 // The terms of the parts that they hold from `today` on.
 pub fn own_commitments(db: State, user: User, today: Date) -> List<Terms> {
+  claim if promises.offers_are_their_actors(db) {
+    every key: OfferKey {
+      if key.0 == user.id and held_at(db, key) is some(terms) and terms.day >= today {
+        result.has(terms)
+      }
+    }
+  }
+
   held = own_offers(db, user).filter(it => it.offer.status.holds_day)
   held.map(it => it.offer.terms).filter(terms => terms.day >= today)
 }
@@ -130,6 +148,15 @@ pub spec fn OpenCasting.is_saved_in(self, db: State) -> Bool {
 }
 
 pub fn OpenCasting.save(self, edit db: State) {
+  claim promises.edits_casting(old db, db, @id) and @is_saved_in(db)
+  claim every today: Date {
+    if promises.is_sound(old db, today) and promises.may_replace(old db, @id, @casting, today) {
+      promises.is_sound(db, today)
+    }
+  } by {
+    promises.casting_edit_is_sound(old db, db, @id, today)
+  }
+
   db.castings.put(@id, Private(@director_id, @casting))
 }
 
@@ -226,13 +253,32 @@ pub fn OpenCasting.offers(self, db: State) -> List<Placed> {
   })
 }
 
+pub spec fn are_held_for(list: [Placed], db: State, casting_id: Str) -> Bool {
+  (every it in list {
+    offer_at(db, (it.actor_id, it.number)) == it.offer
+      and held_at(db, (it.actor_id, it.number)) == it.offer.terms
+      and it.offer.terms.casting_id == casting_id
+  })
+    and every key: OfferKey {
+      if held_at(db, key)?.casting_id == casting_id {
+        any it in list { it.actor_id == key.0 and it.number == key.1 }
+      }
+    }
+}
+
 // The offers that are waiting or accepted.
 pub fn OpenCasting.held_offers(self, db: State) -> List<Placed> {
+  claim are_held_for(result, db, @id)
+
   @offers(db).filter(it => it.offer.status.holds_day)
 }
 
 // Once the day that was offered has passed, a casting is only a record.
 pub fn OpenCasting.is_over(self, db: State, today: Date) -> Bool {
+  claim result == any key: OfferKey {
+    held_at(db, key) is some(terms) and terms.casting_id == @id and terms.day < today
+  }
+
   @held_offers(db).any(it => it.offer.terms.day < today)
 }
 

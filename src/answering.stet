@@ -10,6 +10,7 @@ import ./account
 import ./cairo
 import ./notices
 import ./offer { Placed, Status }
+import ./promises { Caller }
 import ./state { State }
 
 // All that an actor's answer depends on.
@@ -61,9 +62,13 @@ export mutation answer(
   seen: Seen<Details>,
   answer: Answer,
 ) {
+  claim if succeeds {
+    promises.are_kept(old db, db, Caller { id: user.id, role: user.role }, cairo.today(old tx.now))
+  }
+
   var placed = access.own_offer(db, user, seen.value.number)
-  day = placed.offer.terms.day
-  if day < cairo.today(tx.now) {
+  (day, today) = (placed.offer.terms.day, cairo.today(tx.now))
+  if day < today {
     fail calls.invalid("That was for {days.short(day)}, which has passed.")
   }
 
@@ -72,6 +77,7 @@ export mutation answer(
   seen.check_unchanged(Details(placed))
   placed.offer.status = next
   db.put_offer(placed)
+  proof promises.offer_edits_are_sound(old db, db, today)
   if next.is_turned_down() { notices.turned_down(db, edit tx, placed) }
   if db.is_confirmed(placed.offer) { notices.confirmed(db, edit tx, placed) }
 }

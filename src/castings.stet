@@ -10,7 +10,8 @@ import ../share/playing_ages
 import ./access
 import ./cairo
 import ./notices
-import ./offer { Offer, Placed, Terms }
+import ./offer { Offer, OfferKey, Placed, Terms }
+import ./promises { Caller, held_at, offer_at }
 import ./state { Casting, State }
 
 export query brief_of(user: User, db: State, id: Text) -> Brief {
@@ -27,10 +28,24 @@ export query starting_point(user: User, db: State, now: Now, like: Text?) -> Sta
 }
 
 export mutation create(user: User, edit db: State, edit tx: Tx, brief: Brief) -> Text {
+  claim if succeeds {
+    promises.are_kept(old db, db, Caller { id: user.id, role: user.role }, cairo.today(old tx.now))
+  }
+
   access.check_is_director(user)
+  today = cairo.today(tx.now)
   check_brief(brief, tx.now)
   id = tx.new_id()
+  if db.has_offers_for(id) { panic("an id is never used twice") }
   db.castings.insert(id, Private(user.id, Casting { brief }))
+  proof promises.saving_keeps_them(
+    old db,
+    old db,
+    db,
+    id,
+    Caller { id: user.id, role: user.role },
+    today,
+  )
   id
 }
 
@@ -41,28 +56,50 @@ export mutation update(
   id: Text,
   change: Edit<Brief>,
 ) -> Brief {
+  claim if succeeds {
+    promises.are_kept(old db, db, Caller { id: user.id, role: user.role }, cairo.today(old tx.now))
+  }
+
   var open = access.casting(db, user, id)
-  open.check_not_over(db, cairo.today(tx.now))
+  today = cairo.today(tx.now)
+  open.check_not_over(db, today)
   brief = change.over(open.casting.brief)
   check_brief(brief, tx.now)
   held = open.held_offers(db)
   check_offers_still_fit(brief, held.map(it => it.offer.terms))
   update_offers(edit db, edit tx, held, brief)
+  spec (caller, updated) = (Caller { id: user.id, role: user.role }, db)
+  proof promises.directors_edit_keeps_them(old db, db, held, id, caller, today)
   open.casting.brief = brief
   open.casting.picks.retain((part_id, _) => brief.family.position_of(part_id) is not none)
   if open.casting.day is some(day) and not brief.period.has(day) { open.casting.day = none }
   open.save(edit db)
+  prove if promises.is_sound(old db, today) { promises.suits_offers(old db, id, open.casting) }
+  proof promises.offer_edits_are_sound(old db, updated, today)
+  proof promises.saving_keeps_them(old db, updated, db, id, caller, today)
   brief
 }
 
 export mutation delete(user: User, edit db: State, edit tx: Tx, id: Text, seen: Seen<Brief>) {
-  open = access.casting(db, user, id)
+  claim if succeeds {
+    promises.are_kept(old db, db, Caller { id: user.id, role: user.role }, cairo.today(old tx.now))
+  }
+
+  (open, today) = (access.casting(db, user, id), cairo.today(tx.now))
   seen.check_unchanged(open.casting.brief)
-  if not open.held_offers(db).is_empty() and not open.is_over(db, cairo.today(tx.now)) {
+  if not open.held_offers(db).is_empty() and not open.is_over(db, today) {
     fail calls.invalid("Actors are holding a day for this shoot. Withdraw their offers first.")
   }
 
   db.castings.remove(id)
+  proof promises.saving_keeps_them(
+    old db,
+    old db,
+    db,
+    id,
+    Caller { id: user.id, role: user.role },
+    today,
+  )
 }
 
 fn check_brief(brief: Brief, now: Moment) {
@@ -80,13 +117,20 @@ fn check_brief(brief: Brief, now: Moment) {
 }
 
 fn update_offers(edit db: State, edit tx: Tx, held: [Placed], brief: Brief) {
+  proved require promises.are_out(held, db)
+  claim promises.edits_only(old db, db, held)
+
   for i, was in held {
+    invariant promises.edits_only(old db, db, held)
+
     placed = Placed {
       ..was,
       offer: Offer { ..was.offer, shoot: brief.shoot, family_size: brief.family.parts.size },
     }
 
+    spec so_far = db
     db.put_offer(placed)
+    proof promises.edits_one_more(old db, so_far, db, held, was, placed)
     if brief.shoot != was.offer.shoot { notices.shoot_changed(edit tx, placed) }
 
     // Writing out the one part that was open confirms the rest.
@@ -98,6 +142,23 @@ fn update_offers(edit db: State, edit tx: Tx, held: [Placed], brief: Brief) {
 
 // The open parts can be reshaped to find a replacement, but what's been offered stands.
 fn check_offers_still_fit(brief: Brief, offered: [Terms]) {
+  claim if succeeds {
+    every terms in offered {
+      brief.family.parts.has(terms.part) and brief.period.has(terms.day)
+    }
+  }
+
+  claim if succeeds
+      and (every a in offered {
+        every b in offered { a.part.id != b.part.id or a.age == b.age }
+      }) {
+    every a in offered {
+      every b in offered {
+        promises.keep_gaps(brief.family, a.part, a.age, b.part, b.age)
+      }
+    }
+  }
+
   for terms in offered {
     if not brief.family.parts.has(terms.part) {
       fail calls.invalid("{terms.part.name} is on offer. Withdraw that offer to change the part.")
@@ -115,7 +176,8 @@ fn check_offers_still_fit(brief: Brief, offered: [Terms]) {
     AgeRange { low: age, high: age }
   })
 
-  if playing_ages.spans(ranges, brief.family.links()) is none {
-    fail calls.invalid("These gaps don't fit the ages that are on offer.")
-  }
+  links = brief.family.links()
+  spans = playing_ages.spans(ranges, links)
+    else fail calls.invalid("These gaps don't fit the ages that are on offer.")
+  proof promises.same_gaps(brief.family, links, spans.map(span => span.low))
 }

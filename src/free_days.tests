@@ -1,5 +1,5 @@
 import test_tabs { css }
-import server/scenarios { wait }
+import server/scenarios { move_clock, wait }
 import ./account { joined }
 import ./main { play }
 
@@ -32,6 +32,17 @@ test "an actor marks days one at a time, or a month at once" with test_tabs {
     expect tab.texts(css("h2")) == ["June 2027", "July 2027", "August 2027"]
     tab.visit("/days?ahead=99")
     expect tab.texts(css("h2")) == ["January 2028", "February 2028", "March 2028"]
+  })
+}
+
+test "a free day that's a year ahead isn't lost if the server's clock is set back" {
+  play(() => {
+    mona = joined("Mona")
+    last_day = mona.send(Server.free_days.calendar()).last_day
+    mona.send(Server.free_days.set([last_day], true))
+    move_clock(-48h)
+    mona.send(Server.free_days.set([march(8)], true))
+    expect mona.send(Server.free_days.calendar()).free == [march(8), last_day]
   })
 }
 

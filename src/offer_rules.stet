@@ -3,13 +3,11 @@
 import time { Date }
 import server/private_rows { Private }
 import server/saved_state { Tx }
-import ./cairo
 import ./offer { Offer, Placed, Status }
 import ./state { Casting, State }
 
-pub fn guard(before: State, after: State, edit tx: Tx) {
+pub fn guard(before: State, after: State, edit tx: Tx, today: Date) {
   State { actors, free_days, castings, offers, .. } = after
-  today = cairo.today(tx.now)
 
   tx.guard_rule(
     "an offer keeps its terms, and is moved on only by the right person, in time",

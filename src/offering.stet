@@ -14,9 +14,9 @@ import ./lineup { Lineup }
 import ./matching { Role }
 import ./notices
 import ./obstacles
-import ./offer { Offer, Placed, Status, Terms }
-import ./promises { casting_at }
-import ./state { State }
+import ./offer { Offer, OfferKey, Placed, Status, Terms }
+import ./promises { Caller, casting_at, held_at, offer_at }
+import ./state { Casting, State }
 
 pub data ProposedOffer { part: Part, actor_id: Text, actor_name: Text, age: Age }
 
@@ -87,20 +87,52 @@ pub fn proposal(lineup: Lineup) -> Proposal? {
 
 // `seen` comes from the browser, so it's only compared. The offers are worked out again here.
 export mutation send(user: User, edit db: State, edit tx: Tx, id: Text, seen: Seen<Proposal>) {
-  var open = access.casting(db, user, id)
-  lineup = Lineup.load(db, user, open, cairo.today(tx.now))
-  proposed = proposal(lineup) else fail calls.invalid(why_not(lineup))
-  seen.check_unchanged(proposed)
-
-  for line in proposed.offers {
-    number = db.offers.count_under(line.actor_id) + 1
-    placed = Placed { actor_id: line.actor_id, number, offer: offer_for(open, line, proposed.day) }
-    db.put_offer(placed)
-    notices.offer_made(edit tx, placed)
+  claim if succeeds {
+    promises.are_kept(old db, db, Caller { id: user.id, role: user.role }, cairo.today(old tx.now))
   }
 
+  // The offers that the director saw are right, and they go out.
+  claim if succeeds and promises.is_sound(old db, cairo.today(old tx.now)) {
+    seen.value.is_right_for(old db, id, cairo.today(old tx.now)) and every it in seen.value.offers {
+      families.has_offer(db, id, it.part.id, Member { actor_id: it.actor_id, age: it.age })
+    }
+  }
+
+  var open = access.casting(db, user, id)
+  today = cairo.today(tx.now)
+  lineup = Lineup.load(db, user, open, today)
+  proposed = proposal(lineup) else fail calls.invalid(why_not(lineup))
+  seen.check_unchanged(proposed)
+  proof proposes_rightly(proposed, lineup, db, id, today)
+
+  add_offers(edit db, edit tx, open, proposed)
+  spec offered = db
   open.casting.picks.clear()
   open.save(edit db)
+  proof sending_keeps_promises(
+    old db,
+    offered,
+    db,
+    id,
+    proposed,
+    Caller { id: user.id, role: user.role },
+    today,
+  )
+}
+
+fn add_offers(edit db: State, edit tx: Tx, open: OpenCasting, proposed: Proposal) {
+  claim has_added(old db, db, open.id, proposed.day, proposed.offers)
+
+  for done, line in proposed.offers {
+    invariant has_added(old db, db, open.id, proposed.day, proposed.offers[..done])
+
+    number = db.offers.count_under(line.actor_id) + 1
+    placed = Placed { actor_id: line.actor_id, number, offer: offer_for(open, line, proposed.day) }
+    spec so_far = db
+    db.add_offer(placed)
+    proof adds_one(old db, so_far, db, open.id, proposed.day, proposed.offers, done, placed)
+    notices.offer_made(edit tx, placed)
+  }
 }
 
 fn offer_for(open: OpenCasting, line: ProposedOffer, day: Date) -> Offer {
@@ -165,8 +197,13 @@ export mutation withdraw(
   id: Text,
   seen: Seen<List<SentOffer>>,
 ) {
+  claim if succeeds {
+    promises.are_kept(old db, db, Caller { id: user.id, role: user.role }, cairo.today(old tx.now))
+  }
+
   var open = access.casting(db, user, id)
-  open.check_not_over(db, cairo.today(tx.now))
+  today = cairo.today(tx.now)
+  open.check_not_over(db, today)
   held = open.held_offers(db)
   chosen = seen.value.filter_map(
     it => held.first_where(placed => placed.actor_id == it.actor_id and placed.number == it.number)
@@ -176,11 +213,29 @@ export mutation withdraw(
     "The offers have changed since you looked, so nothing was withdrawn.",
   )
 
-  for placed in held.filter(it => chosen.has(it)) {
-    db.put_offer(Placed { ..placed, offer: Offer { ..placed.offer, status: :withdrawn } })
+  withdrawing = held.filter(it => chosen.has(it))
+  withdraw_offers(edit db, edit tx, withdrawing)
+  for placed in withdrawing {
     open.casting.picks[placed.offer.terms.part.id] = placed.actor_id
-    notices.offer_withdrawn(edit tx, placed)
   }
 
+  spec (caller, withdrawn) = (Caller { id: user.id, role: user.role }, db)
+  proof promises.directors_edit_keeps_them(old db, db, withdrawing, id, caller, today)
   open.save(edit db)
+  proof promises.saving_keeps_them(old db, withdrawn, db, id, caller, today)
+}
+
+fn withdraw_offers(edit db: State, edit tx: Tx, held: [Placed]) {
+  proved require promises.are_out(held, db)
+  claim promises.edits_only(old db, db, held)
+
+  for placed in held {
+    invariant promises.edits_only(old db, db, held)
+
+    withdrawn = Placed { ..placed, offer: Offer { ..placed.offer, status: :withdrawn } }
+    spec so_far = db
+    db.put_offer(withdrawn)
+    proof promises.edits_one_more(old db, so_far, db, held, placed, withdrawn)
+    notices.offer_withdrawn(edit tx, placed)
+  }
 }

@@ -7,6 +7,8 @@ import ./access
 import ./cairo
 import ./lineup { Lineup }
 import ./obstacles
+import ./offer { OfferKey }
+import ./promises { Caller }
 import ./state { State }
 
 export mutation pick(user: User, edit db: State, now: Now, id: Text, part_id: Int, actor_id: Text) {
@@ -47,8 +49,13 @@ export mutation fill_the_rest(user: User, edit db: State, now: Now, id: Text) {
 
 // With none, every day of the period counts again.
 export mutation choose_day(user: User, edit db: State, now: Now, id: Text, day: Date?) {
+  claim if succeeds {
+    promises.are_kept(old db, db, Caller { id: user.id, role: user.role }, cairo.today(now))
+  }
+
   var open = access.casting(db, user, id)
-  lineup = Lineup.load(db, user, open, cairo.today(now))
+  today = cairo.today(now)
+  lineup = Lineup.load(db, user, open, today)
   if lineup.has_offers_out() and lineup.chosen_day is some(fixed) {
     fail calls.invalid("Offers are out for {days.short(fixed)}. Withdraw them to change the day.")
   }
@@ -57,6 +64,18 @@ export mutation choose_day(user: User, edit db: State, now: Now, id: Text, day: 
     fail calls.invalid("This family can't be completed on {days.short(date)}.")
   }
 
+  prove if promises.is_sound(db, today) {
+    every key: OfferKey { promises.held_at(db, key)?.casting_id != id }
+  }
+
   open.casting.day = day
   open.save(edit db)
+  proof promises.saving_keeps_them(
+    old db,
+    old db,
+    db,
+    id,
+    Caller { id: user.id, role: user.role },
+    today,
+  )
 }

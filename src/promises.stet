@@ -1,9 +1,15 @@
 // What's proved about the saved state. None of this runs. It reads the rows themselves, and calls
 // nothing that the mutations or the checks in offer_rules.stet use to decide, such as an index.
+part proofs/promises
+
 import time { Date }
 import server/private_rows
-import ../share/family { Family, Part }
-import ./offer { Offer, OfferKey, Terms }
+import ../share/ages { Age }
+import ../share/family { Family, Part, ids_differ }
+import ../share/playing_ages { Link }
+import ./families { Member }
+import ./offer { Offer, OfferKey, Placed, Terms }
+import ./roles { Role }
 import ./state { Casting, State }
 
 // ## Reading the rows
@@ -50,6 +56,12 @@ pub spec fn is_sound(db: State, today: Date) -> Bool {
     and actors_can_play(db, today)
     and offers_fit_their_castings(db, today)
     and offers_fit_each_other(db)
+}
+
+// A new server's state is sound, and time passing doesn't spoil it.
+pub proof fn starts_and_stays_sound(db: State, today: Date, later: Date) {
+  claim is_sound(State {}, today)
+  claim if is_sound(db, today) and today <= later { is_sound(db, later) }
 }
 
 pub spec fn offers_are_their_actors(db: State) -> Bool {
@@ -114,6 +126,96 @@ pub spec fn keep_gaps(
   every gap in family.gaps {
     if gap.older == older.id and gap.younger == younger.id {
       gap.least <= older_age - younger_age <= gap.most
+    }
+  }
+}
+
+// ## What's true of every change
+
+// Whoever is making a change.
+pub data Caller { id: Text, role: Int }
+
+pub spec fn are_kept(before: State, after: State, caller: Caller, today: Date) -> Bool {
+  only_directors_edit(before, after, caller)
+    and if is_sound(before, today) {
+      is_sound(after, today)
+        and offers_move_properly(before, after, caller, today)
+        and only_families_are_offered(before, after, today)
+    }
+}
+
+pub spec fn only_directors_edit(before: State, after: State, caller: Caller) -> Bool {
+  every id: Text {
+    identical(before.castings.row(id), after.castings.row(id))
+      or ((before.castings.row(id) is none or directs(before, caller, id))
+        and (after.castings.row(id) is none or directs(after, caller, id)))
+  }
+}
+
+// An offer is never removed, and doesn't change after its day.
+pub spec fn offers_move_properly(before: State, after: State, caller: Caller, today: Date) -> Bool {
+  every key: OfferKey {
+    if offer_at(after, key) is some(now) {
+      offer_at(before, key) == now
+        or (now.terms.day >= today
+          and is_proper_move(
+            offer_at(before, key),
+            now,
+            is_actor: key.0 == caller.id,
+            is_director: directs(before, caller, now.terms.casting_id),
+          ))
+    } else {
+      offer_at(before, key) is none
+    }
+  }
+}
+
+// An offer keeps its terms. Only its actor answers it, and only a director of its casting makes it,
+// withdraws it or changes what it says about the shoot.
+pub spec fn is_proper_move(
+  previous: Offer?,
+  now: Offer,
+  is_actor: Bool,
+  is_director: Bool,
+) -> Bool {
+  was = previous else return is_director and now.status is :waiting
+  was.terms == now.terms and match (was.status, now.status) {
+    (:waiting, :accepted) | (:waiting, :declined) | (:accepted, :pulled_out) =>
+      is_actor and was.shoot == now.shoot and was.family_size == now.family_size
+    (:waiting, :withdrawn) | (:accepted, :withdrawn) => is_director
+    (:waiting, :waiting) | (:accepted, :accepted) => is_director
+    else => false
+  }
+}
+
+pub spec fn directs(db: State, caller: Caller, casting_id: Str) -> Bool {
+  db.castings.row(casting_id) is some(stored)
+    and caller.role >= Role.director.rank()
+    and (stored.owner == caller.id or caller.role >= Role.admin.rank())
+}
+
+pub spec fn only_families_are_offered(before: State, after: State, today: Date) -> Bool {
+  every key: OfferKey {
+    if offer_at(before, key) is none and offer_at(after, key) is some(offer) {
+      has_offered_a_family(before, after, offer.terms.casting_id, offer.terms.day, today)
+    }
+  }
+}
+
+// Each of the casting's parts is now on offer, to the actors of a family that could be cast that
+// day.
+pub spec fn has_offered_a_family(
+  before: State,
+  after: State,
+  casting_id: Str,
+  day: Date,
+  today: Date,
+) -> Bool {
+  casting = casting_at(after, casting_id) else return false
+  family = casting.brief.family
+  families.is_open_day(before, casting_id, day, today) and any cast: List<Member> {
+    families.is_family(before, casting_id, family, cast, day) and every i in 0..cast.size {
+      families.has_offer(after, casting_id, family.parts[i].id, cast[i])
     }
   }
 }

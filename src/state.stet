@@ -9,9 +9,10 @@ import server/saved_state
 import server/store
 import ../share/brief { Brief }
 import ../share/profile { Profile }
+import ./cairo
 import ./offer { Offer, OfferIndexes, OfferKey, Placed }
 import ./offer_rules { inside }
-import ./promises
+import ./promises { Caller }
 import ./roles { Role }
 
 pub type UserName = Text
@@ -55,6 +56,14 @@ pub fn State.holds_a_part(self, actor_id: Str, day: Date) -> Bool {
   @offers.count_by(it => it.held_day, (actor_id, day)) > 0
 }
 
+pub fn State.has_offers_for(self, casting_id: Str) -> Bool {
+  claim every key: OfferKey {
+    if promises.offer_at(self, key)?.terms.casting_id == casting_id { result }
+  }
+
+  @offers.count_by(it => it.casting, casting_id) > 0
+}
+
 // Whether this offer and the rest of its family's have all been accepted.
 pub fn State.is_confirmed(self, offer: Offer) -> Bool {
   offer.status is :accepted
@@ -62,7 +71,17 @@ pub fn State.is_confirmed(self, offer: Offer) -> Bool {
 }
 
 pub fn State.put_offer(edit self, placed: Placed) {
+  claim promises.puts_offer(old self, self, placed)
+
   @offers.put((placed.actor_id, placed.number), Private(placed.actor_id, placed.offer))
+}
+
+// This panics if the actor has an offer with that number.
+pub fn State.add_offer(edit self, placed: Placed) {
+  claim promises.puts_offer(old self, self, placed)
+  claim (old self).offers.row((placed.actor_id, placed.number)) is none
+
+  @offers.insert((placed.actor_id, placed.number), Private(placed.actor_id, placed.offer))
 }
 
 pub const database = saved_state.Database<State>.new()
@@ -116,7 +135,18 @@ pub State is saved_state.Stored {
       tx.keeps_rule("only its director or an admin can change a casting", only_own_castings)
     proved require kept_castings
 
-    offer_rules.guard(before, after, edit tx)
+    today = cairo.today(tx.now)
+    offer_rules.guard(before, after, edit tx, today)
+
+    // Tests skip this, so that they can break a rule on purpose. The limits stop any other code.
+    if not tx.skips_proof {
+      proved require promises.are_kept(
+        before,
+        after,
+        Caller { id: tx.user_id, role: tx.role },
+        today,
+      )
+    }
   }
 
   // This runs after every change too, and a new release tests it on all the rows that it starts

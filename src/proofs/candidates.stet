@@ -235,18 +235,7 @@ proof fn same_family(
     }
   }
 
-  same_gaps(lineup.family, lineup.links, roles.map(role => role.age))
-}
-
-proof fn same_gaps(family: Family, links: [Link], ages: [Age]) {
-  require family.has_links(links) and ages.size == family.parts.size
-  claim playing_ages.keep_gaps(ages, links) == every i in 0..ages.size {
-    every j in 0..ages.size {
-      promises.keep_gaps(family, family.parts[i], ages[i], family.parts[j], ages[j])
-    }
-  }
-
-  ids_differ(family)
+  promises.same_gaps(lineup.family, lineup.links, roles.map(role => role.age))
 }
 
 // ## Leaving out the days that have no family
