@@ -1,0 +1,337 @@
+// Plays made-up agencies through the real server, and compares each board with a slow model that
+// tries every family. The model keeps its own lists, and shares no code with the server.
+import calls { Seen }
+import random { Rng }
+import time
+import server/scenarios { TestClient }
+import ../share/brief { Brief, Period, Shoot }
+import ../share/family { Gap }
+import ../share/profile { Gender, Profile }
+import ./answering { Answer }
+import ./castings { ages, director }
+import ./free_days { march }
+import ./main { play }
+import ./offer { Status }
+import ./picking { Agency }
+import ./roster
+import ./people
+import ./offering
+
+with scenarios
+
+// ## The model
+
+// Actors, parts and castings are all known by their positions, and days by their number in March.
+data ModelActor { profile: Profile, free_days: List<Int>, is_listed: Bool }
+data ModelCasting { family: Family, picks: List<Int?>, day: Int? = none }
+data ModelOffer { casting: Int, part: Int, actor: Int, day: Int, age: Int, status: Status }
+data Seat { actor: Int, age: Int }
+data Model { actors: List<ModelActor>, castings: List<ModelCasting>, offers: List<ModelOffer> = [] }
+
+const shooting_days: List<Int> = [6, 7, 8]
+
+fn ModelOffer.is_out(self) -> Bool { @status is :waiting | :accepted }
+
+fn Model.offer_for(self, casting: Int, part: Int) -> ModelOffer? {
+  @offers.first_where(it => it.is_out() and it.casting == casting and it.part == part)
+}
+
+fn Model.holds_day(self, actor: Int, day: Int) -> Bool {
+  @offers.any(it => it.is_out() and it.actor == actor and it.day == day)
+}
+
+// Everyone who could have one part on this day, at each of their ages.
+fn Model.seats(self, casting: Int, part: Int, day: Int) -> List<Seat> {
+  if @offer_for(casting, part) is some(offer) {
+    return if offer.day == day { [Seat { actor: offer.actor, age: offer.age }] } else { [] }
+  }
+
+  var seats = List<Seat>()
+  wanted = @castings[casting].family.parts[part]
+  for actor, it in @actors {
+    has_said_no = @offers.any(offer => {
+      offer.status is :declined | :pulled_out
+        and (offer.casting, offer.part, offer.actor, offer.day) == (casting, part, actor, day)
+    })
+
+    if not it.is_listed or not it.free_days.has(day) or @holds_day(actor, day) { continue }
+    if has_said_no or (wanted.gender is some(gender) and gender != it.profile.gender) { continue }
+    for age in wanted.ages.low..=wanted.ages.high {
+      if it.profile.ages.low <= age <= it.profile.ages.high { seats.push(Seat { actor, age }) }
+    }
+  }
+
+  seats
+}
+
+// Every family that has these picks on this day.
+fn Model.families(self, casting: Int, picks: [Int?], day: Int) -> List<List<Seat>> {
+  var casts: List<List<Seat>> = [[]]
+  for part, pick in picks {
+    seats = @seats(casting, part, day).filter(it => pick is none or pick == it.actor)
+    casts = casts.flat_map(cast => {
+      seats.filter(seat => cast.all(it => it.actor != seat.actor)).map(seat => cast + [seat])
+    })
+
+    casts.retain(cast => keeps_gaps(@castings[casting].family, cast))
+  }
+
+  casts
+}
+
+// It passes over the gaps of parts that haven't been cast yet.
+fn keeps_gaps(family: Family, cast: [Seat]) -> Bool {
+  family.gaps.all(gap => {
+    older = cast.get(position(gap.older)) else return true
+    younger = cast.get(position(gap.younger)) else return true
+    gap.least <= older.age - younger.age <= gap.most
+  })
+}
+
+// The days that this actor would leave in this part, from all the families in which it's open.
+fn Model.days_by_actor(self, casting: Int, part: Int) -> List<List<Int>> {
+  var picks = copy @castings[casting].picks, days = List.filled(@actors.size, List<Int>())
+  picks[part] = none
+  for day in shooting_days.filter(day => (@castings[casting].day else day) == day) {
+    families = @families(casting, picks, day)
+    for actor in 0..@actors.size {
+      if families.any(cast => cast[part].actor == actor) { days[actor].push(day) }
+    }
+  }
+
+  days
+}
+
+fn Model.possible_days(self, casting: Int) -> List<Int> {
+  shooting_days.filter(day => not @families(casting, @castings[casting].picks, day).is_empty())
+}
+
+// The families that could be offered now, which differ only in their ages.
+fn Model.ready_families(self, casting: Int) -> List<List<Seat>> {
+  ModelCasting { picks, day, .. } = @castings[casting]
+  open = List.filled_by(picks.size, i => i).filter(part => @offer_for(casting, part) is none)
+  if open.is_empty() or open.any(part => picks[part] is none) { return [] }
+  @families(casting, picks, day else return [])
+}
+
+// ## A made-up agency
+
+// The parts' ids run the other way from their positions, so that mixing the two up would show.
+fn part_id(part: Int) -> Int { 9 - part }
+fn position(id: Int) -> Int { 9 - id }
+
+// Ages are kept close together, so that actors often suit several parts and gaps are often tight.
+fn made_up_family(edit rng: Rng, size: Int) -> Family {
+  var parts = List<Part>(), gaps = List<Gap>(), fitting = List<Int>()
+  for part in 0..size {
+    gender: Gender? = if rng.below(3) > 0 { none } else { Gender.all[rng.below(2)] }
+    age = 31 + rng.below(5)
+    range = ages(age - rng.below(3), age + rng.below(3))
+    parts.push(Part { id: part_id(part), name: "{part}", gender, ages: range })
+    for other, other_age in fitting {
+      if other + 1 < part and rng.below(4) > 0 { continue }
+      (least, most) = (age - other_age - rng.below(2), age - other_age + rng.below(2))
+      gaps.push(Gap { id: gaps.size, older: part_id(part), younger: part_id(other), least, most })
+    }
+
+    fitting.push(age)
+  }
+
+  Family { parts, gaps }
+}
+
+// Two directors share ten actors. `reached` names the kinds of case that have come up.
+data Trial {
+  rng: Rng,
+  model: Model,
+  agencies: List<Agency>,
+  actor_ids: List<Text>,
+  reached: Set<Text> = Set(),
+}
+
+fn Trial.new(seed: u64) -> Trial {
+  var rng = random.new(seed), model = Model { actors: [], castings: [] }
+  var actors = Map<Text, TestClient>(), agencies = List<Agency>()
+  for actor in 0..10 {
+    low = 29 + rng.below(7)
+    profile = Profile { gender: Gender.all[rng.below(2)], ages: ages(low, low + 1 + rng.below(3)) }
+    var free_days = List<Int>()
+    for day in shooting_days {
+      if rng.below(6) > 0 { free_days.push(day) }
+    }
+
+    actors["a{actor}"] = roster.actor(
+      "a{actor}",
+      profile.gender,
+      low,
+      profile.ages.high,
+      free_days.map(day => time.Day(day)),
+    )
+    model.actors.push(ModelActor { profile, free_days, is_listed: rng.below(12) > 0 })
+  }
+
+  for (name, size) in [("Dina", 4 + rng.below(2)), ("Tarek", 1 + rng.below(5))] {
+    (family, client) = (made_up_family(edit rng, size), director(name))
+    period = Period { first: march(6), last: march(8) }
+    id = client.send(Server.castings.create(Brief {
+      shoot: Shoot { title: "Suhoor" },
+      period,
+      family,
+    }))
+
+    agencies.push(Agency { dina: client, id, actors })
+    model.castings.push(ModelCasting { family, picks: List.filled(size, none) })
+  }
+
+  actor_ids = actors.keys().map(name => agencies[0].id_of(name))
+  for actor, it in model.actors {
+    if not it.is_listed {
+      agencies[0].dina.send(Server.people.set_disabled(actor_ids[actor], true))
+    }
+  }
+
+  Trial { rng, model, agencies, actor_ids }
+}
+
+// ## Taking the same steps in both
+
+// Mostly this moves a casting on, since steps that were all random would seldom get to an offer.
+fn Trial.take_a_step(edit self) {
+  casting = @rng.below(2)
+  picks = copy @model.castings[casting].picks
+  open = List.filled_by(picks.size, i => i).filter(part => @model.offer_for(casting, part) is none)
+  part = @rng.choice(open.filter(it => picks[it] is none)) else @rng.choice(open) else 0
+  @compare_board(casting, part)
+
+  if open.is_empty() or @rng.below(10) == 0 { return @end_or_accept_an_offer(casting) }
+  if not @model.ready_families(casting).is_empty() { return @send(casting) }
+  days = @model.days_by_actor(casting, part)
+  candidates = List.filled_by(days.size, actor => actor).filter(actor => not days[actor].is_empty())
+  possible_days = @model.possible_days(casting)
+  if @rng.below(8) == 0 { return @pick(casting, part, @rng.below(@actor_ids.size)) }
+  if not picks.has(none) and @rng.choice(possible_days) is some(day) {
+    return @choose_day(casting, day)
+  }
+
+  if @rng.choice(candidates) is some(actor) { return @pick(casting, part, actor) }
+  if open.size < picks.size { return @end_or_accept_an_offer(casting) }
+  @start_again(casting)
+}
+
+fn Trial.compare_board(edit self, casting: Int, part: Int) {
+  board = @agencies[casting].board(part_id(part))
+  expect board.possible_days.map(day => Int(day.day)) == @model.possible_days(casting)
+  expect (board.proposal is none) == @model.ready_families(casting).is_empty()
+
+  days_by_actor = @model.days_by_actor(casting, part)
+  count = days_by_actor.count(days => not days.is_empty())
+  expect board.candidates.size == count and board.seats[part].candidate_count == count
+  for actor, days in days_by_actor {
+    listed = board.candidates.first_where(it => it.card.id == @actor_ids[actor])?.days else []
+    expect listed.map(day => Int(day.day)) == days
+  }
+
+  if count > 0 and @model.offers.any(it => it.is_out() and it.casting != casting) {
+    @reached.add("candidates beside another casting's offers")
+  }
+}
+
+fn Trial.pick(edit self, casting: Int, part: Int, actor: Int) {
+  agency = @agencies[casting]
+  reply = agency.dina.post_call(Server.picking.pick(agency.id, part_id(part), @actor_ids[actor]))
+  is_candidate = not @model.days_by_actor(casting, part)[actor].is_empty()
+  expect reply.status() == if is_candidate { 200 } else { 400 }
+  if is_candidate { @model.castings[casting].picks[part] = actor }
+}
+
+fn Trial.choose_day(edit self, casting: Int, day: Int?) {
+  agency = @agencies[casting]
+  agency.dina.send(Server.picking.choose_day(agency.id, day.map(it => march(it))))
+  @model.castings[casting].day = day
+}
+
+fn Trial.start_again(edit self, casting: Int) {
+  @choose_day(casting, none)
+  agency = @agencies[casting]
+  for part in 0..@model.castings[casting].picks.size {
+    agency.dina.send(Server.picking.unpick(agency.id, part_id(part)))
+    @model.castings[casting].picks[part] = none
+  }
+}
+
+// The server chooses the ages, which have to make one of the model's families.
+fn Trial.send(edit self, casting: Int) {
+  (agency, families) = (@agencies[casting], @model.ready_families(casting))
+  proposed = agency.board().proposal else never
+  agency.dina.send(Server.offering.send(agency.id, Seen.of(proposed)))
+  for it in proposed.offers {
+    (part, actor) = (position(it.part.id), @actor_ids.find(it.actor_id) else never)
+    @model.offers.push(ModelOffer {
+      casting,
+      part,
+      actor,
+      day: proposed.day.day,
+      age: it.age,
+      status: :waiting,
+    })
+
+    @model.castings[casting].picks[part] = none
+  }
+
+  size = families[0].size
+  offers = List.filled_by(size, part => @model.offer_for(casting, part) else never)
+  expect families.has(offers.map(it => Seat { actor: it.actor, age: it.age }))
+  expect offers.all(it => it.day == @model.castings[casting].day)
+  @reached.add(
+    "{if proposed.offers.size < size { "a replacement among" } else { "a family of" }} {size}"
+  )
+}
+
+fn Trial.end_or_accept_an_offer(edit self, casting: Int) {
+  out = @model.offers.filter(it => it.is_out() and it.casting == casting)
+  offer = copy @rng.choice(out) else return
+  (agency, at) = (copy @agencies[casting], @model.offers.find(offer) else never)
+  if @rng.below(4) == 0 {
+    sent = agency.board().seats[offer.part].offer else never
+    agency.dina.send(Server.offering.withdraw(agency.id, Seen.of([sent])))
+    @model.offers[at].status = :withdrawn
+    @model.castings[casting].picks[offer.part] = offer.actor
+    return
+  }
+
+  (answer, status): (Answer, Status) = if offer.status is :accepted {
+    (:pull_out, :pulled_out)
+  } else if @rng.below(3) == 0 {
+    (:accept, :accepted)
+  } else {
+    (:decline, :declined)
+  }
+
+  client = agency.actor("a{offer.actor}")
+  number = @model.offers[..at + 1].count(it => it.actor == offer.actor)
+  mine =
+    client.send(Server.answering.mine()).first_where(it => it.details.number == number) else never
+  client.send(Server.answering.answer(Seen.of(mine.details), answer))
+  @model.offers[at].status = status
+}
+
+fn run_trial(seed: u64) -> Set<Text> {
+  var trial = Trial(seed)
+  for _ in 0..60 { trial.take_a_step() }
+  trial.reached
+}
+
+test "the board agrees with trying every family, as offers are made, refused and replaced" (
+  seed: u64,
+) {
+  set_time_limit(2m)
+  play(() => { _ = run_trial(seed) })
+}
+
+test "the made-up agencies do get as far as replacements, in families of four and five" {
+  play(() => {
+    reached = run_trial(9)
+    expect reached.has("a replacement among 4") and reached.has("a replacement among 5")
+    expect reached.has("candidates beside another casting's offers")
+  })
+}
