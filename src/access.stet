@@ -39,21 +39,52 @@ pub fn read_own(user: User, stored: Private<Offer>) -> Offer? {
   stored.read(private_rows.read_as(user.id))
 }
 
+// The list has all of this actor's offers in order, and nothing else.
+pub spec fn are_own(list: [Placed], db: State, actor_id: Text) -> Bool {
+  list.strictly_sorted((a, b) => a.number < b.number)
+    and (every it in list { is_own(it, db, actor_id) })
+    and every key: OfferKey {
+      if key.0 == actor_id and db.offers.row(key)?.owner == actor_id {
+        any it in list { it.number == key.1 }
+      }
+    }
+}
+
+pub spec fn is_own(it: Placed, db: State, actor_id: Text) -> Bool {
+  it.actor_id == actor_id
+    and db.offers.row((actor_id, it.number))?.owner == actor_id
+    and offer_at(db, (actor_id, it.number)) == it.offer
+}
+
 // Someone who has become a director keeps the offers that they had as an actor.
 pub fn own_offers(db: State, user: User) -> List<Placed> {
-  claim every it in result {
-    it.actor_id == user.id and offer_at(db, (user.id, it.number)) == it.offer
+  claim are_own(result, db, user.id)
+
+  rows = db.offers.all().under(user.id).to_list()
+  prove every j in 0..rows.size {
+    every i in 0..j { rows[i].0.1 < rows[j].0.1 }
   }
 
-  claim every key: OfferKey {
-    if key.0 == user.id and db.offers.row(key)?.owner == user.id {
-      any it in result { it.number == key.1 }
+  prove every row in rows {
+    row.0.0 == user.id and identical(db.offers.row(row.0), some(row.1))
+  }
+
+  var own = List<Placed>()
+  for done, (key, stored) in rows {
+    invariant own.strictly_sorted((a, b) => a.number < b.number)
+    invariant every it in own {
+      is_own(it, db, user.id) and any i in 0..done { it.number == rows[i].0.1 }
     }
+
+    invariant every i in 0..done {
+      rows[i].1.owner != user.id or any it in own { it.number == rows[i].0.1 }
+    }
+
+    offer = read_own(user, stored) else continue
+    own.push(Placed { actor_id: user.id, number: key.1, offer })
   }
 
-  db.offers.all().under(user.id).to_list().filter_map(((key, stored)) => {
-    Placed { actor_id: user.id, number: key.1, offer: try read_own(user, stored) }
-  })
+  own
 }
 
 pub fn own_offer(db: State, user: User, number: Int) -> Placed {

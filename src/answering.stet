@@ -9,7 +9,7 @@ import ./access
 import ./account
 import ./cairo
 import ./notices
-import ./offer { Placed, Status }
+import ./offer { Offer, Placed, Status }
 import ./promises { Caller }
 import ./state { State }
 
@@ -28,6 +28,14 @@ pub data Details {
 pub data MyOffer { details: Details, director: Text, is_past: Bool, is_confirmed: Bool }
 
 pub type Answer = accept | decline | pull_out
+
+spec fn Answer.status(self) -> Status {
+  match self {
+    :accept => :accepted
+    :decline => :declined
+    :pull_out => :pulled_out
+  }
+}
 
 fn Details.new(placed: Placed) -> Details {
   (terms, shoot, status) = (placed.offer.terms, placed.offer.shoot, placed.offer.status)
@@ -64,6 +72,17 @@ export mutation answer(
 ) {
   claim if succeeds {
     promises.are_kept(old db, db, Caller { id: user.id, role: user.role }, cairo.today(old tx.now))
+  }
+
+  // All that's saved is the answer, in the caller's own offer.
+  claim if succeeds {
+    (number, status) = (seen.value.number, answer.status())
+    promises.offer_at(old db, (user.id, number)) is some(was)
+      and promises.puts_offer(old db, db, Placed {
+        actor_id: user.id,
+        number,
+        offer: Offer { ..was, status },
+      })
   }
 
   var placed = access.own_offer(db, user, seen.value.number)

@@ -5,6 +5,7 @@ import ../share/days
 import ../share/profile { Profile }
 import ./access
 import ./cairo
+import ./offer { Terms }
 import ./state { Actor, State }
 
 export query mine(user: User, db: State) -> Profile? { access.own_profile(db, user) }
@@ -12,16 +13,16 @@ export query mine(user: User, db: State) -> Profile? { access.own_profile(db, us
 export mutation save(user: User, edit db: State, edit tx: Tx, change: Edit<Profile?>) -> Profile? {
   profile = change.over(access.own_profile(db, user))
     else fail calls.invalid("Say which ages you can play.")
-  for terms in access.own_commitments(db, user, cairo.today(tx.now)) {
-    if not terms.suit(profile) {
-      fail calls.invalid(
-        "You hold the part of {terms.part.name}, aged {terms.age}, on {days.short(terms.day)}. Give it up first, or keep your profile fit for it."
-      )
-    }
-  }
-
+  check_suits(profile, access.own_commitments(db, user, cairo.today(tx.now)))
   db.actors.put(user.id, Actor { profile })
   profile
+}
+
+fn check_suits(profile: Profile, commitments: [Terms]) {
+  terms = commitments.first_where(it => not it.suit(profile)) else return
+  fail calls.invalid(
+    "You hold the part of {terms.part.name}, aged {terms.age}, on {days.short(terms.day)}. Give it up first, or keep your profile fit for it."
+  )
 }
 
 pub type Task = profile | free_days
