@@ -1,17 +1,19 @@
 import calls { Edit, Seen }
 import time
 import server/access_test { Customer }
-import server/scenarios { TestClient, anonymous }
+import server/scenarios { Checkpoint, TestClient, anonymous, checkpoint, wait }
 import server/two_worlds
 import ../share/family { Family }
 import ./account { joined, signed_in }
-import ./answering { reply }
+import ./answering { Answer, reply }
 import ./castings { ages, iftar, mother }
 import ./free_days { march }
-import ./offering { Proposal, line_up }
+import ./offer { Status }
+import ./offering { Proposal, line_up, offered }
 import ./photos { picture }
 import ./picking { Agency }
 import ./profiles
+import ./roster
 import ./main { play }
 import ./people { id_of, invited }
 import ./board
@@ -98,11 +100,14 @@ test "an actor can't tell that she was penciled in, or that anyone else was" wit
   two_worlds.run(play, worlds => {
     agency = Agency()
     picking = Server.picking.pick(agency.id, mother, agency.id_of("Laila"))
+    since = checkpoint()
     _ = worlds.secretly(
       owner: agency.dina,
       outsiders: [agency.actor("Laila"), agency.actor("Mona")],
       () => agency.dina.post_call(picking),
     )
+
+    expect mail_to("laila", since).is_empty() and mail_to("mona", since).is_empty()
   })
 }
 
@@ -111,6 +116,7 @@ test "an actor can't tell that her part was offered to someone else first" with 
   two_worlds.run(play, worlds => {
     agency = Agency()
     (proposed, laila) = (line_up(agency), agency.id_of("Laila"))
+    since = checkpoint()
     _ = worlds.secretly(owner: agency.dina, outsiders: [agency.actor("Mona")], () => {
       agency.dina.send(Server.picking.pick(agency.id, mother, laila))
       agency.dina.send(Server.offering.send(agency.id, Seen.of(agency.board().proposal else never)))
@@ -123,8 +129,116 @@ test "an actor can't tell that her part was offered to someone else first" with 
     agency.dina.send(Server.offering.send(agency.id, Seen.of(proposed)))
     reply(agency, "Mona", :accept)
     expect_refused_as_director(agency.actor("Mona"), agency.id, proposed)
+    expect mail_to("mona", since) == [mail_for("mona", "You have an offer", mothers_offer)]
   })
 }
+
+test "an actor can't tell that her part went to someone else once it was no longer hers"
+    with scenarios {
+  set_time_limit(15m)
+  ending = each(Status.declined, Status.pulled_out, Status.withdrawn)
+  two_worlds.run(play, worlds => {
+    since = checkpoint()
+    agency = with_understudies(offered())
+    end_monas_offer(agency, ending)
+    for name in ["Samia", "Omar"] { reply(agency, name, :accept) }
+    _ = worlds.secretly(
+      owner: agency.dina,
+      outsiders: [agency.actor("Mona"), agency.actor("Salma")],
+      () => {
+        offer_the_mother(agency, "Nadia")
+        reply(agency, "Nadia", :accept)
+        agency.dina.post_call(Server.board.get(agency.id, none))
+      },
+    )
+
+    var mail: List<List<Text>> = [mail_for("mona", "You have an offer", mothers_offer)]
+    if ending is :withdrawn {
+      text = "The offer of Mother in First iftar, on Tue 9 Mar 2027, has been withdrawn. That day is free again."
+      mail.push(mail_for("mona", "An offer has been withdrawn", text))
+    }
+
+    expect mail_to("mona", since) == mail and mail_to("salma", since).is_empty()
+  })
+}
+
+test "a replacement can't tell who had her part before her, or how many did" with scenarios {
+  set_time_limit(5m)
+  two_worlds.run(play, worlds => {
+    since = checkpoint()
+    agency = with_understudies(offered())
+    for name in ["Samia", "Omar"] { reply(agency, name, :accept) }
+    reply(agency, "Mona", :decline)
+    _ = worlds.secretly(
+      owner: agency.dina,
+      outsiders: [agency.actor("Nadia"), agency.actor("Mona")],
+      () => {
+        offer_the_mother(agency, "Salma")
+        for answer in [Answer.accept, :pull_out] { reply(agency, "Salma", answer) }
+        agency.dina.post_call(Server.board.get(agency.id, none))
+      },
+    )
+
+    offer_the_mother(agency, "Nadia")
+    reply(agency, "Nadia", :accept)
+    expect mail_to("nadia", since) == [
+      mail_for("nadia", "You have an offer", mothers_offer),
+      mail_for("nadia", "Your shoot is confirmed", "First iftar is confirmed for Tue 9 Mar 2027."),
+    ]
+  })
+}
+
+// Adds two actors who could take over from Mona.
+fn with_understudies(take agency: Agency) -> Agency {
+  for name in ["Nadia", "Salma"] {
+    agency.actors[name] = roster.actor(name, :woman, 40, 44, [9])
+  }
+
+  agency
+}
+
+fn end_monas_offer(agency: Agency, ending: Status) {
+  if ending is :declined { return reply(agency, "Mona", :decline) }
+  reply(agency, "Mona", :accept)
+  if ending is :pulled_out { return reply(agency, "Mona", :pull_out) }
+  hers = agency.board().seats[1].offer else never
+  agency.dina.send(Server.offering.withdraw(agency.id, Seen.of([hers])))
+}
+
+fn offer_the_mother(agency: Agency, name: Str) {
+  agency.pick(mother, name)
+  agency.dina.send(Server.offering.send(agency.id, Seen.of(agency.board().proposal else never)))
+}
+
+// `two_worlds` doesn't compare mail, so each scene expects the very same mail in both worlds. This
+// gives every mail but the code for joining, and every line but its time, its id and its encoding.
+fn mail_to(name: Str, since: Checkpoint) -> List<List<Text>> {
+  wait(30s)
+  sent =
+    since.outgoing_calls("MAIL {name}@example.com").filter(it => not it.contains("Enter that code"))
+  sent.map(mail => {
+    lines = mail.text.lines().map(line => Text(line.trim()))
+    lines.filter(
+      it => not ["Date: ", "Message-ID: ", "Content-"].any(header => it.starts_with(header))
+    )
+  })
+}
+
+fn mail_for(name: Str, subject: Str, text: Str) -> List<Text> {
+  [
+    "MAIL {name}@example.com from app@example.com",
+    "From: Lamma <app@example.com>",
+    "To: {name}@example.com",
+    "Subject: {subject}",
+    "MIME-Version: 1.0",
+    "",
+    text,
+    "",
+    "https://app.example/offers",
+  ]
+}
+
+const mothers_offer = "You're offered the part of Mother in First iftar, on Tue 9 Mar 2027. You'd play 42. The fee is EGP 7,500."
 
 // The test can't make up arguments for these, so they're sent by hand.
 fn expect_refused_as_director(actor: TestClient, id: Str, proposed: Proposal) {
