@@ -267,6 +267,8 @@ test "a shoot whose day has passed can only be deleted, and its actors keep thei
     expect withdraw_all(agency) fails e and e.message == refusal
     expect edit_brief(agency, it => { it.shoot.location = "Aswan" }) fails e
       and e.message == refusal
+    expect agency.dina.send(Server.picking.unpick(agency.id, mother)) fails e
+      and e.message == refusal
     agency.dina.send(Server.castings.delete(agency.id, Seen.of(iftar())))
     expect latest_offer(agency, "Mona").details.shoot.title == "First iftar"
   })

@@ -26,8 +26,9 @@ export mutation pick(user: User, edit db: State, now: Now, id: Text, part_id: In
   open.save(edit db)
 }
 
-export mutation unpick(user: User, edit db: State, id: Text, part_id: Int) {
+export mutation unpick(user: User, edit db: State, now: Now, id: Text, part_id: Int) {
   var open = access.casting(db, user, id)
+  open.check_not_over(db, cairo.today(now))
   _ = open.casting.picks.swap_remove(part_id)
   open.save(edit db)
 }
