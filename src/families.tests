@@ -40,6 +40,11 @@ fn Model.holds_day(self, actor: Int, day: Int) -> Bool {
   @offers.any(it => it.is_out() and it.actor == actor and it.day == day)
 }
 
+fn Model.is_confirmed(self, offer: ModelOffer) -> Bool {
+  accepted = @offers.count(it => it.casting == offer.casting and it.status is :accepted)
+  offer.status is :accepted and accepted == @castings[offer.casting].picks.size
+}
+
 // Everyone who could have one part on this day, at each of their ages.
 fn Model.seats(self, casting: Int, part: Int, day: Int) -> List<Seat> {
   if @offer_for(casting, part) is some(offer) {
@@ -315,9 +320,22 @@ fn Trial.end_or_accept_an_offer(edit self, casting: Int) {
   @model.offers[at].status = status
 }
 
+// Each actor is shown just the offers that they've had, and which of their shoots are confirmed.
+fn Trial.compare_offers(self) {
+  for actor in 0..@actor_ids.size {
+    if not @model.actors[actor].is_listed { continue }
+    mine = @agencies[0].actor("a{actor}").send(Server.answering.mine())
+    offers = @model.offers.filter(it => it.actor == actor).sorted_by(it => it.day)
+    expect mine.map(
+      it => (Int(it.details.day.day), Int(it.details.age), it.details.status, it.is_confirmed)
+    ) == offers.map(it => (it.day, it.age, it.status, @model.is_confirmed(it)))
+  }
+}
+
 fn run_trial(seed: u64) -> Set<Text> {
   var trial = Trial(seed)
   for _ in 0..60 { trial.take_a_step() }
+  trial.compare_offers()
   trial.reached
 }
 
