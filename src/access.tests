@@ -6,7 +6,7 @@ import server/two_worlds
 import ../share/family { Family }
 import ./account { joined, signed_in }
 import ./answering { Answer, reply }
-import ./castings { ages, iftar, mother }
+import ./castings { ages, director, iftar, mother }
 import ./free_days { march }
 import ./offer { Status }
 import ./offering { Proposal, line_up, offered }
@@ -91,6 +91,22 @@ fn offer_a_part(clerk: TestClient, user: TestClient, name: Str) {
   clerk.send(Server.picking.choose_day(id, march(9)))
   proposal = clerk.send(Server.board.get(id, none)).proposal else panic("she's free")
   clerk.send(Server.offering.send(id, Seen.of(proposal)))
+}
+
+test "a director can tell that an actor's day is taken, but not by which casting" with scenarios {
+  set_time_limit(5m)
+  two_worlds.run(play, worlds => {
+    (agency, tarek) = (Agency(), director("Tarek"))
+    suhoor = Agency { ..agency, id: agency.dina.send(Server.castings.create(iftar("Suhoor"))) }
+    _ = line_up(Agency { ..agency, dina: tarek, id: tarek.send(Server.castings.create(iftar())) })
+    sendings = [agency, suhoor].map(it => Server.offering.send(it.id, Seen.of(line_up(it))))
+    _ = worlds.secretly_either(
+      owner: agency.dina,
+      outsiders: [tarek],
+      () => agency.dina.post_call(sendings[0]),
+      () => agency.dina.post_call(sendings[1]),
+    )
+  })
 }
 
 // ## Actors never see who else was considered
