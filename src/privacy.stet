@@ -10,7 +10,7 @@ import ./answering { Answer, Details }
 import ./board
 import ./castings
 import ./free_days
-import ./offer { OfferKey, Placed }
+import ./offer { Offer, OfferKey, Placed }
 import ./overview
 import ./photos
 import ./profiles
@@ -25,9 +25,16 @@ pub spec fn look_alike(a: State, b: State, actor_id: Text) -> Bool {
   have_the_same_rows(a, b, actor_id) and every key: OfferKey {
     if key.0 == actor_id and offer_at(a, key) is some(offer) {
       a.names.row(offer.terms.director_id) == b.names.row(offer.terms.director_id)
-        and if offer.status is :accepted { a.is_confirmed(offer) == b.is_confirmed(offer) }
+        and if offer.status is :accepted {
+          all_have_accepted(a, offer) == all_have_accepted(b, offer)
+        }
     }
   }
+}
+
+// This doesn't call `is_confirmed`, or whatever that gave away would be let off.
+pub spec fn all_have_accepted(db: State, offer: Offer) -> Bool {
+  db.offers.count_by(it => it.accepted, offer.terms.casting_id) == offer.family_size
 }
 
 pub spec fn have_the_same_rows(a: State, b: State, actor_id: Text) -> Bool {
@@ -63,6 +70,15 @@ pub fn see_the_same_offers(a: State, b: State, user: User, now: Now) -> ProofOnl
 
   (one, other) = (access.own_offers(a, user), access.own_offers(b, user))
   proof same_offers(a, b, user.id, one, other)
+  prove if look_alike(a, b, user.id) {
+    every it in one {
+      offer_at(a, (user.id, it.number)) == it.offer
+        and if it.offer.status is :accepted {
+          all_have_accepted(a, it.offer) == all_have_accepted(b, it.offer)
+        }
+    }
+  }
+
   prove if look_alike(a, b, user.id) {
     every it in one {
       a.is_confirmed(it.offer) == b.is_confirmed(it.offer)
