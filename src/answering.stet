@@ -85,20 +85,24 @@ export mutation answer(
       })
   }
 
-  var placed = access.own_offer(db, user, seen.value.number)
-  (day, today) = (placed.offer.terms.day, cairo.today(tx.now))
+  today = cairo.today(tx.now)
+  placed = with_answer(access.own_offer(db, user, seen.value.number), seen, answer, today)
+  db.put_offer(placed)
+  proof promises.offer_edits_are_sound(old db, db, today)
+  if placed.offer.status.is_turned_down() { notices.turned_down(db, edit tx, placed) }
+  if db.is_confirmed(placed.offer) { notices.confirmed(db, edit tx, placed) }
+}
+
+// This isn't given the State, so a refusal can only depend on the actor's own offer.
+fn with_answer(placed: Placed, seen: Seen<Details>, answer: Answer, today: Date) -> Placed {
+  (day, status) = (placed.offer.terms.day, placed.offer.status)
   if day < today {
     fail calls.invalid("That was for {days.short(day)}, which has passed.")
   }
 
-  next =
-    status_after(placed.offer.status, answer) else fail calls.invalid(too_late(placed.offer.status))
+  next = status_after(status, answer) else fail calls.invalid(too_late(status))
   seen.check_unchanged(Details(placed))
-  placed.offer.status = next
-  db.put_offer(placed)
-  proof promises.offer_edits_are_sound(old db, db, today)
-  if next.is_turned_down() { notices.turned_down(db, edit tx, placed) }
-  if db.is_confirmed(placed.offer) { notices.confirmed(db, edit tx, placed) }
+  Placed { ..placed, offer: Offer { ..placed.offer, status: next } }
 }
 
 table status_after(status: Status, answer: Answer) -> Status? {

@@ -88,10 +88,14 @@ export query get(user: User, db: State, now: Now, id: Text, part_id: Int?) -> Bo
     else lineup.picks.find_where(pick => pick is none)
     else 0
   prospects = lineup.prospects(focus)
+  candidates = prospects.map(prospect => candidate(lineup, focus, prospect))
   proposal = offering.proposal(lineup)
   proof lineup.agrees_with_rows(db, id, today, focus)
   proof lineup.is_ready_if_rows_are(db, id, today)
   proof offering.proposes_rightly(proposal, lineup, db, id, today)
+  prove every prospect in prospects {
+    any it in candidates { lineup.id_of(prospect.actor) == it.card.id }
+  }
 
   Board {
     brief: open.casting.brief,
@@ -102,7 +106,7 @@ export query get(user: User, db: State, now: Now, id: Text, part_id: Int?) -> Bo
     proposal,
     history: lineup.offers.map(placed => SentOffer(db, placed)),
     focus,
-    candidates: prospects.map(prospect => candidate(lineup, focus, prospect)),
+    candidates,
     ruled_out: ruled_out(lineup, focus, prospects),
   }
 }
@@ -127,6 +131,8 @@ fn seat(db: State, lineup: Lineup, part: Size) -> Seat {
 }
 
 fn candidate(lineup: Lineup, part: Size, prospect: Prospect) -> Candidate {
+  claim lineup.id_of(prospect.actor) == result.card.id and result.days == prospect.days
+
   Candidate {
     card: Card(lineup.performers[prospect.actor]),
     span: lineup.span_with(part, prospect.actor) else panic("a prospect has an age that fits"),

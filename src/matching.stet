@@ -1,6 +1,6 @@
 // The search for a family among the actors who are free on one day.
 import ../share/ages { Age, AgeRange }
-import ../share/playing_ages { Link, are_within, keep_gaps }
+import ../share/playing_ages { Link, are_within, fit_some, keep_gaps }
 
 // An actor who could take a part, and the ages that suit both them and the part.
 pub data Player { actor: Size, ages: AgeRange }
@@ -40,9 +40,62 @@ pub fn find_family(pools: [Pool], links: [Link]) -> List<Role>? {
   decreases player_count(pools)
 
   ages = try youngest_ages(pools, links)
+  wanted = match seat_everyone(pools, ages) {
+    :seated(cast) => return cast
+    :stuck(choice) => choice
+  }
+
+  choice = dead_end(pools, links, ages) else wanted
+  (given, denied) = (giving(pools, choice), denying(pools, choice))
+
+  // A family either gives the actor this part or it doesn't.
+  prove every other: List<Role> {
+    is_family(other, pools, links)
+      == (is_family(other, given, links) or is_family(other, denied, links))
+  } by {
+    cases other.get(choice.part)?.actor == choice.actor
+  }
+
+  // allow(deep-input): each call takes an actor out of a pool, so it's five for each actor at most
+  find_family(given, links) else find_family(denied, links)
+}
+
+spec fn player_count(pools: [Pool]) -> Int { pools.sum(pool => pool.size) }
+
+// The youngest ages that satisfy the gaps and that someone in each pool can play.
+fn youngest_ages(pools: [Pool], links: [Link]) -> List<Age>? {
+  require are_within(links, pools.size)
+  claim if result is some(ages) { ages.size == pools.size and keep_gaps(ages, links) }
+  claim every other: List<Role> {
+    if is_family(other, pools, links) { result is not none }
+  }
+
+  choices = pools.map(pool => pool.map(player => player.ages))
+  prove every other: List<Role> {
+    if is_family(other, pools, links) { fit_some(other.map(role => role.age), choices, links) }
+  }
+
+  playing_ages.youngest(choices, links)
+}
+
+type Seating = seated(List<Role>) | stuck(Choice)
+
+// Gives each part in turn to the first actor who can play its age and has no part yet.
+fn seat_everyone(pools: [Pool], ages: [Age]) -> Seating {
+  require ages.size == pools.size
+  claim match result {
+    :seated(cast) => cast.map(role => role.age) == ages and is_family(cast, pools, [])
+    :stuck(choice) => is_contested(choice, pools)
+  }
 
   var cast = List<Role>()
   for part, pool in pools {
+    invariant cast.size == part
+    invariant every i in 0..part { cast[i].age == ages[i] and is_in(cast[i], pools[i]) }
+    invariant every i in 0..part {
+      every j in 0..i { cast[i].actor != cast[j].actor }
+    }
+
     age = ages[part]
     if pool.first_where(it => it.ages.has(age) and not is_cast(cast, it.actor)) is some(player) {
       cast.push(Role { actor: player.actor, age })
@@ -51,20 +104,10 @@ pub fn find_family(pools: [Pool], links: [Link]) -> List<Role>? {
 
     // Whoever can play this age already has a part. Either one of them moves here, or they don't.
     wanted = pool.first_where(it => it.ages.has(age)) else panic("the age came from this pool")
-    choice = dead_end(pools, links, ages) else Choice { part, actor: wanted.actor }
-    prove is_contested(choice, pools)
-
-    // allow(deep-input): each call takes an actor out of a pool, so it's five for each actor at most
-    return find_family(giving(pools, choice), links) else find_family(denying(pools, choice), links)
+    return :stuck(Choice { part, actor: wanted.actor })
   }
 
-  cast
-}
-
-spec fn player_count(pools: [Pool]) -> Int { pools.sum(pool => pool.size) }
-
-fn youngest_ages(pools: [Pool], links: [Link]) -> List<Age>? {
-  playing_ages.youngest(pools.map(pool => pool.map(player => player.ages)), links)
+  :seated(cast)
 }
 
 // Whether this actor has this part.
@@ -101,6 +144,13 @@ fn is_cast(cast: [Role], actor: Size) -> Bool { cast.any(role => role.actor == a
 
 // The pools once the actor has this part, and so no other.
 fn giving(pools: [Pool], choice: Choice) -> List<Pool> {
+  claim result.size == pools.size and every i in 0..pools.size {
+    every role: Role {
+      is_in(role, result[i])
+        == (is_in(role, pools[i]) and (role.actor == choice.actor) == (i == choice.part))
+    }
+  }
+
   claim if is_contested(choice, pools) { player_count(result) < player_count(pools) } by {
     fewer_players(result, pools)
   }
@@ -110,6 +160,13 @@ fn giving(pools: [Pool], choice: Choice) -> List<Pool> {
 }
 
 fn denying(pools: [Pool], choice: Choice) -> List<Pool> {
+  claim result.size == pools.size and every i in 0..pools.size {
+    every role: Role {
+      is_in(role, result[i])
+        == (is_in(role, pools[i]) and (role.actor != choice.actor or i != choice.part))
+    }
+  }
+
   claim if is_contested(choice, pools) { player_count(result) < player_count(pools) } by {
     fewer_players(result, pools)
   }

@@ -144,6 +144,10 @@ pub fn answer_alike(
 
   one = outcome(() => answering.answer(user, edit a, edit tx_a, seen, answer))
   other = outcome(() => answering.answer(user, edit b, edit tx_b, seen, answer))
+  prove if look_alike(old a, old b, user.id) and old tx_a.now == old tx_b.now {
+    identical(one, other)
+  }
+
   proof_only(identical(one, other) and (one is :refused(_) or have_the_same_rows(a, b, user.id)))
 }
 

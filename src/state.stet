@@ -12,6 +12,7 @@ import ../share/profile { Profile }
 import ./cairo
 import ./offer { Offer, OfferIndexes, OfferKey, Placed }
 import ./offer_rules { inside }
+import ./privacy
 import ./promises { Caller }
 import ./roles { Role }
 
@@ -66,6 +67,8 @@ pub fn State.has_offers_for(self, casting_id: Str) -> Bool {
 
 // Whether this offer and the rest of its family's have all been accepted.
 pub fn State.is_confirmed(self, offer: Offer) -> Bool {
+  claim result == (offer.status is :accepted and privacy.all_have_accepted(self, offer))
+
   offer.status is :accepted
     and @offers.count_by(it => it.accepted, offer.terms.casting_id) == offer.family_size
 }
