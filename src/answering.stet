@@ -71,7 +71,7 @@ export mutation answer(
   answer: Answer,
 ) {
   claim if succeeds {
-    promises.are_kept(old db, db, Caller { id: user.id, role: user.role }, cairo.today(old tx.now))
+    promises.are_kept(old db, db, Caller.of(user), cairo.today(old tx.now))
   }
 
   // All that's saved is the answer, in the caller's own offer.

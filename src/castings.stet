@@ -10,8 +10,8 @@ import ../share/playing_ages
 import ./access
 import ./cairo
 import ./notices
-import ./offer { Offer, OfferKey, Placed, Terms }
-import ./promises { Caller, held_at, offer_at }
+import ./offer { Offer, Placed, Terms }
+import ./promises { Caller }
 import ./state { Casting, State }
 
 export query brief_of(user: User, db: State, id: Text) -> Brief {
@@ -29,7 +29,7 @@ export query starting_point(user: User, db: State, now: Now, like: Text?) -> Sta
 
 export mutation create(user: User, edit db: State, edit tx: Tx, brief: Brief) -> Text {
   claim if succeeds {
-    promises.are_kept(old db, db, Caller { id: user.id, role: user.role }, cairo.today(old tx.now))
+    promises.are_kept(old db, db, Caller.of(user), cairo.today(old tx.now))
   }
 
   access.check_is_director(user)
@@ -38,14 +38,7 @@ export mutation create(user: User, edit db: State, edit tx: Tx, brief: Brief) ->
   id = tx.new_id()
   if db.has_offers_for(id) { panic("an id is never used twice") }
   db.castings.insert(id, Private(user.id, Casting { brief }))
-  proof promises.saving_keeps_them(
-    old db,
-    old db,
-    db,
-    id,
-    Caller { id: user.id, role: user.role },
-    today,
-  )
+  proof promises.saving_keeps_them(old db, old db, db, id, Caller.of(user), today)
   id
 }
 
@@ -57,7 +50,7 @@ export mutation update(
   change: Edit<Brief>,
 ) -> Brief {
   claim if succeeds {
-    promises.are_kept(old db, db, Caller { id: user.id, role: user.role }, cairo.today(old tx.now))
+    promises.are_kept(old db, db, Caller.of(user), cairo.today(old tx.now))
   }
 
   var open = access.casting(db, user, id)
@@ -68,7 +61,7 @@ export mutation update(
   held = open.held_offers(db)
   check_offers_still_fit(brief, held.map(it => it.offer.terms))
   update_offers(edit db, edit tx, held, brief)
-  spec (caller, updated) = (Caller { id: user.id, role: user.role }, db)
+  spec (caller, updated) = (Caller.of(user), db)
   proof promises.directors_edit_keeps_them(old db, db, held, id, caller, today)
   open.casting.brief = brief
   open.casting.picks.retain((part_id, _) => brief.family.position_of(part_id) is not none)
@@ -82,7 +75,7 @@ export mutation update(
 
 export mutation delete(user: User, edit db: State, edit tx: Tx, id: Text, seen: Seen<Brief>) {
   claim if succeeds {
-    promises.are_kept(old db, db, Caller { id: user.id, role: user.role }, cairo.today(old tx.now))
+    promises.are_kept(old db, db, Caller.of(user), cairo.today(old tx.now))
   }
 
   (open, today) = (access.casting(db, user, id), cairo.today(tx.now))
@@ -92,14 +85,7 @@ export mutation delete(user: User, edit db: State, edit tx: Tx, id: Text, seen: 
   }
 
   db.castings.remove(id)
-  proof promises.saving_keeps_them(
-    old db,
-    old db,
-    db,
-    id,
-    Caller { id: user.id, role: user.role },
-    today,
-  )
+  proof promises.saving_keeps_them(old db, old db, db, id, Caller.of(user), today)
 }
 
 fn check_brief(brief: Brief, now: Moment) {

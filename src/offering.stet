@@ -88,7 +88,7 @@ pub fn proposal(lineup: Lineup) -> Proposal? {
 // `seen` comes from the browser, so it's only compared. The offers are worked out again here.
 export mutation send(user: User, edit db: State, edit tx: Tx, id: Text, seen: Seen<Proposal>) {
   claim if succeeds {
-    promises.are_kept(old db, db, Caller { id: user.id, role: user.role }, cairo.today(old tx.now))
+    promises.are_kept(old db, db, Caller.of(user), cairo.today(old tx.now))
   }
 
   // The offers that the director saw are right, and they go out.
@@ -109,15 +109,7 @@ export mutation send(user: User, edit db: State, edit tx: Tx, id: Text, seen: Se
   spec offered = db
   open.casting.picks.clear()
   open.save(edit db)
-  proof sending_keeps_promises(
-    old db,
-    offered,
-    db,
-    id,
-    proposed,
-    Caller { id: user.id, role: user.role },
-    today,
-  )
+  proof sending_keeps_promises(old db, offered, db, id, proposed, Caller.of(user), today)
 }
 
 fn add_offers(edit db: State, edit tx: Tx, open: OpenCasting, proposed: Proposal) {
@@ -198,7 +190,7 @@ export mutation withdraw(
   seen: Seen<List<SentOffer>>,
 ) {
   claim if succeeds {
-    promises.are_kept(old db, db, Caller { id: user.id, role: user.role }, cairo.today(old tx.now))
+    promises.are_kept(old db, db, Caller.of(user), cairo.today(old tx.now))
   }
 
   var open = access.casting(db, user, id)
@@ -219,7 +211,7 @@ export mutation withdraw(
     open.casting.picks[placed.offer.terms.part.id] = placed.actor_id
   }
 
-  spec (caller, withdrawn) = (Caller { id: user.id, role: user.role }, db)
+  spec (caller, withdrawn) = (Caller.of(user), db)
   proof promises.directors_edit_keeps_them(old db, db, withdrawing, id, caller, today)
   open.save(edit db)
   proof promises.saving_keeps_them(old db, withdrawn, db, id, caller, today)

@@ -51,7 +51,7 @@ export mutation fill_the_rest(user: User, edit db: State, now: Now, id: Text) {
 // With none, every day of the period counts again.
 export mutation choose_day(user: User, edit db: State, now: Now, id: Text, day: Date?) {
   claim if succeeds {
-    promises.are_kept(old db, db, Caller { id: user.id, role: user.role }, cairo.today(now))
+    promises.are_kept(old db, db, Caller.of(user), cairo.today(now))
   }
 
   var open = access.casting(db, user, id)
@@ -71,12 +71,5 @@ export mutation choose_day(user: User, edit db: State, now: Now, id: Text, day: 
 
   open.casting.day = day
   open.save(edit db)
-  proof promises.saving_keeps_them(
-    old db,
-    old db,
-    db,
-    id,
-    Caller { id: user.id, role: user.role },
-    today,
-  )
+  proof promises.saving_keeps_them(old db, old db, db, id, Caller.of(user), today)
 }

@@ -3,6 +3,7 @@
 part proofs/promises
 
 import time { Date }
+import server/backend { User }
 import server/private_rows
 import ../share/ages { Age }
 import ../share/family { Family, Part, ids_differ }
@@ -134,6 +135,8 @@ pub spec fn keep_gaps(
 
 // Whoever is making a change.
 pub data Caller { id: Text, role: Int }
+
+pub spec fn Caller.of(user: User) -> Caller { Caller { id: user.id, role: user.role } }
 
 pub spec fn are_kept(before: State, after: State, caller: Caller, today: Date) -> Bool {
   only_directors_edit(before, after, caller)

@@ -143,12 +143,8 @@ pub State is saved_state.Stored {
 
     // Tests skip this, so that they can break a rule on purpose. The limits stop any other code.
     if not tx.skips_proof {
-      proved require promises.are_kept(
-        before,
-        after,
-        Caller { id: tx.user_id, role: tx.role },
-        today,
-      )
+      caller = Caller { id: tx.user_id, role: tx.role }
+      proved require promises.are_kept(before, after, caller, today)
     }
   }
 
