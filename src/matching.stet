@@ -45,7 +45,7 @@ pub fn find_family(pools: [Pool], links: [Link]) -> List<Role>? {
     :stuck(choice) => choice
   }
 
-  choice = dead_end(pools, links, ages) else wanted
+  choice = dead_end(pools, links, ages) else tightest_clash(pools, links, ages) else wanted
   (given, denied) = (giving(pools, choice), denying(pools, choice))
 
   // A family either gives the actor this part or it doesn't.
@@ -138,6 +138,37 @@ fn dead_end(pools: [Pool], links: [Link], ages: [Age]) -> Choice? {
   }
 
   none
+}
+
+// Seats the parts that have the tightest gaps first, and finds one that's left with nobody. Those
+// are the likeliest to be impossible, which is best found out before trying ways to fill the
+// others.
+fn tightest_clash(pools: [Pool], links: [Link], ages: [Age]) -> Choice? {
+  claim if result is some(choice) { is_contested(choice, pools) }
+
+  var seated = List<Choice>()
+  for part in List.filled_by(pools.size, i => i).sorted_by(i => leeway(i, links)) {
+    invariant every it in seated {
+      it.part < pools.size and any player in pools[it.part] { player.actor == it.actor }
+    }
+
+    able = pools[part].filter(it => it.ages.has(ages[part]))
+    if able.first_where(player => seated.all(it => it.actor != player.actor)) is some(player) {
+      seated.push(Choice { part, actor: player.actor })
+      continue
+    }
+
+    actor = try able.first()?.actor
+    if seated.any(it => it.actor == actor and it.part != part) { return Choice { part, actor } }
+  }
+
+  none
+}
+
+// How many years the part's tightest gap can vary by.
+fn leeway(part: Size, links: [Link]) -> Int {
+  own = links.filter(it => it.older == part or it.younger == part)
+  own.map(it => it.most - it.least).min() else Int.max_value()
 }
 
 fn is_cast(cast: [Role], actor: Size) -> Bool { cast.any(role => role.actor == actor) }

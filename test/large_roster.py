@@ -107,6 +107,11 @@ def compete_for_actors(director, actors):
     _, board = open_board(director, ["woman", "woman", None, "man", "man"], [sisters, twins])
     assert board["possible_days"] == [] and board["candidates"] == []
 
+    # Nor are there triplets, though there are many ways to fill the other two parts.
+    triplets = [(3, 0, 0, 0), (3, 1, 0, 0)]
+    _, board = open_board(director, [None, "man", "man", None, "woman"], triplets + [(4, 2, 0, 10)])
+    assert board["possible_days"] == [] and board["candidates"] == []
+
     # Now there are twins, but they're the last that the search comes to. Anyone but the youngest
     # woman can be the elder sister, and the twins are the only men who can't take the third part.
     play_only(actors[164], "man", 99)
