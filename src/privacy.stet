@@ -98,7 +98,7 @@ pub fn see_the_same_calendar(a: State, b: State, user: User, now: Now) -> ProofO
   agree(a, b, db => free_days.calendar(user, db, now))
 }
 
-// Every other query that reads the State. A headshot is sent by a route of its own.
+// Every other query that's given the State. A headshot is sent by a route of its own.
 pub type Query =
   | me
   | photo

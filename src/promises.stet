@@ -197,10 +197,13 @@ pub spec fn directs(db: State, caller: Caller, casting_id: Str) -> Bool {
     and (stored.owner == caller.id or caller.role >= Role.admin.rank())
 }
 
+// Each new offer goes to someone who may have it, and completes a family.
 pub spec fn only_families_are_offered(before: State, after: State, today: Date) -> Bool {
   every key: OfferKey {
     if offer_at(before, key) is none and offer_at(after, key) is some(offer) {
-      has_offered_a_family(before, after, offer.terms.casting_id, offer.terms.day, today)
+      Terms { casting_id, part, day, age, .. } = offer.terms
+      families.may_be_offered(before, casting_id, part, Member { actor_id: key.0, age }, day)
+        and has_offered_a_family(before, after, casting_id, day, today)
     }
   }
 }
