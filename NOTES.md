@@ -18,7 +18,7 @@
 1. A family has from one to five parts, and all of them are adults.
 2. A family is offered only if one playing age for each actor satisfies all the gaps together. That age is one that the actor can play and that the part asks for.
 3. A family is offered only for a day on which all of its actors are free.
-4. Nobody holds two parts on one day, whether in one family or in two.
+4. Nobody holds two parts on one day, whether in one family or in two, and no part is on offer to two actors.
 5. Actors never see who else was considered for their part.
 6. Only the actor can accept or decline an offer, and only the casting's director or an admin can make or withdraw one.
 7. The part, the day, the playing age and the fee of an offer never change.

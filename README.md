@@ -19,24 +19,40 @@ Open http://127.0.0.1:8081. Whoever joins is an actor, and the admin makes direc
 
 ## How sure the rules are
 
-**Proved**
-- Given who could take each part on a day, the search finds a family just when there is one that keeps the director's picks: a different actor for each part, with one playing age each that satisfies all the gaps together. The ages that it chooses for the offers are such ages too. That the search always ends isn't proved.
-- Given the roster, someone could take a part on a day just when they're listed, that day is open for them, and their gender and an age that they can play suit the part.
-- Given the ages that each part allows by itself, the range that the gaps leave it runs from the youngest that it can be to the oldest.
-- No mutation changes someone else's profile, headshot or free days, and only its director or an admin changes a casting.
-- Apart from the rules below, the only code that can look inside a saved casting does so for its director or an admin. The only code that can look inside an offer does so for its actor, or for someone who may open its casting.
+**Proved of every change,** whichever mutation makes it, including any that's added later (src/promises.stet and `State.rules`)
+- Offers are only made so that every part of the family is then on offer, for one day in the period that hasn't passed. Each part has a different actor, who is free that day, at an age that suits them, the part and all the gaps together. Nobody is offered a part if they're off the roster, or have turned that part down for that day.
+- Nobody holds two parts on one day, and no part is on offer to two actors.
+- Until the day has passed, no edit to a casting, a profile or a calendar leaves an offer that's out at odds with its actor, its part, its day or the gaps, and its casting can't be deleted.
+- An offer is never removed, and its terms never change. Only its actor answers it, only its casting's director or an admin makes or withdraws it, and none of that happens after its day.
+- Nobody changes someone else's profile, headshot or free days, and only its director or an admin changes a casting.
 
-**Checked on every change,** by rules that are written apart from the search, and that save nothing if they're broken
-- Only a whole family is offered, at ages that fit, for a day on which everyone is free. Later edits to a brief, a profile or a calendar keep the offers that are out true.
-- Nobody holds two parts on one day.
-- An offer's terms never change. Only its actor answers it, only its director or an admin makes or withdraws it, and none of that happens after its day.
+**Proved of the board,** from the saved rows to the server's reply (src/families.stet and `board.get`)
+- Its possible days are just those on which a whole family can be cast that keeps the picks. Its candidates for a part, and each one's days, are just those with which that's still so. That allows for the chosen day, days that other castings hold, refusals, and the actors and ages that are on offer.
+- It proposes offers just when a possible day is chosen, and there are open parts that all have someone penciled in. Those offers complete the family, and sending saves the ones that the director saw.
+- The search for a day's family always ends. How soon isn't proved.
+- Given the ages that each part allows by itself, the range that the gaps leave it runs from the youngest that it can be to the oldest.
+
+**Proved of what actors can see** (src/privacy.stet and src/main.stet)
+- What the queries send an actor depends only on their own profile, headshot, free days and offers, on their name and those offers' directors' names, and on whether a shoot that they've accepted is confirmed. So it doesn't depend on who else was penciled in, or had the part before or after them. The same goes for how an answer, a profile or free days are accepted or refused.
+- Apart from the rules, the only code that can look inside a saved casting does so for its director or an admin. The only code that can look inside an offer does so for its actor, or for someone who may open its casting.
+
+**Where the proofs stop**
+- What's proved about offers and the board holds for a store that began empty, that only this code has changed, and whose date has never gone back. It isn't proved of rows that an earlier release saved.
+- They take it that sign-in found the right user and role, that `cairo.today` is right, and that Stet's store works as it says. They say nothing of a call that panics or runs out of time, which saves nothing.
+- A mutation that refused everything would pass, so that valid requests are accepted is only tested.
+- The privacy proof covers the exports that privacy.stet lists, which are all the queries that are given the State and those three mutations. It doesn't cover mail, timing, or what a director writes into an offer. The age that's offered depends on the rest of the cast.
+
+**Also checked on every change,** by rules that are written apart from the search and the mutations, and that save nothing if they're broken (src/offer_rules.stet and `State.invariants`)
+- Whole families, one part a day, offers staying true, and who may move an offer on. These don't depend on where the rows came from, or on the clock.
+- Only a director sets someone else's name, or takes them off the roster. That isn't proved.
 
 **Only tested**
-- What goes into the search and what's made of its answers: reading the roster, leaving out days that are held and offers that were turned down, fixing the ages that are on offer, and listing the candidates and the days. For castings with no offers out, those lists are compared with trying every family.
-- That actors can't tell who else was considered. Scenes are played with a rival and without one, and the replies that an actor gets are compared. Mail has tests of its own, and how long a reply takes isn't compared.
+- Which picks and days are accepted, the counts of candidates, and whether a shoot is confirmed. Made-up agencies with two castings of up to five parts are played through the server, with refusals, withdrawals and replacements, and compared with trying every family (src/families.tests).
+- The order of the candidates, the reasons for ruling someone out, the ranges of ages on the board, and keeping disabled accounts off the roster.
+- That no other route and no mail tells an actor who else was considered. Scenes are played with a rival and without one, before her and after her, and her replies and mail are compared. The same is done for a director who shouldn't know which casting has taken a day.
 - Everything that the page shows, the mail, who can fetch a headshot, races, lost replies and crashes.
 
-The slowest board that we've tried, with 300 actors who suit every part and are free on all of 62 days, took about a third of a second.
+A board for 300 actors who suit every part and are free on all of 62 days takes about 0.2 s. It's slower when few actors can play each age, since the parts then compete for them. Of about a thousand briefs that we tried on such rosters, the slowest took under 3 s. test/large_roster.py runs both kinds.
 
 ## Finding your way
 
@@ -45,6 +61,7 @@ The slowest board that we've tried, with 300 actors who suit every part and are 
 | share/ | What both sides use: briefs, families, and the ages that fit (playing_ages.stet) |
 | src/state.stet, offer_rules.stet, access.stet | What's saved, how it may change, and who may see it |
 | src/pools.stet, matching.stet, narrowing.stet, lineup.stet | The search, from one part up to a whole casting |
+| src/promises.stet, families.stet, privacy.stet | What's proved, in terms of the saved rows. The lemmas are in src/proofs/ |
 | The rest of src/ | The queries and mutations for each screen. Their .tests files play them through the page |
 | site/src/ | The screens |
 
