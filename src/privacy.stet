@@ -23,13 +23,13 @@ import ./state { State }
 // offers, and on whether each shoot that they've accepted is confirmed. All the rest may differ.
 pub spec fn look_alike(a: State, b: State, actor_id: Text) -> Bool {
   have_the_same_rows(a, b, actor_id) and every key: OfferKey {
-    if key.0 == actor_id and offer_at(a, key) is some(offer) {
-      a.names.row(offer.terms.director_id) == b.names.row(offer.terms.director_id)
-        and if offer.status is :accepted {
-          all_have_accepted(a, offer) == all_have_accepted(b, offer)
-        }
-    }
+    if key.0 == actor_id and offer_at(a, key) is some(offer) { shows_alike(a, b, offer) }
   }
+}
+
+pub spec fn shows_alike(a: State, b: State, offer: Offer) -> Bool {
+  a.names.row(offer.terms.director_id) == b.names.row(offer.terms.director_id)
+    and if offer.status is :accepted { all_have_accepted(a, offer) == all_have_accepted(b, offer) }
 }
 
 // This doesn't call `is_confirmed`, or whatever that gave away would be let off.
@@ -70,20 +70,10 @@ pub fn see_the_same_offers(a: State, b: State, user: User, now: Now) -> ProofOnl
 
   (one, other) = (access.own_offers(a, user), access.own_offers(b, user))
   proof same_offers(a, b, user.id, one, other)
-  prove if look_alike(a, b, user.id) {
-    every it in one {
-      offer_at(a, (user.id, it.number)) == it.offer
-        and if it.offer.status is :accepted {
-          all_have_accepted(a, it.offer) == all_have_accepted(b, it.offer)
-        }
-    }
-  }
-
-  prove if look_alike(a, b, user.id) {
-    every it in one {
-      a.is_confirmed(it.offer) == b.is_confirmed(it.offer)
-        and a.names.row(it.offer.terms.director_id) == b.names.row(it.offer.terms.director_id)
-    }
+  prove every it in one {
+    if look_alike(a, b, user.id) { shows_alike(a, b, it.offer) }
+  } by {
+    prove offer_at(a, (user.id, it.number)) == it.offer
   }
 
   agree(a, b, db => answering.mine(user, db, now))
