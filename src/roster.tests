@@ -6,7 +6,7 @@ import ./account { joined, signed_in }
 import ./castings { ages, director }
 import ./free_days { march }
 import ./main { play }
-import ./people { id_of }
+import ./people { id_of, invited }
 import ./profiles
 
 with scenarios
@@ -62,4 +62,20 @@ test "an actor is off the roster while they're disabled, or are a director" {
     admin.send(Server.people.set_role(id, :actor))
     expect admin.send(Server.roster.list()).size == 1
   })
+}
+
+test "someone who was to be a director, and is invited again as an actor, can be cast" {
+  play(() => {
+    admin = signed_in("admin")
+    admin.send(Server.people.invite("Mona", "mona@example.com", :actor))
+    admin.send(Server.people.set_role(id_of(admin, "Mona"), :director))
+    wait(1m)  // The first link arrives.
+    save_a_profile(invited("Mona", :actor).0)
+    expect admin.send(Server.roster.list()).map(it => it.name) == ["Mona"]
+  })
+}
+
+fn save_a_profile(client: TestClient) {
+  profile = Profile { gender: :woman, ages: ages(28, 45) }
+  _ = client.send(Server.profiles.save(Edit.of(none, some(profile))))
 }
