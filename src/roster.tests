@@ -1,13 +1,15 @@
 import calls { Edit }
 import test_tabs { css }
-import server/scenarios { TestClient, wait }
+import server/scenarios { Checkpoint, TestClient, anonymous, checkpoint, wait }
 import ../share/profile { Profile }
-import ./account { joined, signed_in }
+import ./account { joined, mailed_code, signed_in }
 import ./castings { ages, director }
 import ./free_days { march }
 import ./main { play }
 import ./people { id_of, invited }
 import ./profiles
+import ./reset
+import ./roles { Role }
 
 with scenarios
 
@@ -78,4 +80,58 @@ test "someone who was to be a director, and is invited again as an actor, can be
 fn save_a_profile(client: TestClient) {
   profile = Profile { gender: :woman, ages: ages(28, 45) }
   _ = client.send(Server.profiles.save(Edit.of(none, some(profile))))
+}
+
+// Everything that the People screen can do to an account.
+type AccountChange = invite(Role) | set_role(Role) | set_disabled(Bool) | withdraw
+
+const account_changes: List<AccountChange> = [
+  :invite(:actor), :invite(:director), :set_disabled(true), :set_role(:director),
+  :set_disabled(false), :set_role(:admin), :set_role(:actor), :withdraw,
+]
+
+// Any two changes are made before she can join, and then all of them.
+test "the roster has just those whom the People screen shows as enabled actors" {
+  set_time_limit(2m)
+  early = List.filled_by(2, _ => account_changes[each(0..account_changes.size)])
+  play(() => {
+    (admin, since) = (signed_in("admin"), checkpoint())
+    change_mona(admin, :invite(:actor))
+    var has_profile = false
+    for step, change in early + account_changes {
+      change_mona(admin, change)
+      if step > 0 and not has_profile { has_profile = mona_joins(admin, since) }
+      is_castable = has_profile and monas_account(admin) is some(it) and is_enabled_actor(it)
+      expect admin.send(Server.roster.list()).size == if is_castable { 1 } else { 0 }
+    }
+  })
+}
+
+fn monas_account(admin: TestClient) -> people.Person? {
+  admin.send(Server.people.list()).first_where(it => it.name == "Mona")
+}
+
+fn is_enabled_actor(it: people.Person) -> Bool { it.role is :actor and not it.is_disabled }
+
+// Some changes are refused, such as inviting someone who has joined.
+fn change_mona(admin: TestClient, change: AccountChange) {
+  id = monas_account(admin)?.id else "nobody"
+  reply = match change {
+    :invite(role) => admin.post_call(Server.people.invite("Mona", "mona@example.com", role))
+    :set_role(role) => admin.post_call(Server.people.set_role(id, role))
+    :set_disabled(is_disabled) => admin.post_call(Server.people.set_disabled(id, is_disabled))
+    :withdraw => admin.post_call(Server.people.withdraw(id))
+  }
+
+  expect reply.status() < 500
+  wait(1m)  // Any link arrives.
+}
+
+// She uses her latest link and fills in a profile. Returns false if she can't yet.
+fn mona_joins(admin: TestClient, since: Checkpoint) -> Bool {
+  if monas_account(admin).map(is_enabled_actor) != true { return false }
+  choosing = Server.reset.set_password(mailed_code("Mona", since), "a-password")
+  if anonymous().post_call(choosing).status() != 200 { return false }
+  save_a_profile(signed_in("Mona"))
+  true
 }
