@@ -68,6 +68,7 @@ Invitation is backend.Change {
     member = password_reset.invite(edit tx, @email, members.as_staff(staff), database)
     members.set_role(edit tx, member.id, @role.rank(), members.as_staff(staff), database)
     db.names.put(member.id, @name)
+    update_listing(edit db, tx, member.id)
   }
 }
 
@@ -100,7 +101,8 @@ export mutation set_disabled(
   update_listing(edit db, tx, id)
 }
 
-// The search reads only the State, so it's told there who can no longer be cast.
+// The search reads only the State, so it's told there who can't be cast. Call this after any change
+// to a role, or to whether an account is disabled.
 fn update_listing(edit db: State, tx: Tx, id: Str) {
   member = tx.members.get(id) else return
   if member.disabled or member.role != Role.actor.rank() {

@@ -37,7 +37,7 @@ pub type State {
   pub headshots: store.Table<Text, Headshot> = store.Table(),    // by user id
   pub free_days: store.Table<Text, List<Date>> = store.Table(),  // by user id, in order
 
-  // The ids of accounts that can't be cast, since they're disabled or are now directors'.
+  // The ids of accounts that can't be cast, since they're disabled or are directors'.
   pub unlisted: store.Table<Text, ()> = store.Table(),
 
   // Each belongs to its director.
