@@ -1,10 +1,10 @@
 import calls { Edit }
 import test_tabs { css }
-import server/scenarios { becomes_true, wait }
+import server/scenarios { becomes_true, move_clock, wait }
 import ../share/profile { Profile }
 import ./account { joined }
 import ./castings { ages, mother }
-import ./free_days { march }
+import ./free_days { Calendar, march }
 import ./main { play }
 import ./offering { offered, statuses }
 import ./picking { Agency }
@@ -125,6 +125,18 @@ test "a part whose day has passed doesn't tie an actor down" {
     set_profile(agency, "Mona", Profile { gender: :woman, ages: ages(45, 50) })
     agency.actor("Mona").send(Server.free_days.set([march(12)], true))
     expect latest_offer(agency, "Mona").is_past
+  })
+}
+
+test "an actor who holds a part can still mark days after the server's clock was wrong" {
+  play(() => {
+    mona = offered().actor("Mona")
+    move_clock(10 * 24h)
+    mona.send(Server.free_days.set([march(21)], true))
+    move_clock(-10 * 24h)
+    mona.send(Server.free_days.set([march(22)], true))
+    Calendar { free, held, .. } = mona.send(Server.free_days.calendar())
+    expect free == [8, 11, 20, 21, 22].map(day => march(day)) and held == [march(9)]
   })
 }
 
