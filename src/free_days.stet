@@ -5,6 +5,7 @@ import server/backend { Now, Tx, User }
 import ../share/days { short }
 import ./access
 import ./cairo
+import ./promises
 import ./state { State }
 
 // On the `held` days the actor has a part, so those aren't among the `free` ones.
@@ -20,6 +21,14 @@ export query calendar(user: User, db: State, now: Now) -> Calendar {
 
 // This takes the new value and not a toggle, since the actor's screen may be out of date.
 export mutation set(user: User, edit db: State, edit tx: Tx, days: List<Date>, is_free: Bool) {
+  // Only the days that are named change, whatever the clock says.
+  claim if succeeds {
+    every day: Date {
+      promises.is_free(db, user.id, day)
+        == if days.has(day) { is_free } else { promises.is_free(old db, user.id, day) }
+    }
+  }
+
   access.check_is_actor(user)
   (today, last_day) = (cairo.today(tx.now), cairo.horizon(tx.now))
   if days.any(day => day < today) { fail calls.invalid("That day has passed.") }
