@@ -40,11 +40,8 @@ export mutation set(user: User, edit db: State, edit tx: Tx, days: List<Date>, i
     fail calls.invalid("You hold a part on {short(held)}. Give it up first if you aren't free.")
   }
 
-  saved = db.free_days_of(user.id)
-  (named, free) = (Set.of(days), Set.of(saved))
-  this_year =
-    today.through(last_day).filter(day => if named.has(day) { is_free } else { free.has(day) })
-
-  // There are only later days if the clock has been set back, but one of them may be held.
-  db.free_days.put(user.id, this_year + saved.filter(day => day > last_day))
+  named = Set.of(days)
+  others = db.free_days_of(user.id).filter(day => not named.has(day))
+  freed = today.through(last_day).filter(day => is_free and named.has(day))
+  db.free_days.put(user.id, (others + freed).sorted())
 }
