@@ -1,5 +1,5 @@
 import calls { Seen }
-import server/scenarios { Checkpoint, checkpoint, last_as_reply, wait }
+import server/scenarios { Checkpoint, checkpoint, last_as_reply, set_peer, wait }
 import ./account { signed_in }
 import ./answering { reply }
 import ./main { play }
@@ -70,5 +70,30 @@ test "a director who has become an actor isn't told who declined" {
     since = checkpoint()
     reply(agency, "Mona", :decline)
     expect mail_to("dina", since) == ""
+  })
+}
+
+// ## Mail that's held up
+
+fn subjects_for(name: Str, since: Checkpoint) -> List<Text> {
+  since.outgoing_calls("MAIL {name}@example.com").map(mail => mail.header("Subject"))
+}
+
+fn offer_again(agency: Agency) {
+  agency.dina.send(Server.offering.send(agency.id, Seen.of(agency.board().proposal else never)))
+}
+
+test "an actor who has been offered a part again isn't then told that it's withdrawn" {
+  play(() => {
+    agency = offered()
+    wait(1m)
+    since = checkpoint()
+    set_peer("smtp", :down)
+    withdraw_all(agency)
+    wait(20m)
+    offer_again(agency)
+    set_peer("smtp", :ok)
+    wait(30m)
+    expect subjects_for("mona", since).last() == "You have an offer"
   })
 }
