@@ -1,9 +1,9 @@
 import calls { Seen }
-import server/scenarios { Checkpoint, checkpoint, last_as_reply, set_peer, wait }
+import server/scenarios { Checkpoint, PeerResponse, checkpoint, last_as_reply, set_peer, wait }
 import ./account { signed_in }
-import ./answering { reply }
+import ./answering { latest_offer, reply }
 import ./main { play }
-import ./offering { edit_brief, line_up, offered, withdraw_all }
+import ./offering { edit_brief, line_up, offered, statuses, withdraw_all }
 import ./people { id_of }
 import ./picking { Agency }
 
@@ -96,4 +96,55 @@ test "an actor who has been offered a part again isn't then told that it's withd
     wait(30m)
     expect subjects_for("mona", since).last() == "You have an offer"
   })
+}
+
+type Move = withdraw_or_offer | everyone_accepts | omar_pulls_out | new_location
+
+// The relay is down or slow during any two moves, and has just recovered at the third.
+test "however mail is held up, the last that anyone hears agrees with how things stand" {
+  set_time_limit(2m)
+  moves = List.filled_by(3, _ => Move.all[each(0..Move.all.size)])
+  (trouble, pause) = each((PeerResponse.down, 20m), (PeerResponse.slow(8s), 1s))
+  play(() => {
+    (since, agency) = (checkpoint(), offered())
+    set_peer("smtp", trouble, optional: true)
+    for move in moves[..2] {
+      make_move(agency, move)
+      wait(pause)
+    }
+
+    set_peer("smtp", :ok, optional: true)
+    make_move(agency, moves[2])
+    wait(1h)
+
+    (hers, subjects) = (latest_offer(agency, "Mona"), subjects_for("mona", since))
+    is_withdrawn = hers.details.status is :withdrawn
+    expect (subjects.last() == "An offer has been withdrawn") == is_withdrawn
+    news = subjects.filter(it => it != "A shoot's details have changed")
+    if hers.details.status is :waiting { expect news.last() == "You have an offer" }
+    if hers.is_confirmed { expect news.has("Your shoot is confirmed") }
+
+    to_dina = subjects_for("dina", since).last()
+    if hers.is_confirmed { expect to_dina == "Your shoot is confirmed" }
+    if latest_offer(agency, "Omar").details.status is :pulled_out {
+      expect to_dina == "A part is open again"
+    }
+  })
+}
+
+// A move that can't be made is skipped.
+fn make_move(agency: Agency, move: Move) {
+  before = statuses(agency)
+  match move {
+    :withdraw_or_offer => if agency.board().proposal is none {
+      withdraw_all(agency)
+    } else {
+      offer_again(agency)
+    }
+    :everyone_accepts => for part, name in ["Samia", "Mona", "Omar"] {
+      if before[part] == "waiting" { reply(agency, name, :accept) }
+    }
+    :omar_pulls_out => if before[2] == "accepted" { reply(agency, "Omar", :pull_out) }
+    :new_location => edit_brief(agency, it => { it.shoot.location += "!" })
+  }
 }
