@@ -170,7 +170,7 @@ test "an actor can't tell that her part went to someone else once it was no long
 
     var mail: List<List<Text>> = [mail_for("mona", "You have an offer", mothers_offer)]
     if ending is :withdrawn {
-      text = "The offer of Mother in First iftar, on Tue 9 Mar 2027, has been withdrawn. That day is free again."
+      text = "The offer of Mother in First iftar, on Tue 9 Mar 2027, has been withdrawn. It no longer holds that day."
       mail.push(mail_for("mona", "An offer has been withdrawn", text))
     }
 

@@ -1,6 +1,7 @@
 // Mail about offers. Each is queued in the change that causes it, and sent afterward.
 import json { Json }
 import smtp
+import time { Date }
 import server/backend { Tx }
 import server/jobs
 import server/mail
@@ -8,13 +9,43 @@ import ../share/days
 import ../share/family { pounds }
 import ./account
 import ./mail_settings { Mailer }
-import ./offer { Placed }
+import ./offer { OfferKey, Placed }
 import ./roles { Role }
 import ./state { database, State }
 
 // With a `casting_id` it's for that casting's director, and otherwise it's for an actor.
-data Notice { user_id: Text, subject: Text, text: Text, casting_id: Text? = none }
+data Notice {
+  user_id: Text,
+  subject: Text,
+  text: Text,
+  casting_id: Text? = none,
+  premise: Premise? = none,
+}
+
 Notice is Json { is_saved = true }
+
+// What a notice takes for granted. Mail that's held up can be sent days late and in any order, so
+// it's dropped once that's no longer so.
+type Premise = are_out(offers: List<OfferKey>, day: Date) | has_no_part(casting_id: Text, day: Date)
+
+// This asks the indexes, since a job can't look inside an offer.
+fn Notice.is_still_true(self, db: State) -> Bool {
+  match @premise else return true {
+    :are_out(offers, day) => offers.all(key => held_by(db, key.0, day).has(key))
+    :has_no_part(casting_id, day) => {
+      castings_offers = db.offers.all_with_key(it => it.casting, casting_id).keys()
+      not held_by(db, @user_id, day).any(key => castings_offers.has(key))
+    }
+  }
+}
+
+fn held_by(db: State, actor_id: Str, day: Date) -> List<OfferKey> {
+  db.offers.all_with_key(it => it.held_day, (actor_id, day)).keys()
+}
+
+fn is_out(placed: Placed) -> Premise {
+  :are_out([(placed.actor_id, placed.number)], placed.offer.terms.day)
+}
 
 data Notices {}
 
@@ -23,8 +54,15 @@ Notices is jobs.Queue {
   Value = Notice
 }
 
-fn tell(edit tx: Tx, user_id: Str, subject: Str, text: Str, casting_id: Text? = none) {
-  Notices {}.add(edit tx, user_id, Notice { user_id, subject, text, casting_id })
+fn tell(
+  edit tx: Tx,
+  user_id: Str,
+  subject: Str,
+  text: Str,
+  premise: Premise?,
+  casting_id: Text? = none,
+) {
+  Notices {}.add(edit tx, user_id, Notice { user_id, subject, text, casting_id, premise })
 }
 
 // As in "Mother in First iftar, on Tue 9 Mar 2027".
@@ -37,12 +75,13 @@ pub fn offer_made(edit tx: Tx, placed: Placed) {
   terms = placed.offer.terms
   fee = if terms.part.fee is some(amount) { " The fee is {pounds(amount)}." } else { "" }
   text = "You're offered the part of {describe(placed)}. You'd play {terms.age}.{fee}"
-  tell(edit tx, placed.actor_id, "You have an offer", text)
+  tell(edit tx, placed.actor_id, "You have an offer", text, is_out(placed))
 }
 
 pub fn offer_withdrawn(edit tx: Tx, placed: Placed) {
-  text = "The offer of {describe(placed)}, has been withdrawn. That day is free again."
-  tell(edit tx, placed.actor_id, "An offer has been withdrawn", text)
+  text = "The offer of {describe(placed)}, has been withdrawn. It no longer holds that day."
+  premise = Premise.has_no_part(placed.offer.terms.casting_id, placed.offer.terms.day)
+  tell(edit tx, placed.actor_id, "An offer has been withdrawn", text, premise)
 }
 
 pub fn shoot_changed(edit tx: Tx, placed: Placed) {
@@ -51,6 +90,7 @@ pub fn shoot_changed(edit tx: Tx, placed: Placed) {
     placed.actor_id,
     "A shoot's details have changed",
     "There are new details for {describe(placed)}.",
+    is_out(placed),
   )
 }
 
@@ -58,28 +98,38 @@ pub fn turned_down(db: State, edit tx: Tx, placed: Placed) {
   (terms, name) = (placed.offer.terms, account.name_of(db, placed.actor_id))
   verb = if placed.offer.status is :declined { "declined" } else { "pulled out of" }
   text = "{name} has {verb} the part of {describe(placed)}."
-  tell(edit tx, terms.director_id, "A part is open again", text, terms.casting_id)
+  tell(
+    edit tx,
+    terms.director_id,
+    "A part is open again",
+    text,
+    premise: none,
+    casting_id: terms.casting_id,
+  )
 }
 
 // `placed` is any one of the family's offers, all of which have been accepted.
 pub fn confirmed(db: State, edit tx: Tx, placed: Placed) {
   (terms, subject) = (placed.offer.terms, "Your shoot is confirmed")
   text = "{placed.offer.shoot.title} is confirmed for {days.long(terms.day)}."
-  for key in db.offers.all_with_key(it => it.accepted, terms.casting_id).keys() {
-    tell(edit tx, key.0, subject, text)
-  }
-
-  tell(edit tx, terms.director_id, subject, text, terms.casting_id)
+  accepted = db.offers.all_with_key(it => it.accepted, terms.casting_id).keys()
+  premise = Premise.are_out(accepted, terms.day)
+  for key in accepted { tell(edit tx, key.0, subject, text, copy premise) }
+  tell(edit tx, terms.director_id, subject, text, premise, terms.casting_id)
 }
 
 // Sends the notices until the server stops. account_mail logs what's wrong with the settings.
 pub fn send_all() {
   (mailer, site_url) = (mail_settings.mailer(), mail_settings.site_url()) catch _ { return }
-  Notices {}.run_calls(database, :one_peer, job => send(mailer, site_url, job))
+
+  // Someone's next notice mustn't overtake one that's on its way.
+  options = jobs.Options { max_concurrent_per_owner: 1 }
+  Notices {}.run_calls(database, :one_peer, job => send(mailer, site_url, job), options)
 }
 
 fn send(mailer: Mailer, site_url: Href, job: jobs.Job<Notice>) {
   notice = job.value
+  if not notice.is_still_true(database.state()) { return }
   member = database.members().get(notice.user_id) else return
 
   // A director's mail names actors, so it stops when they're no longer a director.

@@ -59,7 +59,7 @@ test "actors are told of new details and of a withdrawal, but not of an edit tha
 
     since = checkpoint()
     withdraw_all(agency)
-    expect mail_to("mona", since).ends_with("has been withdrawn. That day is free again.")
+    expect mail_to("mona", since).ends_with("has been withdrawn. It no longer holds that day.")
   })
 }
 
