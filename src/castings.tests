@@ -163,3 +163,43 @@ test "a mistake in a brief is explained, and the brief is saved once it's mended
     expect tab.texts(css(".facts > span")) == ["Nile Ghee", "Studio Misr", "Call at 07:30"]
   })
 }
+
+test "a brief that isn't saved yet is still there after a look at the roster" with test_tabs {
+  play(() => {
+    dina = director("Dina")
+    id = dina.send(Server.castings.create(iftar()))
+    (address, saving): (Text, Str) =
+      each(("/new", "Start casting"), ("/castings/{id}/brief", "Save brief"))
+    tab = dina.open_tab(address)
+    tab.type("Title", "Kunafa")
+    tab.click("Remove part 1")
+    tab.type(field("Part 1", 5), "12000")
+    part_count = tab.count(css(".part"))
+
+    tab.click("Roster")
+    tab.visit(address)
+    expect tab.value("Title") == "Kunafa" and tab.count(css(".part")) == part_count
+    tab.click(saving)
+    newest = dina.send(Server.overview.castings())[0].id
+    Brief { shoot, family, .. } = dina.send(Server.castings.brief_of(newest))
+    expect shoot.title == "Kunafa"
+      and family.parts.size == part_count
+      and family.parts[0].fee == 12_000
+
+    tab.visit("/new")
+    expect tab.value("Title") == ""
+  })
+}
+
+test "a brief that's canceled doesn't come back" with test_tabs {
+  play(() => {
+    dina = director("Dina")
+    id = dina.send(Server.castings.create(iftar()))
+    (address, title): (Text, Str) = each(("/new", ""), ("/castings/{id}/brief", "First iftar"))
+    tab = dina.open_tab(address)
+    tab.type("Title", "Kunafa")
+    tab.click("Cancel")
+    tab.visit(address)
+    expect tab.value("Title") == title
+  })
+}

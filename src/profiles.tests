@@ -3,6 +3,7 @@ import server/scenarios
 import ../share/ages { AgeRange }
 import ./account { joined, signed_in }
 import ./main { play }
+import ./roster
 
 with scenarios
 
@@ -24,6 +25,16 @@ test "an actor fills in their profile, and is told what's wrong with it" with te
     tab.click("Save profile")
     expect mona.send(Server.profiles.mine())
       == Profile { gender: :woman, ages: AgeRange { low: 35, high: 45 } }
+  })
+}
+
+test "a profile that isn't saved yet is still there after a look at the calendar" with test_tabs {
+  play(() => {
+    tab = roster.actor("Mona", :woman, 35, 45, []).open_tab("/profile")
+    tab.type("About you", "Sings and rides")
+    tab.click("Free days")
+    tab.click("Profile")
+    expect tab.value("About you") == "Sings and rides"
   })
 }
 
