@@ -1,4 +1,5 @@
 // Where a director writes a new casting's brief, or changes one.
+import drafts
 import editing { Draft }
 import router
 import time { Date }
@@ -27,6 +28,7 @@ view NewCasting(like: Text? = none) at "/new" in Shell {
       router.push("/castings/{id}")
     }
   >
+    <drafts.Autosave name="new casting {like else ""}"/>
     <BriefFields draft={edit @draft}>
       <div class="row templates">
         <span class="muted">"Start from"</span>
@@ -38,7 +40,15 @@ view NewCasting(like: Text? = none) at "/new" in Shell {
       </div>
     </BriefFields>
     <footer>
-      <button type="button" on.click={router.push("/castings")}>"Cancel"</button>
+      <button
+        type="button"
+        on.click={
+          form.reset()
+          router.push("/castings")
+        }
+      >
+        "Cancel"
+      </button>
       <button class="primary">"Start casting"</button>
     </footer>
   </form>
@@ -62,9 +72,18 @@ view EditCasting(id: Text) at "/castings/{id}/brief" in Shell {
       router.push("/castings/{id}")
     }
   >
+    <drafts.Autosave name="brief"/>
     <BriefFields draft={edit @draft}></BriefFields>
     <footer>
-      <button type="button" on.click={router.push("/castings/{id}")}>"Cancel"</button>
+      <button
+        type="button"
+        on.click={
+          form.reset()
+          router.push("/castings/{id}")
+        }
+      >
+        "Cancel"
+      </button>
       <button class="primary">"Save brief"</button>
     </footer>
   </form>

@@ -1,4 +1,5 @@
 // Where an actor says whom they can play.
+import drafts
 import editing { Draft }
 import uploads
 import widgets/toasts
@@ -86,6 +87,7 @@ view ProfileForm(profile: Profile?) {
         value={edit @draft.about}
       ></textarea>
     </label>
+    <drafts.Autosave name="profile"/>
     <footer><button class="primary">"Save profile"</button></footer>
   </form>
 }
