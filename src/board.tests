@@ -48,6 +48,16 @@ test "the board follows each pick with its candidates, days and ages" {
   })
 }
 
+fn lost_days(tab: BrowserTab) -> List<Text> { tab.texts(css(".day.is-possible.is-lost")) }
+
+test "a director with only a keyboard sees which days a candidate would cost" {
+  play(() => {
+    tab = Agency().open_board()
+    tab.focus("Pencil in Fatma")
+    expect lost_days(tab) == ["8", "9"]
+  })
+}
+
 test "the board shows at once when a pick stops being free" {
   play(() => {
     agency = Agency()
