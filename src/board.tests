@@ -25,7 +25,7 @@ test "the board follows each pick with its candidates, days and ages" {
     expect possible_days(tab) == ["8", "9", "10"] and tab.is_visible("3 days are possible.")
     expect tab.texts(css(".age-row strong")) == ["60–83", "40–58", "18–30"]
     tab.hover(css(".candidate h3", text: "Fatma"))
-    expect tab.texts(css(".day.is-possible.is-lost")) == ["8", "9"]
+    expect lost_days(tab) == ["8", "9"]
 
     tab.click("Pencil in Samia")
     expect tab.texts(css(".seat .who")) == ["Samia", "2 candidates", "1 candidate"]
@@ -55,6 +55,29 @@ test "a director with only a keyboard sees which days a candidate would cost" {
     tab = Agency().open_board()
     tab.focus("Pencil in Fatma")
     expect lost_days(tab) == ["8", "9"]
+  })
+}
+
+fn go_to(tab: BrowserTab, uses_pointer: Bool, target: Str) {
+  if uses_pointer { tab.hover(target) } else { tab.focus(target) }
+}
+
+test "the calendar previews every candidate's days, for the pointer and the keyboard alike" {
+  play(() => {
+    (agency, uses_pointer) = (Agency(), each(true, false))
+    tab = agency.open_board()
+    for seat in agency.board().seats {
+      tab.click(seat_of(seat.part.name))
+      board = agency.board(seat.part.id)
+      for candidate in board.candidates {
+        go_to(tab, uses_pointer, "Pencil in {candidate.card.name}")
+        lost = board.possible_days.filter(day => not candidate.days.has(day))
+        expect lost_days(tab) == lost.map(day => "{day.day}")
+      }
+
+      go_to(tab, uses_pointer, "Edit brief")
+      expect lost_days(tab).is_empty()
+    }
   })
 }
 
