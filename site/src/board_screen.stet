@@ -22,7 +22,7 @@ view BoardScreen(id: Text, edit part: Int? = none) at "/castings/{id}" in Shell 
   live board = await Server.board.get(id, @part)
   live seat = @board.seats[@board.focus]
 
-  // The days that the candidate under the pointer would leave.
+  // The days that would be left by the candidate who is under the pointer or has the focus.
   var previewed: List<Date>? = none
   var is_reviewing = false
 

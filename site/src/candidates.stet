@@ -60,6 +60,8 @@ view CandidateCard(candidate: Candidate, is_picked: Bool, on.preview: List<Date>
     class.is-picked={is_picked}
     on.pointerenter={on.preview(candidate.days)}
     on.pointerleave={on.preview(none)}
+    on.focusin={on.preview(candidate.days)}
+    on.focusout={on.preview(none)}
   >
     <Face name={@card.name} photo={@card.photo} class="face"/>
     <div>
