@@ -4,6 +4,7 @@
 It then narrows their ages until the parts compete for every actor. A search that's too slow for that
 runs into the server's limit on a request's time.
 """
+import contextlib
 import datetime
 import http.cookiejar
 import json
@@ -43,13 +44,13 @@ def wait_for_log(pattern):
     raise TimeoutError(pattern)
 
 
-def add_actors():
-    joinings = [dict(name=f"Actor {n}", email=f"actor{n}@example.com", password=PASSWORD) for n in range(ACTORS)]
+def add_actors(numbers):
+    joinings = [dict(name=f"Actor {n}", email=f"actor{n}@example.com", password=PASSWORD) for n in numbers]
     for joining in joinings:
         browser()("account/join", **joining)
 
     actors = [browser() for _ in joinings]
-    for number, (actor, joining) in enumerate(zip(actors, joinings)):
+    for number, actor, joining in zip(numbers, actors, joinings):
         code = wait_for_log(re.escape(joining["email"]) + r".*?\b(\w{4}-\w{4}-\w{4})\b")[1]
         actor("account/join", **joining, code=code)
         low = 18 + number * 7 % 65
@@ -74,13 +75,13 @@ def open_board(director, genders, gaps):
     return casting, board
 
 
-def cast_a_family(director):
-    assert len(director("people/list")) == ACTORS + 1
+def cast_a_family(director, actor_count):
+    assert len(director("people/list")) == actor_count + 1
     casting, board = open_board(director, [None] * 5, [(n // 2, n + 1, 20, 30) for n in range(4)])
     assert board["possible_days"] == DAYS
 
     # The eldest is two generations above someone of 18, so has to be able to play 58.
-    assert len(board["candidates"]) == sum(28 + n * 7 % 65 >= 58 for n in range(ACTORS))
+    assert len(board["candidates"]) == sum(28 + n * 7 % 65 >= 58 for n in range(actor_count))
 
     director("picking/fill_the_rest", id=casting)
     director("picking/choose_day", id=casting, day=DAYS[-1])
@@ -126,15 +127,24 @@ def compete_for_actors(director, actors):
     assert board["possible_days"] == [] and board["candidates"] == []
 
 
-settings = dict(SMTP="log", ADMIN_EMAIL="admin@example.com", ADMIN_PASSWORD=PASSWORD)
-with open("server.log", "w") as log:
-    server = subprocess.Popen([os.environ["PROGRAM"]], env=os.environ | settings, stdout=log, stderr=log)
-try:
-    wait_for_log("ready")
-    roster, admin = add_actors(), browser()
-    admin("account/sign_in", email="admin@example.com", password=PASSWORD)
-    cast_a_family(admin)
-    compete_for_actors(admin, roster)
-finally:
-    server.terminate()
-    server.wait()
+@contextlib.contextmanager
+def running_server():
+    """Gives a browser in which the admin has signed in."""
+    settings = dict(SMTP="log", ADMIN_EMAIL="admin@example.com", ADMIN_PASSWORD=PASSWORD)
+    with open("server.log", "w") as log:
+        server = subprocess.Popen([os.environ["PROGRAM"]], env=os.environ | settings, stdout=log, stderr=log)
+    try:
+        wait_for_log("ready")
+        admin = browser()
+        admin("account/sign_in", email="admin@example.com", password=PASSWORD)
+        yield admin
+    finally:
+        server.terminate()
+        server.wait()
+
+
+if __name__ == "__main__":
+    with running_server() as admin:
+        roster = add_actors(range(ACTORS))
+        cast_a_family(admin, ACTORS)
+        compete_for_actors(admin, roster)
