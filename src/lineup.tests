@@ -1,5 +1,6 @@
 // Compares the whole of the narrowing with a slow model, on small made-up agencies.
 import random
+import tasks
 import ../share/brief { Brief, Period, Shoot }
 import ../share/family { Gap, Part }
 import ../share/profile { Gender, Profile }
@@ -147,4 +148,40 @@ test "a large roster is narrowed for five parts over the longest period" {
   expect found[0].size
     == performers.count(it => it.profile.gender is :woman and it.profile.ages.high >= 58)
   expect found.all(prospects => prospects.all(it => it.days.size == 62))
+}
+
+// Searching once for each actor would take many times this limit.
+test "a day's candidates are found quickly for any brief, however many actors there are" {
+  set_time_limit(2m)
+  var rng = random.new(u64(each(1..=6)))
+  var parts = List<Part>(), gaps = List<Gap>(), performers = List<Performer>()
+  for id in 0..5 {
+    gender: Gender? = if rng.below(2) == 0 { none } else { Gender.all[rng.below(2)] }
+    parts.push(Part {
+      id,
+      name: "{id}",
+      gender,
+      ages: ages(18 + rng.below(20), 99 - rng.below(20)),
+    })
+
+    if id == 0 { continue }
+    least = rng.below(20) - 5
+    gaps.push(Gap { id, older: rng.below(id), younger: id, least, most: least + rng.below(10) })
+  }
+
+  for number in 0..40_000 {
+    low = 18 + rng.below(70)
+    profile = Profile { gender: Gender.all[rng.below(2)], ages: ages(low, low + rng.below(12)) }
+    performers.push(performer(number, profile, [march(8)]))
+  }
+
+  casting = casting_of(Family { parts, gaps }, Period { first: march(8), last: march(8) })
+  lineup = Lineup(casting, performers, [], march(1))
+  for part in 0..5 {
+    (listed, counted) = tasks.isolated(limits: tasks.Limits { cpu: :total(5s) }, () => {
+      (lineup.prospects(part).size, lineup.prospect_count(part))
+    })
+
+    expect listed > 0 and listed == counted
+  }
 }
