@@ -210,7 +210,7 @@ pub spec fn Lineup.leaves(self, part: Size, actor: Size, date: Date) -> Bool {
 pub fn Lineup.possible_days(self) -> List<Date> {
   claim every date: Date { result.has(date) == @allows(@picks, date) }
 
-  @dates_among(@days, @picks)
+  @days.filter_map(day => if @is_possible(day, @picks) { day.date } else { none })
 }
 
 // The days that would be left if this part's pick were `actor`.
@@ -218,38 +218,18 @@ pub fn Lineup.days_with(self, part: Size, actor: Size) -> List<Date> {
   require part < @picks.size
   claim every date: Date { result.has(date) == @leaves(part, actor, date) }
 
-  @days_left(@hopeful_days(part), part, actor)
-}
-
-fn Lineup.days_left(self, hopeful: [Day], part: Size, actor: Size) -> List<Date> {
-  proved require @are_hopeful(hopeful, part)
-  claim every date: Date { result.has(date) == @leaves(part, actor, date) }
-
-  proof hope_is_enough(self, hopeful, part, actor)
-  @dates_among(hopeful, @picks_with(part, actor))
-}
-
-fn Lineup.dates_among(self, days: [Day], picks: Picks) -> List<Date> {
-  claim every date: Date {
-    result.has(date) == any day in days { day.date == date and @allows_on(picks, day) }
-  }
-
-  days.filter_map(day => if @is_possible(day, picks) { day.date } else { none })
+  picks = @picks_with(part, actor)
+  @days.filter_map(day => if @counts(day.date) and @is_possible(day, picks) {
+    day.date
+  } else {
+    none
+  })
 }
 
 fn Lineup.is_possible(self, day: Day, picks: Picks) -> Bool {
   claim result == @allows_on(picks, day)
 
   narrowing.is_possible(day, @links, picks)
-}
-
-// The days that count, and on which someone could take this part. Finding that there's no family is
-// the slowest search, so this does it once and not for each actor.
-fn Lineup.hopeful_days(self, part: Size) -> List<Day> {
-  claim @are_hopeful(result, part)
-
-  picks = @picks_with(part, none)
-  @days.filter(day => @counts(day.date) and @is_possible(day, picks))
 }
 
 // Once a day is chosen, no other counts.
@@ -268,6 +248,7 @@ pub data Prospect { actor: Size, days: List<Date> }
 
 // Those who leave the most days open are first.
 pub fn Lineup.prospects(self, part: Size) -> List<Prospect> {
+  require part < @picks.size
   claim every it in result {
     it.actor < @performers.size
       and not it.days.is_empty()
@@ -282,22 +263,46 @@ pub fn Lineup.prospects(self, part: Size) -> List<Prospect> {
     }
   }
 
-  hopeful = @hopeful_days(part)
+  by_day = @days.map(day => (day.date, @candidates_on(day, part)))
   everyone = List.filled_by(@performers.size, actor => Prospect {
     actor,
-    days: @days_left(hopeful, part, actor),
+    days: by_day.filter_map(((date, actors)) => if actors.has(actor) { date } else { none }),
   })
+
+  prove every it in everyone {
+    every date: Date { it.days.has(date) == @leaves(part, it.actor, date) }
+  }
 
   everyone
     .filter(it => not it.days.is_empty())
     .sorted_by(it => (-it.days.size, @performers[it.actor].name))
 }
 
+fn Lineup.candidates_on(self, day: Day, part: Size) -> Set<Size> {
+  require part < @picks.size and day.pools.size == @picks.size
+  claim every actor: Size {
+    result.has(actor)
+      == (@counts(day.date) and @allows_on(@picks.with_item_at(part, some(actor)), day))
+  }
+
+  var found = Set<Size>()
+  if @counts(day.date) {
+    narrowing.add_candidates(edit found, part, day, @links, @picks)
+  }
+
+  found
+}
+
 // This is the size of `prospects`, but much quicker, since one day is enough for each actor.
 pub fn Lineup.prospect_count(self, part: Size) -> Int {
-  hopeful = @hopeful_days(part)
-  everyone = List.filled_by(@performers.size, actor => @picks_with(part, actor))
-  everyone.count(picks => hopeful.any(day => @is_possible(day, picks)))
+  var found = Set<Size>()
+  for day in @days {
+    if @counts(day.date) {
+      narrowing.add_candidates(edit found, part, day, @links, @picks)
+    }
+  }
+
+  found.size
 }
 
 // The ages that the gaps leave for each part, given the picks.

@@ -1,5 +1,5 @@
 // The search for a family among the actors who are free on one day.
-import ../share/ages { Age, AgeRange }
+import ../share/ages { Age, AgeRange, oldest_age, youngest_age }
 import ../share/playing_ages { Link, are_within, fit_some, keep_gaps }
 
 // An actor who could take a part, and the ages that suit both them and the part.
@@ -58,6 +58,122 @@ pub fn find_family(pools: [Pool], links: [Link]) -> List<Role>? {
 
   // allow(deep-input): each call takes an actor out of a pool, so it's five for each actor at most
   find_family(given, links) else find_family(denied, links)
+}
+
+pub spec fn can_have(actor: Size, part: Size, pools: [Pool], links: [Link]) -> Bool {
+  any cast: List<Role> {
+    is_family(cast, pools, links) and cast.get(part)?.actor == actor
+  }
+}
+
+// Adds everyone who has this part in some family. It searches for each age and not for each actor,
+// since one family will do for anyone who can play its age and isn't in it already.
+pub fn add_candidates(edit found: Set<Size>, part: Size, pools: [Pool], links: [Link]) {
+  require part < pools.size and are_within(links, pools.size)
+  claim every actor: Size {
+    found.has(actor) == ((old found).has(actor) or can_have(actor, part, pools, links))
+  }
+
+  claim terminates
+
+  // Finding that there's no family is the slowest search, so this does it once for all the ages.
+  var narrowed =
+    List.filled_by(pools.size, i => pools[i].filter(it => i != part or not found.has(it.actor)))
+  prove agree_apart_from(part, narrowed, pools)
+  prove every cast: List<Role> {
+    if is_family(cast, pools, links) and not found.has(cast[part].actor) {
+      is_family(cast, narrowed, links)
+    }
+  }
+
+  if find_family(narrowed, links) is none { return }
+
+  for age in youngest_age..=oldest_age {
+    invariant agree_apart_from(part, narrowed, pools)
+    invariant has_only_gained_candidates(old found, found, part, pools, links)
+    invariant every cast: List<Role> {
+      if is_family(cast, pools, links) and cast[part].age < age { found.has(cast[part].actor) }
+    }
+
+    add_at_age(edit found, edit narrowed, age, part, pools, links)
+  }
+}
+
+// `narrowed` is a copy of the pools, which is kept so that they aren't copied for each search.
+fn add_at_age(
+  edit found: Set<Size>,
+  edit narrowed: List<Pool>,
+  age: Age,
+  part: Size,
+  pools: [Pool],
+  links: [Link],
+) {
+  require part < pools.size and are_within(links, pools.size)
+  proved require agree_apart_from(part, narrowed, pools)
+  claim agree_apart_from(part, narrowed, pools)
+  claim has_only_gained_candidates(old found, found, part, pools, links)
+  claim every cast: List<Role> {
+    if is_family(cast, pools, links) and cast[part].age == age { found.has(cast[part].actor) }
+  }
+
+  claim terminates
+
+  able = pools[part].filter(it => it.ages.has(age) and not found.has(it.actor))
+  narrowed[part] = able.map(it => Player { ..it, ages: AgeRange { low: age, high: age } })
+  while not narrowed[part].is_empty() {
+    invariant agree_apart_from(part, narrowed, pools)
+    invariant has_only_gained_candidates(old found, found, part, pools, links)
+    invariant every role: Role {
+      is_in(role, narrowed[part])
+        == (is_in(role, pools[part]) and role.age == age and not found.has(role.actor))
+    }
+
+    decreases narrowed[part].size
+
+    cast = find_family(narrowed, links) else return
+    prove is_family(cast, pools, links) and cast[part].age == age
+    stand_ins =
+      narrowed[part].filter(it => it.actor == cast[part].actor or not is_cast(cast, it.actor))
+    prove every it in stand_ins { can_have(it.actor, part, pools, links) } by {
+      prove is_in(Role { actor: it.actor, age }, narrowed[part])
+      can_stand_in(it.actor, part, cast, pools, links)
+    }
+
+    found.extend(stand_ins.map(it => it.actor))
+    narrowed[part].retain(it => not found.has(it.actor))
+  }
+}
+
+spec fn agree_apart_from(part: Size, some_pools: [Pool], pools: [Pool]) -> Bool {
+  some_pools.size == pools.size and every i in 0..pools.size {
+    every role: Role {
+      i == part or is_in(role, some_pools[i]) == is_in(role, pools[i])
+    }
+  }
+}
+
+spec fn has_only_gained_candidates(
+  before: Set<Size>,
+  after: Set<Size>,
+  part: Size,
+  pools: [Pool],
+  links: [Link],
+) -> Bool {
+  every actor: Size {
+    after.has(actor) == before.has(actor)
+      or (after.has(actor) and can_have(actor, part, pools, links))
+  }
+}
+
+proof fn can_stand_in(actor: Size, part: Size, cast: List<Role>, pools: [Pool], links: [Link]) {
+  require part < pools.size and is_family(cast, pools, links)
+  require is_in(Role { ..cast[part], actor }, pools[part])
+  require every i in 0..cast.size { i == part or cast[i].actor != actor }
+  claim can_have(actor, part, pools, links)
+
+  spec recast = cast.with_item_at(part, Role { ..cast[part], actor })
+  prove recast.map(role => role.age) == cast.map(role => role.age)
+  prove is_family(recast, pools, links) and recast.get(part)?.actor == actor
 }
 
 spec fn player_count(pools: [Pool]) -> Int { pools.sum(pool => pool.size) }

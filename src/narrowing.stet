@@ -2,7 +2,7 @@
 import time { Date }
 import ../share/ages { AgeRange }
 import ../share/playing_ages { Link, are_within }
-import ./matching { Pool, Role, is_family }
+import ./matching { Pool, Role, is_family, is_in }
 
 // Who could take each part on one day.
 pub data Day { date: Date, pools: List<Pool> }
@@ -29,11 +29,23 @@ fn family_on(day: Day, links: [Link], picks: [Size?]) -> List<Role>? {
     if pick is some(actor) and not day.pools[i].any(it => it.actor == actor) { return none }
   }
 
-  pools = List.filled_by(
+  matching.find_family(pools_with(picks, day), links)
+}
+
+// The day's pools, in which a part that has been picked has only its pick.
+fn pools_with(picks: [Size?], day: Day) -> List<Pool> {
+  require day.pools.size == picks.size
+  claim result.size == picks.size and every i in 0..picks.size {
+    every role: Role {
+      is_in(role, result[i])
+        == (is_in(role, day.pools[i]) and (picks[i] is none or picks[i] == role.actor))
+    }
+  }
+
+  List.filled_by(
     picks.size,
     i => day.pools[i].filter(it => picks[i] is none or picks[i] == it.actor),
   )
-  matching.find_family(pools, links)
 }
 
 // Whether the parts that are still open can all be filled on this day. Someone is a candidate for a
@@ -44,6 +56,23 @@ pub fn is_possible(day: Day, links: [Link], picks: [Size?]) -> Bool {
   claim terminates
 
   family_on(day, links, picks) is not none
+}
+
+// Adds everyone who could be picked for this part on this day, in place of any pick that it has.
+pub fn add_candidates(edit found: Set<Size>, part: Size, day: Day, links: [Link], picks: [Size?]) {
+  require part < picks.size and day.pools.size == picks.size and are_within(links, picks.size)
+  claim every actor: Size {
+    found.has(actor)
+      == ((old found).has(actor) or any cast: List<Role> {
+        completes(cast, day, links, picks.with_item_at(part, some(actor)))
+      })
+  }
+
+  claim terminates
+
+  var others: Picks = copy picks
+  others[part] = none
+  matching.add_candidates(edit found, part, pools_with(others, day), links)
 }
 
 // Gives the actors and the playing ages to offer on this day, or none if they aren't a family.

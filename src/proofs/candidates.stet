@@ -238,33 +238,6 @@ proof fn same_family(
   promises.same_gaps(lineup.family, lineup.links, roles.map(role => role.age))
 }
 
-// ## Leaving out the days that have no family
-
-spec fn Lineup.are_hopeful(self, days: [Day], part: Size) -> Bool {
-  part < @picks.size
-    and (every day in days { @days.has(day) and @counts(day.date) })
-    and every day in @days {
-      if @counts(day.date) and @allows_on(@picks.with_item_at(part, none), day) { days.has(day) }
-    }
-}
-
-proof fn hope_is_enough(lineup: Lineup, hopeful: [Day], part: Size, actor: Size) {
-  require lineup.are_hopeful(hopeful, part)
-  claim every date: Date {
-    lineup.leaves(part, actor, date) == any day in hopeful {
-      day.date == date and lineup.allows_on(lineup.picks.with_item_at(part, some(actor)), day)
-    }
-  }
-
-  spec (with_actor, open) =
-    (lineup.picks.with_item_at(part, some(actor)), lineup.picks.with_item_at(part, none))
-  prove every day in lineup.days {
-    every cast: List<Role> {
-      if completes(cast, day, lineup.links, with_actor) { completes(cast, day, lineup.links, open) }
-    }
-  }
-}
-
 // ## The cast that's offered
 
 pub proof fn Lineup.is_ready_as_saved(self, db: State, id: Str, today: Date, cast: List<Role>) {
