@@ -5,6 +5,9 @@
 2. **What happens to the rest of a family when one actor declines?** We keep their offers, with the day and the playing ages that they were offered, and the replacement has to fit those. To change someone's age, the director withdraws their offer and makes another.
 3. **May an actor see who plays the other parts?** We say no. Someone who has seen the cast may later be offered one of those parts, and would then know who had it before. An actor who has accepted is only told whether the whole shoot is confirmed.
 4. **Do directors share castings?** We say no. Each sees their own, and admins see all of them.
+5. **Should an offer end when its actor is disabled or made a director?** We leave it for the director to withdraw, and only the board points it out. So a shoot can be confirmed, and mailed as confirmed, with an actor who has been disabled. And an actor who is made an admin keeps their part, and can then see who else was considered for it. We could withdraw their offers instead.
+6. **Should the cast be told when a confirmed shoot stops being confirmed?** We mail only the director when someone pulls out, and only its actor when an offer is withdrawn. The others' pages change, but their last mail still says that it's confirmed. We could mail them, without saying who left.
+7. **May a headshot keep the location that a camera saved in it?** It does, and the profile screen warns of that. So every director may learn where an actor lives. We could strip it with extra/exif, which this copy of Stet leaves out.
 
 ## Rules that must always hold
 

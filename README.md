@@ -14,6 +14,7 @@ NOTES.md has the rules, and the questions that the brief left open.
 Open http://127.0.0.1:8081. Whoever joins is an actor, and the admin makes directors on the People screen. Admins can demote or disable each other. `stet run` prints mail instead of sending it, so look there for the code to join. It needs Node 22.15 or later.
 
     stet test --scripts    # the tests, and two runs of the built server, one of which needs Python 3
+    slow/huge_roster.py    # after `stet build`: a board for 4,000 actors, which takes a minute to set up
     stet prove             # the proofs
     stet accept            # records the saved types, after they change
 
@@ -26,6 +27,9 @@ Open http://127.0.0.1:8081. Whoever joins is an actor, and the admin makes direc
 - An offer is never removed, and its terms never change. Only its actor answers it, only its casting's director or an admin makes or withdraws it, and none of that happens after its day.
 - Nobody changes someone else's profile, headshot or free days, and only its director or an admin changes a casting.
 
+**Proved of marking days** (`free_days.set`)
+- Only the days that the actor names change, whatever the server's clock says.
+
 **Proved of the board,** from the saved rows to the server's reply (src/families.stet and `board.get`)
 - Its possible days are just those on which a whole family can be cast that keeps the picks. Its candidates for a part, and each one's days, are just those with which that's still so. That allows for the chosen day, days that other castings hold, refusals, and the actors and ages that are on offer.
 - It proposes offers just when a possible day is chosen, and there are open parts that all have someone penciled in. Those offers complete the family, and sending saves the ones that the director saw.
@@ -33,14 +37,14 @@ Open http://127.0.0.1:8081. Whoever joins is an actor, and the admin makes direc
 - Given the ages that each part allows by itself, the range that the gaps leave it runs from the youngest that it can be to the oldest.
 
 **Proved of what actors can see** (src/privacy.stet and src/main.stet)
-- What the queries send an actor depends only on their own profile, headshot, free days and offers, on their name and those offers' directors' names, and on whether a shoot that they've accepted is confirmed. So it doesn't depend on who else was penciled in, or had the part before or after them. The same goes for how an answer, a profile or free days are accepted or refused.
+- What the queries send an actor depends only on their own profile, headshot, free days and offers, on their name and those offers' directors' names, and on whether a shoot that they've accepted is confirmed. So no query looks up who else was penciled in, or had the part before or after them. The same goes for how an answer, a profile or free days are accepted or refused.
 - Apart from the rules, the only code that can look inside a saved casting does so for its director or an admin. The only code that can look inside an offer does so for its actor, or for someone who may open its casting.
 
 **Where the proofs stop**
-- What's proved about offers and the board holds for a store that began empty, that only this code has changed, and whose date has never gone back. It isn't proved of rows that an earlier release saved.
+- What's proved about offers and the board holds for a store that began empty, that only this code has changed, and whose date has never gone back. If the clock runs past a shoot and is then put back, an actor who changed their profile meanwhile can't mark days until it suits their part again. It isn't proved of rows that an earlier release saved.
 - They take it that sign-in found the right user and role, that `cairo.today` is right, and that Stet's store works as it says. They say nothing of a call that panics or runs out of time, which saves nothing.
 - A mutation that refused everything would pass, so that valid requests are accepted is only tested.
-- The privacy proof covers the exports that privacy.stet lists, which are all the queries that are given the State and those three mutations. It doesn't cover mail, timing, or what a director writes into an offer. The age that's offered depends on the rest of the cast.
+- The privacy proof covers the exports that privacy.stet lists, which are all the queries that are given the State and those three mutations. It doesn't cover mail or timing. Nor does it cover what gets into an offer, whether a director writes it or the code that copies the brief does. The age that's offered depends on the rest of the cast.
 
 **Also checked on every change,** by rules that are written apart from the search and the mutations, and that save nothing if they're broken (src/offer_rules.stet and `State.invariants`)
 - Whole families, one part a day, offers staying true, and who may move an offer on. These don't depend on where the rows came from, or on the clock.
@@ -48,11 +52,14 @@ Open http://127.0.0.1:8081. Whoever joins is an actor, and the admin makes direc
 
 **Only tested**
 - Which picks and days are accepted, the counts of candidates, and whether a shoot is confirmed. Made-up agencies with two castings of up to five parts are played through the server, with refusals, withdrawals and replacements, and compared with trying every family (src/families.tests).
-- The order of the candidates, the reasons for ruling someone out, the ranges of ages on the board, and keeping disabled accounts off the roster.
+- That an offer has its brief's title, client, place, call time and notes and nothing else, and that it follows a change to them.
+- The order of the candidates, the reasons for ruling someone out, and the ranges of ages on the board.
+- That the roster has just the actors who aren't disabled. The proofs start from the saved list of those who are off it.
 - That no other route and no mail tells an actor who else was considered. Scenes are played with a rival and without one, before her and after her, and her replies and mail are compared. The same is done for a director who shouldn't know which casting has taken a day.
-- Everything that the page shows, the mail, who can fetch a headshot, races, lost replies and crashes.
+- That the last mail anyone gets agrees with how things stand, even if the relay was down or slow.
+- Everything that the page shows, the rest of the mail, who can fetch a headshot, races, lost replies and crashes.
 
-A board for 300 actors who suit every part and are free on all of 62 days takes about 0.2 s. It's slower when few actors can play each age, since the parts then compete for them. Of about a thousand briefs that we tried on such rosters, the slowest took under 3 s. test/large_roster.py runs both kinds.
+A board for 4,000 actors who suit every part and are free on all of 62 days takes about 0.4 s, and the time goes with the roster's size. It's slower when few actors can play each age, since the parts then compete for them. Of some 20,000 briefs for twins and the like on random rosters, the slowest took just over a second. With triplets, on a roster that was made up to defeat the search, it has taken 20 s. A request is stopped at 30 s, and while "Fill the rest" is searching, everyone else's changes wait. test/large_roster.py runs easy and hard briefs.
 
 ## Finding your way
 
@@ -65,7 +72,7 @@ A board for 300 actors who suit every part and are free on all of 62 days takes 
 | The rest of src/ | The queries and mutations for each screen. Their .tests files play them through the page |
 | site/src/ | The screens |
 
-The page uses Stet's look, data tables, tabs, dialogs, menus, toasts, uploads, avatars and icons. We left the range slider, because a playing age has to be exact to the year and is quicker typed. The calendars and the chart of ages are our own, since this copy of Stet has no such parts. The page is in English, and what people type may be in Arabic.
+The page uses Stet's look, data tables, tabs, dialogs, menus, toasts, drafts, uploads, avatars and icons. We left the range slider, because a playing age has to be exact to the year and is quicker typed. The calendars and the chart of ages are our own, since this copy of Stet has no such parts. The page is in English, and what people type may be in Arabic.
 
 ## Putting it online
 Stet's pages are experimental, and `stet doc KNOWN.pages` lists their known bugs.
