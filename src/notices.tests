@@ -148,3 +148,26 @@ fn make_move(agency: Agency, move: Move) {
     :new_location => edit_brief(agency, it => { it.shoot.location += "!" })
   }
 }
+
+// ## One person's mails never overtake each other
+
+// The fake relay lists a mail as soon as it's given it, so this allows for how long it then takes.
+test "a withdrawal doesn't overtake an offer that the relay is slow to accept" {
+  play(() => {
+    agency = Agency()
+    (proposed, since) = (line_up(agency), checkpoint())
+    set_peer("smtp", :slow(5s))
+    agency.dina.send(Server.offering.send(agency.id, Seen.of(proposed)))
+    wait(1s)
+    set_peer("smtp", :ok)
+    withdraw_all(agency)
+    wait(1m)
+
+    as_accepted = since.outgoing_calls("MAIL mona@example.com").sorted_by(mail => {
+      mail.at + if mail.header("Subject") == "You have an offer" { 5s.ms() } else { 0 }
+    })
+
+    expect as_accepted.map(mail => mail.header("Subject"))
+      == ["You have an offer", "An offer has been withdrawn"]
+  })
+}
