@@ -171,3 +171,17 @@ test "a withdrawal doesn't overtake an offer that the relay is slow to accept" {
       == ["You have an offer", "An offer has been withdrawn"]
   })
 }
+
+test "a confirmation doesn't overtake an offer that was held up by an outage" {
+  play(() => {
+    agency = Agency()
+    (proposed, since) = (line_up(agency), checkpoint())
+    set_peer("smtp", :down)
+    agency.dina.send(Server.offering.send(agency.id, Seen.of(proposed)))
+    wait(20m)
+    set_peer("smtp", :ok)
+    for name in ["Samia", "Mona", "Omar"] { reply(agency, name, :accept) }
+    wait(30m)
+    expect subjects_for("mona", since) == ["You have an offer", "Your shoot is confirmed"]
+  })
+}
