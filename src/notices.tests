@@ -185,3 +185,24 @@ test "a confirmation doesn't overtake an offer that was held up by an outage" {
     expect subjects_for("mona", since) == ["You have an offer", "Your shoot is confirmed"]
   })
 }
+
+// Each title goes out in a mail that stays true, so none of them is dropped.
+test "mails arrive once and in order, after any three spells of a bad relay" {
+  set_time_limit(2m)
+  troubles = List.filled_by(3, _ => each(PeerResponse.down, :status(451), :slow(8s), :ok))
+  pause = each(1s, 20m)
+  play(() => {
+    agency = offered()
+    wait(1m)
+    since = checkpoint()
+    for take_number, trouble in troubles + [:ok] {
+      set_peer("smtp", trouble, optional: true)
+      edit_brief(agency, it => { it.shoot.title = "Take {take_number}" })
+      wait(pause)
+    }
+
+    wait(30m)
+    expect since.outgoing_calls("MAIL mona@example.com").map(mail => Text(mail.body.lines()[0]))
+      == List.filled_by(4, n => "There are new details for Mother in Take {n}, on Tue 9 Mar 2027.")
+  })
+}
