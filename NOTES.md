@@ -42,6 +42,7 @@
 - While offers are out, the day and the offered parts are fixed, and the casting can't be deleted. The rest of the brief can change if the offered ages still fit. A new title, client, place, call time or note is mailed to the actors, whose answers stand.
 - Once a shoot's day has passed, its casting can only be copied or deleted. Its actors keep their offers as a record.
 - Actors are mailed when they get an offer, when it's withdrawn and when the shoot is confirmed. The director is mailed when someone says no, and when everyone has accepted.
+- One person's mails never overtake each other. So one that the relay keeps putting off holds up their later ones, until it's given up after three days.
 - Mail that's held up is dropped if it's no longer true, such as news of an offer that has since been withdrawn. News that someone said no is always sent, even if they've been replaced.
 - An actor who is disabled or made a director leaves the roster. Their offers stay until they're withdrawn, and the board points them out.
 - A brief or a profile that hasn't been saved is kept on that device for that account, even after signing out, until it's saved, canceled or discarded.

@@ -57,6 +57,7 @@ Open http://127.0.0.1:8081. Whoever joins is an actor, and the admin makes direc
 - That the roster has just the actors who aren't disabled. The proofs start from the saved list of those who are off it.
 - That no other route and no mail tells an actor who else was considered. Scenes are played with a rival and without one, before her and after her, and her replies and mail are compared. The same is done for a director who shouldn't know which casting has taken a day.
 - That an actor's last mail agrees with their offer, and that a director isn't told of a confirmation after a pull-out has undone it, even if the relay was down or slow.
+- That one person's mails arrive in order, whether the relay is slow, down or refusing them.
 - Everything that the page shows, the rest of the mail, who can fetch a headshot, races, lost replies and crashes.
 
 A board for 4,000 actors who suit every part and are free on all of 62 days takes about 0.4 s, and the time goes with the roster's size. It's slower when few actors can play each age, since the parts then compete for them. Of some 20,000 briefs for twins and the like on random rosters, the slowest took just over a second. With triplets, on a roster that was made up to defeat the search, it has taken 20 s. A request is stopped at 30 s, and while "Fill the rest" is searching, everyone else's changes wait. test/large_roster.py runs easy and hard briefs.

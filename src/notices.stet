@@ -1,10 +1,12 @@
 // Mail about offers. Each is queued in the change that causes it, and sent afterward.
+import error { Verdict }
 import json { Json }
 import smtp
 import time { Date }
 import server/backend { Tx }
-import server/jobs
+import server/jobs { Job }
 import server/mail
+import server/rules
 import ../share/days
 import ../share/family { pounds }
 import ./account
@@ -24,8 +26,8 @@ data Notice {
 
 Notice is Json { is_saved = true }
 
-// What a notice takes for granted. Mail that's held up can be sent days late and in any order, so
-// it's dropped once that's no longer so.
+// What a notice takes for granted. Mail that's held up can be sent days late, so it's dropped once
+// that's no longer so.
 type Premise = are_out(offers: List<OfferKey>, day: Date) | has_no_part(casting_id: Text, day: Date)
 
 // This asks the indexes, since a job can't look inside an offer.
@@ -124,17 +126,49 @@ pub fn send_all() {
 
   // Someone's next notice mustn't overtake one that's on its way.
   options = jobs.Options { max_concurrent_per_owner: 1 }
-  Notices {}.run_calls(database, :one_peer, job => send(mailer, site_url, job), options)
+  Notices {}.run_calls(database, :one_peer, job => send_in_turn(mailer, site_url, job), options)
 }
 
-fn send(mailer: Mailer, site_url: Href, job: jobs.Job<Notice>) {
+// The queue lets a job pass one that has failed and is waiting for its next try. So any older
+// notices for the same person are sent from here first.
+fn send_in_turn(mailer: Mailer, site_url: Href, job: Job<Notice>) {
+  for older in waiting_for(job.value.user_id).filter(it => it.added_at < job.added_at) {
+    if try_send(mailer, site_url, older) is some(verdict) {
+      // One that's refused for good is given up at its own next try, and doesn't stop the rest.
+      if verdict is :give_up(_, _) { continue }
+      jobs.require_sent(verdict)
+    }
+
+    _ = database.change(rules.no_caller(), (_, tx) => Notices {}.cancel(edit tx, older))
+  }
+
+  if try_send(mailer, site_url, job) is some(verdict) { jobs.require_sent(verdict) }
+}
+
+// The oldest is first. The queue only shows someone's next job, so this takes them all off it, in
+// a change that isn't saved.
+fn waiting_for(user_id: Str) -> List<Job<Notice>> {
+  database.change(rules.no_caller(), (_, tx) => {
+    var waiting = List<Job<Notice>>()
+    while Notices {}.first_for(tx, user_id) is some(job) {
+      Notices {}.cancel(edit tx, job)
+      waiting.push(job)
+    }
+
+    tx.rollback()
+    waiting.sorted_by(job => job.added_at)
+  })
+}
+
+// Returns none if the notice is dropped.
+fn try_send(mailer: Mailer, site_url: Href, job: Job<Notice>) -> Verdict<Text>? {
   notice = job.value
-  if not notice.is_still_true(database.state()) { return }
-  member = database.members().get(notice.user_id) else return
+  if not notice.is_still_true(database.state()) { return none }
+  member = try database.members().get(notice.user_id)
 
   // A director's mail names actors, so it stops when they're no longer a director.
   if member.disabled or (notice.casting_id is not none and member.role < Role.director.rank()) {
-    return
+    return none
   }
 
   link: Href = if notice.casting_id is some(id) {
@@ -145,12 +179,10 @@ fn send(mailer: Mailer, site_url: Href, job: jobs.Job<Notice>) {
 
   message = smtp.Mail {
     sender: smtp.Mailbox { name: "Lamma", address: mailer.sender },
-    to: [
-      smtp.Mailbox { name: "", address: smtp.Address.parse_international(member.name) else return },
-    ],
+    to: [smtp.Mailbox { name: "", address: try smtp.Address.parse_international(member.name) }],
     subject: notice.subject,
     text: "{notice.text}\n\n{link}\n",
   }
 
-  jobs.require_sent(mail.try_send_smtp(mailer.relay, job.idempotency_key, message))
+  mail.try_send_smtp(mailer.relay, job.idempotency_key, message)
 }

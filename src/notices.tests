@@ -1,5 +1,8 @@
 import calls { Seen }
-import server/scenarios { Checkpoint, PeerResponse, checkpoint, last_as_reply, set_peer, wait }
+import server/scenarios {
+  Checkpoint, PeerResponse, checkpoint, close, last_as_reply, listen_at, set_peer, start, wait,
+  write,
+}
 import ./account { signed_in }
 import ./answering { latest_offer, reply }
 import ./main { play }
@@ -202,7 +205,39 @@ test "mails arrive once and in order, after any three spells of a bad relay" {
     }
 
     wait(30m)
-    expect since.outgoing_calls("MAIL mona@example.com").map(mail => Text(mail.body.lines()[0]))
+
+    // If the relay goes down while it has a mail, that's sent again under the same id, and
+    // mailboxes hide the copy.
+    sent = since.outgoing_calls("MAIL mona@example.com")
+    by_id = Map.of(sent, mail => (mail.header("Message-ID"), Text(mail.body.lines()[0])))
+    expect by_id.values()
       == List.filled_by(4, n => "There are new details for Mother in Take {n}, on Tue 9 Mar 2027.")
+  })
+}
+
+// Plays the relay by hand for one mail, and returns that mail.
+fn answer_a_mail(connection: Str, verdict: Str) -> Text {
+  var sent = ""
+  for line in ["220 hello", "250 ok", "250 ok", "250 ok", "354 go on"] {
+    sent = copy write(connection, "{line}\r\n", 2s)[0].body
+  }
+
+  _ = write(connection, "{verdict}\r\n", 1s)
+  close(connection)
+  sent
+}
+
+test "a held-up mail that the relay then refuses for good doesn't take the next one with it" {
+  play(() => {
+    agency = offered()
+    for name in ["Samia", "Omar"] { reply(agency, name, :decline) }
+    wait(1m)
+    start(["SMTP=127.0.0.1:2525"])
+    edit_brief(agency, it => { it.shoot.title = "Spam" })
+    wait(20m)
+    for connection in ["first", "second"] { listen_at(connection, 2525) }
+    edit_brief(agency, it => { it.shoot.title = "Suhoor" })
+    expect answer_a_mail("first", "554 5.6.0 bad content").contains("Mother in Spam")
+    expect answer_a_mail("second", "250 ok").contains("Mother in Suhoor")
   })
 }
