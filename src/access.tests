@@ -123,7 +123,7 @@ test "an actor can't tell that she was penciled in, or that anyone else was" wit
       () => agency.dina.post_call(picking),
     )
 
-    expect mail_to("laila", since).is_empty() and mail_to("mona", since).is_empty()
+    expect whole_mail_to("laila", since).is_empty() and whole_mail_to("mona", since).is_empty()
   })
 }
 
@@ -145,7 +145,7 @@ test "an actor can't tell that her part was offered to someone else first" with 
     agency.dina.send(Server.offering.send(agency.id, Seen.of(proposed)))
     reply(agency, "Mona", :accept)
     expect_refused_as_director(agency.actor("Mona"), agency.id, proposed)
-    expect mail_to("mona", since) == [mail_for("mona", "You have an offer", mothers_offer)]
+    expect whole_mail_to("mona", since) == [mail_for("mona", "You have an offer", mothers_offer)]
   })
 }
 
@@ -174,7 +174,7 @@ test "an actor can't tell that her part went to someone else once it was no long
       mail.push(mail_for("mona", "An offer has been withdrawn", text))
     }
 
-    expect mail_to("mona", since) == mail and mail_to("salma", since).is_empty()
+    expect whole_mail_to("mona", since) == mail and whole_mail_to("salma", since).is_empty()
   })
 }
 
@@ -197,7 +197,7 @@ test "a replacement can't tell who had her part before her, or how many did" wit
 
     offer_the_mother(agency, "Nadia")
     reply(agency, "Nadia", :accept)
-    expect mail_to("nadia", since) == [
+    expect whole_mail_to("nadia", since) == [
       mail_for("nadia", "You have an offer", mothers_offer),
       mail_for("nadia", "Your shoot is confirmed", "First iftar is confirmed for Tue 9 Mar 2027."),
     ]
@@ -205,7 +205,7 @@ test "a replacement can't tell who had her part before her, or how many did" wit
 }
 
 // Adds two actors who could take over from Mona.
-fn with_understudies(take agency: Agency) -> Agency {
+pub fn with_understudies(take agency: Agency) -> Agency {
   for name in ["Nadia", "Salma"] {
     agency.actors[name] = roster.actor(name, :woman, 40, 44, [9])
   }
@@ -221,14 +221,14 @@ fn end_monas_offer(agency: Agency, ending: Status) {
   agency.dina.send(Server.offering.withdraw(agency.id, Seen.of([hers])))
 }
 
-fn offer_the_mother(agency: Agency, name: Str) {
+pub fn offer_the_mother(agency: Agency, name: Str) {
   agency.pick(mother, name)
   agency.dina.send(Server.offering.send(agency.id, Seen.of(agency.board().proposal else never)))
 }
 
 // `two_worlds` doesn't compare mail, so each scene expects the very same mail in both worlds. This
 // gives every mail but the code for joining, and every line but its time, its id and its encoding.
-fn mail_to(name: Str, since: Checkpoint) -> List<List<Text>> {
+pub fn whole_mail_to(name: Str, since: Checkpoint) -> List<List<Text>> {
   wait(30s)
   sent =
     since.outgoing_calls("MAIL {name}@example.com").filter(it => not it.contains("Enter that code"))
@@ -240,7 +240,7 @@ fn mail_to(name: Str, since: Checkpoint) -> List<List<Text>> {
   })
 }
 
-fn mail_for(name: Str, subject: Str, text: Str) -> List<Text> {
+pub fn mail_for(name: Str, subject: Str, text: Str) -> List<Text> {
   [
     "MAIL {name}@example.com from app@example.com",
     "From: Lamma <app@example.com>",

@@ -3,6 +3,8 @@ import server/scenarios {
   Checkpoint, PeerResponse, checkpoint, close, last_as_reply, listen_at, set_peer, start, wait,
   write,
 }
+import ../share/family { Part }
+import ./access { mail_for, offer_the_mother, whole_mail_to, with_understudies }
 import ./account { signed_in }
 import ./answering { latest_offer, reply }
 import ./main { play }
@@ -33,7 +35,7 @@ test "actors are mailed their own offers, and nothing while they're only pencile
   })
 }
 
-test "everyone is told when the last actor accepts, and the director when one pulls out" {
+test "everyone is told when the last actor accepts, and when one pulls out" {
   play(() => {
     agency = offered()
     wait(30s)
@@ -47,7 +49,7 @@ test "everyone is told when the last actor accepts, and the director when one pu
     reply(agency, "Omar", :pull_out)
     expect mail_to("dina", since)
       == "Omar has pulled out of the part of Son in First iftar, on Tue 9 Mar 2027."
-    expect mail_to("mona", since) == ""
+    expect mail_to("mona", since) == no_longer_confirmed
   })
 }
 
@@ -76,11 +78,86 @@ test "a director who has become an actor isn't told who declined" {
   })
 }
 
-// ## Mail that's held up
+// ## A shoot that's no longer confirmed
 
-fn subjects_for(name: Str, since: Checkpoint) -> List<Text> {
+pub const no_longer_confirmed = "First iftar is no longer confirmed for Tue 9 Mar 2027. Your own offer stands, and still holds that day."
+
+pub fn subjects_for(name: Str, since: Checkpoint) -> List<Text> {
   since.outgoing_calls("MAIL {name}@example.com").map(mail => mail.header("Subject"))
 }
+
+// Samia, Mona and Omar have accepted, and have had their mail. Nadia could take over from Mona.
+pub fn all_accepted() -> Agency {
+  agency = with_understudies(offered())
+  for name in ["Samia", "Mona", "Omar"] { reply(agency, name, :accept) }
+  wait(30s)
+  agency
+}
+
+fn add_an_uncle(agency: Agency) {
+  edit_brief(agency, it => it.family.parts.push(Part {
+    ..it.family.parts[2],
+    id: 40,
+    name: "Uncle",
+  }))
+}
+
+fn cut_the_uncle(agency: Agency) {
+  edit_brief(agency, it => it.family.parts.retain(part => part.name != "Uncle"))
+}
+
+test "the rest of the cast are told once when someone pulls out, and not who it was" {
+  play(() => {
+    (agency, since) = (all_accepted(), checkpoint())
+    reply(agency, "Mona", :pull_out)
+    for name in ["samia", "omar"] {
+      expect whole_mail_to(name, since)
+        == [mail_for(name, "Your shoot is no longer confirmed", no_longer_confirmed)]
+    }
+
+    expect subjects_for("mona", since).is_empty()
+    expect subjects_for("dina", since) == ["A part is open again"]
+    reply(agency, "Omar", :pull_out)
+    expect mail_to("samia", since) == no_longer_confirmed
+  })
+}
+
+test "the cast are told when a part is added and when it's cut, and then only of their withdrawal" {
+  play(() => {
+    (agency, cast) = (all_accepted(), ["samia", "mona", "omar"])
+    var since = checkpoint()
+    add_an_uncle(agency)
+    for name in cast { expect mail_to(name, since) == no_longer_confirmed }
+    since = checkpoint()
+    cut_the_uncle(agency)
+    for name in cast {
+      expect mail_to(name, since) == "First iftar is confirmed for Tue 9 Mar 2027."
+    }
+
+    since = checkpoint()
+    withdraw_all(agency)
+    wait(30s)
+    for name in cast {
+      expect subjects_for(name, since) == ["An offer has been withdrawn"]
+    }
+  })
+}
+
+test "an actor isn't told that a shoot is no longer confirmed once it's confirmed again" {
+  play(() => {
+    (agency, since) = (all_accepted(), checkpoint())
+    set_peer("smtp", :down)
+    reply(agency, "Mona", :pull_out)
+    wait(each(1s, 20m))
+    offer_the_mother(agency, "Nadia")
+    reply(agency, "Nadia", :accept)
+    set_peer("smtp", :ok)
+    wait(30m)
+    expect subjects_for("samia", since) == ["Your shoot is confirmed"]
+  })
+}
+
+// ## Mail that's held up
 
 fn offer_again(agency: Agency) {
   agency.dina.send(Server.offering.send(agency.id, Seen.of(agency.board().proposal else never)))
