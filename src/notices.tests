@@ -8,7 +8,7 @@ import ./access { mail_for, offer_the_mother, whole_mail_to, with_understudies }
 import ./account { signed_in }
 import ./answering { latest_offer, reply }
 import ./main { play }
-import ./offering { edit_brief, line_up, offered, statuses, withdraw_all }
+import ./offering { SentOffer, edit_brief, line_up, offered, sent, statuses, withdraw_all }
 import ./people { id_of }
 import ./picking { Agency }
 
@@ -317,4 +317,70 @@ test "a held-up mail that the relay then refuses for good doesn't take the next 
     expect answer_a_mail("first", "554 5.6.0 bad content").contains("Mother in Spam")
     expect answer_a_mail("second", "250 ok").contains("Mother in Suhoor")
   })
+}
+
+// ## Nobody is left believing in a shoot that isn't confirmed
+
+type Turn = add_or_cut_uncle | mother_pulls_out | withdraw_mother | withdraw_everyone | recast
+
+// With the relay down, no mail gets through until after the last turn.
+test "after any three turns, the cast have been told just once that a shoot isn't confirmed" {
+  set_time_limit(5m)
+  turns = List.filled_by(3, _ => Turn.all[each(0..Turn.all.size)])
+  is_relay_down = each(false, true)
+  play(() => {
+    (outset, agency) = (checkpoint(), all_accepted())
+    if is_relay_down { set_peer("smtp", :down, optional: true) }
+
+    // `owed` has the offers whose actors should be told, when mail next gets through.
+    var since = checkpoint(), owed = List<SentOffer>()
+    for i, turn in turns {
+      was_confirmed = is_confirmed(agency)
+      take_turn(agency, turn)
+      (held, is_still_on) = (sent(agency), is_confirmed(agency))
+      owed = held.filter(it => not is_still_on and (was_confirmed or owed.has(it)))
+      if is_relay_down and i < turns.size - 1 { continue }
+
+      set_peer("smtp", :ok, optional: true)
+      wait(if is_relay_down { 5m } else { 30s })
+      for name, _ in agency.actors {
+        expect subjects_for(name.lower_ascii(), since)
+            .count(it => it == "Your shoot is no longer confirmed")
+          == owed.count(it => it.actor_name == name)
+      }
+
+      for it in held {
+        last_heard = subjects_for(it.actor_name.lower_ascii(), outset).last()
+        expect (last_heard == "Your shoot is confirmed") == is_still_on
+      }
+
+      since = checkpoint()
+      owed.clear()
+    }
+  })
+}
+
+fn is_confirmed(agency: Agency) -> Bool {
+  agency.board().seats.all(seat => seat.offer?.status == :accepted)
+}
+
+// A turn that can't be taken is skipped.
+fn take_turn(agency: Agency, turn: Turn) {
+  seats = agency.board().seats
+  match turn {
+    :add_or_cut_uncle => if seats.size == 3 { add_an_uncle(agency) } else { cut_the_uncle(agency) }
+    :mother_pulls_out => if seats[1].offer is some(hers) {
+      reply(agency, hers.actor_name, :pull_out)
+    }
+    :withdraw_mother => if seats[1].offer is some(hers) {
+      agency.dina.send(Server.offering.withdraw(agency.id, Seen.of([copy hers])))
+    }
+    :withdraw_everyone => withdraw_all(agency)
+    :recast => {
+      _ = agency.dina.post_call(Server.picking.fill_the_rest(agency.id))
+      proposed = agency.board().proposal else return
+      offer_again(agency)
+      for it in proposed.offers { reply(agency, it.actor_name, :accept) }
+    }
+  }
 }
