@@ -6,8 +6,7 @@
 3. **May an actor see who plays the other parts?** We say no. Someone who has seen the cast may later be offered one of those parts, and would then know who had it before. An actor who has accepted is only told whether the whole shoot is confirmed.
 4. **Do directors share castings?** We say no. Each sees their own, and admins see all of them.
 5. **Should an offer end when its actor is disabled or made a director?** We leave it for the director to withdraw, and only the board points it out. So a shoot can be confirmed, and mailed as confirmed, with an actor who has been disabled. And an actor who is made an admin keeps their part, and can then see who else was considered for it. We could withdraw their offers instead.
-6. **Should the cast be told when a confirmed shoot stops being confirmed?** We mail only the director when someone pulls out, and only its actor when an offer is withdrawn. The others' pages change, but their last mail still says that it's confirmed. We could mail them, without saying who left.
-7. **May a headshot keep the location that a camera saved in it?** It does, and the profile screen warns of that. So every director may learn where an actor lives. We could strip it with extra/exif, which this copy of Stet leaves out.
+6. **May a headshot keep the location that a camera saved in it?** It does, and the profile screen warns of that. So every director may learn where an actor lives. We could strip it with extra/exif, which this copy of Stet leaves out.
 
 ## Rules that must always hold
 
@@ -28,6 +27,7 @@
 8. Nothing is offered, answered or withdrawn once its day has passed.
 9. Only an actor can change their profile, their headshot or their free days.
 10. While an actor holds a part, they can't take back its day, or change their profile so that they couldn't play it. They decline or pull out first.
+11. Once mail has got through, no actor who holds a part was last told that its shoot is confirmed, when it isn't.
 
 ## Other rules that a user would notice
 - Days begin and end in Cairo. An offer can be made or answered until the end of its day, and one that never was answered then shows as "Not answered".
@@ -42,6 +42,7 @@
 - While offers are out, the day and the offered parts are fixed, and the casting can't be deleted. The rest of the brief can change if the offered ages still fit. A new title, client, place, call time or note is mailed to the actors, whose answers stand.
 - Once a shoot's day has passed, its casting can only be copied or deleted. Its actors keep their offers as a record.
 - Actors are mailed when they get an offer, when it's withdrawn and when the shoot is confirmed. The director is mailed when someone says no, and when everyone has accepted.
+- When a shoot stops being confirmed, each actor who still holds a part in it is mailed once. That names no other actor, no other part and no cause. If it's held up, it's dropped once the shoot is confirmed again or their own offer has ended.
 - One person's mails never overtake each other. So one that the relay keeps putting off holds up their later ones, until it's given up after three days.
 - Mail that's held up is dropped if it's no longer true, such as news of an offer that has since been withdrawn. News that someone said no is always sent, even if they've been replaced.
 - An actor who is disabled or made a director leaves the roster. Their offers stay until they're withdrawn, and the board points them out.

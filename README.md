@@ -57,6 +57,7 @@ Open http://127.0.0.1:8081. Whoever joins is an actor, and the admin makes direc
 - That the roster has just the actors who aren't disabled. The proofs start from the saved list of those who are off it.
 - That no other route and no mail tells an actor who else was considered. Scenes are played with a rival and without one, before her and after her, and her replies and mail are compared. The same is done for a director who shouldn't know which casting has taken a day.
 - That an actor's last mail agrees with their offer, and that a director isn't told of a confirmation after a pull-out has undone it, even if the relay was down or slow.
+- That the cast is told just once when a shoot stops being confirmed, and that their last mail says it's confirmed only if it is. Every run of three changes is played, with the relay up and with it down.
 - That one person's mails arrive in order, whether the relay is slow, down or refusing them.
 - Everything that the page shows, the rest of the mail, who can fetch a headshot, races, lost replies and crashes.
 

@@ -86,11 +86,12 @@ export mutation answer(
   }
 
   today = cairo.today(tx.now)
-  placed = with_answer(access.own_offer(db, user, seen.value.number), seen, answer, today)
+  own = access.own_offer(db, user, seen.value.number)
+  (placed, was_confirmed) = (with_answer(own, seen, answer, today), db.is_confirmed(own.offer))
   db.put_offer(placed)
   proof promises.offer_edits_are_sound(old db, db, today)
   if placed.offer.status.is_turned_down() { notices.turned_down(db, edit tx, placed) }
-  if db.is_confirmed(placed.offer) { notices.confirmed(db, edit tx, placed) }
+  notices.confirmation(db, edit tx, placed, was_confirmed)
 }
 
 // This isn't given the State, so a refusal can only depend on the actor's own offer.

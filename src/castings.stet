@@ -119,9 +119,9 @@ fn update_offers(edit db: State, edit tx: Tx, held: [Placed], brief: Brief) {
     proof promises.edits_one_more(old db, so_far, db, held, was, placed)
     if brief.shoot != was.offer.shoot { notices.shoot_changed(edit tx, placed) }
 
-    // Writing out the one part that was open confirms the rest.
-    if i == 0 and not db.is_confirmed(was.offer) and db.is_confirmed(placed.offer) {
-      notices.confirmed(db, edit tx, placed)
+    // Writing out the one part that was open confirms the rest, and adding a part undoes that.
+    if i == 0 {
+      notices.confirmation(db, edit tx, placed, was_confirmed: db.is_confirmed(was.offer))
     }
   }
 }

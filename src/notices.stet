@@ -28,17 +28,34 @@ Notice is Json { is_saved = true }
 
 // What a notice takes for granted. Mail that's held up can be sent days late, so it's dropped once
 // that's no longer so.
-type Premise = are_out(offers: List<OfferKey>, day: Date) | has_no_part(casting_id: Text, day: Date)
+type Premise =
+  | are_out(offers: List<OfferKey>, day: Date)
+  | has_no_part(casting_id: Text, day: Date)
+  | is_confirmed(casting_id: Text, offers: List<OfferKey>, day: Date)
+  | is_unconfirmed(casting_id: Text, offer: OfferKey, day: Date)
 
 // This asks the indexes, since a job can't look inside an offer.
 fn Notice.is_still_true(self, db: State) -> Bool {
   match @premise else return true {
-    :are_out(offers, day) => offers.all(key => held_by(db, key.0, day).has(key))
+    :are_out(offers, day) => are_out(db, offers, day)
+    :is_confirmed(casting_id, offers, day) =>
+      are_out(db, offers, day) and all_have_accepted(db, casting_id)
+    :is_unconfirmed(casting_id, offer, day) =>
+      are_out(db, [copy offer], day) and not all_have_accepted(db, casting_id)
     :has_no_part(casting_id, day) => {
       castings_offers = db.offers.all_with_key(it => it.casting, casting_id).keys()
       not held_by(db, @user_id, day).any(key => castings_offers.has(key))
     }
   }
+}
+
+fn are_out(db: State, offers: [OfferKey], day: Date) -> Bool {
+  offers.all(key => held_by(db, key.0, day).has(key))
+}
+
+fn all_have_accepted(db: State, casting_id: Str) -> Bool {
+  accepted = db.offers.count_by(it => it.accepted, casting_id)
+  db.offers.count_by(it => it.family_size, (casting_id, accepted)) > 0
 }
 
 fn held_by(db: State, actor_id: Str, day: Date) -> List<OfferKey> {
@@ -110,14 +127,32 @@ pub fn turned_down(db: State, edit tx: Tx, placed: Placed) {
   )
 }
 
-// `placed` is any one of the family's offers, all of which have been accepted.
-pub fn confirmed(db: State, edit tx: Tx, placed: Placed) {
+// Call this after a change to a family's offers, with any one that has changed.
+pub fn confirmation(db: State, edit tx: Tx, placed: Placed, was_confirmed: Bool) {
+  match (was_confirmed, db.is_confirmed(placed.offer)) {
+    (false, true) => now_confirmed(db, edit tx, placed)
+    (true, false) => now_unconfirmed(db, edit tx, placed)
+    else => {}
+  }
+}
+
+fn now_confirmed(db: State, edit tx: Tx, placed: Placed) {
   (terms, subject) = (placed.offer.terms, "Your shoot is confirmed")
   text = "{placed.offer.shoot.title} is confirmed for {days.long(terms.day)}."
   accepted = db.offers.all_with_key(it => it.accepted, terms.casting_id).keys()
-  premise = Premise.are_out(accepted, terms.day)
+  premise = Premise.is_confirmed(terms.casting_id, accepted, terms.day)
   for key in accepted { tell(edit tx, key.0, subject, text, copy premise) }
   tell(edit tx, terms.director_id, subject, text, premise, terms.casting_id)
+}
+
+// Anyone whose own offer ends later in the same change has this dropped by its premise.
+fn now_unconfirmed(db: State, edit tx: Tx, placed: Placed) {
+  (terms, title) = (placed.offer.terms, placed.offer.shoot.title)
+  text = "{title} is no longer confirmed for {days.long(terms.day)}. Your own offer stands, and still holds that day."
+  for key in db.offers.all_with_key(it => it.accepted, terms.casting_id).keys() {
+    premise = Premise.is_unconfirmed(terms.casting_id, key, terms.day)
+    tell(edit tx, key.0, "Your shoot is no longer confirmed", text, premise)
+  }
 }
 
 // Sends the notices until the server stops. account_mail logs what's wrong with the settings.
@@ -160,10 +195,18 @@ fn waiting_for(user_id: Str) -> List<Job<Notice>> {
   })
 }
 
+// Whether its shoot has since been confirmed and undone again, which a newer notice tells them.
+fn is_superseded(job: Job<Notice>) -> Bool {
+  notice = job.value
+  notice.premise is some(:is_unconfirmed(_, _, _))
+    and waiting_for(notice.user_id)
+      .any(it => it.added_at > job.added_at and it.value.premise == notice.premise)
+}
+
 // Returns none if the notice is dropped.
 fn try_send(mailer: Mailer, site_url: Href, job: Job<Notice>) -> Verdict<Text>? {
   notice = job.value
-  if not notice.is_still_true(database.state()) { return none }
+  if is_superseded(job) or not notice.is_still_true(database.state()) { return none }
   member = try database.members().get(notice.user_id)
 
   // A director's mail names actors, so it stops when they're no longer a director.

@@ -157,6 +157,22 @@ test "an actor isn't told that a shoot is no longer confirmed once it's confirme
   })
 }
 
+test "a confirmation that's held up is dropped once a part has been added" {
+  play(() => {
+    agency = offered()
+    wait(30s)
+    since = checkpoint()
+    set_peer("smtp", :down)
+    for name in ["Samia", "Mona", "Omar"] { reply(agency, name, :accept) }
+    add_an_uncle(agency)
+    wait(20m)
+    set_peer("smtp", :ok)
+    wait(30m)
+    expect subjects_for("samia", since) == ["Your shoot is no longer confirmed"]
+    expect subjects_for("dina", since).is_empty()
+  })
+}
+
 // ## Mail that's held up
 
 fn offer_again(agency: Agency) {
@@ -368,7 +384,11 @@ fn is_confirmed(agency: Agency) -> Bool {
 fn take_turn(agency: Agency, turn: Turn) {
   seats = agency.board().seats
   match turn {
-    :add_or_cut_uncle => if seats.size == 3 { add_an_uncle(agency) } else { cut_the_uncle(agency) }
+    :add_or_cut_uncle => if seats.get(3) is some(uncle) {
+      if uncle.offer is none { cut_the_uncle(agency) }
+    } else {
+      add_an_uncle(agency)
+    }
     :mother_pulls_out => if seats[1].offer is some(hers) {
       reply(agency, hers.actor_name, :pull_out)
     }

@@ -40,14 +40,20 @@ pub data OfferIndexes {
   casting: store.Index<Text>,
   accepted: store.Index<Text>,
   held_day: store.Index<(Text, Date)>,
+  family_size: store.Index<(Text, Int)>,  // of a casting's accepted offers
 }
 
 pub OfferIndexes is store.Indexes<OfferKey, Private<Offer>> {
   fn add_keys(edit self, key: OfferKey, stored: Private<Offer>) {
     offer = stored.read_for_index(@casting)
     (casting_id, day, status) = (copy offer.terms.casting_id, offer.terms.day, offer.status)
+    family_size = offer.family_size
     @casting.add(casting_id)
-    if status is :accepted { @accepted.add(casting_id) }
+    if status is :accepted {
+      @accepted.add(casting_id)
+      @family_size.add((casting_id, family_size))
+    }
+
     if status.holds_day { @held_day.add((key.0, day)) }
   }
 }

@@ -225,9 +225,11 @@ fn withdraw_offers(edit db: State, edit tx: Tx, held: [Placed]) {
     invariant promises.edits_only(old db, db, held)
 
     withdrawn = Placed { ..placed, offer: Offer { ..placed.offer, status: :withdrawn } }
+    was_confirmed = db.is_confirmed(placed.offer)
     spec so_far = db
     db.put_offer(withdrawn)
     proof promises.edits_one_more(old db, so_far, db, held, placed, withdrawn)
     notices.offer_withdrawn(edit tx, placed)
+    notices.confirmation(db, edit tx, withdrawn, was_confirmed)
   }
 }

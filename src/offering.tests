@@ -125,7 +125,9 @@ test "offers are sent once, even if the server crashes or its disk fails" {
 
 // ## Once offers are out
 
-pub fn sent(agency: Agency) -> List<SentOffer> { agency.board().seats.filter_map(seat => seat.offer) }
+pub fn sent(agency: Agency) -> List<SentOffer> {
+  agency.board().seats.filter_map(seat => seat.offer)
+}
 
 pub fn withdraw_all(agency: Agency) {
   agency.dina.send(Server.offering.withdraw(agency.id, Seen.of(sent(agency))))
