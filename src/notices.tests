@@ -15,7 +15,7 @@ import ./picking { Agency }
 with scenarios
 
 // The first line of the one mail that someone has been sent, or "" if there's been none.
-fn mail_to(name: Str, since: Checkpoint) -> Text {
+pub fn mail_to(name: Str, since: Checkpoint) -> Text {
   wait(30s)
   sent = since.outgoing_calls("MAIL {name}@example.com")
   expect sent.size <= 1

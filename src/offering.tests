@@ -30,7 +30,7 @@ pub fn offered() -> Agency {
 }
 
 // The same actors, with another director who is casting the same brief.
-fn rival_of(agency: Agency) -> Agency {
+pub fn rival_of(agency: Agency) -> Agency {
   tarek = director("Tarek")
   Agency { ..agency, dina: tarek, id: tarek.send(Server.castings.create(iftar("Suhoor"))) }
 }

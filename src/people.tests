@@ -1,8 +1,17 @@
+import calls { Seen }
 import test_tabs { open_tab }
-import server/scenarios { TestClient, anonymous, checkpoint }
+import time
+import server/scenarios { TestClient, anonymous, checkpoint, wait }
+import ./access { offer_the_mother, with_understudies }
 import ./account { mailed_code, signed_in }
+import ./answering { latest_offer, reply }
+import ./castings { director, mother }
+import ./free_days { march }
 import ./main { play }
+import ./notices { all_accepted, mail_to, no_longer_confirmed, subjects_for }
+import ./offering { line_up, offered, rival_of, statuses }
 import ./people
+import ./picking { Agency }
 import ./reset
 import ./roles { Role }
 
@@ -59,5 +68,109 @@ test "an admin can disable another, even the first, but not themselves" with sce
     ann.send(Server.people.set_disabled(id_of(ann, "admin"), true))
     expect first.send(Server.people.list()) fails e and e.kind is :signed_out
     expect ann.send(Server.people.set_disabled(ann_id, true)) fails e and e.kind is :forbidden
+  })
+}
+
+// ## Leaving the roster
+
+const monas_withdrawal = "The offer of Mother in First iftar, on Tue 9 Mar 2027, has been withdrawn. It no longer holds that day."
+
+fn disable(staff: TestClient, name: Str) {
+  staff.send(Server.people.set_disabled(id_of(staff, name), true))
+}
+
+test "a disabled actor's part is open again, and enabling her brings no offer back" with scenarios {
+  play(() => {
+    agency = offered()
+    for name in ["Samia", "Mona"] { reply(agency, name, :accept) }
+    wait(30s)
+    since = checkpoint()
+    disable(agency.dina, "Mona")
+    expect statuses(agency) == ["accepted", "-", "waiting"]
+    expect agency.board().seats[1].actor is none
+    expect mail_to("mona", since) == monas_withdrawal
+    expect subjects_for("dina", since) == ["A part is open again"]
+    expect mail_to("dina", since)
+      == "Mona has left the roster, and no longer has the part of Mother in First iftar, on Tue 9 Mar 2027."
+
+    reply(agency, "Omar", :accept)
+    expect mail_to("samia", since) == "" and not latest_offer(agency, "Omar").is_confirmed
+
+    agency.dina.send(Server.people.set_disabled(id_of(agency.dina, "Mona"), false))
+    mona = signed_in("mona")
+    expect mona.send(Server.answering.mine()).map(it => it.details.status) == [:withdrawn]
+    expect agency.board(mother).candidates.map(it => (it.card.name, it.days))
+      == [("Mona", [march(9)])]
+    offer_the_mother(agency, "Mona")
+    expect statuses(agency) == ["accepted", "waiting", "accepted"]
+  })
+}
+
+// Mona has accepted Dina's offer for the 9th, and has one from Tarek waiting for the 8th.
+fn offered_twice() -> (Agency, Agency) {
+  agency = offered()
+  reply(agency, "Mona", :accept)
+  rival = rival_of(agency)
+  rival.dina.send(Server.offering.send(rival.id, Seen.of(line_up(rival, 8))))
+  wait(30s)
+  (agency, rival)
+}
+
+const only_an_admin =
+  "They hold a part in a casting that isn't yours, so only an admin can disable them."
+
+test "only an admin can disable an actor who holds a part in another director's casting"
+    with scenarios {
+  play(() => {
+    ((agency, rival), since) = (offered_twice(), checkpoint())
+    for staff in [agency.dina, rival.dina] {
+      expect disable(staff, "Mona") fails e and e.kind is :forbidden and e.message == only_an_admin
+    }
+
+    expect signed_in("mona").send(Server.answering.mine()).map(it => it.details.status)
+      == [:waiting, :accepted]
+    expect mail_to("mona", since) == "" and mail_to("dina", since) == ""
+
+    disable(signed_in("admin"), "Mona")
+    for it in [agency, rival] { expect statuses(it) == ["waiting", "-", "waiting"] }
+    expect mail_to("dina", since).ends_with("Mother in First iftar, on Tue 9 Mar 2027.")
+    expect mail_to("tarek", since).ends_with("Mother in Suhoor, on Mon 8 Mar 2027.")
+    expect subjects_for("mona", since) == List.filled(2, "An offer has been withdrawn")
+  })
+}
+
+test "a replacement who is made a director or an admin loses her part" with scenarios {
+  role = each(Role.admin, Role.director)
+  play(() => {
+    (agency, admin) = (with_understudies(offered()), signed_in("admin"))
+    reply(agency, "Mona", :decline)
+    offer_the_mother(agency, "Nadia")
+    for name in ["Samia", "Nadia", "Omar"] { reply(agency, name, :accept) }
+    wait(30s)
+    since = checkpoint()
+    admin.send(Server.people.set_role(id_of(admin, "Nadia"), role))
+    expect latest_offer(agency, "Nadia").details.status is :withdrawn
+    expect mail_to("nadia", since) == monas_withdrawal
+    for name in ["samia", "omar"] { expect mail_to(name, since) == no_longer_confirmed }
+    expect subjects_for("dina", since) == ["A part is open again"]
+  })
+}
+
+fn wait_until(utc: Str) {
+  wait((time.parse(utc) else never) - (Moment.checked_from_ms(checkpoint().at) else never))
+}
+
+test "an offer is withdrawn until midnight in Cairo on its day, and then stays as the record"
+    with scenarios {
+  is_late = each(false, true)
+  play(() => {
+    (agency, tarek, admin) = (all_accepted(), director("Tarek"), signed_in("admin"))
+    wait_until(if is_late { "2027-03-09T22:01:00Z" } else { "2027-03-09T21:59:00Z" })
+    since = checkpoint()
+    disable(if is_late { tarek } else { admin }, "Mona")
+    wait(30s)
+    expect agency.board().history.first_where(it => it.actor_name == "Mona")?.status
+      == if is_late { :accepted } else { :withdrawn }
+    expect since.outgoing_calls("MAIL").size == if is_late { 0 } else { 4 }
   })
 }
