@@ -140,6 +140,7 @@ pub spec fn Caller.of(user: User) -> Caller { Caller { id: user.id, role: user.r
 
 pub spec fn are_kept(before: State, after: State, caller: Caller, today: Date) -> Bool {
   only_directors_edit(before, after, caller)
+    and leavers_hold_nothing(before, after, today)
     and if is_sound(before, today) {
       is_sound(after, today)
         and offers_move_properly(before, after, caller, today)
@@ -152,6 +153,15 @@ pub spec fn only_directors_edit(before: State, after: State, caller: Caller) -> 
     identical(before.castings.row(id), after.castings.row(id))
       or ((before.castings.row(id) is none or directs(before, caller, id))
         and (after.castings.row(id) is none or directs(after, caller, id)))
+  }
+}
+
+// Nobody who leaves the roster is left holding a part that's still to be shot.
+pub spec fn leavers_hold_nothing(before: State, after: State, today: Date) -> Bool {
+  every key: OfferKey {
+    if before.unlisted.row(key.0) is none and after.unlisted.row(key.0) is not none {
+      if held_at(after, key) is some(terms) { terms.day < today }
+    }
   }
 }
 
