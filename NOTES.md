@@ -5,15 +5,14 @@
 2. **What happens to the rest of a family when one actor declines?** We keep their offers, with the day and the playing ages that they were offered, and the replacement has to fit those. To change someone's age, the director withdraws their offer and makes another.
 3. **May an actor see who plays the other parts?** We say no. Someone who has seen the cast may later be offered one of those parts, and would then know who had it before. An actor who has accepted is only told whether the whole shoot is confirmed.
 4. **Do directors share castings?** We say no. Each sees their own, and admins see all of them.
-5. **Should an offer end when its actor is disabled or made a director?** We leave it for the director to withdraw, and only the board points it out. So a shoot can be confirmed, and mailed as confirmed, with an actor who has been disabled. And an actor who is made an admin keeps their part, and can then see who else was considered for it. We could withdraw their offers instead.
-6. **May a headshot keep the location that a camera saved in it?** It does, and the profile screen warns of that. So every director may learn where an actor lives. We could strip it with extra/exif, which this copy of Stet leaves out.
+5. **May a headshot keep the location that a camera saved in it?** It does, and the profile screen warns of that. So every director may learn where an actor lives. We could strip it with extra/exif, which this copy of Stet leaves out.
 
 ## Rules that must always hold
 
 ### Who may see and do what
 - **A visitor** can join, sign in or reset a password, and sees nothing else. Whoever joins is an actor.
 - **An actor** sees and changes their own profile, headshot and free days, and sees and answers their own offers. They see no casting, and nothing about any other actor. Being penciled in is never shown to them.
-- **A director** sees the roster of actors, and runs their own castings. They can tell that an actor's day is taken, but not by which casting, unless it's theirs. They can invite actors and disable them.
+- **A director** sees the roster of actors, and runs their own castings. They can tell that an actor's day is taken, but not by which casting, unless it's theirs. They can invite actors, and disable any who hold no part, for today or later, in someone else's casting.
 - **An admin** is a director who can also run anyone's casting, and give out roles.
 
 ### What is never allowed
@@ -22,12 +21,13 @@
 3. A family is offered only for a day on which all of its actors are free.
 4. Nobody holds two parts on one day, whether in one family or in two, and no part is on offer to two actors.
 5. Actors never see who else was considered for their part.
-6. Only the actor can accept or decline an offer, and only the casting's director or an admin can make or withdraw one.
+6. Only the actor can accept or decline an offer, and only the casting's director or an admin can make or withdraw one, even by disabling someone.
 7. The part, the day, the playing age and the fee of an offer never change.
 8. Nothing is offered, answered or withdrawn once its day has passed.
 9. Only an actor can change their profile, their headshot or their free days.
 10. While an actor holds a part, they can't take back its day, or change their profile so that they couldn't play it. They decline or pull out first.
 11. Once mail has got through, no actor who holds a part was last told that its shoot is confirmed, when it isn't.
+12. Nobody who leaves the roster is left holding a part that's still to be shot.
 
 ## Other rules that a user would notice
 - Days begin and end in Cairo. An offer can be made or answered until the end of its day, and one that never was answered then shows as "Not answered".
@@ -44,8 +44,11 @@
 - Actors are mailed when they get an offer, when it's withdrawn and when the shoot is confirmed. The director is mailed when someone says no, and when everyone has accepted.
 - When a shoot stops being confirmed, each actor who still holds a part in it is mailed once. That names no other actor, no other part and no cause. If it's held up, it's dropped once the shoot is confirmed again or their own offer has ended.
 - One person's mails never overtake each other. So one that the relay keeps putting off holds up their later ones, until it's given up after three days.
-- Mail that's held up is dropped if it's no longer true, such as news of an offer that has since been withdrawn. News that someone said no is always sent, even if they've been replaced.
-- An actor who is disabled or made a director leaves the roster. Their offers stay until they're withdrawn, and the board points them out.
+- Mail that's held up is dropped if it's no longer true, such as news of an offer that has since been withdrawn. News that someone said no or left the roster is always sent, even if they've been replaced.
+- An actor who is disabled, or made a director or an admin, leaves the roster. That withdraws their waiting and accepted offers for today or later, and leaves those parts open with nobody penciled in. Each casting's director is mailed that they've left.
+- Putting someone back on the roster brings no offer back, but they can be offered the same part again.
+- Offers that an earlier release left with people who are off the roster stay until they're withdrawn, whatever else is done to those accounts. The board points them out.
+- Someone who is disabled is mailed only of a withdrawal, or that a shoot in which they still hold a part is no longer confirmed.
 - A brief or a profile that hasn't been saved is kept on that device for that account, even after signing out, until it's saved, canceled or discarded.
 - A headshot is up to 3 MB, and directors get the file as it was sent.
 - Calendars begin the week on Saturday. They mark Ramadan by calculation, which can be a day out, and that has no effect on casting.

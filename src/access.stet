@@ -8,7 +8,7 @@ import ../share/profile { Profile }
 import ./account
 import ./offer { Offer, OfferKey, Placed, Terms }
 import ./photos { Photo }
-import ./promises { casting_at, held_at, holds_a_part, is_free, offer_at }
+import ./promises { Caller, casting_at, held_at, holds_a_part, is_free, offer_at }
 import ./roles { Role }
 import ./state { Casting, Headshot, State }
 
@@ -226,6 +226,10 @@ pub fn casting(db: State, user: User, id: Str) -> OpenCasting {
 
 // The newest are first.
 pub fn castings(db: State, user: User) -> List<OpenCasting> {
+  claim if succeeds {
+    every open in result { promises.directs(db, Caller.of(user), open.id) }
+  }
+
   check_is_director(user)
   ids = if is_admin(user) {
     db.castings.all().keys()
@@ -317,4 +321,61 @@ pub fn OpenCasting.check_not_over(self, db: State, today: Date) {
   if @is_over(db, today) {
     fail calls.invalid("This shoot's day has passed, so it can't be changed.")
   }
+}
+
+// The list has every offer that this actor holds from `today` on.
+pub spec fn has_all_still_held(list: [Placed], db: State, actor_id: Str, today: Date) -> Bool {
+  every key: OfferKey {
+    if key.0 == actor_id and held_at(db, key) is some(terms) and terms.day >= today {
+      any it in list { it.actor_id == key.0 and it.number == key.1 }
+    }
+  }
+}
+
+// They're out, they're this actor's, they haven't been shot, and the user may withdraw them.
+pub spec fn may_end(list: [Placed], db: State, user: User, actor_id: Str, today: Date) -> Bool {
+  promises.are_out(list, db) and every it in list {
+    it.actor_id == actor_id
+      and it.offer.terms.day >= today
+      and promises.directs(db, Caller.of(user), it.offer.terms.casting_id)
+  }
+}
+
+// The offers that are withdrawn if this user takes someone off the roster. It fails if any of them
+// isn't theirs to withdraw.
+pub fn offers_at_stake(db: State, user: User, actor_id: Str, today: Date) -> List<Placed> {
+  claim if succeeds { may_end(result, db, user, actor_id, today) }
+  claim if succeeds and promises.is_sound(db, today) and db.unlisted.row(actor_id) is none {
+    has_all_still_held(result, db, actor_id, today)
+  }
+
+  check_is_director(user)
+  if db.unlisted.has(actor_id) { return [] }
+  var ending = List<Placed>()
+  for open in castings(db, user) {
+    invariant may_end(ending, db, user, actor_id, today)
+
+    held = open.held_offers(db)
+    ending.append(held.filter(it => it.actor_id == actor_id and it.offer.terms.day >= today))
+  }
+
+  // An actor can't take back a day that they hold, so it's among their free days.
+  taken_days =
+    db.free_days_of(actor_id).filter(day => day >= today and db.holds_a_part(actor_id, day))
+  if not taken_days.all(day => ending.any(it => it.offer.terms.day == day)) {
+    fail calls.forbidden(
+      "They hold a part in a casting that isn't yours, so only an admin can disable them."
+    )
+  }
+
+  prove if promises.is_sound(db, today) {
+    every key: OfferKey {
+      if key.0 == actor_id and held_at(db, key) is some(terms) and terms.day >= today {
+        taken_days.has(terms.day)
+      }
+    }
+  }
+
+  prove every it in ending { held_at(db, (actor_id, it.number)) == it.offer.terms }
+  ending
 }

@@ -62,7 +62,7 @@ export mutation update(
   check_offers_still_fit(brief, held.map(it => it.offer.terms))
   update_offers(edit db, edit tx, held, brief)
   spec (caller, updated) = (Caller.of(user), db)
-  proof promises.directors_edit_keeps_them(old db, db, held, id, caller, today)
+  proof promises.directors_edit_keeps_them(old db, db, held, caller, today)
   open.casting.brief = brief
   open.casting.picks.retain((part_id, _) => brief.family.position_of(part_id) is not none)
   if open.casting.day is some(day) and not brief.period.has(day) { open.casting.day = none }

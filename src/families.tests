@@ -7,6 +7,7 @@ import server/scenarios { TestClient }
 import ../share/brief { Brief, Period, Shoot }
 import ../share/family { Gap }
 import ../share/profile { Gender, Profile }
+import ./account { signed_in }
 import ./answering { Answer }
 import ./castings { ages, director }
 import ./free_days { march }
@@ -320,6 +321,29 @@ fn Trial.end_or_accept_an_offer(edit self, casting: Int) {
   @model.offers[at].status = status
 }
 
+// A director can do this unless the actor holds a part in the other's casting. Half of those who
+// leave come straight back.
+fn Trial.disable_an_actor(edit self) {
+  actor = @rng.choice(@model.offers.filter(it => it.is_out()))?.actor else return
+  (casting, id) = (@rng.below(2), copy @actor_ids[actor])
+  is_allowed =
+    @model.offers.all(it => it.actor != actor or not it.is_out() or it.casting == casting)
+  reply = @agencies[casting].dina.post_call(Server.people.set_disabled(id, true))
+  expect reply.status() == if is_allowed { 200 } else { 403 }
+  if not is_allowed { return }
+
+  for edit offer in @model.offers {
+    if offer.actor == actor and offer.is_out() { offer.status = :withdrawn }
+  }
+
+  @model.actors[actor].is_listed = @rng.below(2) == 0
+  if @model.actors[actor].is_listed {
+    @agencies[casting].dina.send(Server.people.set_disabled(id, false))
+    client = signed_in("a{actor}")
+    for edit agency in @agencies { agency.actors["a{actor}"] = client }
+  }
+}
+
 // Each actor is shown just the offers that they've had, and which of their shoots are confirmed.
 fn Trial.compare_offers(self) {
   for actor in 0..@actor_ids.size {
@@ -335,6 +359,11 @@ fn Trial.compare_offers(self) {
 fn run_trial(seed: u64) -> Set<Text> {
   var trial = Trial(seed)
   for _ in 0..60 { trial.take_a_step() }
+  for _ in 0..3 {
+    trial.disable_an_actor()
+    for _ in 0..4 { trial.take_a_step() }
+  }
+
   trial.compare_offers()
   trial.reached
 }

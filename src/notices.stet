@@ -114,9 +114,17 @@ pub fn shoot_changed(edit tx: Tx, placed: Placed) {
 }
 
 pub fn turned_down(db: State, edit tx: Tx, placed: Placed) {
-  (terms, name) = (placed.offer.terms, account.name_of(db, placed.actor_id))
   verb = if placed.offer.status is :declined { "declined" } else { "pulled out of" }
-  text = "{name} has {verb} the part of {describe(placed)}."
+  open_again(db, edit tx, placed, "has {verb}")
+}
+
+pub fn left_the_roster(db: State, edit tx: Tx, placed: Placed) {
+  open_again(db, edit tx, placed, "has left the roster, and no longer has")
+}
+
+fn open_again(db: State, edit tx: Tx, placed: Placed, what_happened: Str) {
+  (terms, name) = (placed.offer.terms, account.name_of(db, placed.actor_id))
+  text = "{name} {what_happened} the part of {describe(placed)}."
   tell(
     edit tx,
     terms.director_id,
@@ -209,10 +217,12 @@ fn try_send(mailer: Mailer, site_url: Href, job: Job<Notice>) -> Verdict<Text>? 
   if is_superseded(job) or not notice.is_still_true(database.state()) { return none }
   member = try database.members().get(notice.user_id)
 
+  // Someone who is disabled is only sent what stops them from turning up.
+  is_a_warning = notice.premise is some(:has_no_part(_, _)) | some(:is_unconfirmed(_, _, _))
+  if member.disabled and not is_a_warning { return none }
+
   // A director's mail names actors, so it stops when they're no longer a director.
-  if member.disabled or (notice.casting_id is not none and member.role < Role.director.rank()) {
-    return none
-  }
+  if notice.casting_id is not none and member.role < Role.director.rank() { return none }
 
   link: Href = if notice.casting_id is some(id) {
     "{site_url}/castings/{id}"

@@ -337,7 +337,13 @@ test "a held-up mail that the relay then refuses for good doesn't take the next 
 
 // ## Nobody is left believing in a shoot that isn't confirmed
 
-type Turn = add_or_cut_uncle | mother_pulls_out | withdraw_mother | withdraw_everyone | recast
+type Turn =
+  | add_or_cut_uncle
+  | mother_pulls_out
+  | mother_is_promoted
+  | withdraw_mother
+  | withdraw_everyone
+  | recast
 
 // With the relay down, no mail gets through until after the last turn.
 test "after any three turns, the cast have been told just once that a shoot isn't confirmed" {
@@ -391,6 +397,9 @@ fn take_turn(agency: Agency, turn: Turn) {
     }
     :mother_pulls_out => if seats[1].offer is some(hers) {
       reply(agency, hers.actor_name, :pull_out)
+    }
+    :mother_is_promoted => if seats[1].offer is some(hers) {
+      signed_in("admin").send(Server.people.set_role(hers.actor_id, :director))
     }
     :withdraw_mother => if seats[1].offer is some(hers) {
       agency.dina.send(Server.offering.withdraw(agency.id, Seen.of([copy hers])))

@@ -212,17 +212,19 @@ export mutation withdraw(
   }
 
   spec (caller, withdrawn) = (Caller.of(user), db)
-  proof promises.directors_edit_keeps_them(old db, db, withdrawing, id, caller, today)
+  proof promises.directors_edit_keeps_them(old db, db, withdrawing, caller, today)
   open.save(edit db)
   proof promises.saving_keeps_them(old db, withdrawn, db, id, caller, today)
 }
 
-fn withdraw_offers(edit db: State, edit tx: Tx, held: [Placed]) {
+pub fn withdraw_offers(edit db: State, edit tx: Tx, held: [Placed]) {
   proved require promises.are_out(held, db)
   claim promises.edits_only(old db, db, held)
+  claim every it in held { held_at(db, (it.actor_id, it.number)) is none }
 
-  for placed in held {
+  for done, placed in held {
     invariant promises.edits_only(old db, db, held)
+    invariant every it in held[..done] { held_at(db, (it.actor_id, it.number)) is none }
 
     withdrawn = Placed { ..placed, offer: Offer { ..placed.offer, status: :withdrawn } }
     was_confirmed = db.is_confirmed(placed.offer)

@@ -5,8 +5,7 @@ import ../share/brief { Brief }
 import ./answering { latest_offer, reply }
 import ./castings { director, grandmother, iftar, mother, son }
 import ./free_days { march }
-import ./main { play }
-import ./people
+import ./main { disable_as_before, play, play_with_old_data }
 import ./picking { Agency }
 import ./roster
 
@@ -233,13 +232,13 @@ test "a chosen day is dropped if the period no longer has it" {
   })
 }
 
-test "an actor who is disabled keeps their offer, is pointed out, and isn't offered another" {
-  play(() => {
+test "an actor whom an earlier release disabled keeps their offer, is pointed out, and gets no other" {
+  play_with_old_data(() => {
     agency = offered()
     expect agency.dina.send(Server.roster.list())
         .first_where(it => it.name == "Omar")?.free_day_count
       == 2
-    agency.dina.send(Server.people.set_disabled(agency.id_of("Omar"), true))
+    disable_as_before(agency.id_of("Omar"))
     expect agency.board().seats.map(it => it.trouble) == [none, none, "No longer on the roster"]
     expect statuses(agency) == ["waiting", "waiting", "waiting"]
     withdraw_all(agency)

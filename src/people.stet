@@ -5,12 +5,18 @@
 // Nothing here sets a password or an address, since whoever can do that can sign in as anyone, and
 // read what's private to them. People choose their own passwords, by a link that's mailed to them.
 import fields
-import server/backend { After, Staff, Tx }
+import server/backend { After, Staff, Tx, User }
 import server/members
 import server/password_reset
+import ./access
 import ./account
 import ./account { UserName }
 import ./account_mail
+import ./cairo
+import ./notices
+import ./offer { OfferKey }
+import ./offering
+import ./promises { Caller }
 import ./roles
 import ./roles { Role }
 import ./state { database, State }
@@ -68,7 +74,7 @@ Invitation is backend.Change {
     member = password_reset.invite(edit tx, @email, members.as_staff(staff), database)
     members.set_role(edit tx, member.id, @role.rank(), members.as_staff(staff), database)
     db.names.put(member.id, @name)
-    update_listing(edit db, tx, member.id)
+    update_listing(staff, edit db, edit tx, member.id)
   }
 }
 
@@ -81,10 +87,11 @@ export mutation withdraw(staff: Staff, edit db: State, edit tx: Tx, id: Text) {
 export mutation set_role(staff: Staff, edit db: State, edit tx: Tx, id: Text, role: Role) {
   roles.check_at_least(staff.role, :admin)
   members.set_role(edit tx, id, role.rank(), members.as_staff(staff), database)
-  update_listing(edit db, tx, id)
+  update_listing(staff, edit db, edit tx, id)
 }
 
-// For someone who has left. They're signed out and can't sign in, and their rows stay.
+// For someone who has left. They're signed out and can't sign in, and their rows stay, though any
+// parts that they hold are withdrawn.
 export mutation set_disabled(
   staff: Staff,
   edit db: State,
@@ -98,16 +105,46 @@ export mutation set_disabled(
     members.enable(edit tx, id, members.as_staff(staff), database)
   }
 
-  update_listing(edit db, tx, id)
+  update_listing(staff, edit db, edit tx, id)
 }
 
 // The search reads only the State, so it's told there who can't be cast. Call this after any change
 // to a role, or to whether an account is disabled.
-fn update_listing(edit db: State, tx: Tx, id: Str) {
+fn update_listing(staff: Staff, edit db: State, edit tx: Tx, id: Str) {
+  claim if succeeds {
+    promises.are_kept(old db, db, Caller.of_change(old tx), cairo.today(old tx.now))
+  }
+
+  claim every key: OfferKey {
+    promises.offer_at(db, key) is none or promises.offer_at(old db, key) is not none
+  }
+
   member = tx.members.get(id) else return
   if member.disabled or member.role != Role.actor.rank() {
-    db.unlisted.put(id, ())
+    take_off_the_roster(User.of_staff(staff), edit db, edit tx, id)
   } else {
     db.unlisted.remove(id)
   }
+}
+
+fn take_off_the_roster(user: User, edit db: State, edit tx: Tx, id: Text) {
+  claim if succeeds {
+    promises.are_kept(old db, db, Caller.of_change(old tx), cairo.today(old tx.now))
+  }
+
+  claim every key: OfferKey {
+    promises.offer_at(db, key) is none or promises.offer_at(old db, key) is not none
+  }
+
+  // The proofs don't know this of a user who was made from a `Staff`.
+  if user.id != tx.user_id or user.role > tx.role { panic("a change is made for its caller") }
+
+  today = cairo.today(tx.now)
+  ending = access.offers_at_stake(db, user, id, today)
+  offering.withdraw_offers(edit db, edit tx, ending)
+  for placed in ending { notices.left_the_roster(db, edit tx, placed) }
+  spec (caller, withdrawn) = (Caller.of_change(old tx), db)
+  proof promises.directors_edit_keeps_them(old db, db, ending, caller, today)
+  db.unlisted.put(id, ())
+  proof promises.leaving_keeps_them(old db, withdrawn, db, id, caller, today)
 }

@@ -1,4 +1,5 @@
 import calls { Seen }
+import tasks
 import test_tabs { open_tab }
 import time
 import server/scenarios { TestClient, anonymous, checkpoint, wait }
@@ -7,9 +8,9 @@ import ./account { mailed_code, signed_in }
 import ./answering { latest_offer, reply }
 import ./castings { director, mother }
 import ./free_days { march }
-import ./main { play }
+import ./main { disable_as_before, play, play_with_old_data }
 import ./notices { all_accepted, mail_to, no_longer_confirmed, subjects_for }
-import ./offering { line_up, offered, rival_of, statuses }
+import ./offering { edit_brief, line_up, offered, rival_of, statuses, withdraw_all }
 import ./people
 import ./picking { Agency }
 import ./reset
@@ -172,5 +173,57 @@ test "an offer is withdrawn until midnight in Cairo on its day, and then stays a
     expect agency.board().history.first_where(it => it.actor_name == "Mona")?.status
       == if is_late { :accepted } else { :withdrawn }
     expect since.outgoing_calls("MAIL").size == if is_late { 0 } else { 4 }
+  })
+}
+
+test "an actor is disabled as the last one accepts, and nobody is left with a confirmed shoot"
+    with scenarios {
+  play(() => {
+    (agency, admin) = (offered(), signed_in("admin"))
+    for name in ["Samia", "Mona"] { reply(agency, name, :accept) }
+    (disabling, since) = (Server.people.set_disabled(id_of(admin, "Mona"), true), checkpoint())
+    _ = simulate(
+      only: [],
+      () => tasks.all(() => admin.send(disabling), () => reply(agency, "Omar", :accept)),
+    )
+    wait(1m)
+    expect statuses(agency) == ["accepted", "-", "accepted"]
+    for name in ["samia", "omar"] {
+      expect subjects_for(name, since).last() != "Your shoot is confirmed"
+    }
+  })
+}
+
+test "an actor is disabled as offers are sent, and is left with no part" with scenarios {
+  play(() => {
+    (agency, admin) = (Agency(), signed_in("admin"))
+    sending = Server.offering.send(agency.id, Seen.of(line_up(agency)))
+    disabling = Server.people.set_disabled(id_of(admin, "Mona"), true)
+    _ = simulate(
+      only: [],
+      () => tasks.all(() => admin.send(disabling), () => agency.dina.post_call(sending)),
+    )
+    expect statuses(agency)[1] == "-"
+  })
+}
+
+test "an offer that an earlier release left with a disabled actor stays, and she's told of its end"
+    with scenarios {
+  play_with_old_data(() => {
+    (agency, admin) = (all_accepted(), signed_in("admin"))
+    id = id_of(admin, "Mona")
+    disable_as_before(id)
+    admin.send(Server.people.set_role(id, :director))
+    for is_disabled in [false, true] { admin.send(Server.people.set_disabled(id, is_disabled)) }
+    expect statuses(agency) == ["accepted", "accepted", "accepted"]
+
+    var since = checkpoint()
+    reply(agency, "Omar", :pull_out)
+    expect mail_to("mona", since) == no_longer_confirmed
+    since = checkpoint()
+    edit_brief(agency, it => { it.shoot.location = "Aswan" })
+    expect mail_to("mona", since) == ""
+    withdraw_all(agency)
+    expect mail_to("mona", since) == monas_withdrawal
   })
 }

@@ -3,7 +3,7 @@
 part proofs/promises
 
 import time { Date }
-import server/backend { User }
+import server/backend { Tx, User }
 import server/private_rows
 import ../share/ages { Age }
 import ../share/family { Family, Part, ids_differ }
@@ -138,13 +138,15 @@ pub data Caller { id: Text, role: Int }
 
 pub spec fn Caller.of(user: User) -> Caller { Caller { id: user.id, role: user.role } }
 
+pub spec fn Caller.of_change(tx: Tx) -> Caller { Caller { id: tx.user_id, role: tx.role } }
+
 pub spec fn are_kept(before: State, after: State, caller: Caller, today: Date) -> Bool {
   only_directors_edit(before, after, caller)
-    and leavers_hold_nothing(before, after, today)
     and if is_sound(before, today) {
       is_sound(after, today)
         and offers_move_properly(before, after, caller, today)
         and only_families_are_offered(before, after, today)
+        and leavers_hold_nothing(before, after, today)
     }
 }
 

@@ -155,18 +155,39 @@ pub proof fn directors_edit_keeps_them(
   before: State,
   after: State,
   list: [Placed],
-  id: Str,
   caller: Caller,
   today: Date,
 ) {
-  require are_out(list, before) and edits_only(before, after, list) and directs(before, caller, id)
+  require are_out(list, before) and edits_only(before, after, list)
   require every it in list {
-    it.offer.terms.casting_id == id and it.offer.terms.day >= today
+    directs(before, caller, it.offer.terms.casting_id) and it.offer.terms.day >= today
   }
 
   claim are_kept(before, after, caller, today)
 
   offer_edits_are_sound(before, after, today)
+}
+
+// Both steps of leaving the roster: withdrawing the actor's offers, and then saving that they've
+// left.
+pub proof fn leaving_keeps_them(
+  before: State,
+  middle: State,
+  after: State,
+  actor_id: Text,
+  caller: Caller,
+  today: Date,
+) {
+  require edits_offers(before, middle) and are_kept(before, middle, caller, today)
+  require identical(after, State { ..middle, unlisted: after.unlisted })
+  require after.unlisted.differs_only_at(middle.unlisted, actor_id)
+  require if is_sound(before, today) and before.unlisted.row(actor_id) is none {
+    every key: OfferKey {
+      if key.0 == actor_id and held_at(middle, key) is some(terms) { terms.day < today }
+    }
+  }
+
+  claim are_kept(before, after, caller, today)
 }
 
 // Gaps by the parts' ids say the same as links by their positions.
