@@ -46,6 +46,7 @@
 - One person's mails never overtake each other. So one that the relay keeps putting off holds up their later ones, until it's given up after three days.
 - Mail that's held up is dropped if it's no longer true, such as news of an offer that has since been withdrawn. News that someone said no or left the roster is always sent, even if they've been replaced.
 - An actor who is disabled, or made a director or an admin, leaves the roster. That withdraws their waiting and accepted offers for today or later, and leaves those parts open with nobody penciled in. Each casting's director is mailed that they've left.
+- When that would withdraw offers, the People screen asks first, and says how many. If the number has changed by the time they agree, nothing is done.
 - Putting someone back on the roster brings no offer back, but they can be offered the same part again.
 - Offers that an earlier release left with people who are off the roster stay until they're withdrawn, whatever else is done to those accounts. The board points them out.
 - Someone who is disabled is mailed only of a withdrawal, or that a shoot in which they still hold a part is no longer confirmed.

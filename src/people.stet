@@ -4,8 +4,9 @@
 //
 // Nothing here sets a password or an address, since whoever can do that can sign in as anyone, and
 // read what's private to them. People choose their own passwords, by a link that's mailed to them.
+import calls
 import fields
-import server/backend { After, Staff, Tx, User }
+import server/backend { After, Now, Staff, Tx, User }
 import server/members
 import server/password_reset
 import ./access
@@ -74,7 +75,7 @@ Invitation is backend.Change {
     member = password_reset.invite(edit tx, @email, members.as_staff(staff), database)
     members.set_role(edit tx, member.id, @role.rank(), members.as_staff(staff), database)
     db.names.put(member.id, @name)
-    update_listing(staff, edit db, edit tx, member.id)
+    update_listing(staff, edit db, edit tx, member.id, agreed: none)
   }
 }
 
@@ -84,10 +85,24 @@ export mutation withdraw(staff: Staff, edit db: State, edit tx: Tx, id: Text) {
   db.names.remove(id)
 }
 
-export mutation set_role(staff: Staff, edit db: State, edit tx: Tx, id: Text, role: Role) {
+// How many offers would be withdrawn if this person left the roster. The page asks about them
+// first, and passes the count back as `agreed`, in case it has changed.
+export query offers_at_stake(user: User, db: State, now: Now, id: Text) -> Int {
+  access.check_is_director(user)
+  access.offers_at_stake(db, user, id, cairo.today(now)).size
+}
+
+export mutation set_role(
+  staff: Staff,
+  edit db: State,
+  edit tx: Tx,
+  id: Text,
+  role: Role,
+  agreed: Int? = none,
+) {
   roles.check_at_least(staff.role, :admin)
   members.set_role(edit tx, id, role.rank(), members.as_staff(staff), database)
-  update_listing(staff, edit db, edit tx, id)
+  update_listing(staff, edit db, edit tx, id, agreed)
 }
 
 // For someone who has left. They're signed out and can't sign in, and their rows stay, though any
@@ -98,6 +113,7 @@ export mutation set_disabled(
   edit tx: Tx,
   id: Text,
   is_disabled: Bool,
+  agreed: Int? = none,
 ) {
   if is_disabled {
     members.disable(edit tx, id, members.as_staff(staff), database)
@@ -105,12 +121,12 @@ export mutation set_disabled(
     members.enable(edit tx, id, members.as_staff(staff), database)
   }
 
-  update_listing(staff, edit db, edit tx, id)
+  update_listing(staff, edit db, edit tx, id, agreed)
 }
 
 // The search reads only the State, so it's told there who can't be cast. Call this after any change
 // to a role, or to whether an account is disabled.
-fn update_listing(staff: Staff, edit db: State, edit tx: Tx, id: Str) {
+fn update_listing(staff: Staff, edit db: State, edit tx: Tx, id: Str, agreed: Int?) {
   claim if succeeds {
     promises.are_kept(old db, db, Caller.of_change(old tx), cairo.today(old tx.now))
   }
@@ -121,13 +137,13 @@ fn update_listing(staff: Staff, edit db: State, edit tx: Tx, id: Str) {
 
   member = tx.members.get(id) else return
   if member.disabled or member.role != Role.actor.rank() {
-    take_off_the_roster(User.of_staff(staff), edit db, edit tx, id)
+    take_off_the_roster(User.of_staff(staff), edit db, edit tx, id, agreed)
   } else {
     db.unlisted.remove(id)
   }
 }
 
-fn take_off_the_roster(user: User, edit db: State, edit tx: Tx, id: Text) {
+fn take_off_the_roster(user: User, edit db: State, edit tx: Tx, id: Text, agreed: Int?) {
   claim if succeeds {
     promises.are_kept(old db, db, Caller.of_change(old tx), cairo.today(old tx.now))
   }
@@ -141,6 +157,10 @@ fn take_off_the_roster(user: User, edit db: State, edit tx: Tx, id: Text) {
 
   today = cairo.today(tx.now)
   ending = access.offers_at_stake(db, user, id, today)
+  if agreed is some(count) and count != ending.size {
+    fail calls.invalid("Their offers have changed since you looked, so nothing was done.")
+  }
+
   offering.withdraw_offers(edit db, edit tx, ending)
   for placed in ending { notices.left_the_roster(db, edit tx, placed) }
   spec (caller, withdrawn) = (Caller.of_change(old tx), db)

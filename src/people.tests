@@ -1,6 +1,6 @@
 import calls { Seen }
 import tasks
-import test_tabs { open_tab }
+import test_tabs { css, open_tab }
 import time
 import server/scenarios { TestClient, anonymous, checkpoint, wait }
 import ./access { offer_the_mother, with_understudies }
@@ -225,5 +225,71 @@ test "an offer that an earlier release left with a disabled actor stays, and she
     expect mail_to("mona", since) == ""
     withdraw_all(agency)
     expect mail_to("mona", since) == monas_withdrawal
+  })
+}
+
+// ## Asking first
+
+test "the People screen says that an offer will be withdrawn, and canceling changes nothing"
+    with scenarios, test_tabs {
+  play(() => {
+    agency = offered()
+    for name in ["Samia", "Mona"] { reply(agency, name, :accept) }
+    wait(30s)
+    (tab, since) = (agency.dina.open_tab("/people"), checkpoint())
+    tab.click("Change mona@example.com")
+    tab.click("Disable")
+    expect tab.is_visible("Disable Mona?")
+    expect tab.is_visible("They'll leave the roster, and 1 offer will be withdrawn.")
+    tab.click("Cancel")
+    expect mail_to("mona", since) == "" and latest_offer(agency, "Mona").details.status is :accepted
+
+    tab.click("Change mona@example.com")
+    tab.click("Disable")
+    tab.click("Yes, disable")
+    expect statuses(agency) == ["accepted", "-", "waiting"]
+    expect tab.texts(css(".badge.danger")) == ["disabled"]
+    tab.click("Change mona@example.com")
+    tab.click("Enable")
+    expect tab.count(css(".badge.danger")) == 0
+  })
+}
+
+test "a director who may not disable someone is told so, and an admin is asked about every offer"
+    with scenarios, test_tabs {
+  (choice, question, yes) = each(
+    ("Disable", "Disable Mona?", "Yes, disable"),
+    ("Make director", "Make Mona a director?", "Yes, make director"),
+    ("Make admin", "Make Mona an admin?", "Yes, make admin"),
+  )
+  play(() => {
+    (agency, rival) = offered_twice()
+    hers = agency.dina.open_tab("/people")
+    hers.click("Change mona@example.com")
+    hers.click("Disable")
+    expect hers.screen().contains(only_an_admin) and not hers.is_visible("Disable Mona?")
+
+    tab = signed_in("admin").open_tab("/people")
+    tab.click("Change mona@example.com")
+    tab.click(choice)
+    expect tab.is_visible(question)
+    expect tab.is_visible("They'll leave the roster, and 2 offers will be withdrawn.")
+    tab.click(yes)
+    for it in [agency, rival] { expect statuses(it) == ["waiting", "-", "waiting"] }
+  })
+}
+
+test "an offer that's made while the question is showing isn't withdrawn unasked"
+    with scenarios, test_tabs {
+  play(() => {
+    agency = offered()
+    (rival, tab) = (rival_of(agency), signed_in("admin").open_tab("/people"))
+    tab.click("Change mona@example.com")
+    tab.click("Disable")
+    rival.dina.send(Server.offering.send(rival.id, Seen.of(line_up(rival, 8))))
+    tab.click("Yes, disable")
+    expect tab.screen().contains("Their offers have changed since you looked, so nothing was done.")
+    for it in [agency, rival] { expect statuses(it) == ["waiting", "waiting", "waiting"] }
+    expect tab.count(css(".badge.danger")) == 0
   })
 }

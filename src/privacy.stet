@@ -12,6 +12,7 @@ import ./castings
 import ./free_days
 import ./offer { Offer, OfferKey, Placed }
 import ./overview
+import ./people
 import ./photos
 import ./profiles
 import ./promises { offer_at }
@@ -100,6 +101,7 @@ pub type Query =
   | starting_point(like: Text?)
   | castings
   | roster
+  | offers_at_stake(id: Text)
 
 pub fn see_the_same(a: State, b: State, user: User, now: Now, query: Query) -> ProofOnly<Bool>
     fails nothing {
@@ -116,6 +118,7 @@ pub fn see_the_same(a: State, b: State, user: User, now: Now, query: Query) -> P
     :starting_point(like) => agree(a, b, db => castings.starting_point(user, db, now, like))
     :castings => agree(a, b, db => overview.castings(user, db, now))
     :roster => agree(a, b, db => roster.list(user, db, now))
+    :offers_at_stake(id) => agree(a, b, db => people.offers_at_stake(user, db, now, id))
   }
 }
 

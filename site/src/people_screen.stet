@@ -2,6 +2,7 @@
 // page.
 import icons { Icon }
 import extra/data_table
+import widgets/dialog
 import widgets/menus
 import widgets/toasts
 import ../../src/account
@@ -48,14 +49,39 @@ view RoleBadges(person: Person) {
 }
 
 view PersonMenu(person: Person, is_admin: Bool) {
+  // Asks if any offers would be withdrawn. Gives their count, or none if the answer is no.
+  fn ask_first(question: Str, accept: Str) -> Int? {
+    count = await Server.people.offers_at_stake(person.id)
+    detail = "They'll leave the roster, and {count.with_noun("offer", "offers")} will be withdrawn."
+    if count > 0
+        and not await dialog.confirm(question, detail, accept: accept, is_destructive: true) {
+      return none
+    }
+
+    count
+  }
+
+  fn set_role(role: Role) {
+    if role is :actor { return await Server.people.set_role(person.id, role) }
+    agreed = await ask_first(
+      "Make {person.name} {if role is :admin { "an" } else { "a" }} {role.name}?",
+      "Yes, make {role.name}",
+    ) else return
+    await Server.people.set_role(person.id, role, agreed)
+  }
+
+  fn set_disabled(is_disabled: Bool) {
+    if not is_disabled { return await Server.people.set_disabled(person.id, false) }
+    agreed = await ask_first("Disable {person.name}?", "Yes, disable") else return
+    await Server.people.set_disabled(person.id, true, agreed)
+  }
+
   <menus.Menu class="ghost icon" aria-label="Change {person.email}">
     view label() { <Icon name={icons.ellipsis}/> }
     for role in Role.all.filter(it => is_admin and it != person.role) key role {
-      <menus.MenuItem on.click={Server.people.set_role(person.id, role)}>
-        "Make {role.name}"
-      </menus.MenuItem>
+      <menus.MenuItem on.click={await set_role(role)}>"Make {role.name}"</menus.MenuItem>
     }
-    <menus.MenuItem on.click={Server.people.set_disabled(person.id, not person.is_disabled)}>
+    <menus.MenuItem on.click={await set_disabled(not person.is_disabled)}>
       if person.is_disabled { "Enable" } else { "Disable" }
     </menus.MenuItem>
     if person.is_invited {
