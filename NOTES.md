@@ -1,19 +1,15 @@
 # Notes
 
 ## Open questions about the spec
-1. **Does an offer that hasn't been answered hold the actor's day?** We say yes, or two directors could both be told yes. So a slow actor stays out of other castings for that day until they answer or the offer is withdrawn.
-2. **What happens to the rest of a family when one actor declines?** We keep their offers, with the day and the playing ages that they were offered, and the replacement has to fit those. To change someone's age, the director withdraws their offer and makes another.
-3. **May an actor see who plays the other parts?** We say no. Someone who has seen the cast may later be offered one of those parts, and would then know who had it before. An actor who has accepted is only told whether the whole shoot is confirmed.
-4. **Do directors share castings?** We say no. Each sees their own, and admins see all of them.
-5. **May a headshot keep the location that a camera saved in it?** It does, and the profile screen warns of that. So every director may learn where an actor lives. We could strip it with extra/exif, which this copy of Stet leaves out.
+There are none.
 
 ## Rules that must always hold
 
 ### Who may see and do what
 - **A visitor** can join, sign in or reset a password, and sees nothing else. Whoever joins is an actor.
-- **An actor** sees and changes their own profile, headshot and free days, and sees and answers their own offers. They see no casting, and nothing about any other actor. Being penciled in is never shown to them.
-- **A director** sees the roster of actors, and runs their own castings. They can tell that an actor's day is taken, but not by which casting, unless it's theirs. They can invite actors, and disable any who hold no part, for today or later, in someone else's casting.
-- **An admin** is a director who can also run anyone's casting, and give out roles.
+- **An actor** sees and changes their own profile, headshot and free days, and sees and answers their own offers. They see no casting, and nothing about any other actor, not even who plays the other parts. One who has accepted is only told whether the whole shoot is confirmed. Being penciled in is never shown to them.
+- **A director** sees the roster of actors, and sees and runs only their own castings. They can tell that an actor's day is taken, but not by which casting, unless it's theirs. They can invite actors, and disable any who hold no part, for today or later, in someone else's casting.
+- **An admin** is a director who can also see and run anyone's casting, and give out roles.
 
 ### What is never allowed
 1. A family has from one to five parts, and all of them are adults.
@@ -37,6 +33,8 @@
 - Penciling someone in doesn't hold them, so a pick can stop fitting. The board then says so.
 - Candidates who leave the most days open are listed first, and "Fill the rest" picks the first for each open part in turn.
 - The ages that are offered are halfway between the youngest that fit and the oldest, rounded down.
+- An offer that hasn't been answered holds its actor's day, so they stay out of other castings for that day until they decline or it's withdrawn.
+- When one actor says no or leaves, the rest of the family keep their offers, with their day and their playing ages, and the replacement has to fit those. To change someone's age, the director withdraws their offer and makes another.
 - An actor who has accepted can still pull out. Someone who declines or pulls out isn't offered that part for that day again.
 - Withdrawing an offer frees the actor's day, and leaves them penciled in.
 - While offers are out, the day and the offered parts are fixed, and the casting can't be deleted. The rest of the brief can change if the offered ages still fit. A new title, client, place, call time or note is mailed to the actors, whose answers stand.
@@ -51,5 +49,5 @@
 - Offers that an earlier release left with people who are off the roster stay until they're withdrawn, whatever else is done to those accounts. The board points them out.
 - Someone who is disabled is mailed only of a withdrawal, or that a shoot in which they still hold a part is no longer confirmed.
 - A brief or a profile that hasn't been saved is kept on that device for that account, even after signing out, until it's saved, canceled or discarded.
-- A headshot is up to 3 MB, and directors get the file as it was sent.
+- A headshot is up to 3 MB, and directors get the file as it was sent, with any location that a camera saved in it. The profile screen warns of that.
 - Calendars begin the week on Saturday. They mark Ramadan by calculation, which can be a day out, and that has no effect on casting.

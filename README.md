@@ -5,7 +5,7 @@ Lamma, "the gathering", casts believable families for Ramadan commercials. It's 
 - **Actors** give the ages that they can play and their free days, and accept or decline their offers.
 - **Directors** describe up to five adult parts and the age gaps between them. As they pencil actors in, the board shows only the candidates and the days with which the *whole* family can still be cast, and says why anyone else is ruled out. They then send the offers, and find a replacement if someone says no.
 
-NOTES.md has the rules, and the questions that the brief left open.
+NOTES.md has the rules.
 
 ## Starting it
 
