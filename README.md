@@ -13,7 +13,7 @@ NOTES.md has the rules.
 
 Open http://127.0.0.1:8081. Whoever joins is an actor, and the admin makes directors on the People screen. Admins can demote or disable each other. `stet run` prints mail instead of sending it, so look there for the code to join. It needs Node 22.15 or later.
 
-    stet test --scripts    # the tests, and two runs of the built server, one of which needs Python 3
+    stet test --scripts    # the tests, and three runs of the built server, two of which need Python 3
     slow/huge_roster.py    # after `stet build`: a board for 4,000 actors, which takes a minute to set up
     stet prove             # the proofs
     stet accept            # records the saved types, after they change
@@ -25,6 +25,7 @@ Open http://127.0.0.1:8081. Whoever joins is an actor, and the admin makes direc
 - Nobody holds two parts on one day, and no part is on offer to two actors.
 - Until the day has passed, no edit to a casting, a profile or a calendar leaves an offer that's out at odds with its actor, its part, its day or the gaps, and its casting can't be deleted.
 - An offer is never removed, and its terms never change. Only its actor answers it, only its casting's director or an admin makes or withdraws it, and none of that happens after its day.
+- A change that puts someone on the saved list of those who are off the roster leaves them holding no part for today or later. The line above holds for it too, so a director can't end another's offers by disabling their actor.
 - Nobody changes someone else's profile, headshot or free days, and only its director or an admin changes a casting.
 
 **Proved of marking days** (`free_days.set`)
@@ -41,7 +42,7 @@ Open http://127.0.0.1:8081. Whoever joins is an actor, and the admin makes direc
 - Apart from the rules, the only code that can look inside a saved casting does so for its director or an admin. The only code that can look inside an offer does so for its actor, or for someone who may open its casting.
 
 **Where the proofs stop**
-- What's proved about offers and the board holds for a store that began empty, that only this code has changed, and whose date has never gone back. If the clock runs past a shoot and is then put back, an actor who changed their profile meanwhile can't mark days until it suits their part again. It isn't proved of rows that an earlier release saved.
+- What's proved about offers and the board holds for a store that began empty, that only this code has changed, and whose date has never gone back. If the clock runs past a shoot and is then put back, an actor who changed their profile meanwhile can't mark days until it suits their part again. If its casting was deleted meanwhile, its actors can't be taken off the roster until its day has passed. It isn't proved of rows that an earlier release saved.
 - They take it that sign-in found the right user and role, that `cairo.today` is right, and that Stet's store works as it says. They say nothing of a call that panics or runs out of time, which saves nothing.
 - A mutation that refused everything would pass, so that valid requests are accepted is only tested.
 - The privacy proof covers the exports that privacy.stet lists, which are all the queries that are given the State and those three mutations. It doesn't cover mail or timing. Nor does it cover what gets into an offer, whether a director writes it or the code that copies the brief does. The age that's offered depends on the rest of the cast.
@@ -54,7 +55,7 @@ Open http://127.0.0.1:8081. Whoever joins is an actor, and the admin makes direc
 - Which picks and days are accepted, the counts of candidates, and whether a shoot is confirmed. Made-up agencies with two castings of up to five parts are played through the server, with refusals, withdrawals and replacements, and compared with trying every family (src/families.tests).
 - That an offer has its brief's title, client, place, call time and notes and nothing else, and that it follows a change to them.
 - The order of the candidates, the reasons for ruling someone out, and the ranges of ages on the board.
-- That the roster has just the actors who aren't disabled. The proofs start from the saved list of those who are off it.
+- That the roster has just the actors who aren't disabled. The proofs start from the saved list of those who are off it, so that disabling or promoting an actor puts them on that list is only tested. So is that their parts are left with nobody penciled in, and that the rest of the cast keep their offers.
 - That no other route and no mail tells an actor who else was considered. Scenes are played with a rival and without one, before her and after her, and her replies and mail are compared. The same is done for a director who shouldn't know which casting has taken a day.
 - That an actor's last mail agrees with their offer, and that a director isn't told of a confirmation after a pull-out has undone it, even if the relay was down or slow.
 - That the cast is told just once when a shoot stops being confirmed, and that their last mail says it's confirmed only if it is. Every run of three changes is played, with the relay up and with it down.
