@@ -31,14 +31,14 @@ pub fn disable_as_before(actor_id: Str) {
 
 fn main_with_old_data() -> u8 {
   if Env.get("DISABLED") is some(id) {
-    force_disabled(copy Str(id)) catch _ { return 1 }
+    force_disabled(id) catch _ { return 1 }
   }
 
   main()
 }
 
 // No route can do this now, so it's done before the start, in a change that adds another admin.
-fn force_disabled(id: Text) {
+fn force_disabled(id: Str) {
   with saved_state.Store = database.open(state.store_options) {
     members.add_admin_from_env_with(
       "OLD_ADMIN",
