@@ -7,7 +7,7 @@ There are none.
 
 ### Who may see and do what
 - **A visitor** can join, sign in or reset a password, and sees nothing else. Whoever joins is an actor.
-- **An actor** sees and changes their own profile, headshot and free days, and sees and answers their own offers. They see no casting, and nothing about any other actor, not even who plays the other parts. One who has accepted is only told whether the whole shoot is confirmed. Being penciled in is never shown to them.
+- **An actor** sees and changes their own profile, headshot and free days, and sees and answers their own offers, and any question about moving them. They see no casting, and nothing about any other actor, not even who plays the other parts. One who has accepted is only told whether the whole shoot is confirmed. Being penciled in is never shown to them.
 - **A director** sees the roster of actors, and sees and runs only their own castings. They can tell that an actor's day is taken, but not by which casting, unless it's theirs. They can invite actors, and disable any who hold no part, for today or later, in someone else's casting.
 - **An admin** is a director who can also see and run anyone's casting, and give out roles.
 
@@ -17,13 +17,16 @@ There are none.
 3. A family is offered only for a day on which all of its actors are free.
 4. Nobody holds two parts on one day, whether in one family or in two, and no part is on offer to two actors.
 5. Actors never see who else was considered for their part.
-6. Only the actor can accept or decline an offer, and only the casting's director or an admin can make or withdraw one, even by disabling someone.
-7. The part, the day, the playing age and the fee of an offer never change.
-8. Nothing is offered, answered or withdrawn once its day has passed.
+6. Only the actor can accept or decline an offer, or say whether it can move. Only the casting's director or an admin can make, withdraw or move one, even by disabling someone.
+7. The part, the day, the playing age and the fee of an offer never change. A move makes new offers.
+8. Nothing is offered, answered, withdrawn or moved once its day has passed.
 9. Only an actor can change their profile, their headshot or their free days.
 10. While an actor holds a part, they can't take back its day, or change their profile so that they couldn't play it. They decline or pull out first.
 11. Once mail has got through, no actor who holds a part was last told that its shoot is confirmed, when it isn't.
 12. Nobody who leaves the roster is left holding a part that's still to be shot.
+13. Nobody's acceptance is carried to another day unless they themselves said yes to that day.
+14. A shoot moves whole or not at all. Its offers are never out for two days, and a move leaves every part on offer, in a family that fits.
+15. No actor learns who else was asked about a move, or sees anyone else's answer.
 
 ## Other rules that a user would notice
 - Days begin and end in Cairo. An offer can be made or answered until the end of its day, and one that never was answered then shows as "Not answered".
@@ -35,9 +38,9 @@ There are none.
 - The ages that are offered are halfway between the youngest that fit and the oldest, rounded down.
 - An offer that hasn't been answered holds its actor's day, so they stay out of other castings for that day until they decline or it's withdrawn.
 - When one actor says no or leaves, the rest of the family keep their offers, with their day and their playing ages, and the replacement has to fit those. To change someone's age, the director withdraws their offer and makes another.
-- An actor who has accepted can still pull out. Someone who declines or pulls out isn't offered that part for that day again.
+- An actor who has accepted can still pull out. Someone who declines or pulls out isn't offered that part for that day again, unless the shoot moves to it and they're coming.
 - Withdrawing an offer frees the actor's day, and leaves them penciled in.
-- While offers are out, the day and the offered parts are fixed, and the casting can't be deleted. The rest of the brief can change if the offered ages still fit. A new title, client, place, call time or note is mailed to the actors, whose answers stand.
+- While offers are out, the offered parts are fixed, the day changes only by a move, and the casting can't be deleted. The rest of the brief can change if the offered ages still fit. A new title, client, place, call time or note is mailed to the actors, whose answers stand.
 - Once a shoot's day has passed, its casting can only be copied or deleted. Its actors keep their offers as a record.
 - Actors are mailed when they get an offer, when it's withdrawn and when the shoot is confirmed. The director is mailed when someone says no, and when everyone has accepted.
 - When a shoot stops being confirmed, each actor who still holds a part in it is mailed once. That names no other actor, no other part and no cause. If it's held up, it's dropped once the shoot is confirmed again or their own offer has ended.
@@ -51,3 +54,17 @@ There are none.
 - A brief or a profile that hasn't been saved is kept on that device for that account, even after signing out, until it's saved, canceled or discarded.
 - A headshot is up to 3 MB, and directors get the file as it was sent, with any location that a camera saved in it. The profile screen warns of that.
 - Calendars begin the week on Saturday. They mark Ramadan by calculation, which can be a day out, and that has no effect on casting.
+
+### Moving a shoot
+- While offers are out and their day hasn't passed, "Move the shoot" lists the period's other days that haven't passed, with which of the cast are free, haven't marked it, or hold another part. Days with the most free come first, and then the earliest.
+- The director can ask the cast about one of those days. They're mailed, and so is anyone who's offered a part while the question is open. Someone whose offer ends is no longer asked, and their answer goes.
+- Each answers yes or no, and may change that. Yes marks the day free, and is refused if they hold another part then. The day stays marked whatever happens next.
+- The director is mailed each answer, even if that's held up until the question is over. Giving the same answer again sends no mail.
+- A question holds no day and changes no offer. A casting has one open at most, and its period has to keep that day.
+- The cast is mailed if the director cancels the question. It also ends, with no such mail, when the shoot moves, when either day has passed, or when no offer is out. A new one starts with no answers.
+- An actor is coming if their answer is yes, they still have the day marked free, and they hold no other part then.
+- The director can move the shoot while the question is open, after a review. If any answer, any offer's status or any replacement's age has changed since that, nothing is done.
+- Each part with nobody coming needs a replacement, who completes the family with the other picks and with the ages of those coming fixed. These picks aren't saved, so leaving the screen drops them.
+- A no that stands at the move counts as declining that part for that day, then and afterward. A no to a question that ends in any other way counts for nothing.
+- Each who's coming gets a new offer with the same part, age and fee, which is accepted if the old one was. The old one shows as "Moved". The other old offers are withdrawn, with nobody left penciled in, and the replacements get offers.
+- Those who are coming are mailed "Your shoot has moved", in place of a withdrawal and an offer. It says whether the shoot is confirmed at the time that it's sent, since held-up mail about the old offer is dropped.
