@@ -62,7 +62,7 @@ fn set_up_users(name: Str) -> Customer {
     staff: [copy admin, copy clerk],  // They may see every user's data.
     staff_only: [
       "/_calls/board/*", "/_calls/castings/*", "/_calls/offering/*", "/_calls/overview/*",
-      "/_calls/picking/*", "/_calls/people/*", "/_calls/roster/*",
+      "/_calls/picking/*", "/_calls/people/*", "/_calls/questions/*", "/_calls/roster/*",
     ],
     refused: [(signed_out, "/_calls/account/me"), (clerk, only_for_admins)],
     leavers: [(leaver, admin.new_call(Server.people.set_disabled(leaver_id, true)))],

@@ -16,6 +16,7 @@ import ./people
 import ./photos
 import ./profiles
 import ./promises { offer_at }
+import ./questions
 import ./roles { Role }
 import ./roster
 import ./state { State }
@@ -102,6 +103,7 @@ pub type Query =
   | castings
   | roster
   | offers_at_stake(id: Text)
+  | outlook(id: Text)
 
 pub fn see_the_same(a: State, b: State, user: User, now: Now, query: Query) -> ProofOnly<Bool>
     fails nothing {
@@ -119,6 +121,7 @@ pub fn see_the_same(a: State, b: State, user: User, now: Now, query: Query) -> P
     :castings => agree(a, b, db => overview.castings(user, db, now))
     :roster => agree(a, b, db => roster.list(user, db, now))
     :offers_at_stake(id) => agree(a, b, db => people.offers_at_stake(user, db, now, id))
+    :outlook(id) => agree(a, b, db => questions.outlook(user, db, now, id))
   }
 }
 

@@ -15,6 +15,7 @@ import ./people
 import ./photos
 import ./picking
 import ./profiles
+import ./questions
 import ./reset
 import ./roster
 import ./state { database }
@@ -38,6 +39,7 @@ pub fn add(edit router: backend.Router) {
   photos.add_routes(edit router)
   picking.add_routes(edit router)
   profiles.add_routes(edit router)
+  questions.add_routes(edit router)
   reset.add_routes(edit router)
   roster.add_routes(edit router)
   router.stream("GET /photos/:id", photos.send)

@@ -57,6 +57,13 @@ pub fn State.holds_a_part(self, actor_id: Str, day: Date) -> Bool {
   @offers.count_by(it => it.held_day, (actor_id, day)) > 0
 }
 
+pub type Availability = free | unmarked | taken
+
+pub fn State.availability(self, actor_id: Str, day: Date) -> Availability {
+  if @holds_a_part(actor_id, day) { return :taken }
+  if @free_days_of(actor_id).has(day) { :free } else { :unmarked }
+}
+
 pub fn State.has_offers_for(self, casting_id: Str) -> Bool {
   claim every key: OfferKey {
     if promises.offer_at(self, key)?.terms.casting_id == casting_id { result }

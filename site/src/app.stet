@@ -9,6 +9,7 @@ import ./board_screen
 import ./brief_screens
 import ./castings_screen
 import ./free_days_screen
+import ./move_screen
 import ./offers_screen
 import ./people_screen
 import ./profile_screen

@@ -24,7 +24,7 @@ strong { font: 600 1.15rem var(--font-heading) }
 .cloth { display: flex; flex-wrap: wrap; align-items: center; justify-content: space-between; gap: .75rem 1.5rem; min-height: 4rem; padding: .8rem 1.5rem; background: #6e1c27 }
 .cloth > :global(p) { margin: 0; font-size: 1rem }
 .cloth > :global(.row :is(button, .button)) { color: #2b1b00; background: var(--gold); font-weight: 600 }
-.cloth > :global(.row button.ghost) { color: inherit; background: #ffffff1f }
+.cloth > :global(.row :is(button, .button).ghost) { color: inherit; background: #ffffff1f }
 
 @media (max-width: 44rem) {
   .seats { flex-wrap: wrap; gap: 0; padding-inline: .5rem }

@@ -19,6 +19,9 @@ pub view NextStep(id: Text, board: Board, on.review) {
         // With this key, the director's own new offers aren't taken for a change that they've
         // missed.
         <WithdrawAll id={id} offers={@held} key={board.history.size}/>
+        <a class="button ghost" href="/castings/{id}/move">
+          <Icon name={icons.calendar_days}/>"Move the shoot"
+        </a>
       }
       if board.proposal is not none {
         <button on.click={on.review()}><Icon name={icons.send}/>"Review offers"</button>
@@ -69,7 +72,7 @@ fn standing(board: Board) -> Text {
   }
 
   if has_offers and not can_be_cast(board) {
-    return "Nobody completes the family on {day}. Widen the brief, withdraw an offer to free its age, or withdraw them all to move the day."
+    return "Nobody completes the family on {day}. Widen the brief, withdraw an offer to free its age, or move the shoot."
   }
 
   if board.possible_days.is_empty() {
