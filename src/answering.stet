@@ -9,7 +9,7 @@ import ./access
 import ./account
 import ./cairo
 import ./notices
-import ./offer { Offer, Placed, Status }
+import ./offer { Offer, Placed, Question, Status }
 import ./promises { Caller }
 import ./state { State }
 
@@ -25,7 +25,13 @@ pub data Details {
 }
 
 // `is_confirmed` means that this actor and the rest of the family have all accepted.
-pub data MyOffer { details: Details, director: Text, is_past: Bool, is_confirmed: Bool }
+pub data MyOffer {
+  details: Details,
+  director: Text,
+  is_past: Bool,
+  is_confirmed: Bool,
+  question: Question?,
+}
 
 pub type Answer = accept | decline | pull_out
 
@@ -58,6 +64,7 @@ export query mine(user: User, db: State, now: Now) -> List<MyOffer> {
     director: account.name_of(db, placed.offer.terms.director_id),
     is_past: placed.offer.terms.day < today,
     is_confirmed: db.is_confirmed(placed.offer),
+    question: placed.offer.open_question(today),
   })
 
   offers.sorted_by(it => it.details.day)

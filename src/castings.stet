@@ -10,7 +10,7 @@ import ../share/playing_ages
 import ./access
 import ./cairo
 import ./notices
-import ./offer { Offer, Placed, Terms }
+import ./offer { Offer, Placed, Terms, asked_day }
 import ./promises { Caller }
 import ./state { Casting, State }
 
@@ -60,6 +60,12 @@ export mutation update(
   check_brief(brief, tx.now)
   held = open.held_offers(db)
   check_offers_still_fit(brief, held.map(it => it.offer.terms))
+  if asked_day(held, today) is some(asked) and not brief.period.has(asked) {
+    fail calls.invalid(
+      "The cast has been asked about {days.short(asked)}, so the period has to include it."
+    )
+  }
+
   update_offers(edit db, edit tx, held, brief)
   spec (caller, updated) = (Caller.of(user), db)
   proof promises.directors_edit_keeps_them(old db, db, held, caller, today)

@@ -10,6 +10,7 @@ import server/rules
 import ../share/days
 import ../share/family { pounds }
 import ./account
+import ./cairo
 import ./mail_settings { Mailer }
 import ./offer { OfferKey, Placed }
 import ./roles { Role }
@@ -22,9 +23,15 @@ data Notice {
   text: Text,
   casting_id: Text? = none,
   premise: Premise? = none,
+
+  // How many of the same person's notices were waiting when this was added.
+  queued_behind: Int = 0,
 }
 
 Notice is Json { is_saved = true }
+
+// Notices that are added in one change all have the same time.
+fn turn_of(job: Job<Notice>) -> (Moment, Int) { (job.added_at, job.value.queued_behind) }
 
 // What a notice takes for granted. Mail that's held up can be sent days late, so it's dropped once
 // that's no longer so.
@@ -33,15 +40,20 @@ type Premise =
   | has_no_part(casting_id: Text, day: Date)
   | is_confirmed(casting_id: Text, offers: List<OfferKey>, day: Date)
   | is_unconfirmed(casting_id: Text, offer: OfferKey, day: Date)
+  | is_asked(offer: OfferKey, day: Date, asked: Date)
+  | is_not_asked(offer: OfferKey, day: Date, asked: Date)
 
 // This asks the indexes, since a job can't look inside an offer.
-fn Notice.is_still_true(self, db: State) -> Bool {
+fn Notice.is_still_true(self, db: State, today: Date) -> Bool {
   match @premise else return true {
     :are_out(offers, day) => are_out(db, offers, day)
     :is_confirmed(casting_id, offers, day) =>
       are_out(db, offers, day) and all_have_accepted(db, casting_id)
     :is_unconfirmed(casting_id, offer, day) =>
       are_out(db, [copy offer], day) and not all_have_accepted(db, casting_id)
+    :is_asked(offer, day, asked) => is_asked(db, offer, asked) and min(day, asked) >= today
+    :is_not_asked(offer, day, asked) =>
+      are_out(db, [copy offer], day) and not is_asked(db, offer, asked)
     :has_no_part(casting_id, day) => {
       castings_offers = db.offers.all_with_key(it => it.casting, casting_id).keys()
       not held_by(db, @user_id, day).any(key => castings_offers.has(key))
@@ -51,6 +63,10 @@ fn Notice.is_still_true(self, db: State) -> Bool {
 
 fn are_out(db: State, offers: [OfferKey], day: Date) -> Bool {
   offers.all(key => held_by(db, key.0, day).has(key))
+}
+
+fn is_asked(db: State, offer: OfferKey, day: Date) -> Bool {
+  db.offers.all_with_key(it => it.asked_day, (offer.0, day)).keys().has(offer)
 }
 
 fn all_have_accepted(db: State, casting_id: Str) -> Bool {
@@ -81,7 +97,15 @@ fn tell(
   premise: Premise?,
   casting_id: Text? = none,
 ) {
-  Notices {}.add(edit tx, user_id, Notice { user_id, subject, text, casting_id, premise })
+  queued_behind = Notices {}.count_for(tx, user_id)
+  Notices {}.add(edit tx, user_id, Notice {
+    user_id,
+    subject,
+    text,
+    casting_id,
+    premise,
+    queued_behind,
+  })
 }
 
 // As in "Mother in First iftar, on Tue 9 Mar 2027".
@@ -111,6 +135,20 @@ pub fn shoot_changed(edit tx: Tx, placed: Placed) {
     "There are new details for {describe(placed)}.",
     is_out(placed),
   )
+}
+
+pub fn asked(edit tx: Tx, placed: Placed, other_day: Date) {
+  (title, day) = (placed.offer.shoot.title, placed.offer.terms.day)
+  text = "Could {title} move from {days.long(day)} to {days.long(other_day)}? Please answer yes or no on your offer. Nothing has changed yet."
+  premise = Premise.is_asked((placed.actor_id, placed.number), day, other_day)
+  tell(edit tx, placed.actor_id, "Can your shoot move?", text, premise)
+}
+
+pub fn question_canceled(edit tx: Tx, placed: Placed, other_day: Date) {
+  (title, day) = (placed.offer.shoot.title, placed.offer.terms.day)
+  text = "{title} isn't moving to {days.long(other_day)}. Your offer stands, and still holds {days.long(day)}."
+  premise = Premise.is_not_asked((placed.actor_id, placed.number), day, other_day)
+  tell(edit tx, placed.actor_id, "Your shoot isn't moving", text, premise)
 }
 
 pub fn turned_down(db: State, edit tx: Tx, placed: Placed) {
@@ -175,7 +213,7 @@ pub fn send_all() {
 // The queue lets a job pass one that has failed and is waiting for its next try. So any older
 // notices for the same person are sent from here first.
 fn send_in_turn(mailer: Mailer, site_url: Href, job: Job<Notice>) {
-  for older in waiting_for(job.value.user_id).filter(it => it.added_at < job.added_at) {
+  for older in waiting_for(job.value.user_id).filter(it => turn_of(it) < turn_of(job)) {
     if try_send(mailer, site_url, older) is some(verdict) {
       // One that's refused for good is given up at its own next try, and doesn't stop the rest.
       if verdict is :give_up(_, _) { continue }
@@ -199,22 +237,22 @@ fn waiting_for(user_id: Str) -> List<Job<Notice>> {
     }
 
     tx.rollback()
-    waiting.sorted_by(job => job.added_at)
+    waiting.sorted_by(turn_of)
   })
 }
 
-// Whether its shoot has since been confirmed and undone again, which a newer notice tells them.
+// Whether it has since been undone and has happened again, which a newer notice tells them.
 fn is_superseded(job: Job<Notice>) -> Bool {
   notice = job.value
-  notice.premise is some(:is_unconfirmed(_, _, _))
+  notice.premise is some(:is_unconfirmed(_, _, _) | :is_asked(_, _, _) | :is_not_asked(_, _, _))
     and waiting_for(notice.user_id)
-      .any(it => it.added_at > job.added_at and it.value.premise == notice.premise)
+      .any(it => turn_of(it) > turn_of(job) and it.value.premise == notice.premise)
 }
 
 // Returns none if the notice is dropped.
 fn try_send(mailer: Mailer, site_url: Href, job: Job<Notice>) -> Verdict<Text>? {
-  notice = job.value
-  if is_superseded(job) or not notice.is_still_true(database.state()) { return none }
+  (notice, today) = (job.value, cairo.today(Clock.now()))
+  if is_superseded(job) or not notice.is_still_true(database.state(), today) { return none }
   member = try database.members().get(notice.user_id)
 
   // Someone who is disabled is only sent what stops them from turning up.

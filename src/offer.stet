@@ -26,8 +26,29 @@ pub fn Terms.suit(self, profile: Profile) -> Bool {
   profile.ages.has(@age) and (@part.gender is none or @part.gender == profile.gender)
 }
 
+// Whether the shoot can move to this day. Each of a casting's offers has its own copy, so there's
+// no question once none is out.
+pub data Question { day: Date }
+
 // `shoot` and `family_size` follow the brief.
-pub data Offer { terms: Terms, shoot: Shoot, family_size: Int, status: Status = :waiting }
+pub data Offer {
+  terms: Terms,
+  shoot: Shoot,
+  family_size: Int,
+  status: Status = :waiting,
+  question: Question? = none,
+}
+
+// A question ends with its offer, or when either day has passed.
+pub fn Offer.open_question(self, today: Date) -> Question? {
+  question = try @question
+  if @status.holds_day and @terms.day >= today and question.day >= today { question } else { none }
+}
+
+// The day that a casting's open question is about, given its offers.
+pub fn asked_day(offers: [Placed], today: Date) -> Date? {
+  offers.filter_map(it => it.offer.open_question(today)).first()?.day
+}
 
 // The actor's id, and a count of their own offers. An id that all actors shared would let them
 // count each other's.
@@ -41,13 +62,14 @@ pub data OfferIndexes {
   accepted: store.Index<Text>,
   held_day: store.Index<(Text, Date)>,
   family_size: store.Index<(Text, Int)>,  // of a casting's accepted offers
+  asked_day: store.Index<(Text, Date)>,
 }
 
 pub OfferIndexes is store.Indexes<OfferKey, Private<Offer>> {
   fn add_keys(edit self, key: OfferKey, stored: Private<Offer>) {
     offer = stored.read_for_index(@casting)
     (casting_id, day, status) = (copy offer.terms.casting_id, offer.terms.day, offer.status)
-    family_size = offer.family_size
+    (family_size, question) = (offer.family_size, offer.question)
     @casting.add(casting_id)
     if status is :accepted {
       @accepted.add(casting_id)
@@ -55,5 +77,6 @@ pub OfferIndexes is store.Indexes<OfferKey, Private<Offer>> {
     }
 
     if status.holds_day { @held_day.add((key.0, day)) }
+    if status.holds_day and question is some(asked) { @asked_day.add((key.0, asked.day)) }
   }
 }

@@ -14,7 +14,7 @@ import ./lineup { Lineup }
 import ./matching { Role }
 import ./notices
 import ./obstacles
-import ./offer { Offer, OfferKey, Placed, Status, Terms }
+import ./offer { Offer, OfferKey, Placed, Question, Status, Terms, asked_day }
 import ./promises { Caller, casting_at, held_at, offer_at }
 import ./state { Casting, State }
 
@@ -105,29 +105,32 @@ export mutation send(user: User, edit db: State, edit tx: Tx, id: Text, seen: Se
   seen.check_unchanged(proposed)
   proof proposes_rightly(proposed, lineup, db, id, today)
 
-  add_offers(edit db, edit tx, open, proposed)
+  add_offers(edit db, edit tx, open, proposed, asked_day(lineup.offers, today))
   spec offered = db
   open.casting.picks.clear()
   open.save(edit db)
   proof sending_keeps_promises(old db, offered, db, id, proposed, Caller.of(user), today)
 }
 
-fn add_offers(edit db: State, edit tx: Tx, open: OpenCasting, proposed: Proposal) {
+// If the cast has been `asked` about another day, so are these actors.
+fn add_offers(edit db: State, edit tx: Tx, open: OpenCasting, proposed: Proposal, asked: Date?) {
   claim has_added(old db, db, open.id, proposed.day, proposed.offers)
 
   for done, line in proposed.offers {
     invariant has_added(old db, db, open.id, proposed.day, proposed.offers[..done])
 
     number = db.offers.count_under(line.actor_id) + 1
-    placed = Placed { actor_id: line.actor_id, number, offer: offer_for(open, line, proposed.day) }
+    offer = offer_for(open, line, proposed.day, asked)
+    placed = Placed { actor_id: line.actor_id, number, offer }
     spec so_far = db
     db.add_offer(placed)
     proof adds_one(old db, so_far, db, open.id, proposed.day, proposed.offers, done, placed)
     notices.offer_made(edit tx, placed)
+    if asked is some(day) { notices.asked(edit tx, placed, day) }
   }
 }
 
-fn offer_for(open: OpenCasting, line: ProposedOffer, day: Date) -> Offer {
+fn offer_for(open: OpenCasting, line: ProposedOffer, day: Date, asked: Date?) -> Offer {
   brief = open.casting.brief
   Offer {
     terms: Terms {
@@ -139,6 +142,7 @@ fn offer_for(open: OpenCasting, line: ProposedOffer, day: Date) -> Offer {
     },
     shoot: brief.shoot,
     family_size: brief.family.parts.size,
+    question: asked.map(it => Question { day: it }),
   }
 }
 
@@ -180,8 +184,7 @@ pub fn SentOffer.new(db: State, placed: Placed) -> SentOffer {
   }
 }
 
-// Takes back the offers that the director was looking at. Their actors stay penciled in, so a
-// family can be moved to another day.
+// Takes back the offers that the director was looking at. Their actors stay penciled in.
 export mutation withdraw(
   user: User,
   edit db: State,

@@ -1,18 +1,21 @@
 // A director looks for another day for a shoot, and asks its cast about it.
-import calls
+import calls { Seen }
 import time { Date }
-import server/backend { Now, User }
+import server/backend { Now, Tx, User }
+import ../share/days
 import ./access { OpenCasting }
 import ./account
 import ./cairo
-import ./offer { Placed }
+import ./notices
+import ./offer { Offer, Placed, Question, asked_day }
+import ./promises { Caller }
 import ./state { State }
 
 // The names of the cast who are free that day, who haven't marked it, and who hold another part.
 pub data OtherDay { key day: Date, free: List<Text>, unmarked: List<Text>, taken: List<Text> }
 
 // `day` is none if there's no shoot to move, because no offer is out or its day has passed.
-pub data Outlook { title: Text, day: Date?, other_days: List<OtherDay> }
+pub data Outlook { title: Text, day: Date?, asked_day: Date?, other_days: List<OtherDay> }
 
 export query outlook(user: User, db: State, now: Now, id: Text) -> Outlook {
   (open, today) = (access.casting(db, user, id), cairo.today(now))
@@ -22,6 +25,7 @@ export query outlook(user: User, db: State, now: Now, id: Text) -> Outlook {
   Outlook {
     title: brief.shoot.title,
     day,
+    asked_day: asked_day(cast, today),
     other_days: dates
       .map(date => OtherDay(db, cast, date))
       .sorted_by(it => (-it.free.size, it.day)),
@@ -50,4 +54,63 @@ fn OtherDay.new(db: State, cast: [Placed], day: Date) -> OtherDay {
   }
 
   other
+}
+
+export mutation ask(user: User, edit db: State, edit tx: Tx, id: Text, day: Date) {
+  claim if succeeds {
+    promises.are_kept(old db, db, Caller.of(user), cairo.today(old tx.now))
+  }
+
+  (open, today) = (access.casting(db, user, id), cairo.today(tx.now))
+  open.check_not_over(db, today)
+  held = open.held_offers(db)
+  current =
+    shoot_day(held, today) else fail calls.invalid("No offers are out, so there's nobody to ask.")
+  if asked_day(held, today) is some(asked) {
+    fail calls.invalid("The cast has been asked about {days.short(asked)}. Cancel that first.")
+  }
+
+  if day == current {
+    fail calls.invalid("The shoot is already on {days.short(day)}.")
+  }
+
+  if day < today { fail calls.invalid("That day has passed.") }
+  if not open.casting.brief.period.has(day) {
+    fail calls.invalid("{days.short(day)} isn't in this casting's period.")
+  }
+
+  set_question(edit db, held, day)
+  proof promises.directors_edit_keeps_them(old db, db, held, Caller.of(user), today)
+  for placed in held { notices.asked(edit tx, placed, day) }
+}
+
+// `seen` is the day that the question was about.
+export mutation cancel(user: User, edit db: State, edit tx: Tx, id: Text, seen: Seen<Date>) {
+  claim if succeeds {
+    promises.are_kept(old db, db, Caller.of(user), cairo.today(old tx.now))
+  }
+
+  (open, today) = (access.casting(db, user, id), cairo.today(tx.now))
+  open.check_not_over(db, today)
+  held = open.held_offers(db)
+  day = asked_day(held, today) else fail calls.invalid("That question is already over.")
+  seen.check_unchanged(day)
+  set_question(edit db, held, none)
+  proof promises.directors_edit_keeps_them(old db, db, held, Caller.of(user), today)
+  for placed in held { notices.question_canceled(edit tx, placed, day) }
+}
+
+fn set_question(edit db: State, held: [Placed], day: Date?) {
+  proved require promises.are_out(held, db)
+  claim promises.edits_only(old db, db, held)
+
+  question = day.map(it => Question { day: it })
+  for was in held {
+    invariant promises.edits_only(old db, db, held)
+
+    placed = Placed { ..was, offer: Offer { ..was.offer, question } }
+    spec so_far = db
+    db.put_offer(placed)
+    proof promises.edits_one_more(old db, so_far, db, held, was, placed)
+  }
 }

@@ -1,12 +1,15 @@
 import calls { Seen }
 import test_tabs { BrowserTab, css }
-import server/scenarios { TestClient, wait }
+import server/scenarios { Checkpoint, TestClient, checkpoint, set_peer, wait }
 import ../share/family { Family }
-import ./answering { reply }
+import ./access { mail_for, offer_the_mother, whole_mail_to }
+import ./account { signed_in }
+import ./answering { latest_offer, reply }
 import ./castings { director, iftar, son }
 import ./free_days { march }
 import ./main { play }
-import ./offering { line_up, withdraw_all }
+import ./notices { subjects_for }
+import ./offering { edit_brief, line_up, statuses, withdraw_all }
 import ./picking { Agency }
 import ./roster { actor }
 
@@ -99,5 +102,180 @@ test "there's nothing to move once no offer is out, or its day has passed" with 
     tab.visit("/castings/{agency.id}/move")
     expect tab.has_text(css(".empty"), "there's no shoot to move")
       and tab.count(css("main li")) == 0
+  })
+}
+
+// ## Asking
+
+pub fn ask_about(agency: Agency, day: time.Day) {
+  agency.dina.send(Server.questions.ask(agency.id, march(day)))
+}
+
+pub fn call_off(agency: Agency) {
+  day = outlook_of(agency).asked_day else panic("no question is open")
+  agency.dina.send(Server.questions.cancel(agency.id, Seen.of(day)))
+}
+
+// The subjects of someone's mail, once the relay is up and has had time for it.
+pub fn mailed(name: Str, since: Checkpoint) -> List<Text> {
+  set_peer("smtp", :ok, optional: true)
+  wait(15m)
+  subjects_for(name.lower_ascii(), since)
+}
+
+test "the cast is asked and then told that it's off, and their offers stay as they were"
+    with test_tabs {
+  play(() => {
+    (agency, since) = (shoot_on_the_ninth(), checkpoint())
+    before = latest_offer(agency, "Mona")
+    (tab, hers) = (open_move_screen(agency), agency.actor("Mona").open_tab("/offers"))
+    tab.click("Ask about Wed 10 Mar")
+    tab.click("Ask them")
+    wait(30s)
+    expect tab.is_visible("Can it move to Wed 10 Mar?")
+      and not tab.is_visible("Ask about Mon 8 Mar")
+    expect hers.is_visible("Can this shoot move to Wed 10 Mar 2027?")
+    expect hers.is_visible("The shoot is confirmed.")
+    expect agency.actor("Mona").send(Server.free_days.calendar()).held == [march(9)]
+
+    tab.click("Cancel the question")
+    tab.click("Yes, cancel it")
+    for name in ["samia", "mona", "omar"] {
+      expect whole_mail_to(name, since) == [
+        mail_for(
+          name,
+          "Can your shoot move?",
+          "Could First iftar move from Tue 9 Mar 2027 to Wed 10 Mar 2027? Please answer yes or no on your offer. Nothing has changed yet.",
+        ),
+        mail_for(
+          name,
+          "Your shoot isn't moving",
+          "First iftar isn't moving to Wed 10 Mar 2027. Your offer stands, and still holds Tue 9 Mar 2027.",
+        ),
+      ]
+    }
+
+    expect latest_offer(agency, "Mona") == before and hers.count(css(".question")) == 0
+    expect tab.is_visible("Ask about Mon 8 Mar") and mailed("Nadia", since).is_empty()
+  })
+}
+
+test "only another day of the period that hasn't passed can be asked about, while offers are out" {
+  play(() => {
+    agency = shoot_on_the_ninth()
+    wait(6 * 24h)
+    expect ask_about(agency, 6) fails e and e.message == "That day has passed."
+    expect ask_about(agency, 9) fails e and e.message == "The shoot is already on Tue 9 Mar."
+    expect ask_about(agency, 13) fails e and e.message.ends_with("isn't in this casting's period.")
+    if each(true, false) { withdraw_all(agency) } else { wait(3 * 24h) }
+    expect ask_about(agency, 12) fails e and e.kind is :invalid
+  })
+}
+
+test "there's one question at a time, and the period keeps its day" {
+  play(() => {
+    agency = shoot_on_the_ninth()
+    ask_about(agency, 10)
+    expect ask_about(agency, each(10, 11)) fails e
+      and e.message == "The cast has been asked about Wed 10 Mar. Cancel that first."
+    expect edit_brief(agency, it => { it.period.last = march(9) }) fails e
+      and e.message.ends_with("Wed 10 Mar, so the period has to include it.")
+    edit_brief(agency, it => { it.period.last = march(10) })
+    expect agency.dina.send(Server.questions.cancel(agency.id, Seen.of(march(8)))) fails e
+      and e.code == "changed_elsewhere"
+    expect outlook_of(agency).asked_day == march(10)
+    call_off(agency)
+    edit_brief(agency, it => { it.period.last = march(9) })
+  })
+}
+
+test "only the casting's director or an admin can look, ask or cancel" {
+  play(() => {
+    agency = shoot_on_the_ninth()
+    (other, status) = if each(true, false) {
+      (director("Tarek"), 404)
+    } else {
+      (agency.actor("Mona"), 403)
+    }
+
+    canceling = Server.questions.cancel(agency.id, Seen.of(march(10)))
+    expect other.post_call(Server.questions.outlook(agency.id)).status() == status
+    expect other.post_call(Server.questions.ask(agency.id, march(10))).status() == status
+    admins = Agency { ..agency, dina: signed_in("admin") }
+    ask_about(admins, 10)
+    expect other.post_call(canceling).status() == status
+    call_off(admins)
+  })
+}
+
+test "a question ends once either day has passed in Cairo, and its held-up mail is dropped" {
+  play(() => {
+    (agency, asked) = (shoot_on_the_ninth(), each(8, 10))
+
+    // It's then 23:00 on whichever day is the earlier.
+    wait(min(asked, 9) * 24h - 12h)
+    since = checkpoint()
+    set_peer("smtp", :down)
+    ask_about(agency, asked)
+    wait(55m)
+    expect latest_offer(agency, "Mona").question is not none
+    wait(5m)
+    expect latest_offer(agency, "Mona").question is none and outlook_of(agency).asked_day is none
+    expect mailed("Mona", since).is_empty() and statuses(agency).all(it => it == "accepted")
+    if asked == 8 {
+      edit_brief(agency, it => { it.period.first = march(9) })
+      ask_about(agency, 11)
+    }
+  })
+}
+
+test "held-up mail about questions gives just how things stand" {
+  play(() => {
+    (agency, since) = (shoot_on_the_ninth(), checkpoint())
+    set_peer("smtp", :down)
+    turns = each(1..=4)
+    for turn in 0..turns {
+      if turn % 2 == 0 { ask_about(agency, 10) } else { call_off(agency) }
+      wait(1m)
+    }
+
+    expect mailed("Mona", since)
+      == [if turns % 2 == 1 { "Can your shoot move?" } else { "Your shoot isn't moving" }]
+  })
+}
+
+test "someone who is offered a part is asked too, and the question ends with the last offer" {
+  play(() => {
+    agency = shoot_on_the_ninth()
+    ask_about(agency, 10)
+    reply(agency, "Mona", :pull_out)
+    expect latest_offer(agency, "Mona").question is none
+    var since = checkpoint()
+    offer_the_mother(agency, "Nadia")
+    expect mailed("Nadia", since) == ["You have an offer", "Can your shoot move?"]
+    expect latest_offer(agency, "Nadia").question?.day == march(10)
+
+    since = checkpoint()
+    withdraw_all(agency)
+    for name in ["Samia", "Nadia", "Omar"] {
+      expect mailed(name, since) == ["An offer has been withdrawn"]
+    }
+
+    agency.dina.send(Server.offering.send(agency.id, Seen.of(agency.board().proposal else never)))
+    expect outlook_of(agency).asked_day is none and latest_offer(agency, "Nadia").question is none
+  })
+}
+
+test "a question doesn't overtake the offer that it went out with" {
+  play(() => {
+    agency = shoot_on_the_ninth()
+    ask_about(agency, 10)
+    reply(agency, "Mona", :pull_out)
+    wait(1m)
+    since = checkpoint()
+    set_peer("smtp", each(:down, :status(451)))
+    offer_the_mother(agency, "Nadia")
+    wait(each(1..=20) * 1500ms)
+    expect mailed("Nadia", since) == ["You have an offer", "Can your shoot move?"]
   })
 }

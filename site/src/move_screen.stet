@@ -1,5 +1,8 @@
 // Where a director finds another day for a shoot, asks its cast about it, and moves it.
+import calls
 import icons { Icon }
+import time { Date }
+import widgets/dialog
 import ../../share/days
 import ../../src/questions { OtherDay }
 import ./layout { Shell }
@@ -19,6 +22,7 @@ view MoveScreen(id: Text) at "/castings/{id}/move" in Shell {
     <p class="empty">"No offers are out for a day that's still to come, so there's no shoot to move."</p>
     return
   }
+  if @outlook.asked_day is some(day) { <OpenQuestion id={id} day={day} key="{day}"/> }
   <div class="card stack">
     <hgroup>
       <h2>"Other days"</h2>
@@ -28,12 +32,46 @@ view MoveScreen(id: Text) at "/castings/{id}/move" in Shell {
       <p class="empty">"The period has no other day left. Widen it in the brief."</p>
     }
     <ul class="list other-days">
-      for other in @outlook.other_days { <DayRow other={other}/> }
+      for other in @outlook.other_days { <DayRow id={id} other={other} may_ask={@outlook.asked_day is none}/> }
     </ul>
   </div>
 }
 
-view DayRow(other: OtherDay) {
+view OpenQuestion(id: Text, day: Date) {
+  live decision = calls.deciding_on(day)
+
+  <div class="card stack">
+    <header class="row">
+      <h2>"Can it move to {days.short(day)}?"</h2>
+      <button
+        class="end"
+        on.click={
+          if await dialog.confirm(
+            "Cancel the question?",
+            "The cast is told that the shoot isn't moving, and their answers go.",
+            accept: "Yes, cancel it",
+            decline: "Keep asking",
+            is_destructive: true,
+          ) {
+            await Server.questions.cancel(id, @decision.seen)
+          }
+        }
+      >
+        "Cancel the question"
+      </button>
+    </header>
+  </div>
+}
+
+view DayRow(id: Text, other: OtherDay, may_ask: Bool) {
+  fn ask() {
+    day = other.day
+    detail = "They're mailed the question, and their offers stay as they are."
+    if await dialog.confirm("Ask the cast about {days.short(day)}?", detail, accept: "Ask them") {
+      await Server.questions.ask(id, day)
+    }
+  }
+
   <li>
     <div>
       <strong>{days.short(other.day)}</strong>
@@ -41,6 +79,9 @@ view DayRow(other: OtherDay) {
       <Names class="unmarked" label="Not marked free" names={other.unmarked}/>
       <Names class="taken" label="In another part" names={other.taken}/>
     </div>
+    if may_ask {
+      <button aria-label="Ask about {days.short(other.day)}" on.click={await ask()}>"Ask"</button>
+    }
   </li>
 }
 

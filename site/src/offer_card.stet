@@ -4,6 +4,7 @@ import widgets/dialog
 import ../../share/days
 import ../../share/family { pounds }
 import ../../src/answering { Answer, MyOffer }
+import ../../src/offer { Question }
 import ./shoot_facts { ShootFacts }
 import ./status_badge { StatusBadge }
 
@@ -59,8 +60,15 @@ pub view OfferCard(offer: MyOffer) {
           </button>
         }
       </div>
+      if offer.question is some(question) { <MoveQuestion question={question}/> }
     </div>
   </article>
+}
+
+view MoveQuestion(question: Question) {
+  <div class="question stack">
+    <h4>"Can this shoot move to {days.long(question.day)}?"</h4>
+  </div>
 }
 
 pub view PastOffer(offer: MyOffer) {
