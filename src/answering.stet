@@ -8,9 +8,11 @@ import ../share/days
 import ./access
 import ./account
 import ./cairo
+import ./free_days
 import ./notices
-import ./offer { Offer, Placed, Question, Status }
+import ./offer { Offer, Placed, Question, Reply, Status }
 import ./promises { Caller }
+import ./questions { Standing }
 import ./state { State }
 
 // All that an actor's answer depends on.
@@ -24,13 +26,18 @@ pub data Details {
   status: Status,
 }
 
+// All that a reply to a question depends on. `number` is its offer's.
+pub data Asked { number: Int, day: Date, shoot: Shoot }
+
+pub data MyQuestion { asked: Asked, standing: Standing }
+
 // `is_confirmed` means that this actor and the rest of the family have all accepted.
 pub data MyOffer {
   details: Details,
   director: Text,
   is_past: Bool,
   is_confirmed: Bool,
-  question: Question?,
+  question: MyQuestion?,
 }
 
 pub type Answer = accept | decline | pull_out
@@ -56,6 +63,11 @@ fn Details.new(placed: Placed) -> Details {
   }
 }
 
+fn Asked.of(placed: Placed, today: Date) -> Asked? {
+  day = try placed.offer.open_question(today)?.day
+  Asked { number: placed.number, day, shoot: placed.offer.shoot }
+}
+
 // They're in the order of their days.
 export query mine(user: User, db: State, now: Now) -> List<MyOffer> {
   today = cairo.today(now)
@@ -64,7 +76,7 @@ export query mine(user: User, db: State, now: Now) -> List<MyOffer> {
     director: account.name_of(db, placed.offer.terms.director_id),
     is_past: placed.offer.terms.day < today,
     is_confirmed: db.is_confirmed(placed.offer),
-    question: placed.offer.open_question(today),
+    question: Asked.of(placed, today).map(asked => MyQuestion { asked, standing: questions.standing_of(db, placed, asked.day) }),
   })
 
   offers.sorted_by(it => it.details.day)
@@ -126,4 +138,35 @@ table too_late(status: Status) -> Str {
   :declined   => "You've already declined this offer."
   :pulled_out => "You've already pulled out of this part."
   :withdrawn  => "The director has withdrawn this offer."
+}
+
+// Says whether the shoot can move. Another yes marks the day free again.
+export mutation answer_question(
+  user: User,
+  edit db: State,
+  edit tx: Tx,
+  seen: Seen<Asked>,
+  reply: Reply,
+) {
+  claim if succeeds {
+    promises.are_kept(old db, db, Caller.of(user), cairo.today(old tx.now))
+  }
+
+  today = cairo.today(tx.now)
+  own = access.own_offer(db, user, seen.value.number)
+  asked = Asked.of(own, today) else fail calls.invalid("That question is no longer open.")
+  seen.check_unchanged(asked)
+  if reply is :yes {
+    if db.holds_a_part(user.id, asked.day) {
+      fail calls.invalid("You hold another part on {days.short(asked.day)}, so you can't say yes.")
+    }
+
+    free_days.set(user, edit db, edit tx, [asked.day], is_free: true)
+  }
+
+  question = Question { day: asked.day, reply }
+  if own.offer.question == question { return }
+  placed = Placed { ..own, offer: Offer { ..own.offer, question } }
+  db.put_offer(placed)
+  notices.replied(db, edit tx, placed, asked.day, reply)
 }

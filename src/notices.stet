@@ -12,7 +12,7 @@ import ../share/family { pounds }
 import ./account
 import ./cairo
 import ./mail_settings { Mailer }
-import ./offer { OfferKey, Placed }
+import ./offer { OfferKey, Placed, Reply }
 import ./roles { Role }
 import ./state { database, State }
 
@@ -142,6 +142,12 @@ pub fn asked(edit tx: Tx, placed: Placed, other_day: Date) {
   text = "Could {title} move from {days.long(day)} to {days.long(other_day)}? Please answer yes or no on your offer. Nothing has changed yet."
   premise = Premise.is_asked((placed.actor_id, placed.number), day, other_day)
   tell(edit tx, placed.actor_id, "Can your shoot move?", text, premise)
+}
+
+pub fn replied(db: State, edit tx: Tx, placed: Placed, other_day: Date, reply: Reply) {
+  (terms, name) = (placed.offer.terms, account.name_of(db, placed.actor_id))
+  text = "{name} said {reply.name} to moving {placed.offer.shoot.title} to {days.long(other_day)}."
+  tell(edit tx, terms.director_id, "An answer about moving your shoot", text, premise: none, casting_id: terms.casting_id)
 }
 
 pub fn question_canceled(edit tx: Tx, placed: Placed, other_day: Date) {

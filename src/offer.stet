@@ -26,9 +26,11 @@ pub fn Terms.suit(self, profile: Profile) -> Bool {
   profile.ages.has(@age) and (@part.gender is none or @part.gender == profile.gender)
 }
 
-// Whether the shoot can move to this day. Each of a casting's offers has its own copy, so there's
-// no question once none is out.
-pub data Question { day: Date }
+pub type Reply = yes | no
+
+// Whether the shoot can move to this day. Each of a casting's offers has its own copy, with its own
+// actor's reply, so there's no question once none is out.
+pub data Question { day: Date, reply: Reply? = none }
 
 // `shoot` and `family_size` follow the brief.
 pub data Offer {

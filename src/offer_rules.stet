@@ -25,6 +25,18 @@ pub fn guard(before: State, after: State, edit tx: Tx, today: Date) {
 
   tx.guard_rule("only a whole family is offered, whose ages fit and who share a day", only_families)
 
+  only_proper_questions = offers.all_changes(before.offers, (_, was, now) => {
+    offer = inside(now else return true)
+    offer.question?.day == was.map(it => copy inside(it))?.question?.day
+      or has_a_proper_question(after, offer.terms.casting_id, today)
+  })
+
+  tx.guard_rule(
+    "a casting has one open question at most, about a day in its period",
+    only_proper_questions
+      and castings.all_changes(before.castings, (id, _, _) => has_a_proper_question(after, id, today)),
+  )
+
   tx.guard_rule(
     "an actor stays able to play the parts that they hold",
     actors.all_changes(before.actors, (id, _, _) => can_keep_offers(after, id, today)),
@@ -70,13 +82,22 @@ fn is_proper_step(
   if stored.owner != actor_id or offer.terms.day < today { return false }
   if previous is some(earlier) and earlier.terms != offer.terms { return false }
 
+  if offer.question?.reply is not none and offer.question != previous?.question {
+    return tx.user_id == actor_id and only_replies(previous else return false, offer)
+  }
+
+  // With the same status, the brief has been edited, or a question asked or canceled.
   is_director = state.may_direct(tx, offer.terms.director_id)
-  if previous?.status == offer.status { return is_director }  // The brief has been edited.
+  if previous?.status == offer.status { return is_director }
   match mover(previous?.status, offer.status) {
     some(:actor) => tx.user_id == actor_id
     some(:director) => is_director
     none => false
   }
+}
+
+fn only_replies(was: Offer, now: Offer) -> Bool {
+  was.question?.day == now.question?.day and was == Offer { ..now, question: was.question }
 }
 
 fn can_keep_offers(db: State, actor_id: Str, today: Date) -> Bool {
@@ -104,6 +125,13 @@ fn offers_agree(db: State, casting_id: Str, today: Date) -> Bool {
       younger = age_of(held, gap.younger) else return true
       gap.least <= older - younger <= gap.most
     })
+}
+
+fn has_a_proper_question(db: State, casting_id: Str, today: Date) -> Bool {
+  period = inside(db.castings.get(casting_id) else return true).brief.period
+  held = held_offers(db, casting_id).filter(it => it.offer.terms.day >= today)
+  asked = held.filter_map(it => it.offer.question?.day).filter(day => day >= today)
+  asked.all(day => day == asked[0] and period.first <= day <= period.last)
 }
 
 fn held_offers(db: State, casting_id: Str) -> List<Placed> {

@@ -7,15 +7,45 @@ import ./access { OpenCasting }
 import ./account
 import ./cairo
 import ./notices
-import ./offer { Offer, Placed, Question, asked_day }
+import ./offer { Offer, Placed, Question, Reply, asked_day }
+import ./offering { SentOffer }
 import ./promises { Caller }
-import ./state { State }
+import ./state { Availability, State }
 
 // The names of the cast who are free that day, who haven't marked it, and who hold another part.
 pub data OtherDay { key day: Date, free: List<Text>, unmarked: List<Text>, taken: List<Text> }
 
+// The last two said yes, and have since taken the day back or been offered another part on it.
+pub type Standing = coming | not_answered | said_no | no_longer_free | now_taken
+
+table standing(reply: Reply?, availability: Availability) -> Standing {
+  none       | _         => :not_answered
+  some(:no)  | _         => :said_no
+  some(:yes) | :free     => :coming
+  some(:yes) | :unmarked => :no_longer_free
+  some(:yes) | :taken    => :now_taken
+}
+
+pub fn standing_of(db: State, placed: Placed, day: Date) -> Standing {
+  reply = if placed.offer.question?.day == day { placed.offer.question?.reply } else { none }
+  standing(reply, db.availability(placed.actor_id, day))
+}
+
+pub data Response { offer: SentOffer, standing: Standing }
+
+// An open question, and where each of the cast stands on it.
+pub data Poll { day: Date, responses: List<Response> }
+
+pub fn poll_of(db: State, open: OpenCasting, today: Date) -> Poll? {
+  cast = cast_of(db, open)
+  day = try asked_day(cast, today)
+  responses =
+    cast.map(it => Response { offer: SentOffer(db, it), standing: standing_of(db, it, day) })
+  Poll { day, responses }
+}
+
 // `day` is none if there's no shoot to move, because no offer is out or its day has passed.
-pub data Outlook { title: Text, day: Date?, asked_day: Date?, other_days: List<OtherDay> }
+pub data Outlook { title: Text, day: Date?, poll: Poll?, other_days: List<OtherDay> }
 
 export query outlook(user: User, db: State, now: Now, id: Text) -> Outlook {
   (open, today) = (access.casting(db, user, id), cairo.today(now))
@@ -25,7 +55,7 @@ export query outlook(user: User, db: State, now: Now, id: Text) -> Outlook {
   Outlook {
     title: brief.shoot.title,
     day,
-    asked_day: asked_day(cast, today),
+    poll: poll_of(db, open, today),
     other_days: dates
       .map(date => OtherDay(db, cast, date))
       .sorted_by(it => (-it.free.size, it.day)),

@@ -112,7 +112,7 @@ pub fn ask_about(agency: Agency, day: time.Day) {
 }
 
 pub fn call_off(agency: Agency) {
-  day = outlook_of(agency).asked_day else panic("no question is open")
+  day = outlook_of(agency).poll?.day else panic("no question is open")
   agency.dina.send(Server.questions.cancel(agency.id, Seen.of(day)))
 }
 
@@ -183,7 +183,7 @@ test "there's one question at a time, and the period keeps its day" {
     edit_brief(agency, it => { it.period.last = march(10) })
     expect agency.dina.send(Server.questions.cancel(agency.id, Seen.of(march(8)))) fails e
       and e.code == "changed_elsewhere"
-    expect outlook_of(agency).asked_day == march(10)
+    expect outlook_of(agency).poll?.day == march(10)
     call_off(agency)
     edit_brief(agency, it => { it.period.last = march(9) })
   })
@@ -220,7 +220,7 @@ test "a question ends once either day has passed in Cairo, and its held-up mail 
     wait(55m)
     expect latest_offer(agency, "Mona").question is not none
     wait(5m)
-    expect latest_offer(agency, "Mona").question is none and outlook_of(agency).asked_day is none
+    expect latest_offer(agency, "Mona").question is none and outlook_of(agency).poll is none
     expect mailed("Mona", since).is_empty() and statuses(agency).all(it => it == "accepted")
     if asked == 8 {
       edit_brief(agency, it => { it.period.first = march(9) })
@@ -253,7 +253,7 @@ test "someone who is offered a part is asked too, and the question ends with the
     var since = checkpoint()
     offer_the_mother(agency, "Nadia")
     expect mailed("Nadia", since) == ["You have an offer", "Can your shoot move?"]
-    expect latest_offer(agency, "Nadia").question?.day == march(10)
+    expect latest_offer(agency, "Nadia").question?.asked.day == march(10)
 
     since = checkpoint()
     withdraw_all(agency)
@@ -262,7 +262,7 @@ test "someone who is offered a part is asked too, and the question ends with the
     }
 
     agency.dina.send(Server.offering.send(agency.id, Seen.of(agency.board().proposal else never)))
-    expect outlook_of(agency).asked_day is none and latest_offer(agency, "Nadia").question is none
+    expect outlook_of(agency).poll is none and latest_offer(agency, "Nadia").question is none
   })
 }
 
@@ -277,5 +277,117 @@ test "a question doesn't overtake the offer that it went out with" {
     offer_the_mother(agency, "Nadia")
     wait(each(1..=20) * 1500ms)
     expect mailed("Nadia", since) == ["You have an offer", "Can your shoot move?"]
+  })
+}
+
+// ## Answering
+
+pub fn say(agency: Agency, name: Str, choice: Reply) {
+  client = agency.actor(name)
+  question = client.send(Server.answering.mine()).filter_map(it => it.question).first()
+    else panic("not asked")
+  client.send(Server.answering.answer_question(Seen.of(question.asked), choice))
+}
+
+pub fn all_say_yes(agency: Agency, day: time.Day) {
+  ask_about(agency, day)
+  for name in trio { say(agency, name, :yes) }
+}
+
+pub fn standings(agency: Agency) -> List<Standing> {
+  (outlook_of(agency).poll?.responses else []).map(it => it.standing)
+}
+
+pub fn free_days_of(agency: Agency, name: Str) -> List<Int> {
+  agency.actor(name).send(Server.free_days.calendar()).free.map(day => Int(day.day))
+}
+
+test "an actor answers and changes her mind, and the director sees and is mailed each answer"
+    with test_tabs {
+  play(() => {
+    agency = shoot_on_the_ninth()
+    ask_about(agency, 12)
+    (tab, hers) = (open_move_screen(agency), agency.actor("Mona").open_tab("/offers"))
+    since = checkpoint()
+    hers.click("No, I can't")
+    wait(5s)
+    expect hers.is_visible("You said no.") and free_days_of(agency, "Mona") == [8, 11]
+    expect tab.texts(css(".answers .badge")) == ["No answer yet", "Said no", "No answer yet"]
+
+    hers.click("Yes, I can")
+    wait(5s)
+    expect hers.is_visible("You said yes.") and free_days_of(agency, "Mona") == [8, 11, 12]
+    expect tab.texts(css(".answers .badge")) == ["No answer yet", "Coming", "No answer yet"]
+
+    agency.actor("Mona").send(Server.free_days.set([march(12)], false))
+    wait(5s)
+    expect hers.is_visible("You said yes, but no longer have that day marked free.")
+    expect tab.texts(css(".answers .badge"))[1] == "Said yes, but no longer free"
+    hers.click("Yes, I can")
+    wait(30s)
+    expect standings(agency)[1] is :coming and hers.is_visible("The shoot is confirmed.")
+    expect since.outgoing_calls("MAIL dina@example.com").map(mail => Text(mail.body.lines()[0]))
+      == [
+        "Mona said no to moving First iftar to Fri 12 Mar 2027.",
+        "Mona said yes to moving First iftar to Fri 12 Mar 2027.",
+      ]
+  })
+}
+
+test "a yes is refused from someone who holds another part that day" {
+  play(() => {
+    agency = shoot_on_the_ninth()
+    tarek_offers_omar(agency, 8)
+    ask_about(agency, 8)
+    expect say(agency, "Omar", :yes) fails e
+      and e.message == "You hold another part on Mon 8 Mar, so you can't say yes."
+    expect standings(agency)[2] is :not_answered
+    say(agency, "Omar", :no)
+  })
+}
+
+test "a canceled question leaves the day marked free, and a new one starts with no answers" {
+  play(() => {
+    agency = shoot_on_the_ninth()
+    all_say_yes(agency, 10)
+    call_off(agency)
+    expect trio.all(name => free_days_of(agency, name).has(10))
+    ask_about(agency, 10)
+    expect standings(agency) == [:not_answered, :not_answered, :not_answered]
+  })
+}
+
+test "only the actor can answer, about the day that they saw, and while their offer is out" {
+  play(() => {
+    agency = shoot_on_the_ninth()
+    ask_about(agency, 10)
+    asked = latest_offer(agency, "Mona").question?.asked else never
+    (mona, saying) = (agency.actor("Mona"), Server.answering.answer_question(Seen.of(asked), :yes))
+    for other in [signed_in("admin"), copy agency.dina, agency.actor("Nadia")] {
+      expect other.send(saying) fails e and e.kind is :not_found
+    }
+
+    call_off(agency)
+    ask_about(agency, 12)
+    expect mona.send(saying) fails e and e.code == "changed_elsewhere"
+    expect standings(agency)[1] is :not_answered and free_days_of(agency, "Mona") == [8, 11]
+
+    call_off(agency)
+    ask_about(agency, 10)
+    mona.send(saying)
+    reply(agency, "Mona", :pull_out)
+    expect mona.send(saying) fails e and e.message == "That question is no longer open."
+    expect standings(agency) == [:not_answered, :not_answered]
+  })
+}
+
+test "an answer goes with its offer, even if the same actor is offered the part again" {
+  play(() => {
+    agency = shoot_on_the_ninth()
+    all_say_yes(agency, 10)
+    hers = agency.board().seats[1].offer else never
+    agency.dina.send(Server.offering.withdraw(agency.id, Seen.of([hers])))
+    offer_the_mother(agency, "Mona")
+    expect standings(agency) == [:coming, :not_answered, :coming]
   })
 }

@@ -3,7 +3,7 @@
 import ../share/profile { Gender }
 import ./castings { ages, iftar }
 import ./free_days { march }
-import ./offer { Status, Terms }
+import ./offer { Question, Status, Terms }
 
 const shoot_day = Date { year: 2027, month: 3, day: 8 }
 const woman = Profile { gender: :woman, ages: ages(30, 45) }
@@ -125,10 +125,14 @@ fn with_offers() -> State {
   sample
 }
 
-fn change_monas_offer(edit db: State, change: fn(edit Offer)) {
-  var offer = copy inside(db.offers.get(("mona", 1)) else never)
+fn change_offer(edit db: State, actor_id: Str, change: fn(edit Offer)) {
+  var offer = copy inside(db.offers.get((actor_id, 1)) else never)
   change(edit offer)
-  db.put_offer(Placed { actor_id: "mona", number: 1, offer })
+  db.put_offer(Placed { actor_id, number: 1, offer })
+}
+
+fn change_monas_offer(edit db: State, change: fn(edit Offer)) {
+  change_offer(edit db, "mona", change)
 }
 
 test "only the actor answers an offer, and only its director or an admin withdraws it" {
@@ -218,4 +222,41 @@ test "an offer stays its own actor's, who can't rewrite the shoot in it" {
   expect broken_by(before, "mona", :actor, db => change_monas_offer(edit db, it => {
     it.shoot.location = "Aswan"
   })) is not none
+}
+
+// ## Moving a shoot
+
+fn put_question(edit db: State, actor_id: Str, question: Question) {
+  change_offer(edit db, actor_id, it => { it.question = question })
+}
+
+test "only the actor replies to a question, and only about the day that was asked" {
+  var before = with_offers()
+  put_question(edit before, "mona", Question { day: march(10) })
+  (user_id, role) =
+    each(("mona", Role.actor), ("omar", Role.actor), ("dina", Role.director), ("boss", Role.admin))
+  replied = Question { day: march(each(10, 11)), reply: each(:yes, :no) }
+  expect (broken_by(before, user_id, role, db => put_question(edit db, "mona", replied)) is none)
+    == (user_id == "mona" and replied.day == march(10))
+}
+
+test "a casting has one open question at most, and its period keeps that day" {
+  var before = with_offers()
+  day = march(each(10, 11, 13))
+  asking = Question { day }
+  expect (broken_by(before, "dina", :director, db => put_question(edit db, "omar", asking)) is none)
+    == (day != march(13))
+
+  put_question(edit before, "mona", Question { day: march(10) })
+  expect (broken_by(before, "dina", :director, db => put_question(edit db, "omar", asking)) is none)
+    == (day == march(10))
+
+  var shorter = Casting { brief: iftar(), day: shoot_day }
+  shorter.brief.period.last = march(9)
+  expect broken_by(
+    before,
+    "dina",
+    :director,
+    db => db.castings.put("iftar", Private("dina", shorter)),
+  ) is not none
 }

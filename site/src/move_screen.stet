@@ -1,11 +1,11 @@
 // Where a director finds another day for a shoot, asks its cast about it, and moves it.
 import calls
 import icons { Icon }
-import time { Date }
 import widgets/dialog
 import ../../share/days
-import ../../src/questions { OtherDay }
+import ../../src/questions { OtherDay, Poll }
 import ./layout { Shell }
+import ./status_badge { StandingBadge }
 
 view MoveScreen(id: Text) at "/castings/{id}/move" in Shell {
   live outlook = await Server.questions.outlook(id)
@@ -22,7 +22,7 @@ view MoveScreen(id: Text) at "/castings/{id}/move" in Shell {
     <p class="empty">"No offers are out for a day that's still to come, so there's no shoot to move."</p>
     return
   }
-  if @outlook.asked_day is some(day) { <OpenQuestion id={id} day={day} key="{day}"/> }
+  if @outlook.poll is some(poll) { <OpenQuestion id={id} poll={poll} key="{poll.day}"/> }
   <div class="card stack">
     <hgroup>
       <h2>"Other days"</h2>
@@ -32,17 +32,17 @@ view MoveScreen(id: Text) at "/castings/{id}/move" in Shell {
       <p class="empty">"The period has no other day left. Widen it in the brief."</p>
     }
     <ul class="list other-days">
-      for other in @outlook.other_days { <DayRow id={id} other={other} may_ask={@outlook.asked_day is none}/> }
+      for other in @outlook.other_days { <DayRow id={id} other={other} may_ask={@outlook.poll is none}/> }
     </ul>
   </div>
 }
 
-view OpenQuestion(id: Text, day: Date) {
-  live decision = calls.deciding_on(day)
+view OpenQuestion(id: Text, poll: Poll) {
+  live decision = calls.deciding_on(poll.day)
 
   <div class="card stack">
     <header class="row">
-      <h2>"Can it move to {days.short(day)}?"</h2>
+      <h2>"Can it move to {days.short(poll.day)}?"</h2>
       <button
         class="end"
         on.click={
@@ -60,6 +60,17 @@ view OpenQuestion(id: Text, day: Date) {
         "Cancel the question"
       </button>
     </header>
+    <ul class="list answers">
+      for it in poll.responses key it.offer.part_id {
+        <li>
+          <div>
+            <bdi>{it.offer.actor_name}</bdi>
+            <small><bdi>{it.offer.part_name}</bdi>", aged {it.offer.age}"</small>
+          </div>
+          <StandingBadge standing={it.standing}/>
+        </li>
+      }
+    </ul>
   </div>
 }
 

@@ -3,8 +3,8 @@ import calls
 import widgets/dialog
 import ../../share/days
 import ../../share/family { pounds }
-import ../../src/answering { Answer, MyOffer }
-import ../../src/offer { Question }
+import ../../src/answering { Answer, MyOffer, MyQuestion }
+import ../../src/questions { Standing }
 import ./shoot_facts { ShootFacts }
 import ./status_badge { StatusBadge }
 
@@ -60,14 +60,44 @@ pub view OfferCard(offer: MyOffer) {
           </button>
         }
       </div>
-      if offer.question is some(question) { <MoveQuestion question={question}/> }
+      if offer.question is some(question) { <MoveQuestion question={question} is_accepted={@details.status is :accepted}/> }
     </div>
   </article>
 }
 
-view MoveQuestion(question: Question) {
+table words(standing: Standing) -> Str {
+  :not_answered   => "You haven't answered yet."
+  :coming         => "You said yes."
+  :said_no        => "You said no."
+  :no_longer_free => "You said yes, but no longer have that day marked free."
+  :now_taken      => "You said yes, but now hold another part that day."
+}
+
+view MoveQuestion(question: MyQuestion, is_accepted: Bool) {
+  live decision = calls.deciding_on(question.asked)
+
   <div class="question stack">
-    <h4>"Can this shoot move to {days.long(question.day)}?"</h4>
+    <h4>"Can this shoot move to {days.long(question.asked.day)}?"</h4>
+    <p>
+      "Yes marks that day free"
+      if is_accepted { ", and accepts the part for it if the shoot moves" }
+      ". If it moves without your yes, this offer is withdrawn. You can change your answer."
+    </p>
+    <div class="row">
+      <button
+        aria-pressed={question.standing is :coming}
+        on.click={await Server.answering.answer_question(@decision.seen, :yes)}
+      >
+        "Yes, I can"
+      </button>
+      <button
+        aria-pressed={question.standing is :said_no}
+        on.click={await Server.answering.answer_question(@decision.seen, :no)}
+      >
+        "No, I can't"
+      </button>
+      <strong role="status">{words(question.standing)}</strong>
+    </div>
   </div>
 }
 

@@ -1,5 +1,6 @@
-// What has become of an offer.
+// What has become of an offer, or of a question about moving it.
 import ../../src/offer { Status }
+import ../../src/questions { Standing }
 
 table words(status: Status) -> Str {
   :waiting    => "Offered"
@@ -18,4 +19,16 @@ pub view StatusBadge(status: Status) {
   >
     {words(status)}
   </span>
+}
+
+table look(standing: Standing) -> (Str, Literal) {
+  :coming         => ("Coming", "success")
+  :not_answered   => ("No answer yet", "warning")
+  :said_no        => ("Said no", "danger")
+  :no_longer_free => ("Said yes, but no longer free", "danger")
+  :now_taken      => ("Said yes, but in another part", "danger")
+}
+
+pub view StandingBadge(standing: Standing) {
+  <span class="badge {look(standing).1}">{look(standing).0}</span>
 }
