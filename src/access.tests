@@ -61,7 +61,7 @@ fn set_up_users(name: Str) -> Customer {
     people: [user],
     staff: [copy admin, copy clerk],  // They may see every user's data.
     staff_only: [
-      "/_calls/board/*", "/_calls/castings/*", "/_calls/offering/*", "/_calls/overview/*",
+      "/_calls/board/*", "/_calls/castings/*", "/_calls/moving/*", "/_calls/offering/*", "/_calls/overview/*",
       "/_calls/picking/*", "/_calls/people/*", "/_calls/questions/*", "/_calls/roster/*",
     ],
     refused: [(signed_out, "/_calls/account/me"), (clerk, only_for_admins)],

@@ -138,6 +138,7 @@ table too_late(status: Status) -> Str {
   :declined   => "You've already declined this offer."
   :pulled_out => "You've already pulled out of this part."
   :withdrawn  => "The director has withdrawn this offer."
+  :moved      => "This shoot has moved, and you have a new offer for it."
 }
 
 // Says whether the shoot can move. Another yes marks the day free again.

@@ -162,10 +162,9 @@ fn Lineup.pool(self, part: Size, date: Date) -> Pool {
 // Someone who has said no isn't asked again for the same part on the same day.
 pub fn Lineup.has_turned_down(self, part: Size, actor: Size, date: Date) -> Bool {
   @offers.any(placed => {
-    placed.offer.status.is_turned_down()
+    placed.offer.turns_down(date)
       and placed.actor_id == @performers[actor].id
       and placed.offer.terms.part.id == @family.parts[part].id
-      and placed.offer.terms.day == date
   })
 }
 

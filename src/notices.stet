@@ -42,6 +42,7 @@ type Premise =
   | is_unconfirmed(casting_id: Text, offer: OfferKey, day: Date)
   | is_asked(offer: OfferKey, day: Date, asked: Date)
   | is_not_asked(offer: OfferKey, day: Date, asked: Date)
+  | has_moved(casting_id: Text, offer: OfferKey, day: Date)
 
 // This asks the indexes, since a job can't look inside an offer.
 fn Notice.is_still_true(self, db: State, today: Date) -> Bool {
@@ -54,10 +55,23 @@ fn Notice.is_still_true(self, db: State, today: Date) -> Bool {
     :is_asked(offer, day, asked) => is_asked(db, offer, asked) and min(day, asked) >= today
     :is_not_asked(offer, day, asked) =>
       are_out(db, [copy offer], day) and not is_asked(db, offer, asked)
+    :has_moved(_, offer, day) => are_out(db, [copy offer], day)
     :has_no_part(casting_id, day) => {
       castings_offers = db.offers.all_with_key(it => it.casting, casting_id).keys()
       not held_by(db, @user_id, day).any(key => castings_offers.has(key))
     }
+  }
+}
+
+// A move drops any held-up mail about the old offer, which may have said that the shoot is
+// confirmed, or no longer is. So its own notice ends with how things stand when it's sent.
+fn Notice.text_now(self, db: State) -> Text {
+  some(:has_moved(casting_id, offer, _)) = @premise else return @text
+  if all_have_accepted(db, casting_id) { return "{@text} The shoot is confirmed for the new day." }
+  if db.offers.all_with_key(it => it.accepted, casting_id).keys().has(offer) {
+    "{@text} You've accepted the new day, but the shoot isn't confirmed yet."
+  } else {
+    "{@text} Your offer is waiting for your answer, so the shoot isn't confirmed yet."
   }
 }
 
@@ -155,6 +169,14 @@ pub fn question_canceled(edit tx: Tx, placed: Placed, other_day: Date) {
   text = "{title} isn't moving to {days.long(other_day)}. Your offer stands, and still holds {days.long(day)}."
   premise = Premise.is_not_asked((placed.actor_id, placed.number), day, other_day)
   tell(edit tx, placed.actor_id, "Your shoot isn't moving", text, premise)
+}
+
+// `placed` is the offer for the new day.
+pub fn moved(edit tx: Tx, placed: Placed, old_day: Date) {
+  (terms, title) = (placed.offer.terms, placed.offer.shoot.title)
+  text = "{title} has moved from {days.long(old_day)} to {days.long(terms.day)}. Your part, playing age and fee are the same, and the old day is no longer held. Check the place and the call time on your new offer."
+  premise = Premise.has_moved(terms.casting_id, (placed.actor_id, placed.number), terms.day)
+  tell(edit tx, placed.actor_id, "Your shoot has moved", text, premise)
 }
 
 pub fn turned_down(db: State, edit tx: Tx, placed: Placed) {
@@ -278,7 +300,7 @@ fn try_send(mailer: Mailer, site_url: Href, job: Job<Notice>) -> Verdict<Text>? 
     sender: smtp.Mailbox { name: "Lamma", address: mailer.sender },
     to: [smtp.Mailbox { name: "", address: try smtp.Address.parse_international(member.name) }],
     subject: notice.subject,
-    text: "{notice.text}\n\n{link}\n",
+    text: "{notice.text_now(database.state())}\n\n{link}\n",
   }
 
   mail.try_send_smtp(mailer.relay, job.idempotency_key, message)

@@ -15,6 +15,7 @@ pub table Status | holds_day: Bool {
   declined       | false
   pulled_out     | false
   withdrawn      | false
+  moved          | false
 }
 
 pub fn Status.is_turned_down(self) -> Bool { self is :declined | :pulled_out }
@@ -39,6 +40,13 @@ pub data Offer {
   family_size: Int,
   status: Status = :waiting,
   question: Question? = none,
+
+  // The shoot moved to this day, though the actor had said no to it.
+  refused_day: Date? = none,
+}
+
+pub fn Offer.turns_down(self, day: Date) -> Bool {
+  (@status.is_turned_down() and @terms.day == day) or @refused_day == day
 }
 
 // A question ends with its offer, or when either day has passed.

@@ -3,7 +3,7 @@
 import time { Date }
 import server/private_rows { Private }
 import server/saved_state { Tx }
-import ./offer { Offer, Placed, Status }
+import ./offer { Offer, Placed, Question, Status, Terms }
 import ./state { Casting, State }
 
 pub fn guard(before: State, after: State, edit tx: Tx, today: Date) {
@@ -15,6 +15,14 @@ pub fn guard(before: State, after: State, edit tx: Tx, today: Date) {
       before.offers,
       (key, was, now) => is_proper_step(tx, today, key.0, was, now),
     ),
+  )
+
+  tx.guard_rule(
+    "an offer begins as accepted only if its actor had accepted the part, and said yes to the day",
+    offers.all_changes(before.offers, (key, was, now) => {
+      offer = inside(now else return true)
+      was is not none or offer.status is :waiting or was_agreed(before, key.0, offer.terms)
+    }),
   )
 
   only_families = offers.all_changes(before.offers, (_, was, now) => {
@@ -62,10 +70,10 @@ type Mover = actor | director
 
 // Who can take an offer from one status to another. One that's being made has no status yet.
 table mover(from: Status?, to: Status) -> Mover? {
-  none                              | :waiting               => :director
+  none                              | :waiting or :accepted  => :director  // see `was_agreed`
   some(:waiting)                    | :accepted or :declined => :actor
   some(:accepted)                   | :pulled_out            => :actor
-  some(:waiting) or some(:accepted) | :withdrawn             => :director
+  some(:waiting) or some(:accepted) | :withdrawn or :moved   => :director
   _                                 | _                      => none
 }
 
@@ -98,6 +106,15 @@ fn is_proper_step(
 
 fn only_replies(was: Offer, now: Offer) -> Bool {
   was.question?.day == now.question?.day and was == Offer { ..now, question: was.question }
+}
+
+fn was_agreed(before: State, actor_id: Str, terms: Terms) -> Bool {
+  held_offers(before, terms.casting_id).any(it => {
+    it.actor_id == actor_id
+      and it.offer.status is :accepted
+      and it.offer.question == Question { day: terms.day, reply: :yes }
+      and Terms { ..it.offer.terms, day: terms.day } == terms
+  })
 }
 
 fn can_keep_offers(db: State, actor_id: Str, today: Date) -> Bool {

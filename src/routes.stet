@@ -8,6 +8,7 @@ import ./answering
 import ./board
 import ./castings
 import ./free_days
+import ./moving
 import ./notices
 import ./offering
 import ./overview
@@ -33,6 +34,7 @@ pub fn add(edit router: backend.Router) {
   board.add_routes(edit router)
   castings.add_routes(edit router)
   free_days.add_routes(edit router)
+  moving.add_routes(edit router)
   offering.add_routes(edit router)
   overview.add_routes(edit router)
   people.add_routes(edit router)

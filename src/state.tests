@@ -3,7 +3,7 @@
 import ../share/profile { Gender }
 import ./castings { ages, iftar }
 import ./free_days { march }
-import ./offer { Question, Status, Terms }
+import ./offer { Question, Reply, Status, Terms }
 
 const shoot_day = Date { year: 2027, month: 3, day: 8 }
 const woman = Profile { gender: :woman, ages: ages(30, 45) }
@@ -259,4 +259,51 @@ test "a casting has one open question at most, and its period keeps that day" {
     :director,
     db => db.castings.put("iftar", Private("dina", shorter)),
   ) is not none
+}
+
+// Moves the casting and these actors to the 10th, without any of the checks that moving makes.
+fn force_move(edit db: State, actor_ids: [Str]) {
+  db.castings.put("iftar", Private("dina", Casting { brief: iftar(), day: march(10) }))
+  for actor_id in actor_ids {
+    was = copy inside(db.offers.get((actor_id, 1)) else never)
+    change_offer(edit db, actor_id, it => { it.status = :moved })
+    offer = Offer { ..was, terms: Terms { ..was.terms, day: march(10) }, question: none }
+    db.add_offer(Placed { actor_id, number: 2, offer })
+  }
+}
+
+// Everyone has accepted, is free on the 10th, and has said yes to it.
+fn ready_to_move() -> State {
+  var sample = with_offers()
+  for (id, _) in family {
+    sample.free_days.put(id, [shoot_day, march(10)])
+    change_offer(edit sample, id, it => { it.status = :accepted })
+    put_question(edit sample, id, Question { day: march(10), reply: :yes })
+  }
+
+  sample
+}
+
+test "an acceptance is carried only to a day that its own actor said yes to" {
+  var before = ready_to_move()
+  hers = Question { day: march(each(10, 11)), reply: each(none, some(Reply.no), some(Reply.yes)) }
+  put_question(edit before, "mona", hers)
+  broken =
+    broken_by(before, "dina", :director, db => force_move(edit db, ["samia", "mona", "omar"]))
+  expect (broken is none) == (hers == Question { day: march(10), reply: :yes })
+}
+
+test "a move can't accept an offer that was waiting, leave someone behind, or be another's doing" {
+  var before = ready_to_move()
+  everyone: [Str] = ["samia", "mona", "omar"]
+  expect broken_by(before, "dina", :director, db => force_move(edit db, everyone[..2])) is not none
+  expect broken_by(before, "tarek", :director, db => force_move(edit db, everyone)) is not none
+
+  change_offer(edit before, "mona", it => { it.status = :waiting })
+  expect broken_by(before, "dina", :director, db => force_move(edit db, everyone)) is none
+  expect broken_by(before, "dina", :director, db => {
+    force_move(edit db, everyone)
+    hers = copy inside(db.offers.get(("mona", 2)) else never)
+    db.put_offer(Placed { actor_id: "mona", number: 2, offer: Offer { ..hers, status: :accepted } })
+  }) is not none
 }

@@ -8,6 +8,7 @@ table words(status: Status) -> Str {
   :declined   => "Declined"
   :pulled_out => "Pulled out"
   :withdrawn  => "Withdrawn"
+  :moved      => "Moved"
 }
 
 pub view StatusBadge(status: Status) {

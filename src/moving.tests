@@ -1,0 +1,281 @@
+import server/scenarios { checkpoint, set_peer, wait }
+import ../share/family { Family }
+import ./access { mail_for, whole_mail_to }
+import ./account { signed_in }
+import ./answering { latest_offer, reply }
+import ./castings { director, grandmother, mother, son }
+import ./free_days { march }
+import ./main { play }
+import ./offering { edit_brief, rival_of }
+import ./picking { Agency }
+import ./questions {
+  all_say_yes, ask_about, mailed, outlook_of, say, shoot_on_the_ninth, standings, tarek_offers_omar,
+  trio,
+}
+
+with scenarios
+
+// Each of the `picks` is a part's id and an actor's name.
+pub fn preview_of(agency: Agency, picks: [(Int, Str)] = [], part_id: Int? = none) -> Preview {
+  chosen = picks.map(((part, name)) => Pick { part_id: part, actor_id: agency.id_of(name) })
+  agency.dina.send(Server.moving.preview(agency.id, chosen, part_id)) else panic("no question")
+}
+
+pub fn plan_of(agency: Agency, picks: [(Int, Str)] = []) -> Plan {
+  preview_of(agency, picks).plan else panic("that isn't a whole family")
+}
+
+fn move_by(agency: Agency, plan: Plan) {
+  agency.dina.send(Server.moving.move(agency.id, Seen.of(plan)))
+}
+
+pub fn move_with(agency: Agency, picks: [(Int, Str)] = []) {
+  move_by(agency, plan_of(agency, picks))
+}
+
+// Each is its day, its playing age and its status, in the order that they were made.
+fn offers_of(agency: Agency, name: Str) -> List<Text> {
+  mine = agency.actor(name).send(Server.answering.mine()).map(it => it.details)
+  mine.sorted_by(it => it.number).map(it => "{it.day.day} {it.age} {it.status.name}")
+}
+
+fn replacements(agency: Agency, part_id: Int, picks: [(Int, Str)] = []) -> List<Text> {
+  preview_of(agency, picks, part_id).board.candidates.map(it => it.card.name)
+}
+
+fn is_confirmed_for(agency: Agency, day: time.Day) -> Bool {
+  hers = latest_offer(agency, "Samia")
+  hers.is_confirmed and hers.details.day == march(day) and agency.board().chosen_day == march(day)
+}
+
+test "a confirmed shoot moves with its whole cast, frees its old day, and can move back" {
+  play(() => {
+    agency = shoot_on_the_ninth()
+    var since = checkpoint()
+    before = latest_offer(agency, "Mona").details
+    all_say_yes(agency, 12)
+    expect mailed("Dina", since) == List.filled(3, Text("An answer about moving your shoot"))
+    expect plan_of(agency).offers.is_empty() and is_confirmed_for(agency, 9)
+
+    since = checkpoint()
+    move_with(agency)
+    for (name, age) in [("Samia", 63), ("Mona", 42), ("Omar", 20)] {
+      expect offers_of(agency, name) == ["9 {age} moved", "12 {age} accepted"]
+      text = "First iftar has moved from Tue 9 Mar 2027 to Fri 12 Mar 2027. Your part, playing age and fee are the same, and the old day is no longer held. Check the place and the call time on your new offer. The shoot is confirmed for the new day."
+      expect whole_mail_to(name.lower_ascii(), since)
+        == [mail_for(name.lower_ascii(), "Your shoot has moved", text)]
+    }
+
+    after = latest_offer(agency, "Mona").details
+    expect after.part == before.part and after.fee == 7_500 and after.shoot == before.shoot
+    expect is_confirmed_for(agency, 12) and outlook_of(agency).poll is none
+    expect mailed("Dina", since).is_empty()
+
+    // Tarek wants just a Mother, so only Mona's own days count.
+    rival = rival_of(agency)
+    edit_brief(rival, it => {
+      it.family = Family { parts: [copy it.family.parts[1]], gaps: [] }
+    })
+
+    expect rival.board(mother).candidates.first_where(it => it.card.name == "Mona")?.days
+      == [march(8), march(9), march(11)]
+
+    all_say_yes(agency, 9)
+    move_with(agency)
+    expect offers_of(agency, "Mona") == ["9 42 moved", "12 42 moved", "9 42 accepted"]
+    expect is_confirmed_for(agency, 9)
+  })
+}
+
+// Dina has asked about the 10th, and only Mona has said no.
+pub fn mona_says_no() -> Agency {
+  agency = shoot_on_the_ninth()
+  ask_about(agency, 10)
+  for name in trio {
+    say(agency, name, if name == "Mona" { :no } else { :yes })
+  }
+
+  wait(30s)
+  agency
+}
+
+test "someone who says no is replaced, and isn't a candidate for that part on that day again" {
+  play(() => {
+    (agency, since) = (mona_says_no(), checkpoint())
+    expect preview_of(agency).plan is none
+    expect move_by(agency, Plan { poll: outlook_of(agency).poll else never, offers: [] }) fails e
+      and e.message == "Nobody is coming for Mother. Pick a replacement first."
+    expect is_confirmed_for(agency, 9) and replacements(agency, mother) == ["Nadia"]
+
+    move_with(agency, [(mother, "Nadia")])
+    expect offers_of(agency, "Nadia") == ["10 43 waiting"]
+    expect offers_of(agency, "Mona") == ["9 42 withdrawn"]
+    expect mailed("Nadia", since) == ["You have an offer"]
+    expect mailed("Mona", since) == ["An offer has been withdrawn"]
+    for name in ["samia", "omar"] {
+      expect whole_mail_to(name, since) == [
+        mail_for(
+          name,
+          "Your shoot has moved",
+          "First iftar has moved from Tue 9 Mar 2027 to Wed 10 Mar 2027. Your part, playing age and fee are the same, and the old day is no longer held. Check the place and the call time on your new offer. You've accepted the new day, but the shoot isn't confirmed yet.",
+        ),
+        mail_for(
+          name,
+          "Your shoot is no longer confirmed",
+          "First iftar is no longer confirmed for Wed 10 Mar 2027. Your own offer stands, and still holds that day.",
+        ),
+      ]
+    }
+
+    agency.actor("Mona").send(Server.free_days.set([march(10)], true))
+    reply(agency, "Nadia", :decline)
+    expect agency.candidates(mother).is_empty() and agency.board().seats[1].actor is none
+    expect agency.reasons(mother).has("Mona: Turned it down for Wed 10 Mar")
+  })
+}
+
+test "a no rules its actor out at the move even if she's free, and not if the question is canceled" {
+  play(() => {
+    agency = mona_says_no()
+    agency.actor("Mona").send(Server.free_days.set([march(10)], true))
+    expect replacements(agency, mother) == ["Nadia"]
+    questions.call_off(agency)
+    ask_about(agency, 10)
+    for name in ["Samia", "Omar"] { say(agency, name, :yes) }
+    expect replacements(agency, mother) == ["Mona", "Nadia"]
+  })
+}
+
+test "an offer that was waiting still waits, and someone who hasn't answered can be a replacement" {
+  play(() => {
+    agency = shoot_on_the_ninth(accepted_by: ["Samia", "Mona"])
+    ask_about(agency, 8)
+    for name in ["Samia", "Omar"] { say(agency, name, :yes) }
+    wait(30s)
+    since = checkpoint()
+    expect replacements(agency, mother) == ["Mona"]
+    move_with(agency, [(mother, "Mona")])
+    expect offers_of(agency, "Samia") == ["9 63 moved", "8 63 accepted"]
+    expect offers_of(agency, "Omar") == ["9 20 moved", "8 20 waiting"]
+    expect offers_of(agency, "Mona") == ["9 42 withdrawn", "8 42 waiting"]
+    expect mailed("Mona", since) == ["An offer has been withdrawn", "You have an offer"]
+    for name in ["Samia", "Omar"] { expect mailed(name, since) == ["Your shoot has moved"] }
+    expect notices.mail_to("omar", since)
+      .ends_with("Your offer is waiting for your answer, so the shoot isn't confirmed yet.")
+  })
+}
+
+test "with nobody coming, each replacement has to fit the others, and the ages are worked out afresh" {
+  play(() => {
+    agency = shoot_on_the_ninth()
+    agency.actor("Omar").send(Server.free_days.set([march(10)], true))
+    ask_about(agency, 10)
+    expect replacements(agency, mother) == ["Laila", "Nadia"]
+    expect preview_of(agency, [(grandmother, "Samia"), (mother, "Laila")]).plan is none
+    move_with(agency, [(grandmother, "Samia"), (mother, "Laila"), (son, "Omar")])
+    expect offers_of(agency, "Samia") == ["9 63 withdrawn", "10 65 waiting"]
+    expect offers_of(agency, "Laila") == ["10 45 waiting"] and outlook_of(agency).poll is none
+  })
+}
+
+test "a yes outweighs having declined that day before" {
+  play(() => {
+    agency = mona_says_no()
+    move_with(agency, [(mother, "Nadia")])
+    reply(agency, "Nadia", :decline)
+    ask_about(agency, 9)
+    for name in ["Samia", "Omar"] { say(agency, name, :yes) }
+    move_with(agency, [(mother, "Nadia")])
+    ask_about(agency, 10)
+    for name in ["Samia", "Omar"] { say(agency, name, :yes) }
+    expect replacements(agency, mother).is_empty()
+    say(agency, "Nadia", :yes)
+    move_with(agency)
+    expect offers_of(agency, "Nadia") == ["10 43 declined", "9 43 moved", "10 43 waiting"]
+  })
+}
+
+test "nothing moves if the review is no longer true" {
+  play(() => {
+    agency = shoot_on_the_ninth()
+    all_say_yes(agency, 8)
+    (plan, change) = (plan_of(agency), each(0..3))
+    match change {
+      0 => tarek_offers_omar(agency, 8)
+      1 => agency.actor("Mona").send(Server.free_days.set([march(8)], false))
+      else => say(agency, "Mona", :no)
+    }
+
+    wait(30s)
+    (board, since) = (agency.board(), checkpoint())
+    expect move_by(agency, plan) fails e and e.code == "changed_elsewhere"
+    expect agency.board() == board and trio.all(name => mailed(name, since).is_empty())
+    expect standings(agency) == match change {
+      0 => [:coming, :coming, :now_taken]
+      1 => [:coming, :no_longer_free, :coming]
+      else => [:coming, :said_no, :coming]
+    }
+
+    if change == 0 { reply(agency, "Omar", :decline) } else { say(agency, "Mona", :yes) }
+    move_by(agency, plan)
+    expect is_confirmed_for(agency, 8)
+  })
+}
+
+test "nothing moves if a replacement is no longer free, or has an age that the page made up" {
+  play(() => {
+    agency = mona_says_no()
+    var plan = plan_of(agency, [(mother, "Nadia")])
+    (board, since) = (agency.board(), checkpoint())
+    match each(0..3) {
+      0 => agency.actor("Nadia").send(Server.free_days.set([march(10)], false))
+      1 => plan.offers[0].age = 44
+      else => plan.offers[0].actor_id = agency.id_of("Laila")
+    }
+
+    expect move_by(agency, plan) fails _
+    expect agency.board().history == board.history and is_confirmed_for(agency, 9)
+    expect trio.all(name => mailed(name, since).is_empty())
+  })
+}
+
+test "only the casting's director or an admin can move it" {
+  play(() => {
+    agency = shoot_on_the_ninth()
+    all_say_yes(agency, 10)
+    plan = plan_of(agency)
+    for (other, status) in [(director("Tarek"), 404), (agency.actor("Mona"), 403)] {
+      expect other.post_call(Server.moving.preview(agency.id, [], none)).status() == status
+      expect other.post_call(Server.moving.move(agency.id, Seen.of(plan))).status() == status
+    }
+
+    move_by(Agency { ..agency, dina: signed_in("admin") }, plan)
+    expect is_confirmed_for(agency, 10) and latest_offer(agency, "Mona").director == "Dina"
+  })
+}
+
+test "a shoot can move to today until midnight in Cairo, and held-up mail then says just that" {
+  play(() => {
+    (agency, is_in_time) = (shoot_on_the_ninth(), each(true, false))
+    midnight = time.parse("2027-03-08T22:00:00Z") else never
+    wait(midnight - 3h - Clock.now())
+    since = checkpoint()
+    set_peer("smtp", :down)
+    all_say_yes(agency, 8)
+    plan = plan_of(agency)
+    wait(midnight + (if is_in_time { -1m } else { 1m }) - Clock.now())
+    if is_in_time {
+      move_by(agency, plan)
+    } else {
+      expect move_by(agency, plan) fails e
+        and e.message == "The question is over, so nothing was moved."
+    }
+
+    wait(1h)
+    for name in trio {
+      expect mailed(name, since) == if is_in_time { ["Your shoot has moved"] } else { [] }
+    }
+
+    expect is_confirmed_for(agency, if is_in_time { 8 } else { 9 })
+  })
+}
