@@ -61,8 +61,9 @@ fn set_up_users(name: Str) -> Customer {
     people: [user],
     staff: [copy admin, copy clerk],  // They may see every user's data.
     staff_only: [
-      "/_calls/board/*", "/_calls/castings/*", "/_calls/moving/*", "/_calls/offering/*", "/_calls/overview/*",
-      "/_calls/picking/*", "/_calls/people/*", "/_calls/questions/*", "/_calls/roster/*",
+      "/_calls/board/*", "/_calls/castings/*", "/_calls/moving/*", "/_calls/offering/*",
+      "/_calls/overview/*", "/_calls/picking/*", "/_calls/people/*", "/_calls/questions/*",
+      "/_calls/roster/*",
     ],
     refused: [(signed_out, "/_calls/account/me"), (clerk, only_for_admins)],
     leavers: [(leaver, admin.new_call(Server.people.set_disabled(leaver_id, true)))],

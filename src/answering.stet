@@ -76,7 +76,8 @@ export query mine(user: User, db: State, now: Now) -> List<MyOffer> {
     director: account.name_of(db, placed.offer.terms.director_id),
     is_past: placed.offer.terms.day < today,
     is_confirmed: db.is_confirmed(placed.offer),
-    question: Asked.of(placed, today).map(asked => MyQuestion { asked, standing: questions.standing_of(db, placed, asked.day) }),
+    question: Asked.of(placed, today)
+      .map(asked => MyQuestion { asked, standing: questions.standing_of(db, placed, asked.day) }),
   })
 
   offers.sorted_by(it => it.details.day)

@@ -9,6 +9,7 @@ import ./cairo
 import ./families { is_candidate_on, is_possible_day }
 import ./lineup { Lineup, Prospect }
 import ./obstacles
+import ./offer { asked_day }
 import ./offering { Proposal, SentOffer }
 import ./photos { Photo }
 import ./pools
@@ -37,6 +38,7 @@ pub data Board {
   brief: Brief,
   is_over: Bool,
   chosen_day: Date?,
+  asked_day: Date?,
   possible_days: List<Date>,
   seats: List<Seat>,
   proposal: Proposal?,
@@ -101,6 +103,7 @@ export query get(user: User, db: State, now: Now, id: Text, part_id: Int?) -> Bo
     brief: open.casting.brief,
     is_over: open.is_over(db, today),
     chosen_day: lineup.chosen_day,
+    asked_day: asked_day(lineup.offers, today),
     possible_days: lineup.possible_days(),
     seats: List.filled_by(lineup.picks.size, part => seat(db, lineup, part)),
     proposal,

@@ -1,3 +1,4 @@
+import test_tabs { css }
 import server/scenarios { checkpoint, set_peer, wait }
 import ../share/family { Family }
 import ./access { mail_for, whole_mail_to }
@@ -9,8 +10,8 @@ import ./main { play }
 import ./offering { edit_brief, rival_of }
 import ./picking { Agency }
 import ./questions {
-  all_say_yes, ask_about, mailed, outlook_of, say, shoot_on_the_ninth, standings, tarek_offers_omar,
-  trio,
+  all_say_yes, ask_about, mailed, open_move_screen, outlook_of, say, shoot_on_the_ninth, standings,
+  tarek_offers_omar, trio,
 }
 
 with scenarios
@@ -277,5 +278,99 @@ test "a shoot can move to today until midnight in Cairo, and held-up mail then s
     }
 
     expect is_confirmed_for(agency, if is_in_time { 8 } else { 9 })
+  })
+}
+
+// ## Through the page
+
+test "a director reviews who is coming and moves the shoot, and the old offers show as moved"
+    with test_tabs {
+  play(() => {
+    agency = shoot_on_the_ninth()
+    all_say_yes(agency, 12)
+    expect agency.open_board()
+      .has_text(css(".cloth p"), "The cast has been asked about Fri 12 Mar.")
+    tab = open_move_screen(agency)
+    expect tab.count(css(".candidate")) == 0
+    tab.click("Review the move")
+    expect tab.texts(css("dialog li bdi:first-child")).has("Mona")
+    expect tab.texts(css("dialog li .badge"))
+      == ["Stays accepted", "Stays accepted", "Stays accepted"]
+    tab.click("Move to Fri 12 Mar")
+    expect tab.is_visible("Everyone has accepted. The family shoots on Fri 12 Mar.")
+    expect tab.texts(css(".history .badge"))
+      == ["Moved", "Accepted", "Moved", "Accepted", "Moved", "Accepted"]
+
+    hers = agency.actor("Mona").open_tab("/offers")
+    expect hers.texts(css("time > *")) == ["Fri", "12", "Mar 2027"]
+      and hers.count(css(".question")) == 0
+    expect hers.texts(css(".earlier .badge")) == ["Moved"]
+      and hers.is_visible("The shoot is confirmed.")
+  })
+}
+
+test "a director picks a replacement before the move can be reviewed" with test_tabs {
+  play(() => {
+    agency = mona_says_no()
+    tab = open_move_screen(agency)
+    expect tab.is_disabled("Review the move") and tab.texts(css(".candidate h3")) == ["Nadia"]
+    expect tab.texts(css(".open-parts small")) == ["1 candidate"]
+    tab.click("Pencil in Nadia")
+    tab.click("Take Nadia out")
+    expect tab.is_disabled("Review the move")
+    tab.click("Pencil in Nadia")
+    tab.click("Review the move")
+    expect tab.texts(css("dialog li small")) == [
+      "Grandmother, aged 63",
+      "Son, aged 20",
+      "Mother, aged 43, for EGP 7,500",
+      "Mother, aged 42",
+    ]
+    expect tab.texts(css("dialog li .badge"))
+      == ["Stays accepted", "Stays accepted", "New offer", "To be withdrawn"]
+    tab.click("Move to Wed 10 Mar")
+    expect tab.texts(css(".seat .who")) == ["Samia", "Nadia", "Omar"]
+    expect tab.is_visible("Offers are out for Wed 10 Mar, and 2 of 3 accepted so far.")
+  })
+}
+
+test "each replacement narrows the next, and one who stops being free is pointed out"
+    with test_tabs {
+  play(() => {
+    agency = shoot_on_the_ninth()
+    ask_about(agency, 10)
+    say(agency, "Omar", :yes)
+    tab = open_move_screen(agency)
+    tab.click("Choose for Mother")
+    expect tab.texts(css(".candidate h3")) == ["Laila", "Nadia"]
+    tab.click("Pencil in Laila")
+    expect tab.texts(css(".candidate .ages")) == ["Plays 61–66, and would be 65–66"]
+    tab.click("Pencil in Samia")
+    expect tab.is_enabled("Review the move")
+
+    agency.actor("Laila").send(Server.free_days.set([march(10)], false))
+    wait(5s)
+    expect tab.is_disabled("Review the move")
+    expect tab.texts(css(".open-parts .badge")) == ["Not free on Wed 10 Mar"]
+  })
+}
+
+test "an open review says when someone is no longer coming" with test_tabs {
+  play(() => {
+    agency = shoot_on_the_ninth()
+    all_say_yes(agency, 8)
+    tab = open_move_screen(agency)
+    tab.click("Review the move")
+    tarek_offers_omar(agency, 8)
+    wait(5s)
+    expect tab.has_text(css("dialog .alert"), "can't move")
+      and not tab.is_visible("Move to Mon 8 Mar")
+    expect tab.texts(css("dialog li .badge")) == ["Said yes, but in another part"]
+    expect tab.has_text(css("dialog li"), "Omar")
+
+    reply(agency, "Omar", :decline)
+    wait(5s)
+    tab.click("Move to Mon 8 Mar")
+    expect is_confirmed_for(agency, 8)
   })
 }

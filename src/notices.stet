@@ -161,7 +161,14 @@ pub fn asked(edit tx: Tx, placed: Placed, other_day: Date) {
 pub fn replied(db: State, edit tx: Tx, placed: Placed, other_day: Date, reply: Reply) {
   (terms, name) = (placed.offer.terms, account.name_of(db, placed.actor_id))
   text = "{name} said {reply.name} to moving {placed.offer.shoot.title} to {days.long(other_day)}."
-  tell(edit tx, terms.director_id, "An answer about moving your shoot", text, premise: none, casting_id: terms.casting_id)
+  tell(
+    edit tx,
+    terms.director_id,
+    "An answer about moving your shoot",
+    text,
+    premise: none,
+    casting_id: terms.casting_id,
+  )
 }
 
 pub fn question_canceled(edit tx: Tx, placed: Placed, other_day: Date) {

@@ -42,7 +42,10 @@ pub fn guard(before: State, after: State, edit tx: Tx, today: Date) {
   tx.guard_rule(
     "a casting has one open question at most, about a day in its period",
     only_proper_questions
-      and castings.all_changes(before.castings, (id, _, _) => has_a_proper_question(after, id, today)),
+      and castings.all_changes(
+        before.castings,
+        (id, _, _) => has_a_proper_question(after, id, today),
+      ),
   )
 
   tx.guard_rule(

@@ -8,6 +8,7 @@ import widgets/tabs
 import ../../share/brief { Brief }
 import ../../src/board { Board }
 import ../../src/castings
+import ../../src/picking
 import ./age_chart { AgeChart, AgeRow }
 import ./candidates { Candidates }
 import ./family_table { FamilyTable }
@@ -51,10 +52,13 @@ view BoardScreen(id: Text, edit part: Int? = none) at "/castings/{id}" in Shell 
         <HeldPart id={id} seat={@seat} offer={offer} is_over={@board.is_over} key={offer.part_id}/>
       } else if not @board.is_over {
         <Candidates
-          id={id}
           board={@board}
           on.preview={@previewed = value}
-          on.pick={move_on(value)}
+          on.pick={
+            await Server.picking.pick(id, value.part_id, value.actor_id)
+            move_on(value.part_id)
+          }
+          on.unpick={await Server.picking.unpick(id, value)}
         />
       }
       if not @board.history.is_empty() { <OfferHistory board={@board}/> }

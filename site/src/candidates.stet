@@ -2,11 +2,11 @@
 import time { Date }
 import ../../share/days
 import ../../src/board { Board, Candidate }
-import ../../src/picking
+import ../../src/moving { Pick }
 import ./face { Face }
 
-// `on.pick` is given the part's id, once the pick is saved.
-pub view Candidates(id: Text, board: Board, on.preview: List<Date>?, on.pick: Int) {
+// `on.unpick` is given the part's id.
+pub view Candidates(board: Board, on.preview: List<Date>?, on.pick: Pick, on.unpick: Int) {
   live seat = board.seats[board.focus]
 
   <header class="row">
@@ -18,9 +18,7 @@ pub view Candidates(id: Text, board: Board, on.preview: List<Date>?, on.pick: In
       </p>
     </hgroup>
     if @seat.actor is some(actor) {
-      <button class="end" on.click={await Server.picking.unpick(id, @seat.part.id)}>
-        "Take {actor.name} out"
-      </button>
+      <button class="end" on.click={await on.unpick(@seat.part.id)}>"Take {actor.name} out"</button>
     }
   </header>
   if board.candidates.is_empty() {
@@ -32,11 +30,7 @@ pub view Candidates(id: Text, board: Board, on.preview: List<Date>?, on.pick: In
         candidate={candidate}
         is_picked={@seat.actor?.id == candidate.card.id}
         on.preview={on.preview(value)}
-        on.pick={
-          part_id = @seat.part.id
-          await Server.picking.pick(id, part_id, candidate.card.id)
-          await on.pick(part_id)
-        }
+        on.pick={await on.pick(Pick { part_id: @seat.part.id, actor_id: candidate.card.id })}
       />
     }
   </ul>

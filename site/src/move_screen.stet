@@ -4,7 +4,9 @@ import icons { Icon }
 import widgets/dialog
 import ../../share/days
 import ../../src/questions { OtherDay, Poll }
+import ./finish_move { FinishMove }
 import ./layout { Shell }
+import ./move_review { CastRow }
 import ./status_badge { StandingBadge }
 
 view MoveScreen(id: Text) at "/castings/{id}/move" in Shell {
@@ -14,12 +16,16 @@ view MoveScreen(id: Text) at "/castings/{id}/move" in Shell {
   <header>
     <hgroup>
       <h1>"Move the shoot"</h1>
-      if @outlook.day is some(day) { <p><bdi>{@outlook.title}</bdi>" is on {days.long(day)}."</p> }
+      if @outlook.day is some(day) {
+        <p><bdi>{@outlook.title}</bdi>" is on {days.long(day)}."</p>
+      }
     </hgroup>
     <a class="button" href="/castings/{id}"><Icon name={icons.arrow_left}/>"Back to the board"</a>
   </header>
   if @outlook.day is none {
-    <p class="empty">"No offers are out for a day that's still to come, so there's no shoot to move."</p>
+    <p class="empty">
+      "No offers are out for a day that's still to come, so there's no shoot to move."
+    </p>
     return
   }
   if @outlook.poll is some(poll) { <OpenQuestion id={id} poll={poll} key="{poll.day}"/> }
@@ -32,7 +38,9 @@ view MoveScreen(id: Text) at "/castings/{id}/move" in Shell {
       <p class="empty">"The period has no other day left. Widen it in the brief."</p>
     }
     <ul class="list other-days">
-      for other in @outlook.other_days { <DayRow id={id} other={other} may_ask={@outlook.poll is none}/> }
+      for other in @outlook.other_days {
+        <DayRow id={id} other={other} may_ask={@outlook.poll is none}/>
+      }
     </ul>
   </div>
 }
@@ -62,15 +70,10 @@ view OpenQuestion(id: Text, poll: Poll) {
     </header>
     <ul class="list answers">
       for it in poll.responses key it.offer.part_id {
-        <li>
-          <div>
-            <bdi>{it.offer.actor_name}</bdi>
-            <small><bdi>{it.offer.part_name}</bdi>", aged {it.offer.age}"</small>
-          </div>
-          <StandingBadge standing={it.standing}/>
-        </li>
+        <CastRow offer={it.offer}><StandingBadge standing={it.standing}/></CastRow>
       }
     </ul>
+    <FinishMove id={id} poll={poll}/>
   </div>
 }
 

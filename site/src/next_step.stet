@@ -10,7 +10,10 @@ import ../../src/picking
 pub view NextStep(id: Text, board: Board, on.review) {
   live held = board.seats.filter_map(seat => seat.offer)
 
-  <p role="status">{standing(board)}</p>
+  <p role="status">
+    {standing(board)}
+    if board.asked_day is some(day) { " The cast has been asked about {days.short(day)}." }
+  </p>
   <div class="row">
     if board.is_over {
       <a class="button" href="/new?like={id}">"Cast this family again"</a>

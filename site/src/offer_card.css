@@ -5,6 +5,7 @@ time strong { color: var(--gold); font: 600 3.2rem/1.1 var(--font-heading) }
 h3 { font: 600 1.45rem var(--font-heading) }
 .notes { padding-inline-start: .8rem; border-inline-start: 3px solid var(--gold); white-space: pre-line; overflow-wrap: anywhere }
 .question { --gap: .6rem; padding: 1rem; border-radius: var(--radius); background: var(--gold-wash) }
+.question [aria-pressed=true] { color: var(--primary-foreground); background: var(--primary) }
 
 @media (max-width: 44rem) {
   .offer { grid-template-columns: minmax(0, 1fr) }

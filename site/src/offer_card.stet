@@ -60,7 +60,9 @@ pub view OfferCard(offer: MyOffer) {
           </button>
         }
       </div>
-      if offer.question is some(question) { <MoveQuestion question={question} is_accepted={@details.status is :accepted}/> }
+      if offer.question is some(question) {
+        <MoveQuestion question={question} is_accepted={@details.status is :accepted}/>
+      }
     </div>
   </article>
 }
