@@ -16,7 +16,9 @@ import ./offer { Status }
 import ./picking { Agency }
 import ./roster
 import ./people
-import ./offering
+import ./offering { Proposal }
+import ./moving { Pick }
+import ./questions { call_off }
 
 with scenarios
 
@@ -27,7 +29,14 @@ data ModelActor { profile: Profile, free_days: List<Int>, is_listed: Bool }
 data ModelCasting { family: Family, picks: List<Int?>, day: Int? = none }
 data ModelOffer { casting: Int, part: Int, actor: Int, day: Int, age: Int, status: Status }
 data Seat { actor: Int, age: Int }
-data Model { actors: List<ModelActor>, castings: List<ModelCasting>, offers: List<ModelOffer> = [] }
+
+// `refusals` has the casting, the part, the actor and the day of each no that stood at a move.
+data Model {
+  actors: List<ModelActor>,
+  castings: List<ModelCasting>,
+  offers: List<ModelOffer> = [],
+  refusals: List<(Int, Int, Int, Int)> = [],
+}
 
 const shooting_days: List<Int> = [6, 7, 8]
 
@@ -60,6 +69,7 @@ fn Model.seats(self, casting: Int, part: Int, day: Int) -> List<Seat> {
         and (offer.casting, offer.part, offer.actor, offer.day) == (casting, part, actor, day)
     })
 
+    if @refusals.has((casting, part, actor, day)) { continue }
     if not it.is_listed or not it.free_days.has(day) or @holds_day(actor, day) { continue }
     if has_said_no or (wanted.gender is some(gender) and gender != it.profile.gender) { continue }
     for age in wanted.ages.low..=wanted.ages.high {
@@ -118,6 +128,25 @@ fn Model.ready_families(self, casting: Int) -> List<List<Seat>> {
   open = List.filled_by(picks.size, i => i).filter(part => @offer_for(casting, part) is none)
   if open.is_empty() or open.any(part => picks[part] is none) { return [] }
   @families(casting, picks, day else return [])
+}
+
+// The agency once a shoot has moved, but before its replacements have offers. `replies` says, by
+// actor, whether they said yes.
+fn Model.after_move(self, casting: Int, day: Int, replies: Map<Int, Bool>) -> Model {
+  var after = copy self
+  after.castings[casting].day = day
+  after.castings[casting].picks.fill(none)
+  for i, it in @offers {
+    if not it.is_out() or it.casting != casting { continue }
+    is_coming = replies.get(it.actor) == true
+      and @actors[it.actor].free_days.has(day)
+      and not @holds_day(it.actor, day)
+    after.offers[i].status = if is_coming { :moved } else { :withdrawn }
+    if is_coming { after.offers.push(ModelOffer { ..it, day }) }
+    if replies.get(it.actor) == false { after.refusals.push((casting, it.part, it.actor, day)) }
+  }
+
+  after
 }
 
 // ## A made-up agency
@@ -270,6 +299,10 @@ fn Trial.send(edit self, casting: Int) {
   (agency, families) = (@agencies[casting], @model.ready_families(casting))
   proposed = agency.board().proposal else never
   agency.dina.send(Server.offering.send(agency.id, Seen.of(proposed)))
+  @add_offers(casting, proposed, families)
+}
+
+fn Trial.add_offers(edit self, casting: Int, proposed: Proposal, families: [List<Seat>]) {
   for it in proposed.offers {
     (part, actor) = (position(it.part.id), @actor_ids.find(it.actor_id) else never)
     @model.offers.push(ModelOffer {
@@ -344,6 +377,67 @@ fn Trial.disable_an_actor(edit self) {
   }
 }
 
+// Asks the cast about another day, and gives their replies. A few then take that day back.
+fn Trial.ask(edit self, casting: Int, day: Int) -> Map<Int, Bool> {
+  agency = copy @agencies[casting]
+  agency.dina.send(Server.questions.ask(agency.id, march(day)))
+  var replies = Map<Int, Bool>()
+  all_are_keen = @rng.below(2) == 0
+  for it in @model.offers.filter(it => it.is_out() and it.casting == casting) {
+    if not all_are_keen and @rng.below(4) == 0 { continue }
+    (client, is_yes) = (agency.actor("a{it.actor}"), all_are_keen or @rng.below(3) > 0)
+    asked = client.send(Server.answering.mine())
+        .first_where(
+          mine => mine.details.day == march(it.day) and mine.question is not none
+        )?.question?.asked
+      else never
+    reply = client.post_call(
+      Server.answering.answer_question(Seen.of(asked), if is_yes { :yes } else { :no })
+    )
+    is_refused = is_yes and @model.holds_day(it.actor, day)
+    expect reply.status() == if is_refused { 400 } else { 200 }
+    if is_refused { continue }
+    replies[it.actor] = is_yes
+    if not is_yes { continue }
+    @model.actors[it.actor].free_days.retain(free => free != day)
+    if @rng.below(8) == 0 {
+      client.send(Server.free_days.set([march(day)], false))
+    } else {
+      @model.actors[it.actor].free_days.push(day)
+    }
+  }
+
+  replies
+}
+
+// The question is canceled if no family can be made on its day.
+fn Trial.try_a_move(edit self, casting: Int) {
+  old_day = @model.offers.first_where(it => it.is_out() and it.casting == casting)?.day else return
+  day = @rng.choice(shooting_days.filter(it => it != old_day)) else never
+  (agency, replies) = (copy @agencies[casting], @ask(casting, day))
+  var after = @model.after_move(casting, day, replies), picks = List<Pick>()
+  for part in 0..after.castings[casting].picks.size {
+    if after.offer_for(casting, part) is not none { continue }
+    preview = agency.dina.send(Server.moving.preview(agency.id, picks, part_id(part))) else never
+    days = after.days_by_actor(casting, part)
+    candidates = List.filled_by(days.size, actor => actor).filter(it => not days[it].is_empty())
+    expect preview.plan is none
+    expect preview.board.candidates.map(it => it.card.id).sorted()
+      == candidates.map(actor => copy @actor_ids[actor]).sorted()
+
+    actor = @rng.choice(candidates) else return call_off(agency)
+    after.castings[casting].picks[part] = actor
+    picks.push(Pick { part_id: part_id(part), actor_id: @actor_ids[actor] })
+  }
+
+  plan = agency.dina.send(Server.moving.preview(agency.id, picks, none))?.plan else never
+  agency.dina.send(Server.moving.move(agency.id, Seen.of(plan)))
+  families = after.families(casting, after.castings[casting].picks, day)
+  @model = after
+  @add_offers(casting, Proposal { day: march(day), offers: plan.offers }, families)
+  @reached.add(if picks.is_empty() { "a move of everyone" } else { "a move with replacements" })
+}
+
 // Each actor is shown just the offers that they've had, and which of their shoots are confirmed.
 fn Trial.compare_offers(self) {
   for actor in 0..@actor_ids.size {
@@ -380,5 +474,29 @@ test "the made-up agencies do get as far as replacements, in families of four an
     reached = run_trial(9)
     expect reached.has("a replacement among 4") and reached.has("a replacement among 5")
     expect reached.has("candidates beside another casting's offers")
+  })
+}
+
+fn run_moves(seed: u64) -> Set<Text> {
+  var trial = Trial(seed)
+  for _ in 0..20 { trial.take_a_step() }
+  for turn in 0..10 {
+    trial.try_a_move(turn % 2)
+    for _ in 0..3 { trial.take_a_step() }
+  }
+
+  trial.compare_offers()
+  trial.reached
+}
+
+test "replacements and moves agree with trying every family" (seed: u64) {
+  set_time_limit(2m)
+  play(() => { _ = run_moves(seed) })
+}
+
+test "the made-up agencies do get as far as moves, with replacements and without" {
+  play(() => {
+    reached = run_moves(1)
+    expect reached.has("a move of everyone") and reached.has("a move with replacements")
   })
 }
