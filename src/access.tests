@@ -5,7 +5,7 @@ import server/scenarios { Checkpoint, TestClient, anonymous, checkpoint, wait }
 import server/two_worlds
 import ../share/family { Family }
 import ./account { joined, signed_in }
-import ./answering { Answer, reply }
+import ./answering { Answer, latest_offer, reply }
 import ./castings { ages, director, iftar, mother }
 import ./free_days { march }
 import ./offer { Status }
@@ -17,6 +17,8 @@ import ./roster
 import ./main { play }
 import ./people { id_of, invited }
 import ./board
+import ./moving { Plan, move_with, moved_without_mona }
+import ./questions { Poll, ask_about, say, shoot_on_the_ninth }
 
 // This fails if a user can see or change what's another's, or use what's only for directors. It
 // finds each export by itself.
@@ -70,7 +72,7 @@ fn set_up_users(name: Str) -> Customer {
   }
 }
 
-// Gives the test a profile, a casting and an offer to try its requests on.
+// Gives the test a profile, a casting, a move, an offer and a question to try its requests on.
 fn offer_a_part(clerk: TestClient, user: TestClient, name: Str) {
   profile = Profile {
     gender: :woman,
@@ -82,6 +84,7 @@ fn offer_a_part(clerk: TestClient, user: TestClient, name: Str) {
   _ = user.send(Server.profiles.save(Edit.of(none, some(profile))))
   user.send(Server.photos.replace(picture()))
   user.send(Server.free_days.set([march(8), march(9)], true))
+  user.send(Server.free_days.set([march(20)], false))
 
   var brief = iftar("{name}'s iftar")
   brief.shoot.call_time = time.TimeOfDay.of(7, 30, 0)
@@ -92,6 +95,22 @@ fn offer_a_part(clerk: TestClient, user: TestClient, name: Str) {
   clerk.send(Server.picking.choose_day(id, march(9)))
   proposal = clerk.send(Server.board.get(id, none)).proposal else panic("she's free")
   clerk.send(Server.offering.send(id, Seen.of(proposal)))
+
+  clerk.send(Server.questions.ask(id, march(8)))
+  question = user.send(Server.answering.mine())[0].question else panic("she's been asked")
+  user.send(Server.answering.answer_question(Seen.of(question.asked), :yes))
+  plan = clerk.send(Server.moving.preview(id, [], none))?.plan else panic("she's coming")
+  clerk.send(Server.moving.move(id, Seen.of(plan)))
+  clerk.send(Server.questions.ask(id, march(9)))
+}
+
+// "each route keeps users apart" can't try this, since its set-up goes on to use the offers.
+test "a director can't send another's offers" with scenarios {
+  play(() => {
+    agency = Agency()
+    sending = Server.offering.send(agency.id, Seen.of(line_up(agency)))
+    expect director("Tarek").send(sending) fails e and e.kind is :not_found
+  })
 }
 
 test "a director can tell that an actor's day is taken, but not by which casting" with scenarios {
@@ -205,6 +224,51 @@ test "a replacement can't tell who had her part before her, or how many did" wit
   })
 }
 
+// ## Nor who else was asked about a move, or what they said
+
+test "an actor can't tell what anyone else answered" with scenarios {
+  set_time_limit(5m)
+  two_worlds.run(play, worlds => {
+    agency = shoot_on_the_ninth()
+    ask_about(agency, 10)
+    say(agency, "Samia", :yes)
+    asked = latest_offer(agency, "Mona").question?.asked else never
+    wait(30s)
+    (mona, since) = (agency.actor("Mona"), checkpoint())
+    _ = worlds.secretly_either(
+      owner: mona,
+      outsiders: [agency.actor("Samia"), agency.actor("Nadia")],
+      () => mona.post_call(Server.answering.answer_question(Seen.of(asked), :yes)),
+      () => mona.post_call(Server.answering.answer_question(Seen.of(asked), :no)),
+    )
+
+    expect whole_mail_to("samia", since).is_empty() and whole_mail_to("nadia", since).is_empty()
+  })
+}
+
+test "after a move, an actor can't tell whether the one who was replaced had answered"
+    with scenarios {
+  set_time_limit(5m)
+  two_worlds.run(play, worlds => {
+    agency = shoot_on_the_ninth()
+    ask_about(agency, 10)
+    for name in ["Samia", "Omar"] { say(agency, name, :yes) }
+    asked = latest_offer(agency, "Mona").question?.asked else never
+    wait(30s)
+    (mona, since) = (agency.actor("Mona"), checkpoint())
+    _ = worlds.secretly(
+      owner: agency.dina,
+      outsiders: [agency.actor("Samia"), agency.actor("Nadia")],
+      () => mona.post_call(Server.answering.answer_question(Seen.of(asked), :no)),
+    )
+
+    move_with(agency, [(mother, "Nadia")])
+    text = "You're offered the part of Mother in First iftar, on Wed 10 Mar 2027. You'd play 43. The fee is EGP 7,500."
+    expect whole_mail_to("nadia", since) == [mail_for("nadia", "You have an offer", text)]
+    expect whole_mail_to("samia", since) == moved_without_mona("samia")
+  })
+}
+
 // Adds two actors who could take over from Mona.
 pub fn with_understudies(take agency: Agency) -> Agency {
   for name in ["Nadia", "Salma"] {
@@ -264,6 +328,12 @@ fn expect_refused_as_director(actor: TestClient, id: Str, proposed: Proposal) {
     actor.post_call(Server.castings.delete(id, Seen.of(iftar()))),
     actor.post_call(Server.offering.send(id, Seen.of(proposed))),
     actor.post_call(Server.offering.withdraw(id, Seen.of([]))),
+    actor.post_call(Server.questions.ask(id, march(8))),
+    actor.post_call(Server.questions.cancel(id, Seen.of(march(8)))),
+    actor.post_call(Server.moving.move(id, Seen.of(Plan {
+      poll: Poll { day: march(8), responses: [] },
+      offers: [],
+    }))),
   ]
 
   expect replies.all(it => it.status() == 403)

@@ -1,13 +1,14 @@
+import tasks
 import test_tabs { css }
-import server/scenarios { checkpoint, set_peer, wait }
+import server/scenarios { checkpoint, kill, set_peer, start, wait }
 import ../share/family { Family }
 import ./access { mail_for, whole_mail_to }
 import ./account { signed_in }
 import ./answering { latest_offer, reply }
 import ./castings { director, grandmother, mother, son }
 import ./free_days { march }
-import ./main { play }
-import ./offering { edit_brief, rival_of }
+import ./main { disable_as_before, play, play_with_old_data }
+import ./offering { edit_brief, line_up, rival_of, sent }
 import ./picking { Agency }
 import ./questions {
   all_say_yes, ask_about, mailed, open_move_screen, outlook_of, say, shoot_on_the_ninth, standings,
@@ -100,6 +101,22 @@ pub fn mona_says_no() -> Agency {
   agency
 }
 
+// What Samia and Omar are then mailed, if the shoot moves.
+pub fn moved_without_mona(name: Str) -> List<List<Text>> {
+  [
+    mail_for(
+      name,
+      "Your shoot has moved",
+      "First iftar has moved from Tue 9 Mar 2027 to Wed 10 Mar 2027. Your part, playing age and fee are the same, and the old day is no longer held. Check the place and the call time on your new offer. You've accepted the new day, but the shoot isn't confirmed yet.",
+    ),
+    mail_for(
+      name,
+      "Your shoot is no longer confirmed",
+      "First iftar is no longer confirmed for Wed 10 Mar 2027. Your own offer stands, and still holds that day.",
+    ),
+  ]
+}
+
 test "someone who says no is replaced, and isn't a candidate for that part on that day again" {
   play(() => {
     (agency, since) = (mona_says_no(), checkpoint())
@@ -114,18 +131,7 @@ test "someone who says no is replaced, and isn't a candidate for that part on th
     expect mailed("Nadia", since) == ["You have an offer"]
     expect mailed("Mona", since) == ["An offer has been withdrawn"]
     for name in ["samia", "omar"] {
-      expect whole_mail_to(name, since) == [
-        mail_for(
-          name,
-          "Your shoot has moved",
-          "First iftar has moved from Tue 9 Mar 2027 to Wed 10 Mar 2027. Your part, playing age and fee are the same, and the old day is no longer held. Check the place and the call time on your new offer. You've accepted the new day, but the shoot isn't confirmed yet.",
-        ),
-        mail_for(
-          name,
-          "Your shoot is no longer confirmed",
-          "First iftar is no longer confirmed for Wed 10 Mar 2027. Your own offer stands, and still holds that day.",
-        ),
-      ]
+      expect whole_mail_to(name, since) == moved_without_mona(name)
     }
 
     agency.actor("Mona").send(Server.free_days.set([march(10)], true))
@@ -279,6 +285,126 @@ test "a shoot can move to today until midnight in Cairo, and held-up mail then s
 
     expect is_confirmed_for(agency, if is_in_time { 8 } else { 9 })
   })
+}
+
+test "an actor whom an earlier release left off the roster is replaced, and told just that" {
+  play_with_old_data(() => {
+    agency = shoot_on_the_ninth()
+    disable_as_before(agency.id_of("Mona"))
+    since = checkpoint()
+    ask_about(agency, 10)
+    for name in ["Samia", "Omar"] { say(agency, name, :yes) }
+    wait(30s)
+    move_with(agency, [(mother, "Nadia")])
+    expect mailed("Mona", since) == ["An offer has been withdrawn"]
+  })
+}
+
+// ## Races, crashes and held-up mail
+
+test "an actor says no as the director moves the shoot, and just one of them succeeds" {
+  play(() => {
+    agency = shoot_on_the_ninth()
+    all_say_yes(agency, 8)
+    moving = Server.moving.move(agency.id, Seen.of(plan_of(agency)))
+    asked = latest_offer(agency, "Mona").question?.asked else never
+    refusing = Server.answering.answer_question(Seen.of(asked), :no)
+    replies = simulate(only: [], () => tasks.map_index(2, i => {
+      if i == 0 { agency.dina.post_call(moving) } else { agency.actor("Mona").post_call(refusing) }
+    }))
+
+    expect replies.count(it => it.status() == 200) == 1
+    expect is_confirmed_for(agency, if replies[0].status() == 200 { 8 } else { 9 })
+  })
+}
+
+test "one director moves to a day as another offers it to the same actors, and just one succeeds" {
+  play(() => {
+    agency = shoot_on_the_ninth()
+    all_say_yes(agency, 8)
+    rival = rival_of(agency)
+    moving = Server.moving.move(agency.id, Seen.of(plan_of(agency)))
+    sending = Server.offering.send(rival.id, Seen.of(line_up(rival, 8)))
+    replies = simulate(only: [], () => tasks.map_index(2, i => {
+      if i == 0 { agency.dina.post_call(moving) } else { rival.dina.post_call(sending) }
+    }))
+
+    expect replies.count(it => it.status() == 200) == 1
+    expect (sent(agency) + sent(rival)).count(it => it.day == march(8)) == 3
+  })
+}
+
+test "a shoot moves whole or not at all, and once, even if the server crashes or its disk fails" {
+  set_time_limit(2m)
+  play(() => {
+    agency = mona_says_no()
+    moving = Server.moving.move(agency.id, Seen.of(plan_of(agency, [(mother, "Nadia")])))
+    same_call = agency.dina.with_header("idempotency-key", "first-move")
+    _ = simulate(() => same_call.post_call(moving))
+    kill()
+    start([])
+    cast = sent(agency).map(it => "{it.actor_name} {it.day.day}").join(", ")
+    expect cast is "Samia 9, Mona 9, Omar 9" | "Samia 10, Nadia 10, Omar 10"
+    same_call.send(moving)
+    expect sent(agency).all(it => it.day == march(10)) and agency.board().history.size == 6
+  })
+}
+
+type Turn = mother_pulls_out | everyone_accepts | all_come | mother_is_replaced
+
+// With the relay down, no mail gets through until after the last turn.
+test "after any three turns, the last that the cast hear is their day, and whether it's confirmed" {
+  set_time_limit(5m)
+  turns = List.filled_by(3, _ => Turn.all[each(0..Turn.all.size)])
+  is_relay_down = each(false, true)
+  play(() => {
+    (outset, agency) = (checkpoint(), shoot_on_the_ninth())
+    for name in ["Mona", "Nadia"] {
+      agency.actor(name).send(Server.free_days.set([march(10), march(11), march(12)], true))
+    }
+
+    if is_relay_down { set_peer("smtp", :down, optional: true) }
+    for i, turn in turns {
+      take_turn(agency, turn, time.Day(10 + i))
+      wait(30s)
+    }
+
+    for it in sent(agency) {
+      _ = mailed(it.actor_name, outset)
+      last = copy outset.outgoing_calls("MAIL {it.actor_name.lower_ascii()}@example.com").last()
+        else never
+      expect last.body.contains(days.long(it.day))
+      expect last.body.contains("is confirmed for")
+        == latest_offer(agency, it.actor_name).is_confirmed
+    }
+  })
+}
+
+// A turn that can't be taken is skipped.
+fn take_turn(agency: Agency, turn: Turn, day: time.Day) {
+  cast = sent(agency)
+  match turn {
+    :mother_pulls_out => for it in cast {
+      if it.part_id == mother and it.status is :accepted { reply(agency, it.actor_name, :pull_out) }
+    }
+    :everyone_accepts => for it in cast {
+      if it.status is :waiting { reply(agency, it.actor_name, :accept) }
+    }
+    :all_come | :mother_is_replaced => {
+      ask_about(agency, day)
+      for it in cast {
+        say(
+          agency,
+          it.actor_name,
+          if turn is :all_come or it.part_id != mother { :yes } else { :no },
+        )
+      }
+
+      preview = preview_of(agency, part_id: mother)
+      if preview.plan is some(plan) { return move_by(agency, plan) }
+      move_with(agency, [(mother, preview.board.candidates[0].card.name[..])])
+    }
+  }
 }
 
 // ## Through the page
