@@ -8,7 +8,6 @@ import ../share/days
 import ./access
 import ./account
 import ./cairo
-import ./free_days
 import ./notices
 import ./offer { Offer, Placed, Question, Reply, Status }
 import ./promises { Caller }
@@ -154,6 +153,18 @@ export mutation answer_question(
     promises.are_kept(old db, db, Caller.of(user), cairo.today(old tx.now))
   }
 
+  // The reply is saved for the day that the actor saw, and a yes marks just that day free.
+  claim if succeeds {
+    Asked { number, day, .. } = seen.value
+    promises.offer_at(old db, (user.id, number)) is some(was)
+      and promises.offer_at(db, (user.id, number))
+        == Offer { ..was, question: Question { day, reply } }
+      and every other: Date {
+        promises.is_free(db, user.id, other)
+          == (promises.is_free(old db, user.id, other) or (other == day and reply is :yes))
+      }
+  }
+
   today = cairo.today(tx.now)
   own = access.own_offer(db, user, seen.value.number)
   asked = Asked.of(own, today) else fail calls.invalid("That question is no longer open.")
@@ -163,7 +174,9 @@ export mutation answer_question(
       fail calls.invalid("You hold another part on {days.short(asked.day)}, so you can't say yes.")
     }
 
-    free_days.set(user, edit db, edit tx, [asked.day], is_free: true)
+    access.check_is_actor(user)
+    free = db.free_days_of(user.id)
+    if not free.has(asked.day) { db.free_days.put(user.id, (free + [asked.day]).sorted()) }
   }
 
   question = Question { day: asked.day, reply }

@@ -23,10 +23,10 @@ pub spec fn has_turned_down(
   any key: OfferKey {
     key.0 == actor_id
       and offer_at(db, key) is some(offer)
-      and offer.status is :declined | :pulled_out
       and offer.terms.casting_id == casting_id
       and offer.terms.part.id == part_id
-      and offer.terms.day == day
+      and ((offer.status is :declined | :pulled_out and offer.terms.day == day)
+        or offer.refused_day == day)
   }
 }
 

@@ -1,6 +1,8 @@
 // A director moves a shoot to the day that its cast was asked about. First the casting and those
 // who are coming are carried over to that day. What's left is a casting with open parts like any
 // other, so the board finds the replacements and `offering.send` makes their offers.
+part proofs/moving
+
 import calls { Seen }
 import time { Date }
 import server/backend { Now, Tx, User }
@@ -9,10 +11,11 @@ import ./access { OpenCasting }
 import ./account
 import ./board { Board }
 import ./cairo
+import ./families { Member }
 import ./notices
-import ./offer { Offer, Placed, Question, Terms }
+import ./offer { Offer, OfferKey, Placed, Question, Terms }
 import ./offering { Proposal, ProposedOffer }
-import ./promises { Caller }
+import ./promises { Caller, casting_at, held_at, offer_at }
 import ./questions { Poll }
 import ./state { State }
 
@@ -53,6 +56,16 @@ fn as_if_carried_over(take db: State, open: OpenCasting, day: Date, picks: [Pick
 
 // A refusal at any point saves nothing, so the shoot moves whole or not at all.
 export mutation move(user: User, edit db: State, edit tx: Tx, id: Text, seen: Seen<Plan>) {
+  claim if succeeds {
+    promises.are_kept(old db, db, Caller.of(user), cairo.today(old tx.now))
+  }
+
+  // It moves to the day that the director saw, and everyone who is coming keeps their part.
+  claim if succeeds and promises.is_sound(old db, cairo.today(old tx.now)) {
+    promises.has_moved_whole(old db, db, id, seen.value.poll.day, cairo.today(old tx.now))
+      and ends_each_offer(old db, db, id, seen.value.poll.day)
+  }
+
   (open, today, offers) = (access.casting(db, user, id), cairo.today(tx.now), seen.value.offers)
   open.check_not_over(db, today)
   poll = questions.poll_of(db, open, today)
@@ -65,10 +78,14 @@ export mutation move(user: User, edit db: State, edit tx: Tx, id: Text, seen: Se
   )
 
   held = open.held_offers(db)
+  if held.any(it => it.offer.terms.day == poll.day) { panic("a question is about another day") }
   was_confirmed = held.any(it => db.is_confirmed(it.offer))
   picks = offers.map(it => Pick { part_id: it.part.id, actor_id: it.actor_id })
   carried = carry_over(edit db, open, poll.day, picks)
   check_can_move(db, open, poll.day, carried, picks)
+  spec (caller, halfway) = (Caller.of(user), db)
+  prove promises.directs(old db, caller, id) and poll.day >= today
+  proof carrying_is_sound(old db, halfway, id, poll.day, today)
   for was in held {
     if carried.first_where(it => it.actor_id == was.actor_id) is some(now) {
       notices.moved(edit tx, now, was.offer.terms.day)
@@ -81,10 +98,27 @@ export mutation move(user: User, edit db: State, edit tx: Tx, id: Text, seen: Se
     offering.send(user, edit db, edit tx, id, Seen.of(Proposal { day: poll.day, offers }))
   }
 
+  proof moving_keeps_promises(
+    old db,
+    halfway,
+    db,
+    id,
+    Proposal { day: poll.day, offers },
+    caller,
+    today,
+  )
   if carried.first() is some(placed) { notices.confirmation(db, edit tx, placed, was_confirmed) }
 }
 
 fn check_can_move(db: State, open: OpenCasting, day: Date, carried: [Placed], picks: [Pick]) {
+  claim if succeeds {
+    open.casting.brief.period.has(day)
+      and (every it in carried { db.unlisted.row(it.actor_id) is none })
+      and every part in open.casting.brief.family.parts {
+        not picks.is_empty() or any it in carried { it.offer.terms.part == part }
+      }
+  }
+
   for part in open.casting.brief.family.parts {
     if not carried.any(it => it.offer.terms.part == part)
         and not picks.any(it => it.part_id == part.id) {
@@ -106,12 +140,31 @@ fn check_can_move(db: State, open: OpenCasting, day: Date, carried: [Placed], pi
 // Ends all of the casting's offers and gives it the new day. Returns the new offers of those who
 // are coming.
 fn carry_over(edit db: State, take open: OpenCasting, day: Date, picks: [Pick]) -> List<Placed> {
+  claim if open.is_saved_in(old db) { is_halfway(old db, db, open.id, day) }
+  claim are_new(old db, db, result)
+  claim every key: OfferKey {
+    if is_new(old db, db, key) {
+      any it in result { it.actor_id == key.0 }
+    }
+  }
+
   held = open.held_offers(db)
   ended = held.map(it => as_ended(db, it, day))
   carried = held.filter(it => is_coming(db, it, day)).map(it => as_carried(db, it, day))
-  for placed in ended { db.put_offer(placed) }
-  for placed in carried { db.add_offer(placed) }
+  for done, placed in ended {
+    invariant has_put(old db, db, ended[..done])
 
+    db.put_offer(placed)
+  }
+
+  spec emptied = db
+  for done, placed in carried {
+    invariant has_put(emptied, db, carried[..done]) and are_new(emptied, db, carried[..done])
+
+    db.add_offer(placed)
+  }
+
+  proof carries_offers(old db, emptied, db, open.id, day, held, ended, carried)
   open.casting.day = day
   open.casting.picks = Map.of(picks, it => (it.part_id, copy it.actor_id))
   open.save(edit db)
@@ -119,10 +172,15 @@ fn carry_over(edit db: State, take open: OpenCasting, day: Date, picks: [Pick]) 
 }
 
 fn is_coming(db: State, placed: Placed, day: Date) -> Bool {
+  claim if promises.are_out([placed], db) { result == promises.is_coming(db, key_of(placed), day) }
+
   questions.standing_of(db, placed, day) is :coming
 }
 
 fn as_ended(db: State, placed: Placed, day: Date) -> Placed {
+  claim key_of(result) == key_of(placed)
+  claim if promises.are_out([placed], db) { is_ending(db, key_of(placed), result.offer, day) }
+
   offer = match questions.standing_of(db, placed, day) {
     :coming => Offer { ..placed.offer, status: :moved }
     :said_no => Offer { ..placed.offer, status: :withdrawn, refused_day: day }

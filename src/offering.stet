@@ -98,6 +98,8 @@ export mutation send(user: User, edit db: State, edit tx: Tx, id: Text, seen: Se
     }
   }
 
+  claim if succeeds { has_sent(old db, db, id, seen.value) }
+
   var open = access.casting(db, user, id)
   today = cairo.today(tx.now)
   lineup = Lineup.load(db, user, open, today)

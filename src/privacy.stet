@@ -6,11 +6,12 @@ import server/backend { Now, Tx, User }
 import ../share/profile { Profile }
 import ./access
 import ./account
-import ./answering { Answer, Details }
+import ./answering { Answer, Asked, Details }
 import ./board
 import ./castings
 import ./free_days
-import ./offer { Offer, OfferKey, Placed }
+import ./moving { Pick }
+import ./offer { Offer, OfferKey, Placed, Reply }
 import ./overview
 import ./people
 import ./photos
@@ -78,6 +79,7 @@ pub fn see_the_same_offers(a: State, b: State, user: User, now: Now) -> ProofOnl
     prove offer_at(a, (user.id, it.number)) == it.offer
   }
 
+  proof same_held_days(a, b, user.id)
   agree(a, b, db => answering.mine(user, db, now))
 }
 
@@ -104,6 +106,7 @@ pub type Query =
   | roster
   | offers_at_stake(id: Text)
   | outlook(id: Text)
+  | preview(id: Text, picks: List<Pick>, part_id: Int?)
 
 pub fn see_the_same(a: State, b: State, user: User, now: Now, query: Query) -> ProofOnly<Bool>
     fails nothing {
@@ -122,6 +125,8 @@ pub fn see_the_same(a: State, b: State, user: User, now: Now, query: Query) -> P
     :roster => agree(a, b, db => roster.list(user, db, now))
     :offers_at_stake(id) => agree(a, b, db => people.offers_at_stake(user, db, now, id))
     :outlook(id) => agree(a, b, db => questions.outlook(user, db, now, id))
+    :preview(id, picks, part_id) =>
+      agree(a, b, db => moving.preview(user, db, now, id, picks, part_id))
   }
 }
 
@@ -140,6 +145,27 @@ pub fn answer_alike(
 
   one = outcome(() => answering.answer(user, edit a, edit tx_a, seen, answer))
   other = outcome(() => answering.answer(user, edit b, edit tx_b, seen, answer))
+  prove if look_alike(old a, old b, user.id) and old tx_a.now == old tx_b.now {
+    identical(one, other)
+  }
+
+  proof_only(identical(one, other) and (one is :refused(_) or have_the_same_rows(a, b, user.id)))
+}
+
+pub fn answer_questions_alike(
+  edit a: State,
+  edit b: State,
+  user: User,
+  edit tx_a: Tx,
+  edit tx_b: Tx,
+  seen: Seen<Asked>,
+  reply: Reply,
+) -> ProofOnly<Bool> fails nothing {
+  claim if look_alike(old a, old b, user.id) and old tx_a.now == old tx_b.now { result }
+
+  proof same_held_days(a, b, user.id)
+  one = outcome(() => answering.answer_question(user, edit a, edit tx_a, seen, reply))
+  other = outcome(() => answering.answer_question(user, edit b, edit tx_b, seen, reply))
   prove if look_alike(old a, old b, user.id) and old tx_a.now == old tx_b.now {
     identical(one, other)
   }
@@ -175,15 +201,18 @@ pub fn mark_days_alike(
 ) -> ProofOnly<Bool> fails nothing {
   claim if look_alike(old a, old b, user.id) and old tx_a.now == old tx_b.now { result }
 
-  prove if look_alike(a, b, user.id) {
-    every day: Date {
-      promises.holds_a_part(a, user.id, day) == promises.holds_a_part(b, user.id, day)
-    }
-  }
-
+  proof same_held_days(a, b, user.id)
   one = outcome(() => free_days.set(user, edit a, edit tx_a, days, is_free))
   other = outcome(() => free_days.set(user, edit b, edit tx_b, days, is_free))
   proof_only(identical(one, other) and (one is :refused(_) or have_the_same_rows(a, b, user.id)))
+}
+
+proof fn same_held_days(a: State, b: State, actor_id: Text) {
+  claim if look_alike(a, b, actor_id) {
+    every day: Date {
+      promises.holds_a_part(a, actor_id, day) == promises.holds_a_part(b, actor_id, day)
+    }
+  }
 }
 
 proof fn same_offers(a: State, b: State, actor_id: Text, one: [Placed], other: [Placed]) {

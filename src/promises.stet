@@ -9,7 +9,7 @@ import ../share/ages { Age }
 import ../share/family { Family, Part, ids_differ }
 import ../share/playing_ages { Link }
 import ./families { Member }
-import ./offer { Offer, OfferKey, Placed, Terms }
+import ./offer { Offer, OfferKey, Placed, Question, Terms }
 import ./roles { Role }
 import ./state { Casting, State }
 
@@ -147,6 +147,8 @@ pub spec fn are_kept(before: State, after: State, caller: Caller, today: Date) -
         and offers_move_properly(before, after, caller, today)
         and only_families_are_offered(before, after, today)
         and leavers_hold_nothing(before, after, today)
+        and acceptances_are_their_own(before, after, caller)
+        and only_the_carried_show_as_moved(before, after)
     }
 }
 
@@ -185,20 +187,24 @@ pub spec fn offers_move_properly(before: State, after: State, caller: Caller, to
   }
 }
 
-// An offer keeps its terms. Only its actor answers it, and only a director of its casting makes it,
-// withdraws it or changes what it says about the shoot.
+// An offer keeps its terms. Only its actor answers it or replies to its question. Only a director
+// of its casting makes it, withdraws it, moves it, or changes what it says or asks about the shoot.
 pub spec fn is_proper_move(
   previous: Offer?,
   now: Offer,
   is_actor: Bool,
   is_director: Bool,
 ) -> Bool {
-  was = previous else return is_director and now.status is :waiting
+  has_no_reply = now.question?.reply is none
+  was = previous else return is_director and now.status is :waiting | :accepted and has_no_reply
+  is_directors_doing = is_director and (has_no_reply or now.question == was.question)
+  is_a_reply = now.question?.day == was.question?.day
+    and now == Offer { ..was, question: now.question }
   was.terms == now.terms and match (was.status, now.status) {
-    (:waiting, :accepted) | (:waiting, :declined) | (:accepted, :pulled_out) =>
-      is_actor and was.shoot == now.shoot and was.family_size == now.family_size
-    (:waiting, :withdrawn) | (:accepted, :withdrawn) => is_director
-    (:waiting, :waiting) | (:accepted, :accepted) => is_director
+    (:waiting, :accepted) | (:waiting, :declined) | (:accepted, :pulled_out) => is_actor
+      and now == Offer { ..was, status: now.status }
+    (:waiting | :accepted, :withdrawn | :moved) => is_directors_doing
+    (:waiting, :waiting) | (:accepted, :accepted) => is_directors_doing or (is_actor and is_a_reply)
     else => false
   }
 }
@@ -213,11 +219,23 @@ pub spec fn directs(db: State, caller: Caller, casting_id: Str) -> Bool {
 pub spec fn only_families_are_offered(before: State, after: State, today: Date) -> Bool {
   every key: OfferKey {
     if offer_at(before, key) is none and offer_at(after, key) is some(offer) {
-      Terms { casting_id, part, day, age, .. } = offer.terms
-      families.may_be_offered(before, casting_id, part, Member { actor_id: key.0, age }, day)
-        and has_offered_a_family(before, after, casting_id, day, today)
+      Terms { casting_id, day, .. } = offer.terms
+      if is_carried_over(before, after, key) {
+        has_moved_whole(before, after, casting_id, day, today)
+      } else {
+        may_have(before, key.0, offer)
+          and (has_offered_a_family(before, after, casting_id, day, today)
+            or (has_moved_whole(before, after, casting_id, day, today)
+              and not has_said_no(before, key.0, offer.terms)))
+      }
     }
   }
+}
+
+pub spec fn may_have(db: State, actor_id: Text, offer: Offer) -> Bool {
+  Terms { casting_id, part, day, age, .. } = offer.terms
+  offer.status is :waiting
+    and families.may_be_offered(db, casting_id, part, Member { actor_id, age }, day)
 }
 
 // Each of the casting's parts is now on offer, to the actors of a family that could be cast that
@@ -236,4 +254,89 @@ pub spec fn has_offered_a_family(
       families.has_offer(after, casting_id, family.parts[i].id, cast[i])
     }
   }
+}
+
+// ## Moving a shoot
+
+// An offer only becomes accepted by its own actor's doing, or because they had accepted the same
+// terms and said yes to its day.
+pub spec fn acceptances_are_their_own(before: State, after: State, caller: Caller) -> Bool {
+  every key: OfferKey {
+    if offer_at(after, key) is some(now) and now.status is :accepted {
+      if offer_at(before, key) is some(was) {
+        was.status is :accepted or key.0 == caller.id
+      } else {
+        any old_key: OfferKey {
+          old_key.0 == key.0
+            and offer_at(before, old_key) is some(was)
+            and was.status is :accepted
+            and was.question == Question { day: now.terms.day, reply: :yes }
+            and now.terms == Terms { ..was.terms, day: now.terms.day }
+        }
+      }
+    }
+  }
+}
+
+// This offer's actor has said yes to the day, has it marked free, and holds no part then.
+pub spec fn is_coming(db: State, key: OfferKey, day: Date) -> Bool {
+  held_at(db, key) is not none
+    and offer_at(db, key)?.question == Question { day, reply: :yes }
+    and is_free(db, key.0, day)
+    and not holds_a_part(db, key.0, day)
+}
+
+// The actor holds this part for another day, and has said no to this one.
+pub spec fn has_said_no(db: State, actor_id: Text, terms: Terms) -> Bool {
+  any key: OfferKey {
+    key.0 == actor_id
+      and held_at(db, key) is some(held)
+      and held.casting_id == terms.casting_id
+      and held.part.id == terms.part.id
+      and offer_at(db, key)?.question == Question { day: terms.day, reply: :no }
+  }
+}
+
+// The offer at `to` is new, and is the one at `from` but for its day.
+pub spec fn is_carried(before: State, after: State, from: OfferKey, to: OfferKey) -> Bool {
+  was = offer_at(before, from) else return false
+  now = offer_at(after, to) else return false
+  from.0 == to.0
+    and offer_at(before, to) is none
+    and is_coming(before, from, now.terms.day)
+    and before.unlisted.row(from.0) is none
+    and now.terms == Terms { ..was.terms, day: now.terms.day }
+    and now.status == was.status
+    and offer_at(after, from)?.status == :moved
+}
+
+pub spec fn is_carried_over(before: State, after: State, to: OfferKey) -> Bool {
+  any from: OfferKey { is_carried(before, after, from, to) }
+}
+
+pub spec fn only_the_carried_show_as_moved(before: State, after: State) -> Bool {
+  every from: OfferKey {
+    if held_at(before, from) is not none and offer_at(after, from)?.status == :moved {
+      any to: OfferKey { is_carried(before, after, from, to) }
+    }
+  }
+}
+
+// All of the casting's old offers have ended, and each of its parts is on offer for a day in its
+// period. That they fit is a part of `is_sound`.
+pub spec fn has_moved_whole(
+  before: State,
+  after: State,
+  casting_id: Str,
+  day: Date,
+  today: Date,
+) -> Bool {
+  casting = casting_at(after, casting_id) else return false
+  families.is_open_day(after, casting_id, day, today)
+    and (every part in casting.brief.family.parts {
+      families.is_on_offer(after, casting_id, part.id)
+    })
+    and every key: OfferKey {
+      if held_at(before, key)?.casting_id == casting_id { held_at(after, key) is none }
+    }
 }

@@ -37,6 +37,8 @@ pub data Response { offer: SentOffer, standing: Standing }
 pub data Poll { day: Date, responses: List<Response> }
 
 pub fn poll_of(db: State, open: OpenCasting, today: Date) -> Poll? {
+  claim if result is some(poll) { poll.day >= today }
+
   cast = cast_of(db, open)
   day = try asked_day(cast, today)
   responses =

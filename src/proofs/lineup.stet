@@ -74,10 +74,10 @@ spec fn Lineup.belongs(self, role: Role, part: Int, date: Date) -> Bool {
 
 spec fn has_said_no(offers: [Placed], actor_id: Str, part_id: Int, date: Date) -> Bool {
   any it in offers {
-    it.offer.status is :declined | :pulled_out
-      and it.actor_id == actor_id
+    it.actor_id == actor_id
       and it.offer.terms.part.id == part_id
-      and it.offer.terms.day == date
+      and ((it.offer.status is :declined | :pulled_out and it.offer.terms.day == date)
+        or it.offer.refused_day == date)
   }
 }
 

@@ -65,6 +65,7 @@ spec fn has_added(before: State, after: State, id: Str, day: Date, lines: [Propo
       if offer_at(before, key) is none and offer_at(after, key) is some(offer) {
         after.offers.row(key)?.owner == key.0
           and offer.status is :waiting
+          and offer.question?.reply is none
           and offer.terms.casting_id == id
           and offer.terms.day == day
           and any line in lines { is_made_from(key, offer, line) }
@@ -88,6 +89,18 @@ spec fn has_added(before: State, after: State, id: Str, day: Date, lines: [Propo
     }
 }
 
+// All that sending changes is to add these offers, and to clear the casting's picks.
+pub spec fn has_sent(before: State, after: State, id: Text, proposed: Proposal) -> Bool {
+  offered = State { ..before, offers: after.offers }
+  has_added(before, offered, id, proposed.day, proposed.offers)
+    and promises.edits_casting(offered, after, id)
+    and after.castings.row(id)?.owner == before.castings.row(id)?.owner
+    and casting_at(before, id) is some(was)
+    and casting_at(after, id) is some(now)
+    and identical(was.brief, now.brief)
+    and was.day == now.day
+}
+
 proof fn adds_one(
   before: State,
   so_far: State,
@@ -103,6 +116,7 @@ proof fn adds_one(
     and so_far.offers.row((placed.actor_id, placed.number)) is none
   require is_made_from((placed.actor_id, placed.number), placed.offer, lines[done])
   require placed.offer.status is :waiting
+    and placed.offer.question?.reply is none
     and placed.offer.terms.casting_id == id
     and placed.offer.terms.day == day
   claim has_added(before, after, id, day, lines[..done + 1])

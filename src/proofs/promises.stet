@@ -99,12 +99,14 @@ pub spec fn are_out(list: [Placed], db: State) -> Bool {
   }
 }
 
-// Only the offers in the list have changed. Each is withdrawn, or keeps its status.
+// Only the offers in the list have changed. Each is withdrawn or keeps its status, and has no new
+// reply.
 pub spec fn edits_only(before: State, after: State, list: [Placed]) -> Bool {
   edits_offers(before, after) and every key: OfferKey {
     offer_at(after, key) == offer_at(before, key)
       or (offer_at(after, key) is some(now)
         and (now.status == offer_at(before, key)?.status or now.status is :withdrawn)
+        and (now.question == offer_at(before, key)?.question or now.question?.reply is none)
         and any it in list { it.actor_id == key.0 and it.number == key.1 })
   }
 }
@@ -122,6 +124,7 @@ pub proof fn edits_one_more(
     and (now.actor_id, now.number) == (was.actor_id, was.number)
   require now.offer.terms == was.offer.terms
   require now.offer.status == was.offer.status or now.offer.status is :withdrawn
+  require now.offer.question == was.offer.question or now.offer.question?.reply is none
   claim edits_only(before, after, list)
 
   prove held_at(before, (now.actor_id, now.number)) == now.offer.terms
