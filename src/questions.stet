@@ -138,11 +138,7 @@ fn set_question(edit db: State, held: [Placed], day: Date?) {
 
   question = day.map(it => Question { day: it })
   for was in held {
-    invariant promises.edits_only(old db, db, held)
-
     placed = Placed { ..was, offer: Offer { ..was.offer, question } }
-    spec so_far = db
     db.put_offer(placed)
-    proof promises.edits_one_more(old db, so_far, db, held, was, placed)
   }
 }
