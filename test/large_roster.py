@@ -1,5 +1,5 @@
 #!/usr/bin/env python3
-"""Casts five parts from 300 actors who are free on all of 62 days, through the built server.
+"""Casts five parts from 300 actors who are free on all of 62 days, and moves their shoot, through the built server.
 
 It then narrows their ages until the parts compete for every actor. A search that's too slow for that
 runs into the server's limit on a request's time.
@@ -88,7 +88,24 @@ def cast_a_family(director, actor_count):
     director("offering/send", id=casting, seen=director("board/get", id=casting)["proposal"])
     sent = director("board/get", id=casting)["history"]
     assert len(sent) == 5
+    move_the_shoot(director, casting)
+    sent = [seat["offer"] for seat in director("board/get", id=casting)["seats"]]
+    assert [offer["day"] for offer in sent] == [DAYS[0]] * 5
     director("offering/withdraw", id=casting, seen=sent)
+
+
+def move_the_shoot(director, casting):
+    """Nobody answers, so all five parts need a replacement."""
+    assert [other["day"] for other in director("questions/outlook", id=casting)["other_days"]] == DAYS[:-1]
+    director("questions/ask", id=casting, day=DAYS[0])
+
+    started = time.monotonic()
+    picks = []
+    for part in range(5):
+        board = director("moving/preview", id=casting, picks=picks)["board"]
+        picks.append(dict(part_id=part, actor_id=board["candidates"][0]["card"]["id"]))
+    director("moving/move", id=casting, seen=director("moving/preview", id=casting, picks=picks)["plan"])
+    print(f"Six previews and the move took {time.monotonic() - started:.2f} s.")
 
 
 def play_only(actor, gender, age):
