@@ -374,8 +374,11 @@ test "after any three turns, the last that the cast hear is their day, and wheth
       last = copy outset.outgoing_calls("MAIL {it.actor_name.lower_ascii()}@example.com").last()
         else never
       expect last.body.contains(days.long(it.day))
-      expect last.body.contains("is confirmed for")
-        == latest_offer(agency, it.actor_name).is_confirmed
+      is_confirmed = latest_offer(agency, it.actor_name).is_confirmed
+      expect last.body.contains("is confirmed for") == is_confirmed
+      if not is_confirmed and last.header("Subject") != "You have an offer" {
+        expect last.body.contains("isn't confirmed") or last.body.contains("no longer confirmed")
+      }
     }
   })
 }
