@@ -43,7 +43,7 @@ There are none.
 - While offers are out, the offered parts are fixed, the day changes only by a move, and the casting can't be deleted. The rest of the brief can change if the offered ages still fit. A new title, client, place, call time or note is mailed to the actors, whose answers stand.
 - Once a shoot's day has passed, its casting can only be copied or deleted. Its actors keep their offers as a record.
 - Actors are mailed when they get an offer, when it's withdrawn and when the shoot is confirmed. The director is mailed when someone says no, and when everyone has accepted.
-- When a shoot stops being confirmed, each actor who still holds a part in it is mailed once. That names no other actor, no other part and no cause. If it's held up, it's dropped once the shoot is confirmed again or their own offer has ended.
+- When a shoot stops being confirmed, each actor who still holds a part in it is mailed once. That names no other actor, no other part and no cause. If it's held up, it's dropped once the shoot is confirmed again or their own offer has ended or moved.
 - One person's mails never overtake each other. So one that the relay keeps putting off holds up their later ones, until it's given up after three days.
 - Mail that's held up is dropped if it's no longer true, such as news of an offer that has since been withdrawn. News that someone said no or left the roster is always sent, even if they've been replaced.
 - An actor who is disabled, or made a director or an admin, leaves the roster. That withdraws their waiting and accepted offers for today or later, and leaves those parts open with nobody penciled in. Each casting's director is mailed that they've left.
@@ -61,6 +61,8 @@ There are none.
 - Each answers yes or no, and may change that. Yes marks the day free, and is refused if they hold another part then. The day stays marked whatever happens next.
 - The director is mailed each answer, even if that's held up until the question is over. Giving the same answer again sends no mail.
 - A question holds no day and changes no offer. A casting has one open at most, and its period has to keep that day.
+- Someone whom an earlier release left holding a part while off the roster can't say yes, so a move replaces them.
+- A question's mail is dropped if it's held up until the question is over, and a cancellation's if the same day has been asked about again.
 - The cast is mailed if the director cancels the question. It also ends, with no such mail, when the shoot moves, when either day has passed, or when no offer is out. A new one starts with no answers.
 - An actor is coming if their answer is yes, they still have the day marked free, and they hold no other part then.
 - The director can move the shoot while the question is open, after a review. If any answer, any offer's status or any replacement's age has changed since that, nothing is done.

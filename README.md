@@ -3,7 +3,7 @@
 Lamma, "the gathering", casts believable families for Ramadan commercials. It's a web app with its own server, written in Stet.
 
 - **Actors** give the ages that they can play and their free days, and accept or decline their offers.
-- **Directors** describe up to five adult parts and the age gaps between them. As they pencil actors in, the board shows only the candidates and the days with which the *whole* family can still be cast, and says why anyone else is ruled out. They then send the offers, and find a replacement if someone says no.
+- **Directors** describe up to five adult parts and the age gaps between them. As they pencil actors in, the board shows only the candidates and the days with which the *whole* family can still be cast, and says why anyone else is ruled out. They then send the offers, and find a replacement if someone says no. To move a shoot, they ask its cast about another day, and move it with those who are coming.
 
 NOTES.md has the rules.
 
@@ -14,22 +14,28 @@ NOTES.md has the rules.
 Open http://127.0.0.1:8081. Whoever joins is an actor, and the admin makes directors on the People screen. Admins can demote or disable each other. `stet run` prints mail instead of sending it, so look there for the code to join. It needs Node 22.15 or later.
 
     stet test --scripts    # the tests, and three runs of the built server, two of which need Python 3
-    slow/huge_roster.py    # after `stet build`: a board for 4,000 actors, which takes a minute to set up
+    slow/huge_roster.py    # after `stet build`: a board and a move for 4,000 actors, which takes a minute to set up
     stet prove             # the proofs
     stet accept            # records the saved types, after they change
 
 ## How sure the rules are
 
 **Proved of every change,** whichever mutation makes it, including any that's added later (src/promises.stet and `State.rules`)
-- Offers are only made so that every part of the family is then on offer, for one day in the period that hasn't passed. Each part has a different actor, who is free that day, at an age that suits them, the part and all the gaps together. Nobody is offered a part if they're off the roster, or have turned that part down for that day.
+- Offers are only made so that every part of the family is then on offer, for one day in the period that hasn't passed. Each part has a different actor, who is free that day, at an age that suits them, the part and all the gaps together. Nobody is offered a part if they're off the roster, or have turned that part down for that day, unless a move carries them to it.
 - Nobody holds two parts on one day, and no part is on offer to two actors.
 - Until the day has passed, no edit to a casting, a profile or a calendar leaves an offer that's out at odds with its actor, its part, its day or the gaps, and its casting can't be deleted.
-- An offer is never removed, and its terms never change. Only its actor answers it, only its casting's director or an admin makes or withdraws it, and none of that happens after its day.
+- An offer is never removed, and its terms never change. Only its actor answers it, only its casting's director or an admin makes, withdraws or moves it, and none of that happens after its day.
+- Only an actor says yes or no to moving their own offer. An offer only becomes accepted by its actor's own doing, or because they had accepted the same part, age and fee and had said yes to its day.
+- A casting's offers are never out for two days. A move ends all of the old ones and leaves every part on offer, in a family that fits. An offer only shows as "Moved" if its actor was coming and has a new one like it. Nobody who said no gets that part in the move.
 - A change that puts someone on the saved list of those who are off the roster leaves them holding no part for today or later. The line above holds for it too, so a director can't end another's offers by disabling their actor.
 - Nobody changes someone else's profile, headshot or free days, and only its director or an admin changes a casting.
 
 **Proved of marking days** (`free_days.set`)
 - Only the days that the actor names change, whatever the server's clock says.
+
+**Proved of a move** (`moving.move` and `answering.answer_question`)
+- A yes or a no is saved for the day that the actor saw, and a yes marks just that day free.
+- The shoot moves to the day that the director reviewed. Everyone who is coming keeps their part, age, fee and acceptance, the other offers are withdrawn, and each no is saved as turning that part down for that day.
 
 **Proved of the board,** from the saved rows to the server's reply (src/families.stet and `board.get`)
 - Its possible days are just those on which a whole family can be cast that keeps the picks. Its candidates for a part, and each one's days, are just those with which that's still so. That allows for the chosen day, days that other castings hold, refusals, and the actors and ages that are on offer.
@@ -38,31 +44,35 @@ Open http://127.0.0.1:8081. Whoever joins is an actor, and the admin makes direc
 - Given the ages that each part allows by itself, the range that the gaps leave it runs from the youngest that it can be to the oldest.
 
 **Proved of what actors can see** (src/privacy.stet and src/main.stet)
-- What the queries send an actor depends only on their own profile, headshot, free days and offers, on their name and those offers' directors' names, and on whether a shoot that they've accepted is confirmed. So no query looks up who else was penciled in, or had the part before or after them. The same goes for how an answer, a profile or free days are accepted or refused.
+- What the queries send an actor depends only on their own profile, headshot, free days and offers, each with its own question and reply, on their name and those offers' directors' names, and on whether a shoot that they've accepted is confirmed. So no query looks up who else was penciled in, had the part before or after them, or was asked about a move, or what anyone else replied. The same goes for how an answer, a reply, a profile or free days are accepted or refused.
 - Apart from the rules, the only code that can look inside a saved casting does so for its director or an admin. The only code that can look inside an offer does so for its actor, or for someone who may open its casting.
 
 **Where the proofs stop**
 - What's proved about offers and the board holds for a store that began empty, that only this code has changed, and whose date has never gone back. If the clock runs past a shoot and is then put back, an actor who changed their profile meanwhile can't mark days until it suits their part again. If its casting was deleted meanwhile, its actors can't be taken off the roster until its day has passed. It isn't proved of rows that an earlier release saved.
 - They take it that sign-in found the right user and role, that `cairo.today` is right, and that Stet's store works as it says. They say nothing of a call that panics or runs out of time, which saves nothing.
 - A mutation that refused everything would pass, so that valid requests are accepted is only tested.
-- The privacy proof covers the exports that privacy.stet lists, which are all the queries that are given the State and those three mutations. It doesn't cover mail or timing. Nor does it cover what gets into an offer, whether a director writes it or the code that copies the brief does. The age that's offered depends on the rest of the cast.
+- The privacy proof covers the exports that privacy.stet lists, which are all the queries that are given the State and those four mutations. It doesn't cover mail or timing. Nor does it cover what gets into an offer, whether a director writes it or the code that copies the brief does. The age that's offered depends on the rest of the cast.
 
 **Also checked on every change,** by rules that are written apart from the search and the mutations, and that save nothing if they're broken (src/offer_rules.stet and `State.invariants`)
-- Whole families, one part a day, offers staying true, and who may move an offer on. These don't depend on where the rows came from, or on the clock.
+- Whole families, one part a day, offers staying true, who may move an offer on or reply to its question, and that an acceptance is only carried with a yes. These don't depend on where the rows came from, or on the clock.
 - Only a director sets someone else's name, or takes them off the roster. That isn't proved.
+- A casting has one open question at most, about a day in its period. Nor is that.
 
 **Only tested**
-- Which picks and days are accepted, the counts of candidates, and whether a shoot is confirmed. Made-up agencies with two castings of up to five parts are played through the server, with refusals, withdrawals and replacements, and compared with trying every family (src/families.tests).
+- Which picks and days are accepted, the counts of candidates, and whether a shoot is confirmed. Made-up agencies with two castings of up to five parts are played through the server, with refusals, withdrawals, replacements and moves, and compared with trying every family (src/families.tests).
+- The candidates for a move. They come from the proved board, which is run on a copy of the rows in which those who are coming have been moved already, but no claim ties that to the reply.
+- The list of other days, who is asked, when a question ends, and that a move is refused if an answer has changed since its review.
 - That an offer has its brief's title, client, place, call time and notes and nothing else, and that it follows a change to them.
 - The order of the candidates, the reasons for ruling someone out, and the ranges of ages on the board.
 - That the roster has just the actors who aren't disabled. The proofs start from the saved list of those who are off it, so that disabling or promoting an actor puts them on that list is only tested. So is that their parts are left with nobody penciled in, and that the rest of the cast keep their offers.
 - That no other route and no mail tells an actor who else was considered. Scenes are played with a rival and without one, before her and after her, and her replies and mail are compared. The same is done for a director who shouldn't know which casting has taken a day.
 - That an actor's last mail agrees with their offer, and that a director isn't told of a confirmation after a pull-out has undone it, even if the relay was down or slow.
 - That the cast is told just once when a shoot stops being confirmed, and that their last mail says it's confirmed only if it is. Every run of three changes is played, with the relay up and with it down.
+- That after any three turns with moves among them, the cast's last mail has the right day and says whether it's confirmed. And that what an actor is sent and mailed is the same whatever another replied.
 - That one person's mails arrive in order, whether the relay is slow, down or refusing them.
 - Everything that the page shows, the rest of the mail, who can fetch a headshot, races, lost replies and crashes.
 
-A board for 4,000 actors who suit every part and are free on all of 62 days takes about 0.4 s, and the time goes with the roster's size. It's slower when few actors can play each age, since the parts then compete for them. Of some 20,000 briefs for twins and the like on random rosters, the slowest took just over a second. With triplets, on a roster that was made up to defeat the search, it has taken 20 s. A request is stopped at 30 s, and while "Fill the rest" is searching, everyone else's changes wait. test/large_roster.py runs easy and hard briefs.
+A board for 4,000 actors who suit every part and are free on all of 62 days takes about 0.4 s, and the time goes with the roster's size. It's slower when few actors can play each age, since the parts then compete for them. Of some 20,000 briefs for twins and the like on random rosters, the slowest took just over a second. With triplets, on a roster that was made up to defeat the search, it has taken 20 s. A request is stopped at 30 s, and while "Fill the rest" is searching, everyone else's changes wait. test/large_roster.py runs easy and hard briefs. Each look at a move's candidates costs one such board at most.
 
 ## Finding your way
 
@@ -71,11 +81,12 @@ A board for 4,000 actors who suit every part and are free on all of 62 days take
 | share/ | What both sides use: briefs, families, and the ages that fit (playing_ages.stet) |
 | src/state.stet, offer_rules.stet, access.stet | What's saved, how it may change, and who may see it |
 | src/pools.stet, matching.stet, narrowing.stet, lineup.stet | The search, from one part up to a whole casting |
+| src/questions.stet, moving.stet | Asking about another day, and moving to it |
 | src/promises.stet, families.stet, privacy.stet | What's proved, in terms of the saved rows. The lemmas are in src/proofs/ |
 | The rest of src/ | The queries and mutations for each screen. Their .tests files play them through the page |
 | site/src/ | The screens |
 
-The page uses Stet's look, data tables, tabs, dialogs, menus, toasts, drafts, uploads, avatars and icons. We left the range slider, because a playing age has to be exact to the year and is quicker typed. The calendars and the chart of ages are our own, since this copy of Stet has no such parts. The page is in English, and what people type may be in Arabic.
+The page uses Stet's look, data tables, tabs, dialogs, menus, toasts, drafts, uploads, avatars and icons. We left the range slider, because a playing age has to be exact to the year and is quicker typed. A move's days and answers are plain lists and not data tables, since their order is fixed and there's nothing to sort or filter. The calendars and the chart of ages are our own, since this copy of Stet has no such parts. The page is in English, and what people type may be in Arabic.
 
 ## Putting it online
 Stet's pages are experimental, and `stet doc KNOWN.pages` lists their known bugs.
