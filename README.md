@@ -21,7 +21,7 @@ Open http://127.0.0.1:8081. Whoever joins is an actor, and the admin makes direc
 ## How sure the rules are
 
 **Proved of every change,** whichever mutation makes it, including any that's added later (src/promises.stet and `State.rules`)
-- Offers are only made so that every part of the family is then on offer, for one day in the period that hasn't passed. Each part has a different actor, who is free that day, at an age that suits them, the part and all the gaps together. Nobody is offered a part if they're off the roster, or have turned that part down for that day, unless a move carries them to it.
+- Offers are only made so that every part of the family is then on offer, for one day in the period that hasn't passed. Each part has a different actor, who is free that day, at an age that suits them, the part and all the gaps together. Nobody is offered a part if they're off the roster. Nor are they if they've turned it down for that day, unless they've since said yes to a move there.
 - Nobody holds two parts on one day, and no part is on offer to two actors.
 - Until the day has passed, no edit to a casting, a profile or a calendar leaves an offer that's out at odds with its actor, its part, its day or the gaps, and its casting can't be deleted.
 - An offer is never removed, and its terms never change. Only its actor answers it, only its casting's director or an admin makes, withdraws or moves it, and none of that happens after its day.
@@ -56,7 +56,7 @@ Open http://127.0.0.1:8081. Whoever joins is an actor, and the admin makes direc
 **Also checked on every change,** by rules that are written apart from the search and the mutations, and that save nothing if they're broken (src/offer_rules.stet and `State.invariants`)
 - Whole families, one part a day, offers staying true, who may move an offer on or reply to its question, and that an acceptance is only carried with a yes. These don't depend on where the rows came from, or on the clock.
 - Only a director sets someone else's name, or takes them off the roster. That isn't proved.
-- A casting has one open question at most, about a day in its period. Nor is that.
+- A casting has one open question at most, about a day in its period. That isn't proved either.
 
 **Only tested**
 - Which picks and days are accepted, the counts of candidates, and whether a shoot is confirmed. Made-up agencies with two castings of up to five parts are played through the server, with refusals, withdrawals, replacements and moves, and compared with trying every family (src/families.tests).
@@ -68,11 +68,12 @@ Open http://127.0.0.1:8081. Whoever joins is an actor, and the admin makes direc
 - That no other route and no mail tells an actor who else was considered. Scenes are played with a rival and without one, before her and after her, and her replies and mail are compared. The same is done for a director who shouldn't know which casting has taken a day.
 - That an actor's last mail agrees with their offer, and that a director isn't told of a confirmation after a pull-out has undone it, even if the relay was down or slow.
 - That the cast is told just once when a shoot stops being confirmed, and that their last mail says it's confirmed only if it is. Every run of three changes is played, with the relay up and with it down.
-- That after any three turns with moves among them, the cast's last mail has the right day and says whether it's confirmed. And that what an actor is sent and mailed is the same whatever another replied.
+- That after any three turns with moves among them, the cast's last mail has the right day and says whether it's confirmed.
+- That an actor's mail doesn't depend on another's reply to a question. After a move, they can tell that the shoot is no longer confirmed, but not who isn't coming or why.
 - That one person's mails arrive in order, whether the relay is slow, down or refusing them.
 - Everything that the page shows, the rest of the mail, who can fetch a headshot, races, lost replies and crashes.
 
-A board for 4,000 actors who suit every part and are free on all of 62 days takes about 0.4 s, and the time goes with the roster's size. It's slower when few actors can play each age, since the parts then compete for them. Of some 20,000 briefs for twins and the like on random rosters, the slowest took just over a second. With triplets, on a roster that was made up to defeat the search, it has taken 20 s. A request is stopped at 30 s, and while "Fill the rest" is searching, everyone else's changes wait. test/large_roster.py runs easy and hard briefs. Each look at a move's candidates costs one such board at most.
+A board for 4,000 actors who suit every part and are free on all of 62 days takes about 0.4 s, and the time goes with the roster's size. It's slower when few actors can play each age, since the parts then compete for them. Of some 20,000 briefs for twins and the like on random rosters, the slowest took just over a second. With triplets, on a roster that was made up to defeat the search, it has taken 20 s. A request is stopped at 30 s, and while "Fill the rest" is searching, everyone else's changes wait. test/large_roster.py runs easy and hard briefs. Each look at a move's candidates costs about one such board.
 
 ## Finding your way
 
