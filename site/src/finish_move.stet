@@ -64,8 +64,8 @@ view OpenPart(seat: Seat, is_focus: Bool, on.choose) {
       <small dir="auto">
         {seat.actor?.name else seat.candidate_count.with_noun("candidate", "candidates")}
       </small>
+      if seat.trouble is some(trouble) { <span class="badge danger">{trouble}</span> }
     </div>
-    if seat.trouble is some(trouble) { <span class="badge danger">{trouble}</span> }
     <button aria-label="Choose for {seat.part.name}" aria-pressed={is_focus} on.click={on.choose()}>
       "Choose"
     </button>
