@@ -27,6 +27,8 @@ There are none.
 13. Nobody's acceptance is carried to another day unless they themselves said yes to that day.
 14. A shoot moves whole or not at all. Its offers are never out for two days, and a move leaves every part on offer, in a family that fits.
 15. No actor learns who else was asked about a move, or sees anyone else's answer.
+16. A no to a move changes nobody's free days but that actor's own, and no day but the one that they were asked about.
+17. Anyone who's asked about a move can say no, and that ends none of their offers.
 
 ## Other rules that a user would notice
 - Days begin and end in Cairo. An offer can be made or answered until the end of its day, and one that never was answered then shows as "Not answered".
@@ -58,15 +60,17 @@ There are none.
 ### Moving a shoot
 - While offers are out and their day hasn't passed, "Move the shoot" lists the period's other days that haven't passed, with which of the cast are free, haven't marked it, or hold another part. Days with the most free come first, and then the earliest.
 - The director can ask the cast about one of those days. They're mailed, and so is anyone who's offered a part while the question is open. Someone whose offer ends is no longer asked, and their answer goes.
-- Each answers yes or no, and may change that. Yes marks the day free, and is refused if they hold another part then. The day stays marked whatever happens next.
+- Each answers yes or no, and may change that. Yes marks the day free, and is refused if they hold another part then.
+- No takes the day off their free days, however it was marked, and the question says so. The day stays marked if they've said yes to it in another question that's still open, or if they hold a part then (rules 10 and 17).
+- Free days only change as an answer is given, and again each time that it's repeated. So a day isn't put back or taken off later, when a question or an offer ends. Marking it on the calendar doesn't change a no.
 - The director is mailed each answer, even if that's held up until the question is over. Giving the same answer again sends no mail.
-- A question holds no day and changes no offer. A casting has one open at most, and its period has to keep that day.
+- A question holds no day and changes no offer. A casting has one open at most, and its period has to keep that day. Its card on the Castings screen names that day while it's open.
 - Someone whom an earlier release left holding a part while off the roster can't say yes, so a move replaces them.
 - A question's mail is dropped if it's held up until the question is over, and a cancellation's if the same day has been asked about again.
 - The cast is mailed if the director cancels the question. It also ends, with no such mail, when the shoot moves, when either day has passed, or when no offer is out. A new one starts with no answers.
 - An actor is coming if their answer is yes, they still have the day marked free, and they hold no other part then.
 - The director can move the shoot while the question is open, after a review. If any answer, any offer's status or any replacement's age has changed since that, nothing is done.
 - Each part with nobody coming needs a replacement, who completes the family with the other picks and with the ages of those coming fixed. These picks aren't saved, so leaving the screen drops them.
-- A no that stands at the move counts as declining that part for that day, then and afterward. A no to a question that ends in any other way counts for nothing.
+- A no that stands at the move counts as declining that part for that day, then and afterward. A no to a question that ends in any other way declines nothing.
 - Each who's coming gets a new offer with the same part, age and fee, which is accepted if the old one was. The old one shows as "Moved". The other old offers are withdrawn, with nobody left penciled in, and the replacements get offers.
 - Those who are coming are mailed "Your shoot has moved", in place of a withdrawal and an offer. It says whether the shoot is confirmed at the time that it's sent, since held-up mail about the old offer is dropped.
