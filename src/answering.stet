@@ -141,7 +141,7 @@ table too_late(status: Status) -> Str {
   :moved      => "This shoot has moved, and you have a new offer for it."
 }
 
-// Says whether the shoot can move. Another yes marks the day free again.
+// Says whether the shoot can move. Repeating a reply marks or unmarks the day again, with no mail.
 export mutation answer_question(
   user: User,
   edit db: State,
@@ -153,30 +153,45 @@ export mutation answer_question(
     promises.are_kept(old db, db, Caller.of(user), cairo.today(old tx.now))
   }
 
-  // The reply is saved for the day that the actor saw, and a yes marks just that day free.
+  // The reply is saved for the day that the actor saw.
   claim if succeeds {
     Asked { number, day, .. } = seen.value
     promises.offer_at(old db, (user.id, number)) is some(was)
       and promises.offer_at(db, (user.id, number))
         == Offer { ..was, question: Question { day, reply } }
-      and every other: Date {
-        promises.is_free(db, user.id, other)
-          == (promises.is_free(old db, user.id, other) or (other == day and reply is :yes))
-      }
+  }
+
+  // No other day changes, and nobody else's.
+  claim every actor_id: Text {
+    every day: Date {
+      (actor_id == user.id and day == seen.value.day)
+        or promises.is_free(db, actor_id, day) == promises.is_free(old db, actor_id, day)
+    }
+  }
+
+  // A yes marks that day free. A no takes it off, unless another shoot is counting on it.
+  claim if succeeds and reply is :yes { promises.is_free(db, user.id, seen.value.day) }
+  claim if succeeds and reply is :no and promises.offers_are_their_actors(old db) {
+    Asked { number, day, .. } = seen.value
+    is_needed = promises.holds_a_part(old db, user.id, day)
+      or promises.has_another_yes(old db, (user.id, number), day, cairo.today(old tx.now))
+    promises.is_free(db, user.id, day) == (promises.is_free(old db, user.id, day) and is_needed)
   }
 
   today = cairo.today(tx.now)
   own = access.own_offer(db, user, seen.value.number)
   asked = Asked.of(own, today) else fail calls.invalid("That question is no longer open.")
   seen.check_unchanged(asked)
+  free = db.free_days_of(user.id)
   if reply is :yes {
     if db.holds_a_part(user.id, asked.day) {
       fail calls.invalid("You hold another part on {days.short(asked.day)}, so you can't say yes.")
     }
 
     access.check_is_actor(user)
-    free = db.free_days_of(user.id)
     if not free.has(asked.day) { db.free_days.put(user.id, (free + [asked.day]).sorted()) }
+  } else if free.has(asked.day) and not is_needed_elsewhere(db, user, asked, today) {
+    db.free_days.put(user.id, free.filter(day => day != asked.day))
   }
 
   question = Question { day: asked.day, reply }
@@ -184,4 +199,12 @@ export mutation answer_question(
   placed = Placed { ..own, offer: Offer { ..own.offer, question } }
   db.put_offer(placed)
   notices.replied(db, edit tx, placed, asked.day, reply)
+}
+
+// Whether the actor holds a part that day, or has said yes to it in another question that's open.
+fn is_needed_elsewhere(db: State, user: User, asked: Asked, today: Date) -> Bool {
+  yes = Question { day: asked.day, reply: :yes }
+  db.holds_a_part(user.id, asked.day)
+    or access.own_offers(db, user)
+      .any(it => it.number != asked.number and it.offer.open_question(today) == yes)
 }

@@ -398,8 +398,11 @@ fn Trial.ask(edit self, casting: Int, day: Int) -> Map<Int, Bool> {
     expect reply.status() == if is_refused { 400 } else { 200 }
     if is_refused { continue }
     replies[it.actor] = is_yes
-    if not is_yes { continue }
+
+    // A no takes the day off, unless they hold it. Only one question is ever open here.
+    if @model.holds_day(it.actor, day) { continue }
     @model.actors[it.actor].free_days.retain(free => free != day)
+    if not is_yes { continue }
     if @rng.below(8) == 0 {
       client.send(Server.free_days.set([march(day)], false))
     } else {
@@ -496,7 +499,7 @@ test "replacements and moves agree with trying every family" (seed: u64) {
 
 test "the made-up agencies do get as far as moves, with replacements and without" {
   play(() => {
-    reached = run_moves(1)
+    reached = run_moves(2)
     expect reached.has("a move of everyone") and reached.has("a move with replacements")
   })
 }

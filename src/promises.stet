@@ -297,6 +297,17 @@ pub spec fn has_said_no(db: State, actor_id: Text, terms: Terms) -> Bool {
   }
 }
 
+// This offer's actor has said yes to the day on another of their offers, which is still to be shot.
+pub spec fn has_another_yes(db: State, key: OfferKey, day: Date, today: Date) -> Bool {
+  any other: OfferKey {
+    other.0 == key.0
+      and other != key
+      and held_at(db, other) is some(terms)
+      and terms.day >= today
+      and offer_at(db, other)?.question == Question { day, reply: :yes }
+  }
+}
+
 // The offer at `to` is new, and is the one at `from` but for its day.
 pub spec fn is_carried(before: State, after: State, from: OfferKey, to: OfferKey) -> Bool {
   was = offer_at(before, from) else return false

@@ -1,13 +1,14 @@
 import calls { Seen }
 import test_tabs { BrowserTab, css }
-import server/scenarios { Checkpoint, TestClient, checkpoint, set_peer, wait }
-import ../share/family { Family }
+import server/scenarios { Checkpoint, TestClient, checkpoint, kill, set_peer, start, wait }
+import ../share/family { Family, Part }
 import ./access { mail_for, offer_the_mother, whole_mail_to }
 import ./account { signed_in }
-import ./answering { latest_offer, reply }
-import ./castings { director, iftar, son }
+import ./answering { MyQuestion, latest_offer, reply }
+import ./castings { ages, director, iftar, mother, son }
 import ./free_days { march }
 import ./main { play }
+import ./moving { preview_of }
 import ./notices { subjects_for }
 import ./offering { edit_brief, line_up, statuses, withdraw_all }
 import ./picking { Agency }
@@ -284,9 +285,14 @@ test "a question doesn't overtake the offer that it went out with" {
 
 pub fn say(agency: Agency, name: Str, choice: Reply) {
   client = agency.actor(name)
-  question = client.send(Server.answering.mine()).filter_map(it => it.question).first()
-    else panic("not asked")
-  client.send(Server.answering.answer_question(Seen.of(question.asked), choice))
+  client.send(Server.answering.answer_question(Seen.of(question_for(agency, name).asked), choice))
+}
+
+// The actor may have been asked about other castings too.
+fn question_for(agency: Agency, name: Str) -> MyQuestion {
+  title = outlook_of(agency).title
+  questions = agency.actor(name).send(Server.answering.mine()).filter_map(it => it.question)
+  questions.first_where(it => it.asked.shoot.title == title) else panic("not asked")
 }
 
 pub fn all_say_yes(agency: Agency, day: time.Day) {
@@ -389,5 +395,187 @@ test "an answer goes with its offer, even if the same actor is offered the part 
     agency.dina.send(Server.offering.withdraw(agency.id, Seen.of([hers])))
     offer_the_mother(agency, "Mona")
     expect standings(agency) == [:coming, :not_answered, :coming]
+  })
+}
+
+// ## What a no does to free days
+
+const aunt = 40
+
+// Tarek's casting has one part, which only Mona suits.
+fn suhoor(agency: Agency) -> Agency {
+  var brief = iftar("Suhoor")
+  part = Part { id: aunt, name: "Aunt", gender: :woman, ages: ages(35, 40) }
+  brief.family = Family { parts: [part], gaps: [] }
+  tarek = director("Tarek")
+  Agency { ..agency, dina: tarek, id: tarek.send(Server.castings.create(brief)) }
+}
+
+fn mona_is_the_aunt(agency: Agency, day: time.Day) -> Agency {
+  his = suhoor(agency)
+  his.pick(aunt, "Mona")
+  his.dina.send(Server.picking.choose_day(his.id, march(day)))
+  his.dina.send(Server.offering.send(his.id, Seen.of(his.board().proposal else never)))
+  his
+}
+
+fn days_for_the_aunt(his: Agency) -> List<Int> {
+  his.board(aunt).candidates.flat_map(it => it.days).map(day => Int(day.day))
+}
+
+// Her free days, with those on which she holds a part.
+fn monas_days(agency: Agency) -> List<Int> {
+  calendar = agency.actor("Mona").send(Server.free_days.calendar())
+  (calendar.free + calendar.held).sorted().map(day => Int(day.day))
+}
+
+test "a no takes the day off for every director, and it stays off once the question is over"
+    with test_tabs {
+  play(() => {
+    agency = shoot_on_the_ninth()
+    his = suhoor(agency)
+    expect days_for_the_aunt(his) == [8, 11]
+    ask_about(agency, 8)
+    (hers, since) = (agency.actor("Mona").open_tab("/offers"), checkpoint())
+    expect hers.has_text(css(".question"), "No takes that day off your free days, unless")
+    hers.click("No, I can't")
+    expect monas_days(agency) == [9, 11] and days_for_the_aunt(his) == [11]
+    expect outlook_of(agency).other_days[0]
+      == OtherDay { day: march(8), free: ["Samia", "Omar"], unmarked: ["Mona"], taken: [] }
+    expect mailed("Dina", since) == ["An answer about moving your shoot"]
+    offer = latest_offer(agency, "Mona")
+    expect offer.is_confirmed and offer.details.day == march(9)
+
+    if each(true, false) { call_off(agency) } else { withdraw_all(agency) }
+    expect monas_days(agency) == [9, 11]
+  })
+}
+
+test "a no takes off a day that a yes marked, and another yes brings it back" {
+  play(() => {
+    (agency, since) = (shoot_on_the_ninth(), checkpoint())
+    ask_about(agency, 12)
+    say(agency, "Mona", :yes)
+    expect monas_days(agency) == [8, 9, 11, 12]
+    say(agency, "Mona", :no)
+    expect monas_days(agency) == [8, 9, 11]
+    say(agency, "Mona", :yes)
+    expect monas_days(agency) == [8, 9, 11, 12] and standings(agency)[1] is :coming
+    expect mailed("Dina", since) == List.filled(3, Text("An answer about moving your shoot"))
+  })
+}
+
+test "a no to a day that isn't marked changes no free days, and nor does pulling out" {
+  play(() => {
+    agency = shoot_on_the_ninth()
+    ask_about(agency, 10)
+    say(agency, "Mona", :no)
+    expect monas_days(agency) == [8, 9, 11] and free_days_of(agency, "Samia") == [8, 10]
+    reply(agency, "Mona", :pull_out)
+    expect free_days_of(agency, "Mona") == [8, 9, 11]
+  })
+}
+
+test "marking the day doesn't change a no, and another no takes it off again with no mail" {
+  play(() => {
+    agency = shoot_on_the_ninth()
+    (his, since) = (suhoor(agency), checkpoint())
+    ask_about(agency, 8)
+    say(agency, "Mona", :no)
+    agency.actor("Mona").send(Server.free_days.set([march(8)], true))
+    expect standings(agency)[1] is :said_no and days_for_the_aunt(his) == [8, 11]
+    expect preview_of(agency, part_id: mother).board.candidates.is_empty()
+
+    say(agency, "Mona", :no)
+    expect monas_days(agency) == [9, 11] and mailed("Dina", since).size == 1
+  })
+}
+
+// The last release left these same rows after a no: the reply, with its day still marked.
+test "a no that's already saved takes no day off when the server starts" {
+  play(() => {
+    agency = shoot_on_the_ninth()
+    ask_about(agency, 8)
+    say(agency, "Mona", :no)
+    agency.actor("Mona").send(Server.free_days.set([march(8)], true))
+    kill()
+    start([])
+    say(agency, "Omar", :no)
+    expect standings(agency)[1] is :said_no and monas_days(agency) == [8, 9, 11]
+  })
+}
+
+// Mona is Tarek's Aunt on the 11th, and has said yes to Dina. Both have asked about the 10th.
+fn asked_by_both() -> (Agency, Agency) {
+  agency = shoot_on_the_ninth()
+  his = mona_is_the_aunt(agency, 11)
+  for it in [agency, his] { ask_about(it, 10) }
+  say(agency, "Mona", :yes)
+  (agency, his)
+}
+
+test "a day stays marked for a yes in another open question, until that's a no too" {
+  play(() => {
+    (agency, his) = asked_by_both()
+    say(his, "Mona", :no)
+    expect monas_days(agency) == [8, 9, 10, 11]
+    expect standings(agency)[1] is :coming and standings(his) == [:said_no]
+    say(agency, "Mona", :no)
+    expect monas_days(agency) == [8, 9, 11]
+  })
+}
+
+test "a yes keeps no day once its question is over, and its ending takes no day off" {
+  play(() => {
+    (agency, his) = asked_by_both()
+    if each(false, true) { say(his, "Mona", :no) }
+    match each(0..3) {
+      0 => call_off(agency)
+      1 => withdraw_all(agency)
+      else => wait(9 * 24h)  // Dina's day has then passed.
+    }
+
+    expect free_days_of(agency, "Mona").has(10)
+    say(his, "Mona", :no)
+    expect not free_days_of(agency, "Mona").has(10)
+  })
+}
+
+test "a no doesn't mark a day for the sake of another yes" {
+  play(() => {
+    (agency, his) = asked_by_both()
+    agency.actor("Mona").send(Server.free_days.set([march(10)], false))
+    say(his, "Mona", :no)
+    expect monas_days(agency) == [8, 9, 11]
+  })
+}
+
+test "a yes to another day, or a question that she hasn't answered, doesn't keep the day" {
+  play(() => {
+    agency = shoot_on_the_ninth()
+    (his, is_another_day) = (mona_is_the_aunt(agency, 11), each(true, false))
+    ask_about(his, if is_another_day { 10 } else { 8 })
+    if is_another_day { say(his, "Mona", :yes) }
+    ask_about(agency, 8)
+    say(agency, "Samia", :yes)
+    say(agency, "Mona", :no)
+    expect free_days_of(agency, "Mona") == if is_another_day { [10] } else { [] }
+  })
+}
+
+test "someone who holds another part that day can say no, and keeps the part and its day" {
+  play(() => {
+    agency = shoot_on_the_ninth()
+    (his, is_accepted) = (mona_is_the_aunt(agency, 8), each(false, true))
+    if is_accepted { reply(his, "Mona", :accept) }
+    ask_about(agency, 8)
+    say(agency, "Mona", :no)
+    expect standings(agency)[1] is :said_no and statuses(agency).all(it => it == "accepted")
+    expect statuses(his) == [if is_accepted { "accepted" } else { "waiting" }]
+
+    reply(his, "Mona", if is_accepted { :pull_out } else { :decline })
+    expect free_days_of(agency, "Mona") == [8, 11]
+    say(agency, "Mona", :no)
+    expect free_days_of(agency, "Mona") == [11]
   })
 }

@@ -83,7 +83,10 @@ view MoveQuestion(question: MyQuestion, is_accepted: Bool) {
     <p>
       "Yes marks that day free"
       if is_accepted { ", and accepts the part for it if the shoot moves" }
-      ". If it moves without your yes, this offer is withdrawn. You can change your answer."
+      ". If it moves without your yes, this offer is withdrawn."
+    </p>
+    <p>
+      "No takes that day off your free days, unless you hold a part then or have said yes to it in another open question. You can change your answer."
     </p>
     <div class="row">
       <button
