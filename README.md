@@ -48,7 +48,7 @@ Open http://127.0.0.1:8081. Whoever joins is an actor, and the admin makes direc
 - Apart from the rules, the only code that can look inside a saved casting does so for its director or an admin. The only code that can look inside an offer does so for its actor, or for someone who may open its casting.
 
 **Where the proofs stop**
-- What's proved about offers and the board holds for a store that began empty, that only this code has changed, and whose date has never gone back. If the clock runs past a shoot and is then put back, an actor who changed their profile meanwhile can't mark days until it suits their part again. If its casting was deleted meanwhile, its actors can't be taken off the roster until its day has passed. It isn't proved of rows that an earlier release saved.
+- What's proved about offers and the board holds for a store that began empty, that only this code has changed, and whose date has never gone back. If the clock runs past a shoot and is then put back, an actor who changed their profile meanwhile may be left holding a part that it doesn't suit. If its casting was deleted meanwhile, its actors can't be taken off the roster until its day has passed. It isn't proved of rows that an earlier release saved.
 - They take it that sign-in found the right user and role, that `cairo.today` is right, and that Stet's store works as it says. They say nothing of a call that panics or runs out of time, which saves nothing.
 - A mutation that refused everything would pass, so that valid requests are accepted is only tested.
 - The privacy proof covers the exports that privacy.stet lists, which are all the queries that are given the State and those four mutations. It doesn't cover mail or timing. Nor does it cover what gets into an offer, whether a director writes it or the code that copies the brief does. The age that's offered depends on the rest of the cast.

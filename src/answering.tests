@@ -83,7 +83,7 @@ test "an offer is answered once, by its own actor, and not after its day" {
   })
 }
 
-fn set_profile(agency: Agency, name: Str, profile: Profile) {
+pub fn set_profile(agency: Agency, name: Str, profile: Profile) {
   client = agency.actor(name)
   _ = client.send(Server.profiles.save(Edit.of(client.send(Server.profiles.mine()), some(profile))))
 }

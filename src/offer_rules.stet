@@ -50,11 +50,17 @@ pub fn guard(before: State, after: State, edit tx: Tx, today: Date) {
 
   tx.guard_rule(
     "an actor stays able to play the parts that they hold",
-    actors.all_changes(before.actors, (id, _, _) => can_keep_offers(after, id, today)),
+    actors.all_changes(before.actors, (id, _, _) => {
+      still_held(after, id, today).all(offer => fits_actor(after, id, offer))
+    }),
   )
+
+  // This leaves the profile out, so that one that was saved by a wrong clock can't stop a no.
   tx.guard_rule(
     "an actor stays free on the days that they hold",
-    free_days.all_changes(before.free_days, (id, _, _) => can_keep_offers(after, id, today)),
+    free_days.all_changes(before.free_days, (id, _, now) => {
+      still_held(after, id, today).all(offer => now?.has(offer.terms.day) == true)
+    }),
   )
   tx.guard_rule(
     "a casting stays true to the offers that are out",
@@ -120,11 +126,9 @@ fn was_agreed(before: State, actor_id: Str, terms: Terms) -> Bool {
   })
 }
 
-fn can_keep_offers(db: State, actor_id: Str, today: Date) -> Bool {
-  db.offers.all().under(actor_id).values().all(stored => {
-    offer = inside(stored)
-    not offer.status.holds_day or offer.terms.day < today or fits_actor(db, actor_id, offer)
-  })
+fn still_held(db: State, actor_id: Str, today: Date) -> List<Offer> {
+  offers = db.offers.all().under(actor_id).values().map(stored => copy inside(stored))
+  offers.filter(it => it.status.holds_day and it.terms.day >= today)
 }
 
 // Whether the casting's offers are for a whole family, with one actor to each part.

@@ -1,18 +1,23 @@
 import calls { Seen }
+import tasks
 import test_tabs { BrowserTab, css }
-import server/scenarios { Checkpoint, TestClient, checkpoint, kill, set_peer, start, wait }
+import server/scenarios {
+  Checkpoint, TestClient, checkpoint, kill, move_clock, set_peer, start, wait,
+}
 import ../share/family { Family, Part }
+import ../share/profile { Profile }
 import ./access { mail_for, offer_the_mother, whole_mail_to }
 import ./account { signed_in }
-import ./answering { MyQuestion, latest_offer, reply }
+import ./answering { MyQuestion, latest_offer, reply, set_profile }
 import ./castings { ages, director, iftar, mother, son }
 import ./free_days { march }
-import ./main { play }
+import ./main { disable_as_before, play, play_with_old_data }
 import ./moving { preview_of }
 import ./notices { subjects_for }
-import ./offering { edit_brief, line_up, statuses, withdraw_all }
+import ./offering { Proposal, edit_brief, line_up, statuses, withdraw_all }
 import ./picking { Agency }
 import ./roster { actor }
+import ./people
 
 with scenarios
 
@@ -411,11 +416,15 @@ fn suhoor(agency: Agency) -> Agency {
   Agency { ..agency, dina: tarek, id: tarek.send(Server.castings.create(brief)) }
 }
 
-fn mona_is_the_aunt(agency: Agency, day: time.Day) -> Agency {
-  his = suhoor(agency)
+fn line_up_the_aunt(his: Agency, day: time.Day) -> Proposal {
   his.pick(aunt, "Mona")
   his.dina.send(Server.picking.choose_day(his.id, march(day)))
-  his.dina.send(Server.offering.send(his.id, Seen.of(his.board().proposal else never)))
+  his.board().proposal else panic("she's free")
+}
+
+fn mona_is_the_aunt(agency: Agency, day: time.Day) -> Agency {
+  his = suhoor(agency)
+  his.dina.send(Server.offering.send(his.id, Seen.of(line_up_the_aunt(his, day))))
   his
 }
 
@@ -577,5 +586,65 @@ test "someone who holds another part that day can say no, and keeps the part and
     expect free_days_of(agency, "Mona") == [8, 11]
     say(agency, "Mona", :no)
     expect free_days_of(agency, "Mona") == [11]
+  })
+}
+
+test "someone whom an earlier release left with a part can say no, even once she's a director" {
+  play_with_old_data(() => {
+    (agency, admin) = (shoot_on_the_ninth(), signed_in("admin"))
+    id = agency.id_of("Mona")
+    disable_as_before(id)
+    admin.send(Server.people.set_role(id, :director))
+    admin.send(Server.people.set_disabled(id, false))
+    ask_about(agency, 8)
+    asked = signed_in("Mona").send(Server.answering.mine())[0].question?.asked else never
+    signed_in("Mona").send(Server.answering.answer_question(Seen.of(asked), :no))
+    expect standings(agency)[1] is :said_no and statuses(agency).all(it => it == "accepted")
+    expect outlook_of(agency).other_days[0].unmarked == ["Mona"]
+  })
+}
+
+test "an actor can say no even if she outgrew her part while the server's clock was wrong" {
+  play(() => {
+    agency = shoot_on_the_ninth()
+    ask_about(agency, 8)
+    move_clock(10 * 24h)
+    set_profile(agency, "Mona", Profile { gender: :woman, ages: ages(45, 50) })
+    move_clock(-10 * 24h)
+    say(agency, "Mona", :no)
+    expect standings(agency)[1] is :said_no and monas_days(agency) == [9, 11]
+  })
+}
+
+test "an actor says no as another director offers her that day, and never holds it unmarked" {
+  play(() => {
+    agency = shoot_on_the_ninth()
+    his = suhoor(agency)
+    ask_about(agency, 8)
+    sending = Server.offering.send(his.id, Seen.of(line_up_the_aunt(his, 8)))
+    refusing = Server.answering.answer_question(Seen.of(question_for(agency, "Mona").asked), :no)
+    replies = simulate(only: [], () => tasks.map_index(2, i => {
+      if i == 0 { agency.actor("Mona").post_call(refusing) } else { his.dina.post_call(sending) }
+    }))
+
+    expect replies[0].status() == 200 and standings(agency)[1] is :said_no
+    if replies[1].status() == 200 { reply(his, "Mona", :decline) }
+    expect free_days_of(agency, "Mona") == if replies[1].status() == 200 { [8, 11] } else { [11] }
+  })
+}
+
+test "a yes to one director and a no to another leave the day marked, whichever comes first" {
+  play(() => {
+    (agency, his) = asked_by_both()
+    say(agency, "Mona", :no)
+    answers = [(agency, Reply.yes), (his, Reply.no)].map(((it, choice)) => {
+      Server.answering.answer_question(Seen.of(question_for(it, "Mona").asked), choice)
+    })
+
+    simulate(only: [], () => {
+      _ = tasks.map_index(2, i => agency.actor("Mona").send(answers[i]))
+    })
+
+    expect standings(agency)[1] is :coming and standings(his) == [:said_no]
   })
 }

@@ -179,6 +179,8 @@ test "an actor stays free and able to play the parts that they hold" {
   younger = Actor { profile: Profile { gender: :woman, ages: ages(30, 41) } }
   expect broken_by(with_offers(), "mona", :actor, db => db.actors.put("mona", younger)) is not none
   expect broken_by(with_offers(), "mona", :actor, db => db.free_days.put("mona", [])) is not none
+  expect broken_by(with_offers(), "mona", :actor, db => db.free_days.put("mona", [march(9)]))
+    == "an actor stays free on the days that they hold"
 }
 
 test "an actor who holds a part can narrow their ages to its age, but not change their gender" {
