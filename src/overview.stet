@@ -6,7 +6,7 @@ import ../share/family { Part }
 import ./access { OpenCasting }
 import ./account
 import ./cairo
-import ./offer { Placed, Status }
+import ./offer { Placed, Status, asked_day }
 import ./photos { Photo }
 import ./state { State }
 
@@ -23,6 +23,7 @@ pub data Summary {
   director: Text,
   period: Period,
   day: Date?,
+  asked_day: Date?,
   stage: Stage,
   places: List<Place>,
 }
@@ -43,6 +44,7 @@ fn summarize(db: State, open: OpenCasting, today: Date) -> Summary {
     director: account.name_of(db, open.director_id),
     period: brief.period,
     day: if open.casting.day is some(day) and (is_over or day >= today) { day } else { none },
+    asked_day: asked_day(held, today),
     stage: if is_over or brief.period.last < today { :over } else { stage_of(places) },
     places,
   }

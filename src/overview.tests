@@ -4,8 +4,10 @@ import ./account { joined, signed_in }
 import ./answering { reply }
 import ./castings { director, iftar, son }
 import ./main { play }
-import ./offering { offered }
+import ./moving { move_with }
+import ./offering { offered, withdraw_all }
 import ./picking { Agency }
+import ./questions { all_say_yes, call_off, shoot_on_the_ninth }
 
 with scenarios, test_tabs
 
@@ -40,5 +42,28 @@ test "the list shows each casting's stage, day and cast, with the most pressing 
     wait(9 * 24h)
     office = signed_in("admin").open_tab("/castings")
     expect office.texts(css(".badge")) == ["Casting", "Past"] and office.is_visible("Dina")
+  })
+}
+
+test "a card names the day that its cast was asked about, until the question is over" {
+  play(() => {
+    agency = shoot_on_the_ninth()
+    _ = agency.dina.send(Server.castings.create(iftar("Suhoor")))
+    all_say_yes(agency, 10)
+    tab = agency.dina.open_tab("/castings")
+    expect tab.texts(css(".casting:last-child :is(h2, time, .badge, .status)"))
+      == ["First iftar", "Tue 9 Mar 2027", "Confirmed", "Asked about Wed 10 Mar"]
+    expect tab.count(css(".casting .status")) == 1
+    tab.close()
+
+    match each(0..4) {
+      0 => call_off(agency)
+      1 => move_with(agency)
+      2 => withdraw_all(agency)
+      else => wait(9 * 24h)
+    }
+
+    later = agency.dina.open_tab("/castings")
+    expect later.is_visible("First iftar") and not later.screen().contains("Asked about")
   })
 }

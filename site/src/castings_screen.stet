@@ -57,6 +57,9 @@ view CastingCard(casting: Summary, names_director: Bool) {
         </time>
         <span class="badge end {look(casting.stage).1}">{look(casting.stage).0}</span>
       </p>
+      if casting.asked_day is some(day) {
+        <p><span class="status warning">"Asked about {days.short(day)}"</span></p>
+      }
     </div>
   </li>
 }
