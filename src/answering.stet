@@ -9,7 +9,7 @@ import ./access
 import ./account
 import ./cairo
 import ./notices
-import ./offer { Offer, Placed, Question, Reply, Status }
+import ./offer { Offer, OfferKey, Placed, Question, Reply, Status }
 import ./promises { Caller }
 import ./questions { Standing }
 import ./state { State }
@@ -60,6 +60,16 @@ fn Details.new(placed: Placed) -> Details {
     shoot,
     status,
   }
+}
+
+// The actor's offer is out and has this question, and neither day has passed.
+spec fn is_asked(db: State, actor_id: Text, asked: Asked, today: Date) -> Bool {
+  key: OfferKey = (actor_id, asked.number)
+  offer = promises.offer_at(db, key) else return false
+  db.offers.row(key)?.owner == actor_id
+    and offer.status is :waiting | :accepted
+    and (offer.question?.day == asked.day and offer.shoot == asked.shoot)
+    and (offer.terms.day >= today and asked.day >= today)
 }
 
 fn Asked.of(placed: Placed, today: Date) -> Asked? {
@@ -161,6 +171,15 @@ export mutation answer_question(
         == Offer { ..was, question: Question { day, reply } }
   }
 
+  // Anyone who's asked can say no, and no reply ends an offer.
+  claim if reply is :no and is_asked(old db, user.id, seen.value, cairo.today(old tx.now)) {
+    succeeds
+  }
+
+  claim every key: OfferKey {
+    promises.offer_at(db, key)?.status == promises.offer_at(old db, key)?.status
+  }
+
   // No other day changes, and nobody else's.
   claim every actor_id: Text {
     every day: Date {
@@ -171,7 +190,7 @@ export mutation answer_question(
 
   // A yes marks that day free. A no takes it off, unless another shoot is counting on it.
   claim if succeeds and reply is :yes { promises.is_free(db, user.id, seen.value.day) }
-  claim if succeeds and reply is :no and promises.offers_are_their_actors(old db) {
+  claim if succeeds and reply is :no {
     Asked { number, day, .. } = seen.value
     is_needed = promises.holds_a_part(old db, user.id, day)
       or promises.has_another_yes(old db, (user.id, number), day, cairo.today(old tx.now))
@@ -194,15 +213,22 @@ export mutation answer_question(
     db.free_days.put(user.id, free.filter(day => day != asked.day))
   }
 
+  proof promises.calendar_edit_is_sound(old db, db, today)
+  spec marked = db
   question = Question { day: asked.day, reply }
   if own.offer.question == question { return }
   placed = Placed { ..own, offer: Offer { ..own.offer, question } }
   db.put_offer(placed)
+  proof promises.offer_edits_are_sound(marked, db, today)
   notices.replied(db, edit tx, placed, asked.day, reply)
 }
 
 // Whether the actor holds a part that day, or has said yes to it in another question that's open.
 fn is_needed_elsewhere(db: State, user: User, asked: Asked, today: Date) -> Bool {
+  claim result
+    == (promises.holds_a_part(db, user.id, asked.day)
+      or promises.has_another_yes(db, (user.id, asked.number), asked.day, today))
+
   yes = Question { day: asked.day, reply: :yes }
   db.holds_a_part(user.id, asked.day)
     or access.own_offers(db, user)

@@ -8,6 +8,7 @@ import ./access
 import ./account
 import ./answering { Answer, Asked, Details }
 import ./board
+import ./cairo
 import ./castings
 import ./free_days
 import ./moving { Pick }
@@ -164,6 +165,7 @@ pub fn answer_questions_alike(
   claim if look_alike(old a, old b, user.id) and old tx_a.now == old tx_b.now { result }
 
   proof same_held_days(a, b, user.id)
+  proof same_yeses(a, b, (user.id, seen.value.number), seen.value.day, cairo.today(tx_a.now))
   one = outcome(() => answering.answer_question(user, edit a, edit tx_a, seen, reply))
   other = outcome(() => answering.answer_question(user, edit b, edit tx_b, seen, reply))
   prove if look_alike(old a, old b, user.id) and old tx_a.now == old tx_b.now {
@@ -212,6 +214,12 @@ proof fn same_held_days(a: State, b: State, actor_id: Text) {
     every day: Date {
       promises.holds_a_part(a, actor_id, day) == promises.holds_a_part(b, actor_id, day)
     }
+  }
+}
+
+proof fn same_yeses(a: State, b: State, key: OfferKey, day: Date, today: Date) {
+  claim if look_alike(a, b, key.0) {
+    promises.has_another_yes(a, key, day, today) == promises.has_another_yes(b, key, day, today)
   }
 }
 

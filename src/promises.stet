@@ -297,13 +297,14 @@ pub spec fn has_said_no(db: State, actor_id: Text, terms: Terms) -> Bool {
   }
 }
 
-// This offer's actor has said yes to the day on another of their offers, which is still to be shot.
+// This offer's actor has said yes to the day in another question, which is still open.
 pub spec fn has_another_yes(db: State, key: OfferKey, day: Date, today: Date) -> Bool {
   any other: OfferKey {
     other.0 == key.0
       and other != key
+      and db.offers.row(other)?.owner == key.0
       and held_at(db, other) is some(terms)
-      and terms.day >= today
+      and (terms.day >= today and day >= today)
       and offer_at(db, other)?.question == Question { day, reply: :yes }
   }
 }

@@ -53,6 +53,18 @@ pub proof fn casting_edit_is_sound(before: State, after: State, id: Text, today:
   }
 }
 
+// Free days can change, so long as nobody loses one on which they hold a part.
+pub proof fn calendar_edit_is_sound(before: State, after: State, today: Date) {
+  require identical(after, State { ..before, free_days: after.free_days })
+  require every key: OfferKey {
+    if held_at(before, key) is some(terms) and is_free(before, key.0, terms.day) {
+      is_free(after, key.0, terms.day)
+    }
+  }
+
+  claim if is_sound(before, today) { is_sound(after, today) }
+}
+
 // Nothing has changed but this offer.
 pub spec fn puts_offer(before: State, after: State, placed: Placed) -> Bool {
   key: OfferKey = (placed.actor_id, placed.number)
