@@ -34,7 +34,9 @@ Open http://127.0.0.1:8081. Whoever joins is an actor, and the admin makes direc
 - Only the days that the actor names change, whatever the server's clock says.
 
 **Proved of a move** (`moving.move` and `answering.answer_question`)
-- A yes or a no is saved for the day that the actor saw, and a yes marks just that day free.
+- A yes or a no is saved for the day that the actor saw. It ends no offer, and changes no other day and nobody else's free days.
+- A yes marks that day free. A no takes it off, unless they hold a part then or have said yes to it in another open question, and then it stays as it was.
+- The mutation never refuses a no from someone who's asked, if they saw the question as it stands. That the checks on every change, below, then let it be saved is only tested.
 - The shoot moves to the day that the director reviewed. Everyone who is coming keeps their part, age, fee and acceptance, the other offers are withdrawn, and each no is saved as turning that part down for that day.
 
 **Proved of the board,** from the saved rows to the server's reply (src/families.stet and `board.get`)
@@ -50,7 +52,7 @@ Open http://127.0.0.1:8081. Whoever joins is an actor, and the admin makes direc
 **Where the proofs stop**
 - What's proved about offers and the board holds for a store that began empty, that only this code has changed, and whose date has never gone back. If the clock runs past a shoot and is then put back, an actor who changed their profile meanwhile may be left holding a part that it doesn't suit. If its casting was deleted meanwhile, its actors can't be taken off the roster until its day has passed. It isn't proved of rows that an earlier release saved.
 - They take it that sign-in found the right user and role, that `cairo.today` is right, and that Stet's store works as it says. They say nothing of a call that panics or runs out of time, which saves nothing.
-- A mutation that refused everything would pass, so that valid requests are accepted is only tested.
+- A mutation that refused everything would pass, so that valid requests are accepted is only tested, apart from that line about a no.
 - The privacy proof covers the exports that privacy.stet lists, which are all the queries that are given the State and those four mutations. It doesn't cover mail or timing. Nor does it cover what gets into an offer, whether a director writes it or the code that copies the brief does. The age that's offered depends on the rest of the cast.
 
 **Also checked on every change,** by rules that are written apart from the search and the mutations, and that save nothing if they're broken (src/offer_rules.stet and `State.invariants`)
