@@ -21,13 +21,16 @@ Open http://127.0.0.1:8081. Whoever joins is an actor, and the admin makes direc
 ## How sure the rules are
 
 **Proved of every change,** whichever mutation makes it, including any that's added later (src/promises.stet and `State.rules`)
-- Offers are only made so that every part of the family is then on offer, for one day in the period that hasn't passed. Each part has a different actor, who is free that day, at an age that suits them, the part and all the gaps together. Nobody is offered a part if they're off the roster. Nor are they if they've turned it down for that day, unless they've since said yes to a move there.
+- Offers are only made so that every part of the family is then on offer, for one day in the period that hasn't passed. Each part has a different actor, who is free that day, at an age that suits them, the part and all the gaps together.
+- Nobody is offered a part while they're off the roster.
+- Nobody is offered a part that they've turned down for that day, unless the shoot moves there and they're *coming*. That means that they've said yes to the day, have it marked free, and hold no other part then.
 - Nobody holds two parts on one day, and no part is on offer to two actors.
 - Until the day has passed, no edit to a casting, a profile or a calendar leaves an offer that's out at odds with its actor, its part, its day or the gaps, and its casting can't be deleted.
-- An offer is never removed, and its terms never change. Only its actor answers it, only its casting's director or an admin makes, withdraws or moves it, and none of that happens after its day.
+- An offer is never removed, and its part, day, playing age and fee never change. Its place, call time and other details can.
+- Only its actor answers an offer, and only its casting's director or an admin makes, withdraws or moves it, even by disabling someone. None of that happens after its day.
 - Only an actor says yes or no to moving their own offer. An offer only becomes accepted by its actor's own doing, or because they had accepted the same part, age and fee and had said yes to its day.
 - A casting's offers are never out for two days. A move ends all of the old ones and leaves every part on offer, in a family that fits. An offer only shows as "Moved" if its actor was coming and has a new one like it. Nobody who said no gets that part in the move.
-- A change that puts someone on the saved list of those who are off the roster leaves them holding no part for today or later. The line above holds for it too, so a director can't end another's offers by disabling their actor.
+- Someone who is taken off the roster is left holding no part for today or later.
 - Nobody changes someone else's profile, headshot or free days, and only its director or an admin changes a casting.
 
 **Proved of marking days** (`free_days.set`)
@@ -36,24 +39,29 @@ Open http://127.0.0.1:8081. Whoever joins is an actor, and the admin makes direc
 **Proved of a move** (`moving.move` and `answering.answer_question`)
 - A yes or a no is saved for the day that the actor saw. It ends no offer, and changes no other day and nobody else's free days.
 - A yes marks that day free. A no takes it off, unless they hold a part then or have said yes to it in another open question, and then it stays as it was.
-- The mutation never refuses a no from someone who's asked, if they saw the question as it stands. That the checks on every change, below, then let it be saved is only tested.
+- Anyone who's asked can say no, if they saw the question and the shoot's details as they stand. That the no also gets past the checks on every change, below, is only tested.
 - The shoot moves to the day that the director reviewed. Everyone who is coming keeps their part, age, fee and acceptance, the other offers are withdrawn, and each no is saved as turning that part down for that day.
 
 **Proved of the board,** from the saved rows to the server's reply (src/families.stet and `board.get`)
 - Its possible days are just those on which a whole family can be cast that keeps the picks. Its candidates for a part, and each one's days, are just those with which that's still so. That allows for the chosen day, days that other castings hold, refusals, and the actors and ages that are on offer.
-- It proposes offers just when a possible day is chosen, and there are open parts that all have someone penciled in. Those offers complete the family, and sending saves the ones that the director saw.
+- It proposes offers once a possible day is chosen and each open part has someone penciled in. Any offers that it proposes keep the picks and complete the family, and sending saves the ones that the director saw.
 - The search for a day's family always ends. How soon isn't proved.
-- Given the ages that each part allows by itself, the range that the gaps leave it runs from the youngest that it can be to the oldest.
+- Given each part's own range of ages, the gaps narrow it to just the youngest and the oldest that fit. That the board starts from the right ranges is only tested.
+- The board's words aren't proved: neither its advice on what to do next, nor its reasons for ruling someone out.
 
 **Proved of what actors can see** (src/privacy.stet and src/main.stet)
-- What the queries send an actor depends only on their own profile, headshot, free days and offers, each with its own question and reply, on their name and those offers' directors' names, and on whether a shoot that they've accepted is confirmed. So no query looks up who else was penciled in, had the part before or after them, or was asked about a move, or what anyone else replied. The same goes for how an answer, a reply, a profile or free days are accepted or refused.
-- Apart from the rules, the only code that can look inside a saved casting does so for its director or an admin. The only code that can look inside an offer does so for its actor, or for someone who may open its casting.
+- What an actor's screens are sent depends only on their own name, profile, headshot, free days and offers, on those offers' directors' names, and on whether a shoot that they've accepted is confirmed. So it doesn't depend on who else was penciled in, offered the part or asked about a move, or on what anyone else replied.
+- Nothing more decides whether they can answer an offer or a question, save their profile or mark days, apart from the checks on every change, below.
+- A saved casting is only opened for its director or an admin, and an offer only for them or its actor. The checks on every change can open both.
 
 **Where the proofs stop**
-- What's proved about offers and the board holds for a store that began empty, that only this code has changed, and whose date has never gone back. If the clock runs past a shoot and is then put back, an actor who changed their profile meanwhile may be left holding a part that it doesn't suit. If its casting was deleted meanwhile, its actors can't be taken off the roster until its day has passed. It isn't proved of rows that an earlier release saved.
-- They take it that sign-in found the right user and role, that `cairo.today` is right, and that Stet's store works as it says. They say nothing of a call that panics or runs out of time, which saves nothing.
-- A mutation that refused everything would pass, so that valid requests are accepted is only tested, apart from that line about a no.
-- The privacy proof covers the exports that privacy.stet lists, which are all the queries that are given the State and those four mutations. It doesn't cover mail or timing. Nor does it cover what gets into an offer, whether a director writes it or the code that copies the brief does. The age that's offered depends on the rest of the cast.
+- What's proved about offers and the board holds for a store that began empty, that only this code has changed, and whose date has never gone back. So it isn't proved of rows that an earlier release saved.
+- If the clock runs past a shoot and is then put back, an actor who changed their profile meanwhile may be left holding a part that it doesn't suit. If its casting was deleted meanwhile, its actors can't be taken off the roster until its day has passed.
+- The proofs take it that sign-in found the right user and role, that `cairo.today` is right, and that Stet's store works as it says. They say nothing of a call that panics or runs out of time, which saves nothing.
+- Code that refused every request would pass, apart from the line about saying no. That valid requests are accepted is only tested.
+- To the proofs, "off the roster" means being on a saved list. That this list has just the directors, the admins and those who are disabled is only tested.
+- The privacy proof covers only the calls that privacy.stet lists. It leaves out the People screen's list, mail and timing. Any code can find out from the indexes who has an offer in a casting, without opening one, so that mail names no rival is only tested.
+- The privacy proof doesn't cover what gets into an offer, whether a director writes it or the code that copies the brief does. The age that's offered depends on the rest of the cast.
 
 **Also checked on every change,** by rules that are written apart from the search and the mutations, and that save nothing if they're broken (src/offer_rules.stet and `State.invariants`)
 - Whole families, one part a day, offers staying true, who may move an offer on or reply to its question, and that an acceptance is only carried with a yes. These don't depend on where the rows came from, or on the clock.
@@ -66,7 +74,7 @@ Open http://127.0.0.1:8081. Whoever joins is an actor, and the admin makes direc
 - The list of other days, who is asked, when a question ends, and that a move is refused if an answer has changed since its review.
 - That an offer has its brief's title, client, place, call time and notes and nothing else, and that it follows a change to them.
 - The order of the candidates, the reasons for ruling someone out, and the ranges of ages on the board.
-- That the roster has just the actors who aren't disabled. The proofs start from the saved list of those who are off it, so that disabling or promoting an actor puts them on that list is only tested. So is that their parts are left with nobody penciled in, and that the rest of the cast keep their offers.
+- That disabling or promoting an actor takes them off the roster, leaves their parts with nobody penciled in, and lets the rest of the cast keep their offers.
 - That no other route and no mail tells an actor who else was considered. Scenes are played with a rival and without one, before her and after her, and her replies and mail are compared. The same is done for a director who shouldn't know which casting has taken a day.
 - That an actor's last mail agrees with their offer, and that a director isn't told of a confirmation after a pull-out has undone it, even if the relay was down or slow.
 - That the cast is told just once when a shoot stops being confirmed, and that their last mail says it's confirmed only if it is. Every run of three changes is played, with the relay up and with it down.
