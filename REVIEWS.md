@@ -46,3 +46,36 @@ The casts are those of `shoot_on_the_ninth` (1, 3, 5 and 6) and `Agency` (2 and 
 - **Any director can enable an actor whom an admin disabled.** NOTES.md only says that directors can invite and disable.
 - **A clock that runs past a shoot and is put back,** as README.md warns. Samia was left holding a part aged 63 with a profile of 20 to 25. With the casting deleted meanwhile, Mona's shoot still showed as confirmed, and an admin who tried to disable her was told that "only an admin can disable them".
 - **A slow search holds up everyone's changes,** if "Fill the rest" runs it, as README.md warns. My slowest board took 0.9 s on a random roster, and 6.8 s for triplets and twins among 78 actors of one age each.
+
+## 2027-01-09, second review, at dbc90c4
+
+The code is as it was above, so those bugs stand and aren't repeated.
+
+**Tried on the built server:** upgrading the data and unsent mail of three earlier releases, a data file cut short, two servers on one folder, two admins demoting each other at once, invitations that meet joining or ADMIN_EMAIL, odd addresses, and a backlog of 5,000 mails. **In Chromium, against that server:** README.md's start command, joining and invitations, reshaping templates, odd fees and URLs, bad headshots, double taps, a slow or lost network, dark mode, Back after signing out, being demoted or disabled with a tab open, and a board of 4,000 actors while calendars change (under 2 s a pick). **In scenes:** mail that's held up across a move, or for days. I couldn't try `stet deploy docker` or out/backup, since this copy of Stet lacks their tool.
+
+I found no leak, no double booking, no lost data and no panic.
+
+### Bugs, worst first
+The cast is that of `shoot_on_the_ninth` in the tests, and all days are in March 2027.
+
+**1. An actor is never told that her confirmed day is off, if the shoot moves and her offer ends while mail is held up.**
+- Input: Mona has been mailed that the shoot is confirmed for the 9th. Dina asks about the 8th, and all say yes. The relay goes down. Dina moves the shoot, and then withdraws the offers. The relay is back ten minutes later.
+- Right: some mail tells Mona that the 9th is no longer held. NOTES.md only drops held-up mail "if it's no longer true", and that still is.
+- Got: just "The offer of Mother in First iftar, on Mon 8 Mar 2027, has been withdrawn. It no longer holds that day." After "Could First iftar move…? Nothing has changed yet", that reads as if the move is off and the 9th stands, so she may turn up. It's the same if an admin disables her instead, and then she can't sign in to check.
+
+**2. "Review the move" is disabled with no reason, when a late yes stops a replacement from fitting.**
+- Input: the shoot is confirmed for the 9th, and Dina asks about the 10th. Omar says yes, Mona says no, and Samia hasn't answered. On the move screen, Dina pencils in Samia as Grandmother and Laila as Mother, and can review. Samia then says yes, which fixes her age at 63.
+- Right: the screen says that Laila no longer fits. NOTES.md says that when a pick stops fitting "the board then says so", and this screen does for one who stops being free.
+- Got: Mother still shows Laila, with no warning, under "Wait for a yes, or pick someone for each". Every part has someone, and the button is just gray. The reason is only inside Mother's closed "2 ruled out" list. Picking Nadia lets the move be reviewed.
+
+**3. One pick that no longer suits its part gives every actor for another part a false reason.**
+- Input: take `iftar` with no gaps at all. Dina pencils in Omar, who plays 18 to 22, as Son. She changes Son's ages to 25 to 35, and looks at Mother.
+- Right: Laila, Mona and Nadia are ruled out because of the pick for Son. README.md says that the board "says why anyone else is ruled out".
+- Got: "No playing age fits the gaps" for all three, in a brief that has no gaps. Omar's own seat does say "Doesn't suit this part".
+
+### For the owner to decide
+- **After three days without a relay, a withdrawal is never mailed.** NOTES.md says that mail is given up then. With the relay back after 70 hours Mona was told, and after 73 she wasn't, so her last mail still said "confirmed". No screen tells the director.
+- **A refusal follows the brief's row, and not the part that the actor saw.** Mona declines Mother, and is promised that she "won't be offered this part for it a second time". With that row removed and added again, she was offered Mother on the same day for the same fee. With the row renamed to Aunt, for EGP 20,000, she was ruled out as having turned it down.
+- **A shoot can't move once its old day ends, even if everyone has said yes.** All three agreed to go from the 9th to the 10th. At 01:00 on the 10th, Dina could only copy or delete the casting, and Mona's screen said "Nothing is waiting for you". NOTES.md says so, but it's what would follow a shoot that's called off on the day.
+- **An actor's record loses its fee the day after the shoot.** It then shows only the part, the title, the day and "Accepted", just when she may want to check her pay.
+- **A card says "Confirmed" for a shoot whose actor an earlier release disabled.** NOTES.md keeps such offers, and the board does point him out, but the Castings screen gives no sign.
