@@ -8,9 +8,11 @@ import ./access { mail_for, offer_the_mother, whole_mail_to, with_understudies }
 import ./account { signed_in }
 import ./answering { latest_offer, reply }
 import ./main { play }
+import ./moving { move_with }
 import ./offering { SentOffer, edit_brief, line_up, offered, sent, statuses, withdraw_all }
 import ./people { id_of }
 import ./picking { Agency }
+import ./questions { all_say_yes, shoot_on_the_ninth }
 
 with scenarios
 
@@ -412,4 +414,111 @@ fn take_turn(agency: Agency, turn: Turn) {
       for it in proposed.offers { reply(agency, it.actor_name, :accept) }
     }
   }
+}
+
+// ## Nobody is left believing that a day is held
+
+fn day_let_go(name: Str, day: Str) -> List<Text> {
+  mail_for(name, "A day is no longer held", "{day} is no longer held for your part in First iftar.")
+}
+
+fn withdrawal(name: Str, part: Str, day: Str) -> List<Text> {
+  text =
+    "The offer of {part} in First iftar, on {day}, has been withdrawn. It no longer holds that day."
+  mail_for(name, "An offer has been withdrawn", text)
+}
+
+// The cast has had the question, and the relay has been down since just before the move.
+fn moved_to_the_eighth_unheard(after: Duration = 30s) -> (Agency, Checkpoint) {
+  agency = shoot_on_the_ninth()
+  all_say_yes(agency, 8)
+  wait(after)
+  since = checkpoint()
+  set_peer("smtp", :down)
+  move_with(agency)
+  (agency, since)
+}
+
+fn bring_the_relay_back() {
+  wait(10m)
+  set_peer("smtp", :ok)
+  wait(15m)
+}
+
+fn disable_mona(agency: Agency) {
+  signed_in("admin").send(Server.people.set_disabled(agency.id_of("Mona"), true))
+}
+
+test "if news of a move is held up until the offers are withdrawn, the cast hear of both days" {
+  play(() => {
+    (agency, since) = moved_to_the_eighth_unheard()
+    withdraw_all(agency)
+    bring_the_relay_back()
+    for (name, part) in [("samia", "Grandmother"), ("mona", "Mother"), ("omar", "Son")] {
+      expect whole_mail_to(name, since)
+        == [day_let_go(name, "Tue 9 Mar 2027"), withdrawal(name, part, "Mon 8 Mar 2027")]
+    }
+  })
+}
+
+test "an actor who is disabled before she hears of a move is told that her old day is off" {
+  play(() => {
+    (agency, since) = moved_to_the_eighth_unheard(after: 7 * 24h)
+
+    // Once the 8th has passed, there's no offer to withdraw.
+    is_too_late = each(false, true)
+    if is_too_late { wait(14h) }
+    disable_mona(agency)
+    bring_the_relay_back()
+    var due: List<List<Text>> = [day_let_go("mona", "Tue 9 Mar 2027")]
+    if not is_too_late { due.push(withdrawal("mona", "Mother", "Mon 8 Mar 2027")) }
+    expect whole_mail_to("mona", since) == due
+  })
+}
+
+test "if a shoot moves twice while mail is held up, the cast hear of each day that it has left" {
+  play(() => {
+    (agency, since) = moved_to_the_eighth_unheard()
+    all_say_yes(agency, 12)
+    move_with(agency)
+    is_withdrawn = each(true, false)
+    if is_withdrawn { withdraw_all(agency) }
+    bring_the_relay_back()
+
+    hers = whole_mail_to("mona", since)
+    expect hers[0] == day_let_go("mona", "Tue 9 Mar 2027")
+    if is_withdrawn {
+      expect hers[1..]
+        == [day_let_go("mona", "Mon 8 Mar 2027"), withdrawal("mona", "Mother", "Fri 12 Mar 2027")]
+    } else {
+      expect hers.size == 2 and hers[1].any(it => it.contains("from Mon 8 Mar 2027 to Fri 12 Mar"))
+    }
+  })
+}
+
+test "an actor who has been offered her old day again isn't told that it's no longer held" {
+  play(() => {
+    (agency, since) = moved_to_the_eighth_unheard()
+    withdraw_all(agency)
+    agency.dina.send(Server.offering.send(agency.id, Seen.of(line_up(agency, 9))))
+    bring_the_relay_back()
+    expect subjects_for("mona", since) == ["An offer has been withdrawn", "You have an offer"]
+  })
+}
+
+test "with the relay up, a move and then a withdrawal are one mail each" {
+  play(() => {
+    agency = shoot_on_the_ninth()
+    all_say_yes(agency, 8)
+    wait(30s)
+    since = checkpoint()
+    move_with(agency)
+    wait(1m)
+    withdraw_all(agency)
+    text = "First iftar has moved from Tue 9 Mar 2027 to Mon 8 Mar 2027. Your part, playing age and fee are the same, and the old day is no longer held. Check the place and the call time on your new offer. The shoot is confirmed for the new day."
+    expect whole_mail_to("mona", since) == [
+      mail_for("mona", "Your shoot has moved", text),
+      withdrawal("mona", "Mother", "Mon 8 Mar 2027"),
+    ]
+  })
 }
