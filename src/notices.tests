@@ -1,4 +1,5 @@
 import calls { Seen }
+import random
 import server/scenarios {
   Checkpoint, PeerResponse, checkpoint, close, last_as_reply, listen_at, set_peer, start, wait,
   write,
@@ -7,12 +8,13 @@ import ../share/family { Part }
 import ./access { mail_for, offer_the_mother, whole_mail_to, with_understudies }
 import ./account { signed_in }
 import ./answering { latest_offer, reply }
+import ./free_days { march }
 import ./main { play }
-import ./moving { move_with }
+import ./moving { move_with, preview_of }
 import ./offering { SentOffer, edit_brief, line_up, offered, sent, statuses, withdraw_all }
 import ./people { id_of }
 import ./picking { Agency }
-import ./questions { all_say_yes, shoot_on_the_ninth }
+import ./questions { all_say_yes, ask_about, call_off, say, shoot_on_the_ninth }
 
 with scenarios
 
@@ -520,5 +522,103 @@ test "with the relay up, a move and then a withdrawal are one mail each" {
       mail_for("mona", "Your shoot has moved", text),
       withdrawal("mona", "Mother", "Mon 8 Mar 2027"),
     ]
+  })
+}
+
+const shooting_days: List<time.Day> = [8, 9, 12]
+
+// The days that someone would keep for the shoot, going by all their mail. A mail that names a day
+// is taken to hold it, unless it lets that day go or is only about whether to move to it.
+fn days_believed(name: Str, since: Checkpoint) -> List<Date> {
+  mails = since.outgoing_calls("MAIL {name.lower_ascii()}@example.com")
+  shooting_days.map(march).filter(date => {
+    day = days.long(date)
+    last = mails.last_where(mail => {
+      mail.body.contains(day)
+        and not ["to {day}?", "isn't moving to {day}"].any(words => mail.body.contains(words))
+    }) else return false
+
+    not ["{day}, has been withdrawn", "has moved from {day}", "{day} is no longer held"].any(
+      words => last.body.contains(words)
+    )
+  })
+}
+
+type Event =
+  | moves
+  | is_recast
+  | all_are_withdrawn
+  | one_is_withdrawn
+  | one_answers
+  | one_is_disabled
+
+// `given_up` has the days that actors have let go themselves, and so need no mail about.
+data Story { rng: random.Rng, agency: Agency, given_up: List<(Text, Date)> = [] }
+
+// An event that can't happen is skipped.
+fn Story.go_on(edit self, event: Event) {
+  (agency, day) = (copy @agency, @rng.choice(shooting_days) else never)
+  if event is :is_recast { return recast(agency, day) }
+  one = @rng.choice(sent(agency)) else return
+  match event {
+    :moves => if one.day != march(day) { move_if_whole(agency, day) }
+    :all_are_withdrawn => withdraw_all(agency)
+    :one_is_withdrawn => agency.dina.send(Server.offering.withdraw(agency.id, Seen.of([copy one])))
+    :one_answers => if one.status is :waiting {
+      reply(agency, one.actor_name, :accept)
+    } else {
+      reply(agency, one.actor_name, :pull_out)
+      @given_up.push((one.actor_name, one.day))
+    }
+    else => agency.dina.send(Server.people.set_disabled(one.actor_id, true))
+  }
+}
+
+fn recast(agency: Agency, day: time.Day) {
+  _ = agency.dina.post_call(Server.picking.choose_day(agency.id, march(day)))
+  _ = agency.dina.post_call(Server.picking.fill_the_rest(agency.id))
+  if agency.board().proposal is not none { offer_again(agency) }
+}
+
+fn move_if_whole(agency: Agency, day: time.Day) {
+  ask_about(agency, day)
+  for it in sent(agency) { say(agency, it.actor_name, :yes) }
+  if preview_of(agency).plan is none { call_off(agency) } else { move_with(agency) }
+}
+
+test "once mail has got through, it has left each actor with just the day that they hold" (
+  seed: u64,
+) {
+  set_time_limit(2m)
+  play(() => {
+    outset = checkpoint()
+    var story = Story { rng: random.new(seed), agency: shoot_on_the_ninth() }
+    for _, actor in story.agency.actors {
+      actor.send(Server.free_days.set(shooting_days.map(march), true))
+    }
+
+    for _ in 0..4 {
+      trouble =
+        story.rng.choice([PeerResponse.down, :down, :status(451), :slow(8s), :ok]) else never
+      set_peer("smtp", trouble, optional: true)
+      story.go_on(:is_recast)
+      for _ in 0..=story.rng.below(4) {
+        story.go_on(
+          if story.rng.below(3) == 0 { :moves } else { story.rng.choice(Event.all) else never }
+        )
+        wait(story.rng.choice([1s, 12m]) else never)
+      }
+
+      set_peer("smtp", :ok, optional: true)
+      wait(15m)
+      cast = sent(story.agency)
+      story.given_up.retain(
+        ((name, day)) => not cast.any(it => it.actor_name == name and it.day == day)
+      )
+      for name, _ in story.agency.actors {
+        expect days_believed(name, outset).filter(day => not story.given_up.has((name, day)))
+          == cast.filter(it => it.actor_name == name).map(it => it.day)
+      }
+    }
   })
 }
