@@ -29,6 +29,7 @@ There are none.
 15. No actor learns who else was asked about a move, or sees anyone else's answer.
 16. A no to a move changes nobody's free days but that actor's own, and no day but the one that they were asked about.
 17. Anyone who's asked about a move can say no, and that ends none of their offers.
+18. Once mail has got through, no actor was last told that a day still to come is held for them when it isn't, unless they gave up that part themselves.
 
 ## Other rules that a user would notice
 - Days begin and end in Cairo. An offer can be made or answered until the end of its day, and one that never was answered then shows as "Not answered".
@@ -52,7 +53,7 @@ There are none.
 - When that would withdraw offers, the People screen asks first, and says how many. If the number has changed by the time they agree, nothing is done.
 - Putting someone back on the roster brings no offer back, but they can be offered the same part again.
 - Offers that an earlier release left with people who are off the roster stay until they're withdrawn, whatever else is done to those accounts. The board points them out.
-- Someone who is disabled is mailed only of a withdrawal, or that a shoot in which they still hold a part is no longer confirmed.
+- Someone who is disabled is mailed only of a withdrawal, that a day is no longer held, or that a shoot in which they still hold a part is no longer confirmed.
 - A brief or a profile that hasn't been saved is kept on that device for that account, even after signing out, until it's saved, canceled or discarded.
 - A headshot is up to 3 MB, and directors get the file as it was sent, with any location that a camera saved in it. The profile screen warns of that.
 - Calendars begin the week on Saturday. They mark Ramadan by calculation, which can be a day out, and that has no effect on casting.
@@ -74,3 +75,4 @@ There are none.
 - A no that stands at the move counts as declining that part for that day, then and afterward. A no to a question that ends in any other way declines nothing.
 - Each who's coming gets a new offer with the same part, age and fee, which is accepted if the old one was. The old one shows as "Moved". The other old offers are withdrawn, with nobody left penciled in, and the replacements get offers.
 - Those who are coming are mailed "Your shoot has moved", in place of a withdrawal and an offer. It says whether the shoot is confirmed at the time that it's sent, since held-up mail about the old offer is dropped.
+- If that mail is held up until the new offer has ended or moved again, or its actor is disabled, they're mailed "A day is no longer held" in its place, about the old day. That's dropped only if they hold that day in this casting again. One that an earlier release queued is sent whole, and adds that the offer has ended.

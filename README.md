@@ -79,6 +79,7 @@ Open http://127.0.0.1:8081. Whoever joins is an actor, and the admin makes direc
 - That an actor's last mail agrees with their offer, and that a director isn't told of a confirmation after a pull-out has undone it, even if the relay was down or slow.
 - That the cast is told just once when a shoot stops being confirmed, and that their last mail says it's confirmed only if it is. Every run of three changes is played, with the relay up and with it down.
 - That after any three turns with moves among them, the cast's last mail has the right day and says whether it's confirmed.
+- That once mail has got through, each actor has been told that they hold just the day that they do, apart from one that they gave up themselves. Runs of moves, offers, withdrawals and disablings are drawn at random, with the relay down, slow or refusing.
 - That an actor's mail doesn't depend on another's reply to a question. After a move, they can tell that the shoot is no longer confirmed, but not who isn't coming or why.
 - That one person's mails arrive in order, whether the relay is slow, down or refusing them.
 - Everything that the page shows, the rest of the mail, who can fetch a headshot, races, lost replies and crashes.

@@ -26,9 +26,15 @@ data Notice {
 
   // How many of the same person's notices were waiting when this was added.
   queued_behind: Int = 0,
+
+  // Only news of a move has this, and not if an earlier release queued it.
+  old_day: OldDay? = none,
 }
 
 Notice is Json { is_saved = true }
+
+// The day that a shoot has moved from, with a mail that only says that it's no longer held.
+data OldDay { day: Date, text: Text }
 
 // Notices that are added in one change all have the same time.
 fn turn_of(job: Job<Notice>) -> (Moment, Int) { (job.added_at, job.value.queued_behind) }
@@ -56,11 +62,24 @@ fn Notice.is_still_true(self, db: State, today: Date) -> Bool {
     :is_not_asked(offer, day, asked) =>
       are_out(db, [copy offer], day) and not is_asked(db, offer, asked)
     :has_moved(_, offer, day) => are_out(db, [copy offer], day)
-    :has_no_part(casting_id, day) => {
-      castings_offers = db.offers.all_with_key(it => it.casting, casting_id).keys()
-      not held_by(db, @user_id, day).any(key => castings_offers.has(key))
-    }
+    :has_no_part(casting_id, day) => has_no_part(db, @user_id, casting_id, day)
   }
+}
+
+// What's sent for this notice as things stand, or none if it's dropped.
+fn Notice.as_it_stands(self, db: State, today: Date, is_disabled: Bool) -> Notice? {
+  // Someone who is disabled is only sent what stops them from turning up.
+  is_a_warning = @premise is some(:has_no_part(_, _)) | some(:is_unconfirmed(_, _, _))
+  if @is_still_true(db, today) and (is_a_warning or not is_disabled) {
+    return Notice { ..self, text: @text_now(db) }
+  }
+
+  // No other mail lets go of the day that a shoot has moved from, so that much is still sent.
+  some(:has_moved(casting_id, _, _)) = @premise else return none
+  OldDay { day, text } = @old_day
+    else return Notice { ..self, text: "{@text} Since then, that offer has ended too." }
+  if not has_no_part(db, @user_id, casting_id, day) { return none }
+  Notice { ..self, subject: "A day is no longer held", text }
 }
 
 // A move drops any held-up mail about the old offer, which may have said that the shoot is
@@ -77,6 +96,11 @@ fn Notice.text_now(self, db: State) -> Text {
 
 fn are_out(db: State, offers: [OfferKey], day: Date) -> Bool {
   offers.all(key => held_by(db, key.0, day).has(key))
+}
+
+fn has_no_part(db: State, actor_id: Str, casting_id: Str, day: Date) -> Bool {
+  castings_offers = db.offers.all_with_key(it => it.casting, casting_id).keys()
+  not held_by(db, actor_id, day).any(key => castings_offers.has(key))
 }
 
 fn is_asked(db: State, offer: OfferKey, day: Date) -> Bool {
@@ -110,6 +134,7 @@ fn tell(
   text: Str,
   premise: Premise?,
   casting_id: Text? = none,
+  old_day: OldDay? = none,
 ) {
   queued_behind = Notices {}.count_for(tx, user_id)
   Notices {}.add(edit tx, user_id, Notice {
@@ -119,6 +144,7 @@ fn tell(
     casting_id,
     premise,
     queued_behind,
+    old_day,
   })
 }
 
@@ -183,7 +209,12 @@ pub fn moved(edit tx: Tx, placed: Placed, old_day: Date) {
   (terms, title) = (placed.offer.terms, placed.offer.shoot.title)
   text = "{title} has moved from {days.long(old_day)} to {days.long(terms.day)}. Your part, playing age and fee are the same, and the old day is no longer held. Check the place and the call time on your new offer."
   premise = Premise.has_moved(terms.casting_id, (placed.actor_id, placed.number), terms.day)
-  tell(edit tx, placed.actor_id, "Your shoot has moved", text, premise)
+  let_go = OldDay {
+    day: old_day,
+    text: "{days.long(old_day)} is no longer held for your part in {title}.",
+  }
+
+  tell(edit tx, placed.actor_id, "Your shoot has moved", text, premise, old_day: let_go)
 }
 
 pub fn turned_down(db: State, edit tx: Tx, placed: Placed) {
@@ -286,13 +317,9 @@ fn is_superseded(job: Job<Notice>) -> Bool {
 
 // Returns none if the notice is dropped.
 fn try_send(mailer: Mailer, site_url: Href, job: Job<Notice>) -> Verdict<Text>? {
-  (notice, today) = (job.value, cairo.today(Clock.now()))
-  if is_superseded(job) or not notice.is_still_true(database.state(), today) { return none }
-  member = try database.members().get(notice.user_id)
-
-  // Someone who is disabled is only sent what stops them from turning up.
-  is_a_warning = notice.premise is some(:has_no_part(_, _)) | some(:is_unconfirmed(_, _, _))
-  if member.disabled and not is_a_warning { return none }
+  if is_superseded(job) { return none }
+  member = try database.members().get(job.value.user_id)
+  notice = try job.value.as_it_stands(database.state(), cairo.today(Clock.now()), member.disabled)
 
   // A director's mail names actors, so it stops when they're no longer a director.
   if notice.casting_id is not none and member.role < Role.director.rank() { return none }
@@ -307,7 +334,7 @@ fn try_send(mailer: Mailer, site_url: Href, job: Job<Notice>) -> Verdict<Text>? 
     sender: smtp.Mailbox { name: "Lamma", address: mailer.sender },
     to: [smtp.Mailbox { name: "", address: try smtp.Address.parse_international(member.name) }],
     subject: notice.subject,
-    text: "{notice.text_now(database.state())}\n\n{link}\n",
+    text: "{notice.text}\n\n{link}\n",
   }
 
   mail.try_send_smtp(mailer.relay, job.idempotency_key, message)

@@ -508,6 +508,19 @@ test "an actor who has been offered her old day again isn't told that it's no lo
   })
 }
 
+test "news of a move that an earlier release queued is sent even if its offer has ended" {
+  premise = Premise.has_moved("iftar", ("mona", 2), march(8))
+  queued = Notice {
+    user_id: "mona",
+    subject: "Your shoot has moved",
+    text: "It has moved.",
+    premise,
+  }
+
+  expect queued.as_it_stands(State {}, march(1), is_disabled: each(false, true))?.text
+    == "It has moved. Since then, that offer has ended too."
+}
+
 test "with the relay up, a move and then a withdrawal are one mail each" {
   play(() => {
     agency = shoot_on_the_ninth()
