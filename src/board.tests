@@ -1,12 +1,14 @@
+import calls { Seen }
 import test_tabs { BrowserTab, css }
 import server/scenarios { becomes_true, wait }
 import ./answering { reply }
-import ./castings { mother }
+import ./castings { mother, son }
 import ./free_days { march }
 import ./main { play }
-import ./offering { line_up, offered, statuses }
+import ./offering { line_up, offered, statuses, withdraw_all }
 import ./picking { Agency }
 import ./overview
+import ./questions { shoot_on_the_ninth }
 
 with scenarios, test_tabs
 
@@ -174,6 +176,63 @@ test "after a refusal, the director frees a relative's age to let a replacement 
     tab.click("Withdraw all")
     tab.click("Withdraw them")
     expect statuses(agency) == ["-", "-", "-"]
+  })
+}
+
+pub fn withdraw_part(agency: Agency, part_id: Int) {
+  offer = agency.board().seats.first_where(it => it.part.id == part_id)?.offer else never
+  agency.dina.send(Server.offering.withdraw(agency.id, Seen.of([offer])))
+}
+
+fn take_the_ninth_off(agency: Agency, name: Str) {
+  agency.actor(name).send(Server.free_days.set([march(9)], false))
+}
+
+test "the director is told to change a pick if that's enough, and otherwise that nobody will do" {
+  play(() => {
+    agency = shoot_on_the_ninth()
+    withdraw_part(agency, mother)
+    take_the_ninth_off(agency, "Mona")
+    is_nadia_free = each(true, false)
+    if not is_nadia_free { take_the_ninth_off(agency, "Nadia") }
+    tab = agency.open_board()
+    if not is_nadia_free {
+      expect standing(tab)
+        == "Nobody completes the family on Tue 9 Mar. Widen the brief, withdraw an offer to free its age, or move the shoot."
+      return
+    }
+
+    expect standing(tab)
+      == "These picks don't complete the family on Tue 9 Mar, but others do. Change a pick."
+    tab.click(seat_of("Mother"))
+    tab.click("Pencil in Nadia")
+    tab.click("Review offers")
+    expect tab.texts(css("dialog li small")) == ["Mother, aged 43"]
+    tab.click("Send 1 offer")
+    expect statuses(agency) == ["accepted", "waiting", "accepted"]
+  })
+}
+
+test "a part that has no candidates because of another part's pick says so" {
+  play(() => {
+    agency = shoot_on_the_ninth()
+    for part in [mother, son] { withdraw_part(agency, part) }
+    agency.dina.send(Server.picking.unpick(agency.id, son))
+    take_the_ninth_off(agency, "Mona")
+    expect agency.open_board().texts(css("p.empty"))
+      == ["Another part's pick is in the way. Change that pick to see who can take this part."]
+    expect agency.dina.send(Server.picking.fill_the_rest(agency.id)) fails e
+      and e.message == "These picks don't complete the family, but others do. Change a pick."
+  })
+}
+
+test "with no offers out, the director is told that another pick would keep the chosen day" {
+  play(() => {
+    agency = shoot_on_the_ninth()
+    withdraw_all(agency)
+    take_the_ninth_off(agency, "Mona")
+    expect standing(agency.open_board())
+      == "These picks don't complete the family on Tue 9 Mar, but others do. Change a pick, or choose another day."
   })
 }
 
