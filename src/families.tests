@@ -2,6 +2,7 @@
 // tries every family. The model keeps its own lists, and shares no code with the server.
 import calls { Seen }
 import random { Rng }
+import test_tabs { css }
 import time
 import server/scenarios { TestClient }
 import ../share/brief { Brief, Period, Shoot }
@@ -330,13 +331,7 @@ fn Trial.end_or_accept_an_offer(edit self, casting: Int) {
   out = @model.offers.filter(it => it.is_out() and it.casting == casting)
   offer = copy @rng.choice(out) else return
   (agency, at) = (copy @agencies[casting], @model.offers.find(offer) else never)
-  if @rng.below(4) == 0 {
-    sent = agency.board().seats[offer.part].offer else never
-    agency.dina.send(Server.offering.withdraw(agency.id, Seen.of([sent])))
-    @model.offers[at].status = :withdrawn
-    @model.castings[casting].picks[offer.part] = offer.actor
-    return
-  }
+  if @rng.below(4) == 0 { return @withdraw(offer) }
 
   (answer, status): (Answer, Status) = if offer.status is :accepted {
     (:pull_out, :pulled_out)
@@ -352,6 +347,14 @@ fn Trial.end_or_accept_an_offer(edit self, casting: Int) {
     client.send(Server.answering.mine()).first_where(it => it.details.number == number) else never
   client.send(Server.answering.answer(Seen.of(mine.details), answer))
   @model.offers[at].status = status
+}
+
+fn Trial.withdraw(edit self, offer: ModelOffer) {
+  agency = copy @agencies[offer.casting]
+  sent = agency.board().seats[offer.part].offer else never
+  agency.dina.send(Server.offering.withdraw(agency.id, Seen.of([sent])))
+  @model.offers[@model.offers.find(offer) else never].status = :withdrawn
+  @model.castings[offer.casting].picks[offer.part] = offer.actor
 }
 
 // A director can do this unless the actor holds a part in the other's casting. Half of those who
@@ -501,5 +504,66 @@ test "the made-up agencies do get as far as moves, with replacements and without
   play(() => {
     reached = run_moves(2)
     expect reached.has("a move of everyone") and reached.has("a move with replacements")
+  })
+}
+
+// ## What the director is told
+
+// Leaves a part penciled in, and then has one of the picks take a day off.
+fn Trial.upset_a_pick(edit self, casting: Int) {
+  offer = @rng.choice(@model.offers.filter(it => it.is_out() and it.casting == casting))
+  if offer is some(it) { @withdraw(it) }
+  actor = @rng.choice(@model.castings[casting].picks.filter_map(it => it)) else return
+  day = @model.castings[casting].day else @rng.choice(shooting_days) else never
+  if not @model.actors[actor].is_listed or @model.holds_day(actor, day) { return }
+  @agencies[0].actor("a{actor}").send(Server.free_days.set([march(day)], false))
+  @model.actors[actor].free_days.retain(free => free != day)
+}
+
+fn Trial.compare_advice(edit self, casting: Int) {
+  ModelCasting { picks, day, .. } = copy @model.castings[casting]
+  wanted = shooting_days.filter(it => (day else it) == it)
+  nobody: List<Int?> = List.filled(picks.size, none)
+  works = wanted.any(it => not @model.families(casting, picks, it).is_empty())
+  could_work = wanted.any(it => not @model.families(casting, nobody, it).is_empty())
+  has_offers = @model.offers.any(it => it.is_out() and it.casting == casting)
+
+  tab = @agencies[casting].open_board()
+  advice = tab.texts(css(".cloth > p")).join("")
+  expect advice.starts_with("Nobody completes") == (has_offers and not could_work)
+  if could_work {
+    expect advice.contains("Change a pick") == not works
+    expect not tab.screen().contains("Nobody")
+  }
+
+  tab.close()
+  if has_offers and not works {
+    @reached.add(if could_work { "a bad pick" } else { "a dead end" })
+  }
+}
+
+fn run_upsets(seed: u64) -> Set<Text> {
+  var trial = Trial(seed)
+  for turn in 0..6 {
+    for _ in 0..8 { trial.take_a_step() }
+    trial.upset_a_pick(turn % 2)
+    trial.compare_advice(turn % 2)
+  }
+
+  trial.reached
+}
+
+test "the board says to change a pick whenever that's enough, and gives up only when it isn't" (
+  seed: u64,
+) with test_tabs {
+  set_time_limit(5m)
+  play(() => { _ = run_upsets(seed) })
+}
+
+test "the made-up agencies do get stuck with offers out, both by a pick and for good"
+    with test_tabs {
+  play(() => {
+    reached = run_upsets(2)
+    expect reached.has("a bad pick") and reached.has("a dead end")
   })
 }
