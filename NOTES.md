@@ -30,6 +30,7 @@ There are none.
 16. A no to a move changes nobody's free days but that actor's own, and no day but the one that they were asked about.
 17. Anyone who's asked about a move can say no, and that ends none of their offers.
 18. Once mail has got through, no actor was last told that a day still to come is held for them when it isn't, unless they gave up that part themselves.
+19. The board never says that nobody completes the family when a change of picks would.
 
 ## Other rules that a user would notice
 - Days begin and end in Cairo. An offer can be made or answered until the end of its day, and one that never was answered then shows as "Not answered".
@@ -37,6 +38,7 @@ There are none.
 - Free days and shoots can be up to a year ahead. A casting's period is up to 62 days, and it has up to ten gaps.
 - A brief is refused if no ages at all satisfy its gaps.
 - Penciling someone in doesn't hold them, so a pick can stop fitting. The board then says so.
+- If the picks make no family, but other picks would with the same offers and chosen day, the board says to change a pick. It only advises withdrawing an offer or moving the shoot when no picks would do.
 - Candidates who leave the most days open are listed first, and "Fill the rest" picks the first for each open part in turn.
 - The ages that are offered are halfway between the youngest that fit and the oldest, rounded down.
 - An offer that hasn't been answered holds its actor's day, so they stay out of other castings for that day until they decline or it's withdrawn.

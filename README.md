@@ -45,6 +45,7 @@ Open http://127.0.0.1:8081. Whoever joins is an actor, and the admin makes direc
 **Proved of the board,** from the saved rows to the server's reply (src/families.stet and `board.get`)
 - Its possible days are just those on which a whole family can be cast that keeps the picks. Its candidates for a part, and each one's days, are just those with which that's still so. That allows for the chosen day, days that other castings hold, refusals, and the actors and ages that are on offer.
 - It proposes offers once a possible day is chosen and each open part has someone penciled in. Any offers that it proposes keep the picks and complete the family, and sending saves the ones that the director saw.
+- It reports that other picks are needed just when the picks make no family and others would, with the same offers and chosen day.
 - The search for a day's family always ends. How soon isn't proved.
 - Given each part's own range of ages, the gaps narrow it to just the youngest and the oldest that fit. That the board starts from the right ranges is only tested.
 - The board's words aren't proved: neither its advice on what to do next, nor its reasons for ruling someone out.
@@ -70,6 +71,7 @@ Open http://127.0.0.1:8081. Whoever joins is an actor, and the admin makes direc
 
 **Only tested**
 - Which picks and days are accepted, the counts of candidates, and whether a shoot is confirmed. Made-up agencies with two castings of up to five parts are played through the server, with refusals, withdrawals, replacements and moves, and compared with trying every family (src/families.tests).
+- That the page says to change a pick when that's enough, and only says that nobody completes the family when that's so. Its words are compared with trying every family too.
 - The candidates for a move. They come from the proved board, which is run on a copy of the rows in which those who are coming have been moved already, but no claim ties that to the reply.
 - The list of other days, who is asked, when a question ends, and that a move is refused if an answer has changed since its review.
 - That an offer has its brief's title, client, place, call time and notes and nothing else, and that it follows a change to them.

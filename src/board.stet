@@ -40,6 +40,9 @@ pub data Board {
   chosen_day: Date?,
   asked_day: Date?,
   possible_days: List<Date>,
+
+  // There's no family with these picks, but changing them is all that it would take.
+  needs_other_picks: Bool,
   seats: List<Seat>,
   proposal: Proposal?,
   history: List<SentOffer>,
@@ -84,6 +87,11 @@ export query get(user: User, db: State, now: Now, id: Text, part_id: Int?) -> Bo
     }
   }
 
+  // It asks for other picks whenever that's enough, and only then.
+  claim if succeeds and promises.is_sound(db, cairo.today(now)) {
+    result.needs_other_picks == families.needs_other_picks(db, id, cairo.today(now))
+  }
+
   (open, today) = (access.casting(db, user, id), cairo.today(now))
   lineup = Lineup.load(db, user, open, today)
   focus = lineup.family.parts.find_where(part => part_id == part.id)
@@ -94,6 +102,7 @@ export query get(user: User, db: State, now: Now, id: Text, part_id: Int?) -> Bo
   proposal = offering.proposal(lineup)
   proof lineup.agrees_with_rows(db, id, today, focus)
   proof lineup.is_ready_if_rows_are(db, id, today)
+  proof lineup.needs_picks_as_rows_do(db, id, today)
   proof offering.proposes_rightly(proposal, lineup, db, id, today)
   prove every prospect in prospects {
     any it in candidates { lineup.id_of(prospect.actor) == it.card.id }
@@ -105,6 +114,7 @@ export query get(user: User, db: State, now: Now, id: Text, part_id: Int?) -> Bo
     chosen_day: lineup.chosen_day,
     asked_day: asked_day(lineup.offers, today),
     possible_days: lineup.possible_days(),
+    needs_other_picks: lineup.needs_other_picks(),
     seats: List.filled_by(lineup.picks.size, part => seat(db, lineup, part)),
     proposal,
     history: lineup.offers.map(placed => SentOffer(db, placed)),

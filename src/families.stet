@@ -160,6 +160,23 @@ pub spec fn is_candidate_on(
     )
 }
 
+// With these picks, the family can be completed on some day that's wanted.
+pub spec fn has_a_wanted_day(db: State, casting_id: Str, picks: [Text?], today: Date) -> Bool {
+  casting = casting_at(db, casting_id) else return false
+  any day: Date {
+    is_open_day(db, casting_id, day, today)
+      and is_wanted_day(casting, day, today)
+      and can_complete(db, casting_id, casting.brief.family, picks, day)
+  }
+}
+
+// The family can't be completed with those who are penciled in, but could be without them.
+pub spec fn needs_other_picks(db: State, casting_id: Str, today: Date) -> Bool {
+  family = casting_at(db, casting_id)?.brief.family else return false
+  not has_a_wanted_day(db, casting_id, picks_of(db, casting_id, family), today)
+    and has_a_wanted_day(db, casting_id, family.parts.map(_ => none), today)
+}
+
 // A possible day is chosen, and some parts aren't on offer, all of which have someone penciled in.
 pub spec fn is_ready_to_offer(db: State, casting_id: Str, today: Date) -> Bool {
   casting = casting_at(db, casting_id) else return false

@@ -563,7 +563,7 @@ test "the board says to change a pick whenever that's enough, and gives up only 
 test "the made-up agencies do get stuck with offers out, both by a pick and for good"
     with test_tabs {
   play(() => {
-    reached = run_upsets(2)
+    reached = run_upsets(0)
     expect reached.has("a bad pick") and reached.has("a dead end")
   })
 }

@@ -201,6 +201,10 @@ spec fn Lineup.allows_on(self, picks: [Size?], day: Day) -> Bool {
   picks.size == day.pools.size and any cast: List<Role> { completes(cast, day, @links, picks) }
 }
 
+pub spec fn Lineup.allows_a_day(self, picks: [Size?]) -> Bool {
+  any date: Date { @counts(date) and @allows(picks, date) }
+}
+
 pub spec fn Lineup.leaves(self, part: Size, actor: Size, date: Date) -> Bool {
   part < @picks.size and @counts(date) and @allows(@picks.with_item_at(part, some(actor)), date)
 }
@@ -223,6 +227,20 @@ pub fn Lineup.days_with(self, part: Size, actor: Size) -> List<Date> {
   } else {
     none
   })
+}
+
+// Whether the picks make no family on any day that counts, though other picks would.
+pub fn Lineup.needs_other_picks(self) -> Bool {
+  claim result == (not @allows_a_day(@picks) and @allows_a_day(@picks.map(_ => none)))
+
+  nobody: Picks = @picks.map(_ => none)
+  @picks != nobody and not @has_a_day(@picks) and @has_a_day(nobody)
+}
+
+fn Lineup.has_a_day(self, picks: Picks) -> Bool {
+  claim result == @allows_a_day(picks)
+
+  @days.any(day => @counts(day.date) and @is_possible(day, picks))
 }
 
 fn Lineup.is_possible(self, day: Day, picks: Picks) -> Bool {

@@ -37,6 +37,10 @@ export mutation unpick(user: User, edit db: State, now: Now, id: Text, part_id: 
 export mutation fill_the_rest(user: User, edit db: State, now: Now, id: Text) {
   var open = access.casting(db, user, id)
   var lineup = Lineup.load(db, user, open, cairo.today(now))
+  if lineup.picks.has(none) and lineup.needs_other_picks() {
+    fail calls.invalid("These picks don't complete the family, but others do. Change a pick.")
+  }
+
   for part in 0..lineup.picks.size {
     if lineup.picks[part] is not none { continue }
     actor = lineup.prospects(part).first()?.actor

@@ -22,7 +22,13 @@ pub view Candidates(board: Board, on.preview: List<Date>?, on.pick: Pick, on.unp
     }
   </header>
   if board.candidates.is_empty() {
-    <p class="empty">"Nobody can take this part and still complete the family."</p>
+    <p class="empty">
+      if board.needs_other_picks {
+        "Another part's pick is in the way. Change that pick to see who can take this part."
+      } else {
+        "Nobody can take this part and still complete the family."
+      }
+    </p>
   }
   <ul class="candidates">
     for candidate in board.candidates key candidate.card.id {

@@ -74,7 +74,9 @@ fn standing(board: Board) -> Text {
     return "Offers are out for {day}, and {accepted} of {board.seats.size} accepted so far."
   }
 
+  change_a_pick = "These picks don't complete the family on {day}, but others do. Change a pick"
   if has_offers and not can_be_cast(board) {
+    if board.needs_other_picks { return "{change_a_pick}." }
     return "Nobody completes the family on {day}. Widen the brief, withdraw an offer to free its age, or move the shoot."
   }
 
@@ -83,6 +85,7 @@ fn standing(board: Board) -> Text {
   }
 
   if not can_be_cast(board) {
+    if board.needs_other_picks { return "{change_a_pick}, or choose another day." }
     return "This family can no longer be completed on {day}. Choose another day."
   }
 

@@ -68,6 +68,40 @@ pub proof fn Lineup.agrees_with_rows(self, db: State, id: Str, today: Date, part
   }
 }
 
+pub proof fn Lineup.needs_picks_as_rows_do(self, db: State, id: Str, today: Date) {
+  claim if @mirrors(db, id, today) and promises.is_sound(db, today) {
+    (not @allows_a_day(@picks) and @allows_a_day(@picks.map(_ => none)))
+      == families.needs_other_picks(db, id, today)
+  }
+
+  if @mirrors(db, id, today) and promises.is_sound(db, today) {
+    same_wanted_days(self, db, id, today, @picks, families.picks_of(db, id, @family))
+    same_wanted_days(self, db, id, today, @picks.map(_ => none), @family.parts.map(_ => none))
+  }
+}
+
+proof fn same_wanted_days(
+  lineup: Lineup,
+  db: State,
+  id: Str,
+  today: Date,
+  picks: [Size?],
+  named: [Text?],
+) {
+  require lineup.mirrors(db, id, today)
+    and promises.is_sound(db, today)
+    and lineup.stand_for(picks, named)
+  claim lineup.allows_a_day(picks) == families.has_a_wanted_day(db, id, named, today)
+
+  prove every date: Date {
+    lineup.allows(picks, date)
+      == (families.is_open_day(db, id, date, today)
+        and families.can_complete(db, id, lineup.family, named, date))
+  } by {
+    same_days(lineup, db, id, today, picks, named, date)
+  }
+}
+
 // The picks are the same actors, by their positions and by their ids. The actor of a part that's on
 // offer needn't be named.
 spec fn Lineup.stand_for(self, picks: [Size?], named: [Text?]) -> Bool {
