@@ -1,11 +1,19 @@
 // These lay the screens out in Chromium, at the width of a small phone.
+import calls { Seen }
 import test_tabs { BrowserTab, css }
 import server/scenarios { TestClient }
+import ../share/brief { Shoot }
+import ../share/profile { Gender, Profile }
+import ./account { signed_in }
+import ./answering { set_profile }
 import ./board { withdraw_part }
-import ./castings { mother }
+import ./castings { ages, director, iftar, mother }
+import ./free_days { march }
 import ./main { play }
 import ./offering { edit_brief }
-import ./questions { shoot_on_the_ninth }
+import ./picking { Agency }
+import ./questions { ask_about, say, shoot_on_the_ninth }
+import ./roster { actor }
 
 with scenarios, test_tabs
 
@@ -40,5 +48,105 @@ test "a location that's a long link can all be read, and makes no screen wider t
     expect shows_whole(tab, css("dialog")) and shows_whole(tab, css("html"))
     tab.visit("/castings")
     expect tab.is_visible("First iftar") and shows_whole(tab, css("html"))
+  })
+}
+
+// ## Whatever people type
+
+// One word, with nowhere to break a line.
+fn word(start: Str, size: Int) -> Text { start.pad_end(size).replace(" ", "w") }
+
+// A name is also the start of its owner's address, which can't be much longer.
+fn long_name(start: Str) -> Text { word(start, 60) }
+
+// Each text is a single word, as long as it may be. Offers are about to go out for the 9th.
+fn agency_of_long_words() -> Agency {
+  var actors = Map<Text, TestClient>()
+  for (name, gender, low) in [
+    ("Samia", Gender.woman, 63),
+    ("Mona", :woman, 42),
+    ("Nadia", :woman, 42),
+    ("Laila", :woman, 55),
+    ("Omar", :man, 20),
+  ] {
+    actors[long_name(name)] = actor(long_name(name), gender, low, low, [8, 9])
+  }
+
+  var brief = iftar()
+  brief.shoot = Shoot {
+    title: word("Title", 80),
+    client: word("Client", 120),
+    location: word("Location", 120),
+    notes: word("Notes", 1_000),
+  }
+
+  for edit part in brief.family.parts { part.name = word(part.name, 40) }
+  dina = director(long_name("Dina"))
+  agency = Agency { dina, id: dina.send(Server.castings.create(brief)), actors }
+  set_profile(agency, long_name("Mona"), Profile {
+    gender: :woman,
+    ages: ages(42, 42),
+    phone: word("Phone", 30),
+    about: word("About", 300),
+  })
+
+  dina.send(Server.picking.fill_the_rest(agency.id))
+  dina.send(Server.picking.choose_day(agency.id, march(9)))
+  agency
+}
+
+// Gives those of the screen's boxes that are too wide for it, or that cut off what's in them.
+fn too_wide(tab: BrowserTab) -> List<Text> {
+  boxes: List<Text> = [
+    "html", "hgroup", ".card", ".seat", ".list > li", ".badge", "dialog", "dialog h2",
+  ]
+  boxes.filter(it => tab.is_visible(css(it)) and not shows_whole(tab, css(it)))
+}
+
+test "no screen of a director's is wider than a phone, however long the words that were typed" {
+  set_time_limit(2m)
+  play(() => {
+    agency = agency_of_long_words()
+    board: Text = "/castings/{agency.id}"
+    tab = on_a_phone(agency.dina, "{board}?part={mother}")
+    tab.click("1 ruled out")
+    expect too_wide(tab) == []
+    tab.click("Review offers")
+    expect too_wide(tab) == []
+    tab.click("Send 3 offers")
+    tab.click("Withdraw offer")
+    expect too_wide(tab) == []
+
+    ask_about(agency, 8)
+    for name in ["Samia", "Omar"] { say(agency, long_name(name), :yes) }
+    for address in [board, "{board}/brief", "/castings", "/roster", "/people", "{board}/move"] {
+      tab.visit(address)
+      expect (address, too_wide(tab)) == (address, [])
+    }
+
+    tab.click("Pencil in {long_name("Nadia")}")
+    expect too_wide(tab) == []
+    tab.click("Review the move")
+    expect too_wide(tab) == []
+    expect too_wide(on_a_phone(signed_in("admin"), "/castings")) == []
+  })
+}
+
+test "no screen of an actor's is wider than a phone, however long the words that were typed" {
+  set_time_limit(2m)
+  play(() => {
+    (agency, mona) = (agency_of_long_words(), long_name("Mona"))
+    agency.dina.send(Server.offering.send(agency.id, Seen.of(agency.board().proposal else never)))
+    ask_about(agency, 8)
+    tab = on_a_phone(agency.actor(mona), "/offers")
+    for address in ["/days", "/profile", "/account", "/offers"] {
+      tab.visit(address)
+      expect (address, too_wide(tab)) == (address, [])
+    }
+
+    tab.click("Decline")
+    expect too_wide(tab) == []
+    tab.click("Yes, decline")
+    expect tab.is_visible("Earlier") and too_wide(tab) == []
   })
 }
