@@ -58,6 +58,7 @@ There are none.
 - Someone who is disabled is mailed only of a withdrawal, that a day is no longer held, or that a shoot in which they still hold a part is no longer confirmed.
 - A brief or a profile that hasn't been saved is kept on that device for that account, even after signing out, until it's saved, canceled or discarded.
 - A headshot is up to 3 MB, and directors get the file as it was sent, with any location that a camera saved in it. The profile screen warns of that.
+- A word that's too long for its line, such as a link in a location, is broken across lines. Nothing that people type makes a screen wider than a phone.
 - Calendars begin the week on Saturday. They mark Ramadan by calculation, which can be a day out, and that has no effect on casting.
 
 ### Moving a shoot

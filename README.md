@@ -84,6 +84,7 @@ Open http://127.0.0.1:8081. Whoever joins is an actor, and the admin makes direc
 - That once mail has got through, each actor has been told that they hold just the day that they do, apart from one that they gave up themselves. Runs of moves, offers, withdrawals and disablings are drawn at random, with the relay down, slow or refusing.
 - That an actor's mail doesn't depend on another's reply to a question. After a move, they can tell that the shoot is no longer confirmed, but not who isn't coming or why.
 - That one person's mails arrive in order, whether the relay is slow, down or refusing them.
+- That a long link as a location can all be read at 360 px, and that no signed-in screen is wider than that, with a very long word in every text. Those tests run in Chromium (src/phones.tests).
 - Everything that the page shows, the rest of the mail, who can fetch a headshot, races, lost replies and crashes.
 
 A board for 4,000 actors who suit every part and are free on all of 62 days takes about 0.4 s, and the time goes with the roster's size. It's slower when few actors can play each age, since the parts then compete for them. Of some 20,000 briefs for twins and the like on random rosters, the slowest took just over a second. With triplets, on a roster that was made up to defeat the search, it has taken 20 s. A request is stopped at 30 s, and while "Fill the rest" is searching, everyone else's changes wait. test/large_roster.py runs easy and hard briefs. Each look at a move's candidates costs about one such board.

@@ -21,6 +21,9 @@
 h1 { font-size: 2rem }
 h2 { font: 600 1.35rem var(--font-heading) }
 
+/* What people type may be one long word, such as a link. Questions and refusals quote it too. */
+bdi, [dir=auto], .terms dd, dialog h2, .field-error, [role=alert] { overflow-wrap: anywhere }
+
 .empty { padding: 2rem 1rem; border: 1px dashed var(--border); border-radius: 1rem }
 .compact { max-width: 36rem }
 .with-aside { display: grid; grid-template-columns: minmax(0, 1fr) 22rem; align-items: start; gap: 1.25rem }

@@ -6,7 +6,7 @@ import ../share/brief { Shoot }
 import ../share/profile { Gender, Profile }
 import ./account { signed_in }
 import ./answering { set_profile }
-import ./board { withdraw_part }
+import ./board { seat_of, withdraw_part }
 import ./castings { ages, director, iftar, mother }
 import ./free_days { march }
 import ./main { play }
@@ -48,6 +48,22 @@ test "a location that's a long link can all be read, and makes no screen wider t
     expect shows_whole(tab, css("dialog")) and shows_whole(tab, css("html"))
     tab.visit("/castings")
     expect tab.is_visible("First iftar") and shows_whole(tab, css("html"))
+
+    // The brief's form quotes a location that someone else saves meanwhile.
+    tab.visit("/castings/{agency.id}/brief")
+    tab.type("Location", "Aswan")
+    edit_brief(agency, it => { it.shoot.location = "{link}!" })
+    tab.click("Save brief")
+    expect tab.is_visible("Use theirs") and shows_whole(tab, css("html"))
+  })
+}
+
+test "an ordinary part's name isn't broken in two on its seat" {
+  play(() => {
+    agency = shoot_on_the_ninth()
+    tab = on_a_phone(agency.dina, "/castings/{agency.id}")
+    expect tab.bounding_box(seat_of("Grandmother")).height
+      == tab.bounding_box(seat_of("Son")).height
   })
 }
 
@@ -63,13 +79,13 @@ fn long_name(start: Str) -> Text { word(start, 60) }
 fn agency_of_long_words() -> Agency {
   var actors = Map<Text, TestClient>()
   for (name, gender, low) in [
-    ("Samia", Gender.woman, 63),
+    ("Samia", Gender.woman, 60),
     ("Mona", :woman, 42),
     ("Nadia", :woman, 42),
     ("Laila", :woman, 55),
     ("Omar", :man, 20),
   ] {
-    actors[long_name(name)] = actor(long_name(name), gender, low, low, [8, 9])
+    actors[long_name(name)] = actor(long_name(name), gender, low, low + 3, [8, 9])
   }
 
   var brief = iftar()
@@ -109,7 +125,7 @@ test "no screen of a director's is wider than a phone, however long the words th
     agency = agency_of_long_words()
     board: Text = "/castings/{agency.id}"
     tab = on_a_phone(agency.dina, "{board}?part={mother}")
-    tab.click("1 ruled out")
+    tab.click("2 ruled out")
     expect too_wide(tab) == []
     tab.click("Review offers")
     expect too_wide(tab) == []

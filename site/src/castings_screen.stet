@@ -46,7 +46,7 @@ view CastingCard(casting: Summary, names_director: Bool) {
       <h2><a href="/castings/{casting.id}" dir="auto">{casting.shoot.title}</a></h2>
       <p class="muted">
         <bdi>{casting.shoot.client}</bdi>
-        if names_director { <span class="end">{casting.director}</span> }
+        if names_director { <span class="end"><bdi>{casting.director}</bdi></span> }
       </p>
       <p>
         <time>

@@ -1,7 +1,7 @@
 .family { margin-bottom: 1.5rem; overflow: hidden; border-radius: 1.1rem }
 
 .seats { display: flex; justify-content: safe center; align-items: stretch; gap: .5rem; margin: 0; padding: 1.25rem 1rem 0; overflow-x: auto; border: 0; box-shadow: none }
-.seats :global([role=tab]) { flex: 0 1 12rem; align-items: start; min-width: 7.5rem; height: auto; margin: 0; padding: 1rem .5rem .9rem; border: 0; border-radius: 5rem 5rem 0 0; color: inherit; box-shadow: none; white-space: normal }
+.seats :global([role=tab]) { flex: 0 1 12rem; align-items: start; min-width: 7.5rem; height: auto; margin: 0; padding: 1rem .25rem .9rem; border: 0; border-radius: 5rem 5rem 0 0; color: inherit; box-shadow: none; white-space: normal }
 .seats :global([role=tab]:hover) { background: #ffffff0d }
 .seats :global([role=tab][aria-selected=true]) { background: #ffffff1c; box-shadow: inset 0 2px 0 var(--gold) }
 
@@ -28,7 +28,7 @@ strong { font: 600 1.15rem var(--font-heading) }
 
 @media (max-width: 44rem) {
   .seats { flex-wrap: wrap; gap: 0; padding-inline: .5rem }
-  .seats :global([role=tab]) { flex: 0 0 33.3%; min-width: 0; padding-block: .6rem; border-radius: 1rem }
+  .seats :global([role=tab]) { flex: 0 0 33.3%; min-width: 0; padding: .6rem .1rem; border-radius: 1rem }
   .face { width: 3.25rem; height: 3.25rem; font-size: 1.1rem }
-  strong { font-size: 1rem }
+  strong { font-size: min(1rem, 4.3vw) }
 }
