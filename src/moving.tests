@@ -2,13 +2,14 @@ import tasks
 import test_tabs { css }
 import server/scenarios { checkpoint, kill, set_peer, start, wait }
 import ../share/family { Family }
-import ./access { mail_for, whole_mail_to }
+import ./access { mail_for, offer_the_mother, whole_mail_to }
 import ./account { signed_in }
 import ./answering { latest_offer, reply }
+import ./board { withdraw_part }
 import ./castings { director, grandmother, mother, son }
 import ./free_days { march }
 import ./main { disable_as_before, play, play_with_old_data }
-import ./offering { edit_brief, line_up, rival_of, sent }
+import ./offering { edit_brief, line_up, rival_of, sent, withdraw_all }
 import ./picking { Agency }
 import ./questions {
   all_say_yes, ask_about, mailed, open_move_screen, outlook_of, say, shoot_on_the_ninth, standings,
@@ -199,6 +200,66 @@ test "a yes outweighs having declined that day before" {
     say(agency, "Nadia", :yes)
     move_with(agency)
     expect offers_of(agency, "Nadia") == ["10 43 declined", "9 43 moved", "10 43 waiting"]
+  })
+}
+
+fn start_again_on_the_eighth(agency: Agency) {
+  withdraw_all(agency)
+  agency.dina.send(Server.picking.choose_day(agency.id, none))
+  agency.dina.send(Server.offering.send(agency.id, Seen.of(line_up(agency, 8))))
+}
+
+// Mona has pulled out of the 9th. The same three now hold the 8th, and have said yes to the 9th.
+fn asked_back_to_the_ninth() -> Agency {
+  agency = shoot_on_the_ninth()
+  reply(agency, "Mona", :pull_out)
+  start_again_on_the_eighth(agency)
+  all_say_yes(agency, 9)
+  agency
+}
+
+test "a move that carries an actor to a day lifts her refusal of it, until she refuses again" {
+  play(() => {
+    agency = asked_back_to_the_ninth()
+    move_with(agency)
+    withdraw_part(agency, mother)
+    expect agency.board().seats[1].trouble is none
+    expect agency.candidates(mother) == ["Mona", "Nadia"]
+
+    offer_the_mother(agency, "Mona")
+    expect offers_of(agency, "Mona")
+      == ["9 42 pulled_out", "8 42 moved", "9 42 withdrawn", "9 42 waiting"]
+    reply(agency, "Mona", :decline)
+    expect agency.reasons(mother).has("Mona: Turned it down for Tue 9 Mar")
+  })
+}
+
+test "a yes to a question that ends without a move lifts no refusal" {
+  play(() => {
+    agency = asked_back_to_the_ninth()
+    if each(true, false) { questions.call_off(agency) }
+    withdraw_all(agency)
+    agency.dina.send(Server.picking.unpick(agency.id, mother))
+    agency.dina.send(Server.picking.choose_day(agency.id, march(9)))
+    expect agency.reasons(mother).has("Mona: Turned it down for Tue 9 Mar")
+    expect agency.candidates(mother) == ["Nadia"]
+  })
+}
+
+test "a no that stood at one move is lifted by a later move to that day, and by no other" {
+  play(() => {
+    agency = mona_says_no()
+    move_with(agency, [(mother, "Nadia")])
+    start_again_on_the_eighth(agency)
+    day = each(10, 11)
+    all_say_yes(agency, day)
+    move_with(agency)
+    all_say_yes(agency, 12)
+    move_with(agency)
+
+    withdraw_all(agency)
+    agency.actor("Mona").send(Server.free_days.set([march(10)], true))
+    expect agency.board().possible_days.has(march(10)) == (day == 10)
   })
 }
 
