@@ -3,7 +3,7 @@
 import time { Date }
 import ../share/ages { Age }
 import ../share/family { Family, Part }
-import ./offer { OfferKey }
+import ./offer { OfferKey, Question }
 import ./promises { can_play, casting_at, held_at, holds_a_part, keep_gaps, offer_at }
 import ./state { Casting, State }
 
@@ -13,6 +13,7 @@ pub spec fn is_on_offer(db: State, casting_id: Str, part_id: Int) -> Bool {
   }
 }
 
+// The actor has turned the part down for this day, and no move has carried them to it since.
 pub spec fn has_turned_down(
   db: State,
   casting_id: Str,
@@ -27,6 +28,25 @@ pub spec fn has_turned_down(
       and offer.terms.part.id == part_id
       and ((offer.status is :declined | :pulled_out and offer.terms.day == day)
         or offer.refused_day == day)
+      and not was_carried_since(db, casting_id, part_id, key, day)
+  }
+}
+
+// A later offer of the part to the same actor has moved, on their yes to this day.
+pub spec fn was_carried_since(
+  db: State,
+  casting_id: Str,
+  part_id: Int,
+  refused: OfferKey,
+  day: Date,
+) -> Bool {
+  any key: OfferKey {
+    (key.0 == refused.0 and key.1 > refused.1)
+      and offer_at(db, key) is some(offer)
+      and offer.terms.casting_id == casting_id
+      and offer.terms.part.id == part_id
+      and offer.status is :moved
+      and offer.question == Question { day, reply: :yes }
   }
 }
 

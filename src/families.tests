@@ -31,7 +31,7 @@ data ModelCasting { family: Family, picks: List<Int?>, day: Int? = none }
 data ModelOffer { casting: Int, part: Int, actor: Int, day: Int, age: Int, status: Status }
 data Seat { actor: Int, age: Int }
 
-// `refusals` has the casting, the part, the actor and the day of each no that stood at a move.
+// `refusals` has the casting, the part, the actor and the day of each refusal that still counts.
 data Model {
   actors: List<ModelActor>,
   castings: List<ModelCasting>,
@@ -65,14 +65,9 @@ fn Model.seats(self, casting: Int, part: Int, day: Int) -> List<Seat> {
   var seats = List<Seat>()
   wanted = @castings[casting].family.parts[part]
   for actor, it in @actors {
-    has_said_no = @offers.any(offer => {
-      offer.status is :declined | :pulled_out
-        and (offer.casting, offer.part, offer.actor, offer.day) == (casting, part, actor, day)
-    })
-
     if @refusals.has((casting, part, actor, day)) { continue }
     if not it.is_listed or not it.free_days.has(day) or @holds_day(actor, day) { continue }
-    if has_said_no or (wanted.gender is some(gender) and gender != it.profile.gender) { continue }
+    if wanted.gender is some(gender) and gender != it.profile.gender { continue }
     for age in wanted.ages.low..=wanted.ages.high {
       if it.profile.ages.low <= age <= it.profile.ages.high { seats.push(Seat { actor, age }) }
     }
@@ -143,8 +138,12 @@ fn Model.after_move(self, casting: Int, day: Int, replies: Map<Int, Bool>) -> Mo
       and @actors[it.actor].free_days.has(day)
       and not @holds_day(it.actor, day)
     after.offers[i].status = if is_coming { :moved } else { :withdrawn }
-    if is_coming { after.offers.push(ModelOffer { ..it, day }) }
-    if replies.get(it.actor) == false { after.refusals.push((casting, it.part, it.actor, day)) }
+    refusal = (casting, it.part, it.actor, day)
+    if replies.get(it.actor) == false { after.refusals.push(refusal) }
+    if is_coming {
+      after.offers.push(ModelOffer { ..it, day })
+      after.refusals.retain(earlier => earlier != refusal)
+    }
   }
 
   after
@@ -347,6 +346,9 @@ fn Trial.end_or_accept_an_offer(edit self, casting: Int) {
     client.send(Server.answering.mine()).first_where(it => it.details.number == number) else never
   client.send(Server.answering.answer(Seen.of(mine.details), answer))
   @model.offers[at].status = status
+  if answer is not :accept {
+    @model.refusals.push((casting, offer.part, offer.actor, offer.day))
+  }
 }
 
 fn Trial.withdraw(edit self, offer: ModelOffer) {
