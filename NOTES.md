@@ -31,6 +31,7 @@ There are none.
 17. Anyone who's asked about a move can say no, and that ends none of their offers.
 18. Once mail has got through, no actor was last told that a day still to come is held for them when it isn't, unless they gave up that part themselves.
 19. The board never says that nobody completes the family when a change of picks would.
+20. Nobody is offered a part for a day that they've turned it down for, unless a move has since carried them to that day, on their own yes.
 
 ## Other rules that a user would notice
 - Days begin and end in Cairo. An offer can be made or answered until the end of its day, and one that never was answered then shows as "Not answered".
@@ -43,7 +44,7 @@ There are none.
 - The ages that are offered are halfway between the youngest that fit and the oldest, rounded down.
 - An offer that hasn't been answered holds its actor's day, so they stay out of other castings for that day until they decline or it's withdrawn.
 - When one actor says no or leaves, the rest of the family keep their offers, with their day and their playing ages, and the replacement has to fit those. To change someone's age, the director withdraws their offer and makes another.
-- An actor who has accepted can still pull out. Someone who declines or pulls out isn't offered that part for that day again, unless the shoot moves to it and they're coming.
+- An actor who has accepted can still pull out. Someone who declines or pulls out has turned that part down for that day (rule 20).
 - Withdrawing an offer frees the actor's day, and leaves them penciled in.
 - While offers are out, the offered parts are fixed, the day changes only by a move, and the casting can't be deleted. The rest of the brief can change if the offered ages still fit. A new title, client, place, call time or note is mailed to the actors, whose answers stand.
 - Once a shoot's day has passed, its casting can only be copied or deleted. Its actors keep their offers as a record.
@@ -75,7 +76,8 @@ There are none.
 - An actor is coming if their answer is yes, they still have the day marked free, and they hold no other part then.
 - The director can move the shoot while the question is open, after a review. If any answer, any offer's status or any replacement's age has changed since that, nothing is done.
 - Each part with nobody coming needs a replacement, who completes the family with the other picks and with the ages of those coming fixed. These picks aren't saved, so leaving the screen drops them.
-- A no that stands at the move counts as declining that part for that day, then and afterward. A no to a question that ends in any other way declines nothing.
+- A no that stands at the move counts as declining that part for that day. A no to a question that ends in any other way declines nothing.
+- A move lifts for good the earlier refusals of each who's coming, for that part and that day, even a move that an earlier release saved. A later refusal counts as usual, and a yes that carries nobody lifts nothing.
 - Each who's coming gets a new offer with the same part, age and fee, which is accepted if the old one was. The old one shows as "Moved". The other old offers are withdrawn, with nobody left penciled in, and the replacements get offers.
 - Those who are coming are mailed "Your shoot has moved", in place of a withdrawal and an offer. It says whether the shoot is confirmed at the time that it's sent, since held-up mail about the old offer is dropped.
 - If that mail is held up until the new offer has ended or moved again, or its actor is disabled, they're mailed "A day is no longer held" in its place, about the old day. That's dropped only if they hold that day in this casting again. One that an earlier release queued is sent whole, and adds that the offer has ended.

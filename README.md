@@ -23,7 +23,7 @@ Open http://127.0.0.1:8081. Whoever joins is an actor, and the admin makes direc
 **Proved of every change,** whichever mutation makes it, including any that's added later (src/promises.stet and `State.rules`)
 - Offers are only made so that every part of the family is then on offer, for one day in the period that hasn't passed. Each part has a different actor, who is free that day, at an age that suits them, the part and all the gaps together.
 - Nobody is offered a part while they're off the roster.
-- Nobody is offered a part that they've turned down for that day, unless the shoot moves there and they're *coming*. That means that they've said yes to the day, have it marked free, and hold no other part then.
+- Nobody is offered a part that they've turned down for that day, unless the shoot moves there, or has since, with them *coming* in that part. That means that they've said yes to the day, have it marked free, and hold no other part then.
 - Nobody holds two parts on one day, and no part is on offer to two actors.
 - Until the day has passed, no edit to a casting, a profile or a calendar leaves an offer that's out at odds with its actor, its part, its day or the gaps, and its casting can't be deleted.
 - An offer is never removed, and its part, day, playing age and fee never change. Its place, call time and other details can.
@@ -43,7 +43,7 @@ Open http://127.0.0.1:8081. Whoever joins is an actor, and the admin makes direc
 - The shoot moves to the day that the director reviewed. Everyone who is coming keeps their part, age, fee and acceptance, the other offers are withdrawn, and each no is saved as turning that part down for that day.
 
 **Proved of the board,** from the saved rows to the server's reply (src/families.stet and `board.get`)
-- Its possible days are just those on which a whole family can be cast that keeps the picks. Its candidates for a part, and each one's days, are just those with which that's still so. That allows for the chosen day, days that other castings hold, refusals, and the actors and ages that are on offer.
+- Its possible days are just those on which a whole family can be cast that keeps the picks. Its candidates for a part, and each one's days, are just those with which that's still so. That allows for the chosen day, days that other castings hold, refusals that no move has lifted, and the actors and ages that are on offer.
 - It proposes offers once a possible day is chosen and each open part has someone penciled in. Any offers that it proposes keep the picks and complete the family, and sending saves the ones that the director saw.
 - It reports that other picks are needed just when the picks make no family and others would, with the same offers and chosen day.
 - The search for a day's family always ends. How soon isn't proved.

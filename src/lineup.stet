@@ -13,7 +13,7 @@ import ./access { OpenCasting, Performer }
 import ./families { Member }
 import ./matching { Player, Pool, Role, is_in }
 import ./narrowing { Day, Picks, completes }
-import ./offer { OfferKey, Placed }
+import ./offer { OfferKey, Placed, Question }
 import ./pools
 import ./promises { casting_at }
 import ./state { Casting, State }
@@ -159,12 +159,17 @@ fn Lineup.pool(self, part: Size, date: Date) -> Pool {
   pool
 }
 
-// Someone who has said no isn't asked again for the same part on the same day.
+// Someone who has said no isn't asked again for the same part on the same day, unless a move has
+// since carried them to it.
 pub fn Lineup.has_turned_down(self, part: Size, actor: Size, date: Date) -> Bool {
-  @offers.any(placed => {
-    placed.offer.turns_down(date)
-      and placed.actor_id == @performers[actor].id
-      and placed.offer.terms.part.id == @family.parts[part].id
+  actor_id = @performers[actor].id
+  part_id = @family.parts[part].id
+  @offers.any(refused => {
+    refused.offer.turns_down(date)
+      and refused.is_for(actor_id, part_id)
+      and not @offers.any(it => {
+        it.is_for(actor_id, part_id) and it.number > refused.number and it.offer.has_moved_to(date)
+      })
   })
 }
 

@@ -193,7 +193,7 @@ fn as_ended(db: State, placed: Placed, day: Date) -> Placed {
 fn as_carried(db: State, placed: Placed, day: Date) -> Placed {
   Placed {
     actor_id: placed.actor_id,
-    number: db.offers.count_under(placed.actor_id) + 1,
+    number: db.next_offer_number(placed.actor_id),
     offer: Offer { ..placed.offer, terms: Terms { ..placed.offer.terms, day }, question: none },
   }
 }

@@ -49,6 +49,11 @@ pub fn Offer.turns_down(self, day: Date) -> Bool {
   (@status.is_turned_down() and @terms.day == day) or @refused_day == day
 }
 
+// An offer that has moved keeps the yes that carried its actor.
+pub fn Offer.has_moved_to(self, day: Date) -> Bool {
+  @status is :moved and @question == Question { day, reply: :yes }
+}
+
 // A question ends with its offer, or when either day has passed.
 pub fn Offer.open_question(self, today: Date) -> Question? {
   question = try @question
@@ -65,6 +70,10 @@ pub fn asked_day(offers: [Placed], today: Date) -> Date? {
 pub type OfferKey = (Text, Int)
 
 pub data Placed { actor_id: Text, number: Int, offer: Offer }
+
+pub fn Placed.is_for(self, actor_id: Str, part_id: Int) -> Bool {
+  @actor_id == actor_id and @offer.terms.part.id == part_id
+}
 
 pub data OfferIndexes {
   // also by casting

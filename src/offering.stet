@@ -121,7 +121,7 @@ fn add_offers(edit db: State, edit tx: Tx, open: OpenCasting, proposed: Proposal
   for done, line in proposed.offers {
     invariant has_added(old db, db, open.id, proposed.day, proposed.offers[..done])
 
-    number = db.offers.count_under(line.actor_id) + 1
+    number = db.next_offer_number(line.actor_id)
     offer = offer_for(open, line, proposed.day, asked)
     placed = Placed { actor_id: line.actor_id, number, offer }
     spec so_far = db

@@ -57,6 +57,7 @@ pub spec fn is_sound(db: State, today: Date) -> Bool {
     and actors_can_play(db, today)
     and offers_fit_their_castings(db, today)
     and offers_fit_each_other(db)
+    and offers_out_are_the_latest(db)
 }
 
 // A new server's state is sound, and time passing doesn't spoil it.
@@ -114,6 +115,25 @@ pub spec fn offers_fit_each_other(db: State) -> Bool {
           and keep_gaps(casting.brief.family, one.part, one.age, other.part, other.age)
       }
     }
+  }
+}
+
+// An offer that's out has a higher number than its actor's others in that casting. So the numbers
+// say whether a refusal came before a move or after it.
+pub spec fn offers_out_are_the_latest(db: State) -> Bool {
+  every a: OfferKey {
+    every b: OfferKey {
+      if held_at(db, a) is some(one) and offer_at(db, b) is some(other) {
+        a.0 != b.0 or one.casting_id != other.terms.casting_id or a.1 >= b.1
+      }
+    }
+  }
+}
+
+// The key has a higher number than any of its actor's offers.
+pub spec fn is_past_the_last(db: State, key: OfferKey) -> Bool {
+  every other: OfferKey {
+    if other.0 == key.0 and offer_at(db, other) is not none { other.1 < key.1 }
   }
 }
 

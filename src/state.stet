@@ -86,6 +86,12 @@ pub fn State.put_offer(edit self, placed: Placed) {
   @offers.put((placed.actor_id, placed.number), Private(placed.actor_id, placed.offer))
 }
 
+pub fn State.next_offer_number(self, actor_id: Str) -> Int {
+  claim promises.is_past_the_last(self, (actor_id, result))
+
+  (@offers.all().under(actor_id).keys().last()?.1 else 0) + 1
+}
+
 // This panics if the actor has an offer with that number.
 pub fn State.add_offer(edit self, placed: Placed) {
   claim promises.puts_offer(old self, self, placed)

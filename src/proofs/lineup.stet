@@ -78,6 +78,16 @@ spec fn has_said_no(offers: [Placed], actor_id: Str, part_id: Int, date: Date) -
       and it.offer.terms.part.id == part_id
       and ((it.offer.status is :declined | :pulled_out and it.offer.terms.day == date)
         or it.offer.refused_day == date)
+      and not was_carried_since(offers, it, date)
+  }
+}
+
+spec fn was_carried_since(offers: [Placed], refused: Placed, date: Date) -> Bool {
+  any it in offers {
+    (it.actor_id == refused.actor_id and it.number > refused.number)
+      and it.offer.terms.part.id == refused.offer.terms.part.id
+      and it.offer.status is :moved
+      and it.offer.question == Question { day: date, reply: :yes }
   }
 }
 

@@ -34,7 +34,7 @@ spec fn is_ending(before: State, key: OfferKey, now: Offer, day: Date) -> Bool {
 spec fn is_copy(before: State, after: State, from: OfferKey, to: OfferKey, day: Date) -> Bool {
   was = offer_at(before, from) else return false
   from.0 == to.0
-    and offer_at(before, to) is none
+    and promises.is_past_the_last(before, to)
     and offer_at(after, to) == Offer { ..was, terms: Terms { ..was.terms, day }, question: none }
 }
 
@@ -132,6 +132,7 @@ proof fn carries_offers(
     }
   }
 
+  require every it in carried { promises.is_past_the_last(before, key_of(it)) }
   require every a in carried {
     every b in carried { a.actor_id != b.actor_id or a.number == b.number }
   }
@@ -212,6 +213,7 @@ proof fn carrying_is_sound(before: State, after: State, id: Text, day: Date, tod
     prove promises.offers_fit_their_castings(after, today)
     prove promises.nobody_holds_two_parts(after)
     prove promises.offers_fit_each_other(after)
+    prove promises.offers_out_are_the_latest(after)
   }
 }
 
@@ -298,6 +300,7 @@ proof fn may_replace(
   require is_halfway(before, halfway, id, offer.terms.day) and offer.terms.casting_id == id
   require promises.may_have(halfway, actor_id, offer)
     and is_ahead(before, id, offer.terms.day, today)
+  require promises.offers_out_are_the_latest(before)
   claim promises.may_have(before, actor_id, offer)
     and not promises.has_said_no(before, actor_id, offer.terms)
 }

@@ -64,6 +64,7 @@ spec fn has_added(before: State, after: State, id: Str, day: Date, lines: [Propo
     and (every key: OfferKey {
       if offer_at(before, key) is none and offer_at(after, key) is some(offer) {
         after.offers.row(key)?.owner == key.0
+          and promises.is_past_the_last(before, key)
           and offer.status is :waiting
           and offer.question?.reply is none
           and offer.terms.casting_id == id
@@ -113,7 +114,7 @@ proof fn adds_one(
 ) {
   require 0 <= done < lines.size and has_added(before, so_far, id, day, lines[..done])
   require promises.puts_offer(so_far, after, placed)
-    and so_far.offers.row((placed.actor_id, placed.number)) is none
+    and promises.is_past_the_last(so_far, (placed.actor_id, placed.number))
   require is_made_from((placed.actor_id, placed.number), placed.offer, lines[done])
   require placed.offer.status is :waiting
     and placed.offer.question?.reply is none
@@ -280,4 +281,5 @@ proof fn cast_is_sound(
   prove promises.offers_fit_their_castings(after, today)
   prove promises.nobody_holds_two_parts(after)
   prove promises.offers_fit_each_other(after)
+  prove promises.offers_out_are_the_latest(after)
 }
