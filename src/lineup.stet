@@ -165,11 +165,9 @@ pub fn Lineup.has_turned_down(self, part: Size, actor: Size, date: Date) -> Bool
   actor_id = @performers[actor].id
   part_id = @family.parts[part].id
   @offers.any(refused => {
-    refused.offer.turns_down(date)
-      and refused.is_for(actor_id, part_id)
-      and not @offers.any(it => {
-        it.is_for(actor_id, part_id) and it.number > refused.number and it.offer.has_moved_to(date)
-      })
+    refused.offer.turns_down(date) and refused.is_for(actor_id, part_id) and not @offers.any(it => {
+      it.is_for(actor_id, part_id) and it.number > refused.number and it.offer.has_moved_to(date)
+    })
   })
 }
 

@@ -18,7 +18,9 @@ pub view Candidates(board: Board, on.preview: List<Date>?, on.pick: Pick, on.unp
       </p>
     </hgroup>
     if @seat.actor is some(actor) {
-      <button class="end take-out" on.click={await on.unpick(@seat.part.id)}>"Take {actor.name} out"</button>
+      <button class="end take-out" on.click={await on.unpick(@seat.part.id)}>
+        "Take {actor.name} out"
+      </button>
     }
   </header>
   if board.candidates.is_empty() {
