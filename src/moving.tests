@@ -545,6 +545,29 @@ test "each replacement narrows the next, and one who stops being free is pointed
   })
 }
 
+test "a replacement who stops fitting when a late yes fixes an age is pointed out" with test_tabs {
+  play(() => {
+    agency = shoot_on_the_ninth()
+    ask_about(agency, 10)
+    say(agency, "Omar", :yes)
+    say(agency, "Mona", :no)
+    tab = open_move_screen(agency)
+    tab.click("Pencil in Samia")
+    tab.click("Pencil in Laila")
+    expect tab.is_enabled("Review the move") and tab.count(css(".open-parts .badge")) == 0
+
+    say(agency, "Samia", :yes)
+    wait(5s)
+    expect tab.is_disabled("Review the move") and tab.texts(css(".open-parts small")) == ["Laila"]
+    expect tab.texts(css(".open-parts .badge")) == ["No playing age fits the gaps"]
+
+    tab.click("Pencil in Nadia")
+    expect tab.count(css(".open-parts .badge")) == 0
+    tab.click("Review the move")
+    expect tab.texts(css("dialog li small")).has("Mother, aged 43, for EGP 7,500")
+  })
+}
+
 test "an open review says when someone is no longer coming" with test_tabs {
   play(() => {
     agency = shoot_on_the_ninth()

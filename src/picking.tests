@@ -1,7 +1,9 @@
 import test_tabs { BrowserTab }
 import server/scenarios { TestClient, wait }
+import ../share/profile { Profile }
+import ./answering { set_profile }
 import ./board { Board }
-import ./castings { director, grandmother, iftar, mother, son }
+import ./castings { ages, director, grandmother, iftar, mother, son }
 import ./free_days { march }
 import ./main { play }
 import ./roster { actor }
@@ -120,6 +122,26 @@ test "a pick who is no longer free is pointed out, and can be swapped" {
     expect agency.board().possible_days.is_empty()
     expect agency.board().seats.map(seat => seat.trouble) == [none, "Not free in this period", none]
     expect agency.candidates(mother) == ["Mona", "Hoda"]
+  })
+}
+
+test "picks whose ages stop fitting are pointed out, and the other picks aren't" {
+  play(() => {
+    agency = Agency()
+    for (part, name) in [(grandmother, "Samia"), (mother, "Mona"), (son, "Omar")] {
+      agency.pick(part, name)
+    }
+
+    // In turn, she's too old for Samia, too young for any son, and too young for the part.
+    gaps = some(Text("No playing age fits the gaps"))
+    (age, troubles): (Int, List<Text?>) = each(
+      (48, [gaps, gaps, none]),
+      (39, [none, gaps, none]),
+      (30, [none, "Doesn't suit this part", none]),
+    )
+
+    set_profile(agency, "Mona", Profile { gender: :woman, ages: ages(age, age) })
+    expect agency.board().seats.map(seat => seat.trouble) == troubles
   })
 }
 
