@@ -569,3 +569,58 @@ test "the made-up agencies do get stuck with offers out, both by a pick and for 
     expect reached.has("a bad pick") and reached.has("a dead end")
   })
 }
+
+// Picks someone for each part that has nobody coming. They mostly suit it, but needn't fit the
+// rest.
+fn Trial.pick_carelessly(edit self, after: Model, casting: Int, day: Int) -> List<Int?> {
+  var picks = copy after.castings[casting].picks
+  for part in 0..picks.size {
+    if after.offer_for(casting, part) is not none { continue }
+    picks[part] = @rng.choice(after.seats(casting, part, day))?.actor else @rng.below(10)
+    if @rng.below(10) == 0 { picks[part] = @rng.below(10) }
+  }
+
+  picks
+}
+
+fn Trial.compare_warnings(edit self, casting: Int) {
+  old_day = @model.offers.first_where(it => it.is_out() and it.casting == casting)?.day else return
+  day = @rng.choice(shooting_days.filter(it => it != old_day)) else never
+  (agency, replies) = (copy @agencies[casting], @ask(casting, day))
+  after = @model.after_move(casting, day, replies)
+  for _ in 0..6 {
+    picks = @pick_carelessly(after, casting, day)
+    var chosen = List<Pick>()
+    for part, pick in picks {
+      if pick is some(actor) {
+        chosen.push(Pick { part_id: part_id(part), actor_id: @actor_ids[actor] })
+      }
+    }
+
+    preview = agency.dina.send(Server.moving.preview(agency.id, chosen, none)) else never
+    (seats, works) = (preview.board.seats, not after.families(casting, picks, day).is_empty())
+    expect (preview.plan is not none) == works
+    expect seats.any(it => it.offer is none and it.trouble is not none) == not works
+    if works { continue }
+
+    // If changing one pick would do, that pick has a warning.
+    for part, seat in seats {
+      var others = copy picks
+      others[part] = none
+      expect seat.trouble is not none or after.families(casting, others, day).is_empty()
+    }
+  }
+
+  call_off(agency)
+}
+
+test "whenever each part has someone and a move can't be reviewed, the picks at fault say why" (
+  seed: u64,
+) {
+  set_time_limit(2m)
+  play(() => {
+    var trial = Trial(seed)
+    for _ in 0..24 { trial.take_a_step() }
+    for turn in 0..6 { trial.compare_warnings(turn % 2) }
+  })
+}
