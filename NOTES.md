@@ -38,7 +38,7 @@ There are none.
 - Ages run from 18 to 99. An actor plays either women or men, and a part asks for either or for anyone.
 - Free days and shoots can be up to a year ahead. A casting's period is up to 62 days, and it has up to ten gaps.
 - A brief is refused if no ages at all satisfy its gaps.
-- Penciling someone in doesn't hold them, so a pick can stop fitting. The board then says so.
+- Penciling someone in doesn't hold them, so a pick can stop fitting. The board then says so on its seat, and the move screen on its row. Where the ages of several picks clash, each of those is marked, and no other.
 - If the picks make no family, but other picks would with the same offers and chosen day, the board says to change a pick. It only advises withdrawing an offer or moving the shoot when no picks would do.
 - Candidates who leave the most days open are listed first, and "Fill the rest" picks the first for each open part in turn.
 - The ages that are offered are halfway between the youngest that fit and the oldest, rounded down.

@@ -73,6 +73,7 @@ Open http://127.0.0.1:8081. Whoever joins is an actor, and the admin makes direc
 - Which picks and days are accepted, the counts of candidates, and whether a shoot is confirmed. Made-up agencies with two castings of up to five parts are played through the server, with refusals, withdrawals, replacements and moves, and compared with trying every family (src/families.tests).
 - That the page says to change a pick when that's enough, and only says that nobody completes the family when that's so. Its words are compared with trying every family too.
 - The candidates for a move. They come from the proved board, which is run on a copy of the rows in which those who are coming have been moved already, but no claim ties that to the reply.
+- That whenever each part has someone and a move can't be reviewed, the picks at fault say why.
 - The list of other days, who is asked, when a question ends, and that a move is refused if an answer has changed since its review.
 - That an offer has its brief's title, client, place, call time and notes and nothing else, and that it follows a change to them.
 - The order of the candidates, the reasons for ruling someone out, and the ranges of ages on the board.

@@ -137,7 +137,7 @@ fn seat(db: State, lineup: Lineup, part: Size) -> Seat {
     span: lineup.spans().map(spans => spans[part]),
     candidate_count: lineup.prospect_count(part),
     trouble: match lineup.picks[part] {
-      some(actor) => obstacles.personal(lineup, part, actor)
+      some(actor) => obstacles.of_pick(lineup, part, actor)
       none => if lineup.has_anyone_for(part) { none } else { "Nobody who suits it is free" }
     },
   }

@@ -333,6 +333,23 @@ pub fn Lineup.span_with(self, part: Size, actor: Size) -> AgeRange? {
   (try @spans_of(@picks_with(part, actor)))[part]
 }
 
+// Whether the offers and some of the other picks have ages that fit, but none with this part's
+// pick. Trying every such group finds each pick that's in a clash, and none that's only beside one.
+pub fn Lineup.breaks_the_gaps(self, part: Size) -> Bool {
+  offered: Picks = List.filled_by(@picks.size, i => if @held[i] is none { none } else { @picks[i] })
+  var groups: List<Picks> = [offered]
+  for other in 0..@picks.size {
+    if other != part { groups.append(groups.map(group => @joined_by(other, group))) }
+  }
+
+  groups.any(group => @spans_of(group) is not none and @spans_of(@joined_by(part, group)) is none)
+}
+
+fn Lineup.joined_by(self, part: Size, take group: Picks) -> Picks {
+  group[part] = @picks[part]
+  group
+}
+
 fn Lineup.spans_of(self, picks: Picks) -> List<AgeRange>? {
   var ranges = List<AgeRange>()
   for i, part in @family.parts {

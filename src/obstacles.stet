@@ -26,16 +26,33 @@ pub fn personal(lineup: Lineup, part: Size, actor: Size) -> Text? {
   if performer.open_days.is_empty() { "Not free in this period" } else { none }
 }
 
+const no_age_fits = "No playing age fits the gaps"
+
+// Gives what's wrong with the actor who has this part, by themselves or beside the other picks.
+pub fn of_pick(lineup: Lineup, part: Size, actor: Size) -> Text? {
+  if personal(lineup, part, actor) is some(reason) { return reason }
+  if lineup.held[part] is not none { return none }
+  if already_cast(lineup, part, actor) is some(reason) { return reason }
+  if lineup.breaks_the_gaps(part) { no_age_fits } else { none }
+}
+
 // Gives the reason for someone who is known not to be a candidate.
 pub fn explain(lineup: Lineup, part: Size, actor: Size) -> Text {
-  if lineup.picks.find(actor) is some(other) and other != part {
-    return "Already cast as {lineup.family.parts[other].name}"
-  }
-
+  if already_cast(lineup, part, actor) is some(reason) { return reason }
   if personal(lineup, part, actor) is some(reason) { return reason }
-  if lineup.span_with(part, actor) is none { return "No playing age fits the gaps" }
+  if lineup.span_with(part, actor) is none { return no_age_fits }
   if not shares_a_day(lineup, part, actor) { return "No free day in common with the others" }
   "Leaves nobody for another part"
+}
+
+fn already_cast(lineup: Lineup, part: Size, actor: Size) -> Text? {
+  for other, pick in lineup.picks {
+    if other != part and pick == actor {
+      return "Already cast as {lineup.family.parts[other].name}"
+    }
+  }
+
+  none
 }
 
 fn shares_a_day(lineup: Lineup, part: Size, actor: Size) -> Bool {

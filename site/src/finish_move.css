@@ -1,2 +1,2 @@
 .open-parts [aria-pressed=true] { box-shadow: inset 0 0 0 2px var(--primary) }
-.open-parts .badge { height: auto; white-space: normal }
+.open-parts .badge { height: auto; overflow-wrap: anywhere; white-space: normal }
