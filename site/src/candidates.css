@@ -9,7 +9,7 @@ h3 { font-size: 1.1rem }
 .about { align-self: start; overflow-wrap: anywhere }
 .candidate > footer { display: flex; align-items: center; justify-content: space-between; gap: .5rem; min-height: 2rem; margin: 0; padding: 0; border: 0 }
 .days { color: var(--gold-text); font-size: .87rem; font-weight: 600 }
-.take-out { max-width: 100%; height: auto; min-height: 2.25rem; padding-block: .3rem; overflow-wrap: anywhere; white-space: normal }
+.take-out { max-width: 100%; overflow-wrap: anywhere; white-space: normal }
 
 /* On a phone, a long reason goes below the name, and doesn't squeeze it. */
 .ruled-out li { flex-wrap: wrap; row-gap: 0; overflow-wrap: anywhere }
