@@ -50,6 +50,7 @@ There are none.
 - Once a shoot's day has passed, its casting can only be copied or deleted. Its actors keep their offers as a record.
 - Actors are mailed when they get an offer, when it's withdrawn and when the shoot is confirmed. The director is mailed when someone says no, and when everyone has accepted.
 - When a shoot stops being confirmed, each actor who still holds a part in it is mailed once. That names no other actor, no other part and no cause. If it's held up, it's dropped once the shoot is confirmed again or their own offer has ended or moved.
+- A held-up withdrawal is dropped if its actor has been offered any part in that casting for that day again. If they give that one up, they've given up the day themselves (rule 18).
 - One person's mails never overtake each other. So one that the relay keeps putting off holds up their later ones, until it's given up after three days.
 - Mail that's held up is dropped if it's no longer true, such as news of an offer that has since been withdrawn. News that someone said no or left the roster is always sent, even if they've been replaced.
 - An actor who is disabled, or made a director or an admin, leaves the roster. That withdraws their waiting and accepted offers for today or later, and leaves those parts open with nobody penciled in. Each casting's director is mailed that they've left.

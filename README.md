@@ -48,7 +48,7 @@ Open http://127.0.0.1:8081. Whoever joins is an actor, and the admin makes direc
 - It reports that other picks are needed just when the picks make no family and others would, with the same offers and chosen day.
 - The search for a day's family always ends. How soon isn't proved.
 - Given each part's own range of ages, the gaps narrow it to just the youngest and the oldest that fit. That the board starts from the right ranges is only tested.
-- The board's words aren't proved: neither its advice on what to do next, nor its reasons for ruling someone out.
+- The board's words aren't proved: neither its advice on what to do next, nor its warnings on picks, nor its reasons for ruling someone out.
 
 **Proved of what actors can see** (src/privacy.stet and src/main.stet)
 - What an actor's screens are sent depends only on their own name, profile, headshot, free days and offers, on those offers' directors' names, and on whether a shoot that they've accepted is confirmed. So it doesn't depend on who else was penciled in, offered the part or asked about a move, or on what anyone else replied.
@@ -85,7 +85,7 @@ Open http://127.0.0.1:8081. Whoever joins is an actor, and the admin makes direc
 - That once mail has got through, each actor has been told that they hold just the day that they do, apart from one that they gave up themselves. Runs of moves, offers, withdrawals and disablings are drawn at random, with the relay down, slow or refusing.
 - That an actor's mail doesn't depend on another's reply to a question. After a move, they can tell that the shoot is no longer confirmed, but not who isn't coming or why.
 - That one person's mails arrive in order, whether the relay is slow, down or refusing them.
-- That a long link as a location can all be read at 360 px, and that no signed-in screen is wider than that, with a very long word in every text. Those tests run in Chromium (src/phones.tests).
+- That a long link as a location can all be read at 360 px, and that the actor's and the director's main screens are no wider than that with very long words in their texts and names. Those tests run in Chromium (src/phones.tests).
 - Everything that the page shows, the rest of the mail, who can fetch a headshot, races, lost replies and crashes.
 
 A board for 4,000 actors who suit every part and are free on all of 62 days takes about 0.4 s, and the time goes with the roster's size. It's slower when few actors can play each age, since the parts then compete for them. Of some 20,000 briefs for twins and the like on random rosters, the slowest took just over a second. With triplets, on a roster that was made up to defeat the search, it has taken 20 s. A request is stopped at 30 s, and while "Fill the rest" is searching, everyone else's changes wait. test/large_roster.py runs easy and hard briefs. Each look at a move's candidates costs about one such board.

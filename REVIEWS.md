@@ -1,5 +1,7 @@
 # Reviews
 
+Bugs 1 to 3 of the first review and 1 and 2 of the second have since been fixed. The other four are open, and the owner has kept the eleven points as built.
+
 ## 2027-01-09, at b78b58f
 
 **Tried on the built server:** strangers, actors and other directors calling a casting's exports, invitations across ranks, odd picks, control characters in a title, 2,000 racing yeses and noes, a restart, 4,000 actors, and some 5,600 briefs on random and contrived rosters. **In scenes, some in Chromium:** midnight with tabs open, a relay that's down, a wrong clock, two people editing one brief, restored drafts, double clicks, changes under an open dialog, Arabic text and digits, repeated 3 MB headshots, phone widths and random clicking.
