@@ -1,8 +1,9 @@
 import calls { Seen }
 import test_tabs { BrowserTab, css }
 import server/scenarios { becomes_true, wait }
-import ./answering { reply }
-import ./castings { mother, son }
+import ../share/profile { Profile }
+import ./answering { reply, set_profile }
+import ./castings { ages, mother, son }
 import ./free_days { march }
 import ./main { play }
 import ./offering { line_up, offered, statuses, withdraw_all }
@@ -233,6 +234,37 @@ test "with no offers out, the director is told that another pick would keep the 
     take_the_ninth_off(agency, "Mona")
     expect standing(agency.open_board())
       == "These picks don't complete the family on Tue 9 Mar, but others do. Change a pick, or choose another day."
+  })
+}
+
+test "when the only actor who suits a part pulls out, the board says that nobody can take it" {
+  play(() => {
+    agency = shoot_on_the_ninth()
+    reply(agency, "Omar", :pull_out)
+    tab = agency.open_board()
+    expect tab.texts(css(".seat .badge")) == ["Accepted", "Accepted", "Nobody who suits it is free"]
+    expect tab.texts(css("p.empty")) == ["Nobody can take this part and still complete the family."]
+    expect tab.texts(css(".ruled-out li > *")) == ["Omar", "Turned it down for Tue 9 Mar"]
+    expect agency.dina.send(Server.picking.fill_the_rest(agency.id)) fails e
+      and e.message == "Nobody who is free can complete this family."
+  })
+}
+
+test "if an actor's ages change after the review, nothing is sent and the board shows the clash" {
+  play(() => {
+    agency = shoot_on_the_ninth()
+    withdraw_all(agency)
+    reviewed = agency.board().proposal else never
+    set_profile(agency, "Mona", Profile { gender: :woman, ages: ages(48, 50) })
+    expect agency.dina.send(Server.offering.send(agency.id, Seen.of(reviewed))) fails e
+      and e.message == "Nothing was sent, because these actors' ages no longer fit the gaps."
+
+    tab = agency.open_board()
+    expect tab.texts(css(".seat .badge"))
+      == ["No playing age fits the gaps", "No playing age fits the gaps", "Penciled in"]
+    expect standing(tab)
+      == "No family can be made as things stand. Change a pick, or widen the brief."
+    expect agency.candidates(mother) == ["Nadia"]
   })
 }
 

@@ -9,6 +9,7 @@ import ./board { withdraw_part }
 import ./castings { director, grandmother, mother, son }
 import ./free_days { march }
 import ./main { disable_as_before, play, play_with_old_data }
+import ./offer { Status }
 import ./offering { edit_brief, line_up, rival_of, sent, withdraw_all }
 import ./picking { Agency }
 import ./questions {
@@ -307,6 +308,19 @@ test "nothing moves if a replacement is no longer free, or has an age that the p
   })
 }
 
+test "an actor can't pull out of an offer that has moved, from a screen that's behind" {
+  play(() => {
+    agency = shoot_on_the_ninth()
+    all_say_yes(agency, 8)
+    pulling_out = Server.answering.answer(Seen.of(latest_offer(agency, "Mona").details), :pull_out)
+    move_with(agency)
+    expect agency.actor("Mona").send(pulling_out) fails e
+      and e.message == "This shoot has moved, and you have a new offer for it."
+    expect sent(agency).map(it => (it.day, it.status))
+      == List.filled(3, (march(8), Status.accepted))
+  })
+}
+
 test "only the casting's director or an admin can move it" {
   play(() => {
     agency = shoot_on_the_ninth()
@@ -496,6 +510,29 @@ test "a director reviews who is coming and moves the shoot, and the old offers s
       and hers.count(css(".question")) == 0
     expect hers.texts(css(".earlier .badge")) == ["Moved"]
       and hers.is_visible("The shoot is confirmed.")
+  })
+}
+
+test "a yes accepts the new day only for those who had accepted, as the question and the review say"
+    with test_tabs {
+  play(() => {
+    agency = shoot_on_the_ninth(accepted_by: ["Samia", "Mona"])
+    ask_about(agency, 8)
+    (hers, his) =
+      (agency.actor("Mona").open_tab("/offers"), agency.actor("Omar").open_tab("/offers"))
+    expect hers.has_text(
+      css(".question"),
+      "Yes marks that day free, and accepts the part for it if the shoot moves.",
+    )
+    expect his.has_text(css(".question"), "Yes marks that day free.")
+    expect not his.has_text(css(".question"), "accept")
+
+    for name in trio { say(agency, name, :yes) }
+    tab = open_move_screen(agency)
+    tab.click("Review the move")
+    expect tab.texts(css("dialog li div > bdi")) == trio
+    expect tab.texts(css("dialog li .badge"))
+      == ["Stays accepted", "Stays accepted", "Coming, yet to accept"]
   })
 }
 

@@ -498,6 +498,42 @@ test "if a shoot moves twice while mail is held up, the cast hear of each day th
   })
 }
 
+fn news_of_a_move(name: Str, from: Str, to: Str, ending: Str) -> List<Text> {
+  text = "First iftar has moved from {from} to {to}. Your part, playing age and fee are the same, and the old day is no longer held. Check the place and the call time on your new offer. {ending}"
+  mail_for(name, "Your shoot has moved", text)
+}
+
+test "if a shoot moves and moves back while mail is held up, the cast hear only of the second move" {
+  play(() => {
+    (agency, since) = moved_to_the_eighth_unheard()
+    all_say_yes(agency, 9)
+    move_with(agency)
+    bring_the_relay_back()
+    ending = "The shoot is confirmed for the new day."
+    expect whole_mail_to("mona", since)
+      == [news_of_a_move("mona", "Mon 8 Mar 2027", "Tue 9 Mar 2027", ending)]
+  })
+}
+
+test "if an actor pulls out before news of a move gets through, only the rest hear of the new day" {
+  play(() => {
+    (agency, since) = moved_to_the_eighth_unheard()
+    reply(agency, "Mona", :pull_out)
+    bring_the_relay_back()
+    expect whole_mail_to("mona", since) == [day_let_go("mona", "Tue 9 Mar 2027")]
+
+    ending = "You've accepted the new day, but the shoot isn't confirmed yet."
+    expect whole_mail_to("samia", since) == [
+      news_of_a_move("samia", "Tue 9 Mar 2027", "Mon 8 Mar 2027", ending),
+      mail_for(
+        "samia",
+        "Your shoot is no longer confirmed",
+        "First iftar is no longer confirmed for Mon 8 Mar 2027. Your own offer stands, and still holds that day.",
+      ),
+    ]
+  })
+}
+
 test "an actor who has been offered her old day again isn't told that it's no longer held" {
   play(() => {
     (agency, since) = moved_to_the_eighth_unheard()

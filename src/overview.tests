@@ -1,4 +1,5 @@
 import test_tabs { css }
+import time
 import server/scenarios { wait }
 import ./account { joined, signed_in }
 import ./answering { reply }
@@ -7,7 +8,7 @@ import ./main { play }
 import ./moving { move_with }
 import ./offering { offered, withdraw_all }
 import ./picking { Agency }
-import ./questions { all_say_yes, call_off, shoot_on_the_ninth }
+import ./questions { all_say_yes, ask_about, call_off, shoot_on_the_ninth }
 
 with scenarios, test_tabs
 
@@ -65,5 +66,21 @@ test "a card names the day that its cast was asked about, until the question is 
 
     later = agency.dina.open_tab("/castings")
     expect later.is_visible("First iftar") and not later.screen().contains("Asked about")
+  })
+}
+
+test "a card stops naming the day that was asked about at that day's midnight in Cairo" {
+  play(() => {
+    agency = shoot_on_the_ninth()
+    ask_about(agency, 8)
+    midnight = time.parse("2027-03-08T22:00:00Z") else never
+    card = css(".casting :is(time, .badge, .status)")
+    wait(midnight - 1h - Clock.now())
+    tab = agency.dina.open_tab("/castings")
+    expect tab.texts(card) == ["Tue 9 Mar 2027", "Confirmed", "Asked about Mon 8 Mar"]
+    tab.close()
+
+    wait(midnight + 1m - Clock.now())
+    expect agency.dina.open_tab("/castings").texts(card) == ["Tue 9 Mar 2027", "Confirmed"]
   })
 }

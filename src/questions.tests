@@ -357,6 +357,20 @@ test "a yes is refused from someone who holds another part that day" {
   })
 }
 
+test "an actor who says yes and is then offered another part that day is told so" with test_tabs {
+  play(() => {
+    agency = shoot_on_the_ninth()
+    ask_about(agency, 8)
+    his = agency.actor("Omar").open_tab("/offers")
+    expect his.texts(css(".question [role=status]")) == ["You haven't answered yet."]
+    his.click("Yes, I can")
+    tarek_offers_omar(agency, 8)
+    wait(5s)
+    expect his.texts(css(".question [role=status]"))
+      == ["You said yes, but now hold another part that day."]
+  })
+}
+
 test "a canceled question leaves the day marked free, and a new one starts with no answers" {
   play(() => {
     agency = shoot_on_the_ninth()
