@@ -1,24 +1,23 @@
 import calls { Edit, Seen }
-import time
 import server/access_test { Customer }
-import server/scenarios { Checkpoint, TestClient, anonymous, checkpoint, wait }
+import server/scenarios { TestClient, anonymous, checkpoint, wait }
 import server/two_worlds
 import ../share/family { Family }
-import ./account { joined, signed_in }
 import ./answering { Answer, latest_offer, reply }
-import ./castings { ages, director, iftar, mother }
-import ./free_days { march }
+import ./board
+import ./castings
+import ./free_days
+import ./main { play }
+import ./moving { Plan, move_with }
 import ./offer { Status }
 import ./offering { Proposal, line_up, offered }
-import ./photos { picture }
+import ./people
 import ./picking { Agency }
 import ./profiles
-import ./roster
-import ./main { play }
-import ./people { id_of, invited }
-import ./board
-import ./moving { Plan, move_with, moved_without_mona }
 import ./questions { Poll, ask_about, say, shoot_on_the_ninth }
+import ./helpers/mailbox { mail_for, moved_without_mona, whole_mail_to }
+import ./helpers/samples { ages, iftar, march, mother, picture }
+import ./helpers/users { actor, director, id_of, invited, joined, signed_in }
 
 // This fails if a user can see or change what's another's, or use what's only for directors. It
 // finds each export by itself.
@@ -271,9 +270,7 @@ test "after a move, an actor can't tell whether the one who was replaced had ans
 
 // Adds two actors who could take over from Mona.
 pub fn with_understudies(take agency: Agency) -> Agency {
-  for name in ["Nadia", "Salma"] {
-    agency.actors[name] = roster.actor(name, :woman, 40, 44, [9])
-  }
+  for name in ["Nadia", "Salma"] { agency.actors[name] = actor(name, :woman, 40, 44, [9]) }
 
   agency
 }
@@ -289,34 +286,6 @@ fn end_monas_offer(agency: Agency, ending: Status) {
 pub fn offer_the_mother(agency: Agency, name: Str) {
   agency.pick(mother, name)
   agency.dina.send(Server.offering.send(agency.id, Seen.of(agency.board().proposal else never)))
-}
-
-// `two_worlds` doesn't compare mail, so each scene expects the very same mail in both worlds. This
-// gives every mail but the code for joining, and every line but its time, its id and its encoding.
-pub fn whole_mail_to(name: Str, since: Checkpoint) -> List<List<Text>> {
-  wait(30s)
-  sent =
-    since.outgoing_calls("MAIL {name}@example.com").filter(it => not it.contains("Enter that code"))
-  sent.map(mail => {
-    lines = mail.text.lines().map(line => Text(line.trim()))
-    lines.filter(
-      it => not ["Date: ", "Message-ID: ", "Content-"].any(header => it.starts_with(header))
-    )
-  })
-}
-
-pub fn mail_for(name: Str, subject: Str, text: Str) -> List<Text> {
-  [
-    "MAIL {name}@example.com from app@example.com",
-    "From: Lamma <app@example.com>",
-    "To: {name}@example.com",
-    "Subject: {subject}",
-    "MIME-Version: 1.0",
-    "",
-    text,
-    "",
-    "https://app.example/offers",
-  ]
 }
 
 const mothers_offer = "You're offered the part of Mother in First iftar, on Tue 9 Mar 2027. You'd play 42. The fee is EGP 7,500."

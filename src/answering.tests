@@ -2,13 +2,13 @@ import calls { Edit }
 import test_tabs { css }
 import server/scenarios { becomes_true, move_clock, wait }
 import ../share/profile { Profile }
-import ./account { joined }
-import ./castings { ages, mother }
-import ./free_days { Calendar, march }
+import ./free_days { Calendar }
 import ./main { play }
 import ./offering { offered, statuses }
 import ./picking { Agency }
 import ./profiles
+import ./helpers/samples { ages, march, mother }
+import ./helpers/users { joined }
 
 with scenarios
 

@@ -3,13 +3,13 @@ import test_tabs { BrowserTab, css }
 import server/scenarios { becomes_true, wait }
 import ../share/profile { Profile }
 import ./answering { reply, set_profile }
-import ./castings { ages, mother, son }
-import ./free_days { march }
+import ./free_days
 import ./main { play }
 import ./offering { line_up, offered, statuses, withdraw_all }
-import ./picking { Agency }
 import ./overview
+import ./picking { Agency }
 import ./questions { shoot_on_the_ninth }
+import ./helpers/samples { ages, march, mother, son }
 
 with scenarios, test_tabs
 

@@ -1,48 +1,13 @@
 import test_tabs { css }
-import server/scenarios { TestClient }
-import ../share/ages { Age, AgeRange }
-import ../share/brief { Period, Shoot }
-import ../share/family { Family, Gap, Part }
-import ./account { joined, signed_in }
-import ./free_days { march }
+import server/scenarios
+import ../share/brief { Period }
+import ../share/family { Gap }
 import ./main { play }
-import ./people { invited }
 import ./overview
+import ./helpers/samples { ages, grandmother, iftar, march, son }
+import ./helpers/users { director, joined, signed_in }
 
 with scenarios
-
-pub fn ages(low: Age, high: Age) -> AgeRange { AgeRange { low, high } }
-
-// The parts' ids aren't their positions, so that mixing the two up would show.
-pub const grandmother = 30
-pub const mother = 10
-pub const son = 20
-
-pub fn iftar(title: Str = "First iftar") -> Brief {
-  Brief {
-    shoot: Shoot { title, client: "Nile Ghee", location: "Studio Misr" },
-    period: Period { first: march(6), last: march(12) },
-    family: Family {
-      parts: [
-        Part {
-          id: grandmother,
-          name: "Grandmother",
-          gender: :woman,
-          ages: ages(60, 85),
-          fee: 9_000,
-        },
-        Part { id: mother, name: "Mother", gender: :woman, ages: ages(38, 60), fee: 7_500 },
-        Part { id: son, name: "Son", gender: :man, ages: ages(18, 30) },
-      ],
-      gaps: [
-        Gap { id: 1, older: grandmother, younger: mother, least: 20, most: 25 },
-        Gap { id: 2, older: mother, younger: son, least: 22, most: 28 },
-      ],
-    },
-  }
-}
-
-pub fn director(name: Str) -> TestClient { invited(name, :director).0 }
 
 test "a director runs their own castings, and an admin runs everyone's" {
   play(() => {

@@ -3,23 +3,22 @@
 import calls { Seen }
 import random { Rng }
 import test_tabs { css }
-import time
 import server/scenarios { TestClient }
 import ../share/brief { Brief, Period, Shoot }
 import ../share/family { Gap }
 import ../share/profile { Gender, Profile }
-import ./account { signed_in }
 import ./answering { Answer }
-import ./castings { ages, director }
-import ./free_days { march }
+import ./castings
+import ./free_days
 import ./main { play }
-import ./offer { Status }
-import ./picking { Agency }
-import ./roster
-import ./people
-import ./offering { Proposal }
 import ./moving { Pick }
+import ./offer { Status }
+import ./offering { Proposal }
+import ./people
+import ./picking { Agency }
 import ./questions { call_off }
+import ./helpers/samples { ages, march }
+import ./helpers/users { director, signed_in }
 
 with scenarios
 
@@ -195,7 +194,7 @@ fn Trial.new(seed: u64) -> Trial {
       if rng.below(6) > 0 { free_days.push(day) }
     }
 
-    actors["a{actor}"] = roster.actor(
+    actors["a{actor}"] = users.actor(
       "a{actor}",
       profile.gender,
       low,

@@ -1,12 +1,10 @@
 import test_tabs { css }
 import server/scenarios { move_clock, wait }
-import ./account { joined }
 import ./main { play }
+import ./helpers/samples { march }
+import ./helpers/users { joined }
 
 with scenarios
-
-// A scene starts on Monday 1 March 2027.
-pub fn march(day: time.Day) -> Date { Date { year: 2027, month: 3, day } }
 
 test "an actor marks days one at a time, or a month at once" with test_tabs {
   play(() => {

@@ -2,10 +2,9 @@
 import random
 import tasks
 import ../share/brief { Brief, Period, Shoot }
-import ../share/family { Gap, Part }
+import ../share/family { Gap }
 import ../share/profile { Gender, Profile }
-import ./castings { ages }
-import ./free_days { march }
+import ./helpers/samples { ages, march }
 
 fn casting_of(family: Family, period: Period) -> Casting {
   Casting { brief: Brief { shoot: Shoot { title: "Suhoor" }, period, family } }

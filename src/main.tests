@@ -1,8 +1,8 @@
 // Scenes run the real main on a simulated network, disk and clock.
 import server/members
 import server/scenarios
-import ./account { joined }  // so that stet eval has it
 import ./roles { Role }
+import ./helpers/users { joined }  // so that stet eval has it
 
 fn scene_settings() -> List<Text> {
   [

@@ -2,20 +2,21 @@ import tasks
 import test_tabs { css }
 import server/scenarios { checkpoint, kill, set_peer, start, wait }
 import ../share/family { Family }
-import ./access { mail_for, offer_the_mother, whole_mail_to }
-import ./account { signed_in }
+import ./access { offer_the_mother }
 import ./answering { latest_offer, reply }
 import ./board { withdraw_part }
-import ./castings { director, grandmother, mother, son }
-import ./free_days { march }
+import ./free_days
 import ./main { disable_as_before, play, play_with_old_data }
 import ./offer { Status }
 import ./offering { edit_brief, line_up, rival_of, sent, withdraw_all }
 import ./picking { Agency }
 import ./questions {
-  all_say_yes, ask_about, mailed, open_move_screen, outlook_of, say, shoot_on_the_ninth, standings,
+  all_say_yes, ask_about, open_move_screen, outlook_of, say, shoot_on_the_ninth, standings,
   tarek_offers_omar, trio,
 }
+import ./helpers/mailbox { mail_for, mail_to, mailed, moved_without_mona, whole_mail_to }
+import ./helpers/samples { grandmother, march, mother, son }
+import ./helpers/users { director, signed_in }
 
 with scenarios
 
@@ -103,22 +104,6 @@ pub fn mona_says_no() -> Agency {
   agency
 }
 
-// What Samia and Omar are then mailed, if the shoot moves.
-pub fn moved_without_mona(name: Str) -> List<List<Text>> {
-  [
-    mail_for(
-      name,
-      "Your shoot has moved",
-      "First iftar has moved from Tue 9 Mar 2027 to Wed 10 Mar 2027. Your part, playing age and fee are the same, and the old day is no longer held. Check the place and the call time on your new offer. You've accepted the new day, but the shoot isn't confirmed yet.",
-    ),
-    mail_for(
-      name,
-      "Your shoot is no longer confirmed",
-      "First iftar is no longer confirmed for Wed 10 Mar 2027. Your own offer stands, and still holds that day.",
-    ),
-  ]
-}
-
 test "someone who says no is replaced, and isn't a candidate for that part on that day again" {
   play(() => {
     (agency, since) = (mona_says_no(), checkpoint())
@@ -169,7 +154,7 @@ test "an offer that was waiting still waits, and someone who hasn't answered can
     expect offers_of(agency, "Mona") == ["9 42 withdrawn", "8 42 waiting"]
     expect mailed("Mona", since) == ["An offer has been withdrawn", "You have an offer"]
     for name in ["Samia", "Omar"] { expect mailed(name, since) == ["Your shoot has moved"] }
-    expect notices.mail_to("omar", since)
+    expect mail_to("omar", since)
       .ends_with("Your offer is waiting for your answer, so the shoot isn't confirmed yet.")
   })
 }

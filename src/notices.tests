@@ -1,30 +1,23 @@
 import calls { Seen }
 import random
 import server/scenarios {
-  Checkpoint, PeerResponse, checkpoint, close, last_as_reply, listen_at, set_peer, start, wait,
-  write,
+  Checkpoint, PeerResponse, checkpoint, close, listen_at, set_peer, start, wait, write,
 }
 import ../share/family { Part }
-import ./access { mail_for, offer_the_mother, whole_mail_to, with_understudies }
-import ./account { signed_in }
+import ./access { offer_the_mother, with_understudies }
 import ./answering { latest_offer, reply }
-import ./free_days { march }
+import ./free_days
 import ./main { play }
 import ./moving { move_with, preview_of }
 import ./offering { SentOffer, edit_brief, line_up, offered, sent, statuses, withdraw_all }
-import ./people { id_of }
+import ./people
 import ./picking { Agency }
 import ./questions { all_say_yes, ask_about, call_off, say, shoot_on_the_ninth }
+import ./helpers/mailbox { mail_for, mail_to, no_longer_confirmed, subjects_for, whole_mail_to }
+import ./helpers/samples { march }
+import ./helpers/users { id_of, signed_in }
 
 with scenarios
-
-// The first line of the one mail that someone has been sent, or "" if there's been none.
-pub fn mail_to(name: Str, since: Checkpoint) -> Text {
-  wait(30s)
-  sent = since.outgoing_calls("MAIL {name}@example.com")
-  expect sent.size <= 1
-  if sent.is_empty() { "" } else { copy last_as_reply(sent).body.lines()[0] }
-}
 
 test "actors are mailed their own offers, and nothing while they're only penciled in" {
   play(() => {
@@ -83,12 +76,6 @@ test "a director who has become an actor isn't told who declined" {
 }
 
 // ## A shoot that's no longer confirmed
-
-pub const no_longer_confirmed = "First iftar is no longer confirmed for Tue 9 Mar 2027. Your own offer stands, and still holds that day."
-
-pub fn subjects_for(name: Str, since: Checkpoint) -> List<Text> {
-  since.outgoing_calls("MAIL {name}@example.com").map(mail => mail.header("Subject"))
-}
 
 // Samia, Mona and Omar have accepted, and have had their mail. Nadia could take over from Mona.
 pub fn all_accepted() -> Agency {

@@ -3,11 +3,13 @@ import tasks
 import server/scenarios { kill, start, wait }
 import ../share/brief { Brief }
 import ./answering { latest_offer, reply }
-import ./castings { director, grandmother, iftar, mother, son }
-import ./free_days { march }
+import ./castings
+import ./free_days
 import ./main { disable_as_before, play, play_with_old_data }
 import ./picking { Agency }
 import ./roster
+import ./helpers/samples { grandmother, iftar, march, mother, son }
+import ./helpers/users { director }
 
 with scenarios
 

@@ -1,14 +1,14 @@
 import test_tabs { css }
-import time
 import server/scenarios { wait }
-import ./account { joined, signed_in }
 import ./answering { reply }
-import ./castings { director, iftar, son }
+import ./castings
 import ./main { play }
 import ./moving { move_with }
 import ./offering { offered, withdraw_all }
 import ./picking { Agency }
 import ./questions { all_say_yes, ask_about, call_off, shoot_on_the_ninth }
+import ./helpers/samples { iftar, son }
+import ./helpers/users { director, joined, signed_in }
 
 with scenarios, test_tabs
 

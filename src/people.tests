@@ -1,34 +1,18 @@
 import calls { Seen }
 import tasks
-import test_tabs { css, open_tab }
+import test_tabs { css }
 import time
-import server/scenarios { TestClient, anonymous, checkpoint, wait }
+import server/scenarios { anonymous, checkpoint, wait }
 import ./access { offer_the_mother, with_understudies }
-import ./account { mailed_code, signed_in }
 import ./answering { latest_offer, reply }
-import ./castings { director, mother }
-import ./free_days { march }
 import ./main { disable_as_before, play, play_with_old_data }
-import ./notices { all_accepted, mail_to, no_longer_confirmed, subjects_for }
+import ./notices { all_accepted }
 import ./offering { edit_brief, line_up, offered, rival_of, statuses, withdraw_all }
-import ./people
 import ./picking { Agency }
 import ./reset
-import ./roles { Role }
-
-// Returns someone whom the admin has invited, and their account's id.
-pub fn invited(name: Str, role: Role = :actor) -> (TestClient, Text) {
-  (admin, since) = (signed_in("admin"), checkpoint())
-  admin.send(Server.people.invite(name, "{name.lower_ascii()}@example.com", role))
-  anonymous().send(Server.reset.set_password(mailed_code(name, since), "a-password"))
-  (signed_in(name), id_of(admin, name))
-}
-
-pub fn id_of(staff: TestClient, name: Str) -> Text {
-  everyone = staff.send(Server.people.list())
-  copy (everyone.first_where(it => it.email == "{name.lower_ascii()}@example.com")
-    else panic("not listed")).id
-}
+import ./helpers/mailbox { mail_to, no_longer_confirmed, subjects_for }
+import ./helpers/samples { march, mother }
+import ./helpers/users { director, disable, id_of, invited, mailed_code, signed_in }
 
 test "an admin invites someone as a director, demotes them, and disables them"
     with scenarios, test_tabs {
@@ -75,10 +59,6 @@ test "an admin can disable another, even the first, but not themselves" with sce
 // ## Leaving the roster
 
 const monas_withdrawal = "The offer of Mother in First iftar, on Tue 9 Mar 2027, has been withdrawn. It no longer holds that day."
-
-fn disable(staff: TestClient, name: Str) {
-  staff.send(Server.people.set_disabled(id_of(staff, name), true))
-}
 
 test "a disabled actor's part is open again, and enabling her brings no offer back" with scenarios {
   play(() => {

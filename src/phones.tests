@@ -4,16 +4,15 @@ import test_tabs { BrowserTab, css }
 import server/scenarios { TestClient }
 import ../share/brief { Shoot }
 import ../share/profile { Gender, Profile }
-import ./account { signed_in }
 import ./answering { set_profile }
 import ./board { seat_of, withdraw_part }
-import ./castings { ages, director, iftar, mother }
-import ./free_days { march }
+import ./castings
 import ./main { play }
 import ./offering { edit_brief }
 import ./picking { Agency }
 import ./questions { ask_about, say, shoot_on_the_ninth }
-import ./roster { actor }
+import ./helpers/samples { ages, iftar, march, mother }
+import ./helpers/users { actor, director, signed_in }
 
 with scenarios, test_tabs
 

@@ -1,21 +1,11 @@
-import codec
 import test_tabs { css }
-import server/scenarios { TestClient, anonymous }
-import ./account { joined }
+import server/scenarios { anonymous }
 import ./main { play }
 import ./picking { Agency }
+import ./helpers/samples { picture }
+import ./helpers/users { joined }
 
 with scenarios
-
-// It has one pixel.
-pub fn picture() -> calls.Upload<3_000_000> {
-  png = "iVBORw0KGgoAAAANSUhEUgAAAAEAAAABCAYAAAAfFcSJAAAADUlEQVR42mNk+M9QDwADhgGAWjR9awAAAABJRU5ErkJggg=="
-  calls.Upload {
-    client_file_name: "me.png",
-    client_content_type: "image/png",
-    bytes: codec.from_base64(png) else never,
-  }
-}
 
 test "an actor adds a headshot, which the director sees, and removes it" with test_tabs {
   play(() => {

@@ -3,10 +3,12 @@ import server/scenarios { TestClient, wait }
 import ../share/profile { Profile }
 import ./answering { set_profile }
 import ./board { Board }
-import ./castings { ages, director, grandmother, iftar, mother, son }
-import ./free_days { march }
+import ./castings
+import ./free_days
 import ./main { play }
-import ./roster { actor }
+import ./roster
+import ./helpers/samples { ages, grandmother, iftar, march, mother, son }
+import ./helpers/users { actor, director }
 
 with scenarios
 

@@ -1,9 +1,8 @@
 import test_tabs { css }
 import server/scenarios
 import ../share/ages { AgeRange }
-import ./account { joined, signed_in }
 import ./main { play }
-import ./roster
+import ./helpers/users { actor, joined, signed_in }
 
 with scenarios
 
@@ -30,7 +29,7 @@ test "an actor fills in their profile, and is told what's wrong with it" with te
 
 test "a profile that isn't saved yet is still there after a look at the calendar" with test_tabs {
   play(() => {
-    tab = roster.actor("Mona", :woman, 35, 45, []).open_tab("/profile")
+    tab = actor("Mona", :woman, 35, 45, []).open_tab("/profile")
     tab.type("About you", "Sings and rides")
     tab.click("Free days")
     tab.click("Profile")

@@ -1,23 +1,20 @@
-import calls { Seen }
 import tasks
 import test_tabs { BrowserTab, css }
-import server/scenarios {
-  Checkpoint, TestClient, checkpoint, kill, move_clock, set_peer, start, wait,
-}
+import server/scenarios { TestClient, checkpoint, kill, move_clock, set_peer, start, wait }
 import ../share/family { Family, Part }
 import ../share/profile { Profile }
-import ./access { mail_for, offer_the_mother, whole_mail_to }
-import ./account { signed_in }
+import ./access { offer_the_mother }
 import ./answering { MyQuestion, latest_offer, reply, set_profile }
-import ./castings { ages, director, iftar, mother, son }
-import ./free_days { march }
+import ./castings
+import ./free_days
 import ./main { disable_as_before, play, play_with_old_data }
 import ./moving { preview_of }
-import ./notices { subjects_for }
 import ./offering { Proposal, edit_brief, line_up, statuses, withdraw_all }
-import ./picking { Agency }
-import ./roster { actor }
 import ./people
+import ./picking { Agency }
+import ./helpers/mailbox { mail_for, mailed, whole_mail_to }
+import ./helpers/samples { ages, iftar, march, mother, son }
+import ./helpers/users { actor, director, signed_in }
 
 with scenarios
 
@@ -120,13 +117,6 @@ pub fn ask_about(agency: Agency, day: time.Day) {
 pub fn call_off(agency: Agency) {
   day = outlook_of(agency).poll?.day else panic("no question is open")
   agency.dina.send(Server.questions.cancel(agency.id, Seen.of(day)))
-}
-
-// The subjects of someone's mail, once the relay is up and has had time for it.
-pub fn mailed(name: Str, since: Checkpoint) -> List<Text> {
-  set_peer("smtp", :ok, optional: true)
-  wait(15m)
-  subjects_for(name.lower_ascii(), since)
 }
 
 test "the cast is asked and then told that it's off, and their offers stay as they were"

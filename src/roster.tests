@@ -2,31 +2,15 @@ import calls { Edit }
 import test_tabs { css }
 import server/scenarios { Checkpoint, TestClient, anonymous, checkpoint, wait }
 import ../share/profile { Profile }
-import ./account { joined, mailed_code, signed_in }
-import ./castings { ages, director }
-import ./free_days { march }
 import ./main { play }
-import ./people { id_of, invited }
+import ./people
 import ./profiles
 import ./reset
 import ./roles { Role }
+import ./helpers/samples { ages }
+import ./helpers/users { actor, director, id_of, invited, joined, mailed_code, signed_in }
 
 with scenarios
-
-// Someone who has joined, filled in a profile, and marked these days of March.
-pub fn actor(name: Str, gender: Gender, low: Age, high: Age, days: [time.Day]) -> TestClient {
-  client = joined(name)
-  profile = Profile {
-    gender,
-    ages: ages(low, high),
-    phone: "0100 555 01{low}",
-    about: "{name} sings.",
-  }
-
-  _ = client.send(Server.profiles.save(Edit.of(none, some(profile))))
-  client.send(Server.free_days.set(days.map(march), true))
-  client
-}
 
 test "the roster has each actor's ages and the free days that are still to come" with test_tabs {
   play(() => {

@@ -1,9 +1,8 @@
 // These tests break each rule in `State.rules` on purpose. The mutations never do, so nothing else
 // would notice if a rule were weakened or removed.
 import ../share/profile { Gender }
-import ./castings { ages, iftar }
-import ./free_days { march }
 import ./offer { Question, Reply, Status, Terms }
+import ./helpers/samples { ages, iftar, march }
 
 const shoot_day = Date { year: 2027, month: 3, day: 8 }
 const woman = Profile { gender: :woman, ages: ages(30, 45) }
