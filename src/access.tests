@@ -3,21 +3,25 @@ import server/access_test { Customer }
 import server/scenarios { TestClient, anonymous, checkpoint, wait }
 import server/two_worlds
 import ../share/family { Family }
-import ./answering { Answer, latest_offer, reply }
+import ./answering { Answer }
 import ./board
 import ./castings
 import ./free_days
 import ./main { play }
-import ./moving { Plan, move_with }
+import ./moving { Plan }
 import ./offer { Status }
-import ./offering { Proposal, line_up, offered }
+import ./offering { Proposal }
 import ./people
-import ./picking { Agency }
+import ./picking
 import ./profiles
-import ./questions { Poll, ask_about, say, shoot_on_the_ninth }
+import ./questions { Poll }
+import ./helpers/agency {
+  Agency, ask_about, latest_offer, line_up, move_with, offer_the_mother, reply, say,
+}
 import ./helpers/mailbox { mail_for, moved_without_mona, whole_mail_to }
 import ./helpers/samples { ages, iftar, march, mother, picture }
-import ./helpers/users { actor, director, id_of, invited, joined, signed_in }
+import ./helpers/scenes { nothing_picked, offered, shoot_on_the_ninth, with_understudies }
+import ./helpers/users { director, id_of, invited, joined, signed_in }
 
 // This fails if a user can see or change what's another's, or use what's only for directors. It
 // finds each export by itself.
@@ -106,7 +110,7 @@ fn offer_a_part(clerk: TestClient, user: TestClient, name: Str) {
 // "each route keeps users apart" can't try this, since its set-up goes on to use the offers.
 test "a director can't send another's offers" with scenarios {
   play(() => {
-    agency = Agency()
+    agency = nothing_picked()
     sending = Server.offering.send(agency.id, Seen.of(line_up(agency)))
     expect director("Tarek").send(sending) fails e and e.kind is :not_found
   })
@@ -115,7 +119,7 @@ test "a director can't send another's offers" with scenarios {
 test "a director can tell that an actor's day is taken, but not by which casting" with scenarios {
   set_time_limit(5m)
   two_worlds.run(play, worlds => {
-    (agency, tarek) = (Agency(), director("Tarek"))
+    (agency, tarek) = (nothing_picked(), director("Tarek"))
     suhoor = Agency { ..agency, id: agency.dina.send(Server.castings.create(iftar("Suhoor"))) }
     _ = line_up(Agency { ..agency, dina: tarek, id: tarek.send(Server.castings.create(iftar())) })
     sendings = [agency, suhoor].map(it => Server.offering.send(it.id, Seen.of(line_up(it))))
@@ -133,7 +137,7 @@ test "a director can tell that an actor's day is taken, but not by which casting
 test "an actor can't tell that she was penciled in, or that anyone else was" with scenarios {
   set_time_limit(5m)
   two_worlds.run(play, worlds => {
-    agency = Agency()
+    agency = nothing_picked()
     picking = Server.picking.pick(agency.id, mother, agency.id_of("Laila"))
     since = checkpoint()
     _ = worlds.secretly(
@@ -149,7 +153,7 @@ test "an actor can't tell that she was penciled in, or that anyone else was" wit
 test "an actor can't tell that her part was offered to someone else first" with scenarios {
   set_time_limit(5m)
   two_worlds.run(play, worlds => {
-    agency = Agency()
+    agency = nothing_picked()
     (proposed, laila) = (line_up(agency), agency.id_of("Laila"))
     since = checkpoint()
     _ = worlds.secretly(owner: agency.dina, outsiders: [agency.actor("Mona")], () => {
@@ -268,24 +272,12 @@ test "after a move, an actor can't tell whether the one who was replaced had ans
   })
 }
 
-// Adds two actors who could take over from Mona.
-pub fn with_understudies(take agency: Agency) -> Agency {
-  for name in ["Nadia", "Salma"] { agency.actors[name] = actor(name, :woman, 40, 44, [9]) }
-
-  agency
-}
-
 fn end_monas_offer(agency: Agency, ending: Status) {
   if ending is :declined { return reply(agency, "Mona", :decline) }
   reply(agency, "Mona", :accept)
   if ending is :pulled_out { return reply(agency, "Mona", :pull_out) }
   hers = agency.board().seats[1].offer else never
   agency.dina.send(Server.offering.withdraw(agency.id, Seen.of([hers])))
-}
-
-pub fn offer_the_mother(agency: Agency, name: Str) {
-  agency.pick(mother, name)
-  agency.dina.send(Server.offering.send(agency.id, Seen.of(agency.board().proposal else never)))
 }
 
 const mothers_offer = "You're offered the part of Mother in First iftar, on Tue 9 Mar 2027. You'd play 42. The fee is EGP 7,500."

@@ -1,26 +1,16 @@
-import calls { Edit }
 import test_tabs { css }
 import server/scenarios { becomes_true, move_clock, wait }
 import ../share/profile { Profile }
 import ./free_days { Calendar }
 import ./main { play }
-import ./offering { offered, statuses }
-import ./picking { Agency }
+import ./offering
 import ./profiles
+import ./helpers/agency { latest_offer, reply, set_profile, statuses }
 import ./helpers/samples { ages, march, mother }
+import ./helpers/scenes { offered }
 import ./helpers/users { joined }
 
 with scenarios
-
-pub fn latest_offer(agency: Agency, name: Str) -> MyOffer {
-  agency.actor(name).send(Server.answering.mine()).max_by(it => it.details.number)
-    else panic("no offer")
-}
-
-pub fn reply(agency: Agency, name: Str, choice: Answer) {
-  agency.actor(name)
-    .send(Server.answering.answer(Seen.of(latest_offer(agency, name).details), choice))
-}
 
 test "a family is confirmed once everyone has accepted, and until someone pulls out" {
   play(() => {
@@ -81,11 +71,6 @@ test "an offer is answered once, by its own actor, and not after its day" {
     expect reply(agency, "Omar", :accept) fails e
       and e.message == "That was for Tue 9 Mar, which has passed."
   })
-}
-
-pub fn set_profile(agency: Agency, name: Str, profile: Profile) {
-  client = agency.actor(name)
-  _ = client.send(Server.profiles.save(Edit.of(client.send(Server.profiles.mine()), some(profile))))
 }
 
 test "an actor can't take back the day or the age of a part that they hold, until they decline" {

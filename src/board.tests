@@ -2,24 +2,23 @@ import calls { Seen }
 import test_tabs { BrowserTab, css }
 import server/scenarios { becomes_true, wait }
 import ../share/profile { Profile }
-import ./answering { reply, set_profile }
 import ./free_days
 import ./main { play }
-import ./offering { line_up, offered, statuses, withdraw_all }
 import ./overview
-import ./picking { Agency }
-import ./questions { shoot_on_the_ninth }
+import ./picking
+import ./helpers/agency {
+  Agency, line_up, reply, seat_of, set_profile, statuses, withdraw_all, withdraw_part,
+}
 import ./helpers/samples { ages, march, mother, son }
+import ./helpers/scenes { nothing_picked, offered, shoot_on_the_ninth }
 
 with scenarios, test_tabs
-
-pub fn seat_of(part: Str) -> Text { css("[role=tab] strong", text: part) }
 
 fn possible_days(tab: BrowserTab) -> List<Text> { tab.texts(css(".day.is-possible")) }
 
 test "the board follows each pick with its candidates, days and ages" {
   play(() => {
-    tab = Agency().open_board()
+    tab = nothing_picked().open_board()
     expect tab.texts(css(".seat .who")) == ["2 candidates", "3 candidates", "2 candidates"]
     expect tab.texts(css(".candidate h3")) == ["Samia", "Fatma"]
     expect tab.texts(css(".candidate .ages"))
@@ -55,7 +54,7 @@ fn lost_days(tab: BrowserTab) -> List<Text> { tab.texts(css(".day.is-possible.is
 
 test "a director with only a keyboard sees which days a candidate would cost" {
   play(() => {
-    tab = Agency().open_board()
+    tab = nothing_picked().open_board()
     tab.focus("Pencil in Fatma")
     expect lost_days(tab) == ["8", "9"]
   })
@@ -67,7 +66,7 @@ fn go_to(tab: BrowserTab, uses_pointer: Bool, target: Str) {
 
 test "the calendar previews every candidate's days, for the pointer and the keyboard alike" {
   play(() => {
-    (agency, uses_pointer) = (Agency(), each(true, false))
+    (agency, uses_pointer) = (nothing_picked(), each(true, false))
     tab = agency.open_board()
     for seat in agency.board().seats {
       tab.click(seat_of(seat.part.name))
@@ -86,7 +85,7 @@ test "the calendar previews every candidate's days, for the pointer and the keyb
 
 test "the board shows at once when a pick stops being free" {
   play(() => {
-    agency = Agency()
+    agency = nothing_picked()
     agency.pick(mother, "Hoda")
     tab = agency.open_board()
     agency.actor("Hoda").send(Server.free_days.set([march(10)], false))
@@ -97,7 +96,7 @@ test "the board shows at once when a pick stops being free" {
 
 test "a director deletes a casting" {
   play(() => {
-    agency = Agency()
+    agency = nothing_picked()
     tab = agency.open_board()
     tab.click("Delete")
     tab.click("Delete casting")
@@ -109,7 +108,7 @@ fn standing(tab: BrowserTab) -> Text { tab.texts(css(".cloth > p")).join("") }
 
 test "a director reviews the offers, sends them once on a bad network, and sees the answers" {
   play(() => {
-    agency = Agency()
+    agency = nothing_picked()
     _ = line_up(agency)
     tab = agency.open_board()
     expect standing(tab) == "The ages fit, and everyone is free on Tue 9 Mar."
@@ -143,7 +142,7 @@ test "a director reviews the offers, sends them once on a bad network, and sees 
 
 test "the review says so if an actor stops being free while it's open" {
   play(() => {
-    agency = Agency()
+    agency = nothing_picked()
     _ = line_up(agency)
     tab = agency.open_board()
     tab.click("Review offers")
@@ -178,11 +177,6 @@ test "after a refusal, the director frees a relative's age to let a replacement 
     tab.click("Withdraw them")
     expect statuses(agency) == ["-", "-", "-"]
   })
-}
-
-pub fn withdraw_part(agency: Agency, part_id: Int) {
-  offer = agency.board().seats.first_where(it => it.part.id == part_id)?.offer else never
-  agency.dina.send(Server.offering.withdraw(agency.id, Seen.of([offer])))
 }
 
 fn take_the_ninth_off(agency: Agency, name: Str) {

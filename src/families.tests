@@ -15,8 +15,9 @@ import ./moving { Pick }
 import ./offer { Status }
 import ./offering { Proposal }
 import ./people
-import ./picking { Agency }
-import ./questions { call_off }
+import ./picking
+import ./questions
+import ./helpers/agency { Agency, call_off }
 import ./helpers/samples { ages, march }
 import ./helpers/users { director, signed_in }
 

@@ -2,41 +2,22 @@ import tasks
 import test_tabs { css }
 import server/scenarios { checkpoint, kill, set_peer, start, wait }
 import ../share/family { Family }
-import ./access { offer_the_mother }
-import ./answering { latest_offer, reply }
-import ./board { withdraw_part }
+import ./answering
 import ./free_days
 import ./main { disable_as_before, play, play_with_old_data }
 import ./offer { Status }
-import ./offering { edit_brief, line_up, rival_of, sent, withdraw_all }
-import ./picking { Agency }
-import ./questions {
-  all_say_yes, ask_about, open_move_screen, outlook_of, say, shoot_on_the_ninth, standings,
-  tarek_offers_omar, trio,
+import ./picking
+import ./helpers/agency {
+  Agency, all_say_yes, ask_about, call_off, edit_brief, latest_offer, line_up, move_by, move_with,
+  offer_the_mother, open_move_screen, outlook_of, plan_of, preview_of, reply, say, sent, standings,
+  trio, withdraw_all, withdraw_part,
 }
 import ./helpers/mailbox { mail_for, mail_to, mailed, moved_without_mona, whole_mail_to }
 import ./helpers/samples { grandmother, march, mother, son }
+import ./helpers/scenes { rival_of, shoot_on_the_ninth, tarek_offers_omar }
 import ./helpers/users { director, signed_in }
 
 with scenarios
-
-// Each of the `picks` is a part's id and an actor's name.
-pub fn preview_of(agency: Agency, picks: [(Int, Str)] = [], part_id: Int? = none) -> Preview {
-  chosen = picks.map(((part, name)) => Pick { part_id: part, actor_id: agency.id_of(name) })
-  agency.dina.send(Server.moving.preview(agency.id, chosen, part_id)) else panic("no question")
-}
-
-pub fn plan_of(agency: Agency, picks: [(Int, Str)] = []) -> Plan {
-  preview_of(agency, picks).plan else panic("that isn't a whole family")
-}
-
-fn move_by(agency: Agency, plan: Plan) {
-  agency.dina.send(Server.moving.move(agency.id, Seen.of(plan)))
-}
-
-pub fn move_with(agency: Agency, picks: [(Int, Str)] = []) {
-  move_by(agency, plan_of(agency, picks))
-}
 
 // Each is its day, its playing age and its status, in the order that they were made.
 fn offers_of(agency: Agency, name: Str) -> List<Text> {
@@ -93,7 +74,7 @@ test "a confirmed shoot moves with its whole cast, frees its old day, and can mo
 }
 
 // Dina has asked about the 10th, and only Mona has said no.
-pub fn mona_says_no() -> Agency {
+fn mona_says_no() -> Agency {
   agency = shoot_on_the_ninth()
   ask_about(agency, 10)
   for name in trio {
@@ -133,7 +114,7 @@ test "a no rules its actor out at the move even if she's free, and not if the qu
     agency = mona_says_no()
     agency.actor("Mona").send(Server.free_days.set([march(10)], true))
     expect replacements(agency, mother) == ["Nadia"]
-    questions.call_off(agency)
+    call_off(agency)
     ask_about(agency, 10)
     for name in ["Samia", "Omar"] { say(agency, name, :yes) }
     expect replacements(agency, mother) == ["Mona", "Nadia"]
@@ -223,7 +204,7 @@ test "a move that carries an actor to a day lifts her refusal of it, until she r
 test "a yes to a question that ends without a move lifts no refusal" {
   play(() => {
     agency = asked_back_to_the_ninth()
-    if each(true, false) { questions.call_off(agency) }
+    if each(true, false) { call_off(agency) }
     withdraw_all(agency)
     agency.dina.send(Server.picking.unpick(agency.id, mother))
     agency.dina.send(Server.picking.choose_day(agency.id, march(9)))

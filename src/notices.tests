@@ -4,24 +4,25 @@ import server/scenarios {
   Checkpoint, PeerResponse, checkpoint, close, listen_at, set_peer, start, wait, write,
 }
 import ../share/family { Part }
-import ./access { offer_the_mother, with_understudies }
-import ./answering { latest_offer, reply }
 import ./free_days
 import ./main { play }
-import ./moving { move_with, preview_of }
-import ./offering { SentOffer, edit_brief, line_up, offered, sent, statuses, withdraw_all }
+import ./offering { SentOffer }
 import ./people
-import ./picking { Agency }
-import ./questions { all_say_yes, ask_about, call_off, say, shoot_on_the_ninth }
+import ./picking
+import ./helpers/agency {
+  Agency, all_say_yes, ask_about, call_off, edit_brief, latest_offer, line_up, move_with,
+  offer_again, offer_the_mother, preview_of, reply, say, sent, statuses, withdraw_all,
+}
 import ./helpers/mailbox { mail_for, mail_to, no_longer_confirmed, subjects_for, whole_mail_to }
 import ./helpers/samples { march }
+import ./helpers/scenes { all_accepted, nothing_picked, offered, shoot_on_the_ninth }
 import ./helpers/users { id_of, signed_in }
 
 with scenarios
 
 test "actors are mailed their own offers, and nothing while they're only penciled in" {
   play(() => {
-    agency = Agency()
+    agency = nothing_picked()
     since = checkpoint()
     proposed = line_up(agency)
     expect mail_to("mona", since) == ""
@@ -76,14 +77,6 @@ test "a director who has become an actor isn't told who declined" {
 }
 
 // ## A shoot that's no longer confirmed
-
-// Samia, Mona and Omar have accepted, and have had their mail. Nadia could take over from Mona.
-pub fn all_accepted() -> Agency {
-  agency = with_understudies(offered())
-  for name in ["Samia", "Mona", "Omar"] { reply(agency, name, :accept) }
-  wait(30s)
-  agency
-}
 
 fn add_an_uncle(agency: Agency) {
   edit_brief(agency, it => it.family.parts.push(Part {
@@ -166,10 +159,6 @@ test "a confirmation that's held up is dropped once a part has been added" {
 
 // ## Mail that's held up
 
-fn offer_again(agency: Agency) {
-  agency.dina.send(Server.offering.send(agency.id, Seen.of(agency.board().proposal else never)))
-}
-
 test "an actor who has been offered a part again isn't then told that it's withdrawn" {
   play(() => {
     agency = offered()
@@ -241,7 +230,7 @@ fn make_move(agency: Agency, move: Move) {
 // The fake relay lists a mail as soon as it's given it, so this allows for how long it then takes.
 test "a withdrawal doesn't overtake an offer that the relay is slow to accept" {
   play(() => {
-    agency = Agency()
+    agency = nothing_picked()
     (proposed, since) = (line_up(agency), checkpoint())
     set_peer("smtp", :slow(5s))
     agency.dina.send(Server.offering.send(agency.id, Seen.of(proposed)))
@@ -261,7 +250,7 @@ test "a withdrawal doesn't overtake an offer that the relay is slow to accept" {
 
 test "a confirmation doesn't overtake an offer that was held up by an outage" {
   play(() => {
-    agency = Agency()
+    agency = nothing_picked()
     (proposed, since) = (line_up(agency), checkpoint())
     set_peer("smtp", :down)
     agency.dina.send(Server.offering.send(agency.id, Seen.of(proposed)))

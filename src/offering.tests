@@ -1,48 +1,20 @@
-import calls { Edit }
 import tasks
 import server/scenarios { kill, start, wait }
-import ../share/brief { Brief }
-import ./answering { latest_offer, reply }
+import ./answering
 import ./castings
 import ./free_days
 import ./main { disable_as_before, play, play_with_old_data }
-import ./picking { Agency }
+import ./picking
 import ./roster
-import ./helpers/samples { grandmother, iftar, march, mother, son }
-import ./helpers/users { director }
+import ./helpers/agency { edit_brief, latest_offer, line_up, reply, sent, statuses, withdraw_all }
+import ./helpers/samples { iftar, march, mother, son }
+import ./helpers/scenes { nothing_picked, offered, rival_of }
 
 with scenarios
 
-// Pencils in Samia, Mona and Omar for a day, and returns the offers that would go out.
-pub fn line_up(agency: Agency, day: time.Day = 9) -> Proposal {
-  for (part, name) in [(grandmother, "Samia"), (mother, "Mona"), (son, "Omar")] {
-    agency.pick(part, name)
-  }
-
-  agency.dina.send(Server.picking.choose_day(agency.id, march(day)))
-  agency.board().proposal else panic("that's a family")
-}
-
-// An agency whose offers are out to Samia, Mona and Omar, for the 9th.
-pub fn offered() -> Agency {
-  agency = Agency()
-  agency.dina.send(Server.offering.send(agency.id, Seen.of(line_up(agency))))
-  agency
-}
-
-// The same actors, with another director who is casting the same brief.
-pub fn rival_of(agency: Agency) -> Agency {
-  tarek = director("Tarek")
-  Agency { ..agency, dina: tarek, id: tarek.send(Server.castings.create(iftar("Suhoor"))) }
-}
-
-pub fn statuses(agency: Agency) -> List<Text> {
-  agency.board().seats.map(seat => Text(seat.offer?.status.name else "-"))
-}
-
 test "a family is offered at ages that satisfy all its gaps, and is then fixed" {
   play(() => {
-    agency = Agency()
+    agency = nothing_picked()
     proposed = line_up(agency)
 
     // Samia can be 61 to 66, Mona 40 to 44, and Omar 18 to 22.
@@ -60,7 +32,7 @@ test "a family is offered at ages that satisfy all its gaps, and is then fixed" 
 
 test "nothing is sent without every part and a day, or with ages that the page made up" {
   play(() => {
-    agency = Agency()
+    agency = nothing_picked()
     var proposed = line_up(agency)
     sending = Server.offering.send(agency.id, Seen.of(proposed))
     proposed.offers[2].age = 30
@@ -77,7 +49,7 @@ test "nothing is sent without every part and a day, or with ages that the page m
 
 test "nothing is sent from a screen that's behind an actor's calendar, or behind the date" {
   play(() => {
-    agency = Agency()
+    agency = nothing_picked()
     sending = Server.offering.send(agency.id, Seen.of(line_up(agency)))
     agency.actor("Omar").send(Server.free_days.set([march(9)], false))
     expect agency.dina.send(sending) fails e
@@ -101,7 +73,7 @@ test "an offer takes that day from other castings, and no other day" {
 
 test "two directors send offers to the same actors at once, and just one succeeds" {
   play(() => {
-    agency = Agency()
+    agency = nothing_picked()
     both = [rival_of(agency), agency]
     sendings = both.map(it => Server.offering.send(it.id, Seen.of(line_up(it))))
     replies = simulate(only: [], () => tasks.map_index(2, i => both[i].dina.post_call(sendings[i])))
@@ -113,7 +85,7 @@ test "two directors send offers to the same actors at once, and just one succeed
 
 test "offers are sent once, even if the server crashes or its disk fails" {
   play(() => {
-    agency = Agency()
+    agency = nothing_picked()
     sending = Server.offering.send(agency.id, Seen.of(line_up(agency)))
     same_call = agency.dina.with_header("idempotency-key", "first-offers")
     _ = simulate(() => same_call.post_call(sending))
@@ -125,14 +97,6 @@ test "offers are sent once, even if the server crashes or its disk fails" {
 }
 
 // ## Once offers are out
-
-pub fn sent(agency: Agency) -> List<SentOffer> {
-  agency.board().seats.filter_map(seat => seat.offer)
-}
-
-pub fn withdraw_all(agency: Agency) {
-  agency.dina.send(Server.offering.withdraw(agency.id, Seen.of(sent(agency))))
-}
 
 test "a family is moved to another day by withdrawing its offers, which frees the first" {
   play(() => {
@@ -180,13 +144,6 @@ test "a director can't withdraw another's offers, even through a casting of thei
   })
 }
 
-pub fn edit_brief(agency: Agency, change: fn(edit Brief)) {
-  was = agency.board().brief
-  var brief = copy was
-  change(edit brief)
-  _ = agency.dina.send(Server.castings.update(agency.id, Edit.of(was, brief)))
-}
-
 test "the brief can change around the offers, but not under them" {
   play(() => {
     agency = offered()
@@ -227,7 +184,7 @@ test "someone who declines can still be asked for another day, or for another pa
 
 test "a chosen day is dropped if the period no longer has it" {
   play(() => {
-    agency = Agency()
+    agency = nothing_picked()
     _ = line_up(agency)
     edit_brief(agency, it => { it.period.last = march(8) })
     expect agency.board().chosen_day is none and agency.candidates(mother) == ["Mona"]

@@ -1,13 +1,10 @@
 import test_tabs { css }
 import server/scenarios { wait }
-import ./answering { reply }
 import ./castings
 import ./main { play }
-import ./moving { move_with }
-import ./offering { offered, withdraw_all }
-import ./picking { Agency }
-import ./questions { all_say_yes, ask_about, call_off, shoot_on_the_ninth }
+import ./helpers/agency { Agency, all_say_yes, ask_about, call_off, move_with, reply, withdraw_all }
 import ./helpers/samples { iftar, son }
+import ./helpers/scenes { offered, shoot_on_the_ninth }
 import ./helpers/users { director, joined, signed_in }
 
 with scenarios, test_tabs

@@ -3,15 +3,15 @@ import tasks
 import test_tabs { css }
 import time
 import server/scenarios { anonymous, checkpoint, wait }
-import ./access { offer_the_mother, with_understudies }
-import ./answering { latest_offer, reply }
+import ./answering
 import ./main { disable_as_before, play, play_with_old_data }
-import ./notices { all_accepted }
-import ./offering { edit_brief, line_up, offered, rival_of, statuses, withdraw_all }
-import ./picking { Agency }
 import ./reset
+import ./helpers/agency {
+  Agency, edit_brief, latest_offer, line_up, offer_the_mother, reply, statuses, withdraw_all,
+}
 import ./helpers/mailbox { mail_to, no_longer_confirmed, subjects_for }
 import ./helpers/samples { march, mother }
+import ./helpers/scenes { all_accepted, nothing_picked, offered, rival_of, with_understudies }
 import ./helpers/users { director, disable, id_of, invited, mailed_code, signed_in }
 
 test "an admin invites someone as a director, demotes them, and disables them"
@@ -176,7 +176,7 @@ test "an actor is disabled as the last one accepts, and nobody is left with a co
 
 test "an actor is disabled as offers are sent, and is left with no part" with scenarios {
   play(() => {
-    (agency, admin) = (Agency(), signed_in("admin"))
+    (agency, admin) = (nothing_picked(), signed_in("admin"))
     sending = Server.offering.send(agency.id, Seen.of(line_up(agency)))
     disabling = Server.people.set_disabled(id_of(admin, "Mona"), true)
     _ = simulate(

@@ -4,14 +4,13 @@ import test_tabs { BrowserTab, css }
 import server/scenarios { TestClient }
 import ../share/brief { Shoot }
 import ../share/profile { Gender, Profile }
-import ./answering { set_profile }
-import ./board { seat_of, withdraw_part }
 import ./castings
 import ./main { play }
-import ./offering { edit_brief }
-import ./picking { Agency }
-import ./questions { ask_about, say, shoot_on_the_ninth }
+import ./offering
+import ./picking
+import ./helpers/agency { Agency, ask_about, edit_brief, say, seat_of, set_profile, withdraw_part }
 import ./helpers/samples { ages, iftar, march, mother }
+import ./helpers/scenes { shoot_on_the_ninth }
 import ./helpers/users { actor, director, signed_in }
 
 with scenarios, test_tabs

@@ -1,15 +1,15 @@
 import test_tabs { css }
 import server/scenarios { anonymous }
 import ./main { play }
-import ./picking { Agency }
 import ./helpers/samples { picture }
+import ./helpers/scenes { nothing_picked }
 import ./helpers/users { joined }
 
 with scenarios
 
 test "an actor adds a headshot, which the director sees, and removes it" with test_tabs {
   play(() => {
-    agency = Agency()
+    agency = nothing_picked()
     tab = agency.actor("Samia").open_tab("/profile")
     tab.add_file("me.png", "image/png", picture().bytes)
     tab.type(css("input[type=file]"), "me.png")

@@ -1,65 +1,16 @@
-import test_tabs { BrowserTab }
-import server/scenarios { TestClient, wait }
+import server/scenarios { wait }
 import ../share/profile { Profile }
-import ./answering { set_profile }
-import ./board { Board }
-import ./castings
 import ./free_days
 import ./main { play }
-import ./roster
-import ./helpers/samples { ages, grandmother, iftar, march, mother, son }
-import ./helpers/users { actor, director }
+import ./helpers/agency { set_profile }
+import ./helpers/samples { ages, grandmother, march, mother, son }
+import ./helpers/scenes { nothing_picked }
 
 with scenarios
 
-// Dina is casting `iftar`, whose grandmother is 20 to 25 years older than its mother, who is 22 to
-// 28 years older than its son. These are all the families that can be made:
-//
-//     Samia, Mona and Omar on the 8th or the 9th
-//     Samia, Laila and Omar on the 9th
-//     Fatma, Hoda and Karim on the 10th
-pub data Agency { dina: TestClient, id: Text, actors: Map<Text, TestClient> }
-
-pub fn Agency.new() -> Agency {
-  var actors = Map<Text, TestClient>()
-  actors["Samia"] = actor("Samia", :woman, 61, 66, [8, 9, 10])
-  actors["Fatma"] = actor("Fatma", :woman, 76, 90, [8, 10, 11])
-  actors["Mona"] = actor("Mona", :woman, 35, 44, [8, 9, 11, 20])
-  actors["Laila"] = actor("Laila", :woman, 45, 49, [9, 10])
-  actors["Hoda"] = actor("Hoda", :woman, 52, 60, [10])
-  actors["Omar"] = actor("Omar", :man, 18, 22, [7, 8, 9])
-  actors["Karim"] = actor("Karim", :man, 28, 36, [9, 10, 11])
-  dina = director("Dina")
-  Agency { dina, id: dina.send(Server.castings.create(iftar())), actors }
-}
-
-pub fn Agency.actor(self, name: Str) -> TestClient { @actors.get(name) else panic("no such actor") }
-
-pub fn Agency.id_of(self, name: Str) -> Text {
-  @dina.send(Server.roster.list()).first_where(it => it.name == name)?.id else panic("not listed")
-}
-
-pub fn Agency.pick(self, part_id: Int, name: Str) {
-  @dina.send(Server.picking.pick(@id, part_id, @id_of(name)))
-}
-
-pub fn Agency.board(self, part_id: Int? = none) -> Board {
-  @dina.send(Server.board.get(@id, part_id))
-}
-
-pub fn Agency.open_board(self) -> BrowserTab { @dina.open_tab("/castings/{@id}") }
-
-pub fn Agency.candidates(self, part_id: Int) -> List<Text> {
-  @board(part_id).candidates.map(it => it.card.name)
-}
-
-pub fn Agency.reasons(self, part_id: Int) -> List<Text> {
-  @board(part_id).ruled_out.map(it => "{it.name}: {it.reason}")
-}
-
 test "each pick narrows the other parts and the days, and taking it back widens them" {
   play(() => {
-    agency = Agency()
+    agency = nothing_picked()
     expect agency.board().possible_days == [march(8), march(9), march(10)]
     expect agency.candidates(mother) == ["Mona", "Hoda", "Laila"]
 
@@ -83,7 +34,7 @@ test "each pick narrows the other parts and the days, and taking it back widens 
 
 test "the director is told why each actor is ruled out, and can't pick them" {
   play(() => {
-    agency = Agency()
+    agency = nothing_picked()
 
     // Hoda can play 60, but no mother of 40 is free on her only day.
     expect agency.reasons(grandmother) == ["Hoda: Leaves nobody for another part"]
@@ -103,7 +54,7 @@ test "the director is told why each actor is ruled out, and can't pick them" {
 
 test "a chosen day narrows the candidates, until it has passed" {
   play(() => {
-    agency = Agency()
+    agency = nothing_picked()
     expect agency.dina.send(Server.picking.choose_day(agency.id, march(11))) fails e
       and e.message == "This family can't be completed on Thu 11 Mar."
     agency.dina.send(Server.picking.choose_day(agency.id, march(8)))
@@ -118,7 +69,7 @@ test "a chosen day narrows the candidates, until it has passed" {
 
 test "a pick who is no longer free is pointed out, and can be swapped" {
   play(() => {
-    agency = Agency()
+    agency = nothing_picked()
     agency.pick(mother, "Laila")
     agency.actor("Laila").send(Server.free_days.set([march(9), march(10)], false))
     expect agency.board().possible_days.is_empty()
@@ -129,7 +80,7 @@ test "a pick who is no longer free is pointed out, and can be swapped" {
 
 test "picks whose ages stop fitting are pointed out, and the other picks aren't" {
   play(() => {
-    agency = Agency()
+    agency = nothing_picked()
     for (part, name) in [(grandmother, "Samia"), (mother, "Mona"), (son, "Omar")] {
       agency.pick(part, name)
     }
@@ -149,7 +100,7 @@ test "picks whose ages stop fitting are pointed out, and the other picks aren't"
 
 test "filling the rest keeps the picks, and as many days as it can" {
   play(() => {
-    agency = Agency()
+    agency = nothing_picked()
     (picked, cast) = each(("Omar", "Samia Mona Omar"), ("Karim", "Fatma Hoda Karim"))
     agency.pick(son, picked)
     agency.dina.send(Server.picking.fill_the_rest(agency.id))

@@ -1,62 +1,26 @@
 import tasks
-import test_tabs { BrowserTab, css }
-import server/scenarios { TestClient, checkpoint, kill, move_clock, set_peer, start, wait }
+import test_tabs { css }
+import server/scenarios { checkpoint, kill, move_clock, set_peer, start, wait }
 import ../share/family { Family, Part }
 import ../share/profile { Profile }
-import ./access { offer_the_mother }
-import ./answering { MyQuestion, latest_offer, reply, set_profile }
+import ./answering
 import ./castings
 import ./free_days
 import ./main { disable_as_before, play, play_with_old_data }
-import ./moving { preview_of }
-import ./offering { Proposal, edit_brief, line_up, statuses, withdraw_all }
+import ./offering { Proposal }
 import ./people
-import ./picking { Agency }
+import ./picking
+import ./helpers/agency {
+  Agency, all_say_yes, ask_about, call_off, edit_brief, latest_offer, offer_the_mother,
+  open_move_screen, outlook_of, preview_of, question_for, reply, say, set_profile, standings,
+  statuses, trio, withdraw_all,
+}
 import ./helpers/mailbox { mail_for, mailed, whole_mail_to }
-import ./helpers/samples { ages, iftar, march, mother, son }
-import ./helpers/users { actor, director, signed_in }
+import ./helpers/samples { ages, iftar, march, mother }
+import ./helpers/scenes { shoot_on_the_ninth, tarek_offers_omar }
+import ./helpers/users { director, signed_in }
 
 with scenarios
-
-pub const trio: List<Text> = ["Samia", "Mona", "Omar"]
-
-// Dina's shoot is on the 9th, with Samia playing 63, Mona 42 and Omar 20, and the mail about that
-// has arrived. A replacement for Mona has to play 42 or 43, which Nadia can and Laila can't.
-pub fn shoot_on_the_ninth(accepted_by: [Text] = trio) -> Agency {
-  var actors = Map<Text, TestClient>()
-  actors["Samia"] = actor("Samia", :woman, 61, 66, [8, 9, 10])
-  actors["Mona"] = actor("Mona", :woman, 35, 44, [8, 9, 11])
-  actors["Omar"] = actor("Omar", :man, 18, 22, [8, 9])
-  actors["Nadia"] = actor("Nadia", :woman, 43, 47, [9, 10])
-  actors["Laila"] = actor("Laila", :woman, 45, 49, [10])
-  dina = director("Dina")
-  agency = Agency { dina, id: dina.send(Server.castings.create(iftar())), actors }
-  dina.send(Server.offering.send(agency.id, Seen.of(line_up(agency))))
-  for name in accepted_by { reply(agency, name, :accept) }
-  wait(30s)
-  agency
-}
-
-// Tarek offers Omar the one part in a casting of his own.
-pub fn tarek_offers_omar(agency: Agency, day: time.Day) {
-  var brief = iftar("Suhoor")
-  brief.family = Family { parts: [copy brief.family.parts[2]], gaps: [] }
-  tarek = director("Tarek")
-  his = Agency { ..agency, dina: tarek, id: tarek.send(Server.castings.create(brief)) }
-  his.pick(son, "Omar")
-  tarek.send(Server.picking.choose_day(his.id, march(day)))
-  tarek.send(Server.offering.send(his.id, Seen.of(his.board().proposal else never)))
-}
-
-pub fn outlook_of(agency: Agency) -> Outlook {
-  agency.dina.send(Server.questions.outlook(agency.id))
-}
-
-pub fn open_move_screen(agency: Agency) -> BrowserTab {
-  tab = agency.open_board()
-  tab.click("Move the shoot")
-  tab
-}
 
 // ## Looking
 
@@ -109,15 +73,6 @@ test "there's nothing to move once no offer is out, or its day has passed" with 
 }
 
 // ## Asking
-
-pub fn ask_about(agency: Agency, day: time.Day) {
-  agency.dina.send(Server.questions.ask(agency.id, march(day)))
-}
-
-pub fn call_off(agency: Agency) {
-  day = outlook_of(agency).poll?.day else panic("no question is open")
-  agency.dina.send(Server.questions.cancel(agency.id, Seen.of(day)))
-}
 
 test "the cast is asked and then told that it's off, and their offers stay as they were"
     with test_tabs {
@@ -278,28 +233,7 @@ test "a question doesn't overtake the offer that it went out with" {
 
 // ## Answering
 
-pub fn say(agency: Agency, name: Str, choice: Reply) {
-  client = agency.actor(name)
-  client.send(Server.answering.answer_question(Seen.of(question_for(agency, name).asked), choice))
-}
-
-// The actor may have been asked about other castings too.
-fn question_for(agency: Agency, name: Str) -> MyQuestion {
-  title = outlook_of(agency).title
-  questions = agency.actor(name).send(Server.answering.mine()).filter_map(it => it.question)
-  questions.first_where(it => it.asked.shoot.title == title) else panic("not asked")
-}
-
-pub fn all_say_yes(agency: Agency, day: time.Day) {
-  ask_about(agency, day)
-  for name in trio { say(agency, name, :yes) }
-}
-
-pub fn standings(agency: Agency) -> List<Standing> {
-  (outlook_of(agency).poll?.responses else []).map(it => it.standing)
-}
-
-pub fn free_days_of(agency: Agency, name: Str) -> List<Int> {
+fn free_days_of(agency: Agency, name: Str) -> List<Int> {
   agency.actor(name).send(Server.free_days.calendar()).free.map(day => Int(day.day))
 }
 

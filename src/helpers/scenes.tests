@@ -1,0 +1,88 @@
+// The agencies that scenes start from. Their families have been worked out by hand.
+import calls { Seen }
+import time
+import server/scenarios { TestClient, wait }
+import ../../share/family { Family }
+import ../castings
+import ../offering
+import ../picking
+import ./agency { Agency, line_up, reply, trio }
+import ./samples { iftar, march, son }
+import ./users { actor, director }
+
+// Dina is casting `iftar`, whose grandmother is 20 to 25 years older than its mother, who is 22 to
+// 28 years older than its son. These are all the families that can be made:
+//
+//     Samia, Mona and Omar on the 8th or the 9th
+//     Samia, Laila and Omar on the 9th
+//     Fatma, Hoda and Karim on the 10th
+pub fn nothing_picked() -> Agency {
+  var actors = Map<Text, TestClient>()
+  actors["Samia"] = actor("Samia", :woman, 61, 66, [8, 9, 10])
+  actors["Fatma"] = actor("Fatma", :woman, 76, 90, [8, 10, 11])
+  actors["Mona"] = actor("Mona", :woman, 35, 44, [8, 9, 11, 20])
+  actors["Laila"] = actor("Laila", :woman, 45, 49, [9, 10])
+  actors["Hoda"] = actor("Hoda", :woman, 52, 60, [10])
+  actors["Omar"] = actor("Omar", :man, 18, 22, [7, 8, 9])
+  actors["Karim"] = actor("Karim", :man, 28, 36, [9, 10, 11])
+  dina = director("Dina")
+  Agency { dina, id: dina.send(Server.castings.create(iftar())), actors }
+}
+
+// An agency whose offers are out to Samia, Mona and Omar, for the 9th.
+pub fn offered() -> Agency {
+  agency = nothing_picked()
+  agency.dina.send(Server.offering.send(agency.id, Seen.of(line_up(agency))))
+  agency
+}
+
+// Adds two actors who could take over from Mona.
+pub fn with_understudies(take agency: Agency) -> Agency {
+  for name in ["Nadia", "Salma"] { agency.actors[name] = actor(name, :woman, 40, 44, [9]) }
+
+  agency
+}
+
+// Samia, Mona and Omar have accepted, and have had their mail. Nadia could take over from Mona.
+pub fn all_accepted() -> Agency {
+  agency = with_understudies(offered())
+  for name in ["Samia", "Mona", "Omar"] { reply(agency, name, :accept) }
+  wait(30s)
+  agency
+}
+
+// Dina's shoot is on the 9th, with Samia playing 63, Mona 42 and Omar 20, and the mail about that
+// has arrived. A replacement for Mona has to play 42 or 43, which Nadia can and Laila can't.
+pub fn shoot_on_the_ninth(accepted_by: [Text] = trio) -> Agency {
+  var actors = Map<Text, TestClient>()
+  actors["Samia"] = actor("Samia", :woman, 61, 66, [8, 9, 10])
+  actors["Mona"] = actor("Mona", :woman, 35, 44, [8, 9, 11])
+  actors["Omar"] = actor("Omar", :man, 18, 22, [8, 9])
+  actors["Nadia"] = actor("Nadia", :woman, 43, 47, [9, 10])
+  actors["Laila"] = actor("Laila", :woman, 45, 49, [10])
+  dina = director("Dina")
+  agency = Agency { dina, id: dina.send(Server.castings.create(iftar())), actors }
+  dina.send(Server.offering.send(agency.id, Seen.of(line_up(agency))))
+  for name in accepted_by { reply(agency, name, :accept) }
+  wait(30s)
+  agency
+}
+
+// ## Another director
+
+// The same actors, with another director who is casting the same brief.
+pub fn rival_of(agency: Agency) -> Agency {
+  tarek = director("Tarek")
+  Agency { ..agency, dina: tarek, id: tarek.send(Server.castings.create(iftar("Suhoor"))) }
+}
+
+// Tarek offers Omar the one part in a casting of his own.
+pub fn tarek_offers_omar(agency: Agency, day: time.Day) {
+  var brief = iftar("Suhoor")
+  brief.family = Family { parts: [copy brief.family.parts[2]], gaps: [] }
+  tarek = director("Tarek")
+  his = Agency { ..agency, dina: tarek, id: tarek.send(Server.castings.create(brief)) }
+  his.pick(son, "Omar")
+  tarek.send(Server.picking.choose_day(his.id, march(day)))
+  tarek.send(Server.offering.send(his.id, Seen.of(his.board().proposal else never)))
+}
