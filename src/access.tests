@@ -15,9 +15,7 @@ import ./people
 import ./picking
 import ./profiles
 import ./questions { Poll }
-import ./helpers/agency {
-  Agency, ask_about, latest_offer, line_up, move_with, offer_the_mother, reply, say,
-}
+import ./helpers/agency { Agency, ask_about, latest_offer, line_up, move_with, offer_the_mother, reply, say, send_offers, withdraw_part }
 import ./helpers/mailbox { mail_for, moved_without_mona, whole_mail_to }
 import ./helpers/samples { ages, iftar, march, mother, picture }
 import ./helpers/scenes { nothing_picked, offered, shoot_on_the_ninth, with_understudies }
@@ -120,8 +118,8 @@ test "a director can tell that an actor's day is taken, but not by which casting
   set_time_limit(5m)
   two_worlds.run(play, worlds => {
     (agency, tarek) = (nothing_picked(), director("Tarek"))
-    suhoor = Agency { ..agency, id: agency.dina.send(Server.castings.create(iftar("Suhoor"))) }
-    _ = line_up(Agency { ..agency, dina: tarek, id: tarek.send(Server.castings.create(iftar())) })
+    suhoor = agency.another_casting(agency.dina, iftar("Suhoor"))
+    _ = line_up(agency.another_casting(tarek, iftar()))
     sendings = [agency, suhoor].map(it => Server.offering.send(it.id, Seen.of(line_up(it))))
     _ = worlds.secretly_either(
       owner: agency.dina,
@@ -158,7 +156,7 @@ test "an actor can't tell that her part was offered to someone else first" with 
     since = checkpoint()
     _ = worlds.secretly(owner: agency.dina, outsiders: [agency.actor("Mona")], () => {
       agency.dina.send(Server.picking.pick(agency.id, mother, laila))
-      agency.dina.send(Server.offering.send(agency.id, Seen.of(agency.board().proposal else never)))
+      send_offers(agency)
       reply(agency, "Laila", :decline)
       withdrawing = Seen.of(agency.board().seats.filter_map(seat => seat.offer))
       agency.dina.post_call(Server.offering.withdraw(agency.id, withdrawing))
@@ -276,8 +274,7 @@ fn end_monas_offer(agency: Agency, ending: Status) {
   if ending is :declined { return reply(agency, "Mona", :decline) }
   reply(agency, "Mona", :accept)
   if ending is :pulled_out { return reply(agency, "Mona", :pull_out) }
-  hers = agency.board().seats[1].offer else never
-  agency.dina.send(Server.offering.withdraw(agency.id, Seen.of([hers])))
+  withdraw_part(agency, mother)
 }
 
 const mothers_offer = "You're offered the part of Mother in First iftar, on Tue 9 Mar 2027. You'd play 42. The fee is EGP 7,500."

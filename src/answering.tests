@@ -3,9 +3,8 @@ import server/scenarios { becomes_true, move_clock, wait }
 import ../share/profile { Profile }
 import ./free_days { Calendar }
 import ./main { play }
-import ./offering
 import ./profiles
-import ./helpers/agency { latest_offer, reply, set_profile, statuses }
+import ./helpers/agency { latest_offer, reply, send_offers, set_profile, statuses }
 import ./helpers/samples { ages, march, mother }
 import ./helpers/scenes { offered }
 import ./helpers/users { joined }
@@ -44,7 +43,7 @@ test "a declined part opens again, for someone who fits the day and the ages tha
     ]
     set_profile(agency, "Laila", Profile { gender: :woman, ages: ages(43, 49) })
     agency.pick(mother, "Laila")
-    agency.dina.send(Server.offering.send(agency.id, Seen.of(agency.board().proposal else never)))
+    send_offers(agency)
     expect latest_offer(agency, "Laila").details.age == 43
     expect agency.board().history.size == 4
   })

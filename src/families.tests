@@ -17,7 +17,7 @@ import ./offering { Proposal }
 import ./people
 import ./picking
 import ./questions
-import ./helpers/agency { Agency, call_off }
+import ./helpers/agency { Agency, call_off, withdraw_part }
 import ./helpers/samples { ages, march }
 import ./helpers/users { director, signed_in }
 
@@ -352,9 +352,7 @@ fn Trial.end_or_accept_an_offer(edit self, casting: Int) {
 }
 
 fn Trial.withdraw(edit self, offer: ModelOffer) {
-  agency = copy @agencies[offer.casting]
-  sent = agency.board().seats[offer.part].offer else never
-  agency.dina.send(Server.offering.withdraw(agency.id, Seen.of([sent])))
+  withdraw_part(@agencies[offer.casting], part_id(offer.part))
   @model.offers[@model.offers.find(offer) else never].status = :withdrawn
   @model.castings[offer.casting].picks[offer.part] = offer.actor
 }

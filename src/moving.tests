@@ -9,12 +9,14 @@ import ./offer { Status }
 import ./picking
 import ./helpers/agency {
   Agency, all_say_yes, ask_about, call_off, edit_brief, latest_offer, line_up, move_by, move_with,
-  offer_the_mother, open_move_screen, outlook_of, plan_of, preview_of, reply, say, sent, standings,
-  trio, withdraw_all, withdraw_part,
+  offer_the_mother, offer_the_trio, open_move_screen, outlook_of, plan_of, preview_of, reply, say,
+  sent, standings, trio, withdraw_all, withdraw_part,
 }
-import ./helpers/mailbox { mail_for, mail_to, mailed, moved_without_mona, whole_mail_to }
+import ./helpers/mailbox {
+  bring_the_relay_back, mail_for, mail_to, mailed, moved_without_mona, whole_mail_to,
+}
 import ./helpers/samples { grandmother, march, mother, son }
-import ./helpers/scenes { rival_of, shoot_on_the_ninth, tarek_offers_omar }
+import ./helpers/scenes { rival_of, shoot_on_the_ninth, tarek_offers }
 import ./helpers/users { director, signed_in }
 
 with scenarios
@@ -173,7 +175,7 @@ test "a yes outweighs having declined that day before" {
 fn start_again_on_the_eighth(agency: Agency) {
   withdraw_all(agency)
   agency.dina.send(Server.picking.choose_day(agency.id, none))
-  agency.dina.send(Server.offering.send(agency.id, Seen.of(line_up(agency, 8))))
+  offer_the_trio(agency, 8)
 }
 
 // Mona has pulled out of the 9th. The same three now hold the 8th, and have said yes to the 9th.
@@ -236,7 +238,7 @@ test "nothing moves if the review is no longer true" {
     all_say_yes(agency, 8)
     (plan, change) = (plan_of(agency), each(0..3))
     match change {
-      0 => tarek_offers_omar(agency, 8)
+      0 => { _ = tarek_offers(agency, "Omar", son, 8) }
       1 => agency.actor("Mona").send(Server.free_days.set([march(8)], false))
       else => say(agency, "Mona", :no)
     }
@@ -411,7 +413,7 @@ test "after any three turns, the last that the cast hear is their day, and wheth
     }
 
     for it in sent(agency) {
-      _ = mailed(it.actor_name, outset)
+      bring_the_relay_back()
       last = copy outset.outgoing_calls("MAIL {it.actor_name.lower_ascii()}@example.com").last()
         else never
       expect last.body.contains(days.long(it.day))
@@ -577,7 +579,7 @@ test "an open review says when someone is no longer coming" with test_tabs {
     all_say_yes(agency, 8)
     tab = open_move_screen(agency)
     tab.click("Review the move")
-    tarek_offers_omar(agency, 8)
+    _ = tarek_offers(agency, "Omar", son, 8)
     wait(5s)
     expect tab.has_text(css("dialog .alert"), "can't move")
       and not tab.is_visible("Move to Mon 8 Mar")

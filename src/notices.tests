@@ -1,4 +1,3 @@
-import calls { Seen }
 import random
 import server/scenarios {
   Checkpoint, PeerResponse, checkpoint, close, listen_at, set_peer, start, wait, write,
@@ -11,12 +10,15 @@ import ./people
 import ./picking
 import ./helpers/agency {
   Agency, all_say_yes, ask_about, call_off, edit_brief, latest_offer, line_up, move_with,
-  offer_again, offer_the_mother, preview_of, reply, say, sent, statuses, withdraw_all,
+  offer_the_mother, offer_the_trio, preview_of, reply, say, send_offers, sent, statuses,
+  withdraw_all, withdraw_part,
 }
-import ./helpers/mailbox { mail_for, mail_to, no_longer_confirmed, subjects_for, whole_mail_to }
-import ./helpers/samples { march }
+import ./helpers/mailbox {
+  bring_the_relay_back, mail_for, mail_to, no_longer_confirmed, subjects_for, whole_mail_to,
+}
+import ./helpers/samples { march, mother }
 import ./helpers/scenes { all_accepted, nothing_picked, offered, shoot_on_the_ninth }
-import ./helpers/users { id_of, signed_in }
+import ./helpers/users { disable, id_of, signed_in }
 
 with scenarios
 
@@ -24,9 +26,9 @@ test "actors are mailed their own offers, and nothing while they're only pencile
   play(() => {
     agency = nothing_picked()
     since = checkpoint()
-    proposed = line_up(agency)
+    _ = line_up(agency)
     expect mail_to("mona", since) == ""
-    agency.dina.send(Server.offering.send(agency.id, Seen.of(proposed)))
+    send_offers(agency)
     expect mail_to("mona", since)
       == "You're offered the part of Mother in First iftar, on Tue 9 Mar 2027. You'd play 42. The fee is EGP 7,500."
     expect mail_to("laila", since) == ""
@@ -167,7 +169,7 @@ test "an actor who has been offered a part again isn't then told that it's withd
     set_peer("smtp", :down)
     withdraw_all(agency)
     wait(20m)
-    offer_again(agency)
+    send_offers(agency)
     set_peer("smtp", :ok)
     wait(30m)
     expect subjects_for("mona", since).last() == "You have an offer"
@@ -215,7 +217,7 @@ fn make_move(agency: Agency, move: Move) {
     :withdraw_or_offer => if agency.board().proposal is none {
       withdraw_all(agency)
     } else {
-      offer_again(agency)
+      send_offers(agency)
     }
     :everyone_accepts => for part, name in ["Samia", "Mona", "Omar"] {
       if before[part] == "waiting" { reply(agency, name, :accept) }
@@ -231,9 +233,10 @@ fn make_move(agency: Agency, move: Move) {
 test "a withdrawal doesn't overtake an offer that the relay is slow to accept" {
   play(() => {
     agency = nothing_picked()
-    (proposed, since) = (line_up(agency), checkpoint())
+    _ = line_up(agency)
+    since = checkpoint()
     set_peer("smtp", :slow(5s))
-    agency.dina.send(Server.offering.send(agency.id, Seen.of(proposed)))
+    send_offers(agency)
     wait(1s)
     set_peer("smtp", :ok)
     withdraw_all(agency)
@@ -251,9 +254,10 @@ test "a withdrawal doesn't overtake an offer that the relay is slow to accept" {
 test "a confirmation doesn't overtake an offer that was held up by an outage" {
   play(() => {
     agency = nothing_picked()
-    (proposed, since) = (line_up(agency), checkpoint())
+    _ = line_up(agency)
+    since = checkpoint()
     set_peer("smtp", :down)
-    agency.dina.send(Server.offering.send(agency.id, Seen.of(proposed)))
+    send_offers(agency)
     wait(20m)
     set_peer("smtp", :ok)
     for name in ["Samia", "Mona", "Omar"] { reply(agency, name, :accept) }
@@ -381,14 +385,12 @@ fn take_turn(agency: Agency, turn: Turn) {
     :mother_is_promoted => if seats[1].offer is some(hers) {
       signed_in("admin").send(Server.people.set_role(hers.actor_id, :director))
     }
-    :withdraw_mother => if seats[1].offer is some(hers) {
-      agency.dina.send(Server.offering.withdraw(agency.id, Seen.of([copy hers])))
-    }
+    :withdraw_mother => if seats[1].offer is not none { withdraw_part(agency, mother) }
     :withdraw_everyone => withdraw_all(agency)
     :recast => {
       _ = agency.dina.post_call(Server.picking.fill_the_rest(agency.id))
       proposed = agency.board().proposal else return
-      offer_again(agency)
+      send_offers(agency)
       for it in proposed.offers { reply(agency, it.actor_name, :accept) }
     }
   }
@@ -417,21 +419,11 @@ fn moved_to_the_eighth_unheard(after: Duration = 30s) -> (Agency, Checkpoint) {
   (agency, since)
 }
 
-fn bring_the_relay_back() {
-  wait(10m)
-  set_peer("smtp", :ok)
-  wait(15m)
-}
-
-fn disable_mona(agency: Agency) {
-  signed_in("admin").send(Server.people.set_disabled(agency.id_of("Mona"), true))
-}
-
 test "if news of a move is held up until the offers are withdrawn, the cast hear of both days" {
   play(() => {
     (agency, since) = moved_to_the_eighth_unheard()
     withdraw_all(agency)
-    bring_the_relay_back()
+    bring_the_relay_back(after: 10m)
     for (name, part) in [("samia", "Grandmother"), ("mona", "Mother"), ("omar", "Son")] {
       expect whole_mail_to(name, since)
         == [day_let_go(name, "Tue 9 Mar 2027"), withdrawal(name, part, "Mon 8 Mar 2027")]
@@ -446,8 +438,8 @@ test "an actor who is disabled before she hears of a move is told that her old d
     // Once the 8th has passed, there's no offer to withdraw.
     is_too_late = each(false, true)
     if is_too_late { wait(14h) }
-    disable_mona(agency)
-    bring_the_relay_back()
+    disable(signed_in("admin"), "Mona")
+    bring_the_relay_back(after: 10m)
     var due: List<List<Text>> = [day_let_go("mona", "Tue 9 Mar 2027")]
     if not is_too_late { due.push(withdrawal("mona", "Mother", "Mon 8 Mar 2027")) }
     expect whole_mail_to("mona", since) == due
@@ -461,7 +453,7 @@ test "if a shoot moves twice while mail is held up, the cast hear of each day th
     move_with(agency)
     is_withdrawn = each(true, false)
     if is_withdrawn { withdraw_all(agency) }
-    bring_the_relay_back()
+    bring_the_relay_back(after: 10m)
 
     hers = whole_mail_to("mona", since)
     expect hers[0] == day_let_go("mona", "Tue 9 Mar 2027")
@@ -484,7 +476,7 @@ test "if a shoot moves and moves back while mail is held up, the cast hear only 
     (agency, since) = moved_to_the_eighth_unheard()
     all_say_yes(agency, 9)
     move_with(agency)
-    bring_the_relay_back()
+    bring_the_relay_back(after: 10m)
     ending = "The shoot is confirmed for the new day."
     expect whole_mail_to("mona", since)
       == [news_of_a_move("mona", "Mon 8 Mar 2027", "Tue 9 Mar 2027", ending)]
@@ -495,7 +487,7 @@ test "if an actor pulls out before news of a move gets through, only the rest he
   play(() => {
     (agency, since) = moved_to_the_eighth_unheard()
     reply(agency, "Mona", :pull_out)
-    bring_the_relay_back()
+    bring_the_relay_back(after: 10m)
     expect whole_mail_to("mona", since) == [day_let_go("mona", "Tue 9 Mar 2027")]
 
     ending = "You've accepted the new day, but the shoot isn't confirmed yet."
@@ -514,8 +506,8 @@ test "an actor who has been offered her old day again isn't told that it's no lo
   play(() => {
     (agency, since) = moved_to_the_eighth_unheard()
     withdraw_all(agency)
-    agency.dina.send(Server.offering.send(agency.id, Seen.of(line_up(agency, 9))))
-    bring_the_relay_back()
+    offer_the_trio(agency, 9)
+    bring_the_relay_back(after: 10m)
     expect subjects_for("mona", since) == ["An offer has been withdrawn", "You have an offer"]
   })
 }
@@ -588,7 +580,7 @@ fn Story.go_on(edit self, event: Event) {
   match event {
     :moves => if one.day != march(day) { move_if_whole(agency, day) }
     :all_are_withdrawn => withdraw_all(agency)
-    :one_is_withdrawn => agency.dina.send(Server.offering.withdraw(agency.id, Seen.of([copy one])))
+    :one_is_withdrawn => withdraw_part(agency, one.part_id)
     :one_answers => if one.status is :waiting {
       reply(agency, one.actor_name, :accept)
     } else {
@@ -602,7 +594,7 @@ fn Story.go_on(edit self, event: Event) {
 fn recast(agency: Agency, day: time.Day) {
   _ = agency.dina.post_call(Server.picking.choose_day(agency.id, march(day)))
   _ = agency.dina.post_call(Server.picking.fill_the_rest(agency.id))
-  if agency.board().proposal is not none { offer_again(agency) }
+  if agency.board().proposal is not none { send_offers(agency) }
 }
 
 fn move_if_whole(agency: Agency, day: time.Day) {
@@ -634,8 +626,7 @@ test "once mail has got through, it has left each actor with just the day that t
         wait(story.rng.choice([1s, 12m]) else never)
       }
 
-      set_peer("smtp", :ok, optional: true)
-      wait(15m)
+      bring_the_relay_back()
       cast = sent(story.agency)
       story.given_up.retain(
         ((name, day)) => not cast.any(it => it.actor_name == name and it.day == day)

@@ -6,7 +6,10 @@ import ./free_days
 import ./main { disable_as_before, play, play_with_old_data }
 import ./picking
 import ./roster
-import ./helpers/agency { edit_brief, latest_offer, line_up, reply, sent, statuses, withdraw_all }
+import ./helpers/agency {
+  edit_brief, latest_offer, line_up, offer_the_trio, reply, send_offers, sent, statuses,
+  withdraw_all,
+}
 import ./helpers/samples { iftar, march, mother, son }
 import ./helpers/scenes { nothing_picked, offered, rival_of }
 
@@ -66,7 +69,7 @@ test "an offer takes that day from other castings, and no other day" {
   play(() => {
     rival = rival_of(offered())
     expect rival.board().possible_days == [march(8), march(10)]
-    rival.dina.send(Server.offering.send(rival.id, Seen.of(line_up(rival, 8))))
+    offer_the_trio(rival, 8)
     expect statuses(rival) == ["waiting", "waiting", "waiting"]
   })
 }
@@ -108,7 +111,7 @@ test "a family is moved to another day by withdrawing its offers, which frees th
     expect agency.board().possible_days == [march(8), march(9)]
 
     agency.dina.send(Server.picking.choose_day(agency.id, march(8)))
-    agency.dina.send(Server.offering.send(agency.id, Seen.of(agency.board().proposal else never)))
+    send_offers(agency)
     expect agency.actor("Mona")
         .send(Server.answering.mine())
         .map(it => (it.details.day, it.details.status))

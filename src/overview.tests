@@ -2,7 +2,7 @@ import test_tabs { css }
 import server/scenarios { wait }
 import ./castings
 import ./main { play }
-import ./helpers/agency { Agency, all_say_yes, ask_about, call_off, move_with, reply, withdraw_all }
+import ./helpers/agency { all_say_yes, ask_about, call_off, move_with, reply, withdraw_all }
 import ./helpers/samples { iftar, son }
 import ./helpers/scenes { offered, shoot_on_the_ninth }
 import ./helpers/users { director, joined, signed_in }
@@ -20,7 +20,7 @@ test "each person starts on their own screen" {
 test "the list shows each casting's stage, day and cast, with the most pressing first" {
   play(() => {
     agency = offered()
-    second = Agency { ..agency, id: agency.dina.send(Server.castings.create(iftar("Suhoor"))) }
+    second = agency.another_casting(agency.dina, iftar("Suhoor"))
     second.pick(son, "Karim")
     tab = agency.dina.open_tab("/castings")
     expect tab.texts(css("h2")) == ["Suhoor", "First iftar"]

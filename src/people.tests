@@ -7,7 +7,8 @@ import ./answering
 import ./main { disable_as_before, play, play_with_old_data }
 import ./reset
 import ./helpers/agency {
-  Agency, edit_brief, latest_offer, line_up, offer_the_mother, reply, statuses, withdraw_all,
+  Agency, edit_brief, latest_offer, line_up, offer_the_mother, offer_the_trio, reply, statuses,
+  withdraw_all,
 }
 import ./helpers/mailbox { mail_to, no_longer_confirmed, subjects_for }
 import ./helpers/samples { march, mother }
@@ -92,7 +93,7 @@ fn offered_twice() -> (Agency, Agency) {
   agency = offered()
   reply(agency, "Mona", :accept)
   rival = rival_of(agency)
-  rival.dina.send(Server.offering.send(rival.id, Seen.of(line_up(rival, 8))))
+  offer_the_trio(rival, 8)
   wait(30s)
   (agency, rival)
 }
@@ -266,7 +267,7 @@ test "an offer that's made while the question is showing isn't withdrawn unasked
     (rival, tab) = (rival_of(agency), signed_in("admin").open_tab("/people"))
     tab.click("Change mona@example.com")
     tab.click("Disable")
-    rival.dina.send(Server.offering.send(rival.id, Seen.of(line_up(rival, 8))))
+    offer_the_trio(rival, 8)
     tab.click("Yes, disable")
     expect tab.screen().contains("Their offers have changed since you looked, so nothing was done.")
     for it in [agency, rival] { expect statuses(it) == ["waiting", "waiting", "waiting"] }

@@ -1,14 +1,12 @@
 // These lay the screens out in Chromium, at the width of a small phone.
-import calls { Seen }
 import test_tabs { BrowserTab, css }
 import server/scenarios { TestClient }
 import ../share/brief { Shoot }
 import ../share/profile { Gender, Profile }
 import ./castings
 import ./main { play }
-import ./offering
 import ./picking
-import ./helpers/agency { Agency, ask_about, edit_brief, say, seat_of, set_profile, withdraw_part }
+import ./helpers/agency { Agency, ask_about, edit_brief, say, seat_of, send_offers, set_profile, withdraw_part }
 import ./helpers/samples { ages, iftar, march, mother }
 import ./helpers/scenes { shoot_on_the_ninth }
 import ./helpers/users { actor, director, signed_in }
@@ -150,7 +148,7 @@ test "no screen of an actor's is wider than a phone, however long the words that
   set_time_limit(2m)
   play(() => {
     (agency, mona) = (agency_of_long_words(), long_name("Mona"))
-    agency.dina.send(Server.offering.send(agency.id, Seen.of(agency.board().proposal else never)))
+    send_offers(agency)
     ask_about(agency, 8)
     tab = on_a_phone(agency.actor(mona), "/offers")
     for address in ["/days", "/profile", "/account", "/offers"] {

@@ -1,23 +1,19 @@
 import tasks
 import test_tabs { css }
 import server/scenarios { checkpoint, kill, move_clock, set_peer, start, wait }
-import ../share/family { Family, Part }
 import ../share/profile { Profile }
 import ./answering
-import ./castings
 import ./free_days
 import ./main { disable_as_before, play, play_with_old_data }
-import ./offering { Proposal }
 import ./people
-import ./picking
 import ./helpers/agency {
-  Agency, all_say_yes, ask_about, call_off, edit_brief, latest_offer, offer_the_mother,
-  open_move_screen, outlook_of, preview_of, question_for, reply, say, set_profile, standings,
-  statuses, trio, withdraw_all,
+  Agency, all_say_yes, ask_about, call_off, edit_brief, latest_offer, line_up_alone,
+  offer_the_mother, open_move_screen, outlook_of, preview_of, question_for, reply, say, send_offers,
+  set_profile, standings, statuses, trio, withdraw_all, withdraw_part,
 }
 import ./helpers/mailbox { mail_for, mailed, whole_mail_to }
-import ./helpers/samples { ages, iftar, march, mother }
-import ./helpers/scenes { shoot_on_the_ninth, tarek_offers_omar }
+import ./helpers/samples { ages, aunt, march, mother, son }
+import ./helpers/scenes { shoot_on_the_ninth, tarek_casts, tarek_offers }
 import ./helpers/users { director, signed_in }
 
 with scenarios
@@ -41,7 +37,7 @@ test "the other days are listed with who is free, the most first and then the ea
 test "a day that another casting has taken says so, but not whose it is" with test_tabs {
   play(() => {
     agency = shoot_on_the_ninth()
-    tarek_offers_omar(agency, 8)
+    _ = tarek_offers(agency, "Omar", son, 8)
     expect outlook_of(agency).other_days[0]
       == OtherDay { day: march(8), free: ["Samia", "Mona"], unmarked: [], taken: ["Omar"] }
     tab = open_move_screen(agency)
@@ -212,7 +208,7 @@ test "someone who is offered a part is asked too, and the question ends with the
       expect mailed(name, since) == ["An offer has been withdrawn"]
     }
 
-    agency.dina.send(Server.offering.send(agency.id, Seen.of(agency.board().proposal else never)))
+    send_offers(agency)
     expect outlook_of(agency).poll is none and latest_offer(agency, "Nadia").question is none
   })
 }
@@ -272,7 +268,7 @@ test "an actor answers and changes her mind, and the director sees and is mailed
 test "a yes is refused from someone who holds another part that day" {
   play(() => {
     agency = shoot_on_the_ninth()
-    tarek_offers_omar(agency, 8)
+    _ = tarek_offers(agency, "Omar", son, 8)
     ask_about(agency, 8)
     expect say(agency, "Omar", :yes) fails e
       and e.message == "You hold another part on Mon 8 Mar, so you can't say yes."
@@ -288,7 +284,7 @@ test "an actor who says yes and is then offered another part that day is told so
     his = agency.actor("Omar").open_tab("/offers")
     expect his.texts(css(".question [role=status]")) == ["You haven't answered yet."]
     his.click("Yes, I can")
-    tarek_offers_omar(agency, 8)
+    _ = tarek_offers(agency, "Omar", son, 8)
     wait(5s)
     expect his.texts(css(".question [role=status]"))
       == ["You said yes, but now hold another part that day."]
@@ -334,37 +330,13 @@ test "an answer goes with its offer, even if the same actor is offered the part 
   play(() => {
     agency = shoot_on_the_ninth()
     all_say_yes(agency, 10)
-    hers = agency.board().seats[1].offer else never
-    agency.dina.send(Server.offering.withdraw(agency.id, Seen.of([hers])))
+    withdraw_part(agency, mother)
     offer_the_mother(agency, "Mona")
     expect standings(agency) == [:coming, :not_answered, :coming]
   })
 }
 
 // ## What a no does to free days
-
-const aunt = 40
-
-// Tarek's casting has one part, which only Mona suits.
-fn suhoor(agency: Agency) -> Agency {
-  var brief = iftar("Suhoor")
-  part = Part { id: aunt, name: "Aunt", gender: :woman, ages: ages(35, 40) }
-  brief.family = Family { parts: [part], gaps: [] }
-  tarek = director("Tarek")
-  Agency { ..agency, dina: tarek, id: tarek.send(Server.castings.create(brief)) }
-}
-
-fn line_up_the_aunt(his: Agency, day: time.Day) -> Proposal {
-  his.pick(aunt, "Mona")
-  his.dina.send(Server.picking.choose_day(his.id, march(day)))
-  his.board().proposal else panic("she's free")
-}
-
-fn mona_is_the_aunt(agency: Agency, day: time.Day) -> Agency {
-  his = suhoor(agency)
-  his.dina.send(Server.offering.send(his.id, Seen.of(line_up_the_aunt(his, day))))
-  his
-}
 
 fn days_for_the_aunt(his: Agency) -> List<Int> {
   his.board(aunt).candidates.flat_map(it => it.days).map(day => Int(day.day))
@@ -380,7 +352,7 @@ test "a no takes the day off for every director, and it stays off once the quest
     with test_tabs {
   play(() => {
     agency = shoot_on_the_ninth()
-    his = suhoor(agency)
+    his = tarek_casts(agency, aunt)
     expect days_for_the_aunt(his) == [8, 11]
     ask_about(agency, 8)
     (hers, since) = (agency.actor("Mona").open_tab("/offers"), checkpoint())
@@ -426,7 +398,7 @@ test "a no to a day that isn't marked changes no free days, and nor does pulling
 test "marking the day doesn't change a no, and another no takes it off again with no mail" {
   play(() => {
     agency = shoot_on_the_ninth()
-    (his, since) = (suhoor(agency), checkpoint())
+    (his, since) = (tarek_casts(agency, aunt), checkpoint())
     ask_about(agency, 8)
     say(agency, "Mona", :no)
     agency.actor("Mona").send(Server.free_days.set([march(8)], true))
@@ -455,7 +427,7 @@ test "a no that's already saved takes no day off when the server starts" {
 // Mona is Tarek's Aunt on the 11th, and has said yes to Dina. Both have asked about the 10th.
 fn asked_by_both() -> (Agency, Agency) {
   agency = shoot_on_the_ninth()
-  his = mona_is_the_aunt(agency, 11)
+  his = tarek_offers(agency, "Mona", aunt, 11)
   for it in [agency, his] { ask_about(it, 10) }
   say(agency, "Mona", :yes)
   (agency, his)
@@ -500,7 +472,7 @@ test "a no doesn't mark a day for the sake of another yes" {
 test "a yes to another day, or a question that she hasn't answered, doesn't keep the day" {
   play(() => {
     agency = shoot_on_the_ninth()
-    (his, is_another_day) = (mona_is_the_aunt(agency, 11), each(true, false))
+    (his, is_another_day) = (tarek_offers(agency, "Mona", aunt, 11), each(true, false))
     ask_about(his, if is_another_day { 10 } else { 8 })
     if is_another_day { say(his, "Mona", :yes) }
     ask_about(agency, 8)
@@ -513,7 +485,7 @@ test "a yes to another day, or a question that she hasn't answered, doesn't keep
 test "someone who holds another part that day can say no, and keeps the part and its day" {
   play(() => {
     agency = shoot_on_the_ninth()
-    (his, is_accepted) = (mona_is_the_aunt(agency, 8), each(false, true))
+    (his, is_accepted) = (tarek_offers(agency, "Mona", aunt, 8), each(false, true))
     if is_accepted { reply(his, "Mona", :accept) }
     ask_about(agency, 8)
     say(agency, "Mona", :no)
@@ -557,9 +529,9 @@ test "an actor can say no even if she outgrew her part while the server's clock 
 test "an actor says no as another director offers her that day, and never holds it unmarked" {
   play(() => {
     agency = shoot_on_the_ninth()
-    his = suhoor(agency)
+    his = tarek_casts(agency, aunt)
     ask_about(agency, 8)
-    sending = Server.offering.send(his.id, Seen.of(line_up_the_aunt(his, 8)))
+    sending = Server.offering.send(his.id, Seen.of(line_up_alone(his, "Mona", aunt, 8)))
     refusing = Server.answering.answer_question(Seen.of(question_for(agency, "Mona").asked), :no)
     replies = simulate(only: [], () => tasks.map_index(2, i => {
       if i == 0 { agency.actor("Mona").post_call(refusing) } else { his.dina.post_call(sending) }

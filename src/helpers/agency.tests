@@ -25,6 +25,11 @@ pub fn Agency.id_of(self, name: Str) -> Text {
   @dina.send(Server.roster.list()).first_where(it => it.name == name)?.id else panic("not listed")
 }
 
+// A new casting of this director's, with the same actors.
+pub fn Agency.another_casting(self, by: TestClient, brief: Brief) -> Agency {
+  Agency { ..self, dina: by, id: by.send(Server.castings.create(brief)) }
+}
+
 // ## The board
 
 pub fn Agency.board(self, part_id: Int? = none) -> Board {
@@ -58,6 +63,13 @@ pub fn line_up(agency: Agency, day: time.Day = 9) -> Proposal {
   agency.board().proposal else panic("that's a family")
 }
 
+// The same, for a casting that has just one part.
+pub fn line_up_alone(agency: Agency, name: Str, part_id: Int, day: time.Day) -> Proposal {
+  agency.pick(part_id, name)
+  agency.dina.send(Server.picking.choose_day(agency.id, march(day)))
+  agency.board().proposal else panic("they're free")
+}
+
 pub fn edit_brief(agency: Agency, change: fn(edit Brief)) {
   was = agency.board().brief
   var brief = copy was
@@ -80,17 +92,24 @@ pub fn statuses(agency: Agency) -> List<Text> {
   agency.board().seats.map(seat => Text(seat.offer?.status.name else "-"))
 }
 
-pub fn offer_again(agency: Agency) {
-  agency.dina.send(Server.offering.send(agency.id, Seen.of(agency.board().proposal else never)))
+// Sends the offers that the board proposes.
+pub fn send_offers(agency: Agency) {
+  proposed = agency.board().proposal else panic("there's nothing to send")
+  agency.dina.send(Server.offering.send(agency.id, Seen.of(proposed)))
+}
+
+pub fn offer_the_trio(agency: Agency, day: time.Day = 9) {
+  _ = line_up(agency, day)
+  send_offers(agency)
 }
 
 pub fn offer_the_mother(agency: Agency, name: Str) {
   agency.pick(mother, name)
-  agency.dina.send(Server.offering.send(agency.id, Seen.of(agency.board().proposal else never)))
+  send_offers(agency)
 }
 
 pub fn withdraw_part(agency: Agency, part_id: Int) {
-  offer = agency.board().seats.first_where(it => it.part.id == part_id)?.offer else never
+  offer = sent(agency).first_where(it => it.part_id == part_id) else panic("it isn't on offer")
   agency.dina.send(Server.offering.withdraw(agency.id, Seen.of([offer])))
 }
 

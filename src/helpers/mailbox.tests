@@ -13,10 +13,16 @@ pub fn mail_to(name: Str, since: Checkpoint) -> Text {
   if sent.is_empty() { "" } else { copy last_as_reply(sent).body.lines()[0] }
 }
 
-// The subjects of someone's mail, once the relay is up and has had time for it.
-pub fn mailed(name: Str, since: Checkpoint) -> List<Text> {
+// The relay is up from then on, and has time for all that was held up.
+pub fn bring_the_relay_back(after: Duration = 0s) {
+  wait(after)
   set_peer("smtp", :ok, optional: true)
   wait(15m)
+}
+
+// The subjects of someone's mail, once all of it has got through.
+pub fn mailed(name: Str, since: Checkpoint) -> List<Text> {
+  bring_the_relay_back()
   subjects_for(name.lower_ascii(), since)
 }
 

@@ -15,6 +15,7 @@ pub fn ages(low: Age, high: Age) -> AgeRange { AgeRange { low, high } }
 pub const grandmother = 30
 pub const mother = 10
 pub const son = 20
+pub const aunt = 40  // She isn't in `iftar`.
 
 pub fn iftar(title: Str = "First iftar") -> Brief {
   Brief {

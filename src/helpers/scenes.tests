@@ -1,13 +1,10 @@
 // The agencies that scenes start from. Their families have been worked out by hand.
-import calls { Seen }
 import time
 import server/scenarios { TestClient, wait }
-import ../../share/family { Family }
+import ../../share/family { Family, Part }
 import ../castings
-import ../offering
-import ../picking
-import ./agency { Agency, line_up, reply, trio }
-import ./samples { iftar, march, son }
+import ./agency { Agency, line_up_alone, offer_the_trio, reply, send_offers, trio }
+import ./samples { ages, aunt, iftar }
 import ./users { actor, director }
 
 // Dina is casting `iftar`, whose grandmother is 20 to 25 years older than its mother, who is 22 to
@@ -32,14 +29,13 @@ pub fn nothing_picked() -> Agency {
 // An agency whose offers are out to Samia, Mona and Omar, for the 9th.
 pub fn offered() -> Agency {
   agency = nothing_picked()
-  agency.dina.send(Server.offering.send(agency.id, Seen.of(line_up(agency))))
+  offer_the_trio(agency)
   agency
 }
 
 // Adds two actors who could take over from Mona.
 pub fn with_understudies(take agency: Agency) -> Agency {
   for name in ["Nadia", "Salma"] { agency.actors[name] = actor(name, :woman, 40, 44, [9]) }
-
   agency
 }
 
@@ -62,7 +58,7 @@ pub fn shoot_on_the_ninth(accepted_by: [Text] = trio) -> Agency {
   actors["Laila"] = actor("Laila", :woman, 45, 49, [10])
   dina = director("Dina")
   agency = Agency { dina, id: dina.send(Server.castings.create(iftar())), actors }
-  dina.send(Server.offering.send(agency.id, Seen.of(line_up(agency))))
+  offer_the_trio(agency)
   for name in accepted_by { reply(agency, name, :accept) }
   wait(30s)
   agency
@@ -70,19 +66,23 @@ pub fn shoot_on_the_ninth(accepted_by: [Text] = trio) -> Agency {
 
 // ## Another director
 
-// The same actors, with another director who is casting the same brief.
+// Tarek is casting the same family from the same actors.
 pub fn rival_of(agency: Agency) -> Agency {
-  tarek = director("Tarek")
-  Agency { ..agency, dina: tarek, id: tarek.send(Server.castings.create(iftar("Suhoor"))) }
+  agency.another_casting(director("Tarek"), iftar("Suhoor"))
 }
 
-// Tarek offers Omar the one part in a casting of his own.
-pub fn tarek_offers_omar(agency: Agency, day: time.Day) {
+// Tarek is casting just one part: one of `iftar`'s, or an aunt whom only Mona suits.
+pub fn tarek_casts(agency: Agency, part_id: Int) -> Agency {
   var brief = iftar("Suhoor")
-  brief.family = Family { parts: [copy brief.family.parts[2]], gaps: [] }
-  tarek = director("Tarek")
-  his = Agency { ..agency, dina: tarek, id: tarek.send(Server.castings.create(brief)) }
-  his.pick(son, "Omar")
-  tarek.send(Server.picking.choose_day(his.id, march(day)))
-  tarek.send(Server.offering.send(his.id, Seen.of(his.board().proposal else never)))
+  parts = brief.family.parts + [Part { id: aunt, name: "Aunt", gender: :woman, ages: ages(35, 40) }]
+  brief.family = Family { parts: parts.filter(it => it.id == part_id), gaps: [] }
+  agency.another_casting(director("Tarek"), brief)
+}
+
+// He has offered that part to this actor.
+pub fn tarek_offers(agency: Agency, name: Str, part_id: Int, day: time.Day) -> Agency {
+  his = tarek_casts(agency, part_id)
+  _ = line_up_alone(his, name, part_id, day)
+  send_offers(his)
+  his
 }
