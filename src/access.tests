@@ -15,7 +15,7 @@ import ./people
 import ./picking
 import ./profiles
 import ./questions { Poll }
-import ./helpers/agency { Agency, ask_about, latest_offer, line_up, move_with, offer_the_mother, reply, say, send_offers, withdraw_part }
+import ./helpers/agency { Agency, answer_offer, ask_about, latest_offer, line_up, move_with, offer_the_mother, say, send_offers, withdraw_part }
 import ./helpers/mailbox { mail_for, moved_without_mona, whole_mail_to }
 import ./helpers/samples { ages, iftar, march, mother, picture }
 import ./helpers/scenes { nothing_picked, offered, shoot_on_the_ninth, with_understudies }
@@ -118,14 +118,14 @@ test "a director can tell that an actor's day is taken, but not by which casting
   set_time_limit(5m)
   two_worlds.run(play, worlds => {
     (agency, tarek) = (nothing_picked(), director("Tarek"))
-    suhoor = agency.another_casting(agency.dina, iftar("Suhoor"))
+    suhoor = agency.another_casting(agency.director, iftar("Suhoor"))
     _ = line_up(agency.another_casting(tarek, iftar()))
     sendings = [agency, suhoor].map(it => Server.offering.send(it.id, Seen.of(line_up(it))))
     _ = worlds.secretly_either(
-      owner: agency.dina,
+      owner: agency.director,
       outsiders: [tarek],
-      () => agency.dina.post_call(sendings[0]),
-      () => agency.dina.post_call(sendings[1]),
+      () => agency.director.post_call(sendings[0]),
+      () => agency.director.post_call(sendings[1]),
     )
   })
 }
@@ -139,9 +139,9 @@ test "an actor can't tell that she was penciled in, or that anyone else was" wit
     picking = Server.picking.pick(agency.id, mother, agency.id_of("Laila"))
     since = checkpoint()
     _ = worlds.secretly(
-      owner: agency.dina,
+      owner: agency.director,
       outsiders: [agency.actor("Laila"), agency.actor("Mona")],
-      () => agency.dina.post_call(picking),
+      () => agency.director.post_call(picking),
     )
 
     expect whole_mail_to("laila", since).is_empty() and whole_mail_to("mona", since).is_empty()
@@ -154,17 +154,17 @@ test "an actor can't tell that her part was offered to someone else first" with 
     agency = nothing_picked()
     (proposed, laila) = (line_up(agency), agency.id_of("Laila"))
     since = checkpoint()
-    _ = worlds.secretly(owner: agency.dina, outsiders: [agency.actor("Mona")], () => {
-      agency.dina.send(Server.picking.pick(agency.id, mother, laila))
+    _ = worlds.secretly(owner: agency.director, outsiders: [agency.actor("Mona")], () => {
+      agency.director.send(Server.picking.pick(agency.id, mother, laila))
       send_offers(agency)
-      reply(agency, "Laila", :decline)
+      answer_offer(agency, "Laila", :decline)
       withdrawing = Seen.of(agency.board().seats.filter_map(seat => seat.offer))
-      agency.dina.post_call(Server.offering.withdraw(agency.id, withdrawing))
+      agency.director.post_call(Server.offering.withdraw(agency.id, withdrawing))
     })
 
     agency.pick(mother, "Mona")
-    agency.dina.send(Server.offering.send(agency.id, Seen.of(proposed)))
-    reply(agency, "Mona", :accept)
+    agency.director.send(Server.offering.send(agency.id, Seen.of(proposed)))
+    answer_offer(agency, "Mona", :accept)
     expect_refused_as_director(agency.actor("Mona"), agency.id, proposed)
     expect whole_mail_to("mona", since) == [mail_for("mona", "You have an offer", mothers_offer)]
   })
@@ -178,14 +178,14 @@ test "an actor can't tell that her part went to someone else once it was no long
     since = checkpoint()
     agency = with_understudies(offered())
     end_monas_offer(agency, ending)
-    for name in ["Samia", "Omar"] { reply(agency, name, :accept) }
+    for name in ["Samia", "Omar"] { answer_offer(agency, name, :accept) }
     _ = worlds.secretly(
-      owner: agency.dina,
+      owner: agency.director,
       outsiders: [agency.actor("Mona"), agency.actor("Salma")],
       () => {
         offer_the_mother(agency, "Nadia")
-        reply(agency, "Nadia", :accept)
-        agency.dina.post_call(Server.board.get(agency.id, none))
+        answer_offer(agency, "Nadia", :accept)
+        agency.director.post_call(Server.board.get(agency.id, none))
       },
     )
 
@@ -204,20 +204,20 @@ test "a replacement can't tell who had her part before her, or how many did" wit
   two_worlds.run(play, worlds => {
     since = checkpoint()
     agency = with_understudies(offered())
-    for name in ["Samia", "Omar"] { reply(agency, name, :accept) }
-    reply(agency, "Mona", :decline)
+    for name in ["Samia", "Omar"] { answer_offer(agency, name, :accept) }
+    answer_offer(agency, "Mona", :decline)
     _ = worlds.secretly(
-      owner: agency.dina,
+      owner: agency.director,
       outsiders: [agency.actor("Nadia"), agency.actor("Mona")],
       () => {
         offer_the_mother(agency, "Salma")
-        for answer in [Answer.accept, :pull_out] { reply(agency, "Salma", answer) }
-        agency.dina.post_call(Server.board.get(agency.id, none))
+        for answer in [Answer.accept, :pull_out] { answer_offer(agency, "Salma", answer) }
+        agency.director.post_call(Server.board.get(agency.id, none))
       },
     )
 
     offer_the_mother(agency, "Nadia")
-    reply(agency, "Nadia", :accept)
+    answer_offer(agency, "Nadia", :accept)
     expect whole_mail_to("nadia", since) == [
       mail_for("nadia", "You have an offer", mothers_offer),
       mail_for("nadia", "Your shoot is confirmed", "First iftar is confirmed for Tue 9 Mar 2027."),
@@ -258,7 +258,7 @@ test "after a move, an actor can't tell whether the one who was replaced had ans
     wait(30s)
     (mona, since) = (agency.actor("Mona"), checkpoint())
     _ = worlds.secretly(
-      owner: agency.dina,
+      owner: agency.director,
       outsiders: [agency.actor("Samia"), agency.actor("Nadia")],
       () => mona.post_call(Server.answering.answer_question(Seen.of(asked), :no)),
     )
@@ -271,9 +271,9 @@ test "after a move, an actor can't tell whether the one who was replaced had ans
 }
 
 fn end_monas_offer(agency: Agency, ending: Status) {
-  if ending is :declined { return reply(agency, "Mona", :decline) }
-  reply(agency, "Mona", :accept)
-  if ending is :pulled_out { return reply(agency, "Mona", :pull_out) }
+  if ending is :declined { return answer_offer(agency, "Mona", :decline) }
+  answer_offer(agency, "Mona", :accept)
+  if ending is :pulled_out { return answer_offer(agency, "Mona", :pull_out) }
   withdraw_part(agency, mother)
 }
 

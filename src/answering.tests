@@ -4,7 +4,7 @@ import ../share/profile { Profile }
 import ./free_days { Calendar }
 import ./main { play }
 import ./profiles
-import ./helpers/agency { latest_offer, reply, send_offers, set_profile, statuses }
+import ./helpers/agency { answer_offer, latest_offer, send_offers, set_profile, statuses }
 import ./helpers/samples { ages, march, mother }
 import ./helpers/scenes { offered }
 import ./helpers/users { joined }
@@ -16,12 +16,12 @@ test "a family is confirmed once everyone has accepted, and until someone pulls 
     agency = offered()
     Details { part, day, age, fee, .. } = latest_offer(agency, "Mona").details
     expect part == "Mother" and day == march(9) and age == 42 and fee == 7_500
-    for name in ["Mona", "Samia"] { reply(agency, name, :accept) }
+    for name in ["Mona", "Samia"] { answer_offer(agency, name, :accept) }
     expect not latest_offer(agency, "Mona").is_confirmed
-    reply(agency, "Omar", :accept)
+    answer_offer(agency, "Omar", :accept)
     expect latest_offer(agency, "Mona").is_confirmed
 
-    reply(agency, "Omar", :pull_out)
+    answer_offer(agency, "Omar", :pull_out)
     expect statuses(agency) == ["accepted", "accepted", "-"]
     expect not latest_offer(agency, "Mona").is_confirmed
   })
@@ -31,7 +31,7 @@ test "a declined part opens again, for someone who fits the day and the ages tha
   play(() => {
     agency = offered()
     agency.actor("Laila").send(Server.free_days.set([march(8)], true))
-    reply(agency, "Mona", :decline)
+    answer_offer(agency, "Mona", :decline)
     expect statuses(agency) == ["waiting", "-", "waiting"]
     expect agency.board().possible_days.is_empty()
 
@@ -57,17 +57,17 @@ test "an offer is answered once, by its own actor, and not after its day" {
       and e.kind is :not_found
     expect agency.actor("Omar").send(Server.answering.answer(seen, :accept)) fails e
       and e.code == "changed_elsewhere"
-    expect reply(agency, "Mona", :pull_out) fails e
+    expect answer_offer(agency, "Mona", :pull_out) fails e
       and e.message == "You haven't accepted this offer."
-    reply(agency, "Mona", :decline)
+    answer_offer(agency, "Mona", :decline)
     expect agency.actor("Mona").send(Server.answering.answer(seen, :accept)) fails e
       and e.message == "You've already declined this offer."
 
     // It's then 23:00 on the 9th in Cairo, and an hour later it's the 10th.
     wait(8 * 24h + 12h)
-    reply(agency, "Samia", :accept)
+    answer_offer(agency, "Samia", :accept)
     wait(1h)
-    expect reply(agency, "Omar", :accept) fails e
+    expect answer_offer(agency, "Omar", :accept) fails e
       and e.message == "That was for Tue 9 Mar, which has passed."
   })
 }
@@ -86,7 +86,7 @@ test "an actor can't take back the day or the age of a part that they hold, unti
     expect set_profile(agency, "Mona", changed) fails e
       and e.message.starts_with("You hold the part of Mother, aged 42,")
 
-    reply(agency, "Mona", :decline)
+    answer_offer(agency, "Mona", :decline)
     agency.actor("Mona").send(clearing)
     set_profile(agency, "Mona", changed)
   })
@@ -104,7 +104,7 @@ test "an actor who holds a part can make any change that leaves them fit for it"
 test "a part whose day has passed doesn't tie an actor down" {
   play(() => {
     agency = offered()
-    reply(agency, "Mona", :accept)
+    answer_offer(agency, "Mona", :accept)
     wait(9 * 24h)
     set_profile(agency, "Mona", Profile { gender: :woman, ages: ages(45, 50) })
     agency.actor("Mona").send(Server.free_days.set([march(12)], true))
@@ -148,7 +148,7 @@ test "an actor reads an offer, accepts it, sees it confirmed, and pulls out" wit
     expect tab.texts(css("h2")) == ["Coming up"]
     expect tab.is_visible("You've accepted. The shoot isn't confirmed yet.")
 
-    for name in ["Samia", "Omar"] { reply(agency, name, :accept) }
+    for name in ["Samia", "Omar"] { answer_offer(agency, name, :accept) }
     expect becomes_true(5s, () => tab.is_visible("The shoot is confirmed."))
     wait(1s)
     tab.click("Pull out")

@@ -6,9 +6,7 @@ import ./free_days
 import ./main { play }
 import ./overview
 import ./picking
-import ./helpers/agency {
-  Agency, line_up, reply, seat_of, set_profile, statuses, withdraw_all, withdraw_part,
-}
+import ./helpers/agency { Agency, answer_offer, line_up, seat_of, set_profile, statuses, withdraw_all, withdraw_part }
 import ./helpers/samples { ages, march, mother, son }
 import ./helpers/scenes { nothing_picked, offered, shoot_on_the_ninth }
 
@@ -100,7 +98,7 @@ test "a director deletes a casting" {
     tab = agency.open_board()
     tab.click("Delete")
     tab.click("Delete casting")
-    expect tab.address() == "/castings" and agency.dina.send(Server.overview.castings()).is_empty()
+    expect tab.address() == "/castings" and agency.director.send(Server.overview.castings()).is_empty()
   })
 }
 
@@ -123,7 +121,7 @@ test "a director reviews the offers, sends them once on a bad network, and sees 
     expect tab.count(css("dialog")) == 0 and agency.board().history.size == 3
     expect tab.texts(css(".age-row strong")) == ["63", "42", "20"]
 
-    reply(agency, "Mona", :accept)
+    answer_offer(agency, "Mona", :accept)
     expect becomes_true(
       5s,
       () => standing(tab) == "Offers are out for Tue 9 Mar, and 1 of 3 accepted so far.",
@@ -132,7 +130,7 @@ test "a director reviews the offers, sends them once on a bad network, and sees 
     tab.click(seat_of("Mother"))
     expect tab.texts(css(".held-part dd")) == ["42", "EGP 7,500", "0100 555 0135"]
 
-    for name in ["Samia", "Omar"] { reply(agency, name, :accept) }
+    for name in ["Samia", "Omar"] { answer_offer(agency, name, :accept) }
     expect becomes_true(
       5s,
       () => standing(tab) == "Everyone has accepted. The family shoots on Tue 9 Mar.",
@@ -159,7 +157,7 @@ test "the review says so if an actor stops being free while it's open" {
 test "after a refusal, the director frees a relative's age to let a replacement in" {
   play(() => {
     agency = offered()
-    reply(agency, "Mona", :decline)
+    answer_offer(agency, "Mona", :decline)
     tab = agency.open_board()
     expect standing(tab).starts_with("Nobody completes the family on Tue 9 Mar.")
     expect tab.texts(css(".history .badge")) == ["Offered", "Declined", "Offered"]
@@ -212,11 +210,11 @@ test "a part that has no candidates because of another part's pick says so" {
   play(() => {
     agency = shoot_on_the_ninth()
     for part in [mother, son] { withdraw_part(agency, part) }
-    agency.dina.send(Server.picking.unpick(agency.id, son))
+    agency.director.send(Server.picking.unpick(agency.id, son))
     take_the_ninth_off(agency, "Mona")
     expect agency.open_board().texts(css("p.empty"))
       == ["Another part's pick is in the way. Change that pick to see who can take this part."]
-    expect agency.dina.send(Server.picking.fill_the_rest(agency.id)) fails e
+    expect agency.director.send(Server.picking.fill_the_rest(agency.id)) fails e
       and e.message == "These picks don't complete the family, but others do. Change a pick."
   })
 }
@@ -234,12 +232,12 @@ test "with no offers out, the director is told that another pick would keep the 
 test "when the only actor who suits a part pulls out, the board says that nobody can take it" {
   play(() => {
     agency = shoot_on_the_ninth()
-    reply(agency, "Omar", :pull_out)
+    answer_offer(agency, "Omar", :pull_out)
     tab = agency.open_board()
     expect tab.texts(css(".seat .badge")) == ["Accepted", "Accepted", "Nobody who suits it is free"]
     expect tab.texts(css("p.empty")) == ["Nobody can take this part and still complete the family."]
     expect tab.texts(css(".ruled-out li > *")) == ["Omar", "Turned it down for Tue 9 Mar"]
-    expect agency.dina.send(Server.picking.fill_the_rest(agency.id)) fails e
+    expect agency.director.send(Server.picking.fill_the_rest(agency.id)) fails e
       and e.message == "Nobody who is free can complete this family."
   })
 }
@@ -250,7 +248,7 @@ test "if an actor's ages change after the review, nothing is sent and the board 
     withdraw_all(agency)
     reviewed = agency.board().proposal else never
     set_profile(agency, "Mona", Profile { gender: :woman, ages: ages(48, 50) })
-    expect agency.dina.send(Server.offering.send(agency.id, Seen.of(reviewed))) fails e
+    expect agency.director.send(Server.offering.send(agency.id, Seen.of(reviewed))) fails e
       and e.message == "Nothing was sent, because these actors' ages no longer fit the gaps."
 
     tab = agency.open_board()
@@ -272,7 +270,7 @@ test "a shoot that has passed can be cast again" {
     tab.click("Cast this family again")
     tab.click("Start casting")
     again =
-      Agency { ..agency, id: agency.dina.send(Server.overview.castings())[0].id }.board().brief
+      Agency { ..agency, id: agency.director.send(Server.overview.castings())[0].id }.board().brief
     expect again.family == agency.board().brief.family and again.period.first == march(11)
   })
 }

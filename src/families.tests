@@ -214,14 +214,14 @@ fn Trial.new(seed: u64) -> Trial {
       family,
     }))
 
-    agencies.push(Agency { dina: client, id, actors })
+    agencies.push(Agency { director: client, id, actors })
     model.castings.push(ModelCasting { family, picks: List.filled(size, none) })
   }
 
   actor_ids = actors.keys().map(name => agencies[0].id_of(name))
   for actor, it in model.actors {
     if not it.is_listed {
-      agencies[0].dina.send(Server.people.set_disabled(actor_ids[actor], true))
+      agencies[0].director.send(Server.people.set_disabled(actor_ids[actor], true))
     }
   }
 
@@ -273,7 +273,7 @@ fn Trial.compare_board(edit self, casting: Int, part: Int) {
 
 fn Trial.pick(edit self, casting: Int, part: Int, actor: Int) {
   agency = @agencies[casting]
-  reply = agency.dina.post_call(Server.picking.pick(agency.id, part_id(part), @actor_ids[actor]))
+  reply = agency.director.post_call(Server.picking.pick(agency.id, part_id(part), @actor_ids[actor]))
   is_candidate = not @model.days_by_actor(casting, part)[actor].is_empty()
   expect reply.status() == if is_candidate { 200 } else { 400 }
   if is_candidate { @model.castings[casting].picks[part] = actor }
@@ -281,7 +281,7 @@ fn Trial.pick(edit self, casting: Int, part: Int, actor: Int) {
 
 fn Trial.choose_day(edit self, casting: Int, day: Int?) {
   agency = @agencies[casting]
-  agency.dina.send(Server.picking.choose_day(agency.id, day.map(it => march(it))))
+  agency.director.send(Server.picking.choose_day(agency.id, day.map(it => march(it))))
   @model.castings[casting].day = day
 }
 
@@ -289,7 +289,7 @@ fn Trial.start_again(edit self, casting: Int) {
   @choose_day(casting, none)
   agency = @agencies[casting]
   for part in 0..@model.castings[casting].picks.size {
-    agency.dina.send(Server.picking.unpick(agency.id, part_id(part)))
+    agency.director.send(Server.picking.unpick(agency.id, part_id(part)))
     @model.castings[casting].picks[part] = none
   }
 }
@@ -298,7 +298,7 @@ fn Trial.start_again(edit self, casting: Int) {
 fn Trial.send(edit self, casting: Int) {
   (agency, families) = (@agencies[casting], @model.ready_families(casting))
   proposed = agency.board().proposal else never
-  agency.dina.send(Server.offering.send(agency.id, Seen.of(proposed)))
+  agency.director.send(Server.offering.send(agency.id, Seen.of(proposed)))
   @add_offers(casting, proposed, families)
 }
 
@@ -364,7 +364,7 @@ fn Trial.disable_an_actor(edit self) {
   (casting, id) = (@rng.below(2), copy @actor_ids[actor])
   is_allowed =
     @model.offers.all(it => it.actor != actor or not it.is_out() or it.casting == casting)
-  reply = @agencies[casting].dina.post_call(Server.people.set_disabled(id, true))
+  reply = @agencies[casting].director.post_call(Server.people.set_disabled(id, true))
   expect reply.status() == if is_allowed { 200 } else { 403 }
   if not is_allowed { return }
 
@@ -374,7 +374,7 @@ fn Trial.disable_an_actor(edit self) {
 
   @model.actors[actor].is_listed = @rng.below(2) == 0
   if @model.actors[actor].is_listed {
-    @agencies[casting].dina.send(Server.people.set_disabled(id, false))
+    @agencies[casting].director.send(Server.people.set_disabled(id, false))
     client = signed_in("a{actor}")
     for edit agency in @agencies { agency.actors["a{actor}"] = client }
   }
@@ -383,7 +383,7 @@ fn Trial.disable_an_actor(edit self) {
 // Asks the cast about another day, and gives their replies. A few then take that day back.
 fn Trial.ask(edit self, casting: Int, day: Int) -> Map<Int, Bool> {
   agency = copy @agencies[casting]
-  agency.dina.send(Server.questions.ask(agency.id, march(day)))
+  agency.director.send(Server.questions.ask(agency.id, march(day)))
   var replies = Map<Int, Bool>()
   all_are_keen = @rng.below(2) == 0
   for it in @model.offers.filter(it => it.is_out() and it.casting == casting) {
@@ -424,7 +424,7 @@ fn Trial.try_a_move(edit self, casting: Int) {
   var after = @model.after_move(casting, day, replies), picks = List<Pick>()
   for part in 0..after.castings[casting].picks.size {
     if after.offer_for(casting, part) is not none { continue }
-    preview = agency.dina.send(Server.moving.preview(agency.id, picks, part_id(part))) else never
+    preview = agency.director.send(Server.moving.preview(agency.id, picks, part_id(part))) else never
     days = after.days_by_actor(casting, part)
     candidates = List.filled_by(days.size, actor => actor).filter(it => not days[it].is_empty())
     expect preview.plan is none
@@ -436,8 +436,8 @@ fn Trial.try_a_move(edit self, casting: Int) {
     picks.push(Pick { part_id: part_id(part), actor_id: @actor_ids[actor] })
   }
 
-  plan = agency.dina.send(Server.moving.preview(agency.id, picks, none))?.plan else never
-  agency.dina.send(Server.moving.move(agency.id, Seen.of(plan)))
+  plan = agency.director.send(Server.moving.preview(agency.id, picks, none))?.plan else never
+  agency.director.send(Server.moving.move(agency.id, Seen.of(plan)))
   families = after.families(casting, after.castings[casting].picks, day)
   @model = after
   @add_offers(casting, Proposal { day: march(day), offers: plan.offers }, families)
@@ -595,7 +595,7 @@ fn Trial.compare_warnings(edit self, casting: Int) {
       }
     }
 
-    preview = agency.dina.send(Server.moving.preview(agency.id, chosen, none)) else never
+    preview = agency.director.send(Server.moving.preview(agency.id, chosen, none)) else never
     (seats, works) = (preview.board.seats, not after.families(casting, picks, day).is_empty())
     expect (preview.plan is not none) == works
     expect seats.any(it => it.offer is none and it.trouble is not none) == not works

@@ -7,14 +7,8 @@ import ./free_days
 import ./main { disable_as_before, play, play_with_old_data }
 import ./offer { Status }
 import ./picking
-import ./helpers/agency {
-  Agency, all_say_yes, ask_about, call_off, edit_brief, latest_offer, line_up, move_by, move_with,
-  offer_the_mother, offer_the_trio, open_move_screen, outlook_of, plan_of, preview_of, reply, say,
-  sent, standings, trio, withdraw_all, withdraw_part,
-}
-import ./helpers/mailbox {
-  bring_the_relay_back, mail_for, mail_to, mailed, moved_without_mona, whole_mail_to,
-}
+import ./helpers/agency { Agency, all_say_yes, answer_offer, ask_about, call_off, edit_brief, latest_offer, line_up, move_by, move_with, offer_the_mother, offer_the_trio, open_move_screen, outlook_of, plan_of, preview_of, say, sent, standings, trio, withdraw_all, withdraw_part }
+import ./helpers/mailbox { bring_the_relay_back, mail_for, mail_to, mailed, moved_without_mona, whole_mail_to }
 import ./helpers/samples { grandmother, march, mother, son }
 import ./helpers/scenes { rival_of, shoot_on_the_ninth, tarek_offers }
 import ./helpers/users { director, signed_in }
@@ -105,7 +99,7 @@ test "someone who says no is replaced, and isn't a candidate for that part on th
     }
 
     agency.actor("Mona").send(Server.free_days.set([march(10)], true))
-    reply(agency, "Nadia", :decline)
+    answer_offer(agency, "Nadia", :decline)
     expect agency.candidates(mother).is_empty() and agency.board().seats[1].actor is none
     expect agency.reasons(mother).has("Mona: Turned it down for Wed 10 Mar")
   })
@@ -159,7 +153,7 @@ test "a yes outweighs having declined that day before" {
   play(() => {
     agency = mona_says_no()
     move_with(agency, [(mother, "Nadia")])
-    reply(agency, "Nadia", :decline)
+    answer_offer(agency, "Nadia", :decline)
     ask_about(agency, 9)
     for name in ["Samia", "Omar"] { say(agency, name, :yes) }
     move_with(agency, [(mother, "Nadia")])
@@ -174,14 +168,14 @@ test "a yes outweighs having declined that day before" {
 
 fn start_again_on_the_eighth(agency: Agency) {
   withdraw_all(agency)
-  agency.dina.send(Server.picking.choose_day(agency.id, none))
+  agency.director.send(Server.picking.choose_day(agency.id, none))
   offer_the_trio(agency, 8)
 }
 
 // Mona has pulled out of the 9th. The same three now hold the 8th, and have said yes to the 9th.
 fn asked_back_to_the_ninth() -> Agency {
   agency = shoot_on_the_ninth()
-  reply(agency, "Mona", :pull_out)
+  answer_offer(agency, "Mona", :pull_out)
   start_again_on_the_eighth(agency)
   all_say_yes(agency, 9)
   agency
@@ -198,7 +192,7 @@ test "a move that carries an actor to a day lifts her refusal of it, until she r
     offer_the_mother(agency, "Mona")
     expect offers_of(agency, "Mona")
       == ["9 42 pulled_out", "8 42 moved", "9 42 withdrawn", "9 42 waiting"]
-    reply(agency, "Mona", :decline)
+    answer_offer(agency, "Mona", :decline)
     expect agency.reasons(mother).has("Mona: Turned it down for Tue 9 Mar")
   })
 }
@@ -208,8 +202,8 @@ test "a yes to a question that ends without a move lifts no refusal" {
     agency = asked_back_to_the_ninth()
     if each(true, false) { call_off(agency) }
     withdraw_all(agency)
-    agency.dina.send(Server.picking.unpick(agency.id, mother))
-    agency.dina.send(Server.picking.choose_day(agency.id, march(9)))
+    agency.director.send(Server.picking.unpick(agency.id, mother))
+    agency.director.send(Server.picking.choose_day(agency.id, march(9)))
     expect agency.reasons(mother).has("Mona: Turned it down for Tue 9 Mar")
     expect agency.candidates(mother) == ["Nadia"]
   })
@@ -253,7 +247,7 @@ test "nothing moves if the review is no longer true" {
       else => [:coming, :said_no, :coming]
     }
 
-    if change == 0 { reply(agency, "Omar", :decline) } else { say(agency, "Mona", :yes) }
+    if change == 0 { answer_offer(agency, "Omar", :decline) } else { say(agency, "Mona", :yes) }
     move_by(agency, plan)
     expect is_confirmed_for(agency, 8)
   })
@@ -299,7 +293,7 @@ test "only the casting's director or an admin can move it" {
       expect other.post_call(Server.moving.move(agency.id, Seen.of(plan))).status() == status
     }
 
-    move_by(Agency { ..agency, dina: signed_in("admin") }, plan)
+    move_by(Agency { ..agency, director: signed_in("admin") }, plan)
     expect is_confirmed_for(agency, 10) and latest_offer(agency, "Mona").director == "Dina"
   })
 }
@@ -353,7 +347,7 @@ test "an actor says no as the director moves the shoot, and just one of them suc
     asked = latest_offer(agency, "Mona").question?.asked else never
     refusing = Server.answering.answer_question(Seen.of(asked), :no)
     replies = simulate(only: [], () => tasks.map_index(2, i => {
-      if i == 0 { agency.dina.post_call(moving) } else { agency.actor("Mona").post_call(refusing) }
+      if i == 0 { agency.director.post_call(moving) } else { agency.actor("Mona").post_call(refusing) }
     }))
 
     expect replies.count(it => it.status() == 200) == 1
@@ -369,7 +363,7 @@ test "one director moves to a day as another offers it to the same actors, and j
     moving = Server.moving.move(agency.id, Seen.of(plan_of(agency)))
     sending = Server.offering.send(rival.id, Seen.of(line_up(rival, 8)))
     replies = simulate(only: [], () => tasks.map_index(2, i => {
-      if i == 0 { agency.dina.post_call(moving) } else { rival.dina.post_call(sending) }
+      if i == 0 { agency.director.post_call(moving) } else { rival.director.post_call(sending) }
     }))
 
     expect replies.count(it => it.status() == 200) == 1
@@ -382,7 +376,7 @@ test "a shoot moves whole or not at all, and once, even if the server crashes or
   play(() => {
     agency = mona_says_no()
     moving = Server.moving.move(agency.id, Seen.of(plan_of(agency, [(mother, "Nadia")])))
-    same_call = agency.dina.with_header("idempotency-key", "first-move")
+    same_call = agency.director.with_header("idempotency-key", "first-move")
     _ = simulate(() => same_call.post_call(moving))
     kill()
     start([])
@@ -431,10 +425,10 @@ fn take_turn(agency: Agency, turn: Turn, day: time.Day) {
   cast = sent(agency)
   match turn {
     :mother_pulls_out => for it in cast {
-      if it.part_id == mother and it.status is :accepted { reply(agency, it.actor_name, :pull_out) }
+      if it.part_id == mother and it.status is :accepted { answer_offer(agency, it.actor_name, :pull_out) }
     }
     :everyone_accepts => for it in cast {
-      if it.status is :waiting { reply(agency, it.actor_name, :accept) }
+      if it.status is :waiting { answer_offer(agency, it.actor_name, :accept) }
     }
     :all_come | :mother_is_replaced => {
       ask_about(agency, day)
@@ -586,7 +580,7 @@ test "an open review says when someone is no longer coming" with test_tabs {
     expect tab.texts(css("dialog li .badge")) == ["Said yes, but in another part"]
     expect tab.has_text(css("dialog li"), "Omar")
 
-    reply(agency, "Omar", :decline)
+    answer_offer(agency, "Omar", :decline)
     wait(5s)
     tab.click("Move to Mon 8 Mar")
     expect is_confirmed_for(agency, 8)

@@ -1,21 +1,13 @@
 import random
-import server/scenarios {
-  Checkpoint, PeerResponse, checkpoint, close, listen_at, set_peer, start, wait, write,
-}
+import server/scenarios { Checkpoint, PeerResponse, checkpoint, close, listen_at, set_peer, start, wait, write }
 import ../share/family { Part }
 import ./free_days
 import ./main { play }
 import ./offering { SentOffer }
 import ./people
 import ./picking
-import ./helpers/agency {
-  Agency, all_say_yes, ask_about, call_off, edit_brief, latest_offer, line_up, move_with,
-  offer_the_mother, offer_the_trio, preview_of, reply, say, send_offers, sent, statuses,
-  withdraw_all, withdraw_part,
-}
-import ./helpers/mailbox {
-  bring_the_relay_back, mail_for, mail_to, no_longer_confirmed, subjects_for, whole_mail_to,
-}
+import ./helpers/agency { Agency, all_say_yes, answer_offer, ask_about, call_off, edit_brief, latest_offer, line_up, move_with, offer_the_mother, offer_the_trio, preview_of, say, send_offers, sent, statuses, withdraw_all, withdraw_part }
+import ./helpers/mailbox { bring_the_relay_back, mail_for, mail_to, no_longer_confirmed, subjects_for, whole_mail_to }
 import ./helpers/samples { march, mother }
 import ./helpers/scenes { all_accepted, nothing_picked, offered, shoot_on_the_ninth }
 import ./helpers/users { disable, id_of, signed_in }
@@ -40,13 +32,13 @@ test "everyone is told when the last actor accepts, and when one pulls out" {
     agency = offered()
     wait(30s)
     var since = checkpoint()
-    for name in ["Samia", "Mona", "Omar"] { reply(agency, name, :accept) }
+    for name in ["Samia", "Mona", "Omar"] { answer_offer(agency, name, :accept) }
     for name in ["samia", "mona", "omar", "dina"] {
       expect mail_to(name, since) == "First iftar is confirmed for Tue 9 Mar 2027."
     }
 
     since = checkpoint()
-    reply(agency, "Omar", :pull_out)
+    answer_offer(agency, "Omar", :pull_out)
     expect mail_to("dina", since)
       == "Omar has pulled out of the part of Son in First iftar, on Tue 9 Mar 2027."
     expect mail_to("mona", since) == no_longer_confirmed
@@ -73,7 +65,7 @@ test "a director who has become an actor isn't told who declined" {
     (agency, admin) = (offered(), signed_in("admin"))
     admin.send(Server.people.set_role(id_of(admin, "dina"), :actor))
     since = checkpoint()
-    reply(agency, "Mona", :decline)
+    answer_offer(agency, "Mona", :decline)
     expect mail_to("dina", since) == ""
   })
 }
@@ -95,7 +87,7 @@ fn cut_the_uncle(agency: Agency) {
 test "the rest of the cast are told once when someone pulls out, and not who it was" {
   play(() => {
     (agency, since) = (all_accepted(), checkpoint())
-    reply(agency, "Mona", :pull_out)
+    answer_offer(agency, "Mona", :pull_out)
     for name in ["samia", "omar"] {
       expect whole_mail_to(name, since)
         == [mail_for(name, "Your shoot is no longer confirmed", no_longer_confirmed)]
@@ -103,7 +95,7 @@ test "the rest of the cast are told once when someone pulls out, and not who it 
 
     expect subjects_for("mona", since).is_empty()
     expect subjects_for("dina", since) == ["A part is open again"]
-    reply(agency, "Omar", :pull_out)
+    answer_offer(agency, "Omar", :pull_out)
     expect mail_to("samia", since) == no_longer_confirmed
   })
 }
@@ -133,10 +125,10 @@ test "an actor isn't told that a shoot is no longer confirmed once it's confirme
   play(() => {
     (agency, since) = (all_accepted(), checkpoint())
     set_peer("smtp", :down)
-    reply(agency, "Mona", :pull_out)
+    answer_offer(agency, "Mona", :pull_out)
     wait(each(1s, 20m))
     offer_the_mother(agency, "Nadia")
-    reply(agency, "Nadia", :accept)
+    answer_offer(agency, "Nadia", :accept)
     set_peer("smtp", :ok)
     wait(30m)
     expect subjects_for("samia", since) == ["Your shoot is confirmed"]
@@ -149,7 +141,7 @@ test "a confirmation that's held up is dropped once a part has been added" {
     wait(30s)
     since = checkpoint()
     set_peer("smtp", :down)
-    for name in ["Samia", "Mona", "Omar"] { reply(agency, name, :accept) }
+    for name in ["Samia", "Mona", "Omar"] { answer_offer(agency, name, :accept) }
     add_an_uncle(agency)
     wait(20m)
     set_peer("smtp", :ok)
@@ -220,9 +212,9 @@ fn make_move(agency: Agency, move: Move) {
       send_offers(agency)
     }
     :everyone_accepts => for part, name in ["Samia", "Mona", "Omar"] {
-      if before[part] == "waiting" { reply(agency, name, :accept) }
+      if before[part] == "waiting" { answer_offer(agency, name, :accept) }
     }
-    :omar_pulls_out => if before[2] == "accepted" { reply(agency, "Omar", :pull_out) }
+    :omar_pulls_out => if before[2] == "accepted" { answer_offer(agency, "Omar", :pull_out) }
     :new_location => edit_brief(agency, it => { it.shoot.location += "!" })
   }
 }
@@ -260,7 +252,7 @@ test "a confirmation doesn't overtake an offer that was held up by an outage" {
     send_offers(agency)
     wait(20m)
     set_peer("smtp", :ok)
-    for name in ["Samia", "Mona", "Omar"] { reply(agency, name, :accept) }
+    for name in ["Samia", "Mona", "Omar"] { answer_offer(agency, name, :accept) }
     wait(30m)
     expect subjects_for("mona", since) == ["You have an offer", "Your shoot is confirmed"]
   })
@@ -307,7 +299,7 @@ fn answer_a_mail(connection: Str, verdict: Str) -> Text {
 test "a held-up mail that the relay then refuses for good doesn't take the next one with it" {
   play(() => {
     agency = offered()
-    for name in ["Samia", "Omar"] { reply(agency, name, :decline) }
+    for name in ["Samia", "Omar"] { answer_offer(agency, name, :decline) }
     wait(1m)
     start(["SMTP=127.0.0.1:2525"])
     edit_brief(agency, it => { it.shoot.title = "Spam" })
@@ -380,7 +372,7 @@ fn take_turn(agency: Agency, turn: Turn) {
       add_an_uncle(agency)
     }
     :mother_pulls_out => if seats[1].offer is some(hers) {
-      reply(agency, hers.actor_name, :pull_out)
+      answer_offer(agency, hers.actor_name, :pull_out)
     }
     :mother_is_promoted => if seats[1].offer is some(hers) {
       signed_in("admin").send(Server.people.set_role(hers.actor_id, :director))
@@ -388,10 +380,10 @@ fn take_turn(agency: Agency, turn: Turn) {
     :withdraw_mother => if seats[1].offer is not none { withdraw_part(agency, mother) }
     :withdraw_everyone => withdraw_all(agency)
     :recast => {
-      _ = agency.dina.post_call(Server.picking.fill_the_rest(agency.id))
+      _ = agency.director.post_call(Server.picking.fill_the_rest(agency.id))
       proposed = agency.board().proposal else return
       send_offers(agency)
-      for it in proposed.offers { reply(agency, it.actor_name, :accept) }
+      for it in proposed.offers { answer_offer(agency, it.actor_name, :accept) }
     }
   }
 }
@@ -486,7 +478,7 @@ test "if a shoot moves and moves back while mail is held up, the cast hear only 
 test "if an actor pulls out before news of a move gets through, only the rest hear of the new day" {
   play(() => {
     (agency, since) = moved_to_the_eighth_unheard()
-    reply(agency, "Mona", :pull_out)
+    answer_offer(agency, "Mona", :pull_out)
     bring_the_relay_back(after: 10m)
     expect whole_mail_to("mona", since) == [day_let_go("mona", "Tue 9 Mar 2027")]
 
@@ -582,18 +574,18 @@ fn Story.go_on(edit self, event: Event) {
     :all_are_withdrawn => withdraw_all(agency)
     :one_is_withdrawn => withdraw_part(agency, one.part_id)
     :one_answers => if one.status is :waiting {
-      reply(agency, one.actor_name, :accept)
+      answer_offer(agency, one.actor_name, :accept)
     } else {
-      reply(agency, one.actor_name, :pull_out)
+      answer_offer(agency, one.actor_name, :pull_out)
       @given_up.push((one.actor_name, one.day))
     }
-    else => agency.dina.send(Server.people.set_disabled(one.actor_id, true))
+    else => agency.director.send(Server.people.set_disabled(one.actor_id, true))
   }
 }
 
 fn recast(agency: Agency, day: time.Day) {
-  _ = agency.dina.post_call(Server.picking.choose_day(agency.id, march(day)))
-  _ = agency.dina.post_call(Server.picking.fill_the_rest(agency.id))
+  _ = agency.director.post_call(Server.picking.choose_day(agency.id, march(day)))
+  _ = agency.director.post_call(Server.picking.fill_the_rest(agency.id))
   if agency.board().proposal is not none { send_offers(agency) }
 }
 

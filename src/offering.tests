@@ -7,7 +7,7 @@ import ./main { disable_as_before, play, play_with_old_data }
 import ./picking
 import ./roster
 import ./helpers/agency {
-  edit_brief, latest_offer, line_up, offer_the_trio, reply, send_offers, sent, statuses,
+  answer_offer, edit_brief, latest_offer, line_up, offer_the_trio, send_offers, sent, statuses,
   withdraw_all,
 }
 import ./helpers/samples { iftar, march, mother, son }
@@ -24,11 +24,12 @@ test "a family is offered at ages that satisfy all its gaps, and is then fixed" 
     expect proposed.offers.map(it => "{it.actor_name} {it.age}")
       == ["Samia 63", "Mona 42", "Omar 20"]
     sending = Server.offering.send(agency.id, Seen.of(proposed))
-    agency.dina.send(sending)
+    agency.director.send(sending)
     expect statuses(agency) == ["waiting", "waiting", "waiting"]
-    expect agency.dina.send(sending) fails e and e.message == "These offers have already been sent."
+    expect agency.director.send(sending) fails e
+      and e.message == "These offers have already been sent."
     expect agency.pick(mother, "Laila") fails e and e.message.starts_with("That part is on offer")
-    expect agency.dina.send(Server.picking.choose_day(agency.id, each(none, march(8)))) fails e
+    expect agency.director.send(Server.picking.choose_day(agency.id, each(none, march(8)))) fails e
       and e.message.starts_with("Offers are out for Tue 9 Mar")
   })
 }
@@ -39,13 +40,13 @@ test "nothing is sent without every part and a day, or with ages that the page m
     var proposed = line_up(agency)
     sending = Server.offering.send(agency.id, Seen.of(proposed))
     proposed.offers[2].age = 30
-    expect agency.dina.send(Server.offering.send(agency.id, Seen.of(proposed))) fails e
+    expect agency.director.send(Server.offering.send(agency.id, Seen.of(proposed))) fails e
       and e.code == "changed_elsewhere"
 
-    agency.dina.send(Server.picking.choose_day(agency.id, none))
-    expect agency.dina.send(sending) fails e and e.message.starts_with("Choose a shooting day")
-    agency.dina.send(Server.picking.unpick(agency.id, son))
-    expect agency.dina.send(sending) fails e and e.message.starts_with("Fill every part")
+    agency.director.send(Server.picking.choose_day(agency.id, none))
+    expect agency.director.send(sending) fails e and e.message.starts_with("Choose a shooting day")
+    agency.director.send(Server.picking.unpick(agency.id, son))
+    expect agency.director.send(sending) fails e and e.message.starts_with("Fill every part")
     expect statuses(agency) == ["-", "-", "-"]
   })
 }
@@ -55,12 +56,12 @@ test "nothing is sent from a screen that's behind an actor's calendar, or behind
     agency = nothing_picked()
     sending = Server.offering.send(agency.id, Seen.of(line_up(agency)))
     agency.actor("Omar").send(Server.free_days.set([march(9)], false))
-    expect agency.dina.send(sending) fails e
+    expect agency.director.send(sending) fails e
       and e.message == "Nothing was sent, because of Omar. Not free on Tue 9 Mar."
 
     agency.actor("Omar").send(Server.free_days.set([march(9)], true))
     wait(9 * 24h)
-    expect agency.dina.send(sending) fails e and e.message.starts_with("Choose a shooting day")
+    expect agency.director.send(sending) fails e and e.message.starts_with("Choose a shooting day")
     expect statuses(agency) == ["-", "-", "-"]
   })
 }
@@ -79,7 +80,8 @@ test "two directors send offers to the same actors at once, and just one succeed
     agency = nothing_picked()
     both = [rival_of(agency), agency]
     sendings = both.map(it => Server.offering.send(it.id, Seen.of(line_up(it))))
-    replies = simulate(only: [], () => tasks.map_index(2, i => both[i].dina.post_call(sendings[i])))
+    replies =
+      simulate(only: [], () => tasks.map_index(2, i => both[i].director.post_call(sendings[i])))
     expect replies.count(reply => reply.status() == 200) == 1
     expect replies.any(reply => reply.contains("Samia. Holds another part on Tue 9 Mar."))
     expect both.flat_map(statuses).count(status => status == "waiting") == 3
@@ -90,7 +92,7 @@ test "offers are sent once, even if the server crashes or its disk fails" {
   play(() => {
     agency = nothing_picked()
     sending = Server.offering.send(agency.id, Seen.of(line_up(agency)))
-    same_call = agency.dina.with_header("idempotency-key", "first-offers")
+    same_call = agency.director.with_header("idempotency-key", "first-offers")
     _ = simulate(() => same_call.post_call(sending))
     kill()
     start([])
@@ -110,7 +112,7 @@ test "a family is moved to another day by withdrawing its offers, which frees th
       and e.message == "The director has withdrawn this offer."
     expect agency.board().possible_days == [march(8), march(9)]
 
-    agency.dina.send(Server.picking.choose_day(agency.id, march(8)))
+    agency.director.send(Server.picking.choose_day(agency.id, march(8)))
     send_offers(agency)
     expect agency.actor("Mona")
         .send(Server.answering.mine())
@@ -128,7 +130,7 @@ test "an actor accepts as the director withdraws, and just one of them succeeds"
       if i == 0 {
         agency.actor("Mona").post_call(accepting)
       } else {
-        agency.dina.post_call(withdrawing)
+        agency.director.post_call(withdrawing)
       }
     }))
 
@@ -142,7 +144,7 @@ test "a director can't withdraw another's offers, even through a casting of thei
   play(() => {
     agency = offered()
     (rival, seen) = (rival_of(agency), Seen.of(sent(agency)))
-    expect rival.dina.send(Server.offering.withdraw(each(agency.id, rival.id), seen)) fails _
+    expect rival.director.send(Server.offering.withdraw(each(agency.id, rival.id), seen)) fails _
     expect statuses(agency) == ["waiting", "waiting", "waiting"]
   })
 }
@@ -156,7 +158,7 @@ test "the brief can change around the offers, but not under them" {
       and e.message.starts_with("Offers are out")
     expect edit_brief(agency, it => { it.family.gaps[0].least = 22 }) fails e
       and e.message.starts_with("These gaps don't fit")
-    expect agency.dina.send(Server.castings.delete(agency.id, Seen.of(iftar()))) fails e
+    expect agency.director.send(Server.castings.delete(agency.id, Seen.of(iftar()))) fails e
       and e.message.ends_with("Withdraw their offers first.")
 
     accepting = Server.answering.answer(Seen.of(latest_offer(agency, "Mona").details), :accept)
@@ -169,9 +171,9 @@ test "the brief can change around the offers, but not under them" {
 test "someone who declines can still be asked for another day, or for another part" {
   play(() => {
     agency = offered()
-    reply(agency, "Mona", :decline)
+    answer_offer(agency, "Mona", :decline)
     withdraw_all(agency)
-    agency.dina.send(Server.picking.choose_day(agency.id, none))
+    agency.director.send(Server.picking.choose_day(agency.id, none))
     expect agency.board(mother).candidates.map(it => (it.card.name, it.days))
       == [("Laila", [march(9)]), ("Mona", [march(8)])]
 
@@ -197,7 +199,7 @@ test "a chosen day is dropped if the period no longer has it" {
 test "an actor whom an earlier release disabled keeps their offer, is pointed out, and gets no other" {
   play_with_old_data(() => {
     agency = offered()
-    expect agency.dina.send(Server.roster.list())
+    expect agency.director.send(Server.roster.list())
         .first_where(it => it.name == "Omar")?.free_day_count
       == 2
     disable_as_before(agency.id_of("Omar"))
@@ -211,8 +213,8 @@ test "an actor whom an earlier release disabled keeps their offer, is pointed ou
 test "a family is confirmed when the one part that was declined is written out" {
   play(() => {
     agency = offered()
-    for name in ["Samia", "Mona"] { reply(agency, name, :accept) }
-    reply(agency, "Omar", :decline)
+    for name in ["Samia", "Mona"] { answer_offer(agency, name, :accept) }
+    answer_offer(agency, "Omar", :decline)
     edit_brief(agency, it => {
       _ = it.family.gaps.pop()
       _ = it.family.parts.pop()
@@ -230,9 +232,9 @@ test "a shoot whose day has passed can only be deleted, and its actors keep thei
     expect withdraw_all(agency) fails e and e.message == refusal
     expect edit_brief(agency, it => { it.shoot.location = "Aswan" }) fails e
       and e.message == refusal
-    expect agency.dina.send(Server.picking.unpick(agency.id, mother)) fails e
+    expect agency.director.send(Server.picking.unpick(agency.id, mother)) fails e
       and e.message == refusal
-    agency.dina.send(Server.castings.delete(agency.id, Seen.of(iftar())))
+    agency.director.send(Server.castings.delete(agency.id, Seen.of(iftar())))
     expect latest_offer(agency, "Mona").details.shoot.title == "First iftar"
   })
 }

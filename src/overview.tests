@@ -2,7 +2,7 @@ import test_tabs { css }
 import server/scenarios { wait }
 import ./castings
 import ./main { play }
-import ./helpers/agency { all_say_yes, ask_about, call_off, move_with, reply, withdraw_all }
+import ./helpers/agency { all_say_yes, answer_offer, ask_about, call_off, move_with, withdraw_all }
 import ./helpers/samples { iftar, son }
 import ./helpers/scenes { offered, shoot_on_the_ninth }
 import ./helpers/users { director, joined, signed_in }
@@ -20,18 +20,18 @@ test "each person starts on their own screen" {
 test "the list shows each casting's stage, day and cast, with the most pressing first" {
   play(() => {
     agency = offered()
-    second = agency.another_casting(agency.dina, iftar("Suhoor"))
+    second = agency.another_casting(agency.director, iftar("Suhoor"))
     second.pick(son, "Karim")
-    tab = agency.dina.open_tab("/castings")
+    tab = agency.director.open_tab("/castings")
     expect tab.texts(css("h2")) == ["Suhoor", "First iftar"]
     expect tab.texts(css(".badge")) == ["Casting", "Waiting for answers"]
     expect tab.texts(css("time")) == ["6 Mar to 12 Mar", "Tue 9 Mar 2027"]
     expect tab.count(css(".vacant")) == 2 and tab.count(css(".face.waiting")) == 3
 
-    for name in ["Samia", "Mona", "Omar"] { reply(agency, name, :accept) }
+    for name in ["Samia", "Mona", "Omar"] { answer_offer(agency, name, :accept) }
     tab.reload()
     expect tab.texts(css(".badge")) == ["Casting", "Confirmed"]
-    reply(agency, "Omar", :pull_out)
+    answer_offer(agency, "Omar", :pull_out)
     tab.reload()
     expect tab.texts(css(".badge")) == ["Needs an actor", "Casting"]
     expect tab.count(css(".face.accepted")) == 2
@@ -46,9 +46,9 @@ test "the list shows each casting's stage, day and cast, with the most pressing 
 test "a card names the day that its cast was asked about, until the question is over" {
   play(() => {
     agency = shoot_on_the_ninth()
-    _ = agency.dina.send(Server.castings.create(iftar("Suhoor")))
+    _ = agency.director.send(Server.castings.create(iftar("Suhoor")))
     all_say_yes(agency, 10)
-    tab = agency.dina.open_tab("/castings")
+    tab = agency.director.open_tab("/castings")
     expect tab.texts(css(".casting:last-child :is(h2, time, .badge, .status)"))
       == ["First iftar", "Tue 9 Mar 2027", "Confirmed", "Asked about Wed 10 Mar"]
     expect tab.count(css(".casting .status")) == 1
@@ -61,7 +61,7 @@ test "a card names the day that its cast was asked about, until the question is 
       else => wait(9 * 24h)
     }
 
-    later = agency.dina.open_tab("/castings")
+    later = agency.director.open_tab("/castings")
     expect later.is_visible("First iftar") and not later.screen().contains("Asked about")
   })
 }
@@ -73,11 +73,11 @@ test "a card stops naming the day that was asked about at that day's midnight in
     midnight = time.parse("2027-03-08T22:00:00Z") else never
     card = css(".casting :is(time, .badge, .status)")
     wait(midnight - 1h - Clock.now())
-    tab = agency.dina.open_tab("/castings")
+    tab = agency.director.open_tab("/castings")
     expect tab.texts(card) == ["Tue 9 Mar 2027", "Confirmed", "Asked about Mon 8 Mar"]
     tab.close()
 
     wait(midnight + 1m - Clock.now())
-    expect agency.dina.open_tab("/castings").texts(card) == ["Tue 9 Mar 2027", "Confirmed"]
+    expect agency.director.open_tab("/castings").texts(card) == ["Tue 9 Mar 2027", "Confirmed"]
   })
 }

@@ -6,10 +6,7 @@ import server/scenarios { anonymous, checkpoint, wait }
 import ./answering
 import ./main { disable_as_before, play, play_with_old_data }
 import ./reset
-import ./helpers/agency {
-  Agency, edit_brief, latest_offer, line_up, offer_the_mother, offer_the_trio, reply, statuses,
-  withdraw_all,
-}
+import ./helpers/agency { Agency, answer_offer, edit_brief, latest_offer, line_up, offer_the_mother, offer_the_trio, statuses, withdraw_all }
 import ./helpers/mailbox { mail_to, no_longer_confirmed, subjects_for }
 import ./helpers/samples { march, mother }
 import ./helpers/scenes { all_accepted, nothing_picked, offered, rival_of, with_understudies }
@@ -64,10 +61,10 @@ const monas_withdrawal = "The offer of Mother in First iftar, on Tue 9 Mar 2027,
 test "a disabled actor's part is open again, and enabling her brings no offer back" with scenarios {
   play(() => {
     agency = offered()
-    for name in ["Samia", "Mona"] { reply(agency, name, :accept) }
+    for name in ["Samia", "Mona"] { answer_offer(agency, name, :accept) }
     wait(30s)
     since = checkpoint()
-    disable(agency.dina, "Mona")
+    disable(agency.director, "Mona")
     expect statuses(agency) == ["accepted", "-", "waiting"]
     expect agency.board().seats[1].actor is none
     expect mail_to("mona", since) == monas_withdrawal
@@ -75,10 +72,10 @@ test "a disabled actor's part is open again, and enabling her brings no offer ba
     expect mail_to("dina", since)
       == "Mona has left the roster, and no longer has the part of Mother in First iftar, on Tue 9 Mar 2027."
 
-    reply(agency, "Omar", :accept)
+    answer_offer(agency, "Omar", :accept)
     expect mail_to("samia", since) == "" and not latest_offer(agency, "Omar").is_confirmed
 
-    agency.dina.send(Server.people.set_disabled(id_of(agency.dina, "Mona"), false))
+    agency.director.send(Server.people.set_disabled(id_of(agency.director, "Mona"), false))
     mona = signed_in("mona")
     expect mona.send(Server.answering.mine()).map(it => it.details.status) == [:withdrawn]
     expect agency.board(mother).candidates.map(it => (it.card.name, it.days))
@@ -91,7 +88,7 @@ test "a disabled actor's part is open again, and enabling her brings no offer ba
 // Mona has accepted Dina's offer for the 9th, and has one from Tarek waiting for the 8th.
 fn offered_twice() -> (Agency, Agency) {
   agency = offered()
-  reply(agency, "Mona", :accept)
+  answer_offer(agency, "Mona", :accept)
   rival = rival_of(agency)
   offer_the_trio(rival, 8)
   wait(30s)
@@ -105,7 +102,7 @@ test "only an admin can disable an actor who holds a part in another director's 
     with scenarios {
   play(() => {
     ((agency, rival), since) = (offered_twice(), checkpoint())
-    for staff in [agency.dina, rival.dina] {
+    for staff in [agency.director, rival.director] {
       expect disable(staff, "Mona") fails e and e.kind is :forbidden and e.message == only_an_admin
     }
 
@@ -125,9 +122,9 @@ test "a replacement who is made a director or an admin loses her part" with scen
   role = each(Role.admin, Role.director)
   play(() => {
     (agency, admin) = (with_understudies(offered()), signed_in("admin"))
-    reply(agency, "Mona", :decline)
+    answer_offer(agency, "Mona", :decline)
     offer_the_mother(agency, "Nadia")
-    for name in ["Samia", "Nadia", "Omar"] { reply(agency, name, :accept) }
+    for name in ["Samia", "Nadia", "Omar"] { answer_offer(agency, name, :accept) }
     wait(30s)
     since = checkpoint()
     admin.send(Server.people.set_role(id_of(admin, "Nadia"), role))
@@ -161,11 +158,11 @@ test "an actor is disabled as the last one accepts, and nobody is left with a co
     with scenarios {
   play(() => {
     (agency, admin) = (offered(), signed_in("admin"))
-    for name in ["Samia", "Mona"] { reply(agency, name, :accept) }
+    for name in ["Samia", "Mona"] { answer_offer(agency, name, :accept) }
     (disabling, since) = (Server.people.set_disabled(id_of(admin, "Mona"), true), checkpoint())
     _ = simulate(
       only: [],
-      () => tasks.all(() => admin.send(disabling), () => reply(agency, "Omar", :accept)),
+      () => tasks.all(() => admin.send(disabling), () => answer_offer(agency, "Omar", :accept)),
     )
     wait(1m)
     expect statuses(agency) == ["accepted", "-", "accepted"]
@@ -182,7 +179,7 @@ test "an actor is disabled as offers are sent, and is left with no part" with sc
     disabling = Server.people.set_disabled(id_of(admin, "Mona"), true)
     _ = simulate(
       only: [],
-      () => tasks.all(() => admin.send(disabling), () => agency.dina.post_call(sending)),
+      () => tasks.all(() => admin.send(disabling), () => agency.director.post_call(sending)),
     )
     expect statuses(agency)[1] == "-"
   })
@@ -199,7 +196,7 @@ test "an offer that an earlier release left with a disabled actor stays, and she
     expect statuses(agency) == ["accepted", "accepted", "accepted"]
 
     var since = checkpoint()
-    reply(agency, "Omar", :pull_out)
+    answer_offer(agency, "Omar", :pull_out)
     expect mail_to("mona", since) == no_longer_confirmed
     since = checkpoint()
     edit_brief(agency, it => { it.shoot.location = "Aswan" })
@@ -215,9 +212,9 @@ test "the People screen says that an offer will be withdrawn, and canceling chan
     with scenarios, test_tabs {
   play(() => {
     agency = offered()
-    for name in ["Samia", "Mona"] { reply(agency, name, :accept) }
+    for name in ["Samia", "Mona"] { answer_offer(agency, name, :accept) }
     wait(30s)
-    (tab, since) = (agency.dina.open_tab("/people"), checkpoint())
+    (tab, since) = (agency.director.open_tab("/people"), checkpoint())
     tab.click("Change mona@example.com")
     tab.click("Disable")
     expect tab.is_visible("Disable Mona?")
@@ -245,7 +242,7 @@ test "a director who may not disable someone is told so, and an admin is asked a
   )
   play(() => {
     (agency, rival) = offered_twice()
-    hers = agency.dina.open_tab("/people")
+    hers = agency.director.open_tab("/people")
     hers.click("Change mona@example.com")
     hers.click("Disable")
     expect hers.screen().contains(only_an_admin) and not hers.is_visible("Disable Mona?")

@@ -38,7 +38,7 @@ test "a location that's a long link can all be read, and makes no screen wider t
     expect shows_whole(hers, css("html"))
 
     withdraw_part(agency, mother)
-    tab = on_a_phone(agency.dina, "/castings/{agency.id}")
+    tab = on_a_phone(agency.director, "/castings/{agency.id}")
     expect shows_whole(tab, css(".facts bdi", text: link)) and shows_whole(tab, css("html"))
     tab.click("Review offers")
     expect shows_whole(tab, css("dialog")) and shows_whole(tab, css("html"))
@@ -57,7 +57,7 @@ test "a location that's a long link can all be read, and makes no screen wider t
 test "an ordinary part's name isn't broken in two on its seat" {
   play(() => {
     agency = shoot_on_the_ninth()
-    tab = on_a_phone(agency.dina, "/castings/{agency.id}")
+    tab = on_a_phone(agency.director, "/castings/{agency.id}")
     expect tab.bounding_box(seat_of("Grandmother")).height
       == tab.bounding_box(seat_of("Son")).height
   })
@@ -94,7 +94,7 @@ fn agency_of_long_words() -> Agency {
 
   for edit part in brief.family.parts { part.name = word(part.name, 40) }
   dina = director(long_name("Dina"))
-  agency = Agency { dina, id: dina.send(Server.castings.create(brief)), actors }
+  agency = Agency { director: dina, id: dina.send(Server.castings.create(brief)), actors }
   set_profile(agency, long_name("Mona"), Profile {
     gender: :woman,
     ages: ages(42, 42),
@@ -120,7 +120,7 @@ test "no screen of a director's is wider than a phone, however long the words th
   play(() => {
     agency = agency_of_long_words()
     board: Text = "/castings/{agency.id}"
-    tab = on_a_phone(agency.dina, "{board}?part={mother}")
+    tab = on_a_phone(agency.director, "{board}?part={mother}")
     tab.click("2 ruled out")
     expect too_wide(tab) == []
     tab.click("Review offers")

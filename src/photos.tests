@@ -18,9 +18,9 @@ test "an actor adds a headshot, which the director sees, and removes it" with te
     board = agency.open_board()
     source = board.attribute(css(".candidate img"), "src") else ""
     expect source.starts_with("/photos/{agency.id_of("Samia")}?")
-    expect agency.dina.get(source).status() == 200
+    expect agency.director.get(source).status() == 200
     tab.click("Remove")
-    expect tab.count(css(".headshot img")) == 0 and agency.dina.get(source).status() == 404
+    expect tab.count(css(".headshot img")) == 0 and agency.director.get(source).status() == 404
   })
 }
 

@@ -26,8 +26,8 @@ test "each pick narrows the other parts and the days, and taking it back widens 
 
     agency.pick(mother, "Laila")
     expect agency.board().possible_days == [march(9)]
-    agency.dina.send(Server.picking.unpick(agency.id, grandmother))
-    agency.dina.send(Server.picking.unpick(agency.id, mother))
+    agency.director.send(Server.picking.unpick(agency.id, grandmother))
+    agency.director.send(Server.picking.unpick(agency.id, mother))
     expect agency.candidates(son) == ["Omar", "Karim"]
   })
 }
@@ -45,7 +45,7 @@ test "the director is told why each actor is ruled out, and can't pick them" {
       and e.message == "Fatma can't take this part now. No playing age fits the gaps."
     expect agency.pick(mother, "Karim") fails e and e.message.ends_with("Doesn't suit this part.")
 
-    agency.dina.send(Server.picking.unpick(agency.id, son))
+    agency.director.send(Server.picking.unpick(agency.id, son))
     agency.pick(mother, "Hoda")
     expect agency.pick(grandmother, "Hoda") fails e
       and e.message.ends_with("Already cast as Mother.")
@@ -55,9 +55,9 @@ test "the director is told why each actor is ruled out, and can't pick them" {
 test "a chosen day narrows the candidates, until it has passed" {
   play(() => {
     agency = nothing_picked()
-    expect agency.dina.send(Server.picking.choose_day(agency.id, march(11))) fails e
+    expect agency.director.send(Server.picking.choose_day(agency.id, march(11))) fails e
       and e.message == "This family can't be completed on Thu 11 Mar."
-    agency.dina.send(Server.picking.choose_day(agency.id, march(8)))
+    agency.director.send(Server.picking.choose_day(agency.id, march(8)))
     expect agency.candidates(mother) == ["Mona"]
     expect agency.reasons(mother).has("Laila: Not free on Mon 8 Mar")
 
@@ -103,7 +103,7 @@ test "filling the rest keeps the picks, and as many days as it can" {
     agency = nothing_picked()
     (picked, cast) = each(("Omar", "Samia Mona Omar"), ("Karim", "Fatma Hoda Karim"))
     agency.pick(son, picked)
-    agency.dina.send(Server.picking.fill_the_rest(agency.id))
+    agency.director.send(Server.picking.fill_the_rest(agency.id))
     expect agency.board().seats.filter_map(seat => seat.actor?.name).join(" ") == cast
   })
 }

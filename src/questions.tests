@@ -6,11 +6,7 @@ import ./answering
 import ./free_days
 import ./main { disable_as_before, play, play_with_old_data }
 import ./people
-import ./helpers/agency {
-  Agency, all_say_yes, ask_about, call_off, edit_brief, latest_offer, line_up_alone,
-  offer_the_mother, open_move_screen, outlook_of, preview_of, question_for, reply, say, send_offers,
-  set_profile, standings, statuses, trio, withdraw_all, withdraw_part,
-}
+import ./helpers/agency { Agency, all_say_yes, answer_offer, ask_about, call_off, edit_brief, latest_offer, line_up_alone, offer_the_mother, open_move_screen, outlook_of, preview_of, question_for, say, send_offers, set_profile, standings, statuses, trio, withdraw_all, withdraw_part }
 import ./helpers/mailbox { mail_for, mailed, whole_mail_to }
 import ./helpers/samples { ages, aunt, march, mother, son }
 import ./helpers/scenes { shoot_on_the_ninth, tarek_casts, tarek_offers }
@@ -49,7 +45,7 @@ test "a day that another casting has taken says so, but not whose it is" with te
 test "only days that haven't passed are listed, for those who still hold a part" {
   play(() => {
     agency = shoot_on_the_ninth()
-    reply(agency, "Samia", :pull_out)
+    answer_offer(agency, "Samia", :pull_out)
     wait(7 * 24h)
     expect outlook_of(agency).other_days.map(it => (Int(it.day.day), it.free.join(" ")))
       == [(8, "Mona Omar"), (11, "Mona"), (10, ""), (12, "")]
@@ -128,7 +124,7 @@ test "there's one question at a time, and the period keeps its day" {
     expect edit_brief(agency, it => { it.period.last = march(9) }) fails e
       and e.message.ends_with("Wed 10 Mar, so the period has to include it.")
     edit_brief(agency, it => { it.period.last = march(10) })
-    expect agency.dina.send(Server.questions.cancel(agency.id, Seen.of(march(8)))) fails e
+    expect agency.director.send(Server.questions.cancel(agency.id, Seen.of(march(8)))) fails e
       and e.code == "changed_elsewhere"
     expect outlook_of(agency).poll?.day == march(10)
     call_off(agency)
@@ -148,7 +144,7 @@ test "only the casting's director or an admin can look, ask or cancel" {
     canceling = Server.questions.cancel(agency.id, Seen.of(march(10)))
     expect other.post_call(Server.questions.outlook(agency.id)).status() == status
     expect other.post_call(Server.questions.ask(agency.id, march(10))).status() == status
-    admins = Agency { ..agency, dina: signed_in("admin") }
+    admins = Agency { ..agency, director: signed_in("admin") }
     ask_about(admins, 10)
     expect other.post_call(canceling).status() == status
     call_off(admins)
@@ -195,7 +191,7 @@ test "someone who is offered a part is asked too, and the question ends with the
   play(() => {
     agency = shoot_on_the_ninth()
     ask_about(agency, 10)
-    reply(agency, "Mona", :pull_out)
+    answer_offer(agency, "Mona", :pull_out)
     expect latest_offer(agency, "Mona").question is none
     var since = checkpoint()
     offer_the_mother(agency, "Nadia")
@@ -217,7 +213,7 @@ test "a question doesn't overtake the offer that it went out with" {
   play(() => {
     agency = shoot_on_the_ninth()
     ask_about(agency, 10)
-    reply(agency, "Mona", :pull_out)
+    answer_offer(agency, "Mona", :pull_out)
     wait(1m)
     since = checkpoint()
     set_peer("smtp", each(:down, :status(451)))
@@ -308,7 +304,7 @@ test "only the actor can answer, about the day that they saw, and while their of
     ask_about(agency, 10)
     asked = latest_offer(agency, "Mona").question?.asked else never
     (mona, saying) = (agency.actor("Mona"), Server.answering.answer_question(Seen.of(asked), :yes))
-    for other in [signed_in("admin"), copy agency.dina, agency.actor("Nadia")] {
+    for other in [signed_in("admin"), copy agency.director, agency.actor("Nadia")] {
       expect other.send(saying) fails e and e.kind is :not_found
     }
 
@@ -320,7 +316,7 @@ test "only the actor can answer, about the day that they saw, and while their of
     call_off(agency)
     ask_about(agency, 10)
     mona.send(saying)
-    reply(agency, "Mona", :pull_out)
+    answer_offer(agency, "Mona", :pull_out)
     expect mona.send(saying) fails e and e.message == "That question is no longer open."
     expect standings(agency) == [:not_answered, :not_answered]
   })
@@ -390,7 +386,7 @@ test "a no to a day that isn't marked changes no free days, and nor does pulling
     ask_about(agency, 10)
     say(agency, "Mona", :no)
     expect monas_days(agency) == [8, 9, 11] and free_days_of(agency, "Samia") == [8, 10]
-    reply(agency, "Mona", :pull_out)
+    answer_offer(agency, "Mona", :pull_out)
     expect free_days_of(agency, "Mona") == [8, 9, 11]
   })
 }
@@ -486,13 +482,13 @@ test "someone who holds another part that day can say no, and keeps the part and
   play(() => {
     agency = shoot_on_the_ninth()
     (his, is_accepted) = (tarek_offers(agency, "Mona", aunt, 8), each(false, true))
-    if is_accepted { reply(his, "Mona", :accept) }
+    if is_accepted { answer_offer(his, "Mona", :accept) }
     ask_about(agency, 8)
     say(agency, "Mona", :no)
     expect standings(agency)[1] is :said_no and statuses(agency).all(it => it == "accepted")
     expect statuses(his) == [if is_accepted { "accepted" } else { "waiting" }]
 
-    reply(his, "Mona", if is_accepted { :pull_out } else { :decline })
+    answer_offer(his, "Mona", if is_accepted { :pull_out } else { :decline })
     expect free_days_of(agency, "Mona") == [8, 11]
     say(agency, "Mona", :no)
     expect free_days_of(agency, "Mona") == [11]
@@ -534,11 +530,11 @@ test "an actor says no as another director offers her that day, and never holds 
     sending = Server.offering.send(his.id, Seen.of(line_up_alone(his, "Mona", aunt, 8)))
     refusing = Server.answering.answer_question(Seen.of(question_for(agency, "Mona").asked), :no)
     replies = simulate(only: [], () => tasks.map_index(2, i => {
-      if i == 0 { agency.actor("Mona").post_call(refusing) } else { his.dina.post_call(sending) }
+      if i == 0 { agency.actor("Mona").post_call(refusing) } else { his.director.post_call(sending) }
     }))
 
     expect replies[0].status() == 200 and standings(agency)[1] is :said_no
-    if replies[1].status() == 200 { reply(his, "Mona", :decline) }
+    if replies[1].status() == 200 { answer_offer(his, "Mona", :decline) }
     expect free_days_of(agency, "Mona") == if replies[1].status() == 200 { [8, 11] } else { [11] }
   })
 }

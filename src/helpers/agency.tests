@@ -17,26 +17,27 @@ import ../questions { Outlook, Standing }
 import ../roster
 import ./samples { grandmother, march, mother, son }
 
-pub data Agency { dina: TestClient, id: Text, actors: Map<Text, TestClient> }
+// `director` runs the casting. That's Dina, unless a scene says otherwise.
+pub data Agency { director: TestClient, id: Text, actors: Map<Text, TestClient> }
 
 pub fn Agency.actor(self, name: Str) -> TestClient { @actors.get(name) else panic("no such actor") }
 
 pub fn Agency.id_of(self, name: Str) -> Text {
-  @dina.send(Server.roster.list()).first_where(it => it.name == name)?.id else panic("not listed")
+  @director.send(Server.roster.list()).first_where(it => it.name == name)?.id else panic("not listed")
 }
 
 // A new casting of this director's, with the same actors.
 pub fn Agency.another_casting(self, by: TestClient, brief: Brief) -> Agency {
-  Agency { ..self, dina: by, id: by.send(Server.castings.create(brief)) }
+  Agency { ..self, director: by, id: by.send(Server.castings.create(brief)) }
 }
 
 // ## The board
 
 pub fn Agency.board(self, part_id: Int? = none) -> Board {
-  @dina.send(Server.board.get(@id, part_id))
+  @director.send(Server.board.get(@id, part_id))
 }
 
-pub fn Agency.open_board(self) -> BrowserTab { @dina.open_tab("/castings/{@id}") }
+pub fn Agency.open_board(self) -> BrowserTab { @director.open_tab("/castings/{@id}") }
 
 // A part's seat on the board.
 pub fn seat_of(part: Str) -> Text { css("[role=tab] strong", text: part) }
@@ -50,7 +51,7 @@ pub fn Agency.reasons(self, part_id: Int) -> List<Text> {
 }
 
 pub fn Agency.pick(self, part_id: Int, name: Str) {
-  @dina.send(Server.picking.pick(@id, part_id, @id_of(name)))
+  @director.send(Server.picking.pick(@id, part_id, @id_of(name)))
 }
 
 // Pencils in Samia, Mona and Omar for a day, and returns the offers that would go out.
@@ -59,14 +60,14 @@ pub fn line_up(agency: Agency, day: time.Day = 9) -> Proposal {
     agency.pick(part, name)
   }
 
-  agency.dina.send(Server.picking.choose_day(agency.id, march(day)))
+  agency.director.send(Server.picking.choose_day(agency.id, march(day)))
   agency.board().proposal else panic("that's a family")
 }
 
 // The same, for a casting that has just one part.
 pub fn line_up_alone(agency: Agency, name: Str, part_id: Int, day: time.Day) -> Proposal {
   agency.pick(part_id, name)
-  agency.dina.send(Server.picking.choose_day(agency.id, march(day)))
+  agency.director.send(Server.picking.choose_day(agency.id, march(day)))
   agency.board().proposal else panic("they're free")
 }
 
@@ -74,7 +75,7 @@ pub fn edit_brief(agency: Agency, change: fn(edit Brief)) {
   was = agency.board().brief
   var brief = copy was
   change(edit brief)
-  _ = agency.dina.send(Server.castings.update(agency.id, Edit.of(was, brief)))
+  _ = agency.director.send(Server.castings.update(agency.id, Edit.of(was, brief)))
 }
 
 pub fn set_profile(agency: Agency, name: Str, profile: Profile) {
@@ -95,7 +96,7 @@ pub fn statuses(agency: Agency) -> List<Text> {
 // Sends the offers that the board proposes.
 pub fn send_offers(agency: Agency) {
   proposed = agency.board().proposal else panic("there's nothing to send")
-  agency.dina.send(Server.offering.send(agency.id, Seen.of(proposed)))
+  agency.director.send(Server.offering.send(agency.id, Seen.of(proposed)))
 }
 
 pub fn offer_the_trio(agency: Agency, day: time.Day = 9) {
@@ -110,11 +111,11 @@ pub fn offer_the_mother(agency: Agency, name: Str) {
 
 pub fn withdraw_part(agency: Agency, part_id: Int) {
   offer = sent(agency).first_where(it => it.part_id == part_id) else panic("it isn't on offer")
-  agency.dina.send(Server.offering.withdraw(agency.id, Seen.of([offer])))
+  agency.director.send(Server.offering.withdraw(agency.id, Seen.of([offer])))
 }
 
 pub fn withdraw_all(agency: Agency) {
-  agency.dina.send(Server.offering.withdraw(agency.id, Seen.of(sent(agency))))
+  agency.director.send(Server.offering.withdraw(agency.id, Seen.of(sent(agency))))
 }
 
 pub fn latest_offer(agency: Agency, name: Str) -> MyOffer {
@@ -122,7 +123,7 @@ pub fn latest_offer(agency: Agency, name: Str) -> MyOffer {
     else panic("no offer")
 }
 
-pub fn reply(agency: Agency, name: Str, choice: Answer) {
+pub fn answer_offer(agency: Agency, name: Str, choice: Answer) {
   agency.actor(name)
     .send(Server.answering.answer(Seen.of(latest_offer(agency, name).details), choice))
 }
@@ -130,7 +131,7 @@ pub fn reply(agency: Agency, name: Str, choice: Answer) {
 // ## Moving the shoot
 
 pub fn outlook_of(agency: Agency) -> Outlook {
-  agency.dina.send(Server.questions.outlook(agency.id))
+  agency.director.send(Server.questions.outlook(agency.id))
 }
 
 pub fn open_move_screen(agency: Agency) -> BrowserTab {
@@ -140,12 +141,12 @@ pub fn open_move_screen(agency: Agency) -> BrowserTab {
 }
 
 pub fn ask_about(agency: Agency, day: time.Day) {
-  agency.dina.send(Server.questions.ask(agency.id, march(day)))
+  agency.director.send(Server.questions.ask(agency.id, march(day)))
 }
 
 pub fn call_off(agency: Agency) {
   day = outlook_of(agency).poll?.day else panic("no question is open")
-  agency.dina.send(Server.questions.cancel(agency.id, Seen.of(day)))
+  agency.director.send(Server.questions.cancel(agency.id, Seen.of(day)))
 }
 
 // The actor may have been asked about other castings too.
@@ -174,7 +175,7 @@ pub fn standings(agency: Agency) -> List<Standing> {
 // Each of the `picks` is a part's id and an actor's name.
 pub fn preview_of(agency: Agency, picks: [(Int, Str)] = [], part_id: Int? = none) -> Preview {
   chosen = picks.map(((part, name)) => Pick { part_id: part, actor_id: agency.id_of(name) })
-  agency.dina.send(Server.moving.preview(agency.id, chosen, part_id)) else panic("no question")
+  agency.director.send(Server.moving.preview(agency.id, chosen, part_id)) else panic("no question")
 }
 
 pub fn plan_of(agency: Agency, picks: [(Int, Str)] = []) -> Plan {
@@ -182,7 +183,7 @@ pub fn plan_of(agency: Agency, picks: [(Int, Str)] = []) -> Plan {
 }
 
 pub fn move_by(agency: Agency, plan: Plan) {
-  agency.dina.send(Server.moving.move(agency.id, Seen.of(plan)))
+  agency.director.send(Server.moving.move(agency.id, Seen.of(plan)))
 }
 
 pub fn move_with(agency: Agency, picks: [(Int, Str)] = []) {

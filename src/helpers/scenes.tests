@@ -3,7 +3,7 @@ import time
 import server/scenarios { TestClient, wait }
 import ../../share/family { Family, Part }
 import ../castings
-import ./agency { Agency, line_up_alone, offer_the_trio, reply, send_offers, trio }
+import ./agency { Agency, answer_offer, line_up_alone, offer_the_trio, send_offers, trio }
 import ./samples { ages, aunt, iftar }
 import ./users { actor, director }
 
@@ -23,7 +23,7 @@ pub fn nothing_picked() -> Agency {
   actors["Omar"] = actor("Omar", :man, 18, 22, [7, 8, 9])
   actors["Karim"] = actor("Karim", :man, 28, 36, [9, 10, 11])
   dina = director("Dina")
-  Agency { dina, id: dina.send(Server.castings.create(iftar())), actors }
+  Agency { director: dina, id: dina.send(Server.castings.create(iftar())), actors }
 }
 
 // An agency whose offers are out to Samia, Mona and Omar, for the 9th.
@@ -42,7 +42,7 @@ pub fn with_understudies(take agency: Agency) -> Agency {
 // Samia, Mona and Omar have accepted, and have had their mail. Nadia could take over from Mona.
 pub fn all_accepted() -> Agency {
   agency = with_understudies(offered())
-  for name in ["Samia", "Mona", "Omar"] { reply(agency, name, :accept) }
+  for name in ["Samia", "Mona", "Omar"] { answer_offer(agency, name, :accept) }
   wait(30s)
   agency
 }
@@ -57,9 +57,9 @@ pub fn shoot_on_the_ninth(accepted_by: [Text] = trio) -> Agency {
   actors["Nadia"] = actor("Nadia", :woman, 43, 47, [9, 10])
   actors["Laila"] = actor("Laila", :woman, 45, 49, [10])
   dina = director("Dina")
-  agency = Agency { dina, id: dina.send(Server.castings.create(iftar())), actors }
+  agency = Agency { director: dina, id: dina.send(Server.castings.create(iftar())), actors }
   offer_the_trio(agency)
-  for name in accepted_by { reply(agency, name, :accept) }
+  for name in accepted_by { answer_offer(agency, name, :accept) }
   wait(30s)
   agency
 }
