@@ -15,7 +15,7 @@ import ./people
 import ./picking
 import ./profiles
 import ./questions { Poll }
-import ./helpers/agency { Agency, answer_offer, ask_about, latest_offer, line_up, move_with, offer_the_mother, say, send_offers, withdraw_part }
+import ./helpers/agency { Agency }
 import ./helpers/mailbox { mail_for, moved_without_mona, whole_mail_to }
 import ./helpers/samples { ages, iftar, march, mother, picture }
 import ./helpers/scenes { nothing_picked, offered, shoot_on_the_ninth, with_understudies }
@@ -109,7 +109,7 @@ fn offer_a_part(clerk: TestClient, user: TestClient, name: Str) {
 test "a director can't send another's offers" with scenarios {
   play(() => {
     agency = nothing_picked()
-    sending = Server.offering.send(agency.id, Seen.of(line_up(agency)))
+    sending = Server.offering.send(agency.id, Seen.of(agency.line_up()))
     expect director("Tarek").send(sending) fails e and e.kind is :not_found
   })
 }
@@ -119,8 +119,8 @@ test "a director can tell that an actor's day is taken, but not by which casting
   two_worlds.run(play, worlds => {
     (agency, tarek) = (nothing_picked(), director("Tarek"))
     suhoor = agency.another_casting(agency.director, iftar("Suhoor"))
-    _ = line_up(agency.another_casting(tarek, iftar()))
-    sendings = [agency, suhoor].map(it => Server.offering.send(it.id, Seen.of(line_up(it))))
+    _ = agency.another_casting(tarek, iftar()).line_up()
+    sendings = [agency, suhoor].map(it => Server.offering.send(it.id, Seen.of(it.line_up())))
     _ = worlds.secretly_either(
       owner: agency.director,
       outsiders: [tarek],
@@ -152,19 +152,19 @@ test "an actor can't tell that her part was offered to someone else first" with 
   set_time_limit(5m)
   two_worlds.run(play, worlds => {
     agency = nothing_picked()
-    (proposed, laila) = (line_up(agency), agency.id_of("Laila"))
+    (proposed, laila) = (agency.line_up(), agency.id_of("Laila"))
     since = checkpoint()
     _ = worlds.secretly(owner: agency.director, outsiders: [agency.actor("Mona")], () => {
       agency.director.send(Server.picking.pick(agency.id, mother, laila))
-      send_offers(agency)
-      answer_offer(agency, "Laila", :decline)
+      agency.send_offers()
+      agency.answer_offer("Laila", :decline)
       withdrawing = Seen.of(agency.board().seats.filter_map(seat => seat.offer))
       agency.director.post_call(Server.offering.withdraw(agency.id, withdrawing))
     })
 
     agency.pick(mother, "Mona")
     agency.director.send(Server.offering.send(agency.id, Seen.of(proposed)))
-    answer_offer(agency, "Mona", :accept)
+    agency.answer_offer("Mona", :accept)
     expect_refused_as_director(agency.actor("Mona"), agency.id, proposed)
     expect whole_mail_to("mona", since) == [mail_for("mona", "You have an offer", mothers_offer)]
   })
@@ -178,13 +178,13 @@ test "an actor can't tell that her part went to someone else once it was no long
     since = checkpoint()
     agency = with_understudies(offered())
     end_monas_offer(agency, ending)
-    for name in ["Samia", "Omar"] { answer_offer(agency, name, :accept) }
+    for name in ["Samia", "Omar"] { agency.answer_offer(name, :accept) }
     _ = worlds.secretly(
       owner: agency.director,
       outsiders: [agency.actor("Mona"), agency.actor("Salma")],
       () => {
-        offer_the_mother(agency, "Nadia")
-        answer_offer(agency, "Nadia", :accept)
+        agency.offer_the_mother("Nadia")
+        agency.answer_offer("Nadia", :accept)
         agency.director.post_call(Server.board.get(agency.id, none))
       },
     )
@@ -204,20 +204,20 @@ test "a replacement can't tell who had her part before her, or how many did" wit
   two_worlds.run(play, worlds => {
     since = checkpoint()
     agency = with_understudies(offered())
-    for name in ["Samia", "Omar"] { answer_offer(agency, name, :accept) }
-    answer_offer(agency, "Mona", :decline)
+    for name in ["Samia", "Omar"] { agency.answer_offer(name, :accept) }
+    agency.answer_offer("Mona", :decline)
     _ = worlds.secretly(
       owner: agency.director,
       outsiders: [agency.actor("Nadia"), agency.actor("Mona")],
       () => {
-        offer_the_mother(agency, "Salma")
-        for answer in [Answer.accept, :pull_out] { answer_offer(agency, "Salma", answer) }
+        agency.offer_the_mother("Salma")
+        for answer in [Answer.accept, :pull_out] { agency.answer_offer("Salma", answer) }
         agency.director.post_call(Server.board.get(agency.id, none))
       },
     )
 
-    offer_the_mother(agency, "Nadia")
-    answer_offer(agency, "Nadia", :accept)
+    agency.offer_the_mother("Nadia")
+    agency.answer_offer("Nadia", :accept)
     expect whole_mail_to("nadia", since) == [
       mail_for("nadia", "You have an offer", mothers_offer),
       mail_for("nadia", "Your shoot is confirmed", "First iftar is confirmed for Tue 9 Mar 2027."),
@@ -231,9 +231,9 @@ test "an actor can't tell what anyone else answered" with scenarios {
   set_time_limit(5m)
   two_worlds.run(play, worlds => {
     agency = shoot_on_the_ninth()
-    ask_about(agency, 10)
-    say(agency, "Samia", :yes)
-    asked = latest_offer(agency, "Mona").question?.asked else never
+    agency.ask_about(10)
+    agency.say("Samia", :yes)
+    asked = agency.latest_offer("Mona").question?.asked else never
     wait(30s)
     (mona, since) = (agency.actor("Mona"), checkpoint())
     _ = worlds.secretly_either(
@@ -252,9 +252,9 @@ test "after a move, an actor can't tell whether the one who was replaced had ans
   set_time_limit(5m)
   two_worlds.run(play, worlds => {
     agency = shoot_on_the_ninth()
-    ask_about(agency, 10)
-    for name in ["Samia", "Omar"] { say(agency, name, :yes) }
-    asked = latest_offer(agency, "Mona").question?.asked else never
+    agency.ask_about(10)
+    for name in ["Samia", "Omar"] { agency.say(name, :yes) }
+    asked = agency.latest_offer("Mona").question?.asked else never
     wait(30s)
     (mona, since) = (agency.actor("Mona"), checkpoint())
     _ = worlds.secretly(
@@ -263,7 +263,7 @@ test "after a move, an actor can't tell whether the one who was replaced had ans
       () => mona.post_call(Server.answering.answer_question(Seen.of(asked), :no)),
     )
 
-    move_with(agency, [(mother, "Nadia")])
+    agency.move_with([(mother, "Nadia")])
     text = "You're offered the part of Mother in First iftar, on Wed 10 Mar 2027. You'd play 43. The fee is EGP 7,500."
     expect whole_mail_to("nadia", since) == [mail_for("nadia", "You have an offer", text)]
     expect whole_mail_to("samia", since) == moved_without_mona("samia")
@@ -271,10 +271,10 @@ test "after a move, an actor can't tell whether the one who was replaced had ans
 }
 
 fn end_monas_offer(agency: Agency, ending: Status) {
-  if ending is :declined { return answer_offer(agency, "Mona", :decline) }
-  answer_offer(agency, "Mona", :accept)
-  if ending is :pulled_out { return answer_offer(agency, "Mona", :pull_out) }
-  withdraw_part(agency, mother)
+  if ending is :declined { return agency.answer_offer("Mona", :decline) }
+  agency.answer_offer("Mona", :accept)
+  if ending is :pulled_out { return agency.answer_offer("Mona", :pull_out) }
+  agency.withdraw_part(mother)
 }
 
 const mothers_offer = "You're offered the part of Mother in First iftar, on Tue 9 Mar 2027. You'd play 42. The fee is EGP 7,500."

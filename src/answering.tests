@@ -4,7 +4,6 @@ import ../share/profile { Profile }
 import ./free_days { Calendar }
 import ./main { play }
 import ./profiles
-import ./helpers/agency { answer_offer, latest_offer, send_offers, set_profile, statuses }
 import ./helpers/samples { ages, march, mother }
 import ./helpers/scenes { offered }
 import ./helpers/users { joined }
@@ -14,16 +13,16 @@ with scenarios
 test "a family is confirmed once everyone has accepted, and until someone pulls out" {
   play(() => {
     agency = offered()
-    Details { part, day, age, fee, .. } = latest_offer(agency, "Mona").details
+    Details { part, day, age, fee, .. } = agency.latest_offer("Mona").details
     expect part == "Mother" and day == march(9) and age == 42 and fee == 7_500
-    for name in ["Mona", "Samia"] { answer_offer(agency, name, :accept) }
-    expect not latest_offer(agency, "Mona").is_confirmed
-    answer_offer(agency, "Omar", :accept)
-    expect latest_offer(agency, "Mona").is_confirmed
+    for name in ["Mona", "Samia"] { agency.answer_offer(name, :accept) }
+    expect not agency.latest_offer("Mona").is_confirmed
+    agency.answer_offer("Omar", :accept)
+    expect agency.latest_offer("Mona").is_confirmed
 
-    answer_offer(agency, "Omar", :pull_out)
-    expect statuses(agency) == ["accepted", "accepted", "-"]
-    expect not latest_offer(agency, "Mona").is_confirmed
+    agency.answer_offer("Omar", :pull_out)
+    expect agency.statuses() == ["accepted", "accepted", "-"]
+    expect not agency.latest_offer("Mona").is_confirmed
   })
 }
 
@@ -31,8 +30,8 @@ test "a declined part opens again, for someone who fits the day and the ages tha
   play(() => {
     agency = offered()
     agency.actor("Laila").send(Server.free_days.set([march(8)], true))
-    answer_offer(agency, "Mona", :decline)
-    expect statuses(agency) == ["waiting", "-", "waiting"]
+    agency.answer_offer("Mona", :decline)
+    expect agency.statuses() == ["waiting", "-", "waiting"]
     expect agency.board().possible_days.is_empty()
 
     // With Samia at 63 and Omar at 20, the mother has to be 42 or 43.
@@ -41,10 +40,10 @@ test "a declined part opens again, for someone who fits the day and the ages tha
       "Laila: No playing age fits the gaps",
       "Mona: Turned it down for Tue 9 Mar",
     ]
-    set_profile(agency, "Laila", Profile { gender: :woman, ages: ages(43, 49) })
+    agency.set_profile("Laila", Profile { gender: :woman, ages: ages(43, 49) })
     agency.pick(mother, "Laila")
-    send_offers(agency)
-    expect latest_offer(agency, "Laila").details.age == 43
+    agency.send_offers()
+    expect agency.latest_offer("Laila").details.age == 43
     expect agency.board().history.size == 4
   })
 }
@@ -52,22 +51,22 @@ test "a declined part opens again, for someone who fits the day and the ages tha
 test "an offer is answered once, by its own actor, and not after its day" {
   play(() => {
     agency = offered()
-    seen = Seen.of(latest_offer(agency, "Mona").details)
+    seen = Seen.of(agency.latest_offer("Mona").details)
     expect agency.actor("Laila").send(Server.answering.answer(seen, :accept)) fails e
       and e.kind is :not_found
     expect agency.actor("Omar").send(Server.answering.answer(seen, :accept)) fails e
       and e.code == "changed_elsewhere"
-    expect answer_offer(agency, "Mona", :pull_out) fails e
+    expect agency.answer_offer("Mona", :pull_out) fails e
       and e.message == "You haven't accepted this offer."
-    answer_offer(agency, "Mona", :decline)
+    agency.answer_offer("Mona", :decline)
     expect agency.actor("Mona").send(Server.answering.answer(seen, :accept)) fails e
       and e.message == "You've already declined this offer."
 
     // It's then 23:00 on the 9th in Cairo, and an hour later it's the 10th.
     wait(8 * 24h + 12h)
-    answer_offer(agency, "Samia", :accept)
+    agency.answer_offer("Samia", :accept)
     wait(1h)
-    expect answer_offer(agency, "Omar", :accept) fails e
+    expect agency.answer_offer("Omar", :accept) fails e
       and e.message == "That was for Tue 9 Mar, which has passed."
   })
 }
@@ -83,12 +82,12 @@ test "an actor can't take back the day or the age of a part that they hold, unti
     )
     expect agency.actor("Mona").send(clearing) fails e
       and e.message.starts_with("You hold a part on Tue 9 Mar.")
-    expect set_profile(agency, "Mona", changed) fails e
+    expect agency.set_profile("Mona", changed) fails e
       and e.message.starts_with("You hold the part of Mother, aged 42,")
 
-    answer_offer(agency, "Mona", :decline)
+    agency.answer_offer("Mona", :decline)
     agency.actor("Mona").send(clearing)
-    set_profile(agency, "Mona", changed)
+    agency.set_profile("Mona", changed)
   })
 }
 
@@ -96,7 +95,7 @@ test "an actor who holds a part can make any change that leaves them fit for it"
   play(() => {
     agency = offered()
     narrowed = Profile { gender: :woman, ages: ages(42, 42), about: "Sings" }
-    set_profile(agency, "Mona", narrowed)
+    agency.set_profile("Mona", narrowed)
     expect agency.actor("Mona").send(Server.profiles.mine()) == narrowed
   })
 }
@@ -104,11 +103,11 @@ test "an actor who holds a part can make any change that leaves them fit for it"
 test "a part whose day has passed doesn't tie an actor down" {
   play(() => {
     agency = offered()
-    answer_offer(agency, "Mona", :accept)
+    agency.answer_offer("Mona", :accept)
     wait(9 * 24h)
-    set_profile(agency, "Mona", Profile { gender: :woman, ages: ages(45, 50) })
+    agency.set_profile("Mona", Profile { gender: :woman, ages: ages(45, 50) })
     agency.actor("Mona").send(Server.free_days.set([march(12)], true))
-    expect latest_offer(agency, "Mona").is_past
+    expect agency.latest_offer("Mona").is_past
   })
 }
 
@@ -148,7 +147,7 @@ test "an actor reads an offer, accepts it, sees it confirmed, and pulls out" wit
     expect tab.texts(css("h2")) == ["Coming up"]
     expect tab.is_visible("You've accepted. The shoot isn't confirmed yet.")
 
-    for name in ["Samia", "Omar"] { answer_offer(agency, name, :accept) }
+    for name in ["Samia", "Omar"] { agency.answer_offer(name, :accept) }
     expect becomes_true(5s, () => tab.is_visible("The shoot is confirmed."))
     wait(1s)
     tab.click("Pull out")

@@ -6,7 +6,7 @@ import ./free_days
 import ./main { play }
 import ./overview
 import ./picking
-import ./helpers/agency { Agency, answer_offer, line_up, seat_of, set_profile, statuses, withdraw_all, withdraw_part }
+import ./helpers/agency { Agency, seat_of }
 import ./helpers/samples { ages, march, mother, son }
 import ./helpers/scenes { nothing_picked, offered, shoot_on_the_ninth }
 
@@ -98,7 +98,8 @@ test "a director deletes a casting" {
     tab = agency.open_board()
     tab.click("Delete")
     tab.click("Delete casting")
-    expect tab.address() == "/castings" and agency.director.send(Server.overview.castings()).is_empty()
+    expect tab.address() == "/castings"
+      and agency.director.send(Server.overview.castings()).is_empty()
   })
 }
 
@@ -107,7 +108,7 @@ fn standing(tab: BrowserTab) -> Text { tab.texts(css(".cloth > p")).join("") }
 test "a director reviews the offers, sends them once on a bad network, and sees the answers" {
   play(() => {
     agency = nothing_picked()
-    _ = line_up(agency)
+    _ = agency.line_up()
     tab = agency.open_board()
     expect standing(tab) == "The ages fit, and everyone is free on Tue 9 Mar."
     tab.click("Review offers")
@@ -121,7 +122,7 @@ test "a director reviews the offers, sends them once on a bad network, and sees 
     expect tab.count(css("dialog")) == 0 and agency.board().history.size == 3
     expect tab.texts(css(".age-row strong")) == ["63", "42", "20"]
 
-    answer_offer(agency, "Mona", :accept)
+    agency.answer_offer("Mona", :accept)
     expect becomes_true(
       5s,
       () => standing(tab) == "Offers are out for Tue 9 Mar, and 1 of 3 accepted so far.",
@@ -130,7 +131,7 @@ test "a director reviews the offers, sends them once on a bad network, and sees 
     tab.click(seat_of("Mother"))
     expect tab.texts(css(".held-part dd")) == ["42", "EGP 7,500", "0100 555 0135"]
 
-    for name in ["Samia", "Omar"] { answer_offer(agency, name, :accept) }
+    for name in ["Samia", "Omar"] { agency.answer_offer(name, :accept) }
     expect becomes_true(
       5s,
       () => standing(tab) == "Everyone has accepted. The family shoots on Tue 9 Mar.",
@@ -141,7 +142,7 @@ test "a director reviews the offers, sends them once on a bad network, and sees 
 test "the review says so if an actor stops being free while it's open" {
   play(() => {
     agency = nothing_picked()
-    _ = line_up(agency)
+    _ = agency.line_up()
     tab = agency.open_board()
     tab.click("Review offers")
     agency.actor("Omar").send(Server.free_days.set([march(9)], false))
@@ -157,7 +158,7 @@ test "the review says so if an actor stops being free while it's open" {
 test "after a refusal, the director frees a relative's age to let a replacement in" {
   play(() => {
     agency = offered()
-    answer_offer(agency, "Mona", :decline)
+    agency.answer_offer("Mona", :decline)
     tab = agency.open_board()
     expect standing(tab).starts_with("Nobody completes the family on Tue 9 Mar.")
     expect tab.texts(css(".history .badge")) == ["Offered", "Declined", "Offered"]
@@ -173,7 +174,7 @@ test "after a refusal, the director frees a relative's age to let a replacement 
     tab.click("Send 2 offers")
     tab.click("Withdraw all")
     tab.click("Withdraw them")
-    expect statuses(agency) == ["-", "-", "-"]
+    expect agency.statuses() == ["-", "-", "-"]
   })
 }
 
@@ -184,7 +185,7 @@ fn take_the_ninth_off(agency: Agency, name: Str) {
 test "the director is told to change a pick if that's enough, and otherwise that nobody will do" {
   play(() => {
     agency = shoot_on_the_ninth()
-    withdraw_part(agency, mother)
+    agency.withdraw_part(mother)
     take_the_ninth_off(agency, "Mona")
     is_nadia_free = each(true, false)
     if not is_nadia_free { take_the_ninth_off(agency, "Nadia") }
@@ -202,14 +203,14 @@ test "the director is told to change a pick if that's enough, and otherwise that
     tab.click("Review offers")
     expect tab.texts(css("dialog li small")) == ["Mother, aged 43"]
     tab.click("Send 1 offer")
-    expect statuses(agency) == ["accepted", "waiting", "accepted"]
+    expect agency.statuses() == ["accepted", "waiting", "accepted"]
   })
 }
 
 test "a part that has no candidates because of another part's pick says so" {
   play(() => {
     agency = shoot_on_the_ninth()
-    for part in [mother, son] { withdraw_part(agency, part) }
+    for part in [mother, son] { agency.withdraw_part(part) }
     agency.director.send(Server.picking.unpick(agency.id, son))
     take_the_ninth_off(agency, "Mona")
     expect agency.open_board().texts(css("p.empty"))
@@ -222,7 +223,7 @@ test "a part that has no candidates because of another part's pick says so" {
 test "with no offers out, the director is told that another pick would keep the chosen day" {
   play(() => {
     agency = shoot_on_the_ninth()
-    withdraw_all(agency)
+    agency.withdraw_all()
     take_the_ninth_off(agency, "Mona")
     expect standing(agency.open_board())
       == "These picks don't complete the family on Tue 9 Mar, but others do. Change a pick, or choose another day."
@@ -232,7 +233,7 @@ test "with no offers out, the director is told that another pick would keep the 
 test "when the only actor who suits a part pulls out, the board says that nobody can take it" {
   play(() => {
     agency = shoot_on_the_ninth()
-    answer_offer(agency, "Omar", :pull_out)
+    agency.answer_offer("Omar", :pull_out)
     tab = agency.open_board()
     expect tab.texts(css(".seat .badge")) == ["Accepted", "Accepted", "Nobody who suits it is free"]
     expect tab.texts(css("p.empty")) == ["Nobody can take this part and still complete the family."]
@@ -245,9 +246,9 @@ test "when the only actor who suits a part pulls out, the board says that nobody
 test "if an actor's ages change after the review, nothing is sent and the board shows the clash" {
   play(() => {
     agency = shoot_on_the_ninth()
-    withdraw_all(agency)
+    agency.withdraw_all()
     reviewed = agency.board().proposal else never
-    set_profile(agency, "Mona", Profile { gender: :woman, ages: ages(48, 50) })
+    agency.set_profile("Mona", Profile { gender: :woman, ages: ages(48, 50) })
     expect agency.director.send(Server.offering.send(agency.id, Seen.of(reviewed))) fails e
       and e.message == "Nothing was sent, because these actors' ages no longer fit the gaps."
 

@@ -17,7 +17,7 @@ import ./offering { Proposal }
 import ./people
 import ./picking
 import ./questions
-import ./helpers/agency { Agency, call_off, withdraw_part }
+import ./helpers/agency { Agency }
 import ./helpers/samples { ages, march }
 import ./helpers/users { director, signed_in }
 
@@ -273,7 +273,8 @@ fn Trial.compare_board(edit self, casting: Int, part: Int) {
 
 fn Trial.pick(edit self, casting: Int, part: Int, actor: Int) {
   agency = @agencies[casting]
-  reply = agency.director.post_call(Server.picking.pick(agency.id, part_id(part), @actor_ids[actor]))
+  reply =
+    agency.director.post_call(Server.picking.pick(agency.id, part_id(part), @actor_ids[actor]))
   is_candidate = not @model.days_by_actor(casting, part)[actor].is_empty()
   expect reply.status() == if is_candidate { 200 } else { 400 }
   if is_candidate { @model.castings[casting].picks[part] = actor }
@@ -352,7 +353,7 @@ fn Trial.end_or_accept_an_offer(edit self, casting: Int) {
 }
 
 fn Trial.withdraw(edit self, offer: ModelOffer) {
-  withdraw_part(@agencies[offer.casting], part_id(offer.part))
+  @agencies[offer.casting].withdraw_part(part_id(offer.part))
   @model.offers[@model.offers.find(offer) else never].status = :withdrawn
   @model.castings[offer.casting].picks[offer.part] = offer.actor
 }
@@ -424,14 +425,15 @@ fn Trial.try_a_move(edit self, casting: Int) {
   var after = @model.after_move(casting, day, replies), picks = List<Pick>()
   for part in 0..after.castings[casting].picks.size {
     if after.offer_for(casting, part) is not none { continue }
-    preview = agency.director.send(Server.moving.preview(agency.id, picks, part_id(part))) else never
+    preview =
+      agency.director.send(Server.moving.preview(agency.id, picks, part_id(part))) else never
     days = after.days_by_actor(casting, part)
     candidates = List.filled_by(days.size, actor => actor).filter(it => not days[it].is_empty())
     expect preview.plan is none
     expect preview.board.candidates.map(it => it.card.id).sorted()
       == candidates.map(actor => copy @actor_ids[actor]).sorted()
 
-    actor = @rng.choice(candidates) else return call_off(agency)
+    actor = @rng.choice(candidates) else return agency.call_off()
     after.castings[casting].picks[part] = actor
     picks.push(Pick { part_id: part_id(part), actor_id: @actor_ids[actor] })
   }
@@ -609,7 +611,7 @@ fn Trial.compare_warnings(edit self, casting: Int) {
     }
   }
 
-  call_off(agency)
+  agency.call_off()
 }
 
 test "whenever each part has someone and a move can't be reviewed, the picks at fault say why" (

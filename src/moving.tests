@@ -7,8 +7,10 @@ import ./free_days
 import ./main { disable_as_before, play, play_with_old_data }
 import ./offer { Status }
 import ./picking
-import ./helpers/agency { Agency, all_say_yes, answer_offer, ask_about, call_off, edit_brief, latest_offer, line_up, move_by, move_with, offer_the_mother, offer_the_trio, open_move_screen, outlook_of, plan_of, preview_of, say, sent, standings, trio, withdraw_all, withdraw_part }
-import ./helpers/mailbox { bring_the_relay_back, mail_for, mail_to, mailed, moved_without_mona, whole_mail_to }
+import ./helpers/agency { Agency, trio }
+import ./helpers/mailbox {
+  bring_the_relay_back, mail_for, mail_to, mailed, moved_without_mona, whole_mail_to,
+}
 import ./helpers/samples { grandmother, march, mother, son }
 import ./helpers/scenes { rival_of, shoot_on_the_ninth, tarek_offers }
 import ./helpers/users { director, signed_in }
@@ -22,11 +24,11 @@ fn offers_of(agency: Agency, name: Str) -> List<Text> {
 }
 
 fn replacements(agency: Agency, part_id: Int, picks: [(Int, Str)] = []) -> List<Text> {
-  preview_of(agency, picks, part_id).board.candidates.map(it => it.card.name)
+  agency.preview(picks, part_id).board.candidates.map(it => it.card.name)
 }
 
 fn is_confirmed_for(agency: Agency, day: time.Day) -> Bool {
-  hers = latest_offer(agency, "Samia")
+  hers = agency.latest_offer("Samia")
   hers.is_confirmed and hers.details.day == march(day) and agency.board().chosen_day == march(day)
 }
 
@@ -34,13 +36,13 @@ test "a confirmed shoot moves with its whole cast, frees its old day, and can mo
   play(() => {
     agency = shoot_on_the_ninth()
     var since = checkpoint()
-    before = latest_offer(agency, "Mona").details
-    all_say_yes(agency, 12)
+    before = agency.latest_offer("Mona").details
+    agency.all_say_yes(12)
     expect mailed("Dina", since) == List.filled(3, Text("An answer about moving your shoot"))
-    expect plan_of(agency).offers.is_empty() and is_confirmed_for(agency, 9)
+    expect agency.plan().offers.is_empty() and is_confirmed_for(agency, 9)
 
     since = checkpoint()
-    move_with(agency)
+    agency.move_with()
     for (name, age) in [("Samia", 63), ("Mona", 42), ("Omar", 20)] {
       expect offers_of(agency, name) == ["9 {age} moved", "12 {age} accepted"]
       text = "First iftar has moved from Tue 9 Mar 2027 to Fri 12 Mar 2027. Your part, playing age and fee are the same, and the old day is no longer held. Check the place and the call time on your new offer. The shoot is confirmed for the new day."
@@ -48,22 +50,22 @@ test "a confirmed shoot moves with its whole cast, frees its old day, and can mo
         == [mail_for(name.lower_ascii(), "Your shoot has moved", text)]
     }
 
-    after = latest_offer(agency, "Mona").details
+    after = agency.latest_offer("Mona").details
     expect after.part == before.part and after.fee == 7_500 and after.shoot == before.shoot
-    expect is_confirmed_for(agency, 12) and outlook_of(agency).poll is none
+    expect is_confirmed_for(agency, 12) and agency.outlook().poll is none
     expect mailed("Dina", since).is_empty()
 
     // Tarek wants just a Mother, so only Mona's own days count.
     rival = rival_of(agency)
-    edit_brief(rival, it => {
+    rival.edit_brief(it => {
       it.family = Family { parts: [copy it.family.parts[1]], gaps: [] }
     })
 
     expect rival.board(mother).candidates.first_where(it => it.card.name == "Mona")?.days
       == [march(8), march(9), march(11)]
 
-    all_say_yes(agency, 9)
-    move_with(agency)
+    agency.all_say_yes(9)
+    agency.move_with()
     expect offers_of(agency, "Mona") == ["9 42 moved", "12 42 moved", "9 42 accepted"]
     expect is_confirmed_for(agency, 9)
   })
@@ -72,9 +74,9 @@ test "a confirmed shoot moves with its whole cast, frees its old day, and can mo
 // Dina has asked about the 10th, and only Mona has said no.
 fn mona_says_no() -> Agency {
   agency = shoot_on_the_ninth()
-  ask_about(agency, 10)
+  agency.ask_about(10)
   for name in trio {
-    say(agency, name, if name == "Mona" { :no } else { :yes })
+    agency.say(name, if name == "Mona" { :no } else { :yes })
   }
 
   wait(30s)
@@ -84,12 +86,12 @@ fn mona_says_no() -> Agency {
 test "someone who says no is replaced, and isn't a candidate for that part on that day again" {
   play(() => {
     (agency, since) = (mona_says_no(), checkpoint())
-    expect preview_of(agency).plan is none
-    expect move_by(agency, Plan { poll: outlook_of(agency).poll else never, offers: [] }) fails e
+    expect agency.preview().plan is none
+    expect agency.move_by(Plan { poll: agency.outlook().poll else never, offers: [] }) fails e
       and e.message == "Nobody is coming for Mother. Pick a replacement first."
     expect is_confirmed_for(agency, 9) and replacements(agency, mother) == ["Nadia"]
 
-    move_with(agency, [(mother, "Nadia")])
+    agency.move_with([(mother, "Nadia")])
     expect offers_of(agency, "Nadia") == ["10 43 waiting"]
     expect offers_of(agency, "Mona") == ["9 42 withdrawn"]
     expect mailed("Nadia", since) == ["You have an offer"]
@@ -99,7 +101,7 @@ test "someone who says no is replaced, and isn't a candidate for that part on th
     }
 
     agency.actor("Mona").send(Server.free_days.set([march(10)], true))
-    answer_offer(agency, "Nadia", :decline)
+    agency.answer_offer("Nadia", :decline)
     expect agency.candidates(mother).is_empty() and agency.board().seats[1].actor is none
     expect agency.reasons(mother).has("Mona: Turned it down for Wed 10 Mar")
   })
@@ -110,9 +112,9 @@ test "a no rules its actor out at the move even if she's free, and not if the qu
     agency = mona_says_no()
     agency.actor("Mona").send(Server.free_days.set([march(10)], true))
     expect replacements(agency, mother) == ["Nadia"]
-    call_off(agency)
-    ask_about(agency, 10)
-    for name in ["Samia", "Omar"] { say(agency, name, :yes) }
+    agency.call_off()
+    agency.ask_about(10)
+    for name in ["Samia", "Omar"] { agency.say(name, :yes) }
     expect replacements(agency, mother) == ["Mona", "Nadia"]
   })
 }
@@ -120,12 +122,12 @@ test "a no rules its actor out at the move even if she's free, and not if the qu
 test "an offer that was waiting still waits, and someone who hasn't answered can be a replacement" {
   play(() => {
     agency = shoot_on_the_ninth(accepted_by: ["Samia", "Mona"])
-    ask_about(agency, 8)
-    for name in ["Samia", "Omar"] { say(agency, name, :yes) }
+    agency.ask_about(8)
+    for name in ["Samia", "Omar"] { agency.say(name, :yes) }
     wait(30s)
     since = checkpoint()
     expect replacements(agency, mother) == ["Mona"]
-    move_with(agency, [(mother, "Mona")])
+    agency.move_with([(mother, "Mona")])
     expect offers_of(agency, "Samia") == ["9 63 moved", "8 63 accepted"]
     expect offers_of(agency, "Omar") == ["9 20 moved", "8 20 waiting"]
     expect offers_of(agency, "Mona") == ["9 42 withdrawn", "8 42 waiting"]
@@ -140,59 +142,59 @@ test "with nobody coming, each replacement has to fit the others, and the ages a
   play(() => {
     agency = shoot_on_the_ninth()
     agency.actor("Omar").send(Server.free_days.set([march(10)], true))
-    ask_about(agency, 10)
+    agency.ask_about(10)
     expect replacements(agency, mother) == ["Laila", "Nadia"]
-    expect preview_of(agency, [(grandmother, "Samia"), (mother, "Laila")]).plan is none
-    move_with(agency, [(grandmother, "Samia"), (mother, "Laila"), (son, "Omar")])
+    expect agency.preview([(grandmother, "Samia"), (mother, "Laila")]).plan is none
+    agency.move_with([(grandmother, "Samia"), (mother, "Laila"), (son, "Omar")])
     expect offers_of(agency, "Samia") == ["9 63 withdrawn", "10 65 waiting"]
-    expect offers_of(agency, "Laila") == ["10 45 waiting"] and outlook_of(agency).poll is none
+    expect offers_of(agency, "Laila") == ["10 45 waiting"] and agency.outlook().poll is none
   })
 }
 
 test "a yes outweighs having declined that day before" {
   play(() => {
     agency = mona_says_no()
-    move_with(agency, [(mother, "Nadia")])
-    answer_offer(agency, "Nadia", :decline)
-    ask_about(agency, 9)
-    for name in ["Samia", "Omar"] { say(agency, name, :yes) }
-    move_with(agency, [(mother, "Nadia")])
-    ask_about(agency, 10)
-    for name in ["Samia", "Omar"] { say(agency, name, :yes) }
+    agency.move_with([(mother, "Nadia")])
+    agency.answer_offer("Nadia", :decline)
+    agency.ask_about(9)
+    for name in ["Samia", "Omar"] { agency.say(name, :yes) }
+    agency.move_with([(mother, "Nadia")])
+    agency.ask_about(10)
+    for name in ["Samia", "Omar"] { agency.say(name, :yes) }
     expect replacements(agency, mother).is_empty()
-    say(agency, "Nadia", :yes)
-    move_with(agency)
+    agency.say("Nadia", :yes)
+    agency.move_with()
     expect offers_of(agency, "Nadia") == ["10 43 declined", "9 43 moved", "10 43 waiting"]
   })
 }
 
 fn start_again_on_the_eighth(agency: Agency) {
-  withdraw_all(agency)
+  agency.withdraw_all()
   agency.director.send(Server.picking.choose_day(agency.id, none))
-  offer_the_trio(agency, 8)
+  agency.offer_the_trio(8)
 }
 
 // Mona has pulled out of the 9th. The same three now hold the 8th, and have said yes to the 9th.
 fn asked_back_to_the_ninth() -> Agency {
   agency = shoot_on_the_ninth()
-  answer_offer(agency, "Mona", :pull_out)
+  agency.answer_offer("Mona", :pull_out)
   start_again_on_the_eighth(agency)
-  all_say_yes(agency, 9)
+  agency.all_say_yes(9)
   agency
 }
 
 test "a move that carries an actor to a day lifts her refusal of it, until she refuses again" {
   play(() => {
     agency = asked_back_to_the_ninth()
-    move_with(agency)
-    withdraw_part(agency, mother)
+    agency.move_with()
+    agency.withdraw_part(mother)
     expect agency.board().seats[1].trouble is none
     expect agency.candidates(mother) == ["Mona", "Nadia"]
 
-    offer_the_mother(agency, "Mona")
+    agency.offer_the_mother("Mona")
     expect offers_of(agency, "Mona")
       == ["9 42 pulled_out", "8 42 moved", "9 42 withdrawn", "9 42 waiting"]
-    answer_offer(agency, "Mona", :decline)
+    agency.answer_offer("Mona", :decline)
     expect agency.reasons(mother).has("Mona: Turned it down for Tue 9 Mar")
   })
 }
@@ -200,8 +202,8 @@ test "a move that carries an actor to a day lifts her refusal of it, until she r
 test "a yes to a question that ends without a move lifts no refusal" {
   play(() => {
     agency = asked_back_to_the_ninth()
-    if each(true, false) { call_off(agency) }
-    withdraw_all(agency)
+    if each(true, false) { agency.call_off() }
+    agency.withdraw_all()
     agency.director.send(Server.picking.unpick(agency.id, mother))
     agency.director.send(Server.picking.choose_day(agency.id, march(9)))
     expect agency.reasons(mother).has("Mona: Turned it down for Tue 9 Mar")
@@ -212,15 +214,15 @@ test "a yes to a question that ends without a move lifts no refusal" {
 test "a no that stood at one move is lifted by a later move to that day, and by no other" {
   play(() => {
     agency = mona_says_no()
-    move_with(agency, [(mother, "Nadia")])
+    agency.move_with([(mother, "Nadia")])
     start_again_on_the_eighth(agency)
     day = each(10, 11)
-    all_say_yes(agency, day)
-    move_with(agency)
-    all_say_yes(agency, 12)
-    move_with(agency)
+    agency.all_say_yes(day)
+    agency.move_with()
+    agency.all_say_yes(12)
+    agency.move_with()
 
-    withdraw_all(agency)
+    agency.withdraw_all()
     agency.actor("Mona").send(Server.free_days.set([march(10)], true))
     expect agency.board().possible_days.has(march(10)) == (day == 10)
   })
@@ -229,26 +231,26 @@ test "a no that stood at one move is lifted by a later move to that day, and by 
 test "nothing moves if the review is no longer true" {
   play(() => {
     agency = shoot_on_the_ninth()
-    all_say_yes(agency, 8)
-    (plan, change) = (plan_of(agency), each(0..3))
+    agency.all_say_yes(8)
+    (plan, change) = (agency.plan(), each(0..3))
     match change {
       0 => { _ = tarek_offers(agency, "Omar", son, 8) }
       1 => agency.actor("Mona").send(Server.free_days.set([march(8)], false))
-      else => say(agency, "Mona", :no)
+      else => agency.say("Mona", :no)
     }
 
     wait(30s)
     (board, since) = (agency.board(), checkpoint())
-    expect move_by(agency, plan) fails e and e.code == "changed_elsewhere"
+    expect agency.move_by(plan) fails e and e.code == "changed_elsewhere"
     expect agency.board() == board and trio.all(name => mailed(name, since).is_empty())
-    expect standings(agency) == match change {
+    expect agency.standings() == match change {
       0 => [:coming, :coming, :now_taken]
       1 => [:coming, :no_longer_free, :coming]
       else => [:coming, :said_no, :coming]
     }
 
-    if change == 0 { answer_offer(agency, "Omar", :decline) } else { say(agency, "Mona", :yes) }
-    move_by(agency, plan)
+    if change == 0 { agency.answer_offer("Omar", :decline) } else { agency.say("Mona", :yes) }
+    agency.move_by(plan)
     expect is_confirmed_for(agency, 8)
   })
 }
@@ -256,7 +258,7 @@ test "nothing moves if the review is no longer true" {
 test "nothing moves if a replacement is no longer free, or has an age that the page made up" {
   play(() => {
     agency = mona_says_no()
-    var plan = plan_of(agency, [(mother, "Nadia")])
+    var plan = agency.plan([(mother, "Nadia")])
     (board, since) = (agency.board(), checkpoint())
     match each(0..3) {
       0 => agency.actor("Nadia").send(Server.free_days.set([march(10)], false))
@@ -264,7 +266,7 @@ test "nothing moves if a replacement is no longer free, or has an age that the p
       else => plan.offers[0].actor_id = agency.id_of("Laila")
     }
 
-    expect move_by(agency, plan) fails _
+    expect agency.move_by(plan) fails _
     expect agency.board().history == board.history and is_confirmed_for(agency, 9)
     expect trio.all(name => mailed(name, since).is_empty())
   })
@@ -273,12 +275,12 @@ test "nothing moves if a replacement is no longer free, or has an age that the p
 test "an actor can't pull out of an offer that has moved, from a screen that's behind" {
   play(() => {
     agency = shoot_on_the_ninth()
-    all_say_yes(agency, 8)
-    pulling_out = Server.answering.answer(Seen.of(latest_offer(agency, "Mona").details), :pull_out)
-    move_with(agency)
+    agency.all_say_yes(8)
+    pulling_out = Server.answering.answer(Seen.of(agency.latest_offer("Mona").details), :pull_out)
+    agency.move_with()
     expect agency.actor("Mona").send(pulling_out) fails e
       and e.message == "This shoot has moved, and you have a new offer for it."
-    expect sent(agency).map(it => (it.day, it.status))
+    expect agency.sent().map(it => (it.day, it.status))
       == List.filled(3, (march(8), Status.accepted))
   })
 }
@@ -286,15 +288,16 @@ test "an actor can't pull out of an offer that has moved, from a screen that's b
 test "only the casting's director or an admin can move it" {
   play(() => {
     agency = shoot_on_the_ninth()
-    all_say_yes(agency, 10)
-    plan = plan_of(agency)
+    agency.all_say_yes(10)
+    plan = agency.plan()
     for (other, status) in [(director("Tarek"), 404), (agency.actor("Mona"), 403)] {
       expect other.post_call(Server.moving.preview(agency.id, [], none)).status() == status
       expect other.post_call(Server.moving.move(agency.id, Seen.of(plan))).status() == status
     }
 
-    move_by(Agency { ..agency, director: signed_in("admin") }, plan)
-    expect is_confirmed_for(agency, 10) and latest_offer(agency, "Mona").director == "Dina"
+    admins = Agency { ..agency, director: signed_in("admin") }
+    admins.move_by(plan)
+    expect is_confirmed_for(agency, 10) and agency.latest_offer("Mona").director == "Dina"
   })
 }
 
@@ -305,13 +308,13 @@ test "a shoot can move to today until midnight in Cairo, and held-up mail then s
     wait(midnight - 3h - Clock.now())
     since = checkpoint()
     set_peer("smtp", :down)
-    all_say_yes(agency, 8)
-    plan = plan_of(agency)
+    agency.all_say_yes(8)
+    plan = agency.plan()
     wait(midnight + (if is_in_time { -1m } else { 1m }) - Clock.now())
     if is_in_time {
-      move_by(agency, plan)
+      agency.move_by(plan)
     } else {
-      expect move_by(agency, plan) fails e
+      expect agency.move_by(plan) fails e
         and e.message == "The question is over, so nothing was moved."
     }
 
@@ -329,10 +332,10 @@ test "an actor whom an earlier release left off the roster is replaced, and told
     agency = shoot_on_the_ninth()
     disable_as_before(agency.id_of("Mona"))
     since = checkpoint()
-    ask_about(agency, 10)
-    for name in ["Samia", "Omar"] { say(agency, name, :yes) }
+    agency.ask_about(10)
+    for name in ["Samia", "Omar"] { agency.say(name, :yes) }
     wait(30s)
-    move_with(agency, [(mother, "Nadia")])
+    agency.move_with([(mother, "Nadia")])
     expect mailed("Mona", since) == ["An offer has been withdrawn"]
   })
 }
@@ -342,12 +345,16 @@ test "an actor whom an earlier release left off the roster is replaced, and told
 test "an actor says no as the director moves the shoot, and just one of them succeeds" {
   play(() => {
     agency = shoot_on_the_ninth()
-    all_say_yes(agency, 8)
-    moving = Server.moving.move(agency.id, Seen.of(plan_of(agency)))
-    asked = latest_offer(agency, "Mona").question?.asked else never
+    agency.all_say_yes(8)
+    moving = Server.moving.move(agency.id, Seen.of(agency.plan()))
+    asked = agency.latest_offer("Mona").question?.asked else never
     refusing = Server.answering.answer_question(Seen.of(asked), :no)
     replies = simulate(only: [], () => tasks.map_index(2, i => {
-      if i == 0 { agency.director.post_call(moving) } else { agency.actor("Mona").post_call(refusing) }
+      if i == 0 {
+        agency.director.post_call(moving)
+      } else {
+        agency.actor("Mona").post_call(refusing)
+      }
     }))
 
     expect replies.count(it => it.status() == 200) == 1
@@ -358,16 +365,16 @@ test "an actor says no as the director moves the shoot, and just one of them suc
 test "one director moves to a day as another offers it to the same actors, and just one succeeds" {
   play(() => {
     agency = shoot_on_the_ninth()
-    all_say_yes(agency, 8)
+    agency.all_say_yes(8)
     rival = rival_of(agency)
-    moving = Server.moving.move(agency.id, Seen.of(plan_of(agency)))
-    sending = Server.offering.send(rival.id, Seen.of(line_up(rival, 8)))
+    moving = Server.moving.move(agency.id, Seen.of(agency.plan()))
+    sending = Server.offering.send(rival.id, Seen.of(rival.line_up(8)))
     replies = simulate(only: [], () => tasks.map_index(2, i => {
       if i == 0 { agency.director.post_call(moving) } else { rival.director.post_call(sending) }
     }))
 
     expect replies.count(it => it.status() == 200) == 1
-    expect (sent(agency) + sent(rival)).count(it => it.day == march(8)) == 3
+    expect (agency.sent() + rival.sent()).count(it => it.day == march(8)) == 3
   })
 }
 
@@ -375,15 +382,15 @@ test "a shoot moves whole or not at all, and once, even if the server crashes or
   set_time_limit(2m)
   play(() => {
     agency = mona_says_no()
-    moving = Server.moving.move(agency.id, Seen.of(plan_of(agency, [(mother, "Nadia")])))
+    moving = Server.moving.move(agency.id, Seen.of(agency.plan([(mother, "Nadia")])))
     same_call = agency.director.with_header("idempotency-key", "first-move")
     _ = simulate(() => same_call.post_call(moving))
     kill()
     start([])
-    cast = sent(agency).map(it => "{it.actor_name} {it.day.day}").join(", ")
+    cast = agency.sent().map(it => "{it.actor_name} {it.day.day}").join(", ")
     expect cast is "Samia 9, Mona 9, Omar 9" | "Samia 10, Nadia 10, Omar 10"
     same_call.send(moving)
-    expect sent(agency).all(it => it.day == march(10)) and agency.board().history.size == 6
+    expect agency.sent().all(it => it.day == march(10)) and agency.board().history.size == 6
   })
 }
 
@@ -406,12 +413,12 @@ test "after any three turns, the last that the cast hear is their day, and wheth
       wait(30s)
     }
 
-    for it in sent(agency) {
+    for it in agency.sent() {
       bring_the_relay_back()
       last = copy outset.outgoing_calls("MAIL {it.actor_name.lower_ascii()}@example.com").last()
         else never
       expect last.body.contains(days.long(it.day))
-      is_confirmed = latest_offer(agency, it.actor_name).is_confirmed
+      is_confirmed = agency.latest_offer(it.actor_name).is_confirmed
       expect last.body.contains("is confirmed for") == is_confirmed
       if not is_confirmed and last.header("Subject") != "You have an offer" {
         expect last.body.contains("isn't confirmed") or last.body.contains("no longer confirmed")
@@ -422,27 +429,28 @@ test "after any three turns, the last that the cast hear is their day, and wheth
 
 // A turn that can't be taken is skipped.
 fn take_turn(agency: Agency, turn: Turn, day: time.Day) {
-  cast = sent(agency)
+  cast = agency.sent()
   match turn {
     :mother_pulls_out => for it in cast {
-      if it.part_id == mother and it.status is :accepted { answer_offer(agency, it.actor_name, :pull_out) }
+      if it.part_id == mother and it.status is :accepted {
+        agency.answer_offer(it.actor_name, :pull_out)
+      }
     }
     :everyone_accepts => for it in cast {
-      if it.status is :waiting { answer_offer(agency, it.actor_name, :accept) }
+      if it.status is :waiting { agency.answer_offer(it.actor_name, :accept) }
     }
     :all_come | :mother_is_replaced => {
-      ask_about(agency, day)
+      agency.ask_about(day)
       for it in cast {
-        say(
-          agency,
+        agency.say(
           it.actor_name,
           if turn is :all_come or it.part_id != mother { :yes } else { :no },
         )
       }
 
-      preview = preview_of(agency, part_id: mother)
-      if preview.plan is some(plan) { return move_by(agency, plan) }
-      move_with(agency, [(mother, preview.board.candidates[0].card.name[..])])
+      preview = agency.preview(part_id: mother)
+      if preview.plan is some(plan) { return agency.move_by(plan) }
+      agency.move_with([(mother, preview.board.candidates[0].card.name[..])])
     }
   }
 }
@@ -453,10 +461,10 @@ test "a director reviews who is coming and moves the shoot, and the old offers s
     with test_tabs {
   play(() => {
     agency = shoot_on_the_ninth()
-    all_say_yes(agency, 12)
+    agency.all_say_yes(12)
     expect agency.open_board()
       .has_text(css(".cloth p"), "The cast has been asked about Fri 12 Mar.")
-    tab = open_move_screen(agency)
+    tab = agency.open_move_screen()
     expect tab.count(css(".candidate")) == 0
     tab.click("Review the move")
     expect tab.texts(css("dialog li bdi:first-child")).has("Mona")
@@ -479,7 +487,7 @@ test "a yes accepts the new day only for those who had accepted, as the question
     with test_tabs {
   play(() => {
     agency = shoot_on_the_ninth(accepted_by: ["Samia", "Mona"])
-    ask_about(agency, 8)
+    agency.ask_about(8)
     (hers, his) =
       (agency.actor("Mona").open_tab("/offers"), agency.actor("Omar").open_tab("/offers"))
     expect hers.has_text(
@@ -489,8 +497,8 @@ test "a yes accepts the new day only for those who had accepted, as the question
     expect his.has_text(css(".question"), "Yes marks that day free.")
     expect not his.has_text(css(".question"), "accept")
 
-    for name in trio { say(agency, name, :yes) }
-    tab = open_move_screen(agency)
+    for name in trio { agency.say(name, :yes) }
+    tab = agency.open_move_screen()
     tab.click("Review the move")
     expect tab.texts(css("dialog li div > bdi")) == trio
     expect tab.texts(css("dialog li .badge"))
@@ -501,7 +509,7 @@ test "a yes accepts the new day only for those who had accepted, as the question
 test "a director picks a replacement before the move can be reviewed" with test_tabs {
   play(() => {
     agency = mona_says_no()
-    tab = open_move_screen(agency)
+    tab = agency.open_move_screen()
     expect tab.is_disabled("Review the move") and tab.texts(css(".candidate h3")) == ["Nadia"]
     expect tab.texts(css(".open-parts small")) == ["1 candidate"]
     tab.click("Pencil in Nadia")
@@ -527,9 +535,9 @@ test "each replacement narrows the next, and one who stops being free is pointed
     with test_tabs {
   play(() => {
     agency = shoot_on_the_ninth()
-    ask_about(agency, 10)
-    say(agency, "Omar", :yes)
-    tab = open_move_screen(agency)
+    agency.ask_about(10)
+    agency.say("Omar", :yes)
+    tab = agency.open_move_screen()
     tab.click("Choose for Mother")
     expect tab.texts(css(".candidate h3")) == ["Laila", "Nadia"]
     tab.click("Pencil in Laila")
@@ -547,15 +555,15 @@ test "each replacement narrows the next, and one who stops being free is pointed
 test "a replacement who stops fitting when a late yes fixes an age is pointed out" with test_tabs {
   play(() => {
     agency = shoot_on_the_ninth()
-    ask_about(agency, 10)
-    say(agency, "Omar", :yes)
-    say(agency, "Mona", :no)
-    tab = open_move_screen(agency)
+    agency.ask_about(10)
+    agency.say("Omar", :yes)
+    agency.say("Mona", :no)
+    tab = agency.open_move_screen()
     tab.click("Pencil in Samia")
     tab.click("Pencil in Laila")
     expect tab.is_enabled("Review the move") and tab.count(css(".open-parts .badge")) == 0
 
-    say(agency, "Samia", :yes)
+    agency.say("Samia", :yes)
     wait(5s)
     expect tab.is_disabled("Review the move") and tab.texts(css(".open-parts small")) == ["Laila"]
     expect tab.texts(css(".open-parts .badge")) == ["No playing age fits the gaps"]
@@ -570,8 +578,8 @@ test "a replacement who stops fitting when a late yes fixes an age is pointed ou
 test "an open review says when someone is no longer coming" with test_tabs {
   play(() => {
     agency = shoot_on_the_ninth()
-    all_say_yes(agency, 8)
-    tab = open_move_screen(agency)
+    agency.all_say_yes(8)
+    tab = agency.open_move_screen()
     tab.click("Review the move")
     _ = tarek_offers(agency, "Omar", son, 8)
     wait(5s)
@@ -580,7 +588,7 @@ test "an open review says when someone is no longer coming" with test_tabs {
     expect tab.texts(css("dialog li .badge")) == ["Said yes, but in another part"]
     expect tab.has_text(css("dialog li"), "Omar")
 
-    answer_offer(agency, "Omar", :decline)
+    agency.answer_offer("Omar", :decline)
     wait(5s)
     tab.click("Move to Mon 8 Mar")
     expect is_confirmed_for(agency, 8)

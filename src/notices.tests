@@ -1,13 +1,17 @@
 import random
-import server/scenarios { Checkpoint, PeerResponse, checkpoint, close, listen_at, set_peer, start, wait, write }
+import server/scenarios {
+  Checkpoint, PeerResponse, checkpoint, close, listen_at, set_peer, start, wait, write,
+}
 import ../share/family { Part }
 import ./free_days
 import ./main { play }
 import ./offering { SentOffer }
 import ./people
 import ./picking
-import ./helpers/agency { Agency, all_say_yes, answer_offer, ask_about, call_off, edit_brief, latest_offer, line_up, move_with, offer_the_mother, offer_the_trio, preview_of, say, send_offers, sent, statuses, withdraw_all, withdraw_part }
-import ./helpers/mailbox { bring_the_relay_back, mail_for, mail_to, no_longer_confirmed, subjects_for, whole_mail_to }
+import ./helpers/agency { Agency }
+import ./helpers/mailbox {
+  bring_the_relay_back, mail_for, mail_to, no_longer_confirmed, subjects_for, whole_mail_to,
+}
 import ./helpers/samples { march, mother }
 import ./helpers/scenes { all_accepted, nothing_picked, offered, shoot_on_the_ninth }
 import ./helpers/users { disable, id_of, signed_in }
@@ -18,9 +22,9 @@ test "actors are mailed their own offers, and nothing while they're only pencile
   play(() => {
     agency = nothing_picked()
     since = checkpoint()
-    _ = line_up(agency)
+    _ = agency.line_up()
     expect mail_to("mona", since) == ""
-    send_offers(agency)
+    agency.send_offers()
     expect mail_to("mona", since)
       == "You're offered the part of Mother in First iftar, on Tue 9 Mar 2027. You'd play 42. The fee is EGP 7,500."
     expect mail_to("laila", since) == ""
@@ -32,13 +36,13 @@ test "everyone is told when the last actor accepts, and when one pulls out" {
     agency = offered()
     wait(30s)
     var since = checkpoint()
-    for name in ["Samia", "Mona", "Omar"] { answer_offer(agency, name, :accept) }
+    for name in ["Samia", "Mona", "Omar"] { agency.answer_offer(name, :accept) }
     for name in ["samia", "mona", "omar", "dina"] {
       expect mail_to(name, since) == "First iftar is confirmed for Tue 9 Mar 2027."
     }
 
     since = checkpoint()
-    answer_offer(agency, "Omar", :pull_out)
+    agency.answer_offer("Omar", :pull_out)
     expect mail_to("dina", since)
       == "Omar has pulled out of the part of Son in First iftar, on Tue 9 Mar 2027."
     expect mail_to("mona", since) == no_longer_confirmed
@@ -50,12 +54,12 @@ test "actors are told of new details and of a withdrawal, but not of an edit tha
     agency = offered()
     wait(30s)
     var since = checkpoint()
-    edit_brief(agency, it => { it.family.gaps[0].most = 26 })
-    edit_brief(agency, it => { it.shoot.location = "Aswan" })
+    agency.edit_brief(it => { it.family.gaps[0].most = 26 })
+    agency.edit_brief(it => { it.shoot.location = "Aswan" })
     expect mail_to("mona", since).starts_with("There are new details for Mother")
 
     since = checkpoint()
-    withdraw_all(agency)
+    agency.withdraw_all()
     expect mail_to("mona", since).ends_with("has been withdrawn. It no longer holds that day.")
   })
 }
@@ -65,7 +69,7 @@ test "a director who has become an actor isn't told who declined" {
     (agency, admin) = (offered(), signed_in("admin"))
     admin.send(Server.people.set_role(id_of(admin, "dina"), :actor))
     since = checkpoint()
-    answer_offer(agency, "Mona", :decline)
+    agency.answer_offer("Mona", :decline)
     expect mail_to("dina", since) == ""
   })
 }
@@ -73,7 +77,7 @@ test "a director who has become an actor isn't told who declined" {
 // ## A shoot that's no longer confirmed
 
 fn add_an_uncle(agency: Agency) {
-  edit_brief(agency, it => it.family.parts.push(Part {
+  agency.edit_brief(it => it.family.parts.push(Part {
     ..it.family.parts[2],
     id: 40,
     name: "Uncle",
@@ -81,13 +85,13 @@ fn add_an_uncle(agency: Agency) {
 }
 
 fn cut_the_uncle(agency: Agency) {
-  edit_brief(agency, it => it.family.parts.retain(part => part.name != "Uncle"))
+  agency.edit_brief(it => it.family.parts.retain(part => part.name != "Uncle"))
 }
 
 test "the rest of the cast are told once when someone pulls out, and not who it was" {
   play(() => {
     (agency, since) = (all_accepted(), checkpoint())
-    answer_offer(agency, "Mona", :pull_out)
+    agency.answer_offer("Mona", :pull_out)
     for name in ["samia", "omar"] {
       expect whole_mail_to(name, since)
         == [mail_for(name, "Your shoot is no longer confirmed", no_longer_confirmed)]
@@ -95,7 +99,7 @@ test "the rest of the cast are told once when someone pulls out, and not who it 
 
     expect subjects_for("mona", since).is_empty()
     expect subjects_for("dina", since) == ["A part is open again"]
-    answer_offer(agency, "Omar", :pull_out)
+    agency.answer_offer("Omar", :pull_out)
     expect mail_to("samia", since) == no_longer_confirmed
   })
 }
@@ -113,7 +117,7 @@ test "the cast are told when a part is added and when it's cut, and then only of
     }
 
     since = checkpoint()
-    withdraw_all(agency)
+    agency.withdraw_all()
     wait(30s)
     for name in cast {
       expect subjects_for(name, since) == ["An offer has been withdrawn"]
@@ -125,10 +129,10 @@ test "an actor isn't told that a shoot is no longer confirmed once it's confirme
   play(() => {
     (agency, since) = (all_accepted(), checkpoint())
     set_peer("smtp", :down)
-    answer_offer(agency, "Mona", :pull_out)
+    agency.answer_offer("Mona", :pull_out)
     wait(each(1s, 20m))
-    offer_the_mother(agency, "Nadia")
-    answer_offer(agency, "Nadia", :accept)
+    agency.offer_the_mother("Nadia")
+    agency.answer_offer("Nadia", :accept)
     set_peer("smtp", :ok)
     wait(30m)
     expect subjects_for("samia", since) == ["Your shoot is confirmed"]
@@ -141,7 +145,7 @@ test "a confirmation that's held up is dropped once a part has been added" {
     wait(30s)
     since = checkpoint()
     set_peer("smtp", :down)
-    for name in ["Samia", "Mona", "Omar"] { answer_offer(agency, name, :accept) }
+    for name in ["Samia", "Mona", "Omar"] { agency.answer_offer(name, :accept) }
     add_an_uncle(agency)
     wait(20m)
     set_peer("smtp", :ok)
@@ -159,9 +163,9 @@ test "an actor who has been offered a part again isn't then told that it's withd
     wait(1m)
     since = checkpoint()
     set_peer("smtp", :down)
-    withdraw_all(agency)
+    agency.withdraw_all()
     wait(20m)
-    send_offers(agency)
+    agency.send_offers()
     set_peer("smtp", :ok)
     wait(30m)
     expect subjects_for("mona", since).last() == "You have an offer"
@@ -187,7 +191,7 @@ test "however mail is held up, the last that anyone hears agrees with how things
     make_move(agency, moves[2])
     wait(1h)
 
-    (hers, subjects) = (latest_offer(agency, "Mona"), subjects_for("mona", since))
+    (hers, subjects) = (agency.latest_offer("Mona"), subjects_for("mona", since))
     is_withdrawn = hers.details.status is :withdrawn
     expect (subjects.last() == "An offer has been withdrawn") == is_withdrawn
     news = subjects.filter(it => it != "A shoot's details have changed")
@@ -196,7 +200,7 @@ test "however mail is held up, the last that anyone hears agrees with how things
 
     to_dina = subjects_for("dina", since).last()
     if hers.is_confirmed { expect to_dina == "Your shoot is confirmed" }
-    if latest_offer(agency, "Omar").details.status is :pulled_out {
+    if agency.latest_offer("Omar").details.status is :pulled_out {
       expect to_dina == "A part is open again"
     }
   })
@@ -204,18 +208,18 @@ test "however mail is held up, the last that anyone hears agrees with how things
 
 // A move that can't be made is skipped.
 fn make_move(agency: Agency, move: Move) {
-  before = statuses(agency)
+  before = agency.statuses()
   match move {
     :withdraw_or_offer => if agency.board().proposal is none {
-      withdraw_all(agency)
+      agency.withdraw_all()
     } else {
-      send_offers(agency)
+      agency.send_offers()
     }
     :everyone_accepts => for part, name in ["Samia", "Mona", "Omar"] {
-      if before[part] == "waiting" { answer_offer(agency, name, :accept) }
+      if before[part] == "waiting" { agency.answer_offer(name, :accept) }
     }
-    :omar_pulls_out => if before[2] == "accepted" { answer_offer(agency, "Omar", :pull_out) }
-    :new_location => edit_brief(agency, it => { it.shoot.location += "!" })
+    :omar_pulls_out => if before[2] == "accepted" { agency.answer_offer("Omar", :pull_out) }
+    :new_location => agency.edit_brief(it => { it.shoot.location += "!" })
   }
 }
 
@@ -225,13 +229,13 @@ fn make_move(agency: Agency, move: Move) {
 test "a withdrawal doesn't overtake an offer that the relay is slow to accept" {
   play(() => {
     agency = nothing_picked()
-    _ = line_up(agency)
+    _ = agency.line_up()
     since = checkpoint()
     set_peer("smtp", :slow(5s))
-    send_offers(agency)
+    agency.send_offers()
     wait(1s)
     set_peer("smtp", :ok)
-    withdraw_all(agency)
+    agency.withdraw_all()
     wait(1m)
 
     as_accepted = since.outgoing_calls("MAIL mona@example.com").sorted_by(mail => {
@@ -246,13 +250,13 @@ test "a withdrawal doesn't overtake an offer that the relay is slow to accept" {
 test "a confirmation doesn't overtake an offer that was held up by an outage" {
   play(() => {
     agency = nothing_picked()
-    _ = line_up(agency)
+    _ = agency.line_up()
     since = checkpoint()
     set_peer("smtp", :down)
-    send_offers(agency)
+    agency.send_offers()
     wait(20m)
     set_peer("smtp", :ok)
-    for name in ["Samia", "Mona", "Omar"] { answer_offer(agency, name, :accept) }
+    for name in ["Samia", "Mona", "Omar"] { agency.answer_offer(name, :accept) }
     wait(30m)
     expect subjects_for("mona", since) == ["You have an offer", "Your shoot is confirmed"]
   })
@@ -269,7 +273,7 @@ test "mails arrive once and in order, after any three spells of a bad relay" {
     since = checkpoint()
     for take_number, trouble in troubles + [:ok] {
       set_peer("smtp", trouble, optional: true)
-      edit_brief(agency, it => { it.shoot.title = "Take {take_number}" })
+      agency.edit_brief(it => { it.shoot.title = "Take {take_number}" })
       wait(pause)
     }
 
@@ -299,13 +303,13 @@ fn answer_a_mail(connection: Str, verdict: Str) -> Text {
 test "a held-up mail that the relay then refuses for good doesn't take the next one with it" {
   play(() => {
     agency = offered()
-    for name in ["Samia", "Omar"] { answer_offer(agency, name, :decline) }
+    for name in ["Samia", "Omar"] { agency.answer_offer(name, :decline) }
     wait(1m)
     start(["SMTP=127.0.0.1:2525"])
-    edit_brief(agency, it => { it.shoot.title = "Spam" })
+    agency.edit_brief(it => { it.shoot.title = "Spam" })
     wait(20m)
     for connection in ["first", "second"] { listen_at(connection, 2525) }
-    edit_brief(agency, it => { it.shoot.title = "Suhoor" })
+    agency.edit_brief(it => { it.shoot.title = "Suhoor" })
     expect answer_a_mail("first", "554 5.6.0 bad content").contains("Mother in Spam")
     expect answer_a_mail("second", "250 ok").contains("Mother in Suhoor")
   })
@@ -335,7 +339,7 @@ test "after any three turns, the cast have been told just once that a shoot isn'
     for i, turn in turns {
       was_confirmed = is_confirmed(agency)
       take_turn(agency, turn)
-      (held, is_still_on) = (sent(agency), is_confirmed(agency))
+      (held, is_still_on) = (agency.sent(), is_confirmed(agency))
       owed = held.filter(it => not is_still_on and (was_confirmed or owed.has(it)))
       if is_relay_down and i < turns.size - 1 { continue }
 
@@ -372,18 +376,18 @@ fn take_turn(agency: Agency, turn: Turn) {
       add_an_uncle(agency)
     }
     :mother_pulls_out => if seats[1].offer is some(hers) {
-      answer_offer(agency, hers.actor_name, :pull_out)
+      agency.answer_offer(hers.actor_name, :pull_out)
     }
     :mother_is_promoted => if seats[1].offer is some(hers) {
       signed_in("admin").send(Server.people.set_role(hers.actor_id, :director))
     }
-    :withdraw_mother => if seats[1].offer is not none { withdraw_part(agency, mother) }
-    :withdraw_everyone => withdraw_all(agency)
+    :withdraw_mother => if seats[1].offer is not none { agency.withdraw_part(mother) }
+    :withdraw_everyone => agency.withdraw_all()
     :recast => {
       _ = agency.director.post_call(Server.picking.fill_the_rest(agency.id))
       proposed = agency.board().proposal else return
-      send_offers(agency)
-      for it in proposed.offers { answer_offer(agency, it.actor_name, :accept) }
+      agency.send_offers()
+      for it in proposed.offers { agency.answer_offer(it.actor_name, :accept) }
     }
   }
 }
@@ -403,18 +407,18 @@ fn withdrawal(name: Str, part: Str, day: Str) -> List<Text> {
 // The cast has had the question, and the relay has been down since just before the move.
 fn moved_to_the_eighth_unheard(after: Duration = 30s) -> (Agency, Checkpoint) {
   agency = shoot_on_the_ninth()
-  all_say_yes(agency, 8)
+  agency.all_say_yes(8)
   wait(after)
   since = checkpoint()
   set_peer("smtp", :down)
-  move_with(agency)
+  agency.move_with()
   (agency, since)
 }
 
 test "if news of a move is held up until the offers are withdrawn, the cast hear of both days" {
   play(() => {
     (agency, since) = moved_to_the_eighth_unheard()
-    withdraw_all(agency)
+    agency.withdraw_all()
     bring_the_relay_back(after: 10m)
     for (name, part) in [("samia", "Grandmother"), ("mona", "Mother"), ("omar", "Son")] {
       expect whole_mail_to(name, since)
@@ -441,10 +445,10 @@ test "an actor who is disabled before she hears of a move is told that her old d
 test "if a shoot moves twice while mail is held up, the cast hear of each day that it has left" {
   play(() => {
     (agency, since) = moved_to_the_eighth_unheard()
-    all_say_yes(agency, 12)
-    move_with(agency)
+    agency.all_say_yes(12)
+    agency.move_with()
     is_withdrawn = each(true, false)
-    if is_withdrawn { withdraw_all(agency) }
+    if is_withdrawn { agency.withdraw_all() }
     bring_the_relay_back(after: 10m)
 
     hers = whole_mail_to("mona", since)
@@ -466,8 +470,8 @@ fn news_of_a_move(name: Str, from: Str, to: Str, ending: Str) -> List<Text> {
 test "if a shoot moves and moves back while mail is held up, the cast hear only of the second move" {
   play(() => {
     (agency, since) = moved_to_the_eighth_unheard()
-    all_say_yes(agency, 9)
-    move_with(agency)
+    agency.all_say_yes(9)
+    agency.move_with()
     bring_the_relay_back(after: 10m)
     ending = "The shoot is confirmed for the new day."
     expect whole_mail_to("mona", since)
@@ -478,7 +482,7 @@ test "if a shoot moves and moves back while mail is held up, the cast hear only 
 test "if an actor pulls out before news of a move gets through, only the rest hear of the new day" {
   play(() => {
     (agency, since) = moved_to_the_eighth_unheard()
-    answer_offer(agency, "Mona", :pull_out)
+    agency.answer_offer("Mona", :pull_out)
     bring_the_relay_back(after: 10m)
     expect whole_mail_to("mona", since) == [day_let_go("mona", "Tue 9 Mar 2027")]
 
@@ -497,8 +501,8 @@ test "if an actor pulls out before news of a move gets through, only the rest he
 test "an actor who has been offered her old day again isn't told that it's no longer held" {
   play(() => {
     (agency, since) = moved_to_the_eighth_unheard()
-    withdraw_all(agency)
-    offer_the_trio(agency, 9)
+    agency.withdraw_all()
+    agency.offer_the_trio(9)
     bring_the_relay_back(after: 10m)
     expect subjects_for("mona", since) == ["An offer has been withdrawn", "You have an offer"]
   })
@@ -520,12 +524,12 @@ test "news of a move that an earlier release queued is sent even if its offer ha
 test "with the relay up, a move and then a withdrawal are one mail each" {
   play(() => {
     agency = shoot_on_the_ninth()
-    all_say_yes(agency, 8)
+    agency.all_say_yes(8)
     wait(30s)
     since = checkpoint()
-    move_with(agency)
+    agency.move_with()
     wait(1m)
-    withdraw_all(agency)
+    agency.withdraw_all()
     text = "First iftar has moved from Tue 9 Mar 2027 to Mon 8 Mar 2027. Your part, playing age and fee are the same, and the old day is no longer held. Check the place and the call time on your new offer. The shoot is confirmed for the new day."
     expect whole_mail_to("mona", since) == [
       mail_for("mona", "Your shoot has moved", text),
@@ -568,15 +572,15 @@ data Story { rng: random.Rng, agency: Agency, given_up: List<(Text, Date)> = [] 
 fn Story.go_on(edit self, event: Event) {
   (agency, day) = (copy @agency, @rng.choice(shooting_days) else never)
   if event is :is_recast { return recast(agency, day) }
-  one = @rng.choice(sent(agency)) else return
+  one = @rng.choice(agency.sent()) else return
   match event {
     :moves => if one.day != march(day) { move_if_whole(agency, day) }
-    :all_are_withdrawn => withdraw_all(agency)
-    :one_is_withdrawn => withdraw_part(agency, one.part_id)
+    :all_are_withdrawn => agency.withdraw_all()
+    :one_is_withdrawn => agency.withdraw_part(one.part_id)
     :one_answers => if one.status is :waiting {
-      answer_offer(agency, one.actor_name, :accept)
+      agency.answer_offer(one.actor_name, :accept)
     } else {
-      answer_offer(agency, one.actor_name, :pull_out)
+      agency.answer_offer(one.actor_name, :pull_out)
       @given_up.push((one.actor_name, one.day))
     }
     else => agency.director.send(Server.people.set_disabled(one.actor_id, true))
@@ -586,13 +590,13 @@ fn Story.go_on(edit self, event: Event) {
 fn recast(agency: Agency, day: time.Day) {
   _ = agency.director.post_call(Server.picking.choose_day(agency.id, march(day)))
   _ = agency.director.post_call(Server.picking.fill_the_rest(agency.id))
-  if agency.board().proposal is not none { send_offers(agency) }
+  if agency.board().proposal is not none { agency.send_offers() }
 }
 
 fn move_if_whole(agency: Agency, day: time.Day) {
-  ask_about(agency, day)
-  for it in sent(agency) { say(agency, it.actor_name, :yes) }
-  if preview_of(agency).plan is none { call_off(agency) } else { move_with(agency) }
+  agency.ask_about(day)
+  for it in agency.sent() { agency.say(it.actor_name, :yes) }
+  if agency.preview().plan is none { agency.call_off() } else { agency.move_with() }
 }
 
 test "once mail has got through, it has left each actor with just the day that they hold" (
@@ -619,7 +623,7 @@ test "once mail has got through, it has left each actor with just the day that t
       }
 
       bring_the_relay_back()
-      cast = sent(story.agency)
+      cast = story.agency.sent()
       story.given_up.retain(
         ((name, day)) => not cast.any(it => it.actor_name == name and it.day == day)
       )

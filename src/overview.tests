@@ -2,7 +2,6 @@ import test_tabs { css }
 import server/scenarios { wait }
 import ./castings
 import ./main { play }
-import ./helpers/agency { all_say_yes, answer_offer, ask_about, call_off, move_with, withdraw_all }
 import ./helpers/samples { iftar, son }
 import ./helpers/scenes { offered, shoot_on_the_ninth }
 import ./helpers/users { director, joined, signed_in }
@@ -28,10 +27,10 @@ test "the list shows each casting's stage, day and cast, with the most pressing 
     expect tab.texts(css("time")) == ["6 Mar to 12 Mar", "Tue 9 Mar 2027"]
     expect tab.count(css(".vacant")) == 2 and tab.count(css(".face.waiting")) == 3
 
-    for name in ["Samia", "Mona", "Omar"] { answer_offer(agency, name, :accept) }
+    for name in ["Samia", "Mona", "Omar"] { agency.answer_offer(name, :accept) }
     tab.reload()
     expect tab.texts(css(".badge")) == ["Casting", "Confirmed"]
-    answer_offer(agency, "Omar", :pull_out)
+    agency.answer_offer("Omar", :pull_out)
     tab.reload()
     expect tab.texts(css(".badge")) == ["Needs an actor", "Casting"]
     expect tab.count(css(".face.accepted")) == 2
@@ -47,7 +46,7 @@ test "a card names the day that its cast was asked about, until the question is 
   play(() => {
     agency = shoot_on_the_ninth()
     _ = agency.director.send(Server.castings.create(iftar("Suhoor")))
-    all_say_yes(agency, 10)
+    agency.all_say_yes(10)
     tab = agency.director.open_tab("/castings")
     expect tab.texts(css(".casting:last-child :is(h2, time, .badge, .status)"))
       == ["First iftar", "Tue 9 Mar 2027", "Confirmed", "Asked about Wed 10 Mar"]
@@ -55,9 +54,9 @@ test "a card names the day that its cast was asked about, until the question is 
     tab.close()
 
     match each(0..4) {
-      0 => call_off(agency)
-      1 => move_with(agency)
-      2 => withdraw_all(agency)
+      0 => agency.call_off()
+      1 => agency.move_with()
+      2 => agency.withdraw_all()
       else => wait(9 * 24h)
     }
 
@@ -69,7 +68,7 @@ test "a card names the day that its cast was asked about, until the question is 
 test "a card stops naming the day that was asked about at that day's midnight in Cairo" {
   play(() => {
     agency = shoot_on_the_ninth()
-    ask_about(agency, 8)
+    agency.ask_about(8)
     midnight = time.parse("2027-03-08T22:00:00Z") else never
     card = css(".casting :is(time, .badge, .status)")
     wait(midnight - 1h - Clock.now())

@@ -6,7 +6,7 @@ import server/scenarios { anonymous, checkpoint, wait }
 import ./answering
 import ./main { disable_as_before, play, play_with_old_data }
 import ./reset
-import ./helpers/agency { Agency, answer_offer, edit_brief, latest_offer, line_up, offer_the_mother, offer_the_trio, statuses, withdraw_all }
+import ./helpers/agency { Agency }
 import ./helpers/mailbox { mail_to, no_longer_confirmed, subjects_for }
 import ./helpers/samples { march, mother }
 import ./helpers/scenes { all_accepted, nothing_picked, offered, rival_of, with_understudies }
@@ -61,36 +61,36 @@ const monas_withdrawal = "The offer of Mother in First iftar, on Tue 9 Mar 2027,
 test "a disabled actor's part is open again, and enabling her brings no offer back" with scenarios {
   play(() => {
     agency = offered()
-    for name in ["Samia", "Mona"] { answer_offer(agency, name, :accept) }
+    for name in ["Samia", "Mona"] { agency.answer_offer(name, :accept) }
     wait(30s)
     since = checkpoint()
     disable(agency.director, "Mona")
-    expect statuses(agency) == ["accepted", "-", "waiting"]
+    expect agency.statuses() == ["accepted", "-", "waiting"]
     expect agency.board().seats[1].actor is none
     expect mail_to("mona", since) == monas_withdrawal
     expect subjects_for("dina", since) == ["A part is open again"]
     expect mail_to("dina", since)
       == "Mona has left the roster, and no longer has the part of Mother in First iftar, on Tue 9 Mar 2027."
 
-    answer_offer(agency, "Omar", :accept)
-    expect mail_to("samia", since) == "" and not latest_offer(agency, "Omar").is_confirmed
+    agency.answer_offer("Omar", :accept)
+    expect mail_to("samia", since) == "" and not agency.latest_offer("Omar").is_confirmed
 
     agency.director.send(Server.people.set_disabled(id_of(agency.director, "Mona"), false))
     mona = signed_in("mona")
     expect mona.send(Server.answering.mine()).map(it => it.details.status) == [:withdrawn]
     expect agency.board(mother).candidates.map(it => (it.card.name, it.days))
       == [("Mona", [march(9)])]
-    offer_the_mother(agency, "Mona")
-    expect statuses(agency) == ["accepted", "waiting", "accepted"]
+    agency.offer_the_mother("Mona")
+    expect agency.statuses() == ["accepted", "waiting", "accepted"]
   })
 }
 
 // Mona has accepted Dina's offer for the 9th, and has one from Tarek waiting for the 8th.
 fn offered_twice() -> (Agency, Agency) {
   agency = offered()
-  answer_offer(agency, "Mona", :accept)
+  agency.answer_offer("Mona", :accept)
   rival = rival_of(agency)
-  offer_the_trio(rival, 8)
+  rival.offer_the_trio(8)
   wait(30s)
   (agency, rival)
 }
@@ -111,7 +111,7 @@ test "only an admin can disable an actor who holds a part in another director's 
     expect mail_to("mona", since) == "" and mail_to("dina", since) == ""
 
     disable(signed_in("admin"), "Mona")
-    for it in [agency, rival] { expect statuses(it) == ["waiting", "-", "waiting"] }
+    for it in [agency, rival] { expect it.statuses() == ["waiting", "-", "waiting"] }
     expect mail_to("dina", since).ends_with("Mother in First iftar, on Tue 9 Mar 2027.")
     expect mail_to("tarek", since).ends_with("Mother in Suhoor, on Mon 8 Mar 2027.")
     expect subjects_for("mona", since) == List.filled(2, "An offer has been withdrawn")
@@ -122,13 +122,13 @@ test "a replacement who is made a director or an admin loses her part" with scen
   role = each(Role.admin, Role.director)
   play(() => {
     (agency, admin) = (with_understudies(offered()), signed_in("admin"))
-    answer_offer(agency, "Mona", :decline)
-    offer_the_mother(agency, "Nadia")
-    for name in ["Samia", "Nadia", "Omar"] { answer_offer(agency, name, :accept) }
+    agency.answer_offer("Mona", :decline)
+    agency.offer_the_mother("Nadia")
+    for name in ["Samia", "Nadia", "Omar"] { agency.answer_offer(name, :accept) }
     wait(30s)
     since = checkpoint()
     admin.send(Server.people.set_role(id_of(admin, "Nadia"), role))
-    expect latest_offer(agency, "Nadia").details.status is :withdrawn
+    expect agency.latest_offer("Nadia").details.status is :withdrawn
     expect mail_to("nadia", since) == monas_withdrawal
     for name in ["samia", "omar"] { expect mail_to(name, since) == no_longer_confirmed }
     expect subjects_for("dina", since) == ["A part is open again"]
@@ -158,14 +158,14 @@ test "an actor is disabled as the last one accepts, and nobody is left with a co
     with scenarios {
   play(() => {
     (agency, admin) = (offered(), signed_in("admin"))
-    for name in ["Samia", "Mona"] { answer_offer(agency, name, :accept) }
+    for name in ["Samia", "Mona"] { agency.answer_offer(name, :accept) }
     (disabling, since) = (Server.people.set_disabled(id_of(admin, "Mona"), true), checkpoint())
     _ = simulate(
       only: [],
-      () => tasks.all(() => admin.send(disabling), () => answer_offer(agency, "Omar", :accept)),
+      () => tasks.all(() => admin.send(disabling), () => agency.answer_offer("Omar", :accept)),
     )
     wait(1m)
-    expect statuses(agency) == ["accepted", "-", "accepted"]
+    expect agency.statuses() == ["accepted", "-", "accepted"]
     for name in ["samia", "omar"] {
       expect subjects_for(name, since).last() != "Your shoot is confirmed"
     }
@@ -175,13 +175,13 @@ test "an actor is disabled as the last one accepts, and nobody is left with a co
 test "an actor is disabled as offers are sent, and is left with no part" with scenarios {
   play(() => {
     (agency, admin) = (nothing_picked(), signed_in("admin"))
-    sending = Server.offering.send(agency.id, Seen.of(line_up(agency)))
+    sending = Server.offering.send(agency.id, Seen.of(agency.line_up()))
     disabling = Server.people.set_disabled(id_of(admin, "Mona"), true)
     _ = simulate(
       only: [],
       () => tasks.all(() => admin.send(disabling), () => agency.director.post_call(sending)),
     )
-    expect statuses(agency)[1] == "-"
+    expect agency.statuses()[1] == "-"
   })
 }
 
@@ -193,15 +193,15 @@ test "an offer that an earlier release left with a disabled actor stays, and she
     disable_as_before(id)
     admin.send(Server.people.set_role(id, :director))
     for is_disabled in [false, true] { admin.send(Server.people.set_disabled(id, is_disabled)) }
-    expect statuses(agency) == ["accepted", "accepted", "accepted"]
+    expect agency.statuses() == ["accepted", "accepted", "accepted"]
 
     var since = checkpoint()
-    answer_offer(agency, "Omar", :pull_out)
+    agency.answer_offer("Omar", :pull_out)
     expect mail_to("mona", since) == no_longer_confirmed
     since = checkpoint()
-    edit_brief(agency, it => { it.shoot.location = "Aswan" })
+    agency.edit_brief(it => { it.shoot.location = "Aswan" })
     expect mail_to("mona", since) == ""
-    withdraw_all(agency)
+    agency.withdraw_all()
     expect mail_to("mona", since) == monas_withdrawal
   })
 }
@@ -212,7 +212,7 @@ test "the People screen says that an offer will be withdrawn, and canceling chan
     with scenarios, test_tabs {
   play(() => {
     agency = offered()
-    for name in ["Samia", "Mona"] { answer_offer(agency, name, :accept) }
+    for name in ["Samia", "Mona"] { agency.answer_offer(name, :accept) }
     wait(30s)
     (tab, since) = (agency.director.open_tab("/people"), checkpoint())
     tab.click("Change mona@example.com")
@@ -220,12 +220,12 @@ test "the People screen says that an offer will be withdrawn, and canceling chan
     expect tab.is_visible("Disable Mona?")
     expect tab.is_visible("They'll leave the roster, and 1 offer will be withdrawn.")
     tab.click("Cancel")
-    expect mail_to("mona", since) == "" and latest_offer(agency, "Mona").details.status is :accepted
+    expect mail_to("mona", since) == "" and agency.latest_offer("Mona").details.status is :accepted
 
     tab.click("Change mona@example.com")
     tab.click("Disable")
     tab.click("Yes, disable")
-    expect statuses(agency) == ["accepted", "-", "waiting"]
+    expect agency.statuses() == ["accepted", "-", "waiting"]
     expect tab.texts(css(".badge.danger")) == ["disabled"]
     tab.click("Change mona@example.com")
     tab.click("Enable")
@@ -253,7 +253,7 @@ test "a director who may not disable someone is told so, and an admin is asked a
     expect tab.is_visible(question)
     expect tab.is_visible("They'll leave the roster, and 2 offers will be withdrawn.")
     tab.click(yes)
-    for it in [agency, rival] { expect statuses(it) == ["waiting", "-", "waiting"] }
+    for it in [agency, rival] { expect it.statuses() == ["waiting", "-", "waiting"] }
   })
 }
 
@@ -264,10 +264,10 @@ test "an offer that's made while the question is showing isn't withdrawn unasked
     (rival, tab) = (rival_of(agency), signed_in("admin").open_tab("/people"))
     tab.click("Change mona@example.com")
     tab.click("Disable")
-    offer_the_trio(rival, 8)
+    rival.offer_the_trio(8)
     tab.click("Yes, disable")
     expect tab.screen().contains("Their offers have changed since you looked, so nothing was done.")
-    for it in [agency, rival] { expect statuses(it) == ["waiting", "waiting", "waiting"] }
+    for it in [agency, rival] { expect it.statuses() == ["waiting", "waiting", "waiting"] }
     expect tab.count(css(".badge.danger")) == 0
   })
 }

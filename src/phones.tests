@@ -6,7 +6,7 @@ import ../share/profile { Gender, Profile }
 import ./castings
 import ./main { play }
 import ./picking
-import ./helpers/agency { Agency, ask_about, edit_brief, say, seat_of, send_offers, set_profile, withdraw_part }
+import ./helpers/agency { Agency, seat_of }
 import ./helpers/samples { ages, iftar, march, mother }
 import ./helpers/scenes { shoot_on_the_ninth }
 import ./helpers/users { actor, director, signed_in }
@@ -32,12 +32,12 @@ test "a location that's a long link can all be read, and makes no screen wider t
   link = "https://www.google.com/maps/place/Studio+Misr/@29.9876543,31.1456789,17z/data=!3m1!4b1!4m6!3m5!1s0x14584f"
   play(() => {
     agency = shoot_on_the_ninth()
-    edit_brief(agency, it => { it.shoot.location = link })
+    agency.edit_brief(it => { it.shoot.location = link })
     hers = on_a_phone(agency.actor("Mona"), "/offers")
     expect shows_whole(hers, css(".facts bdi", text: link)) and shows_whole(hers, css(".offer"))
     expect shows_whole(hers, css("html"))
 
-    withdraw_part(agency, mother)
+    agency.withdraw_part(mother)
     tab = on_a_phone(agency.director, "/castings/{agency.id}")
     expect shows_whole(tab, css(".facts bdi", text: link)) and shows_whole(tab, css("html"))
     tab.click("Review offers")
@@ -48,7 +48,7 @@ test "a location that's a long link can all be read, and makes no screen wider t
     // The brief's form quotes a location that someone else saves meanwhile.
     tab.visit("/castings/{agency.id}/brief")
     tab.type("Location", "Aswan")
-    edit_brief(agency, it => { it.shoot.location = "{link}!" })
+    agency.edit_brief(it => { it.shoot.location = "{link}!" })
     tab.click("Save brief")
     expect tab.is_visible("Use theirs") and shows_whole(tab, css("html"))
   })
@@ -95,7 +95,7 @@ fn agency_of_long_words() -> Agency {
   for edit part in brief.family.parts { part.name = word(part.name, 40) }
   dina = director(long_name("Dina"))
   agency = Agency { director: dina, id: dina.send(Server.castings.create(brief)), actors }
-  set_profile(agency, long_name("Mona"), Profile {
+  agency.set_profile(long_name("Mona"), Profile {
     gender: :woman,
     ages: ages(42, 42),
     phone: word("Phone", 30),
@@ -129,8 +129,8 @@ test "no screen of a director's is wider than a phone, however long the words th
     tab.click("Withdraw offer")
     expect too_wide(tab) == []
 
-    ask_about(agency, 8)
-    for name in ["Samia", "Omar"] { say(agency, long_name(name), :yes) }
+    agency.ask_about(8)
+    for name in ["Samia", "Omar"] { agency.say(long_name(name), :yes) }
     for address in [board, "{board}/brief", "/castings", "/roster", "/people", "{board}/move"] {
       tab.visit(address)
       expect (address, too_wide(tab)) == (address, [])
@@ -148,8 +148,8 @@ test "no screen of an actor's is wider than a phone, however long the words that
   set_time_limit(2m)
   play(() => {
     (agency, mona) = (agency_of_long_words(), long_name("Mona"))
-    send_offers(agency)
-    ask_about(agency, 8)
+    agency.send_offers()
+    agency.ask_about(8)
     tab = on_a_phone(agency.actor(mona), "/offers")
     for address in ["/days", "/profile", "/account", "/offers"] {
       tab.visit(address)

@@ -2,7 +2,6 @@ import server/scenarios { wait }
 import ../share/profile { Profile }
 import ./free_days
 import ./main { play }
-import ./helpers/agency { set_profile }
 import ./helpers/samples { ages, grandmother, march, mother, son }
 import ./helpers/scenes { nothing_picked }
 
@@ -93,7 +92,7 @@ test "picks whose ages stop fitting are pointed out, and the other picks aren't"
       (30, [none, "Doesn't suit this part", none]),
     )
 
-    set_profile(agency, "Mona", Profile { gender: :woman, ages: ages(age, age) })
+    agency.set_profile("Mona", Profile { gender: :woman, ages: ages(age, age) })
     expect agency.board().seats.map(seat => seat.trouble) == troubles
   })
 }

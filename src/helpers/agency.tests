@@ -23,7 +23,8 @@ pub data Agency { director: TestClient, id: Text, actors: Map<Text, TestClient> 
 pub fn Agency.actor(self, name: Str) -> TestClient { @actors.get(name) else panic("no such actor") }
 
 pub fn Agency.id_of(self, name: Str) -> Text {
-  @director.send(Server.roster.list()).first_where(it => it.name == name)?.id else panic("not listed")
+  @director.send(Server.roster.list()).first_where(it => it.name == name)?.id
+    else panic("not listed")
 }
 
 // A new casting of this director's, with the same actors.
@@ -55,137 +56,127 @@ pub fn Agency.pick(self, part_id: Int, name: Str) {
 }
 
 // Pencils in Samia, Mona and Omar for a day, and returns the offers that would go out.
-pub fn line_up(agency: Agency, day: time.Day = 9) -> Proposal {
+pub fn Agency.line_up(self, day: time.Day = 9) -> Proposal {
   for (part, name) in [(grandmother, "Samia"), (mother, "Mona"), (son, "Omar")] {
-    agency.pick(part, name)
+    @pick(part, name)
   }
 
-  agency.director.send(Server.picking.choose_day(agency.id, march(day)))
-  agency.board().proposal else panic("that's a family")
+  @director.send(Server.picking.choose_day(@id, march(day)))
+  @board().proposal else panic("that's a family")
 }
 
 // The same, for a casting that has just one part.
-pub fn line_up_alone(agency: Agency, name: Str, part_id: Int, day: time.Day) -> Proposal {
-  agency.pick(part_id, name)
-  agency.director.send(Server.picking.choose_day(agency.id, march(day)))
-  agency.board().proposal else panic("they're free")
+pub fn Agency.line_up_alone(self, name: Str, part_id: Int, day: time.Day) -> Proposal {
+  @pick(part_id, name)
+  @director.send(Server.picking.choose_day(@id, march(day)))
+  @board().proposal else panic("they're free")
 }
 
-pub fn edit_brief(agency: Agency, change: fn(edit Brief)) {
-  was = agency.board().brief
+pub fn Agency.edit_brief(self, change: fn(edit Brief)) {
+  was = @board().brief
   var brief = copy was
   change(edit brief)
-  _ = agency.director.send(Server.castings.update(agency.id, Edit.of(was, brief)))
+  _ = @director.send(Server.castings.update(@id, Edit.of(was, brief)))
 }
 
-pub fn set_profile(agency: Agency, name: Str, profile: Profile) {
-  client = agency.actor(name)
+pub fn Agency.set_profile(self, name: Str, profile: Profile) {
+  client = @actor(name)
   _ = client.send(Server.profiles.save(Edit.of(client.send(Server.profiles.mine()), some(profile))))
 }
 
 // ## Offers
 
-pub fn sent(agency: Agency) -> List<SentOffer> {
-  agency.board().seats.filter_map(seat => seat.offer)
-}
+pub fn Agency.sent(self) -> List<SentOffer> { @board().seats.filter_map(seat => seat.offer) }
 
-pub fn statuses(agency: Agency) -> List<Text> {
-  agency.board().seats.map(seat => Text(seat.offer?.status.name else "-"))
+pub fn Agency.statuses(self) -> List<Text> {
+  @board().seats.map(seat => Text(seat.offer?.status.name else "-"))
 }
 
 // Sends the offers that the board proposes.
-pub fn send_offers(agency: Agency) {
-  proposed = agency.board().proposal else panic("there's nothing to send")
-  agency.director.send(Server.offering.send(agency.id, Seen.of(proposed)))
+pub fn Agency.send_offers(self) {
+  proposed = @board().proposal else panic("there's nothing to send")
+  @director.send(Server.offering.send(@id, Seen.of(proposed)))
 }
 
-pub fn offer_the_trio(agency: Agency, day: time.Day = 9) {
-  _ = line_up(agency, day)
-  send_offers(agency)
+pub fn Agency.offer_the_trio(self, day: time.Day = 9) {
+  _ = @line_up(day)
+  @send_offers()
 }
 
-pub fn offer_the_mother(agency: Agency, name: Str) {
-  agency.pick(mother, name)
-  send_offers(agency)
+pub fn Agency.offer_the_mother(self, name: Str) {
+  @pick(mother, name)
+  @send_offers()
 }
 
-pub fn withdraw_part(agency: Agency, part_id: Int) {
-  offer = sent(agency).first_where(it => it.part_id == part_id) else panic("it isn't on offer")
-  agency.director.send(Server.offering.withdraw(agency.id, Seen.of([offer])))
+pub fn Agency.withdraw_part(self, part_id: Int) {
+  offer = @sent().first_where(it => it.part_id == part_id) else panic("it isn't on offer")
+  @director.send(Server.offering.withdraw(@id, Seen.of([offer])))
 }
 
-pub fn withdraw_all(agency: Agency) {
-  agency.director.send(Server.offering.withdraw(agency.id, Seen.of(sent(agency))))
+pub fn Agency.withdraw_all(self) {
+  @director.send(Server.offering.withdraw(@id, Seen.of(@sent())))
 }
 
-pub fn latest_offer(agency: Agency, name: Str) -> MyOffer {
-  agency.actor(name).send(Server.answering.mine()).max_by(it => it.details.number)
-    else panic("no offer")
+pub fn Agency.latest_offer(self, name: Str) -> MyOffer {
+  @actor(name).send(Server.answering.mine()).max_by(it => it.details.number) else panic("no offer")
 }
 
-pub fn answer_offer(agency: Agency, name: Str, choice: Answer) {
-  agency.actor(name)
-    .send(Server.answering.answer(Seen.of(latest_offer(agency, name).details), choice))
+pub fn Agency.answer_offer(self, name: Str, choice: Answer) {
+  @actor(name).send(Server.answering.answer(Seen.of(@latest_offer(name).details), choice))
 }
 
 // ## Moving the shoot
 
-pub fn outlook_of(agency: Agency) -> Outlook {
-  agency.director.send(Server.questions.outlook(agency.id))
-}
+pub fn Agency.outlook(self) -> Outlook { @director.send(Server.questions.outlook(@id)) }
 
-pub fn open_move_screen(agency: Agency) -> BrowserTab {
-  tab = agency.open_board()
+pub fn Agency.open_move_screen(self) -> BrowserTab {
+  tab = @open_board()
   tab.click("Move the shoot")
   tab
 }
 
-pub fn ask_about(agency: Agency, day: time.Day) {
-  agency.director.send(Server.questions.ask(agency.id, march(day)))
+pub fn Agency.ask_about(self, day: time.Day) {
+  @director.send(Server.questions.ask(@id, march(day)))
 }
 
-pub fn call_off(agency: Agency) {
-  day = outlook_of(agency).poll?.day else panic("no question is open")
-  agency.director.send(Server.questions.cancel(agency.id, Seen.of(day)))
+pub fn Agency.call_off(self) {
+  day = @outlook().poll?.day else panic("no question is open")
+  @director.send(Server.questions.cancel(@id, Seen.of(day)))
 }
 
 // The actor may have been asked about other castings too.
-pub fn question_for(agency: Agency, name: Str) -> MyQuestion {
-  title = outlook_of(agency).title
-  questions = agency.actor(name).send(Server.answering.mine()).filter_map(it => it.question)
+pub fn Agency.question_for(self, name: Str) -> MyQuestion {
+  title = @outlook().title
+  questions = @actor(name).send(Server.answering.mine()).filter_map(it => it.question)
   questions.first_where(it => it.asked.shoot.title == title) else panic("not asked")
 }
 
-pub fn say(agency: Agency, name: Str, choice: Reply) {
-  client = agency.actor(name)
-  client.send(Server.answering.answer_question(Seen.of(question_for(agency, name).asked), choice))
+pub fn Agency.say(self, name: Str, choice: Reply) {
+  client = @actor(name)
+  client.send(Server.answering.answer_question(Seen.of(@question_for(name).asked), choice))
 }
 
 pub const trio: List<Text> = ["Samia", "Mona", "Omar"]
 
-pub fn all_say_yes(agency: Agency, day: time.Day) {
-  ask_about(agency, day)
-  for name in trio { say(agency, name, :yes) }
+pub fn Agency.all_say_yes(self, day: time.Day) {
+  @ask_about(day)
+  for name in trio { @say(name, :yes) }
 }
 
-pub fn standings(agency: Agency) -> List<Standing> {
-  (outlook_of(agency).poll?.responses else []).map(it => it.standing)
+pub fn Agency.standings(self) -> List<Standing> {
+  (@outlook().poll?.responses else []).map(it => it.standing)
 }
 
 // Each of the `picks` is a part's id and an actor's name.
-pub fn preview_of(agency: Agency, picks: [(Int, Str)] = [], part_id: Int? = none) -> Preview {
-  chosen = picks.map(((part, name)) => Pick { part_id: part, actor_id: agency.id_of(name) })
-  agency.director.send(Server.moving.preview(agency.id, chosen, part_id)) else panic("no question")
+pub fn Agency.preview(self, picks: [(Int, Str)] = [], part_id: Int? = none) -> Preview {
+  chosen = picks.map(((part, name)) => Pick { part_id: part, actor_id: @id_of(name) })
+  @director.send(Server.moving.preview(@id, chosen, part_id)) else panic("no question")
 }
 
-pub fn plan_of(agency: Agency, picks: [(Int, Str)] = []) -> Plan {
-  preview_of(agency, picks).plan else panic("that isn't a whole family")
+pub fn Agency.plan(self, picks: [(Int, Str)] = []) -> Plan {
+  @preview(picks).plan else panic("that isn't a whole family")
 }
 
-pub fn move_by(agency: Agency, plan: Plan) {
-  agency.director.send(Server.moving.move(agency.id, Seen.of(plan)))
-}
+pub fn Agency.move_by(self, plan: Plan) { @director.send(Server.moving.move(@id, Seen.of(plan))) }
 
-pub fn move_with(agency: Agency, picks: [(Int, Str)] = []) {
-  move_by(agency, plan_of(agency, picks))
-}
+pub fn Agency.move_with(self, picks: [(Int, Str)] = []) { @move_by(@plan(picks)) }

@@ -3,7 +3,7 @@ import time
 import server/scenarios { TestClient, wait }
 import ../../share/family { Family, Part }
 import ../castings
-import ./agency { Agency, answer_offer, line_up_alone, offer_the_trio, send_offers, trio }
+import ./agency { Agency, trio }
 import ./samples { ages, aunt, iftar }
 import ./users { actor, director }
 
@@ -29,7 +29,7 @@ pub fn nothing_picked() -> Agency {
 // An agency whose offers are out to Samia, Mona and Omar, for the 9th.
 pub fn offered() -> Agency {
   agency = nothing_picked()
-  offer_the_trio(agency)
+  agency.offer_the_trio()
   agency
 }
 
@@ -42,7 +42,7 @@ pub fn with_understudies(take agency: Agency) -> Agency {
 // Samia, Mona and Omar have accepted, and have had their mail. Nadia could take over from Mona.
 pub fn all_accepted() -> Agency {
   agency = with_understudies(offered())
-  for name in ["Samia", "Mona", "Omar"] { answer_offer(agency, name, :accept) }
+  for name in ["Samia", "Mona", "Omar"] { agency.answer_offer(name, :accept) }
   wait(30s)
   agency
 }
@@ -58,8 +58,8 @@ pub fn shoot_on_the_ninth(accepted_by: [Text] = trio) -> Agency {
   actors["Laila"] = actor("Laila", :woman, 45, 49, [10])
   dina = director("Dina")
   agency = Agency { director: dina, id: dina.send(Server.castings.create(iftar())), actors }
-  offer_the_trio(agency)
-  for name in accepted_by { answer_offer(agency, name, :accept) }
+  agency.offer_the_trio()
+  for name in accepted_by { agency.answer_offer(name, :accept) }
   wait(30s)
   agency
 }
@@ -82,7 +82,7 @@ pub fn tarek_casts(agency: Agency, part_id: Int) -> Agency {
 // He has offered that part to this actor.
 pub fn tarek_offers(agency: Agency, name: Str, part_id: Int, day: time.Day) -> Agency {
   his = tarek_casts(agency, part_id)
-  _ = line_up_alone(his, name, part_id, day)
-  send_offers(his)
+  _ = his.line_up_alone(name, part_id, day)
+  his.send_offers()
   his
 }

@@ -2,7 +2,9 @@
 import calls { Edit }
 import test_tabs { BrowserTab }
 import time
-import server/scenarios { Checkpoint, Reply, TestClient, anonymous, as_user, becomes_true, checkpoint, last_as_reply }
+import server/scenarios {
+  Checkpoint, Reply, TestClient, anonymous, as_user, becomes_true, checkpoint, last_as_reply,
+}
 import ../../share/ages { Age, AgeRange }
 import ../../share/joining { anyone_may_join }
 import ../../share/profile { Gender, Profile }
