@@ -517,7 +517,8 @@ test "news of a move that an earlier release queued is sent even if its offer ha
     premise,
   }
 
-  expect queued.as_it_stands(State {}, march(1), is_disabled: each(false, true))?.text
+  mona = late_mail.Recipient { is_disabled: each(false, true), is_director: false }
+  expect late_mail.as_it_stands(queued, mona, State {}, march(1))?.text
     == "It has moved. Since then, that offer has ended too."
 }
 

@@ -9,8 +9,8 @@ import ./board
 import ./castings
 import ./free_days
 import ./moving
-import ./notices
 import ./offering
+import ./outbox
 import ./overview
 import ./people
 import ./photos
@@ -48,7 +48,7 @@ pub fn add(edit router: backend.Router) {
   backend.add_sign_out(edit router, database)
   router.background(() => account_mail.send_codes(database))
   router.background(() => account_mail.send_links(database))
-  router.background(() => notices.send_all())
+  router.background(() => outbox.send_all())
 }
 
 // Says who sent each request.
