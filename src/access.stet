@@ -181,7 +181,8 @@ pub spec fn OpenCasting.is_saved_in(self, db: State) -> Bool {
 pub fn OpenCasting.save(self, edit db: State) {
   claim promises.edits_casting(old db, db, @id) and @is_saved_in(db)
   claim every today: Date {
-    if promises.is_sound(old db, today) and promises.may_replace(old db, @id, @casting, today) {
+    if promises.is_sound(old db, today)
+        and promises.casting_may_become(old db, @id, @casting, today) {
       promises.is_sound(db, today)
     }
   } by {

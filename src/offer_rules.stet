@@ -75,10 +75,10 @@ pub fn inside<T>(stored: Private<T>) -> read T {
   stored.read(private_rows.read_as(stored.owner)) else panic("a row's owner can read it")
 }
 
-type Mover = actor | director
+type Party = actor | director
 
 // Who can take an offer from one status to another. One that's being made has no status yet.
-table mover(from: Status?, to: Status) -> Mover? {
+table who_may_take(from: Status?, to: Status) -> Party? {
   none                              | :waiting or :accepted  => :director  // see `was_agreed`
   some(:waiting)                    | :accepted or :declined => :actor
   some(:accepted)                   | :pulled_out            => :actor
@@ -106,7 +106,7 @@ fn is_proper_step(
   // With the same status, the brief has been edited, or a question asked or canceled.
   is_director = state.may_direct(tx, offer.terms.director_id)
   if previous?.status == offer.status { return is_director }
-  match mover(previous?.status, offer.status) {
+  match who_may_take(previous?.status, offer.status) {
     some(:actor) => tx.user_id == actor_id
     some(:director) => is_director
     none => false

@@ -164,7 +164,7 @@ pub spec fn are_kept(before: State, after: State, caller: Caller, today: Date) -
   only_directors_edit(before, after, caller)
     and if is_sound(before, today) {
       is_sound(after, today)
-        and offers_move_properly(before, after, caller, today)
+        and offers_change_properly(before, after, caller, today)
         and only_families_are_offered(before, after, today)
         and leavers_hold_nothing(before, after, today)
         and acceptances_are_their_own(before, after, caller)
@@ -190,12 +190,17 @@ pub spec fn leavers_hold_nothing(before: State, after: State, today: Date) -> Bo
 }
 
 // An offer is never removed, and doesn't change after its day.
-pub spec fn offers_move_properly(before: State, after: State, caller: Caller, today: Date) -> Bool {
+pub spec fn offers_change_properly(
+  before: State,
+  after: State,
+  caller: Caller,
+  today: Date,
+) -> Bool {
   every key: OfferKey {
     if offer_at(after, key) is some(now) {
       offer_at(before, key) == now
         or (now.terms.day >= today
-          and is_proper_move(
+          and is_proper_change(
             offer_at(before, key),
             now,
             is_actor: key.0 == caller.id,
@@ -209,7 +214,7 @@ pub spec fn offers_move_properly(before: State, after: State, caller: Caller, to
 
 // An offer keeps its terms. Only its actor answers it or replies to its question. Only a director
 // of its casting makes it, withdraws it, moves it, or changes what it says or asks about the shoot.
-pub spec fn is_proper_move(
+pub spec fn is_proper_change(
   previous: Offer?,
   now: Offer,
   is_actor: Bool,
@@ -246,7 +251,7 @@ pub spec fn only_families_are_offered(before: State, after: State, today: Date) 
         may_have(before, key.0, offer)
           and (has_offered_a_family(before, after, casting_id, day, today)
             or (has_moved_whole(before, after, casting_id, day, today)
-              and not has_said_no(before, key.0, offer.terms)))
+              and not said_no_to_moving(before, key.0, offer.terms)))
       }
     }
   }
@@ -307,7 +312,7 @@ pub spec fn is_coming(db: State, key: OfferKey, day: Date) -> Bool {
 }
 
 // The actor holds this part for another day, and has said no to this one.
-pub spec fn has_said_no(db: State, actor_id: Text, terms: Terms) -> Bool {
+pub spec fn said_no_to_moving(db: State, actor_id: Text, terms: Terms) -> Bool {
   any key: OfferKey {
     key.0 == actor_id
       and held_at(db, key) is some(held)

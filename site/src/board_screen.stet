@@ -28,7 +28,7 @@ view BoardScreen(id: Text, edit part: Int? = none) at "/castings/{id}" in Shell 
   var is_reviewing = false
 
   // With no part in the address, the server moves on to the first that's open.
-  fn move_on(picked: Int) {
+  fn focus_after_pick(picked: Int) {
     @part = if @board.seats.any(seat => seat.actor is none and seat.part.id != picked) {
       none
     } else {
@@ -56,7 +56,7 @@ view BoardScreen(id: Text, edit part: Int? = none) at "/castings/{id}" in Shell 
           on.preview={@previewed = value}
           on.pick={
             await Server.picking.pick(id, value.part_id, value.actor_id)
-            move_on(value.part_id)
+            focus_after_pick(value.part_id)
           }
           on.unpick={await Server.picking.unpick(id, value)}
         />

@@ -69,10 +69,11 @@ spec fn Lineup.belongs(self, role: Role, part: Int, date: Date) -> Bool {
 
   performer = @performers.get(role.actor) else return false
   pools.is_suited(performer, @family.parts[part], role.age, date)
-    and not has_said_no(@offers, performer.id, @family.parts[part].id, date)
+    and not refusal_still_counts(@offers, performer.id, @family.parts[part].id, date)
 }
 
-spec fn has_said_no(offers: [Placed], actor_id: Str, part_id: Int, date: Date) -> Bool {
+// This is `families.has_turned_down`, over a list of one casting's offers.
+spec fn refusal_still_counts(offers: [Placed], actor_id: Str, part_id: Int, date: Date) -> Bool {
   any it in offers {
     it.actor_id == actor_id
       and it.offer.terms.part.id == part_id
@@ -235,6 +236,6 @@ proof fn reads_refusals(
   date: Date,
 ) {
   require access.are_offers_of(offers, db, id)
-  claim has_said_no(offers, actor_id, part_id, date)
+  claim refusal_still_counts(offers, actor_id, part_id, date)
     == families.has_turned_down(db, id, part_id, actor_id, date)
 }

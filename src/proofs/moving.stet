@@ -258,7 +258,7 @@ proof fn moving_keeps_promises(
 
     prove ends_each_offer(before, after, id, sent.day)
     prove promises.has_moved_whole(before, after, id, sent.day, today)
-    prove promises.offers_move_properly(before, after, caller, today)
+    prove promises.offers_change_properly(before, after, caller, today)
     prove promises.acceptances_are_their_own(before, after, caller)
     prove promises.only_the_carried_show_as_moved(before, after)
     prove every key: OfferKey {
@@ -275,12 +275,12 @@ proof fn moving_keeps_promises(
         offer.terms.casting_id == id
           and offer.terms.day == sent.day
           and promises.may_have(before, key.0, offer)
-          and not promises.has_said_no(before, key.0, offer.terms)
+          and not promises.said_no_to_moving(before, key.0, offer.terms)
       }
     } by {
       if offer_at(after, key) is some(offer) {
         prove promises.may_have(halfway, key.0, offer)
-        may_replace(before, halfway, id, key.0, offer, today)
+        replacement_was_eligible(before, halfway, id, key.0, offer, today)
       }
     }
 
@@ -289,7 +289,7 @@ proof fn moving_keeps_promises(
 }
 
 // Someone who can be offered a part halfway through could have had it before, and didn't say no.
-proof fn may_replace(
+proof fn replacement_was_eligible(
   before: State,
   halfway: State,
   id: Text,
@@ -302,5 +302,5 @@ proof fn may_replace(
     and is_ahead(before, id, offer.terms.day, today)
   require promises.offers_out_are_the_latest(before)
   claim promises.may_have(before, actor_id, offer)
-    and not promises.has_said_no(before, actor_id, offer.terms)
+    and not promises.said_no_to_moving(before, actor_id, offer.terms)
 }

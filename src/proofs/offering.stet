@@ -153,7 +153,7 @@ proof fn sending_keeps_promises(
   adding_keeps_promises(before, offered, id, proposed, caller, today)
   promises.casting_edit_is_sound(offered, after, id, today)
   if promises.is_sound(before, today) {
-    prove promises.offers_move_properly(before, after, caller, today)
+    prove promises.offers_change_properly(before, after, caller, today)
     prove every part_id: Int {
       every member: Member {
         families.has_offer(after, id, part_id, member)
@@ -195,7 +195,7 @@ proof fn adding_keeps_promises(
       cast_is_sound(before, after, id, casting, proposed, cast, today)
     }
 
-    prove promises.offers_move_properly(before, after, caller, today)
+    prove promises.offers_change_properly(before, after, caller, today)
   }
 }
 

@@ -21,7 +21,9 @@ pub spec fn suits_offers(db: State, id: Str, casting: Casting) -> Bool {
   }
 }
 
-pub spec fn may_replace(db: State, id: Str, replacement: Casting?, today: Date) -> Bool {
+// The casting can be changed to this, or deleted if it's none, without breaking an offer that's
+// out.
+pub spec fn casting_may_become(db: State, id: Str, replacement: Casting?, today: Date) -> Bool {
   if replacement is some(now) {
     suits_offers(db, id, now)
       or (casting_at(db, id) is some(was)
@@ -36,7 +38,8 @@ pub spec fn may_replace(db: State, id: Str, replacement: Casting?, today: Date) 
 
 pub proof fn casting_edit_is_sound(before: State, after: State, id: Text, today: Date) {
   require edits_casting(before, after, id)
-  claim if is_sound(before, today) and may_replace(before, id, casting_at(after, id), today) {
+  claim if is_sound(before, today)
+      and casting_may_become(before, id, casting_at(after, id), today) {
     is_sound(after, today)
   }
 
@@ -45,7 +48,7 @@ pub proof fn casting_edit_is_sound(before: State, after: State, id: Text, today:
     other == id or identical(casting_at(after, other), casting_at(before, other))
   }
 
-  if is_sound(before, today) and may_replace(before, id, casting_at(after, id), today) {
+  if is_sound(before, today) and casting_may_become(before, id, casting_at(after, id), today) {
     prove offers_are_their_actors(after) and nobody_holds_two_parts(after)
     prove actors_can_play(after, today)
     prove offers_fit_their_castings(after, today)
@@ -156,7 +159,10 @@ pub proof fn saving_keeps_them(
   require before.castings.row(id) is none or directs(before, caller, id)
   require after.castings.row(id) is none or directs(after, caller, id)
   require are_kept(before, middle, caller, today)
-  require if is_sound(before, today) { may_replace(middle, id, casting_at(after, id), today) }
+  require if is_sound(before, today) {
+    casting_may_become(middle, id, casting_at(after, id), today)
+  }
+
   require every key: OfferKey {
     offer_at(middle, key) is none or offer_at(before, key) is not none
   }
