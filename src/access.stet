@@ -41,19 +41,19 @@ pub fn read_own(user: User, stored: Private<Offer>) -> Offer? {
 
 // The list has all of this actor's offers in order, and nothing else.
 pub spec fn are_own(list: [Placed], db: State, actor_id: Text) -> Bool {
-  list.strictly_sorted((a, b) => a.number < b.number)
+  list.strictly_sorted((a, b) => a.key.1 < b.key.1)
     and (every it in list { is_own(it, db, actor_id) })
     and every key: OfferKey {
       if key.0 == actor_id and db.offers.row(key)?.owner == actor_id {
-        any it in list { it.number == key.1 }
+        any it in list { it.key == key }
       }
     }
 }
 
 pub spec fn is_own(it: Placed, db: State, actor_id: Text) -> Bool {
-  it.actor_id == actor_id
-    and db.offers.row((actor_id, it.number))?.owner == actor_id
-    and offer_at(db, (actor_id, it.number)) == it.offer
+  it.key.0 == actor_id
+    and db.offers.row(it.key)?.owner == actor_id
+    and offer_at(db, it.key) == it.offer
 }
 
 // Someone who has become a director keeps the offers that they had as an actor.
@@ -71,25 +71,26 @@ pub fn own_offers(db: State, user: User) -> List<Placed> {
 
   var own = List<Placed>()
   for done, (key, stored) in rows {
-    invariant own.strictly_sorted((a, b) => a.number < b.number)
+    invariant own.strictly_sorted((a, b) => a.key.1 < b.key.1)
     invariant every it in own {
-      is_own(it, db, user.id) and any i in 0..done { it.number == rows[i].0.1 }
+      is_own(it, db, user.id) and any i in 0..done { it.key == rows[i].0 }
     }
 
     invariant every i in 0..done {
-      rows[i].1.owner != user.id or any it in own { it.number == rows[i].0.1 }
+      rows[i].1.owner != user.id or any it in own { it.key == rows[i].0 }
     }
 
     offer = read_own(user, stored) else continue
-    own.push(Placed { actor_id: user.id, number: key.1, offer })
+    own.push(Placed { key, offer })
   }
 
   own
 }
 
 pub fn own_offer(db: State, user: User, number: Int) -> Placed {
-  if db.offers.get((user.id, number)) is some(stored) and read_own(user, stored) is some(offer) {
-    return Placed { actor_id: user.id, number, offer }
+  key: OfferKey = (user.id, number)
+  if db.offers.get(key) is some(stored) and read_own(user, stored) is some(offer) {
+    return Placed { key, offer }
   }
 
   fail calls.not_found("You have no such offer.")
@@ -252,11 +253,11 @@ pub fn offer_of_casting(open: OpenCasting, stored: Private<Offer>) -> Offer? {
 // The list has all of the casting's saved offers, and nothing else.
 pub spec fn are_offers_of(list: [Placed], db: State, casting_id: Str) -> Bool {
   (every it in list {
-    offer_at(db, (it.actor_id, it.number)) == it.offer and it.offer.terms.casting_id == casting_id
+    offer_at(db, it.key) == it.offer and it.offer.terms.casting_id == casting_id
   })
     and every key: OfferKey {
       if offer_at(db, key) is some(offer) and offer.terms.casting_id == casting_id {
-        any it in list { it.actor_id == key.0 and it.number == key.1 }
+        any it in list { it.key == key }
       }
     }
 }
@@ -284,20 +285,18 @@ pub fn OpenCasting.offers(self, db: State) -> List<Placed> {
     }
   }
 
-  rows.filter_map(((key, stored)) => {
-    Placed { actor_id: key.0, number: key.1, offer: try offer_of_casting(self, stored) }
-  })
+  rows.filter_map(((key, stored)) => { Placed { key, offer: try offer_of_casting(self, stored) } })
 }
 
 pub spec fn are_held_for(list: [Placed], db: State, casting_id: Str) -> Bool {
   (every it in list {
-    offer_at(db, (it.actor_id, it.number)) == it.offer
-      and held_at(db, (it.actor_id, it.number)) == it.offer.terms
+    offer_at(db, it.key) == it.offer
+      and held_at(db, it.key) == it.offer.terms
       and it.offer.terms.casting_id == casting_id
   })
     and every key: OfferKey {
       if held_at(db, key)?.casting_id == casting_id {
-        any it in list { it.actor_id == key.0 and it.number == key.1 }
+        any it in list { it.key == key }
       }
     }
 }
@@ -328,7 +327,7 @@ pub fn OpenCasting.check_not_over(self, db: State, today: Date) {
 pub spec fn has_all_still_held(list: [Placed], db: State, actor_id: Str, today: Date) -> Bool {
   every key: OfferKey {
     if key.0 == actor_id and held_at(db, key) is some(terms) and terms.day >= today {
-      any it in list { it.actor_id == key.0 and it.number == key.1 }
+      any it in list { it.key == key }
     }
   }
 }
@@ -336,7 +335,7 @@ pub spec fn has_all_still_held(list: [Placed], db: State, actor_id: Str, today: 
 // They're out, they're this actor's, they haven't been shot, and the user may withdraw them.
 pub spec fn may_end(list: [Placed], db: State, user: User, actor_id: Str, today: Date) -> Bool {
   promises.are_out(list, db) and every it in list {
-    it.actor_id == actor_id
+    it.key.0 == actor_id
       and it.offer.terms.day >= today
       and promises.directs(db, Caller.of(user), it.offer.terms.casting_id)
   }
@@ -357,7 +356,7 @@ pub fn offers_at_stake(db: State, user: User, actor_id: Str, today: Date) -> Lis
     invariant may_end(ending, db, user, actor_id, today)
 
     held = open.held_offers(db)
-    ending.append(held.filter(it => it.actor_id == actor_id and it.offer.terms.day >= today))
+    ending.append(held.filter(it => it.actor_id() == actor_id and it.offer.terms.day >= today))
   }
 
   // An actor can't take back a day that they hold, so it's among their free days.
@@ -377,6 +376,6 @@ pub fn offers_at_stake(db: State, user: User, actor_id: Str, today: Date) -> Lis
     }
   }
 
-  prove every it in ending { held_at(db, (actor_id, it.number)) == it.offer.terms }
+  prove every it in ending { held_at(db, it.key) == it.offer.terms }
   ending
 }

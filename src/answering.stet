@@ -52,7 +52,7 @@ spec fn Answer.status(self) -> Status {
 fn Details.new(placed: Placed) -> Details {
   (terms, shoot, status) = (placed.offer.terms, placed.offer.shoot, placed.offer.status)
   Details {
-    number: placed.number,
+    number: placed.number(),
     part: terms.part.name,
     day: terms.day,
     age: terms.age,
@@ -74,7 +74,7 @@ spec fn is_asked(db: State, actor_id: Text, asked: Asked, today: Date) -> Bool {
 
 fn Asked.of(placed: Placed, today: Date) -> Asked? {
   day = try placed.offer.open_question(today)?.day
-  Asked { number: placed.number, day, shoot: placed.offer.shoot }
+  Asked { number: placed.number(), day, shoot: placed.offer.shoot }
 }
 
 // They're in the order of their days.
@@ -105,13 +105,10 @@ export mutation answer(
 
   // All that's saved is the answer, in the caller's own offer.
   claim if succeeds {
-    (number, status) = (seen.value.number, answer.status())
-    promises.offer_at(old db, (user.id, number)) is some(was)
-      and promises.puts_offer(old db, db, Placed {
-        actor_id: user.id,
-        number,
-        offer: Offer { ..was, status },
-      })
+    key: OfferKey = (user.id, seen.value.number)
+    status = answer.status()
+    promises.offer_at(old db, key) is some(was)
+      and promises.puts_offer(old db, db, Placed { key, offer: Offer { ..was, status } })
   }
 
   today = cairo.today(tx.now)
@@ -232,5 +229,5 @@ fn is_needed_elsewhere(db: State, user: User, asked: Asked, today: Date) -> Bool
   yes = Question { day: asked.day, reply: :yes }
   db.holds_a_part(user.id, asked.day)
     or access.own_offers(db, user)
-      .any(it => it.number != asked.number and it.offer.open_question(today) == yes)
+      .any(it => it.number() != asked.number and it.offer.open_question(today) == yes)
 }

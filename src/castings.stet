@@ -126,6 +126,8 @@ fn update_offers(edit db: State, edit tx: Tx, held: [Placed], brief: Brief) {
     if brief.shoot != was.offer.shoot { notices.shoot_changed(edit tx, placed) }
 
     // Writing out the one part that was open confirms the rest, and adding a part undoes that.
+    // `confirmation` mails the whole cast, so it's called for just one offer. Any would do, since
+    // no status changes here, and each has its own copy of the family's old size and its new one.
     if i == 0 {
       notices.confirmation(db, edit tx, placed, was_confirmed: db.is_confirmed(was.offer))
     }

@@ -127,7 +127,7 @@ fn Lineup.new(
   holding = offers.filter(it => it.offer.status.holds_day)
   held = family.parts.map(part => holding.first_where(it => it.offer.terms.part.id == part.id))
   picks: Picks = List.filled_by(held.size, part => {
-    actor_id = held[part]?.actor_id else try casting.picks.get(family.parts[part].id)
+    actor_id = held[part]?.actor_id() else try casting.picks.get(family.parts[part].id)
     performers.find_where(it => it.id == actor_id)
   })
 
@@ -166,7 +166,9 @@ pub fn Lineup.has_turned_down(self, part: Size, actor: Size, date: Date) -> Bool
   part_id = @family.parts[part].id
   @offers.any(refused => {
     refused.offer.turns_down(date) and refused.is_for(actor_id, part_id) and not @offers.any(it => {
-      it.is_for(actor_id, part_id) and it.number > refused.number and it.offer.has_moved_to(date)
+      it.is_for(actor_id, part_id)
+        and it.number() > refused.number()
+        and it.offer.has_moved_to(date)
     })
   })
 }

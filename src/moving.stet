@@ -15,7 +15,7 @@ import ./families { Member }
 import ./notices
 import ./offer { Offer, OfferKey, Placed, Question, Terms }
 import ./offering { Proposal, ProposedOffer }
-import ./promises { Caller, casting_at, held_at, offer_at }
+import ./promises { Caller, casting_at, held_at, is_new, offer_at }
 import ./questions { Poll }
 import ./state { State }
 
@@ -87,7 +87,7 @@ export mutation move(user: User, edit db: State, edit tx: Tx, id: Text, seen: Se
   prove promises.directs(old db, caller, id) and poll.day >= today
   proof carrying_is_sound(old db, halfway, id, poll.day, today)
   for was in held {
-    if carried.first_where(it => it.actor_id == was.actor_id) is some(now) {
+    if carried.first_where(it => it.actor_id() == was.actor_id()) is some(now) {
       notices.moved(edit tx, now, was.offer.terms.day)
     } else {
       notices.offer_withdrawn(edit tx, was)
@@ -113,7 +113,7 @@ export mutation move(user: User, edit db: State, edit tx: Tx, id: Text, seen: Se
 fn check_can_move(db: State, open: OpenCasting, day: Date, carried: [Placed], picks: [Pick]) {
   claim if succeeds {
     open.casting.brief.period.has(day)
-      and (every it in carried { db.unlisted.row(it.actor_id) is none })
+      and (every it in carried { db.unlisted.row(it.key.0) is none })
       and every part in open.casting.brief.family.parts {
         not picks.is_empty() or any it in carried { it.offer.terms.part == part }
       }
@@ -131,8 +131,8 @@ fn check_can_move(db: State, open: OpenCasting, day: Date, carried: [Placed], pi
     fail calls.invalid("{days.short(day)} isn't in this casting's period.")
   }
 
-  if carried.first_where(it => db.unlisted.has(it.actor_id)) is some(left) {
-    name = account.name_of(db, left.actor_id)
+  if carried.first_where(it => db.unlisted.has(it.actor_id())) is some(left) {
+    name = account.name_of(db, left.actor_id())
     fail calls.invalid("{name} is no longer on the roster. Withdraw their offer first.")
   }
 }
@@ -144,7 +144,7 @@ fn carry_over(edit db: State, take open: OpenCasting, day: Date, picks: [Pick]) 
   claim are_new(old db, db, result)
   claim every key: OfferKey {
     if is_new(old db, db, key) {
-      any it in result { it.actor_id == key.0 }
+      any it in result { it.key.0 == key.0 }
     }
   }
 
@@ -172,14 +172,14 @@ fn carry_over(edit db: State, take open: OpenCasting, day: Date, picks: [Pick]) 
 }
 
 fn is_coming(db: State, placed: Placed, day: Date) -> Bool {
-  claim if promises.are_out([placed], db) { result == promises.is_coming(db, key_of(placed), day) }
+  claim if promises.are_out([placed], db) { result == promises.is_coming(db, placed.key, day) }
 
   questions.standing_of(db, placed, day) is :coming
 }
 
 fn as_ended(db: State, placed: Placed, day: Date) -> Placed {
-  claim key_of(result) == key_of(placed)
-  claim if promises.are_out([placed], db) { is_ending(db, key_of(placed), result.offer, day) }
+  claim result.key == placed.key
+  claim if promises.are_out([placed], db) { is_ending(db, placed.key, result.offer, day) }
 
   offer = match questions.standing_of(db, placed, day) {
     :coming => Offer { ..placed.offer, status: :moved }
@@ -192,8 +192,7 @@ fn as_ended(db: State, placed: Placed, day: Date) -> Placed {
 
 fn as_carried(db: State, placed: Placed, day: Date) -> Placed {
   Placed {
-    actor_id: placed.actor_id,
-    number: db.next_offer_number(placed.actor_id),
+    key: db.next_offer_key(placed.actor_id()),
     offer: Offer { ..placed.offer, terms: Terms { ..placed.offer.terms, day }, question: none },
   }
 }

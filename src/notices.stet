@@ -21,9 +21,7 @@ fn tell_director(edit tx: Tx, terms: Terms, subject: Str, text: Str, premise: Pr
 }
 
 // The premise of a notice that only matters while this offer is out.
-fn while_out(placed: Placed) -> Premise {
-  :are_out([(placed.actor_id, placed.number)], placed.offer.terms.day)
-}
+fn while_out(placed: Placed) -> Premise { :are_out([copy placed.key], placed.offer.terms.day) }
 
 // As in "Mother in First iftar, on Tue 9 Mar 2027".
 fn describe(placed: Placed) -> Text {
@@ -35,29 +33,29 @@ pub fn offer_made(edit tx: Tx, placed: Placed) {
   terms = placed.offer.terms
   fee = if terms.part.fee is some(amount) { " The fee is {pounds(amount)}." } else { "" }
   text = "You're offered the part of {describe(placed)}. You'd play {terms.age}.{fee}"
-  tell_actor(edit tx, placed.actor_id, "You have an offer", text, while_out(placed))
+  tell_actor(edit tx, placed.actor_id(), "You have an offer", text, while_out(placed))
 }
 
 pub fn offer_withdrawn(edit tx: Tx, placed: Placed) {
   text = "The offer of {describe(placed)}, has been withdrawn. It no longer holds that day."
   premise = Premise.has_no_part(placed.offer.terms.casting_id, placed.offer.terms.day)
-  tell_actor(edit tx, placed.actor_id, "An offer has been withdrawn", text, premise)
+  tell_actor(edit tx, placed.actor_id(), "An offer has been withdrawn", text, premise)
 }
 
 pub fn shoot_changed(edit tx: Tx, placed: Placed) {
   text = "There are new details for {describe(placed)}."
-  tell_actor(edit tx, placed.actor_id, "A shoot's details have changed", text, while_out(placed))
+  tell_actor(edit tx, placed.actor_id(), "A shoot's details have changed", text, while_out(placed))
 }
 
 pub fn asked(edit tx: Tx, placed: Placed, other_day: Date) {
   (title, day) = (placed.offer.shoot.title, placed.offer.terms.day)
   text = "Could {title} move from {days.long(day)} to {days.long(other_day)}? Please answer yes or no on your offer. Nothing has changed yet."
-  premise = Premise.is_asked((placed.actor_id, placed.number), day, other_day)
-  tell_actor(edit tx, placed.actor_id, "Can your shoot move?", text, premise)
+  premise = Premise.is_asked(placed.key, day, other_day)
+  tell_actor(edit tx, placed.actor_id(), "Can your shoot move?", text, premise)
 }
 
 pub fn replied(db: State, edit tx: Tx, placed: Placed, other_day: Date, reply: Reply) {
-  (terms, name) = (placed.offer.terms, account.name_of(db, placed.actor_id))
+  (terms, name) = (placed.offer.terms, account.name_of(db, placed.actor_id()))
   text = "{name} said {reply.name} to moving {placed.offer.shoot.title} to {days.long(other_day)}."
   tell_director(edit tx, terms, "An answer about moving your shoot", text)
 }
@@ -65,22 +63,22 @@ pub fn replied(db: State, edit tx: Tx, placed: Placed, other_day: Date, reply: R
 pub fn question_canceled(edit tx: Tx, placed: Placed, other_day: Date) {
   (title, day) = (placed.offer.shoot.title, placed.offer.terms.day)
   text = "{title} isn't moving to {days.long(other_day)}. Your offer stands, and still holds {days.long(day)}."
-  premise = Premise.is_not_asked((placed.actor_id, placed.number), day, other_day)
-  tell_actor(edit tx, placed.actor_id, "Your shoot isn't moving", text, premise)
+  premise = Premise.is_not_asked(placed.key, day, other_day)
+  tell_actor(edit tx, placed.actor_id(), "Your shoot isn't moving", text, premise)
 }
 
 // `placed` is the offer for the new day. Whether the shoot is confirmed is added as this is sent.
 pub fn moved(edit tx: Tx, placed: Placed, old_day: Date) {
   (terms, title) = (placed.offer.terms, placed.offer.shoot.title)
   text = "{title} has moved from {days.long(old_day)} to {days.long(terms.day)}. Your part, playing age and fee are the same, and the old day is no longer held. Check the place and the call time on your new offer."
-  premise = Premise.has_moved(terms.casting_id, (placed.actor_id, placed.number), terms.day)
+  premise = Premise.has_moved(terms.casting_id, placed.key, terms.day)
   let_go = OldDay {
     day: old_day,
     text: "{days.long(old_day)} is no longer held for your part in {title}.",
   }
 
   outbox.add(edit tx, Notice {
-    user_id: placed.actor_id,
+    user_id: placed.actor_id(),
     subject: "Your shoot has moved",
     text,
     premise,
@@ -98,7 +96,7 @@ pub fn left_the_roster(db: State, edit tx: Tx, placed: Placed) {
 }
 
 fn open_again(db: State, edit tx: Tx, placed: Placed, what_happened: Str) {
-  (terms, name) = (placed.offer.terms, account.name_of(db, placed.actor_id))
+  (terms, name) = (placed.offer.terms, account.name_of(db, placed.actor_id()))
   text = "{name} {what_happened} the part of {describe(placed)}."
   tell_director(edit tx, terms, "A part is open again", text)
 }

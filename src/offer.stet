@@ -69,10 +69,14 @@ pub fn asked_day(offers: [Placed], today: Date) -> Date? {
 // count each other's.
 pub type OfferKey = (Text, Int)
 
-pub data Placed { actor_id: Text, number: Int, offer: Offer }
+// An offer, with the key that it's saved under.
+pub data Placed { key: OfferKey, offer: Offer }
+
+pub fn Placed.actor_id(self) -> Str { @key.0 }
+pub fn Placed.number(self) -> Int { @key.1 }
 
 pub fn Placed.is_for(self, actor_id: Str, part_id: Int) -> Bool {
-  @actor_id == actor_id and @offer.terms.part.id == part_id
+  @actor_id() == actor_id and @offer.terms.part.id == part_id
 }
 
 pub data OfferIndexes {

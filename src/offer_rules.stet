@@ -119,7 +119,7 @@ fn only_replies(was: Offer, now: Offer) -> Bool {
 
 fn was_agreed(before: State, actor_id: Str, terms: Terms) -> Bool {
   held_offers(before, terms.casting_id).any(it => {
-    it.actor_id == actor_id
+    it.key.0 == actor_id
       and it.offer.status is :accepted
       and it.offer.question == Question { day: terms.day, reply: :yes }
       and Terms { ..it.offer.terms, day: terms.day } == terms
@@ -143,7 +143,7 @@ fn is_whole_family(db: State, casting_id: Str) -> Bool {
 fn offers_agree(db: State, casting_id: Str, today: Date) -> Bool {
   held = held_offers(db, casting_id).filter(it => it.offer.terms.day >= today)
   casting = inside(db.castings.get(casting_id) else return held.is_empty())
-  held.all(it => fits_part(casting, it.offer) and fits_actor(db, it.actor_id, it.offer))
+  held.all(it => fits_part(casting, it.offer) and fits_actor(db, it.key.0, it.offer))
     and casting.brief.family.gaps.all(gap => {
       older = age_of(held, gap.older) else return true
       younger = age_of(held, gap.younger) else return true
@@ -160,8 +160,7 @@ fn has_a_proper_question(db: State, casting_id: Str, today: Date) -> Bool {
 
 fn held_offers(db: State, casting_id: Str) -> List<Placed> {
   rows = db.offers.all_with_key(it => it.casting, casting_id).to_list()
-  placed =
-    rows.map(((key, stored)) => Placed { actor_id: key.0, number: key.1, offer: inside(stored) })
+  placed = rows.map(((key, stored)) => Placed { key, offer: inside(stored) })
   placed.filter(it => it.offer.status.holds_day)
 }
 

@@ -15,7 +15,7 @@ import ./matching { Role }
 import ./notices
 import ./obstacles
 import ./offer { Offer, OfferKey, Placed, Question, Status, Terms, asked_day }
-import ./promises { Caller, casting_at, held_at, offer_at }
+import ./promises { Caller, casting_at, held_at, is_new, offer_at }
 import ./state { Casting, State }
 
 pub data ProposedOffer { part: Part, actor_id: Text, actor_name: Text, age: Age }
@@ -121,9 +121,8 @@ fn add_offers(edit db: State, edit tx: Tx, open: OpenCasting, proposed: Proposal
   for done, line in proposed.offers {
     invariant has_added(old db, db, open.id, proposed.day, proposed.offers[..done])
 
-    number = db.next_offer_number(line.actor_id)
     offer = offer_for(open, line, proposed.day, asked)
-    placed = Placed { actor_id: line.actor_id, number, offer }
+    placed = Placed { key: db.next_offer_key(line.actor_id), offer }
     spec so_far = db
     db.add_offer(placed)
     proof adds_one(old db, so_far, db, open.id, proposed.day, proposed.offers, done, placed)
@@ -173,11 +172,11 @@ pub data SentOffer {
 }
 
 pub fn SentOffer.new(db: State, placed: Placed) -> SentOffer {
-  Placed { actor_id, number, offer } = placed
+  offer = placed.offer
   SentOffer {
-    actor_id,
-    number,
-    actor_name: account.name_of(db, actor_id),
+    actor_id: placed.actor_id(),
+    number: placed.number(),
+    actor_name: account.name_of(db, placed.actor_id()),
     part_id: offer.terms.part.id,
     part_name: offer.terms.part.name,
     day: offer.terms.day,
@@ -202,9 +201,8 @@ export mutation withdraw(
   today = cairo.today(tx.now)
   open.check_not_over(db, today)
   held = open.held_offers(db)
-  chosen = seen.value.filter_map(
-    it => held.first_where(placed => placed.actor_id == it.actor_id and placed.number == it.number)
-  )
+  chosen =
+    seen.value.filter_map(it => held.first_where(placed => placed.key == (it.actor_id, it.number)))
   seen.check_unchanged(
     chosen.map(placed => SentOffer(db, placed)),
     "The offers have changed since you looked, so nothing was withdrawn.",
@@ -213,7 +211,7 @@ export mutation withdraw(
   withdrawing = held.filter(it => chosen.has(it))
   withdraw_offers(edit db, edit tx, withdrawing)
   for placed in withdrawing {
-    open.casting.picks[placed.offer.terms.part.id] = placed.actor_id
+    open.casting.picks[placed.offer.terms.part.id] = placed.actor_id()
   }
 
   spec (caller, withdrawn) = (Caller.of(user), db)
@@ -225,11 +223,11 @@ export mutation withdraw(
 pub fn withdraw_offers(edit db: State, edit tx: Tx, held: [Placed]) {
   proved require promises.are_out(held, db)
   claim promises.edits_only(old db, db, held)
-  claim every it in held { held_at(db, (it.actor_id, it.number)) is none }
+  claim every it in held { held_at(db, it.key) is none }
 
   for done, placed in held {
     invariant promises.edits_only(old db, db, held)
-    invariant every it in held[..done] { held_at(db, (it.actor_id, it.number)) is none }
+    invariant every it in held[..done] { held_at(db, it.key) is none }
 
     withdrawn = Placed { ..placed, offer: Offer { ..placed.offer, status: :withdrawn } }
     was_confirmed = db.is_confirmed(placed.offer)

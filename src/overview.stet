@@ -52,7 +52,7 @@ fn summarize(db: State, open: OpenCasting, today: Date) -> Summary {
 
 fn place(db: State, open: OpenCasting, held: [Placed], part: Part) -> Place {
   offered = held.first_where(it => it.offer.terms.part.id == part.id)
-  actor_id = offered?.actor_id else open.casting.picks.get(part.id)
+  actor_id = offered?.actor_id() else open.casting.picks.get(part.id)
   Place {
     part: part.name,
     actor: actor_id.map(id => account.name_of(db, id)),

@@ -77,7 +77,7 @@ pub fn see_the_same_offers(a: State, b: State, user: User, now: Now) -> ProofOnl
   prove every it in one {
     if look_alike(a, b, user.id) { shows_alike(a, b, it.offer) }
   } by {
-    prove offer_at(a, (user.id, it.number)) == it.offer
+    prove offer_at(a, it.key) == it.offer
   }
 
   proof same_held_days(a, b, user.id)
@@ -230,6 +230,6 @@ proof fn same_offers(a: State, b: State, actor_id: Text, one: [Placed], other: [
   if look_alike(a, b, actor_id) {
     prove every it in one { other.has(it) }
     prove every it in other { one.has(it) }
-    same_members_sorted(one, other, (x, y) => x.number < y.number)
+    same_members_sorted(one, other, (x, y) => x.key.1 < y.key.1)
   }
 }

@@ -28,7 +28,7 @@ table standing(reply: Reply?, availability: Availability) -> Standing {
 
 pub fn standing_of(db: State, placed: Placed, day: Date) -> Standing {
   reply = if placed.offer.question?.day == day { placed.offer.question?.reply } else { none }
-  standing(reply, db.availability(placed.actor_id, day))
+  standing(reply, db.availability(placed.actor_id(), day))
 }
 
 pub data Response { offer: SentOffer, standing: Standing }
@@ -77,8 +77,8 @@ fn shoot_day(cast: [Placed], today: Date) -> Date? {
 fn OtherDay.new(db: State, cast: [Placed], day: Date) -> OtherDay {
   var other = OtherDay { day, free: [], unmarked: [], taken: [] }
   for it in cast {
-    name = account.name_of(db, it.actor_id)
-    match db.availability(it.actor_id, day) {
+    name = account.name_of(db, it.actor_id())
+    match db.availability(it.actor_id(), day) {
       :free => other.free.push(name)
       :unmarked => other.unmarked.push(name)
       :taken => other.taken.push(name)

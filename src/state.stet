@@ -83,21 +83,21 @@ pub fn State.is_confirmed(self, offer: Offer) -> Bool {
 pub fn State.put_offer(edit self, placed: Placed) {
   claim promises.puts_offer(old self, self, placed)
 
-  @offers.put((placed.actor_id, placed.number), Private(placed.actor_id, placed.offer))
+  @offers.put(placed.key, Private(placed.actor_id(), placed.offer))
 }
 
-pub fn State.next_offer_number(self, actor_id: Str) -> Int {
-  claim promises.is_past_the_last(self, (actor_id, result))
+pub fn State.next_offer_key(self, actor_id: Str) -> OfferKey {
+  claim result.0 == actor_id and promises.is_past_the_last(self, result)
 
-  (@offers.all().under(actor_id).keys().last()?.1 else 0) + 1
+  (actor_id, (@offers.all().under(actor_id).keys().last()?.1 else 0) + 1)
 }
 
-// This panics if the actor has an offer with that number.
+// This panics if there's an offer with that key.
 pub fn State.add_offer(edit self, placed: Placed) {
   claim promises.puts_offer(old self, self, placed)
-  claim (old self).offers.row((placed.actor_id, placed.number)) is none
+  claim (old self).offers.row(placed.key) is none
 
-  @offers.insert((placed.actor_id, placed.number), Private(placed.actor_id, placed.offer))
+  @offers.insert(placed.key, Private(placed.actor_id(), placed.offer))
 }
 
 pub const database = saved_state.Database<State>.new()

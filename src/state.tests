@@ -127,7 +127,7 @@ fn with_offers() -> State {
 fn change_offer(edit db: State, actor_id: Str, change: fn(edit Offer)) {
   var offer = copy inside(db.offers.get((actor_id, 1)) else never)
   change(edit offer)
-  db.put_offer(Placed { actor_id, number: 1, offer })
+  db.put_offer(Placed { key: (actor_id, 1), offer })
 }
 
 fn change_monas_offer(edit db: State, change: fn(edit Offer)) {
@@ -269,7 +269,7 @@ fn force_move(edit db: State, actor_ids: [Str]) {
     was = copy inside(db.offers.get((actor_id, 1)) else never)
     change_offer(edit db, actor_id, it => { it.status = :moved })
     offer = Offer { ..was, terms: Terms { ..was.terms, day: march(10) }, question: none }
-    db.add_offer(Placed { actor_id, number: 2, offer })
+    db.add_offer(Placed { key: (actor_id, 2), offer })
   }
 }
 
@@ -305,6 +305,6 @@ test "a move can't accept an offer that was waiting, leave someone behind, or be
   expect broken_by(before, "dina", :director, db => {
     force_move(edit db, everyone)
     hers = copy inside(db.offers.get(("mona", 2)) else never)
-    db.put_offer(Placed { actor_id: "mona", number: 2, offer: Offer { ..hers, status: :accepted } })
+    db.put_offer(Placed { key: ("mona", 2), offer: Offer { ..hers, status: :accepted } })
   }) is not none
 }

@@ -27,7 +27,7 @@ spec fn Lineup.has_pick(self, part: Int, casting: Casting) -> Bool {
   require 0 <= part < @held.size
 
   wanted = if @held[part] is some(it) {
-    some(it.actor_id)
+    some(it.key.0)
   } else {
     casting.picks.get(@family.parts[part].id)
   }
@@ -75,7 +75,7 @@ spec fn Lineup.belongs(self, role: Role, part: Int, date: Date) -> Bool {
 // This is `families.has_turned_down`, over a list of one casting's offers.
 spec fn refusal_still_counts(offers: [Placed], actor_id: Str, part_id: Int, date: Date) -> Bool {
   any it in offers {
-    it.actor_id == actor_id
+    it.key.0 == actor_id
       and it.offer.terms.part.id == part_id
       and ((it.offer.status is :declined | :pulled_out and it.offer.terms.day == date)
         or it.offer.refused_day == date)
@@ -85,7 +85,7 @@ spec fn refusal_still_counts(offers: [Placed], actor_id: Str, part_id: Int, date
 
 spec fn was_carried_since(offers: [Placed], refused: Placed, date: Date) -> Bool {
   any it in offers {
-    (it.actor_id == refused.actor_id and it.number > refused.number)
+    (it.key.0 == refused.key.0 and it.key.1 > refused.key.1)
       and it.offer.terms.part.id == refused.offer.terms.part.id
       and it.offer.status is :moved
       and it.offer.question == Question { day: date, reply: :yes }
@@ -155,13 +155,10 @@ proof fn reads_held(lineup: Lineup, db: State, id: Str, part: Int) {
   claim (lineup.held[part] is not none)
     == families.is_on_offer(db, id, lineup.family.parts[part].id)
   claim if lineup.held[part] is some(it) {
-    promises.held_at(db, (it.actor_id, it.number)) == it.offer.terms
-      and it.offer.terms.casting_id == id
+    promises.held_at(db, it.key) == it.offer.terms and it.offer.terms.casting_id == id
   }
 
-  prove if lineup.held[part] is some(it) {
-    promises.held_at(db, (it.actor_id, it.number)) == it.offer.terms
-  }
+  prove if lineup.held[part] is some(it) { promises.held_at(db, it.key) == it.offer.terms }
 }
 
 proof fn reads_days(lineup: Lineup, db: State, id: Str, casting: Casting, today: Date) {
@@ -177,7 +174,7 @@ proof fn reads_days(lineup: Lineup, db: State, id: Str, casting: Casting, today:
   }
 
   if lineup.offers.first_where(it => is_out(it)) is some(it) {
-    prove promises.held_at(db, (it.actor_id, it.number)) == it.offer.terms
+    prove promises.held_at(db, it.key) == it.offer.terms
     prove casting.day == it.offer.terms.day
   } else {
     prove every key: OfferKey { promises.held_at(db, key)?.casting_id != id }
@@ -204,17 +201,17 @@ proof fn reads_role(
     spec part_id = lineup.family.parts[part].id
     spec member = Member { actor_id: performer.id, age: role.age }
     if lineup.held[part] is some(it) {
-      prove (lineup.picks[part] == role.actor) == (performer.id == it.actor_id)
+      prove (lineup.picks[part] == role.actor) == (performer.id == it.key.0)
       prove every key: OfferKey {
         if promises.held_at(db, key) is some(terms)
             and terms.casting_id == id
             and terms.part.id == part_id {
-          key == (it.actor_id, it.number)
+          key == it.key
         }
       }
 
       prove families.has_offer(db, id, part_id, member)
-        == (performer.id == it.actor_id and role.age == it.offer.terms.age)
+        == (performer.id == it.key.0 and role.age == it.offer.terms.age)
     } else {
       reads_refusals(lineup.offers, db, id, part_id, performer.id, date)
       prove access.describes(

@@ -2,10 +2,6 @@
 // are coming have offers. That state is sound, so what's proved of sending covers the rest.
 part of moving
 
-spec fn is_new(before: State, after: State, key: OfferKey) -> Bool {
-  offer_at(before, key) is none and offer_at(after, key) is not none
-}
-
 // Each of the casting's offers has ended, and those who are coming have a copy for the new day.
 spec fn ends_each_offer(before: State, after: State, id: Str, day: Date) -> Bool {
   every key: OfferKey {
@@ -73,14 +69,12 @@ spec fn is_halfway(before: State, after: State, id: Text, day: Date) -> Bool {
 
 // ## From the lists to the rows
 
-spec fn key_of(placed: Placed) -> OfferKey { (placed.actor_id, placed.number) }
-
 // All that has changed is that the offers in the list have been saved.
 spec fn has_put(before: State, after: State, list: [Placed]) -> Bool {
   identical(after, State { ..before, offers: after.offers }) and every key: OfferKey {
-    if (any it in list { key_of(it) == key }) {
+    if (any it in list { it.key == key }) {
       after.offers.row(key)?.owner == key.0
-        and any it in list { key_of(it) == key and offer_at(after, key) == it.offer }
+        and any it in list { it.key == key and offer_at(after, key) == it.offer }
     } else {
       identical(after.offers.row(key), before.offers.row(key))
     }
@@ -89,12 +83,12 @@ spec fn has_put(before: State, after: State, list: [Placed]) -> Bool {
 
 spec fn are_new(before: State, after: State, list: [Placed]) -> Bool {
   every it in list {
-    offer_at(before, key_of(it)) is none and offer_at(after, key_of(it)) == it.offer
+    offer_at(before, it.key) is none and offer_at(after, it.key) == it.offer
   }
 }
 
 spec fn is_copy_of(new: Placed, was: Placed, day: Date) -> Bool {
-  new.actor_id == was.actor_id
+  new.key.0 == was.key.0
     and new.offer == Offer { ..was.offer, terms: Terms { ..was.offer.terms, day }, question: none }
 }
 
@@ -113,34 +107,34 @@ proof fn carries_offers(
     and has_put(emptied, after, carried)
     and are_new(emptied, after, carried)
   require every was in held {
-    any it in ended { key_of(it) == key_of(was) }
+    any it in ended { it.key == was.key }
   }
 
   require every it in ended {
-    held_at(before, key_of(it))?.casting_id == id and is_ending(before, key_of(it), it.offer, day)
+    held_at(before, it.key)?.casting_id == id and is_ending(before, it.key, it.offer, day)
   }
 
   require every was in held {
-    if promises.is_coming(before, key_of(was), day) {
+    if promises.is_coming(before, was.key, day) {
       any it in carried { is_copy_of(it, was, day) }
     }
   }
 
   require every it in carried {
     any was in held {
-      promises.is_coming(before, key_of(was), day) and is_copy_of(it, was, day)
+      promises.is_coming(before, was.key, day) and is_copy_of(it, was, day)
     }
   }
 
-  require every it in carried { promises.is_past_the_last(before, key_of(it)) }
+  require every it in carried { promises.is_past_the_last(before, it.key) }
   require every a in carried {
-    every b in carried { a.actor_id != b.actor_id or a.number == b.number }
+    every b in carried { a.key.0 != b.key.0 or a.key.1 == b.key.1 }
   }
 
   claim has_carried_offers(before, after, id, day) and are_new(before, after, carried)
   claim every key: OfferKey {
     if is_new(before, after, key) {
-      any it in carried { key_of(it) == key }
+      any it in carried { it.key == key }
     }
   }
 
@@ -163,13 +157,13 @@ proof fn carries_offers(
   prove are_new(before, after, carried)
   prove every key: OfferKey {
     if is_new(before, after, key) {
-      any it in carried { key_of(it) == key }
+      any it in carried { it.key == key }
     }
   }
 
   prove every was in held {
     every it in carried {
-      if is_copy_of(it, was, day) { is_copy(before, after, key_of(was), key_of(it), day) }
+      if is_copy_of(it, was, day) { is_copy(before, after, was.key, it.key, day) }
     }
   }
 

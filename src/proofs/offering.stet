@@ -49,10 +49,6 @@ spec fn is_made_from(key: OfferKey, offer: Offer, line: ProposedOffer) -> Bool {
   key.0 == line.actor_id and offer.terms.part == line.part and offer.terms.age == line.age
 }
 
-spec fn is_new(before: State, after: State, key: OfferKey) -> Bool {
-  offer_at(before, key) is none and offer_at(after, key) is not none
-}
-
 // The only change is a new offer for each line.
 spec fn has_added(before: State, after: State, id: Str, day: Date, lines: [ProposedOffer]) -> Bool {
   identical(after, State { ..before, offers: after.offers })
@@ -114,15 +110,15 @@ proof fn adds_one(
 ) {
   require 0 <= done < lines.size and has_added(before, so_far, id, day, lines[..done])
   require promises.puts_offer(so_far, after, placed)
-    and promises.is_past_the_last(so_far, (placed.actor_id, placed.number))
-  require is_made_from((placed.actor_id, placed.number), placed.offer, lines[done])
+    and promises.is_past_the_last(so_far, placed.key)
+  require is_made_from(placed.key, placed.offer, lines[done])
   require placed.offer.status is :waiting
     and placed.offer.question?.reply is none
     and placed.offer.terms.casting_id == id
     and placed.offer.terms.day == day
   claim has_added(before, after, id, day, lines[..done + 1])
 
-  spec key: OfferKey = (placed.actor_id, placed.number)
+  spec key = placed.key
   prove offer_at(before, key) is none and offer_at(after, key) == placed.offer
   prove every other: OfferKey {
     other == key or offer_at(after, other) == offer_at(so_far, other)

@@ -68,14 +68,18 @@ pub proof fn calendar_edit_is_sound(before: State, after: State, today: Date) {
   claim if is_sound(before, today) { is_sound(after, today) }
 }
 
+pub spec fn is_new(before: State, after: State, key: OfferKey) -> Bool {
+  offer_at(before, key) is none and offer_at(after, key) is not none
+}
+
 // Nothing has changed but this offer.
 pub spec fn puts_offer(before: State, after: State, placed: Placed) -> Bool {
-  key: OfferKey = (placed.actor_id, placed.number)
+  key = placed.key
   identical(after, State { ..before, offers: after.offers })
     and (every other: OfferKey {
       other == key or identical(after.offers.row(other), before.offers.row(other))
     })
-    and after.offers.row(key)?.owner == placed.actor_id
+    and after.offers.row(key)?.owner == key.0
     and offer_at(after, key) == placed.offer
 }
 
@@ -110,7 +114,7 @@ pub proof fn offer_edits_are_sound(before: State, after: State, today: Date) {
 
 pub spec fn are_out(list: [Placed], db: State) -> Bool {
   every it in list {
-    offer_at(db, (it.actor_id, it.number)) == it.offer and it.offer.status is :waiting | :accepted
+    offer_at(db, it.key) == it.offer and it.offer.status is :waiting | :accepted
   }
 }
 
@@ -122,7 +126,7 @@ pub spec fn edits_only(before: State, after: State, list: [Placed]) -> Bool {
       or (offer_at(after, key) is some(now)
         and (now.status == offer_at(before, key)?.status or now.status is :withdrawn)
         and (now.question == offer_at(before, key)?.question or now.question?.reply is none)
-        and any it in list { it.actor_id == key.0 and it.number == key.1 })
+        and any it in list { it.key == key })
   }
 }
 
@@ -135,14 +139,13 @@ pub proof fn edits_one_more(
   now: Placed,
 ) {
   require are_out(list, before) and list.has(was) and edits_only(before, so_far, list)
-  require puts_offer(so_far, after, now)
-    and (now.actor_id, now.number) == (was.actor_id, was.number)
+  require puts_offer(so_far, after, now) and now.key == was.key
   require now.offer.terms == was.offer.terms
   require now.offer.status == was.offer.status or now.offer.status is :withdrawn
   require now.offer.question == was.offer.question or now.offer.question?.reply is none
   claim edits_only(before, after, list)
 
-  prove held_at(before, (now.actor_id, now.number)) == now.offer.terms
+  prove held_at(before, now.key) == now.offer.terms
   prove edits_offers(before, after)
 }
 
