@@ -136,10 +136,7 @@ fn seat(db: State, lineup: Lineup, part: Size) -> Seat {
     offer: lineup.held[part].map(placed => SentOffer(db, placed)),
     span: lineup.spans().map(spans => spans[part]),
     candidate_count: lineup.prospect_count(part),
-    trouble: match lineup.picks[part] {
-      some(actor) => obstacles.of_pick(lineup, part, actor)
-      none => if lineup.has_anyone_for(part) { none } else { "Nobody who suits it is free" }
-    },
+    trouble: obstacles.seat_warning(lineup, part),
   }
 }
 
@@ -161,7 +158,7 @@ fn ruled_out(lineup: Lineup, part: Size, prospects: [Prospect]) -> List<RuledOut
       rest.push(RuledOut {
         id: performer.id,
         name: performer.name,
-        reason: obstacles.explain(lineup, part, actor),
+        reason: obstacles.why_ruled_out(lineup, part, actor),
       })
     }
   }

@@ -330,29 +330,8 @@ pub fn Lineup.prospect_count(self, part: Size) -> Int {
 // The ages that the gaps leave for each part, given the picks.
 pub fn Lineup.spans(self) -> List<AgeRange>? { @spans_of(@picks) }
 
-// The ages that the gaps would leave for this actor in this part.
-pub fn Lineup.span_with(self, part: Size, actor: Size) -> AgeRange? {
-  (try @spans_of(@picks_with(part, actor)))[part]
-}
-
-// Whether the offers and some of the other picks have ages that fit, but none with this part's
-// pick. Trying every such group finds each pick that's in a clash, and none that's only beside one.
-pub fn Lineup.breaks_the_gaps(self, part: Size) -> Bool {
-  offered: Picks = List.filled_by(@picks.size, i => if @held[i] is none { none } else { @picks[i] })
-  var groups: List<Picks> = [offered]
-  for other in 0..@picks.size {
-    if other != part { groups.append(groups.map(group => @joined_by(other, group))) }
-  }
-
-  groups.any(group => @spans_of(group) is not none and @spans_of(@joined_by(part, group)) is none)
-}
-
-fn Lineup.joined_by(self, part: Size, take group: Picks) -> Picks {
-  group[part] = @picks[part]
-  group
-}
-
-fn Lineup.spans_of(self, picks: Picks) -> List<AgeRange>? {
+// The same, for other picks.
+pub fn Lineup.spans_of(self, picks: Picks) -> List<AgeRange>? {
   var ranges = List<AgeRange>()
   for i, part in @family.parts {
     ranges.push(match picks[i] {
@@ -362,6 +341,11 @@ fn Lineup.spans_of(self, picks: Picks) -> List<AgeRange>? {
   }
 
   playing_ages.spans(ranges, @links)
+}
+
+// The ages that the gaps would leave for this actor in this part.
+pub fn Lineup.span_with(self, part: Size, actor: Size) -> AgeRange? {
+  (try @spans_of(@picks_with(part, actor)))[part]
 }
 
 // Whether anyone at all could take this part, whoever has the others.

@@ -18,7 +18,7 @@ export mutation pick(user: User, edit db: State, now: Now, id: Text, part_id: In
   actor = lineup.performers.find_where(it => it.id == actor_id)
     else fail calls.not_found("There's no such actor.")
   if lineup.days_with(part, actor).is_empty() {
-    reason = obstacles.explain(lineup, part, actor)
+    reason = obstacles.why_ruled_out(lineup, part, actor)
     fail calls.invalid("{lineup.performers[actor].name} can't take this part now. {reason}.")
   }
 
