@@ -12,6 +12,8 @@ import ./helpers/scenes { nothing_picked, offered, shoot_on_the_ninth }
 
 with scenarios, test_tabs
 
+fn advice(tab: BrowserTab) -> Text { tab.texts(css(".cloth > p")).join("") }
+
 fn possible_days(tab: BrowserTab) -> List<Text> { tab.texts(css(".day.is-possible")) }
 
 test "the board follows each pick with its candidates, days and ages" {
@@ -29,6 +31,8 @@ test "the board follows each pick with its candidates, days and ages" {
 
     tab.click("Pencil in Samia")
     expect tab.texts(css(".seat .who")) == ["Samia", "2 candidates", "1 candidate"]
+    expect advice(tab)
+      == "2 parts to fill. Any candidate that you pick can still make a whole family."
     expect tab.texts(css(".candidate h3")) == ["Mona", "Laila"]
     expect possible_days(tab) == ["8", "9"] and tab.count(css(".is-lost")) == 0
     expect tab.texts(css(".age-row strong")) == ["61–66", "40–46", "18–24"]
@@ -103,14 +107,12 @@ test "a director deletes a casting" {
   })
 }
 
-fn standing(tab: BrowserTab) -> Text { tab.texts(css(".cloth > p")).join("") }
-
 test "a director reviews the offers, sends them once on a bad network, and sees the answers" {
   play(() => {
     agency = nothing_picked()
     _ = agency.line_up()
     tab = agency.open_board()
-    expect standing(tab) == "The ages fit, and everyone is free on Tue 9 Mar."
+    expect advice(tab) == "The ages fit, and everyone is free on Tue 9 Mar."
     tab.click("Review offers")
     expect tab.is_visible("Offers for Tue 9 Mar 2027")
     expect tab.texts(css("dialog li small"))
@@ -125,7 +127,7 @@ test "a director reviews the offers, sends them once on a bad network, and sees 
     agency.answer_offer("Mona", :accept)
     expect becomes_true(
       5s,
-      () => standing(tab) == "Offers are out for Tue 9 Mar, and 1 of 3 accepted so far.",
+      () => advice(tab) == "Offers are out for Tue 9 Mar, and 1 of 3 accepted so far.",
     )
     expect tab.texts(css(".seat .badge")) == ["Offered", "Accepted", "Offered"]
     tab.click(seat_of("Mother"))
@@ -134,7 +136,7 @@ test "a director reviews the offers, sends them once on a bad network, and sees 
     for name in ["Samia", "Omar"] { agency.answer_offer(name, :accept) }
     expect becomes_true(
       5s,
-      () => standing(tab) == "Everyone has accepted. The family shoots on Tue 9 Mar.",
+      () => advice(tab) == "Everyone has accepted. The family shoots on Tue 9 Mar.",
     )
   })
 }
@@ -150,8 +152,7 @@ test "the review says so if an actor stops being free while it's open" {
       5s,
       () => tab.is_visible("This family has just changed, so there's nothing to send."),
     )
-    expect standing(tab)
-      == "This family can no longer be completed on Tue 9 Mar. Choose another day."
+    expect advice(tab) == "This family can no longer be completed on Tue 9 Mar. Choose another day."
   })
 }
 
@@ -160,7 +161,7 @@ test "after a refusal, the director frees a relative's age to let a replacement 
     agency = offered()
     agency.answer_offer("Mona", :decline)
     tab = agency.open_board()
-    expect standing(tab).starts_with("Nobody completes the family on Tue 9 Mar.")
+    expect advice(tab).starts_with("Nobody completes the family on Tue 9 Mar.")
     expect tab.texts(css(".history .badge")) == ["Offered", "Declined", "Offered"]
 
     tab.click(seat_of("Grandmother"))
@@ -191,12 +192,12 @@ test "the director is told to change a pick if that's enough, and otherwise that
     if not is_nadia_free { take_the_ninth_off(agency, "Nadia") }
     tab = agency.open_board()
     if not is_nadia_free {
-      expect standing(tab)
+      expect advice(tab)
         == "Nobody completes the family on Tue 9 Mar. Widen the brief, withdraw an offer to free its age, or move the shoot."
       return
     }
 
-    expect standing(tab)
+    expect advice(tab)
       == "These picks don't complete the family on Tue 9 Mar, but others do. Change a pick."
     tab.click(seat_of("Mother"))
     tab.click("Pencil in Nadia")
@@ -225,7 +226,7 @@ test "with no offers out, the director is told that another pick would keep the 
     agency = shoot_on_the_ninth()
     agency.withdraw_all()
     take_the_ninth_off(agency, "Mona")
-    expect standing(agency.open_board())
+    expect advice(agency.open_board())
       == "These picks don't complete the family on Tue 9 Mar, but others do. Change a pick, or choose another day."
   })
 }
@@ -255,7 +256,7 @@ test "if an actor's ages change after the review, nothing is sent and the board 
     tab = agency.open_board()
     expect tab.texts(css(".seat .badge"))
       == ["No playing age fits the gaps", "No playing age fits the gaps", "Penciled in"]
-    expect standing(tab)
+    expect advice(tab)
       == "No family can be made as things stand. Change a pick, or widen the brief."
     expect agency.candidates(mother) == ["Nadia"]
   })
@@ -266,7 +267,7 @@ test "a shoot that has passed can be cast again" {
     agency = offered()
     wait(9 * 24h)
     tab = agency.open_board()
-    expect standing(tab) == "The shooting day, Tue 9 Mar, has passed."
+    expect advice(tab) == "The shooting day, Tue 9 Mar, has passed."
     expect not tab.is_visible("Withdraw offer") and not tab.is_visible("Edit brief")
     tab.click("Cast this family again")
     tab.click("Start casting")

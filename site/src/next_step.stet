@@ -11,7 +11,7 @@ pub view NextStep(id: Text, board: Board, on.review) {
   live held = board.seats.filter_map(seat => seat.offer)
 
   <p role="status">
-    {standing(board)}
+    {advice(board)}
     if board.asked_day is some(day) { " The cast has been asked about {days.short(day)}." }
   </p>
   <div class="row">
@@ -58,44 +58,54 @@ view WithdrawAll(id: Text, offers: List<SentOffer>) {
   </button>
 }
 
+// Whether the picks can be made into a family, on the chosen day if there is one.
 fn can_be_cast(board: Board) -> Bool {
   board.possible_days.any(day => board.chosen_day is none or board.chosen_day == day)
 }
 
-fn standing(board: Board) -> Text {
-  open = board.seats.count(seat => seat.actor is none)
-  accepted = board.seats.count(seat => seat.offer?.status is some(:accepted))
-  has_offers = board.seats.any(seat => seat.offer is not none)
+// ## The advice
+
+fn advice(board: Board) -> Text {
   day = board.chosen_day.map(days.short) else ""
-
   if board.is_over { return "The shooting day, {day}, has passed." }
+  if board.seats.all(seat => seat.offer is not none) { return answers_so_far(board, day) }
+  if can_be_cast(board) { what_is_left(board, day) } else { way_out(board, day) }
+}
+
+fn answers_so_far(board: Board, day: Str) -> Text {
+  accepted = board.seats.count(seat => seat.offer?.status is some(:accepted))
   if accepted == board.seats.size { return "Everyone has accepted. The family shoots on {day}." }
-  if board.seats.all(seat => seat.offer is not none) {
-    return "Offers are out for {day}, and {accepted} of {board.seats.size} accepted so far."
-  }
+  "Offers are out for {day}, and {accepted} of {board.seats.size} accepted so far."
+}
 
-  change_a_pick = "These picks don't complete the family on {day}, but others do. Change a pick"
-  if has_offers and not can_be_cast(board) {
-    if board.needs_other_picks { return "{change_a_pick}." }
-    return "Nobody completes the family on {day}. Widen the brief, withdraw an offer to free its age, or move the shoot."
-  }
-
-  if board.possible_days.is_empty() {
-    return "No family can be made as things stand. Change a pick, or widen the brief."
-  }
-
-  if not can_be_cast(board) {
-    if board.needs_other_picks { return "{change_a_pick}, or choose another day." }
-    return "This family can no longer be completed on {day}. Choose another day."
-  }
-
+fn what_is_left(board: Board, day: Str) -> Text {
+  open = board.seats.count(seat => seat.actor is none)
   if open > 0 {
-    return "{open.with_noun("part", "parts")} to fill. Any candidate that you pick can still make a whole family."
-  }
-
-  if board.chosen_day is none {
+    "{open.with_noun("part", "parts")} to fill. Any candidate that you pick can still make a whole family."
+  } else if board.chosen_day is none {
     "The family is complete. Now choose its shooting day."
   } else {
     "The ages fit, and everyone is free on {day}."
+  }
+}
+
+// Whether changing the day would help picks that make no family.
+type OtherDays = fixed_by_offers | some_would_do | none_would_do
+
+fn other_days(board: Board) -> OtherDays {
+  if board.seats.any(seat => seat.offer is not none) { return :fixed_by_offers }
+  if board.possible_days.is_empty() { :none_would_do } else { :some_would_do }
+}
+
+// The director can change the day, the picks, or failing those the brief or the offers.
+fn way_out(board: Board, day: Str) -> Text {
+  change_a_pick = "These picks don't complete the family on {day}, but others do. Change a pick"
+  match (other_days(board), board.needs_other_picks) {
+    (:fixed_by_offers, true) => "{change_a_pick}."
+    (:fixed_by_offers, false) =>
+      "Nobody completes the family on {day}. Widen the brief, withdraw an offer to free its age, or move the shoot."
+    (:some_would_do, true) => "{change_a_pick}, or choose another day."
+    (:some_would_do, false) => "This family can no longer be completed on {day}. Choose another day."
+    (:none_would_do, _) => "No family can be made as things stand. Change a pick, or widen the brief."
   }
 }
