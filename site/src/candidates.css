@@ -6,7 +6,7 @@
 h3 { font-size: 1.1rem }
 .ages, .about { color: var(--muted-foreground); font-size: .87rem }
 .about, .candidate > footer { grid-column: 1 / -1 }
-.about { align-self: start; overflow-wrap: anywhere }
+.about { align-self: start }
 .candidate > footer { display: flex; align-items: center; justify-content: space-between; gap: .5rem; min-height: 2rem; margin: 0; padding: 0; border: 0 }
 .days { color: var(--gold-text); font-size: .87rem; font-weight: 600 }
 .take-out { max-width: 100%; overflow-wrap: anywhere; white-space: normal }

@@ -6,8 +6,8 @@ import widgets/toasts
 import ../../share/days
 import ../../share/family { pounds }
 import ../../src/moving { Plan }
-import ../../src/offering { SentOffer }
-import ../../src/questions { Poll }
+import ../../src/questions { Poll, Response }
+import ./cast_row { CastRow }
 import ./status_badge { StandingBadge }
 
 // `plan` becomes none if the family stops being whole while this is open.
@@ -19,7 +19,7 @@ pub view MoveReview(id: Text, poll: Poll, plan: Plan?, on.close) {
       <p class="alert warning">"This family has just changed, so the shoot can't move yet."</p>
       <ul class="list">
         for it in poll.responses if it.standing is not :coming key it.offer.part_id {
-          <CastRow offer={it.offer}><StandingBadge standing={it.standing}/></CastRow>
+          <ResponseRow response={it}><StandingBadge standing={it.standing}/></ResponseRow>
         }
       </ul>
       <footer><button on.click={on.close()}>"Back"</button></footer>
@@ -36,28 +36,27 @@ view Changes(id: Text, plan: Plan, on.close) {
   </hgroup>
   <ul class="list">
     for it in plan.poll.responses if it.standing is :coming key it.offer.part_id {
-      <CastRow offer={it.offer}>
+      <ResponseRow response={it}>
         if it.offer.status is :accepted {
           <span class="badge success">"Stays accepted"</span>
         } else {
           <span class="badge warning">"Coming, yet to accept"</span>
         }
-      </CastRow>
+      </ResponseRow>
     }
     for offer in plan.offers key offer.part.id {
-      <li>
-        <div>
-          <bdi>{offer.actor_name}</bdi>
-          <small>
-            <bdi>{offer.part.name}</bdi>", aged {offer.age}"
-            if offer.part.fee is some(fee) { ", for {pounds(fee)}" }
-          </small>
-        </div>
+      <CastRow
+        name={offer.actor_name}
+        part={offer.part.name}
+        age={offer.age}
+        detail={offer.part.fee.map(fee => "for {pounds(fee)}")}
+        wraps
+      >
         <span class="badge primary">"New offer"</span>
-      </li>
+      </CastRow>
     }
     for it in plan.poll.responses if it.standing is not :coming key it.offer.part_id {
-      <CastRow offer={it.offer}><span class="badge danger">"To be withdrawn"</span></CastRow>
+      <ResponseRow response={it}><span class="badge danger">"To be withdrawn"</span></ResponseRow>
     }
   </ul>
   <footer>
@@ -76,13 +75,9 @@ view Changes(id: Text, plan: Plan, on.close) {
   </footer>
 }
 
-// The children go at the end of the row.
-pub view CastRow(offer: SentOffer, children: view()) {
-  <li>
-    <div>
-      <bdi>{offer.actor_name}</bdi>
-      <small><bdi>{offer.part_name}</bdi>", aged {offer.age}"</small>
-    </div>
-    children()
-  </li>
+// One of those who were asked. The children go at the end of the row.
+pub view ResponseRow(response: Response, children: view()) {
+  offer = response.offer
+
+  <CastRow name={offer.actor_name} part={offer.part_name} age={offer.age} wraps>children()</CastRow>
 }

@@ -6,7 +6,7 @@ import ../../share/days
 import ../../src/questions { OtherDay, Poll }
 import ./finish_move { FinishMove }
 import ./layout { Shell }
-import ./move_review { CastRow }
+import ./move_review { ResponseRow }
 import ./status_badge { StandingBadge }
 
 view MoveScreen(id: Text) at "/castings/{id}/move" in Shell {
@@ -70,7 +70,7 @@ view OpenQuestion(id: Text, poll: Poll) {
     </header>
     <ul class="list answers">
       for it in poll.responses key it.offer.part_id {
-        <CastRow offer={it.offer}><StandingBadge standing={it.standing}/></CastRow>
+        <ResponseRow response={it}><StandingBadge standing={it.standing}/></ResponseRow>
       }
     </ul>
     <FinishMove id={id} poll={poll}/>

@@ -102,10 +102,11 @@ fn way_out(board: Board, day: Str) -> Text {
   change_a_pick = "These picks don't complete the family on {day}, but others do. Change a pick"
   match (other_days(board), board.needs_other_picks) {
     (:fixed_by_offers, true) => "{change_a_pick}."
-    (:fixed_by_offers, false) =>
-      "Nobody completes the family on {day}. Widen the brief, withdraw an offer to free its age, or move the shoot."
+    (:fixed_by_offers, false) => "Nobody completes the family on {day}. Widen the brief, withdraw an offer to free its age, or move the shoot."
     (:some_would_do, true) => "{change_a_pick}, or choose another day."
-    (:some_would_do, false) => "This family can no longer be completed on {day}. Choose another day."
-    (:none_would_do, _) => "No family can be made as things stand. Change a pick, or widen the brief."
+    (:some_would_do, false) =>
+      "This family can no longer be completed on {day}. Choose another day."
+    (:none_would_do, _) =>
+      "No family can be made as things stand. Change a pick, or widen the brief."
   }
 }

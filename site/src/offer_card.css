@@ -3,7 +3,7 @@
 time { display: grid; place-content: center; margin: 0; padding: 1rem; text-align: center }
 time strong { color: var(--gold); font: 600 3.2rem/1.1 var(--font-heading) }
 h3 { font: 600 1.45rem var(--font-heading) }
-.notes { padding-inline-start: .8rem; border-inline-start: 3px solid var(--gold); white-space: pre-line; overflow-wrap: anywhere }
+.notes { padding-inline-start: .8rem; border-inline-start: 3px solid var(--gold); white-space: pre-line }
 .question { --gap: .6rem; padding: 1rem; border-radius: var(--radius); background: var(--gold-wash) }
 .question [aria-pressed=true] { color: var(--primary-foreground); background: var(--primary) }
 

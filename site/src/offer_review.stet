@@ -5,6 +5,7 @@ import widgets/toasts
 import ../../share/days
 import ../../share/family { pounds }
 import ../../src/offering { Proposal }
+import ./cast_row { CastRow }
 
 // `proposal` becomes none if someone stops being free while this is open.
 pub view OfferReview(id: Text, proposal: Proposal?, on.close) {
@@ -28,13 +29,9 @@ view Offers(id: Text, proposal: Proposal, on.close) {
   </hgroup>
   <ul class="list">
     for offer in proposal.offers key offer.part.id {
-      <li>
-        <div>
-          <bdi>{offer.actor_name}</bdi>
-          <small><bdi>{offer.part.name}</bdi>", aged {offer.age}"</small>
-        </div>
+      <CastRow name={offer.actor_name} part={offer.part.name} age={offer.age}>
         <span class="number">{offer.part.fee.map(pounds) else "No fee given"}</span>
-      </li>
+      </CastRow>
     }
   </ul>
   <footer>

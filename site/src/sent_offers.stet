@@ -5,6 +5,7 @@ import ../../share/days
 import ../../share/family { max_parts, pounds }
 import ../../src/board { Board, Seat }
 import ../../src/offering { SentOffer }
+import ./cast_row { CastRow }
 import ./status_badge { StatusBadge }
 
 // Takes the candidates' place for a part that's on offer.
@@ -54,15 +55,14 @@ pub view OfferHistory(board: Board) {
     <h2>"Offers"</h2>
     <ul class="list history">
       for offer in @offers key "{offer.actor_id}/{offer.number}" {
-        <li>
-          <div>
-            <bdi>{offer.actor_name}</bdi>
-            <small>
-              <bdi>{offer.part_name}</bdi>", aged {offer.age}, on {days.short(offer.day)}"
-            </small>
-          </div>
+        <CastRow
+          name={offer.actor_name}
+          part={offer.part_name}
+          age={offer.age}
+          detail="on {days.short(offer.day)}"
+        >
           <StatusBadge status={offer.status}/>
-        </li>
+        </CastRow>
       }
     </ul>
   </div>
