@@ -1,108 +1,100 @@
 # Lamma
 
-Lamma, "the gathering", casts believable families for Ramadan commercials. It's a web app with its own server, written in Stet.
+Lamma, "the gathering", helps an Egyptian agency to cast believable families for Ramadan commercials. It's a web app with its own server, written in Stet.
 
-- **Actors** give the ages that they can play and their free days, and accept or decline their offers.
-- **Directors** describe up to five adult parts and the age gaps between them. As they pencil actors in, the board shows only the candidates and the days with which the *whole* family can still be cast, and says why anyone else is ruled out. They then send the offers, and find a replacement if someone says no. To move a shoot, they ask its cast about another day, and move it with those who are coming.
+Actors give the ages that they can play and the days on which they're free. A director describes up to five adult parts and the age gaps between them. As the director pencils actors in, the board shows only the candidates and the days with which the *whole* family can still be cast. The director then sends the offers, and the shoot is confirmed once every actor has accepted. NOTES.md has the detailed rules.
 
-NOTES.md has the rules.
+## Casting a family
 
-## Starting it
+This example casts a mother and two daughters. You need Stet, and Node 22.15 or later. Start the server from this folder, and open http://127.0.0.1:8081.
 
     ADMIN_EMAIL=you@example.com ADMIN_PASSWORD=a-long-password stet run --watch
 
-Open http://127.0.0.1:8081. Whoever joins is an actor, and the admin makes directors on the People screen. Admins can demote or disable each other. `stet run` prints mail instead of sending it, so look there for the code to join. It needs Node 22.15 or later.
+The server prints mail in that terminal instead of sending it, and saves its data in data/.
 
-    stet test --scripts    # the tests, and three runs of the built server, two of which need Python 3
-    slow/huge_roster.py    # after `stet build`: a board and a move for 4,000 actors, which takes a minute to set up
-    stet prove             # the proofs
-    stet accept            # records the saved types, after they change
+**First, three actors join.** Take these steps for each of them.
 
-## How sure the rules are
+| Name | Email | Youngest age | Oldest age |
+|-|-|-|-|
+| Mona | mona@example.com | 50 | 55 |
+| Laila | laila@example.com | 26 | 30 |
+| Nadia | nadia@example.com | 20 | 24 |
 
-**Proved of every change,** whichever mutation makes it, including any that's added later (src/promises.stet and `State.rules`)
-- Offers are only made so that every part of the family is then on offer, for one day in the period that hasn't passed. Each part has a different actor, who is free that day, at an age that suits them, the part and all the gaps together.
-- Nobody is offered a part while they're off the roster.
-- Nobody is offered a part that they've turned down for that day, unless the shoot moves there, or has since, with them *coming* in that part. That means that they've said yes to the day, have it marked free, and hold no other part then.
-- Nobody holds two parts on one day, and no part is on offer to two actors.
-- Until the day has passed, no edit to a casting, a profile or a calendar leaves an offer that's out at odds with its actor, its part, its day or the gaps, and its casting can't be deleted.
-- An offer is never removed, and its part, day, playing age and fee never change. Its place, call time and other details can.
-- Only its actor answers an offer, and only its casting's director or an admin makes, withdraws or moves it, even by disabling someone. None of that happens after its day.
-- Only an actor says yes or no to moving their own offer. An offer only becomes accepted by its actor's own doing, or because they had accepted the same part, age and fee and had said yes to its day.
-- A casting's offers are never out for two days. A move ends all of the old ones and leaves every part on offer, in a family that fits. An offer only shows as "Moved" if its actor was coming and has a new one like it. Nobody who said no gets that part in the move.
-- Someone who is taken off the roster is left holding no part for today or later.
-- Nobody changes someone else's profile, headshot or free days, and only its director or an admin changes a casting.
+1. Press "Create an account". Enter her email, her name and the password `a-long-password`, and press "Join".
+2. Copy the code from the mail in the terminal into "Code", and press "Join" again.
+3. Open "Profile", choose "Woman", enter her youngest and oldest ages, and press "Save profile".
+4. Open "Free days", and press "All" on each of the first two months. Then press "Sign out".
 
-**Proved of marking days** (`free_days.set`)
-- Only the days that the actor names change, whatever the server's clock says.
+**Then the director casts them.** The admin can do a director's job, and can make other directors on the People screen.
 
-**Proved of a move** (`moving.move` and `answering.answer_question`)
-- A yes or a no is saved for the day that the actor saw. It ends no offer, and changes no other day and nobody else's free days.
-- A yes marks that day free. A no takes it off, unless they hold a part then or have said yes to it in another open question, and then it stays as it was.
-- Anyone who's asked can say no, if they saw the question and the shoot's details as they stand. That the no also gets past the checks on every change, below, is only tested.
-- The shoot moves to the day that the director reviewed. Everyone who is coming keeps their part, age, fee and acceptance, the other offers are withdrawn, and each no is saved as turning that part down for that day.
+5. Sign in as you@example.com with `a-long-password`, and press "New casting".
+6. Enter the title "First iftar", press "A mother and two daughters", and press "Start casting". The form has already chosen the three weeks from tomorrow.
+7. Press "Pencil in" on Mona's card, and then "Fill the rest". The board casts Laila as the elder daughter and Nadia as the younger.
+8. Under "Shooting day", press any of the highlighted days.
+9. Press "Review offers", which shows Mona playing 52, Laila 28 and Nadia 22. Press "Send 3 offers", and sign out.
 
-**Proved of the board,** from the saved rows to the server's reply (src/families.stet and `board.get`)
-- Its possible days are just those on which a whole family can be cast that keeps the picks. Its candidates for a part, and each one's days, are just those with which that's still so. That allows for the chosen day, days that other castings hold, refusals that no move has lifted, and the actors and ages that are on offer.
-- It proposes offers once a possible day is chosen and each open part has someone penciled in. Any offers that it proposes keep the picks and complete the family, and sending saves the ones that the director saw.
-- It reports that other picks are needed just when the picks make no family and others would, with the same offers and chosen day.
-- The search for a day's family always ends. How soon isn't proved.
-- Given each part's own range of ages, the gaps narrow it to just the youngest and the oldest that fit. That the board starts from the right ranges is only tested.
-- The board's words aren't proved: neither its advice on what to do next, nor its warnings on picks, nor its reasons for ruling someone out.
+**Last, the actors answer.**
 
-**Proved of what actors can see** (src/privacy.stet and src/main.stet)
-- What an actor's screens are sent depends only on their own name, profile, headshot, free days and offers, on those offers' directors' names, and on whether a shoot that they've accepted is confirmed. So it doesn't depend on who else was penciled in, offered the part or asked about a move, or on what anyone else replied.
-- Nothing more decides whether they can answer an offer or a question, save their profile or mark days, apart from the checks on every change, below.
-- A saved casting is only opened for its director or an admin, and an offer only for them or its actor. The checks on every change can open both.
+10. Sign in as each actor in turn, and press "Accept" on her offer. When the third has, her offer says "The shoot is confirmed.", and the three of them and the director are mailed.
 
-**Where the proofs stop**
-- What's proved about offers and the board holds for a store that began empty, that only this code has changed, and whose date has never gone back. So it isn't proved of rows that an earlier release saved.
-- If the clock runs past a shoot and is then put back, an actor who changed their profile meanwhile may be left holding a part that it doesn't suit. If its casting was deleted meanwhile, its actors can't be taken off the roster until its day has passed.
-- The proofs take it that sign-in found the right user and role, that `cairo.today` is right, and that Stet's store works as it says. They say nothing of a call that panics or runs out of time, which saves nothing.
-- Code that refused every request would pass, apart from the line about saying no. That valid requests are accepted is only tested.
-- To the proofs, "off the roster" means being on a saved list. That this list has just the directors, the admins and those who are disabled is only tested.
-- The privacy proof covers only the calls that privacy.stet lists. It leaves out the People screen's list, mail and timing. Any code can find out from the indexes who has an offer in a casting, without opening one, so that mail names no rival is only tested.
-- The privacy proof doesn't cover what gets into an offer, whether a director writes it or the code that copies the brief does. The age that's offered depends on the rest of the cast.
+If an actor declines, her part opens again, and the board lists those who could replace her. To change the day, the director presses "Move the shoot", asks the cast about another day, and moves it with those who are coming.
 
-**Also checked on every change,** by rules that are written apart from the search and the mutations, and that save nothing if they're broken (src/offer_rules.stet and `State.invariants`)
-- Whole families, one part a day, offers staying true, who may move an offer on or reply to its question, and that an acceptance is only carried with a yes. These don't depend on where the rows came from, or on the clock.
-- Only a director sets someone else's name, or takes them off the roster. That isn't proved.
-- A casting has one open question at most, about a day in its period. That isn't proved either.
+## Known faults
 
-**Only tested**
-- Which picks and days are accepted, the counts of candidates, and whether a shoot is confirmed. Made-up agencies with two castings of up to five parts are played through the server, with refusals, withdrawals, replacements and moves, and compared with trying every family (src/families.tests).
-- That the page says to change a pick when that's enough, and only says that nobody completes the family when that's so. Its words are compared with trying every family too.
-- The candidates for a move. They come from the proved board, which is run on a copy of the rows in which those who are coming have been moved already, but no claim ties that to the reply.
-- That whenever each part has someone and a move can't be reviewed, the picks at fault say why.
-- The list of other days, who is asked, when a question ends, and that a move is refused if an answer has changed since its review.
-- That an offer has its brief's title, client, place, call time and notes and nothing else, and that it follows a change to them.
-- The order of the candidates, the reasons for ruling someone out, and the ranges of ages on the board.
-- That disabling or promoting an actor takes them off the roster, leaves their parts with nobody penciled in, and lets the rest of the cast keep their offers.
-- That no other route and no mail tells an actor who else was considered. Scenes are played with a rival and without one, before her and after her, and her replies and mail are compared. The same is done for a director who shouldn't know which casting has taken a day.
-- That an actor's last mail agrees with their offer, and that a director isn't told of a confirmation after a pull-out has undone it, even if the relay was down or slow.
-- That the cast is told just once when a shoot stops being confirmed, and that their last mail says it's confirmed only if it is. Every run of three changes is played, with the relay up and with it down.
-- That after any three turns with moves among them, the cast's last mail has the right day and says whether it's confirmed.
-- That once mail has got through, each actor has been told that they hold just the day that they do, apart from one that they gave up themselves. Runs of moves, offers, withdrawals and disablings are drawn at random, with the relay down, slow or refusing.
-- That an actor's mail doesn't depend on another's reply to a question. After a move, they can tell that the shoot is no longer confirmed, but not who isn't coming or why.
-- That one person's mails arrive in order, whether the relay is slow, down or refusing them.
-- That a long link as a location can all be read at 360 px, and that the actor's and the director's main screens are no wider than that with very long words in their texts and names. Those tests run in Chromium (src/phones.tests).
-- Everything that the page shows, the rest of the mail, who can fetch a headshot, races, lost replies and crashes.
-
-A board for 4,000 actors who suit every part and are free on all of 62 days takes about 0.4 s, and the time goes with the roster's size. It's slower when few actors can play each age, since the parts then compete for them. Of some 20,000 briefs for twins and the like on random rosters, the slowest took just over a second. With triplets, on a roster that was made up to defeat the search, it has taken 20 s. A request is stopped at 30 s, and while "Fill the rest" is searching, everyone else's changes wait. test/large_roster.py runs easy and hard briefs. Each look at a move's candidates costs about one such board.
+- An offer's mail that's held up is still sent after the shoot's day has passed.
+- An actor who has turned a part down for the only day that the others share can be ruled out with "Leaves nobody for another part", which is the wrong reason.
+- When one pick no longer suits its part, the actors for the other parts are ruled out with "No playing age fits the gaps", even if the brief has no gaps.
+- Once the director has withdrawn one offer, "Withdraw all" is refused as if someone else had changed something, though a second try works.
+- After a move with a replacement, the cast is mailed that the shoot "is no longer confirmed for" the new day, for which it never was.
 
 ## Finding your way
 
-| | |
+| Where | What's there |
 |-|-|
 | share/ | What both sides use: briefs, families, and the ages that fit (playing_ages.stet) |
-| src/state.stet, offer_rules.stet, access.stet | What's saved, how it may change, and who may see it |
+| src/state.stet, offer.stet, offer_rules.stet, access.stet | What's saved, how it may change, and who may see it |
 | src/pools.stet, matching.stet, narrowing.stet, lineup.stet | The search, from one part up to a whole casting |
+| src/board.stet, obstacles.stet | The board, with its warnings and its reasons for ruling someone out |
 | src/questions.stet, moving.stet | Asking about another day, and moving to it |
+| src/notices.stet, late_mail.stet, outbox.stet | What each mail says, what becomes of a late one, and how they're sent in order |
 | src/promises.stet, families.stet, privacy.stet | What's proved, in terms of the saved rows. The lemmas are in src/proofs/ |
 | The rest of src/ | The queries and mutations for each screen. Their .tests files play them through the page |
-| site/src/ | The screens |
+| src/helpers/ | What the tests share: sample briefs, users, `Agency`, the scenes' starting points, and mail |
+| site/src/ | The screens. The board's advice is in next_step.stet |
+
+These commands check the program.
+
+    stet test --scripts    # the tests, and three runs of the built server, two of which need Python 3
+    stet prove             # the proofs
+    slow/huge_roster.py    # after `stet build`: a board and a move for 4,000 actors, which takes a minute to set up
+    stet accept            # records the saved types, after they change
 
 The page uses Stet's look, data tables, tabs, dialogs, menus, toasts, drafts, uploads, avatars and icons. We left the range slider, because a playing age has to be exact to the year and is quicker typed. A move's days and answers are plain lists and not data tables, since their order is fixed and there's nothing to sort or filter. The calendars and the chart of ages are our own, since this copy of Stet has no such parts. The page is in English, and what people type may be in Arabic.
+
+## What's proved, and what's only tested
+
+**These rules are proved,** and the first three hold for every change, including any that's added later.
+- Offers are only made for a whole family, on a day that hasn't passed. Its actors are on the roster and free that day, and their ages suit them, their parts and all the gaps together. No later edit spoils that fit before the shoot. Nobody holds two parts on one day, no part is on offer twice, and nobody who leaves the roster keeps a part that's still to be shot.
+- An offer's part, day, age and fee never change. Only its actor answers it, and only its director or an admin makes, withdraws or moves it. Nobody is offered a part for a day that they've turned it down for, unless a move carries them there on their own yes, or has since. Nobody changes another's profile or free days.
+- A shoot moves whole or not at all, and an acceptance only moves with its actor's yes to that day.
+- Those who are coming keep their part, age, fee and acceptance in a move. An answer about a move ends no offer, and changes no free day but that actor's own on that date.
+- The board's possible days and candidates are just those with which the family can be completed. The offers that it proposes complete the family, and sending saves the ones that the director saw.
+- What an actor's screens are sent depends only on their own rows, their directors' names, and whether a shoot that they've accepted is confirmed. A saved casting is only opened for its director, an admin, or the checks on every change.
+
+**The proofs have limits.**
+- They hold for a store that began empty, that only this code has changed, and whose date has never gone back. So they don't cover rows that an earlier release saved. If the clock runs past a shoot and is put back, an actor may be left holding a part that they no longer suit, or one in a deleted casting, which keeps them on the roster until its day has passed.
+- They take it that sign-in finds the right user and role, that the date in Cairo is right, and that Stet's store works as it says. They say nothing of a call that panics or runs out of time, which saves nothing. The search is proved to end, but not how soon.
+- Code that refused every request would pass nearly all of them. The exception is that anyone who's asked about a move can say no, though that the no then gets past the checks on every change is only tested.
+- To them, "off the roster" means being on a saved list. That it has just the directors, the admins and those who are disabled is only tested.
+- The privacy proof covers only the calls that src/privacy.stet lists, so it leaves out mail, timing and the People screen's list. Nor does it cover what gets into an offer, and the age that's offered does depend on the rest of the cast.
+
+**Some rules are checked on every change,** by code that's written apart from the search and that saves nothing if one is broken (src/offer_rules.stet and src/state.stet). Those checks repeat the main rules about offers, wherever the rows came from. They also make sure of two that aren't proved: a casting has one open question at most, about a day in its period, and only a director renames someone else or takes them off the roster.
+
+**The rest is only tested.** That includes all of the mail, and all that the page shows, such as the board's advice, warnings, reasons, counts, order and ranges of ages. It also includes whether valid requests are accepted, whether a shoot is confirmed, the candidates for a move, and when a question ends. Made-up agencies are played through the server and compared with trying every family. Other scenes hold up the mail, look for leaks, race requests, crash the server, lay screens out at a phone's width, and follow the example above on awkward dates.
+
+## Speed
+
+A board for 4,000 actors who suit every part and are free on all of 62 days takes about 0.4 s, and the time goes with the roster's size. It's slower when few actors can play each age, since the parts then compete for them. Of some 20,000 briefs for twins and the like on random rosters, the slowest took just over a second. With triplets, on a roster that was made up to defeat the search, it has taken 20 s. A request is stopped at 30 s, and while "Fill the rest" is searching, everyone else's changes wait. test/large_roster.py runs easy and hard briefs. Each look at a move's candidates costs about one such board.
 
 ## Putting it online
 Stet's pages are experimental, and `stet doc KNOWN.pages` lists their known bugs.
