@@ -27,7 +27,7 @@
 ## Other rules that a user would notice
 
 ### Days, briefs and profiles
-- Days begin and end in Cairo. An offer that isn't answered by the end of its day shows as "Not answered". Its casting can then only be copied or deleted, and its actors keep their offers as a record, without the fee.
+- Days begin and end in Cairo. An offer that isn't answered by the end of its day shows as "Not answered". Once a shoot's day has passed, its casting can only be copied or deleted, and its actors keep their offers as a record, without the fee.
 - Free days and shoots can be up to a year ahead. A casting's period is up to 62 days, and it has up to ten gaps. A brief is refused if no ages at all satisfy its gaps.
 - Ages run from 18 to 99. An actor plays either women or men, and a part asks for either or for anyone.
 - A brief or a profile that hasn't been saved is kept on that device for that account, even after signing out, until it's saved, canceled or discarded.
@@ -74,7 +74,7 @@
 |-|-|
 | An offer, or new details | It's dropped once that offer has ended or moved. |
 | A withdrawal | It's dropped if they've been offered any part in that casting for that day again. If they give that one up, they've given up the day themselves (rule 13). |
-| Confirmed, or no longer confirmed | It's dropped once the opposite is so, or their own offer has ended or moved. |
-| A question, or its canceling | A question is dropped once it's over, and a canceling once that day is asked about again or the offer has ended. |
+| Confirmed, or no longer confirmed | It's dropped once the opposite is so, or their own offer has ended or moved. A shoot that stops being confirmed twice meanwhile sends one mail. |
+| A question, or its canceling | A question is dropped once it's over, and a canceling once that day is asked about again or the offer has ended. If the same one has happened twice meanwhile, only the later is sent. |
 | "Your shoot has moved" | If the new offer has ended or moved, or its actor is disabled, they get "A day is no longer held" about the old day instead, unless they hold that day in this casting again. One that an earlier release queued is sent whole, and adds that the offer has ended. |
 | An answer to a question, or a part that's open again | It's always sent, even if the question is over or the part has been filled. |
